@@ -1,0 +1,39 @@
+// The simulated call stack. Each frame has its locals first, and then the objects that it has
+// allocated. Only the running frame grows, so a younger frame is always at higher addresses.
+
+import ./word { Word, nil }
+
+pub data Frame { base: Size, local_count: Size }
+
+// `callers` has the frames that are waiting, oldest first.
+pub data Stack { words: List<Word>, running: Frame, callers: List<Frame> }
+
+pub fn Stack.new(local_count: Size) -> Stack {
+  running = Frame { base: 0, local_count }
+  Stack { words: List.filled(local_count, nil), running, callers: [] }
+}
+
+// A local of the running frame.
+pub fn Stack.local(self, local: Int) -> edit Word {
+  require 0 <= local < @running.local_count
+
+  @words[@running.base + local]
+}
+
+// Starts a frame whose first locals are copies of the running frame's `arguments`.
+pub fn Stack.push_frame(edit self, local_count: Size, arguments: [Int]) {
+  require arguments.size <= local_count
+
+  callee = Frame { base: @words.size, local_count }
+  for argument in arguments { @words.push(@local(argument)) }
+  @words.grow_by(local_count - arguments.size, nil)
+  @callers.push(@running)
+  @running = callee
+}
+
+// Frees the running frame and all its objects, without looking at any of them.
+pub fn Stack.pop_frame(edit self) {
+  caller = @callers.pop() else panic("the outermost frame has no caller to return to")
+  @words.truncate(@running.base)
+  @running = caller
+}
