@@ -7,8 +7,10 @@
 
 pub module
 
+import ./eviction
+import ./sites { SiteRecord }
 import ./stack { Stack }
-import ./word { Word, nil }
+import ./word { SiteIndex, Word, nil }
 
 // A signed integer of 63 bits.
 pub type Number = word.Number
@@ -17,23 +19,58 @@ pub type Number = word.Number
 // the interpreter, and panics.
 pub type Local = Int
 
+// An object has fewer than 2^32 fields, which is what its header can count.
+pub type FieldCount = word.FieldCount
+
+// A place in the interpreted program that allocates. Use it only with the Memory that made it.
+pub type Site { index: SiteIndex }
+
+// A variable that outlives every frame. Use it only with the Memory that made it.
+pub type Global { index: Size }
+
 pub type Kind = nil | number | object
 
+// Where an object is now. A frame is named by its depth, and the outermost one's is 0.
+pub type Location = frame(Size) | heap
+
+pub type Counts = sites.Counts
+
 // A mistake that the interpreted program can make. A call that fails with one changes nothing.
-pub type Fault = | not_a_number
+pub type Fault = not_a_number | not_an_object | no_such_field(Int)
 
 pub Fault is Shown {
   fn text(self) -> Text {
     match self {
       :not_a_number => "the value isn't a number"
+      :not_an_object => "the value isn't an object"
+      :no_such_field(field) => "the object has no field {field}"
     }
   }
 }
 
-pub type Memory { stack: Stack }
+pub type Memory {
+  stack: Stack,
+  heap: List<Word> = [],
+  globals: List<Word> = [],
+  sites: List<SiteRecord> = [],
+}
 
 // Starts with one frame, which never returns. Its locals are nil.
 pub fn Memory.new(local_count: Size) -> Memory { Memory { stack: Stack.new(local_count) } }
+
+// Declares an allocation site. The tag is yours to choose, such as a class or a constructor, and
+// each of the site's objects has it. A header has room for 2^27 sites, and one more panics.
+pub fn Memory.new_site(edit self, tag: Int = 0) -> Site {
+  index = SiteIndex.of(@sites.size) else panic("a Memory has at most 2^27 sites")
+  @sites.push(SiteRecord.new(tag))
+  Site { index }
+}
+
+// Declares a global, which starts as nil.
+pub fn Memory.new_global(edit self) -> Global {
+  @globals.push(nil)
+  Global { index: @globals.size - 1 }
+}
 
 // Calls and returns
 
@@ -47,9 +84,11 @@ pub fn Memory.enter(edit self, local_count: Size, arguments: [Local]) {
 // Returns to the caller with no result. It panics in the outermost frame.
 pub fn Memory.leave(edit self) { @stack.pop_frame() }
 
-// Returns the callee's local `from` to the caller's local `into`.
+// Returns the callee's local `from` to the caller's local `into`. An object of the callee's own
+// frame is evicted, and one from an older frame stays there. It panics in the outermost frame.
 pub fn Memory.leave_with(edit self, into: Local, from: Local) {
-  value = @stack.local(from)
+  var value = @stack.local(from)
+  if value.is_in_stack() and value.address() >= @stack.running.base { value = @evict(value) }
   @stack.pop_frame()
   @stack.local(into) = value
 }
@@ -79,4 +118,123 @@ pub fn Memory.number(self, local: Local) -> Number fails Fault {
   value = @stack.local(local)
   if not value.is_number() { fail :not_a_number }
   value.number()
+}
+
+// Whether two locals hold the same object, the same number, or both nil.
+pub fn Memory.is_same(self, a: Local, b: Local) -> Bool {
+  @stack.resolve(@stack.local(a)) == @stack.resolve(@stack.local(b))
+}
+
+// Objects
+
+// Allocates an object whose fields are all nil.
+pub fn Memory.allocate(edit self, into: Local, site: Site, field_count: FieldCount) {
+  object = Word.in_stack(@stack.words.size)
+  @stack.words.push(Word.header(site.index, field_count))
+  @stack.words.grow_by(field_count, nil)
+  @sites[site.index].note_frame_allocation()
+  @stack.local(into) = object
+}
+
+// Allocates an object whose fields are copies of the given locals, which may include `into`.
+pub fn Memory.construct(edit self, into: Local, site: Site, fields: [Local]) {
+  object = Word.in_stack(@stack.words.size)
+  @stack.words.push(Word.header(site.index, fields.size))
+  for field in fields { @stack.words.push(@stack.local(field)) }
+  @sites[site.index].note_frame_allocation()
+  @stack.local(into) = object
+}
+
+// into = object[field]
+pub fn Memory.load(edit self, into: Local, object: Local, field: Int) fails Fault {
+  source = @object_in(object)
+  @stack.local(into) = if source.is_in_stack() {
+    @stack.words[field_slot(@stack.words, source, field)]
+  } else {
+    @heap[field_slot(@heap, source, field)]
+  }
+}
+
+// object[field] = from. The value is evicted if `object` is in the heap or in an older frame.
+pub fn Memory.store(edit self, object: Local, field: Int, from: Local) fails Fault {
+  target = @object_in(object)
+  var value = @stack.local(from)
+  if target.is_in_heap() {
+    slot = field_slot(@heap, target, field)
+    if value.is_in_stack() { value = @evict(value) }
+    @heap[slot] = value
+    return
+  }
+
+  slot = field_slot(@stack.words, target, field)
+  if value.is_in_stack() and @stack.is_younger(value.address(), slot) {
+    value = @evict(value)
+
+    // If the value reaches the target, the target has just moved too.
+    moved = @stack.resolve(target)
+    if moved.is_in_heap() {
+      @heap[moved.address() + 1 + field] = value
+      return
+    }
+  }
+
+  @stack.words[slot] = value
+}
+
+pub fn Memory.field_count(self, object: Local) -> Int fails Fault { @header(object).field_count() }
+
+// The tag of the site that allocated the object.
+pub fn Memory.tag(self, object: Local) -> Int fails Fault { @sites[@header(object).site()].tag }
+
+// Globals
+
+pub fn Memory.load_global(edit self, into: Local, global: Global) {
+  @stack.local(into) = @globals[global.index]
+}
+
+// A global is older than every frame, so an object that's stored in one is evicted.
+pub fn Memory.store_global(edit self, global: Global, from: Local) {
+  value = @stack.local(from)
+  @globals[global.index] = if value.is_in_stack() { @evict(value) } else { value }
+}
+
+// Measurements
+
+pub fn Memory.location(self, object: Local) -> Location fails Fault {
+  reference = @object_in(object)
+  if reference.is_in_stack() { :frame(@stack.depth_of(reference.address())) } else { :heap }
+}
+
+// What has become of a site's objects so far.
+pub fn Memory.counts(self, site: Site) -> Counts { @sites[site.index].counts }
+
+// The words in all the frames. A local takes one, and an object one more than it has fields.
+pub fn Memory.stack_words(self) -> Size { @stack.words.size }
+
+// The words in the heap, including garbage that hasn't been collected yet.
+pub fn Memory.heap_words(self) -> Size { @heap.size }
+
+// Helpers
+
+// Returns the reference to where a local's object is now.
+fn Memory.object_in(self, local: Local) -> Word fails Fault {
+  value = @stack.resolve(@stack.local(local))
+  if not value.is_in_stack() and not value.is_in_heap() { fail :not_an_object }
+  value
+}
+
+fn Memory.header(self, object: Local) -> Word fails Fault {
+  reference = @object_in(object)
+  address = reference.address()
+  if reference.is_in_stack() { @stack.words[address] } else { @heap[address] }
+}
+
+// The index of an object's field in `words`, which is the stack or the heap that holds the object.
+fn field_slot(words: [Word], object: Word, field: Int) -> Int fails Fault {
+  if not 0 <= field < words[object.address()].field_count() { fail :no_such_field(field) }
+  object.address() + 1 + field
+}
+
+fn Memory.evict(edit self, value: Word) -> Word {
+  eviction.evict(value, edit @stack.words, edit @heap, edit @sites)
 }

@@ -37,3 +37,27 @@ pub fn Stack.pop_frame(edit self) {
   @words.truncate(@running.base)
   @running = caller
 }
+
+// The depth of the frame that contains `address`. An empty frame shares its base with the next one,
+// so this is the last frame that begins at or below the address.
+pub fn Stack.depth_of(self, address: Int) -> Size {
+  if address >= @running.base { return @callers.size }
+  @callers.partition_point(frame => frame.base <= address) - 1
+}
+
+// Where the frame that contains `address` begins.
+pub fn Stack.frame_base(self, address: Int) -> Size {
+  if address >= @running.base { @running.base } else { @callers[@depth_of(address)].base }
+}
+
+// Whether the object at `address` is in a younger frame than the word at `slot`.
+pub fn Stack.is_younger(self, address: Int, slot: Int) -> Bool {
+  address > slot and @frame_base(address) > slot
+}
+
+// Follows the forwarding address, if `value` refers to an object that has been evicted.
+pub fn Stack.resolve(self, value: Word) -> Word {
+  if not value.is_in_stack() { return value }
+  header = @words[value.address()]
+  if header.is_in_heap() { header } else { value }
+}

@@ -59,3 +59,15 @@ pub fn Word.number(self) -> Number { @bits >> 1 }
 pub fn Word.address(self) -> Int { @bits >> 3 }
 pub fn Word.site(self) -> SiteIndex { (@bits >> 4) & ((1 << 27) - 1) }
 pub fn Word.field_count(self) -> Int { @bits >> 31 }
+
+// Copies the object at `address` to the end of `heap`, and leaves a forwarding address in its
+// place. Returns that address, which is all there is to do if the object has already moved.
+pub fn forward(address: Int, edit from: [Word], edit heap: List<Word>) -> Word {
+  header = from[address]
+  if header.is_in_heap() { return header }
+
+  moved = Word.in_heap(heap.size)
+  heap.extend(from[address..address + 1 + header.field_count()])
+  from[address] = moved
+  moved
+}

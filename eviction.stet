@@ -1,0 +1,41 @@
+// Moves an escaping object out of the stack.
+
+import ./sites { SiteRecord }
+import ./word { Word }
+
+// Moves the stack object that `root` refers to, and every stack object that it reaches, to the end
+// of the heap. Returns the root's new reference.
+//
+// The copies are their own work list, as in Cheney's collector, so a long chain needs no recursion.
+// The scan stops at what's already in the heap, since nothing there points into the stack.
+pub fn evict(
+  root: Word,
+  edit stack: [Word],
+  edit heap: List<Word>,
+  edit sites: [SiteRecord],
+) -> Word {
+  var scan = heap.size
+  reference = move_out(root.address(), edit stack, edit heap, edit sites)
+  while scan < heap.size {
+    if heap[scan].is_in_stack() {
+      address = heap[scan].address()
+      heap[scan] = move_out(address, edit stack, edit heap, edit sites)
+    }
+
+    scan += 1
+  }
+
+  reference
+}
+
+// Copies one object to the heap, unless it has already moved, and returns its forwarding address.
+fn move_out(
+  address: Int,
+  edit stack: [Word],
+  edit heap: List<Word>,
+  edit sites: [SiteRecord],
+) -> Word {
+  header = stack[address]
+  if not header.is_in_heap() { sites[header.site()].note_eviction() }
+  word.forward(address, edit stack, edit heap)
+}
