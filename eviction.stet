@@ -3,8 +3,12 @@
 import ./sites { SiteRecord }
 import ./word { Word }
 
+// `reference` is where the escaping object is now. `lowest` is the lowest stack address that an
+// object left, or the stack's size if none did.
+pub data Eviction { reference: Word, lowest: Int }
+
 // Moves the stack object that `root` refers to, and every stack object that it reaches, to the end
-// of the heap. Returns the root's new reference.
+// of the heap.
 //
 // The copies are their own work list, as in Cheney's collector, so a long chain needs no recursion.
 // The scan stops at what's already in the heap, since nothing there points into the stack.
@@ -13,19 +17,19 @@ pub fn evict(
   edit stack: [Word],
   edit heap: List<Word>,
   edit sites: [SiteRecord],
-) -> Word {
-  var scan = heap.size
-  reference = move_out(root.address(), edit stack, edit heap, edit sites)
+) -> Eviction {
+  var scan = heap.size, lowest: Int = stack.size
+  reference = move_out(root.address(), edit stack, edit heap, edit sites, edit lowest)
   while scan < heap.size {
     if heap[scan].is_in_stack() {
       address = heap[scan].address()
-      heap[scan] = move_out(address, edit stack, edit heap, edit sites)
+      heap[scan] = move_out(address, edit stack, edit heap, edit sites, edit lowest)
     }
 
     scan += 1
   }
 
-  reference
+  Eviction { reference, lowest }
 }
 
 // Copies one object to the heap, unless it has already moved, and returns its forwarding address.
@@ -34,8 +38,13 @@ fn move_out(
   edit stack: [Word],
   edit heap: List<Word>,
   edit sites: [SiteRecord],
+  edit lowest: Int,
 ) -> Word {
   header = stack[address]
-  if not header.is_in_heap() { sites[header.site()].note_eviction() }
+  if not header.is_in_heap() {
+    sites[header.site()].note_eviction()
+    lowest = min(lowest, address)
+  }
+
   word.forward(address, edit stack, edit heap)
 }

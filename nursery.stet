@@ -48,7 +48,15 @@ pub Fault is Shown {
   }
 }
 
+// These change only how fast a program runs and how much memory it takes, never what it computes.
+pub data Options {
+  // An eviction repairs the references in at most this many words at the top of the stack. Without
+  // a bound, evicting n objects one at a time from a deep stack would take n^2 steps.
+  repair_words: Size = 128,
+}
+
 pub type Memory {
+  options: Options,
   stack: Stack,
   heap: List<Word> = [],
   globals: List<Word> = [],
@@ -56,7 +64,9 @@ pub type Memory {
 }
 
 // Starts with one frame, which never returns. Its locals are nil.
-pub fn Memory.new(local_count: Size) -> Memory { Memory { stack: Stack.new(local_count) } }
+pub fn Memory.new(local_count: Size, options: Options = Options {}) -> Memory {
+  Memory { options, stack: Stack.new(local_count) }
+}
 
 // Declares an allocation site. The tag is yours to choose, such as a class or a constructor, and
 // each of the site's objects has it. A header has room for 2^27 sites, and one more panics.
@@ -87,10 +97,21 @@ pub fn Memory.leave(edit self) { @stack.pop_frame() }
 // Returns the callee's local `from` to the caller's local `into`. An object of the callee's own
 // frame is evicted, and one from an older frame stays there. It panics in the outermost frame.
 pub fn Memory.leave_with(edit self, into: Local, from: Local) {
-  var value = @stack.local(from)
-  if value.is_in_stack() and value.address() >= @stack.running.base { value = @evict(value) }
+  value = @stack.local(from)
+  if value.is_in_stack() and value.address() >= @stack.running.base {
+    @leave_evicting(into, value)
+  } else {
+    @stack.pop_frame()
+    @stack.local(into) = value
+  }
+}
+
+// The frame is popped before the repair, so there's nothing to scan unless an older object moved.
+fn Memory.leave_evicting(edit self, into: Local, value: Word) {
+  moved = eviction.evict(value, edit @stack.words, edit @heap, edit @sites)
   @stack.pop_frame()
-  @stack.local(into) = value
+  @stack.repair(moved.lowest, @options.repair_words)
+  @stack.local(into) = moved.reference
 }
 
 // How many calls have yet to return.
@@ -235,6 +256,9 @@ fn field_slot(words: [Word], object: Word, field: Int) -> Int fails Fault {
   object.address() + 1 + field
 }
 
+// Moves a stack object to the heap, with all that it reaches, and returns its new reference.
 fn Memory.evict(edit self, value: Word) -> Word {
-  eviction.evict(value, edit @stack.words, edit @heap, edit @sites)
+  moved = eviction.evict(value, edit @stack.words, edit @heap, edit @sites)
+  @stack.repair(moved.lowest, @options.repair_words)
+  moved.reference
 }

@@ -61,3 +61,13 @@ pub fn Stack.resolve(self, value: Word) -> Word {
   header = @words[value.address()]
   if header.is_in_heap() { header } else { value }
 }
+
+// Points references to evicted objects at their new homes, given the lowest address that an object
+// left. Only that object's frame and the younger ones can have any. It looks at no more than the
+// top `max_words` of the stack, and a reference below those goes on using the forwarding address.
+pub fn Stack.repair(edit self, lowest: Int, max_words: Size) {
+  if lowest >= @words.size { return }
+  for slot in max(@frame_base(lowest), @words.size - max_words)..@words.size {
+    @words[slot] = @resolve(@words[slot])
+  }
+}
