@@ -179,27 +179,21 @@ pub fn Memory.load(edit self, into: Local, object: Local, field: Int) fails Faul
 // object[field] = from. The value is evicted if `object` is in the heap or in an older frame.
 pub fn Memory.store(edit self, object: Local, field: Int, from: Local) fails Fault {
   target = @object_in(object)
-  var value = @stack.local(from)
+  value = @stack.local(from)
   if target.is_in_heap() {
     slot = field_slot(@heap, target, field)
-    if value.is_in_stack() { value = @evict(value) }
-    @heap[slot] = value
+    @heap[slot] = if value.is_in_stack() { @evict(value) } else { value }
     return
   }
 
   slot = field_slot(@stack.words, target, field)
-  if value.is_in_stack() and @stack.is_younger(value.address(), slot) {
-    value = @evict(value)
 
-    // If the value reaches the target, the target has just moved too.
-    moved = @stack.resolve(target)
-    if moved.is_in_heap() {
-      @heap[moved.address() + 1 + field] = value
-      return
-    }
-  }
-
+  // The store comes before the eviction, because the value may reach the target. The target then
+  // moves too, and has to take the new value with it and leave the old one behind.
   @stack.words[slot] = value
+  if value.is_in_stack() and @stack.is_younger(value.address(), slot) {
+    @stack.words[slot] = @evict(value)
+  }
 }
 
 pub fn Memory.field_count(self, object: Local) -> Int fails Fault { @header(object).field_count() }

@@ -81,3 +81,15 @@ test "an evicted object is the same through a local, a field and a global" {
   memory.load(2, 2, 0)
   expect memory.number(2) == 99
 }
+
+test "the value that a store overwrites isn't evicted along with the target" {
+  var memory = Memory(2)
+  site = memory.new_site()
+  memory.allocate(1, site, 0)
+  memory.construct(0, site, [1])
+  memory.enter(2, [0])
+  memory.construct(1, site, [0])
+  memory.store(0, 0, 1)
+  memory.leave()
+  expect memory.location(0) == :heap and memory.location(1) == :frame(0)
+}

@@ -1,0 +1,194 @@
+// Runs generated programs on a Memory and on the plain model, and compares them after each step.
+
+import nursery { Global, Memory, Options, Site }
+import random
+import ./plain { Model, Object, Value }
+
+// There are few of each, so that steps often meet the same objects.
+const local_count = 4
+const site_count = 3
+const global_count = 2
+
+type Local = Int where 0 <= it < local_count
+type Locals = List<Local> where it.size <= local_count
+type SiteNumber = Int where 0 <= it < site_count
+type GlobalNumber = Int where 0 <= it < global_count
+type Field = Int where -1 <= it <= 3
+type FieldCount = Int where 0 <= it <= 3
+
+type Step =
+  | enter(Locals)
+  | leave
+  | leave_with(Local, Local)
+  | set_nil(Local)
+  | set_number(Local, nursery.Number)
+  | assign(Local, Local)
+  | allocate(Local, SiteNumber, FieldCount)
+  | construct(Local, SiteNumber, Locals)
+  | load(Local, Local, Field)
+  | store(Local, Field, Local)
+  | load_global(Local, GlobalNumber)
+  | store_global(GlobalNumber, Local)
+
+type Pair { memory: Memory, model: Model, sites: List<Site>, globals: List<Global> }
+
+fn Pair.new(options: Options) -> Pair {
+  var memory = Memory(local_count, options)
+  sites = List.filled_by(site_count, tag => memory.new_site(tag))
+  globals = List.filled_by(global_count, _ => memory.new_global())
+  model = Model { frames: [nils(local_count)], globals: nils(global_count) }
+  Pair { memory, model, sites, globals }
+}
+
+fn nils(count: Size) -> List<Value> { List.filled(count, Value.nil) }
+
+fn Pair.run(edit self, step: Step) {
+  match step {
+    :enter(arguments) => {
+      @memory.enter(local_count, arguments)
+      @model.frames.push(@values(arguments) + nils(local_count - arguments.size))
+    }
+    :leave => if @model.depth() > 0 {
+      @memory.leave()
+      @model.leave(:nil)
+    }
+    :leave_with(into, from) => if @model.depth() > 0 {
+      @memory.leave_with(into, from)
+      value = @model.local(from)
+      @model.leave(value)
+      @model.local(into) = value
+    }
+    :set_nil(into) => {
+      @memory.set_nil(into)
+      @model.local(into) = :nil
+    }
+    :set_number(into, number) => {
+      @memory.set_number(into, number)
+      @model.local(into) = :number(number)
+    }
+    :assign(into, from) => {
+      @memory.assign(into, from)
+      @model.local(into) = @model.local(from)
+    }
+    :allocate(into, site, field_count) => {
+      @memory.allocate(into, @sites[site], field_count)
+      @allocate_in_model(into, site, nils(field_count))
+    }
+    :construct(into, site, fields) => {
+      @memory.construct(into, @sites[site], fields)
+      @allocate_in_model(into, site, @values(fields))
+    }
+    :load(into, object, field) => match @field_owner(object, field) {
+      some(id) => {
+        @memory.load(into, object, field)
+        @model.local(into) = @model.objects[id].fields[field]
+      }
+      none => expect @memory.load(into, object, field) fails _
+    }
+    :store(object, field, from) => match @field_owner(object, field) {
+      some(id) => {
+        @memory.store(object, field, from)
+        @model.objects[id].fields[field] = @model.local(from)
+        @model.settle()
+      }
+      none => expect @memory.store(object, field, from) fails _
+    }
+    :load_global(into, global) => {
+      @memory.load_global(into, @globals[global])
+      @model.local(into) = @model.globals[global]
+    }
+    :store_global(global, from) => {
+      @memory.store_global(@globals[global], from)
+      @model.globals[global] = @model.local(from)
+      @model.settle()
+    }
+  }
+
+  @compare()
+}
+
+fn Pair.values(self, locals: [Local]) -> List<Value> { locals.map(local => @model.local(local)) }
+
+fn Pair.allocate_in_model(edit self, into: Local, tag: Int, take fields: List<Value>) {
+  @model.allocate(into, Object { tag, home: @model.depth(), fields })
+}
+
+// The model's object in a local, if it's one that has this field.
+fn Pair.field_owner(self, object: Local, field: Int) -> Int? {
+  :object(id) = @model.local(object) else return none
+  if 0 <= field < @model.objects[id].fields.size { id } else { none }
+}
+
+// Walks all that the running frame and the globals reach. It works on a copy of the Memory, in a
+// frame with a local for each reference that it finds.
+fn Pair.compare(self) {
+  expect @memory.depth() == @model.depth()
+  var memory = copy @memory, expected = @values([0, 1, 2, 3]) + @model.globals
+  memory.enter(expected.size + @model.objects.sum(object => object.fields.size), [0, 1, 2, 3])
+  for at, global in @globals { memory.load_global(local_count + at, global) }
+
+  var first_alias = Map<Int, Int>(), local = 0
+  while local < expected.size {
+    match expected[local] {
+      :nil => expect memory.kind(local) == :nil
+      :number(number) => expect memory.number(local) == number
+      :object(id) => {
+        for other, alias in first_alias { expect memory.is_same(local, alias) == (other == id) }
+        if not first_alias.has(id) {
+          first_alias[id] = local
+          object = @model.objects[id]
+          expect home_of(memory, local) == object.home
+          expect memory.tag(local) == object.tag and memory.field_count(local) == object.fields.size
+          for field, value in object.fields {
+            memory.load(expected.size, local, field)
+            expected.push(value)
+          }
+        }
+      }
+    }
+
+    local += 1
+  }
+}
+
+fn home_of(memory: Memory, local: Int) -> Int {
+  if memory.location(local) is :frame(depth) { depth } else { plain.heap }
+}
+
+// Returns from every call, so that the waiting frames are compared too.
+fn Pair.unwind(edit self) {
+  while @model.depth() > 0 { @run(:leave) }
+}
+
+test "any short program agrees with the model" (options: Options, steps: List<Step>) {
+  var pair = Pair(options)
+  for step in steps { pair.run(step) }
+  pair.unwind()
+}
+
+// Mostly allocates, links and calls, since numbers and nils wipe out the interesting states.
+fn random_step(edit rng: random.Rng) -> Step {
+  (a, b, c) = (rng.below(local_count), rng.below(local_count), rng.below(local_count))
+  match rng.below(32) {
+    0..=4 => :enter([a, b, c])
+    5 => :leave
+    6..=9 => :leave_with(a, b)
+    10 => :set_number(a, rng.below(1000))
+    11 => :assign(a, b)
+    12..=17 => :allocate(a, rng.below(site_count), rng.below(4))
+    18..=21 => :construct(a, rng.below(site_count), [b, c])
+    22..=24 => :load(a, b, rng.below(2))
+    25..=29 => :store(a, rng.below(2), b)
+    30 => :load_global(a, rng.below(global_count))
+    else => :store_global(rng.below(global_count), a)
+  }
+}
+
+const tight = Options { repair_words: 0 }
+
+test "a long, tangled program agrees with the model" (seed: u64, is_tight: Bool) {
+  set_time_limit(120s)
+  var rng = random.new(seed), pair = Pair(if is_tight { tight } else { Options {} })
+  for _ in 0..500 { pair.run(random_step(edit rng)) }
+  pair.unwind()
+}
