@@ -7,6 +7,7 @@
 
 pub module
 
+import ./collector
 import ./eviction
 import ./sites { SiteRecord }
 import ./stack { Stack }
@@ -53,6 +54,9 @@ pub data Options {
   // An eviction repairs the references in at most this many words at the top of the stack. Without
   // a bound, evicting n objects one at a time from a deep stack would take n^2 steps.
   repair_words: Size = 128,
+
+  // The heap grows by at least this many words between collections.
+  collect_after_words: Size = 1 << 17,
 }
 
 pub type Memory {
@@ -61,17 +65,22 @@ pub type Memory {
   heap: List<Word> = [],
   globals: List<Word> = [],
   sites: List<SiteRecord> = [],
+
+  // The collector's other half. It's empty between collections, and is kept for its capacity.
+  spare_heap: List<Word> = [],
+  collect_at: Int,
+  collections: Int = 0,
 }
 
 // Starts with one frame, which never returns. Its locals are nil.
 pub fn Memory.new(local_count: Size, options: Options = Options {}) -> Memory {
-  Memory { options, stack: Stack.new(local_count) }
+  Memory { options, stack: Stack.new(local_count), collect_at: options.collect_after_words }
 }
 
 // Declares an allocation site. The tag is yours to choose, such as a class or a constructor, and
-// each of the site's objects has it. A header has room for 2^27 sites, and one more panics.
+// each of the site's objects has it. A header has room for 2^28 sites, and one more panics.
 pub fn Memory.new_site(edit self, tag: Int = 0) -> Site {
-  index = SiteIndex.of(@sites.size) else panic("a Memory has at most 2^27 sites")
+  index = SiteIndex.of(@sites.size) else panic("a Memory has at most 2^28 sites")
   @sites.push(SiteRecord.new(tag))
   Site { index }
 }
@@ -112,6 +121,7 @@ fn Memory.leave_evicting(edit self, into: Local, value: Word) {
   @stack.pop_frame()
   @stack.repair(moved.lowest, @options.repair_words)
   @stack.local(into) = moved.reference
+  @collect_if_due()
 }
 
 // How many calls have yet to return.
@@ -183,6 +193,7 @@ pub fn Memory.store(edit self, object: Local, field: Int, from: Local) fails Fau
   if target.is_in_heap() {
     slot = field_slot(@heap, target, field)
     @heap[slot] = if value.is_in_stack() { @evict(value) } else { value }
+    @collect_if_due()
     return
   }
 
@@ -193,6 +204,7 @@ pub fn Memory.store(edit self, object: Local, field: Int, from: Local) fails Fau
   @stack.words[slot] = value
   if value.is_in_stack() and @stack.is_younger(value.address(), slot) {
     @stack.words[slot] = @evict(value)
+    @collect_if_due()
   }
 }
 
@@ -211,6 +223,26 @@ pub fn Memory.load_global(edit self, into: Local, global: Global) {
 pub fn Memory.store_global(edit self, global: Global, from: Local) {
   value = @stack.local(from)
   @globals[global.index] = if value.is_in_stack() { @evict(value) } else { value }
+  @collect_if_due()
+}
+
+// Collection
+
+// Frees every heap object that no local or global can reach. This also happens by itself.
+pub fn Memory.collect(edit self) {
+  collector.collect(edit @stack, edit @globals, edit @heap, edit @spare_heap)
+  swap(edit @heap, edit @spare_heap)
+  @spare_heap.clear()
+  @collections += 1
+
+  // Waiting for as many new words as this collection had to look at keeps the cost per word fixed.
+  work = @heap.size + @stack.words.size + @stack.callers.size + @globals.size
+  @collect_at = @heap.size + max(work, @options.collect_after_words)
+}
+
+// A collection moves heap objects, so this comes last in a method, when it holds no more addresses.
+fn Memory.collect_if_due(edit self) {
+  if @heap.size > @collect_at { @collect() }
 }
 
 // Measurements
@@ -228,6 +260,8 @@ pub fn Memory.stack_words(self) -> Size { @stack.words.size }
 
 // The words in the heap, including garbage that hasn't been collected yet.
 pub fn Memory.heap_words(self) -> Size { @heap.size }
+
+pub fn Memory.collection_count(self) -> Int { @collections }
 
 // Helpers
 

@@ -36,3 +36,11 @@ test "an alias that's too deep to repair goes through the forwarding address" {
   memory.load(1, 0, 0)
   expect memory.is_same(0, 1) and memory.location(0) == :heap
 }
+
+test "a collection repairs the aliases that an eviction left" {
+  var memory = passed_down(Options { repair_words: 0 })
+  memory.store_global(memory.new_global(), 0)
+  expect memory.unrepaired_count() == 11
+  memory.collect()
+  expect memory.unrepaired_count() == 0
+}

@@ -4,7 +4,7 @@
 //   zeros                                          000   nil
 //   address                                        010   a reference to an object in the stack
 //   address                                        100   a reference to an object in the heap
-//   field count (32 bits), site (27 bits), mark    110   a header
+//   field count (32 bits), site (28 bits)          110   a header
 //
 // An object is a header followed by its fields, and its address is the header's index. Evicting it
 // overwrites the header with a heap reference, which is its forwarding address. No header looks
@@ -12,7 +12,7 @@
 
 pub type Number = Int where -(1 << 62) <= it < 1 << 62
 pub type FieldCount = Int where 0 <= it < 1 << 32
-pub type SiteIndex = Int where 0 <= it < 1 << 27
+pub type SiteIndex = Int where 0 <= it < 1 << 28
 
 pub data Word { bits: Int }
 
@@ -48,7 +48,7 @@ pub fn Word.header(site: SiteIndex, field_count: FieldCount) -> Word {
   claim result.site() == site and result.field_count() == field_count
   claim not result.is_in_stack() and not result.is_in_heap()
 
-  Word { bits: field_count * (1 << 31) + site * 16 + header_tag }
+  Word { bits: field_count * (1 << 31) + site * 8 + header_tag }
 }
 
 pub fn Word.is_number(self) -> Bool { (@bits & 1) == 1 }
@@ -57,7 +57,7 @@ pub fn Word.is_in_heap(self) -> Bool { (@bits & tag_mask) == heap_tag }
 
 pub fn Word.number(self) -> Number { @bits >> 1 }
 pub fn Word.address(self) -> Int { @bits >> 3 }
-pub fn Word.site(self) -> SiteIndex { (@bits >> 4) & ((1 << 27) - 1) }
+pub fn Word.site(self) -> SiteIndex { (@bits >> 3) & ((1 << 28) - 1) }
 pub fn Word.field_count(self) -> Int { @bits >> 31 }
 
 // Copies the object at `address` to the end of `heap`, and leaves a forwarding address in its

@@ -29,6 +29,7 @@ type Step =
   | store(Local, Field, Local)
   | load_global(Local, GlobalNumber)
   | store_global(GlobalNumber, Local)
+  | collect
 
 type Pair { memory: Memory, model: Model, sites: List<Site>, globals: List<Global> }
 
@@ -102,6 +103,10 @@ fn Pair.run(edit self, step: Step) {
       @model.globals[global] = @model.local(from)
       @model.settle()
     }
+    :collect => {
+      @memory.collect()
+      expect @memory.heap_words() == @model.live_heap_words()
+    }
   }
 
   @compare()
@@ -169,7 +174,7 @@ test "any short program agrees with the model" (options: Options, steps: List<St
 // Mostly allocates, links and calls, since numbers and nils wipe out the interesting states.
 fn random_step(edit rng: random.Rng) -> Step {
   (a, b, c) = (rng.below(local_count), rng.below(local_count), rng.below(local_count))
-  match rng.below(32) {
+  match rng.below(33) {
     0..=4 => :enter([a, b, c])
     5 => :leave
     6..=9 => :leave_with(a, b)
@@ -180,11 +185,12 @@ fn random_step(edit rng: random.Rng) -> Step {
     22..=24 => :load(a, b, rng.below(2))
     25..=29 => :store(a, rng.below(2), b)
     30 => :load_global(a, rng.below(global_count))
-    else => :store_global(rng.below(global_count), a)
+    31 => :store_global(rng.below(global_count), a)
+    else => :collect
   }
 }
 
-const tight = Options { repair_words: 0 }
+const tight = Options { repair_words: 0, collect_after_words: 0 }
 
 test "a long, tangled program agrees with the model" (seed: u64, is_tight: Bool) {
   set_time_limit(120s)

@@ -56,3 +56,17 @@ fn Model.evict_if_younger(edit self, value: Value, holder: Int) -> Bool {
   @objects[id].home = heap
   true
 }
+
+// The size of the heap objects that a local or a global can reach, with a header for each.
+pub fn Model.live_heap_words(self) -> Int {
+  var pending = @frames.flatten() + @globals, seen = Set<Int>(), words = 0
+  while pending.pop() is some(value) {
+    :object(id) = value else continue
+    if seen.has(id) { continue }
+    seen.add(id)
+    pending.extend(@objects[id].fields)
+    if @objects[id].home == heap { words += 1 + @objects[id].fields.size }
+  }
+
+  words
+}

@@ -1,0 +1,49 @@
+// A copying collector for the heap. Its work depends on what's alive, and not on the garbage.
+
+import ./stack { Stack }
+import ./word { Word, forward }
+
+// Copies each object in `from` that a local or a global can reach to `to`, and updates the
+// references to it.
+pub fn collect(edit stack: Stack, edit globals: [Word], edit from: [Word], edit to: List<Word>) {
+  for edit value in globals {
+    if value.is_in_heap() { value = forward(value.address(), edit from, edit to) }
+  }
+
+  trace_stack(edit stack, edit from, edit to)
+
+  var scan = 0
+  while scan < to.size {
+    value = to[scan]
+    if value.is_in_heap() { to[scan] = forward(value.address(), edit from, edit to) }
+    scan += 1
+  }
+}
+
+// A run of stack words that hold values: a frame's locals, or an object's fields.
+data Span { start: Int, size: Int }
+
+// Follows references from the locals through the stack's objects, and repairs each one on the way.
+// Taking every stack word as a root would be simpler, but a dead object in a long-lived frame would
+// then keep its part of the heap for good.
+//
+// Dead objects and forwarding addresses are left with stale heap addresses. Nothing that's alive
+// refers to either once this is done, so those are never followed.
+fn trace_stack(edit stack: Stack, edit from: [Word], edit to: List<Word>) {
+  var is_reached = List.filled(stack.words.size, false)
+  var pending = stack.callers.map(frame => Span { start: frame.base, size: frame.local_count })
+  pending.push(Span { start: stack.running.base, size: stack.running.local_count })
+
+  while pending.pop() is some(span) {
+    for slot in span.start..span.start + span.size {
+      value = stack.resolve(stack.words[slot])
+      address = value.address()
+      if value.is_in_heap() {
+        stack.words[slot] = forward(address, edit from, edit to)
+      } else if value.is_in_stack() and not is_reached[address] {
+        is_reached[address] = true
+        pending.push(Span { start: address + 1, size: stack.words[address].field_count() })
+      }
+    }
+  }
+}

@@ -1,0 +1,66 @@
+import nursery { Memory, Options }
+
+type Escape = result | global | older_frame | heap_object
+
+test "garbage is collected without being asked, however it escaped" {
+  escape = each(Escape.all)
+  var memory = Memory(3, Options { collect_after_words: 100 })
+  site = memory.new_site()
+  global = memory.new_global()
+  memory.allocate(0, site, 1)
+  memory.allocate(1, site, 1)
+  memory.store_global(global, 1)
+
+  for _ in 0..1000 {
+    memory.enter(3, [0, 1])
+    memory.allocate(2, memory.new_site(), 1)
+    memory.store(2, 0, 2)
+    match escape {
+      :result => {}
+      :global => memory.store_global(global, 2)
+      :older_frame => memory.store(0, 0, 2)
+      :heap_object => memory.store(1, 0, 2)
+    }
+
+    if escape is :result { memory.leave_with(2, 2) } else { memory.leave() }
+    expect memory.heap_words() <= 104
+  }
+
+  expect memory.collection_count() == 19
+}
+
+test "a stack object keeps heap objects alive only while it's alive itself" {
+  var memory = Memory(1)
+  site = memory.new_site()
+  memory.enter(1, [])
+  memory.allocate(0, site, 9)
+  memory.leave_with(0, 0)
+  memory.construct(0, site, [0])
+  memory.collect()
+  expect memory.heap_words() == 10 and memory.location(0) == :frame(0)
+
+  memory.set_nil(0)
+  memory.collect()
+  expect memory.heap_words() == 0
+}
+
+test "a list that runs through 100,000 frames is evicted and collected without recursion" {
+  length = 100_000
+  var memory = Memory(2)
+  site = memory.new_site()
+  for number in 0..length {
+    memory.enter(2, [0])
+    memory.set_number(1, number)
+    memory.construct(0, site, [1, 0])
+  }
+
+  for _ in 0..length { memory.leave_with(0, 0) }
+  memory.collect()
+  expect memory.heap_words() == 3 * length
+
+  for number in reverse 0..length {
+    memory.load(1, 0, 0)
+    expect memory.number(1) == number
+    memory.load(0, 0, 1)
+  }
+}
