@@ -51,6 +51,9 @@ pub Fault is Shown {
 
 // These change only how fast a program runs and how much memory it takes, never what it computes.
 pub data Options {
+  // Whether a site whose objects keep escaping allocates straight in the heap.
+  pretenure: Bool = true,
+
   // An eviction repairs the references in at most this many words at the top of the stack. Without
   // a bound, evicting n objects one at a time from a deep stack would take n^2 steps.
   repair_words: Size = 128,
@@ -160,20 +163,43 @@ pub fn Memory.is_same(self, a: Local, b: Local) -> Bool {
 
 // Allocates an object whose fields are all nil.
 pub fn Memory.allocate(edit self, into: Local, site: Site, field_count: FieldCount) {
-  object = Word.in_stack(@stack.words.size)
-  @stack.words.push(Word.header(site.index, field_count))
-  @stack.words.grow_by(field_count, nil)
-  @sites[site.index].note_frame_allocation()
-  @stack.local(into) = object
+  @add_object(into, site, field_count, [])
 }
 
 // Allocates an object whose fields are copies of the given locals, which may include `into`.
 pub fn Memory.construct(edit self, into: Local, site: Site, fields: [Local]) {
+  @add_object(into, site, fields.size, fields)
+}
+
+// The object's first fields are copies of the locals in `fields`, and the rest are nil.
+inline fn Memory.add_object(
+  edit self,
+  into: Local,
+  site: Site,
+  field_count: FieldCount,
+  fields: [Local],
+) {
+  header = Word.header(site.index, field_count)
+  if @is_pretenured(site) {
+    @add_heap_object(into, header, fields)
+    return
+  }
+
   object = Word.in_stack(@stack.words.size)
-  @stack.words.push(Word.header(site.index, fields.size))
-  for field in fields { @stack.words.push(@stack.local(field)) }
-  @sites[site.index].note_frame_allocation()
+  @stack.words.push(header)
+  @stack.push_values(field_count, fields)
+  @sites[site.index].note_frame_allocation(@stack.words.size)
   @stack.local(into) = object
+}
+
+fn Memory.add_heap_object(edit self, into: Local, header: Word, fields: [Local]) {
+  address = @heap.size
+  @heap.push(header)
+  @heap.grow_by(header.field_count(), nil)
+  for field, local in fields { @heap[address + 1 + field] = @off_stack(@stack.local(local)) }
+  @sites[header.site()].note_heap_allocation()
+  @stack.local(into) = Word.in_heap(address)
+  @collect_if_due()
 }
 
 // into = object[field]
@@ -192,7 +218,7 @@ pub fn Memory.store(edit self, object: Local, field: Int, from: Local) fails Fau
   value = @stack.local(from)
   if target.is_in_heap() {
     slot = field_slot(@heap, target, field)
-    @heap[slot] = if value.is_in_stack() { @evict(value) } else { value }
+    @heap[slot] = @off_stack(value)
     @collect_if_due()
     return
   }
@@ -221,8 +247,7 @@ pub fn Memory.load_global(edit self, into: Local, global: Global) {
 
 // A global is older than every frame, so an object that's stored in one is evicted.
 pub fn Memory.store_global(edit self, global: Global, from: Local) {
-  value = @stack.local(from)
-  @globals[global.index] = if value.is_in_stack() { @evict(value) } else { value }
+  @globals[global.index] = @off_stack(@stack.local(from))
   @collect_if_due()
 }
 
@@ -250,6 +275,11 @@ fn Memory.collect_if_due(edit self) {
 pub fn Memory.location(self, object: Local) -> Location fails Fault {
   reference = @object_in(object)
   if reference.is_in_stack() { :frame(@stack.depth_of(reference.address())) } else { :heap }
+}
+
+// Whether the site's objects have been escaping so often that its next one will start in the heap.
+pub fn Memory.is_pretenured(self, site: Site) -> Bool {
+  @sites[site.index].is_pretenured() and @options.pretenure
 }
 
 // What has become of a site's objects so far.
@@ -282,6 +312,11 @@ fn Memory.header(self, object: Local) -> Word fails Fault {
 fn field_slot(words: [Word], object: Word, field: Int) -> Int fails Fault {
   if not 0 <= field < words[object.address()].field_count() { fail :no_such_field(field) }
   object.address() + 1 + field
+}
+
+// Returns the value in a form that the heap or a global can hold, evicting it if need be.
+fn Memory.off_stack(edit self, value: Word) -> Word {
+  if value.is_in_stack() { @evict(value) } else { value }
 }
 
 // Moves a stack object to the heap, with all that it reaches, and returns its new reference.

@@ -20,13 +20,18 @@ pub fn Stack.local(self, local: Int) -> edit Word {
   @words[@running.base + local]
 }
 
+// Pushes `count` words: copies of the given locals, and then nils.
+pub fn Stack.push_values(edit self, count: Size, locals: [Int]) {
+  require locals.size <= count
+
+  for local in locals { @words.push(@local(local)) }
+  @words.grow_by(count - locals.size, nil)
+}
+
 // Starts a frame whose first locals are copies of the running frame's `arguments`.
 pub fn Stack.push_frame(edit self, local_count: Size, arguments: [Int]) {
-  require arguments.size <= local_count
-
   callee = Frame { base: @words.size, local_count }
-  for argument in arguments { @words.push(@local(argument)) }
-  @words.grow_by(local_count - arguments.size, nil)
+  @push_values(local_count, arguments)
   @callers.push(@running)
   @running = callee
 }

@@ -72,12 +72,12 @@ fn Pair.run(edit self, step: Step) {
       @model.local(into) = @model.local(from)
     }
     :allocate(into, site, field_count) => {
-      @memory.allocate(into, @sites[site], field_count)
       @allocate_in_model(into, site, nils(field_count))
+      @memory.allocate(into, @sites[site], field_count)
     }
     :construct(into, site, fields) => {
-      @memory.construct(into, @sites[site], fields)
       @allocate_in_model(into, site, @values(fields))
+      @memory.construct(into, @sites[site], fields)
     }
     :load(into, object, field) => match @field_owner(object, field) {
       some(id) => {
@@ -114,8 +114,10 @@ fn Pair.run(edit self, step: Step) {
 
 fn Pair.values(self, locals: [Local]) -> List<Value> { locals.map(local => @model.local(local)) }
 
-fn Pair.allocate_in_model(edit self, into: Local, tag: Int, take fields: List<Value>) {
-  @model.allocate(into, Object { tag, home: @model.depth(), fields })
+// The model is told which sites are pretenured. placement.tests checks that choice.
+fn Pair.allocate_in_model(edit self, into: Local, site: SiteNumber, take fields: List<Value>) {
+  home = if @memory.is_pretenured(@sites[site]) { plain.heap } else { @model.depth() }
+  @model.allocate(into, Object { tag: site, home, fields })
 }
 
 // The model's object in a local, if it's one that has this field.
@@ -195,6 +197,19 @@ const tight = Options { repair_words: 0, collect_after_words: 0 }
 test "a long, tangled program agrees with the model" (seed: u64, is_tight: Bool) {
   set_time_limit(120s)
   var rng = random.new(seed), pair = Pair(if is_tight { tight } else { Options {} })
+  for _ in 0..500 { pair.run(random_step(edit rng)) }
+  pair.unwind()
+}
+
+test "a program with a pretenured site agrees with the model" (seed: u64, is_tight: Bool) {
+  set_time_limit(120s)
+  var rng = random.new(seed), pair = Pair(if is_tight { tight } else { Options {} })
+  for _ in 0..32 {
+    pair.run(:allocate(0, 0, 0))
+    pair.run(:store_global(0, 0))
+  }
+
+  expect pair.memory.is_pretenured(pair.sites[0])
   for _ in 0..500 { pair.run(random_step(edit rng)) }
   pair.unwind()
 }
