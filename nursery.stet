@@ -54,6 +54,10 @@ pub data Options {
   // Whether a site whose objects keep escaping allocates straight in the heap.
   pretenure: Bool = true,
 
+  // An object that would take its frame past this many words starts in the heap. A frame's garbage
+  // stays until it returns, so without a bound, a long loop in one call would fill memory.
+  frame_words: Size = 1 << 16,
+
   // An eviction repairs the references in at most this many words at the top of the stack. Without
   // a bound, evicting n objects one at a time from a deep stack would take n^2 steps.
   repair_words: Size = 128,
@@ -180,7 +184,7 @@ inline fn Memory.add_object(
   fields: [Local],
 ) {
   header = Word.header(site.index, field_count)
-  if @is_pretenured(site) {
+  if @is_pretenured(site) or @stack.frame_size() + 1 + field_count > @options.frame_words {
     @add_heap_object(into, header, fields)
     return
   }

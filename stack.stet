@@ -20,6 +20,9 @@ pub fn Stack.local(self, local: Int) -> edit Word {
   @words[@running.base + local]
 }
 
+// The words in the running frame.
+pub fn Stack.frame_size(self) -> Int { @words.size - @running.base }
+
 // Pushes `count` words: copies of the given locals, and then nils.
 pub fn Stack.push_values(edit self, count: Size, locals: [Int]) {
   require locals.size <= count

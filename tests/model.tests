@@ -31,14 +31,21 @@ type Step =
   | store_global(GlobalNumber, Local)
   | collect
 
-type Pair { memory: Memory, model: Model, sites: List<Site>, globals: List<Global> }
+type Pair {
+  memory: Memory,
+  model: Model,
+  sites: List<Site>,
+  globals: List<Global>,
+  frame_words: Int,
+  frame_sizes: List<Int> = [local_count],
+}
 
 fn Pair.new(options: Options) -> Pair {
   var memory = Memory(local_count, options)
   sites = List.filled_by(site_count, tag => memory.new_site(tag))
   globals = List.filled_by(global_count, _ => memory.new_global())
   model = Model { frames: [nils(local_count)], globals: nils(global_count) }
-  Pair { memory, model, sites, globals }
+  Pair { memory, model, sites, globals, frame_words: options.frame_words }
 }
 
 fn nils(count: Size) -> List<Value> { List.filled(count, Value.nil) }
@@ -48,15 +55,18 @@ fn Pair.run(edit self, step: Step) {
     :enter(arguments) => {
       @memory.enter(local_count, arguments)
       @model.frames.push(@values(arguments) + nils(local_count - arguments.size))
+      @frame_sizes.push(local_count)
     }
     :leave => if @model.depth() > 0 {
       @memory.leave()
       @model.leave(:nil)
+      @frame_sizes.pop()
     }
     :leave_with(into, from) => if @model.depth() > 0 {
       @memory.leave_with(into, from)
       value = @model.local(from)
       @model.leave(value)
+      @frame_sizes.pop()
       @model.local(into) = value
     }
     :set_nil(into) => {
@@ -116,7 +126,10 @@ fn Pair.values(self, locals: [Local]) -> List<Value> { locals.map(local => @mode
 
 // The model is told which sites are pretenured. placement.tests checks that choice.
 fn Pair.allocate_in_model(edit self, into: Local, site: SiteNumber, take fields: List<Value>) {
-  home = if @memory.is_pretenured(@sites[site]) { plain.heap } else { @model.depth() }
+  grown_size = @frame_sizes[@model.depth()] + 1 + fields.size
+  is_in_frame = grown_size <= @frame_words and not @memory.is_pretenured(@sites[site])
+  if is_in_frame { @frame_sizes[@model.depth()] = grown_size }
+  home = if is_in_frame { @model.depth() } else { plain.heap }
   @model.allocate(into, Object { tag: site, home, fields })
 }
 
@@ -129,7 +142,7 @@ fn Pair.field_owner(self, object: Local, field: Int) -> Int? {
 // Walks all that the running frame and the globals reach. It works on a copy of the Memory, in a
 // frame with a local for each reference that it finds.
 fn Pair.compare(self) {
-  expect @memory.depth() == @model.depth()
+  expect @memory.depth() == @model.depth() and @memory.stack_words() == @frame_sizes.sum()
   var memory = copy @memory, expected = @values([0, 1, 2, 3]) + @model.globals
   memory.enter(expected.size + @model.objects.sum(object => object.fields.size), [0, 1, 2, 3])
   for at, global in @globals { memory.load_global(local_count + at, global) }
@@ -192,7 +205,7 @@ fn random_step(edit rng: random.Rng) -> Step {
   }
 }
 
-const tight = Options { repair_words: 0, collect_after_words: 0 }
+const tight = Options { frame_words: 20, repair_words: 0, collect_after_words: 0 }
 
 test "a long, tangled program agrees with the model" (seed: u64, is_tight: Bool) {
   set_time_limit(120s)
@@ -205,8 +218,9 @@ test "a program with a pretenured site agrees with the model" (seed: u64, is_tig
   set_time_limit(120s)
   var rng = random.new(seed), pair = Pair(if is_tight { tight } else { Options {} })
   for _ in 0..32 {
+    pair.run(:enter([]))
     pair.run(:allocate(0, 0, 0))
-    pair.run(:store_global(0, 0))
+    pair.run(:leave_with(0, 0))
   }
 
   expect pair.memory.is_pretenured(pair.sites[0])

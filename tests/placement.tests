@@ -81,3 +81,25 @@ test "pretenuring can be turned off" {
   make_calls(edit memory, site, 100, period: 1)
   expect memory.counts(site) == Counts { in_frame: 100, evicted: 100, in_heap: 0 }
 }
+
+test "an object starts in the heap only if its frame has no room for it" {
+  var memory = Memory(1, Options { frame_words: 10 })
+  site = memory.new_site()
+  memory.allocate(0, site, 9)
+  expect memory.location(0) == :heap
+  memory.allocate(0, site, 8)
+  expect memory.location(0) == :frame(0)
+  memory.allocate(0, site, 0)
+  expect memory.location(0) == :heap
+
+  memory.enter(1, [])
+  memory.allocate(0, site, 0)
+  expect memory.location(0) == :frame(1)
+}
+
+test "a loop that never returns runs in bounded memory" {
+  var memory = Memory(1, Options { frame_words: 100, collect_after_words: 100 })
+  site = memory.new_site()
+  for _ in 0..10_000 { memory.allocate(0, site, 2) }
+  expect memory.stack_words() == 100 and memory.heap_words() <= 103
+}
