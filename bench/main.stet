@@ -1,0 +1,130 @@
+// Times the package on loads that suit it and on loads that don't. Each load checks its answer.
+
+import nursery { Memory, Options, Site }
+
+// Every frame here has these locals.
+const object = 0
+const other = 1
+const scratch = 2
+const local_count = 3
+
+// Each call builds a pair. It returns the pair if `is_escaping`, and otherwise a number from it.
+fn pairs(edit memory: Memory, site: Site, count: Int, is_escaping: Bool) -> Bool {
+  var total = 0
+  for number in 0..count {
+    memory.set_number(scratch, number)
+    memory.enter(local_count, [scratch])
+    memory.construct(object, site, [object, object])
+    if not is_escaping { memory.load(object, object, 1) }
+    memory.leave_with(object, object)
+    if is_escaping { memory.load(object, object, 1) }
+    total += memory.number(object)
+  }
+
+  total == count * (count - 1) / 2
+}
+
+// Builds complete binary trees from the leaves up, so every node escapes.
+fn trees(edit memory: Memory, site: Site, count: Int, height: Int) -> Bool {
+  for _ in 0..count {
+    build_tree(edit memory, site, object, height)
+    if count_nodes(edit memory, object) != 2.pow(height + 1) - 1 { return false }
+  }
+
+  true
+}
+
+fn build_tree(edit memory: Memory, site: Site, into: Int, height: Int) {
+  claim terminates
+
+  memory.enter(local_count, [])
+  if height > 0 {
+    build_tree(edit memory, site, object, height - 1)
+    build_tree(edit memory, site, other, height - 1)
+  }
+
+  memory.construct(object, site, [object, other])
+  memory.leave_with(into, object)
+}
+
+fn count_nodes(edit memory: Memory, tree: Int) -> Int {
+  if memory.kind(tree) is :nil { return 0 }
+  memory.enter(local_count, [tree])
+  var count = 1
+  for child in 0..2 {
+    memory.load(other, object, child)
+
+    // allow(may-not-terminate): the trees come from build_tree, so they have no cycles
+    count += count_nodes(edit memory, other)
+  }
+
+  memory.leave()
+  count
+}
+
+// The worst case for repairs: each frame of a deep stack has an object, and the youngest frame
+// evicts them one at a time.
+fn deep_escapes(edit memory: Memory, site: Site, depth: Int) -> Bool {
+  global = memory.new_global()
+  for _ in 0..depth {
+    memory.enter(local_count, [object])
+    memory.allocate(other, site, 1)
+    memory.construct(object, site, [other, object])
+  }
+
+  while memory.kind(object) is :object {
+    memory.load(other, object, 0)
+    memory.store_global(global, other)
+    memory.load(object, object, 1)
+  }
+
+  memory.counts(site).evicted == depth
+}
+
+fn measure<E>(name: Str, options: Options, load: fn(edit Memory, Site) -> Bool fails E) fails E {
+  var memory = Memory(local_count, options)
+  site = memory.new_site()
+  start = Clock.monotonic()
+  if not load(edit memory, site) { panic("a load got the wrong answer") }
+  elapsed = Clock.monotonic() - start
+
+  counts = memory.counts(site)
+  objects = counts.in_frame + counts.in_heap
+  nanoseconds = (elapsed.float_seconds() * 1e9 / F64(objects)).to_fixed(1)
+  print_row(name, [nanoseconds, "{objects}", "{counts.evicted}", "{memory.collection_count()}"])
+}
+
+fn print_row(name: Str, cells: [Text]) {
+  Console.print(name.pad_end(32) + cells.map(cell => cell.pad_start(12)).join(""))
+}
+
+fn main() {
+  usual = Options {}
+  evicting = Options { pretenure: false }
+  heap_only = Options { frame_words: 0 }
+  calls = 20_000_000
+
+  print_row("", ["ns/object", "objects", "evicted", "collections"])
+  measure("temporary pairs", usual, (edit memory, site) => pairs(edit memory, site, calls, false))
+  measure(
+    "  all in the heap",
+    heap_only,
+    (edit memory, site) => pairs(edit memory, site, calls, false),
+  )
+  measure("returned pairs", usual, (edit memory, site) => pairs(edit memory, site, calls, true))
+  measure(
+    "  without pretenuring",
+    evicting,
+    (edit memory, site) => pairs(edit memory, site, calls, true),
+  )
+  measure(
+    "trees of 2 million nodes",
+    usual,
+    (edit memory, site) => trees(edit memory, site, 10, 20),
+  )
+  measure(
+    "escapes from a million frames",
+    usual,
+    (edit memory, site) => deep_escapes(edit memory, site, 1_000_000),
+  )
+}
