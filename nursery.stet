@@ -7,6 +7,7 @@
 
 pub module
 
+import hint
 import ./collector
 import ./eviction
 import ./sites { SiteRecord }
@@ -101,7 +102,7 @@ pub fn Memory.new_global(edit self) -> Global {
 // Calls and returns
 
 // Starts a callee's frame. Its first locals are copies of `arguments`, and the rest are nil.
-pub fn Memory.enter(edit self, local_count: Size, arguments: [Local]) {
+pub inline fn Memory.enter(edit self, local_count: Size, arguments: [Local]) {
   require arguments.size <= local_count
 
   @stack.push_frame(local_count, arguments)
@@ -124,6 +125,7 @@ pub fn Memory.leave_with(edit self, into: Local, from: Local) {
 
 // The frame is popped before the repair, so there's nothing to scan unless an older object moved.
 fn Memory.leave_evicting(edit self, into: Local, value: Word) {
+  hint.no_inline()
   moved = eviction.evict(value, edit @stack.words, edit @heap, edit @sites)
   @stack.pop_frame()
   @stack.repair(moved.lowest, @options.repair_words)
@@ -171,7 +173,7 @@ pub fn Memory.allocate(edit self, into: Local, site: Site, field_count: FieldCou
 }
 
 // Allocates an object whose fields are copies of the given locals, which may include `into`.
-pub fn Memory.construct(edit self, into: Local, site: Site, fields: [Local]) {
+pub inline fn Memory.construct(edit self, into: Local, site: Site, fields: [Local]) {
   @add_object(into, site, fields.size, fields)
 }
 
@@ -199,7 +201,7 @@ inline fn Memory.add_object(
 fn Memory.add_heap_object(edit self, into: Local, header: Word, fields: [Local]) {
   address = @heap.size
   @heap.push(header)
-  @heap.grow_by(header.field_count(), nil)
+  for _ in 0..header.field_count() { @heap.push(nil) }
   for field, local in fields { @heap[address + 1 + field] = @off_stack(@stack.local(local)) }
   @sites[header.site()].note_heap_allocation()
   @stack.local(into) = Word.in_heap(address)
@@ -319,12 +321,13 @@ fn field_slot(words: [Word], object: Word, field: Int) -> Int fails Fault {
 }
 
 // Returns the value in a form that the heap or a global can hold, evicting it if need be.
-fn Memory.off_stack(edit self, value: Word) -> Word {
+inline fn Memory.off_stack(edit self, value: Word) -> Word {
   if value.is_in_stack() { @evict(value) } else { value }
 }
 
 // Moves a stack object to the heap, with all that it reaches, and returns its new reference.
 fn Memory.evict(edit self, value: Word) -> Word {
+  hint.no_inline()
   moved = eviction.evict(value, edit @stack.words, edit @heap, edit @sites)
   @stack.repair(moved.lowest, @options.repair_words)
   moved.reference

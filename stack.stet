@@ -24,15 +24,17 @@ pub fn Stack.local(self, local: Int) -> edit Word {
 pub fn Stack.frame_size(self) -> Int { @words.size - @running.base }
 
 // Pushes `count` words: copies of the given locals, and then nils.
-pub fn Stack.push_values(edit self, count: Size, locals: [Int]) {
+pub inline fn Stack.push_values(edit self, count: Size, locals: [Int]) {
   require locals.size <= count
 
   for local in locals { @words.push(@local(local)) }
-  @words.grow_by(count - locals.size, nil)
+
+  // There are usually only a few, and for those a loop is much faster than a call to grow_by.
+  for _ in locals.size..count { @words.push(nil) }
 }
 
 // Starts a frame whose first locals are copies of the running frame's `arguments`.
-pub fn Stack.push_frame(edit self, local_count: Size, arguments: [Int]) {
+pub inline fn Stack.push_frame(edit self, local_count: Size, arguments: [Int]) {
   callee = Frame { base: @words.size, local_count }
   @push_values(local_count, arguments)
   @callers.push(@running)
