@@ -7,6 +7,7 @@
 
 pub module
 
+import cost
 import hint
 import ./collector
 import ./eviction
@@ -105,15 +106,34 @@ pub fn Memory.new_global(edit self) -> Global {
 pub inline fn Memory.enter(edit self, local_count: Size, arguments: [Local]) {
   require arguments.size <= local_count
 
+  // Passing an object down never evicts it: nothing changes but that there's a new frame.
+  claim identical(self, Memory { ..old self, stack: @stack })
+  claim @stack.words[..old @stack.words.size] == old @stack.words
+  claim @depth() == (old self).depth() + 1 and @stack.running.base == (old self).stack_words()
+
   @stack.push_frame(local_count, arguments)
 }
 
 // Returns to the caller with no result. It panics in the outermost frame.
-pub fn Memory.leave(edit self) { @stack.pop_frame() }
+pub fn Memory.leave(edit self) {
+  claim identical(self, Memory { ..old self, stack: @stack })
+  claim @stack.words == (old @stack.words).first_items(old @stack.running.base)
+  claim never allocates
+  claim cost.steps() <= 1
+
+  @stack.pop_frame()
+}
 
 // Returns the callee's local `from` to the caller's local `into`. An object of the callee's own
 // frame is evicted, and one from an older frame stays there. It panics in the outermost frame.
 pub fn Memory.leave_with(edit self, into: Local, from: Local) {
+  spec returned = (old @stack).local(from)
+
+  claim if not returned.is_in_stack() or returned.address() < old @stack.running.base {
+    identical(self, Memory { ..old self, stack: @stack })
+      and @stack_words() == old @stack.running.base
+  }
+
   value = @stack.local(from)
   if value.is_in_stack() and value.address() >= @stack.running.base {
     @leave_evicting(into, value)
@@ -210,6 +230,8 @@ fn Memory.add_heap_object(edit self, into: Local, header: Word, fields: [Local])
 
 // into = object[field]
 pub fn Memory.load(edit self, into: Local, object: Local, field: Int) fails Fault {
+  claim if fails { identical(self, old self) }
+
   source = @object_in(object)
   @stack.local(into) = if source.is_in_stack() {
     @stack.words[field_slot(@stack.words, source, field)]
@@ -220,6 +242,8 @@ pub fn Memory.load(edit self, into: Local, object: Local, field: Int) fails Faul
 
 // object[field] = from. The value is evicted if `object` is in the heap or in an older frame.
 pub fn Memory.store(edit self, object: Local, field: Int, from: Local) fails Fault {
+  claim if fails { identical(self, old self) }
+
   target = @object_in(object)
   value = @stack.local(from)
   if target.is_in_heap() {
