@@ -1,12 +1,24 @@
 // A copying collector for the heap. Its work depends on what's alive, and not on the garbage.
 
 import ./stack { Stack }
-import ./word { Word, forward }
+import ./word { Word, avoids_stack, forward, only_forwarded }
 
 // Copies each object in `from` that a local or a global can reach to `to`, and updates the
 // references to it.
 pub fn collect(edit stack: Stack, edit globals: [Word], edit from: [Word], edit to: List<Word>) {
+  claim stack.is_forwarded_from(old stack)
+  claim if avoids_stack(old from) and avoids_stack(old to) {
+    avoids_stack(from) and avoids_stack(to)
+  }
+
+  claim only_forwarded(old globals, globals)
+
   for edit value in globals {
+    invariant only_forwarded(old globals, globals)
+    invariant if avoids_stack(old from) and avoids_stack(old to) {
+      avoids_stack(from) and avoids_stack(to)
+    }
+
     if value.is_in_heap() { value = forward(value.address(), edit from, edit to) }
   }
 
@@ -14,6 +26,10 @@ pub fn collect(edit stack: Stack, edit globals: [Word], edit from: [Word], edit 
 
   var scan = 0
   while scan < to.size {
+    invariant if avoids_stack(old from) and avoids_stack(old to) {
+      avoids_stack(from) and avoids_stack(to)
+    }
+
     value = to[scan]
     if value.is_in_heap() { to[scan] = forward(value.address(), edit from, edit to) }
     scan += 1
@@ -30,12 +46,27 @@ data Span { start: Int, size: Int }
 // Dead objects and forwarding addresses are left with stale heap addresses. Nothing that's alive
 // refers to either once this is done, so those are never followed.
 fn trace_stack(edit stack: Stack, edit from: [Word], edit to: List<Word>) {
+  claim stack.is_forwarded_from(old stack)
+  claim if avoids_stack(old from) and avoids_stack(old to) {
+    avoids_stack(from) and avoids_stack(to)
+  }
+
   var is_reached = List.filled(stack.words.size, false)
   var pending = stack.callers.map(frame => Span { start: frame.base, size: frame.local_count })
   pending.push(Span { start: stack.running.base, size: stack.running.local_count })
 
   while pending.pop() is some(span) {
+    invariant stack.is_forwarded_from(old stack)
+    invariant if avoids_stack(old from) and avoids_stack(old to) {
+      avoids_stack(from) and avoids_stack(to)
+    }
+
     for slot in span.start..span.start + span.size {
+      invariant stack.is_forwarded_from(old stack)
+      invariant if avoids_stack(old from) and avoids_stack(old to) {
+        avoids_stack(from) and avoids_stack(to)
+      }
+
       value = stack.resolve(stack.words[slot])
       address = value.address()
       if value.is_in_heap() {

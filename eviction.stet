@@ -1,7 +1,7 @@
 // Moves an escaping object out of the stack.
 
 import ./sites { SiteRecord }
-import ./word { Word }
+import ./word { Word, avoids_stack, only_forwarded }
 
 // `reference` is where the escaping object is now. `lowest` is the lowest stack address that an
 // object left, or the stack's size if none did.
@@ -18,9 +18,17 @@ pub fn evict(
   edit heap: List<Word>,
   edit sites: [SiteRecord],
 ) -> Eviction {
+  claim result.reference.is_in_heap() and only_forwarded(old stack, stack)
+  claim if avoids_stack(old heap) { avoids_stack(heap) }
+
   var scan = heap.size, lowest: Int = stack.size
   reference = move_out(root.address(), edit stack, edit heap, edit sites, edit lowest)
   while scan < heap.size {
+    invariant scan <= heap.size and only_forwarded(old stack, stack)
+    invariant if avoids_stack(old heap) {
+      every at in 0..scan { not heap[at].is_in_stack() }
+    }
+
     if heap[scan].is_in_stack() {
       address = heap[scan].address()
       heap[scan] = move_out(address, edit stack, edit heap, edit sites, edit lowest)

@@ -13,7 +13,7 @@ import ./collector
 import ./eviction
 import ./sites { SiteRecord }
 import ./stack { Stack }
-import ./word { SiteIndex, Word, nil }
+import ./word { SiteIndex, Word, avoids_stack, nil }
 
 // A signed integer of 63 bits.
 pub type Number = word.Number
@@ -80,9 +80,19 @@ pub type Memory {
   collect_at: Int,
   collections: Int = 0,
 }
+  claim every method {
+    if (old self).is_sound() { @is_sound() }
+  }
+
+// Neither the heap, a global nor an older frame points into a younger frame.
+pub spec fn Memory.is_sound(self) -> Bool {
+  @stack.is_sound() and avoids_stack(@heap) and avoids_stack(@globals) and @spare_heap.size == 0
+}
 
 // Starts with one frame, which never returns. Its locals are nil.
 pub fn Memory.new(local_count: Size, options: Options = Options {}) -> Memory {
+  claim result.is_sound()
+
   Memory { options, stack: Stack.new(local_count), collect_at: options.collect_after_words }
 }
 
@@ -219,6 +229,8 @@ inline fn Memory.add_object(
 }
 
 fn Memory.add_heap_object(edit self, into: Local, header: Word, fields: [Local]) {
+  proved require not header.is_in_stack()
+
   address = @heap.size
   @heap.push(header)
   for _ in 0..header.field_count() { @heap.push(nil) }

@@ -1,7 +1,7 @@
 // The simulated call stack. Each frame has its locals first, and then the objects that it has
 // allocated. Only the running frame grows, so a younger frame is always at higher addresses.
 
-import ./word { Word, nil }
+import ./word { Word, nil, only_forwarded }
 
 pub data Frame { base: Size, local_count: Size }
 
@@ -62,6 +62,11 @@ pub fn Stack.frame_base(self, address: Int) -> Size {
 
 // Whether the object at `address` is in a younger frame than the word at `slot`.
 pub fn Stack.is_younger(self, address: Int, slot: Int) -> Bool {
+  claim if @has_ordered_frames() and not result {
+    not slot < @running.base <= address
+      and every frame in @callers { not slot < frame.base <= address }
+  }
+
   address > slot and @frame_base(address) > slot
 }
 
@@ -76,8 +81,38 @@ pub fn Stack.resolve(self, value: Word) -> Word {
 // left. Only that object's frame and the younger ones can have any. It looks at no more than the
 // top `max_words` of the stack, and a reference below those goes on using the forwarding address.
 pub fn Stack.repair(edit self, lowest: Int, max_words: Size) {
+  claim @is_forwarded_from(old self)
+
   if lowest >= @words.size { return }
   for slot in max(@frame_base(lowest), @words.size - max_words)..@words.size {
+    invariant @is_forwarded_from(old self)
+
     @words[slot] = @resolve(@words[slot])
   }
+}
+
+// None of the first `end` words refers to a stack address beyond them.
+pub spec fn points_below(words: [Word], end: Int) -> Bool {
+  end <= words.size and every slot in 0..end {
+    if words[slot].is_in_stack() { words[slot].address() < end }
+  }
+}
+
+// No frame points into a younger one, or into one that has returned.
+pub spec fn Stack.is_sound(self) -> Bool {
+  @has_ordered_frames()
+    and points_below(@words, @words.size)
+    and points_below(@words, @running.base)
+    and every frame in @callers { points_below(@words, frame.base) }
+}
+
+pub spec fn Stack.has_ordered_frames(self) -> Bool {
+  (every frame in @callers { frame.base <= @running.base }) and every young in 0..@callers.size {
+    every older in 0..young { @callers[older].base <= @callers[young].base }
+  }
+}
+
+// The frames are the same, and each word is as it was or has become a heap reference.
+pub spec fn Stack.is_forwarded_from(self, before: Stack) -> Bool {
+  @running == before.running and @callers == before.callers and only_forwarded(before.words, @words)
 }

@@ -63,6 +63,12 @@ pub fn Word.field_count(self) -> Int { @bits >> 31 }
 // Copies the object at `address` to the end of `heap`, and leaves a forwarding address in its
 // place. Returns that address, which is all there is to do if the object has already moved.
 pub fn forward(address: Int, edit from: [Word], edit heap: List<Word>) -> Word {
+  claim result.is_in_heap() and only_forwarded(old from, from)
+  claim heap.size >= old heap.size and every at in 0..old heap.size { heap[at] == (old heap)[at] }
+  claim if avoids_stack(old from) and avoids_stack(old heap) {
+    avoids_stack(from) and avoids_stack(heap)
+  }
+
   header = from[address]
   if header.is_in_heap() { return header }
 
@@ -70,4 +76,14 @@ pub fn forward(address: Int, edit from: [Word], edit heap: List<Word>) -> Word {
   heap.extend(from[address..address + 1 + header.field_count()])
   from[address] = moved
   moved
+}
+
+pub spec fn avoids_stack(words: [Word]) -> Bool {
+  every value in words { not value.is_in_stack() }
+}
+
+// Each word is either as it was, or has become a heap reference.
+pub spec fn only_forwarded(before: [Word], after: [Word]) -> Bool {
+  after.size == before.size
+    and every at, value in after { value == before[at] or value.is_in_heap() }
 }
