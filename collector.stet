@@ -14,7 +14,6 @@ pub fn collect(edit stack: Stack, edit globals: [Word], edit from: [Word], edit 
   claim only_forwarded(old globals, globals)
 
   for edit value in globals {
-    invariant only_forwarded(old globals, globals)
     invariant if avoids_stack(old from) and avoids_stack(old to) {
       avoids_stack(from) and avoids_stack(to)
     }
@@ -26,10 +25,6 @@ pub fn collect(edit stack: Stack, edit globals: [Word], edit from: [Word], edit 
 
   var scan = 0
   while scan < to.size {
-    invariant if avoids_stack(old from) and avoids_stack(old to) {
-      avoids_stack(from) and avoids_stack(to)
-    }
-
     value = to[scan]
     if value.is_in_heap() { to[scan] = forward(value.address(), edit from, edit to) }
     scan += 1
@@ -56,17 +51,11 @@ fn trace_stack(edit stack: Stack, edit from: [Word], edit to: List<Word>) {
   pending.push(Span { start: stack.running.base, size: stack.running.local_count })
 
   while pending.pop() is some(span) {
-    invariant stack.is_forwarded_from(old stack)
     invariant if avoids_stack(old from) and avoids_stack(old to) {
       avoids_stack(from) and avoids_stack(to)
     }
 
     for slot in span.start..span.start + span.size {
-      invariant stack.is_forwarded_from(old stack)
-      invariant if avoids_stack(old from) and avoids_stack(old to) {
-        avoids_stack(from) and avoids_stack(to)
-      }
-
       value = stack.resolve(stack.words[slot])
       address = value.address()
       if value.is_in_heap() {

@@ -85,8 +85,6 @@ pub fn Stack.repair(edit self, lowest: Int, max_words: Size) {
 
   if lowest >= @words.size { return }
   for slot in max(@frame_base(lowest), @words.size - max_words)..@words.size {
-    invariant @is_forwarded_from(old self)
-
     @words[slot] = @resolve(@words[slot])
   }
 }
