@@ -7,8 +7,6 @@
 
 pub module
 
-import cost
-import hint
 import ./collector
 import ./eviction
 import ./sites { SiteRecord }
@@ -129,7 +127,7 @@ pub fn Memory.leave(edit self) {
   claim identical(self, Memory { ..old self, stack: @stack })
   claim @stack.words == (old @stack.words).first_items(old @stack.running.base)
   claim never allocates
-  claim cost.steps() <= 1
+  claim never frees
 
   @stack.pop_frame()
 }
@@ -155,7 +153,6 @@ pub fn Memory.leave_with(edit self, into: Local, from: Local) {
 
 // The frame is popped before the repair, so there's nothing to scan unless an older object moved.
 fn Memory.leave_evicting(edit self, into: Local, value: Word) {
-  hint.no_inline()
   moved = eviction.evict(value, edit @stack.words, edit @heap, edit @sites)
   @stack.pop_frame()
   @stack.repair(moved.lowest, @options.repair_words)
@@ -363,7 +360,6 @@ inline fn Memory.off_stack(edit self, value: Word) -> Word {
 
 // Moves a stack object to the heap, with all that it reaches, and returns its new reference.
 fn Memory.evict(edit self, value: Word) -> Word {
-  hint.no_inline()
   moved = eviction.evict(value, edit @stack.words, edit @heap, edit @sites)
   @stack.repair(moved.lowest, @options.repair_words)
   moved.reference
