@@ -134,7 +134,7 @@ pub fn Memory.leave(edit self) {
 
 // Returns the callee's local `from` to the caller's local `into`. An object of the callee's own
 // frame is evicted, and one from an older frame stays there. It panics in the outermost frame.
-pub fn Memory.leave_with(edit self, into: Local, from: Local) {
+pub inline fn Memory.leave_with(edit self, into: Local, from: Local) {
   spec returned = (old @stack).local(from)
 
   claim if not returned.is_in_stack() or returned.address() < old @stack.running.base {
@@ -225,7 +225,7 @@ inline fn Memory.add_object(
   @stack.local(into) = object
 }
 
-fn Memory.add_heap_object(edit self, into: Local, header: Word, fields: [Local]) {
+inline fn Memory.add_heap_object(edit self, into: Local, header: Word, fields: [Local]) {
   proved require not header.is_in_stack()
 
   address = @heap.size
@@ -238,7 +238,7 @@ fn Memory.add_heap_object(edit self, into: Local, header: Word, fields: [Local])
 }
 
 // into = object[field]
-pub fn Memory.load(edit self, into: Local, object: Local, field: Int) fails Fault {
+pub inline fn Memory.load(edit self, into: Local, object: Local, field: Int) fails Fault {
   claim if fails { identical(self, old self) }
 
   source = @object_in(object)

@@ -45,7 +45,10 @@ pub inline fn Stack.push_frame(edit self, local_count: Size, arguments: [Int]) {
 pub fn Stack.pop_frame(edit self) {
   caller = @callers.pop() else panic("the outermost frame has no caller to return to")
   @words.truncate(@running.base)
-  @running = caller
+
+  // Copying the record whole would read its two recent writes with one wide load, which stalls.
+  @running.base = caller.base
+  @running.local_count = caller.local_count
 }
 
 // The depth of the frame that contains `address`. An empty frame shares its base with the next one,
