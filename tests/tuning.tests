@@ -1,0 +1,254 @@
+// Runs programs on a Memory and on the untuned one, and compares every answer and measurement.
+
+import nursery { Global, Memory, Options, Site }
+import random
+import ./untuned { Description, Object, Untuned }
+
+const site_count = 3
+const global_count = 2
+
+type Both { tuned: Memory, untuned: Untuned, sites: List<Site> = [], globals: List<Global> = [] }
+
+fn Both.new(options: Options) -> Both {
+  var both = Both { tuned: Memory(3, options), untuned: Untuned(3, options) }
+  for tag in 0..site_count {
+    both.sites.push(both.tuned.new_site(tag))
+    both.untuned.new_site(tag)
+  }
+
+  for _ in 0..global_count {
+    both.globals.push(both.tuned.new_global())
+    both.untuned.new_global()
+  }
+
+  both
+}
+
+type Step =
+  | enter(Int, List<Int>)
+  | leave
+  | leave_with(Int, Int)
+  | set_nil(Int)
+  | set_number(Int, Int)
+  | assign(Int, Int)
+  | allocate(Int, Int, Int)
+  | construct(Int, Int, List<Int>)
+  | load(Int, Int, Int)
+  | store(Int, Int, Int)
+  | load_global(Int, Int)
+  | store_global(Int, Int)
+  | collect
+
+fn run_tuned(edit memory: Memory, sites: [Site], globals: [Global], step: Step) {
+  match step {
+    :enter(local_count, arguments) => memory.enter(local_count, arguments)
+    :leave => memory.leave()
+    :leave_with(into, from) => memory.leave_with(into, from)
+    :set_nil(into) => memory.set_nil(into)
+    :set_number(into, number) => memory.set_number(into, number)
+    :assign(into, from) => memory.assign(into, from)
+    :allocate(into, site, field_count) => memory.allocate(into, sites[site], field_count)
+    :construct(into, site, fields) => memory.construct(into, sites[site], fields)
+    :load(into, object, field) => memory.load(into, object, field)
+    :store(object, field, from) => memory.store(object, field, from)
+    :load_global(into, global) => memory.load_global(into, globals[global])
+    :store_global(global, from) => memory.store_global(globals[global], from)
+    :collect => memory.collect()
+  }
+}
+
+fn run_untuned(edit memory: Untuned, step: Step) {
+  match step {
+    :enter(local_count, arguments) => memory.enter(local_count, arguments)
+    :leave => memory.leave()
+    :leave_with(into, from) => memory.leave_with(into, from)
+    :set_nil(into) => memory.set_nil(into)
+    :set_number(into, number) => memory.set_number(into, number)
+    :assign(into, from) => memory.assign(into, from)
+    :allocate(into, site, field_count) => memory.construct(into, site, field_count, [])
+    :construct(into, site, fields) => memory.construct(into, site, fields.size, fields)
+    :load(into, object, field) => memory.load(into, object, field)
+    :store(object, field, from) => memory.store(object, field, from)
+    :load_global(into, global) => memory.load_global(into, global)
+    :store_global(global, from) => memory.store_global(global, from)
+    :collect => memory.collect()
+  }
+}
+
+fn describe(memory: Memory, local: Int) -> Description {
+  match memory.kind(local) {
+    :nil => :nil
+    :number => :number(memory.number(local))
+    :object => :object(Object {
+      tag: memory.tag(local),
+      field_count: memory.field_count(local),
+      location: memory.location(local),
+    })
+  }
+}
+
+fn Both.run(edit self, step: Step) {
+  var fault: nursery.Fault? = none, expected_fault: nursery.Fault? = none
+  run_tuned(edit @tuned, @sites, @globals, step) catch problem { fault = problem }
+  run_untuned(edit @untuned, step) catch problem { expected_fault = problem }
+  expect fault == expected_fault
+  expect @tuned.depth() == @untuned.depth() and @tuned.stack_words() == @untuned.stack_words()
+  expect @tuned.heap_words() == @untuned.heap_words()
+  expect @tuned.collection_count() == @untuned.collection_count
+  for index, site in @sites {
+    expect @tuned.counts(site) == @untuned.counts(index)
+    expect @tuned.is_pretenured(site) == @untuned.is_pretenured(index)
+  }
+
+  for local in 0..@untuned.local_count() {
+    expect describe(@tuned, local) == @untuned.describe(local)
+    expect @tuned.is_same(0, local) == @untuned.is_same(0, local)
+  }
+}
+
+// Reads all that a local reaches in at most `depth` steps.
+fn Both.walk(edit self, local: Int, depth: Int) {
+  :object(object) = @untuned.describe(local) else return
+  if depth == 0 { return }
+  @run(:enter(3, [local]))
+  for field in 0..object.field_count {
+    @run(:load(1, 0, field))
+    @walk(1, depth - 1)
+  }
+
+  @run(:leave)
+}
+
+// Builds a tree from the leaves up.
+fn Both.build_tree(edit self, into: Int, height: Int) {
+  @run(:enter(2, []))
+  if height > 0 {
+    @build_tree(0, height - 1)
+    @build_tree(1, height - 1)
+  }
+
+  @run(:construct(0, 0, [0, 1]))
+  @run(:leave_with(into, 0))
+}
+
+fn Both.fibonacci(edit self, argument: Int, n: Int) {
+  @run(:enter(4, [argument]))
+  @run(:load(1, 0, 0))
+  for smaller in max(n - 2, 0)..n {
+    @run(:set_number(2, smaller))
+    @run(:construct(2, 0, [2, 1]))
+    @fibonacci(2, smaller)
+  }
+
+  @run(:leave_with(argument, 1))
+}
+
+// The programs of bench/programs.stet are scaled down here, and so are the options.
+const small = Options { frame_words: 200, collect_after_words: 300 }
+
+test "a recursion that passes records down" {
+  var both = Both(small)
+  both.run(:allocate(0, 0, 1))
+  both.fibonacci(0, 10)
+}
+
+test "small trees come and go beside a large one" {
+  var both = Both(small)
+  both.build_tree(0, 8)
+  for _ in 0..60 {
+    both.build_tree(1, 5)
+    both.walk(1, 2)
+  }
+
+  both.walk(0, 9)
+}
+
+test "some records are stored in a table" {
+  var both = Both(small), rng = random.new(1)
+  both.run(:allocate(0, 0, 250))
+  both.run(:store_global(0, 0))
+  for call in 0..3000 {
+    index = rng.below(250)
+    both.run(:set_number(1, call))
+    both.run(:enter(8, [1]))
+    both.run(:construct(1, 1, [0, 0]))
+    both.run(:construct(2, 2, [0, 0, 1, 0]))
+    both.run(:load_global(3, 0))
+    both.run(:load(4, 3, index))
+    if call % 8 == 0 { both.run(:store(3, index, 2)) }
+    both.run(:leave_with(1, 4))
+  }
+
+  both.walk(0, 3)
+}
+
+test "lists are built by a deep recursion" {
+  var both = Both(small)
+  for _ in 0..8 {
+    for number in 0..400 {
+      both.run(:set_number(0, number))
+      both.run(:enter(2, [0]))
+    }
+
+    for _ in 0..400 {
+      both.run(:construct(1, 0, [0, 1]))
+      both.run(:leave_with(1, 1))
+    }
+  }
+
+  both.walk(1, 400)
+}
+
+test "a loop fills its frame with pairs, and then the heap" {
+  var both = Both(small)
+  for turn in 0..1000 {
+    both.run(:set_number(0, turn))
+    both.run(:construct(1, 0, [0, 0]))
+    both.run(:construct(2, 1, [0, if turn % 5 == 0 { 1 } else { 0 }]))
+    both.run(:load(0, 2, 1))
+  }
+}
+
+const numbers = [-(1 << 62), -1, 0, 1, 2, 7, 1 << 32, (1 << 62) - 1]
+
+// Every frame has at least three locals. Some frames and objects are much larger than the rest.
+fn random_step(edit rng: random.Rng, depth: Int) -> Step {
+  (a, b, c, site) = (rng.below(3), rng.below(3), rng.below(3), rng.below(site_count))
+  size = rng.below(if rng.below(20) == 0 { 150 } else { 5 })
+  locals = List.filled_by(size, _ => rng.below(3))
+  match rng.below(40) {
+    0..=5 => :enter(3 + size, [a, b] + locals)
+    6 if depth > 0 => :leave
+    7..=12 if depth > 0 => :leave_with(a, b)
+    13 => :set_nil(a)
+    14 => :set_number(a, numbers[rng.below(numbers.size)])
+    15 => :assign(a, b)
+    16..=18 => :allocate(a, site, size)
+    19..=24 => :construct(a, site, locals)
+    25..=30 => :store(a, rng.below(5) - 1, c)
+    31..=32 => :load_global(a, rng.below(global_count))
+    33 => :store_global(rng.below(global_count), a)
+    34 if size == 0 => :collect
+    else => :load(a, b, rng.below(5) - 1)
+  }
+}
+
+fn random_options(edit rng: random.Rng) -> Options {
+  Options {
+    pretenure: rng.below(4) > 0,
+    frame_words: [0, 12, 200, 1 << 56][rng.below(4)],
+    repair_words: [0, 5, 128, 1 << 56][rng.below(4)],
+    collect_after_words: [0, 30, 500, 1 << 56][rng.below(4)],
+  }
+}
+
+test "a generated program gets the same answers and measurements" (seed: u64) {
+  set_time_limit(120s)
+  var rng = random.new(seed), both = Both(random_options(edit rng))
+  for _ in 0..2000 { both.run(random_step(edit rng, both.untuned.depth())) }
+  while both.untuned.depth() > 0 { both.run(:leave) }
+  for global in 0..global_count {
+    both.run(:load_global(0, global))
+    both.walk(0, 2)
+  }
+}
