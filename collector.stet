@@ -6,19 +6,19 @@ import ./word { Word, avoids_stack, forward, only_forwarded }
 // Copies each object in `from` that a local or a global can reach to `to`, and updates the
 // references to it.
 pub fn collect(edit stack: Stack, edit globals: [Word], edit from: [Word], edit to: List<Word>) {
-  claim stack.is_forwarded_from(old stack)
-  claim if avoids_stack(old from) and avoids_stack(old to) {
+  tested claim stack.is_forwarded_from(old stack)
+  tested claim if avoids_stack(old from) and avoids_stack(old to) {
     avoids_stack(from) and avoids_stack(to)
   }
 
-  claim only_forwarded(old globals, globals)
+  tested claim only_forwarded(old globals, globals)
 
   for edit value in globals {
     invariant if avoids_stack(old from) and avoids_stack(old to) {
       avoids_stack(from) and avoids_stack(to)
     }
 
-    if value.is_in_heap() { value = forward(value.address(), edit from, edit to) }
+    if value.is_in_heap() { value = forward(value.heap_address(), edit from, edit to) }
   }
 
   trace_stack(edit stack, edit from, edit to)
@@ -26,7 +26,7 @@ pub fn collect(edit stack: Stack, edit globals: [Word], edit from: [Word], edit 
   var scan = 0
   while scan < to.size {
     value = to[scan]
-    if value.is_in_heap() { to[scan] = forward(value.address(), edit from, edit to) }
+    if value.is_in_heap() { to[scan] = forward(value.heap_address(), edit from, edit to) }
     scan += 1
   }
 }
@@ -41,8 +41,8 @@ data Span { start: Int, size: Int }
 // Dead objects and forwarding addresses are left with stale heap addresses. Nothing that's alive
 // refers to either once this is done, so those are never followed.
 fn trace_stack(edit stack: Stack, edit from: [Word], edit to: List<Word>) {
-  claim stack.is_forwarded_from(old stack)
-  claim if avoids_stack(old from) and avoids_stack(old to) {
+  tested claim stack.is_forwarded_from(old stack)
+  tested claim if avoids_stack(old from) and avoids_stack(old to) {
     avoids_stack(from) and avoids_stack(to)
   }
 
@@ -57,10 +57,10 @@ fn trace_stack(edit stack: Stack, edit from: [Word], edit to: List<Word>) {
 
     for slot in span.start..span.start + span.size {
       value = stack.resolve(stack.words[slot])
-      address = value.address()
       if value.is_in_heap() {
-        stack.words[slot] = forward(address, edit from, edit to)
-      } else if value.is_in_stack() and not is_reached[address] {
+        stack.words[slot] = forward(value.heap_address(), edit from, edit to)
+      } else if value.is_in_stack() and not is_reached[value.stack_address()] {
+        address = value.stack_address()
         is_reached[address] = true
         pending.push(Span { start: address + 1, size: stack.words[address].field_count() })
       }

@@ -18,11 +18,11 @@ pub fn evict(
   edit heap: List<Word>,
   edit sites: [SiteRecord],
 ) -> Eviction {
-  claim result.reference.is_in_heap() and only_forwarded(old stack, stack)
-  claim if avoids_stack(old heap) { avoids_stack(heap) }
+  tested claim result.reference.is_in_heap() and only_forwarded(old stack, stack)
+  tested claim if avoids_stack(old heap) { avoids_stack(heap) }
 
   var scan = heap.size, lowest: Int = stack.size
-  reference = move_out(root.address(), edit stack, edit heap, edit sites, edit lowest)
+  reference = move_out(root.stack_address(), edit stack, edit heap, edit sites, edit lowest)
   while scan < heap.size {
     invariant scan <= heap.size and only_forwarded(old stack, stack)
     invariant if avoids_stack(old heap) {
@@ -30,7 +30,7 @@ pub fn evict(
     }
 
     if heap[scan].is_in_stack() {
-      address = heap[scan].address()
+      address = heap[scan].stack_address()
       heap[scan] = move_out(address, edit stack, edit heap, edit sites, edit lowest)
     }
 

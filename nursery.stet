@@ -89,7 +89,7 @@ pub spec fn Memory.is_sound(self) -> Bool {
 
 // Starts with one frame, which never returns. Its locals are nil.
 pub fn Memory.new(local_count: Size, options: Options = Options {}) -> Memory {
-  claim result.is_sound()
+  tested claim result.is_sound()
 
   Memory { options, stack: Stack.new(local_count), collect_at: options.collect_after_words }
 }
@@ -115,17 +115,18 @@ pub inline fn Memory.enter(edit self, local_count: Size, arguments: [Local]) {
   require arguments.size <= local_count
 
   // Passing an object down never evicts it: nothing changes but that there's a new frame.
-  claim identical(self, Memory { ..old self, stack: @stack })
-  claim @stack.words[..old @stack.words.size] == old @stack.words
-  claim @depth() == (old self).depth() + 1 and @stack.running.base == (old self).stack_words()
+  tested claim identical(self, Memory { ..old self, stack: @stack })
+  tested claim @stack.words[..old @stack.words.size] == old @stack.words
+  tested claim @depth() == (old self).depth() + 1
+    and @stack.running.base == (old self).stack_words()
 
   @stack.push_frame(local_count, arguments)
 }
 
 // Returns to the caller with no result. It panics in the outermost frame.
 pub fn Memory.leave(edit self) {
-  claim identical(self, Memory { ..old self, stack: @stack })
-  claim @stack.words == (old @stack.words).first_items(old @stack.running.base)
+  tested claim identical(self, Memory { ..old self, stack: @stack })
+  tested claim @stack.words == (old @stack.words).first_items(old @stack.running.base)
   claim never allocates
   claim never frees
 
@@ -137,13 +138,13 @@ pub fn Memory.leave(edit self) {
 pub inline fn Memory.leave_with(edit self, into: Local, from: Local) {
   spec returned = (old @stack).local(from)
 
-  claim if not returned.is_in_stack() or returned.address() < old @stack.running.base {
+  tested claim if not returned.is_in_stack_from(old @stack.running.base) {
     identical(self, Memory { ..old self, stack: @stack })
       and @stack_words() == old @stack.running.base
   }
 
   value = @stack.local(from)
-  if value.is_in_stack() and value.address() >= @stack.running.base {
+  if value.is_in_stack_from(@stack.running.base) {
     @leave_evicting(into, value)
   } else {
     @stack.pop_frame()
@@ -178,10 +179,10 @@ pub fn Memory.assign(edit self, into: Local, from: Local) {
 
 pub fn Memory.kind(self, local: Local) -> Kind {
   value = @stack.local(local)
-  if value.is_number() { :number } else if value == nil { :nil } else { :object }
+  if value.is_object() { :object } else if value == nil { :nil } else { :number }
 }
 
-pub fn Memory.number(self, local: Local) -> Number fails Fault {
+pub inline fn Memory.number(self, local: Local) -> Number fails Fault {
   value = @stack.local(local)
   if not value.is_number() { fail :not_a_number }
   value.number()
@@ -239,35 +240,44 @@ inline fn Memory.add_heap_object(edit self, into: Local, header: Word, fields: [
 
 // into = object[field]
 pub inline fn Memory.load(edit self, into: Local, object: Local, field: Int) fails Fault {
-  claim if fails { identical(self, old self) }
+  tested claim if fails { identical(self, old self) }
 
-  source = @object_in(object)
-  @stack.local(into) = if source.is_in_stack() {
-    @stack.words[field_slot(@stack.words, source, field)]
-  } else {
-    @heap[field_slot(@heap, source, field)]
+  var source = @stack.local(object)
+  if source.is_in_stack() {
+    address = source.stack_address()
+    header = @stack.words[address]
+    if header.has_field(field) {
+      @stack.local(into) = @stack.words[address + 1 + field]
+      return
+    }
+
+    if not header.is_object() { fail :no_such_field(field) }
+    source = header
   }
+
+  if not source.is_object() { fail :not_an_object }
+  @stack.local(into) = @heap[field_slot(@heap, source.heap_address(), field)]
 }
 
 // object[field] = from. The value is evicted if `object` is in the heap or in an older frame.
 pub fn Memory.store(edit self, object: Local, field: Int, from: Local) fails Fault {
-  claim if fails { identical(self, old self) }
+  tested claim if fails { identical(self, old self) }
 
   target = @object_in(object)
   value = @stack.local(from)
   if target.is_in_heap() {
-    slot = field_slot(@heap, target, field)
+    slot = field_slot(@heap, target.heap_address(), field)
     @heap[slot] = @off_stack(value)
     @collect_if_due()
     return
   }
 
-  slot = field_slot(@stack.words, target, field)
+  slot = field_slot(@stack.words, target.stack_address(), field)
 
   // The store comes before the eviction, because the value may reach the target. The target then
   // moves too, and has to take the new value with it and leave the old one behind.
   @stack.words[slot] = value
-  if value.is_in_stack() and @stack.is_younger(value.address(), slot) {
+  if value.is_in_stack() and @stack.is_younger(value.stack_address(), slot) {
     @stack.words[slot] = @evict(value)
     @collect_if_due()
   }
@@ -313,7 +323,7 @@ fn Memory.collect_if_due(edit self) {
 
 pub fn Memory.location(self, object: Local) -> Location fails Fault {
   reference = @object_in(object)
-  if reference.is_in_stack() { :frame(@stack.depth_of(reference.address())) } else { :heap }
+  if reference.is_in_stack() { :frame(@stack.depth_of(reference.stack_address())) } else { :heap }
 }
 
 // Whether the site's objects have been escaping so often that its next one will start in the heap.
@@ -337,20 +347,20 @@ pub fn Memory.collection_count(self) -> Int { @collections }
 // Returns the reference to where a local's object is now.
 fn Memory.object_in(self, local: Local) -> Word fails Fault {
   value = @stack.resolve(@stack.local(local))
-  if not value.is_in_stack() and not value.is_in_heap() { fail :not_an_object }
+  if not value.is_object() { fail :not_an_object }
   value
 }
 
 fn Memory.header(self, object: Local) -> Word fails Fault {
   reference = @object_in(object)
-  address = reference.address()
-  if reference.is_in_stack() { @stack.words[address] } else { @heap[address] }
+  if reference.is_in_stack() { return @stack.words[reference.stack_address()] }
+  @heap[reference.heap_address()]
 }
 
 // The index of an object's field in `words`, which is the stack or the heap that holds the object.
-fn field_slot(words: [Word], object: Word, field: Int) -> Int fails Fault {
-  if not 0 <= field < words[object.address()].field_count() { fail :no_such_field(field) }
-  object.address() + 1 + field
+inline fn field_slot(words: [Word], address: Int, field: Int) -> Int fails Fault {
+  if not words[address].has_field(field) { fail :no_such_field(field) }
+  address + 1 + field
 }
 
 // Returns the value in a form that the heap or a global can hold, evicting it if need be.

@@ -65,7 +65,7 @@ pub fn Stack.frame_base(self, address: Int) -> Size {
 
 // Whether the object at `address` is in a younger frame than the word at `slot`.
 pub fn Stack.is_younger(self, address: Int, slot: Int) -> Bool {
-  claim if @has_ordered_frames() and not result {
+  tested claim if @has_ordered_frames() and not result {
     not slot < @running.base <= address
       and every frame in @callers { not slot < frame.base <= address }
   }
@@ -76,7 +76,7 @@ pub fn Stack.is_younger(self, address: Int, slot: Int) -> Bool {
 // Follows the forwarding address, if `value` refers to an object that has been evicted.
 pub fn Stack.resolve(self, value: Word) -> Word {
   if not value.is_in_stack() { return value }
-  header = @words[value.address()]
+  header = @words[value.stack_address()]
   if header.is_in_heap() { header } else { value }
 }
 
@@ -84,7 +84,7 @@ pub fn Stack.resolve(self, value: Word) -> Word {
 // left. Only that object's frame and the younger ones can have any. It looks at no more than the
 // top `max_words` of the stack, and a reference below those goes on using the forwarding address.
 pub fn Stack.repair(edit self, lowest: Int, max_words: Size) {
-  claim @is_forwarded_from(old self)
+  tested claim @is_forwarded_from(old self)
 
   if lowest >= @words.size { return }
   for slot in max(@frame_base(lowest), @words.size - max_words)..@words.size {
@@ -95,7 +95,7 @@ pub fn Stack.repair(edit self, lowest: Int, max_words: Size) {
 // None of the first `end` words refers to a stack address beyond them.
 pub spec fn points_below(words: [Word], end: Int) -> Bool {
   end <= words.size and every slot in 0..end {
-    if words[slot].is_in_stack() { words[slot].address() < end }
+    if words[slot].is_in_stack() { words[slot].stack_address() < end }
   }
 }
 

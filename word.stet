@@ -1,10 +1,11 @@
-// The 64-bit words that the stack and the heap are made of. The low bits say what a word is:
+// The 64-bit words that the stack and the heap are made of. A word's range says what it is:
 //
-//   number (63 bits)                                 1   a number
-//   zeros                                          000   nil
-//   address                                        010   a reference to an object in the stack
-//   address                                        100   a reference to an object in the heap
-//   field count (32 bits), site (28 bits)          110   a header
+//   negative          a number, less 2^62, or a header
+//   0                 nil
+//   1 and up          a reference to an object in the heap: its address, plus 1
+//   2^62 and up       a reference to an object in the stack: its address, plus 2^62
+//
+// So a younger object has a larger reference, and one comparison tells whether a value escapes.
 //
 // An object is a header followed by its fields, and its address is the header's index. Evicting it
 // overwrites the header with a heap reference, which is its forwarding address. No header looks
@@ -12,60 +13,69 @@
 
 pub type Number = Int where -(1 << 62) <= it < 1 << 62
 pub type FieldCount = Int where 0 <= it < 1 << 32
-pub type SiteIndex = Int where 0 <= it < 1 << 28
+pub type SiteIndex = Int where 0 <= it < 1 << site_bits
 
 pub data Word { bits: Int }
 
-const tag_mask = 7
-const stack_tag = 2
-const heap_tag = 4
-const header_tag = 6
+const number_offset = 1 << 62
+const stack_start = 1 << 62
+const site_bits = 28
 
 pub const nil = Word { bits: 0 }
 
 pub fn Word.of_number(number: Number) -> Word {
-  claim result.is_number() and result.number() == number
-  claim result != nil and not result.is_in_stack() and not result.is_in_heap()
+  tested claim result.is_number() and result.number() == number
+  tested claim result != nil and not result.is_in_stack() and not result.is_in_heap()
 
-  Word { bits: number * 2 + 1 }
+  Word { bits: number - number_offset }
 }
 
 pub fn Word.in_stack(address: Size) -> Word {
-  claim result.is_in_stack() and result.address() == address
-  claim result != nil and not result.is_number() and not result.is_in_heap()
+  tested claim result.is_in_stack() and result.stack_address() == address
+  tested claim result != nil and not result.is_number() and not result.is_in_heap()
 
-  Word { bits: address * 8 + stack_tag }
+  Word { bits: address + stack_start }
 }
 
 pub fn Word.in_heap(address: Size) -> Word {
-  claim result.is_in_heap() and result.address() == address
-  claim result != nil and not result.is_number() and not result.is_in_stack()
+  tested claim result.is_in_heap() and result.heap_address() == address
+  tested claim result != nil and not result.is_number() and not result.is_in_stack()
 
-  Word { bits: address * 8 + heap_tag }
+  Word { bits: address + 1 }
 }
 
+// A header is the complement of its field count and its site, side by side.
 pub fn Word.header(site: SiteIndex, field_count: FieldCount) -> Word {
-  claim result.site() == site and result.field_count() == field_count
-  claim not result.is_in_stack() and not result.is_in_heap()
+  tested claim result.site() == site and result.field_count() == field_count
+  tested claim not result.is_in_stack() and not result.is_in_heap()
 
-  Word { bits: field_count * (1 << 31) + site * 8 + header_tag }
+  Word { bits: -1 - field_count * (1 << site_bits) - site }
 }
 
-pub fn Word.is_number(self) -> Bool { (@bits & 1) == 1 }
-pub fn Word.is_in_stack(self) -> Bool { (@bits & tag_mask) == stack_tag }
-pub fn Word.is_in_heap(self) -> Bool { (@bits & tag_mask) == heap_tag }
+pub fn Word.is_number(self) -> Bool { @bits < 0 }
+pub fn Word.is_object(self) -> Bool { @bits > 0 }
+pub fn Word.is_in_heap(self) -> Bool { 0 < @bits < stack_start }
+pub fn Word.is_in_stack(self) -> Bool { @bits >= stack_start }
 
-pub fn Word.number(self) -> Number { @bits >> 1 }
-pub fn Word.address(self) -> Int { @bits >> 3 }
-pub fn Word.site(self) -> SiteIndex { (@bits >> 3) & ((1 << 28) - 1) }
-pub fn Word.field_count(self) -> Int { @bits >> 31 }
+// Whether this refers to a stack object at `address` or above.
+pub fn Word.is_in_stack_from(self, address: Size) -> Bool { @bits >= stack_start + address }
+
+pub inline fn Word.number(self) -> Number { @bits + number_offset }
+pub inline fn Word.heap_address(self) -> Int { @bits - 1 }
+pub inline fn Word.stack_address(self) -> Int { @bits - stack_start }
+pub fn Word.site(self) -> SiteIndex { ~@bits & ((1 << site_bits) - 1) }
+pub fn Word.field_count(self) -> Int { ~@bits >> site_bits }
+
+// This is false for a forwarding address, so reading a field needs no other test for one.
+pub fn Word.has_field(self, field: Int) -> Bool { field >= 0 and (@bits >> site_bits) < ~field }
 
 // Copies the object at `address` to the end of `heap`, and leaves a forwarding address in its
 // place. Returns that address, which is all there is to do if the object has already moved.
 pub fn forward(address: Int, edit from: [Word], edit heap: List<Word>) -> Word {
-  claim result.is_in_heap() and only_forwarded(old from, from)
-  claim heap.size >= old heap.size and every at in 0..old heap.size { heap[at] == (old heap)[at] }
-  claim if avoids_stack(old from) and avoids_stack(old heap) {
+  tested claim result.is_in_heap() and only_forwarded(old from, from)
+  tested claim heap.size >= old heap.size
+    and every at in 0..old heap.size { heap[at] == (old heap)[at] }
+  tested claim if avoids_stack(old from) and avoids_stack(old heap) {
     avoids_stack(from) and avoids_stack(heap)
   }
 
