@@ -46,9 +46,9 @@ fn trace_stack(edit stack: Stack, edit from: [Word], edit to: List<Word>) {
     avoids_stack(from) and avoids_stack(to)
   }
 
-  var is_reached = List.filled(stack.words.size, false)
+  var is_reached = List.filled(stack.top, false)
   var pending = stack.callers.map(frame => Span { start: frame.base, size: frame.local_count })
-  pending.push(Span { start: stack.running.base, size: stack.running.local_count })
+  pending.push(Span { start: stack.base, size: stack.local_count })
 
   while pending.pop() is some(span) {
     invariant if avoids_stack(old from) and avoids_stack(old to) {

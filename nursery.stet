@@ -116,17 +116,16 @@ pub inline fn Memory.enter(edit self, local_count: Size, arguments: [Local]) {
 
   // Passing an object down never evicts it: nothing changes but that there's a new frame.
   tested claim identical(self, Memory { ..old self, stack: @stack })
-  tested claim @stack.words[..old @stack.words.size] == old @stack.words
-  tested claim @depth() == (old self).depth() + 1
-    and @stack.running.base == (old self).stack_words()
+  tested claim @stack.words[..old @stack.top] == old @stack.words[..@stack.top]
+  tested claim @depth() == (old self).depth() + 1 and @stack.base == (old self).stack_words()
 
   @stack.push_frame(local_count, arguments)
 }
 
 // Returns to the caller with no result. It panics in the outermost frame.
-pub fn Memory.leave(edit self) {
+pub inline fn Memory.leave(edit self) {
   tested claim identical(self, Memory { ..old self, stack: @stack })
-  tested claim @stack.words == (old @stack.words).first_items(old @stack.running.base)
+  tested claim @stack.words == old @stack.words and @stack.top == old @stack.base
   claim never allocates
   claim never frees
 
@@ -138,13 +137,12 @@ pub fn Memory.leave(edit self) {
 pub inline fn Memory.leave_with(edit self, into: Local, from: Local) {
   spec returned = (old @stack).local(from)
 
-  tested claim if not returned.is_in_stack_from(old @stack.running.base) {
-    identical(self, Memory { ..old self, stack: @stack })
-      and @stack_words() == old @stack.running.base
+  tested claim if not returned.is_in_stack_from(old @stack.base) {
+    identical(self, Memory { ..old self, stack: @stack }) and @stack_words() == old @stack.base
   }
 
   value = @stack.local(from)
-  if value.is_in_stack_from(@stack.running.base) {
+  if value.is_in_stack_from(@stack.base) {
     @leave_evicting(into, value)
   } else {
     @stack.pop_frame()
@@ -166,18 +164,18 @@ pub fn Memory.depth(self) -> Size { @stack.callers.size }
 
 // Locals
 
-pub fn Memory.set_nil(edit self, into: Local) { @stack.local(into) = nil }
+pub inline fn Memory.set_nil(edit self, into: Local) { @stack.local(into) = nil }
 
-pub fn Memory.set_number(edit self, into: Local, number: Number) {
+pub inline fn Memory.set_number(edit self, into: Local, number: Number) {
   @stack.local(into) = Word.of_number(number)
 }
 
 // Copies one local to another. If it holds an object, the two are then aliases.
-pub fn Memory.assign(edit self, into: Local, from: Local) {
+pub inline fn Memory.assign(edit self, into: Local, from: Local) {
   @stack.local(into) = @stack.local(from)
 }
 
-pub fn Memory.kind(self, local: Local) -> Kind {
+pub inline fn Memory.kind(self, local: Local) -> Kind {
   value = @stack.local(local)
   if value.is_object() { :object } else if value == nil { :nil } else { :number }
 }
@@ -214,15 +212,15 @@ inline fn Memory.add_object(
   fields: [Local],
 ) {
   header = Word.header(site.index, field_count)
-  if @is_pretenured(site) or @stack.frame_size() + 1 + field_count > @options.frame_words {
+  end = @stack.top + 1 + field_count
+  if @is_pretenured(site) or end - @stack.base > @options.frame_words {
     @add_heap_object(into, header, fields)
     return
   }
 
-  object = Word.in_stack(@stack.words.size)
-  @stack.words.push(header)
-  @stack.push_values(field_count, fields)
-  @sites[site.index].note_frame_allocation(@stack.words.size)
+  if end > @stack.words.size { word.grow(edit @stack.words, end) }
+  @sites[site.index].note_frame_allocation(end)
+  object = @stack.push_object(header, field_count, fields)
   @stack.local(into) = object
 }
 
@@ -290,7 +288,7 @@ pub fn Memory.tag(self, object: Local) -> Int fails Fault { @sites[@header(objec
 
 // Globals
 
-pub fn Memory.load_global(edit self, into: Local, global: Global) {
+pub inline fn Memory.load_global(edit self, into: Local, global: Global) {
   @stack.local(into) = @globals[global.index]
 }
 
@@ -310,7 +308,7 @@ pub fn Memory.collect(edit self) {
   @collections += 1
 
   // Waiting for as many new words as this collection had to look at keeps the cost per word fixed.
-  work = @heap.size + @stack.words.size + @stack.callers.size + @globals.size
+  work = @heap.size + @stack.top + @stack.callers.size + @globals.size
   @collect_at = @heap.size + max(work, @options.collect_after_words)
 }
 
@@ -335,7 +333,7 @@ pub fn Memory.is_pretenured(self, site: Site) -> Bool {
 pub fn Memory.counts(self, site: Site) -> Counts { @sites[site.index].counts }
 
 // The words in all the frames. A local takes one, and an object one more than it has fields.
-pub fn Memory.stack_words(self) -> Size { @stack.words.size }
+pub fn Memory.stack_words(self) -> Size { @stack.top }
 
 // The words in the heap, including garbage that hasn't been collected yet.
 pub fn Memory.heap_words(self) -> Size { @heap.size }

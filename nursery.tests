@@ -1,7 +1,7 @@
 // These tests look at the words inside a Memory. Those in tests/ see only what a user would.
 
 fn Memory.unrepaired_count(self) -> Int {
-  @stack.words.count(value => @stack.resolve(value) != value)
+  @stack.words[..@stack.top].count(value => @stack.resolve(value) != value)
 }
 
 // One object, with an alias in its own frame and in each of ten younger ones.

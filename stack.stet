@@ -5,69 +5,80 @@ import ./word { Word, nil, only_forwarded }
 
 pub data Frame { base: Size, local_count: Size }
 
-// `callers` has the frames that are waiting, oldest first.
-pub data Stack { words: List<Word>, running: Frame, callers: List<Frame> }
+// Only the first `top` words are in use. The rest are room to grow into, so a call or an allocation
+// tests for room once and then just writes. `callers` has the frames that are waiting, oldest
+// first.
+//
+// The `where` is what lets a local be read or written with no test of its index.
+pub data Stack { words: List<Word>, top: Size, base: Size, local_count: Size, callers: List<Frame> }
+  where base + local_count <= top <= words.size
 
 pub fn Stack.new(local_count: Size) -> Stack {
-  running = Frame { base: 0, local_count }
-  Stack { words: List.filled(local_count, nil), running, callers: [] }
+  Stack {
+    words: List.filled(local_count, nil),
+    top: local_count,
+    base: 0,
+    local_count,
+    callers: [],
+  }
 }
 
 // A local of the running frame.
-pub fn Stack.local(self, local: Int) -> edit Word {
-  require 0 <= local < @running.local_count
-
-  @words[@running.base + local]
-}
-
-// The words in the running frame.
-pub fn Stack.frame_size(self) -> Int { @words.size - @running.base }
-
-// Pushes `count` words: copies of the given locals, and then nils.
-pub inline fn Stack.push_values(edit self, count: Size, locals: [Int]) {
-  require locals.size <= count
-
-  for local in locals { @words.push(@local(local)) }
-
-  // There are usually only a few, and for those a loop is much faster than a call to grow_by.
-  for _ in locals.size..count { @words.push(nil) }
+pub inline fn Stack.local(self, local: Int) -> edit Word {
+  @words[@base..@base + @local_count][local]
 }
 
 // Starts a frame whose first locals are copies of the running frame's `arguments`.
 pub inline fn Stack.push_frame(edit self, local_count: Size, arguments: [Int]) {
-  callee = Frame { base: @words.size, local_count }
-  @push_values(local_count, arguments)
-  @callers.push(@running)
-  @running = callee
+  require arguments.size <= local_count
+
+  if @top + local_count > @words.size { word.grow(edit @words, @top + local_count) }
+  @callers.push(Frame { base: @base, local_count: @local_count })
+  @write_values(@top, local_count, arguments)
+  (@base, @local_count, @top) = (@top, local_count, @top + local_count)
+}
+
+// Adds an object to the running frame. Its first fields are copies of `locals`, and the rest are
+// nil.
+pub inline fn Stack.push_object(edit self, header: Word, field_count: Size, locals: [Int]) -> Word {
+  require locals.size <= field_count and @top + 1 + field_count <= @words.size
+
+  address = @top
+  @words[address] = header
+  @write_values(address + 1, field_count, locals)
+  @top = address + 1 + field_count
+  Word.in_stack(address)
+}
+
+// Writes `count` words: copies of the given locals, and then nils.
+inline fn Stack.write_values(edit self, start: Size, count: Size, locals: [Int]) {
+  for at, local in locals { @words[start + at] = @local(local) }
+  for at in locals.size..count { @words[start + at] = nil }
 }
 
 // Frees the running frame and all its objects, without looking at any of them.
-pub fn Stack.pop_frame(edit self) {
+pub inline fn Stack.pop_frame(edit self) {
   caller = @callers.pop() else panic("the outermost frame has no caller to return to")
-  @words.truncate(@running.base)
-
-  // Copying the record whole would read its two recent writes with one wide load, which stalls.
-  @running.base = caller.base
-  @running.local_count = caller.local_count
+  if caller.base + caller.local_count > @base { panic("a caller's locals are below its callee") }
+  (@base, @local_count, @top) = (caller.base, caller.local_count, @base)
 }
 
 // The depth of the frame that contains `address`. An empty frame shares its base with the next one,
 // so this is the last frame that begins at or below the address.
 pub fn Stack.depth_of(self, address: Int) -> Size {
-  if address >= @running.base { return @callers.size }
+  if address >= @base { return @callers.size }
   @callers.partition_point(frame => frame.base <= address) - 1
 }
 
 // Where the frame that contains `address` begins.
 pub fn Stack.frame_base(self, address: Int) -> Size {
-  if address >= @running.base { @running.base } else { @callers[@depth_of(address)].base }
+  if address >= @base { @base } else { @callers[@depth_of(address)].base }
 }
 
 // Whether the object at `address` is in a younger frame than the word at `slot`.
 pub fn Stack.is_younger(self, address: Int, slot: Int) -> Bool {
   tested claim if @has_ordered_frames() and not result {
-    not slot < @running.base <= address
-      and every frame in @callers { not slot < frame.base <= address }
+    not slot < @base <= address and every frame in @callers { not slot < frame.base <= address }
   }
 
   address > slot and @frame_base(address) > slot
@@ -86,8 +97,8 @@ pub fn Stack.resolve(self, value: Word) -> Word {
 pub fn Stack.repair(edit self, lowest: Int, max_words: Size) {
   tested claim @is_forwarded_from(old self)
 
-  if lowest >= @words.size { return }
-  for slot in max(@frame_base(lowest), @words.size - max_words)..@words.size {
+  if lowest >= @top { return }
+  for slot in max(@frame_base(lowest), @top - max_words)..@top {
     @words[slot] = @resolve(@words[slot])
   }
 }
@@ -102,18 +113,20 @@ pub spec fn points_below(words: [Word], end: Int) -> Bool {
 // No frame points into a younger one, or into one that has returned.
 pub spec fn Stack.is_sound(self) -> Bool {
   @has_ordered_frames()
-    and points_below(@words, @words.size)
-    and points_below(@words, @running.base)
+    and points_below(@words, @top)
+    and points_below(@words, @base)
     and every frame in @callers { points_below(@words, frame.base) }
 }
 
 pub spec fn Stack.has_ordered_frames(self) -> Bool {
-  (every frame in @callers { frame.base <= @running.base }) and every young in 0..@callers.size {
+  (every frame in @callers { frame.base <= @base }) and every young in 0..@callers.size {
     every older in 0..young { @callers[older].base <= @callers[young].base }
   }
 }
 
 // The frames are the same, and each word is as it was or has become a heap reference.
 pub spec fn Stack.is_forwarded_from(self, before: Stack) -> Bool {
-  @running == before.running and @callers == before.callers and only_forwarded(before.words, @words)
+  (@top, @base, @local_count) == (before.top, before.base, before.local_count)
+    and @callers == before.callers
+    and only_forwarded(before.words, @words)
 }

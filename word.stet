@@ -15,33 +15,33 @@ pub type Number = Int where -(1 << 62) <= it < 1 << 62
 pub type FieldCount = Int where 0 <= it < 1 << 32
 pub type SiteIndex = Int where 0 <= it < 1 << site_bits
 
-pub data Word { bits: Int }
+pub type Word = distinct Int
 
 const number_offset = 1 << 62
 const stack_start = 1 << 62
 const site_bits = 28
 
-pub const nil = Word { bits: 0 }
+pub const nil = Word(0)
 
 pub fn Word.of_number(number: Number) -> Word {
   tested claim result.is_number() and result.number() == number
   tested claim result != nil and not result.is_in_stack() and not result.is_in_heap()
 
-  Word { bits: number - number_offset }
+  Word(number - number_offset)
 }
 
 pub fn Word.in_stack(address: Size) -> Word {
   tested claim result.is_in_stack() and result.stack_address() == address
   tested claim result != nil and not result.is_number() and not result.is_in_heap()
 
-  Word { bits: address + stack_start }
+  Word(address + stack_start)
 }
 
 pub fn Word.in_heap(address: Size) -> Word {
   tested claim result.is_in_heap() and result.heap_address() == address
   tested claim result != nil and not result.is_number() and not result.is_in_stack()
 
-  Word { bits: address + 1 }
+  Word(address + 1)
 }
 
 // A header is the complement of its field count and its site, side by side.
@@ -49,25 +49,25 @@ pub fn Word.header(site: SiteIndex, field_count: FieldCount) -> Word {
   tested claim result.site() == site and result.field_count() == field_count
   tested claim not result.is_in_stack() and not result.is_in_heap()
 
-  Word { bits: -1 - field_count * (1 << site_bits) - site }
+  Word(-1 - field_count * (1 << site_bits) - site)
 }
 
-pub fn Word.is_number(self) -> Bool { @bits < 0 }
-pub fn Word.is_object(self) -> Bool { @bits > 0 }
-pub fn Word.is_in_heap(self) -> Bool { 0 < @bits < stack_start }
-pub fn Word.is_in_stack(self) -> Bool { @bits >= stack_start }
+pub fn Word.is_number(self) -> Bool { Int(self) < 0 }
+pub fn Word.is_object(self) -> Bool { Int(self) > 0 }
+pub fn Word.is_in_heap(self) -> Bool { 0 < Int(self) < stack_start }
+pub fn Word.is_in_stack(self) -> Bool { Int(self) >= stack_start }
 
 // Whether this refers to a stack object at `address` or above.
-pub fn Word.is_in_stack_from(self, address: Size) -> Bool { @bits >= stack_start + address }
+pub fn Word.is_in_stack_from(self, address: Size) -> Bool { Int(self) >= stack_start + address }
 
-pub inline fn Word.number(self) -> Number { @bits + number_offset }
-pub inline fn Word.heap_address(self) -> Int { @bits - 1 }
-pub inline fn Word.stack_address(self) -> Int { @bits - stack_start }
-pub fn Word.site(self) -> SiteIndex { ~@bits & ((1 << site_bits) - 1) }
-pub fn Word.field_count(self) -> Int { ~@bits >> site_bits }
+pub inline fn Word.number(self) -> Number { Int(self) + number_offset }
+pub inline fn Word.heap_address(self) -> Int { Int(self) - 1 }
+pub inline fn Word.stack_address(self) -> Int { Int(self) - stack_start }
+pub fn Word.site(self) -> SiteIndex { ~Int(self) & ((1 << site_bits) - 1) }
+pub fn Word.field_count(self) -> Int { ~Int(self) >> site_bits }
 
 // This is false for a forwarding address, so reading a field needs no other test for one.
-pub fn Word.has_field(self, field: Int) -> Bool { field >= 0 and (@bits >> site_bits) < ~field }
+pub fn Word.has_field(self, field: Int) -> Bool { field >= 0 and (Int(self) >> site_bits) < ~field }
 
 // Copies the object at `address` to the end of `heap`, and leaves a forwarding address in its
 // place. Returns that address, which is all there is to do if the object has already moved.
@@ -86,6 +86,14 @@ pub fn forward(address: Int, edit from: [Word], edit heap: List<Word>) -> Word {
   heap.extend(from[address..address + 1 + header.field_count()])
   from[address] = moved
   moved
+}
+
+// Makes `words` at least `size` long. It adds little more than that, since the added words are
+// written and so take up memory. The list's capacity, which doesn't, still doubles.
+pub fn grow(edit words: List<Word>, size: Int) {
+  claim words.size >= size and words.size >= old words.size
+
+  while words.size < size { words.grow_by(min(size, 4096), nil) }
 }
 
 pub spec fn avoids_stack(words: [Word]) -> Bool {
