@@ -1,5 +1,6 @@
 // Moves an escaping object out of the stack.
 
+import ./heap { Heap }
 import ./sites { SiteRecord }
 import ./word { Word, avoids_stack, only_forwarded }
 
@@ -15,23 +16,20 @@ pub data Eviction { reference: Word, lowest: Int }
 pub fn evict(
   root: Word,
   edit stack: [Word],
-  edit heap: List<Word>,
+  edit heap: Heap,
   edit sites: [SiteRecord],
+  may_pretenure: Bool,
 ) -> Eviction {
   tested claim result.reference.is_in_heap() and only_forwarded(old stack, stack)
-  tested claim if avoids_stack(old heap) { avoids_stack(heap) }
+  tested claim if avoids_stack(old heap.words[..heap.top]) { avoids_stack(heap.words[..heap.top]) }
 
-  var scan = heap.size, lowest: Int = stack.size
-  reference = move_out(root.stack_address(), edit stack, edit heap, edit sites, edit lowest)
-  while scan < heap.size {
-    invariant scan <= heap.size and only_forwarded(old stack, stack)
-    invariant if avoids_stack(old heap) {
-      every at in 0..scan { not heap[at].is_in_stack() }
-    }
-
-    if heap[scan].is_in_stack() {
-      address = heap[scan].stack_address()
-      heap[scan] = move_out(address, edit stack, edit heap, edit sites, edit lowest)
+  var scan = heap.top, lowest: Int = stack.size
+  reference = move_out(root, edit stack, edit heap, edit sites, may_pretenure, edit lowest)
+  while scan < heap.top {
+    value = heap.words[scan]
+    if value.is_in_stack() {
+      heap.words[scan] =
+        move_out(value, edit stack, edit heap, edit sites, may_pretenure, edit lowest)
     }
 
     scan += 1
@@ -41,18 +39,23 @@ pub fn evict(
 }
 
 // Copies one object to the heap, unless it has already moved, and returns its forwarding address.
-fn move_out(
-  address: Int,
+inline fn move_out(
+  object: Word,
   edit stack: [Word],
-  edit heap: List<Word>,
+  edit heap: Heap,
   edit sites: [SiteRecord],
+  may_pretenure: Bool,
   edit lowest: Int,
 ) -> Word {
+  address = object.stack_address()
   header = stack[address]
-  if not header.is_in_heap() {
-    sites[header.site()].note_eviction()
-    lowest = min(lowest, address)
-  }
+  if header.is_object() { return header }
 
-  word.forward(address, edit stack, edit heap)
+  sites[header.site()].note_eviction(may_pretenure)
+  lowest = min(lowest, address)
+  words = stack[address..address + 1 + header.field_count()]
+  moved = heap.add_words(words.size)
+  for at, value in words { heap.words[moved + at] = value }
+  stack[address] = Word.in_heap(moved)
+  Word.in_heap(moved)
 }

@@ -9,6 +9,7 @@ pub module
 
 import ./collector
 import ./eviction
+import ./heap { Heap }
 import ./sites { SiteRecord }
 import ./stack { Stack }
 import ./word { SiteIndex, Word, avoids_stack, nil }
@@ -69,13 +70,12 @@ pub data Options {
 pub type Memory {
   options: Options,
   stack: Stack,
-  heap: List<Word> = [],
+  heap: Heap,
   globals: List<Word> = [],
   sites: List<SiteRecord> = [],
 
   // The collector's other half. It's empty between collections, and is kept for its capacity.
   spare_heap: List<Word> = [],
-  collect_at: Int,
   collections: Int = 0,
 }
   claim every method {
@@ -84,14 +84,21 @@ pub type Memory {
 
 // Neither the heap, a global nor an older frame points into a younger frame.
 pub spec fn Memory.is_sound(self) -> Bool {
-  @stack.is_sound() and avoids_stack(@heap) and avoids_stack(@globals) and @spare_heap.size == 0
+  @stack.is_sound()
+    and avoids_stack(@heap.words[..@heap.top])
+    and avoids_stack(@globals)
+    and @spare_heap.size == 0
 }
 
 // Starts with one frame, which never returns. Its locals are nil.
 pub fn Memory.new(local_count: Size, options: Options = Options {}) -> Memory {
   tested claim result.is_sound()
 
-  Memory { options, stack: Stack.new(local_count), collect_at: options.collect_after_words }
+  Memory {
+    options,
+    stack: Stack.new(local_count),
+    heap: Heap { collect_at: options.collect_after_words },
+  }
 }
 
 // Declares an allocation site. The tag is yours to choose, such as a class or a constructor, and
@@ -142,17 +149,17 @@ pub inline fn Memory.leave_with(edit self, into: Local, from: Local) {
   }
 
   value = @stack.local(from)
-  if value.is_in_stack_from(@stack.base) {
-    @leave_evicting(into, value)
-  } else {
+  if not value.is_in_stack_from(@stack.base) {
     @stack.pop_frame()
     @stack.local(into) = value
+  } else {
+    @leave_evicting(into, value)
   }
 }
 
 // The frame is popped before the repair, so there's nothing to scan unless an older object moved.
 fn Memory.leave_evicting(edit self, into: Local, value: Word) {
-  moved = eviction.evict(value, edit @stack.words, edit @heap, edit @sites)
+  moved = eviction.evict(value, edit @stack.words, edit @heap, edit @sites, @options.pretenure)
   @stack.pop_frame()
   @stack.repair(moved.lowest, @options.repair_words)
   @stack.local(into) = moved.reference
@@ -213,25 +220,67 @@ inline fn Memory.add_object(
 ) {
   header = Word.header(site.index, field_count)
   end = @stack.top + 1 + field_count
-  if @is_pretenured(site) or end - @stack.base > @options.frame_words {
-    @add_heap_object(into, header, fields)
+  edit record = @sites[site.index]
+  if not record.is_pretenured() and end - @stack.base <= @options.frame_words {
+    if end <= @stack.words.size {
+      record.note_frame_allocation(end)
+      object = @stack.push_object(header, field_count, fields)
+      @stack.local(into) = object
+      return
+    }
+  } else {
+    address = @heap.top
+    if address + 1 + field_count <= @heap.limit
+        and copy_fields(@stack, fields, edit @heap.words[address + 1..address + 1 + field_count]) {
+      @heap.words[address] = header
+      @heap.top = address + 1 + field_count
+      record.note_heap_allocation()
+      @stack.local(into) = Word.in_heap(address)
+      return
+    }
+  }
+
+  @add_object_slowly(into, site, field_count, fields)
+}
+
+// Fills in a heap object's fields, and gives up if one of the locals refers to the stack.
+inline fn copy_fields(stack: Stack, locals: [Local], edit fields: [Word]) -> Bool {
+  for field, local in locals {
+    value = stack.local(local)
+    if value.is_in_stack() { return false }
+    fields[field] = value
+  }
+
+  for field in locals.size..fields.size { fields[field] = nil }
+  true
+}
+
+// Handles any allocation, even one that has to make room, evict or collect.
+fn Memory.add_object_slowly(
+  edit self,
+  into: Local,
+  site: Site,
+  field_count: FieldCount,
+  fields: [Local],
+) {
+  header = Word.header(site.index, field_count)
+  end = @stack.top + 1 + field_count
+  if not @is_pretenured(site) and end - @stack.base <= @options.frame_words {
+    word.grow(edit @stack.words, end)
+    @sites[site.index].note_frame_allocation(end)
+    object = @stack.push_object(header, field_count, fields)
+    @stack.local(into) = object
     return
   }
 
-  if end > @stack.words.size { word.grow(edit @stack.words, end) }
-  @sites[site.index].note_frame_allocation(end)
-  object = @stack.push_object(header, field_count, fields)
-  @stack.local(into) = object
-}
+  address = @heap.add_words(1 + field_count)
+  @heap.words[address] = header
+  @heap.words[address + 1..@heap.top].fill(nil)
+  for field, local in fields {
+    @heap.words[address + 1 + field] = @off_stack(@stack.local(local))
+  }
 
-inline fn Memory.add_heap_object(edit self, into: Local, header: Word, fields: [Local]) {
-  proved require not header.is_in_stack()
-
-  address = @heap.size
-  @heap.push(header)
-  for _ in 0..header.field_count() { @heap.push(nil) }
-  for field, local in fields { @heap[address + 1 + field] = @off_stack(@stack.local(local)) }
-  @sites[header.site()].note_heap_allocation()
+  @sites[site.index].note_heap_allocation()
   @stack.local(into) = Word.in_heap(address)
   @collect_if_due()
 }
@@ -254,7 +303,7 @@ pub inline fn Memory.load(edit self, into: Local, object: Local, field: Int) fai
   }
 
   if not source.is_object() { fail :not_an_object }
-  @stack.local(into) = @heap[field_slot(@heap, source.heap_address(), field)]
+  @stack.local(into) = @heap.words[field_slot(@heap.words, source.heap_address(), field)]
 }
 
 // object[field] = from. The value is evicted if `object` is in the heap or in an older frame.
@@ -264,8 +313,8 @@ pub fn Memory.store(edit self, object: Local, field: Int, from: Local) fails Fau
   target = @object_in(object)
   value = @stack.local(from)
   if target.is_in_heap() {
-    slot = field_slot(@heap, target.heap_address(), field)
-    @heap[slot] = @off_stack(value)
+    slot = field_slot(@heap.words, target.heap_address(), field)
+    @heap.words[slot] = @off_stack(value)
     @collect_if_due()
     return
   }
@@ -302,19 +351,20 @@ pub fn Memory.store_global(edit self, global: Global, from: Local) {
 
 // Frees every heap object that no local or global can reach. This also happens by itself.
 pub fn Memory.collect(edit self) {
-  collector.collect(edit @stack, edit @globals, edit @heap, edit @spare_heap)
-  swap(edit @heap, edit @spare_heap)
+  collector.collect(edit @stack, edit @globals, edit @heap.words, edit @spare_heap)
+  @heap.top = @spare_heap.size
+  @heap.words[..@heap.top].copy_from(@spare_heap)
   @spare_heap.clear()
   @collections += 1
 
   // Waiting for as many new words as this collection had to look at keeps the cost per word fixed.
-  work = @heap.size + @stack.top + @stack.callers.size + @globals.size
-  @collect_at = @heap.size + max(work, @options.collect_after_words)
+  work = @heap.top + @stack.top + @stack.callers.size + @globals.size
+  @heap.schedule_collection(@heap.top + max(work, @options.collect_after_words))
 }
 
 // A collection moves heap objects, so this comes last in a method, when it holds no more addresses.
 fn Memory.collect_if_due(edit self) {
-  if @heap.size > @collect_at { @collect() }
+  if @heap.is_collection_due() { @collect() }
 }
 
 // Measurements
@@ -325,18 +375,16 @@ pub fn Memory.location(self, object: Local) -> Location fails Fault {
 }
 
 // Whether the site's objects have been escaping so often that its next one will start in the heap.
-pub fn Memory.is_pretenured(self, site: Site) -> Bool {
-  @sites[site.index].is_pretenured() and @options.pretenure
-}
+pub fn Memory.is_pretenured(self, site: Site) -> Bool { @sites[site.index].is_pretenured() }
 
 // What has become of a site's objects so far.
-pub fn Memory.counts(self, site: Site) -> Counts { @sites[site.index].counts }
+pub fn Memory.counts(self, site: Site) -> Counts { @sites[site.index].counts() }
 
 // The words in all the frames. A local takes one, and an object one more than it has fields.
 pub fn Memory.stack_words(self) -> Size { @stack.top }
 
 // The words in the heap, including garbage that hasn't been collected yet.
-pub fn Memory.heap_words(self) -> Size { @heap.size }
+pub fn Memory.heap_words(self) -> Size { @heap.top }
 
 pub fn Memory.collection_count(self) -> Int { @collections }
 
@@ -352,7 +400,7 @@ fn Memory.object_in(self, local: Local) -> Word fails Fault {
 fn Memory.header(self, object: Local) -> Word fails Fault {
   reference = @object_in(object)
   if reference.is_in_stack() { return @stack.words[reference.stack_address()] }
-  @heap[reference.heap_address()]
+  @heap.words[reference.heap_address()]
 }
 
 // The index of an object's field in `words`, which is the stack or the heap that holds the object.
@@ -368,7 +416,7 @@ inline fn Memory.off_stack(edit self, value: Word) -> Word {
 
 // Moves a stack object to the heap, with all that it reaches, and returns its new reference.
 fn Memory.evict(edit self, value: Word) -> Word {
-  moved = eviction.evict(value, edit @stack.words, edit @heap, edit @sites)
+  moved = eviction.evict(value, edit @stack.words, edit @heap, edit @sites, @options.pretenure)
   @stack.repair(moved.lowest, @options.repair_words)
   moved.reference
 }

@@ -10,37 +10,50 @@
 const max_debt = 32
 const heap_run = 1024
 
+type Credit = Int where -max_debt < it <= 1 << 56
+
 // How many objects started in a frame, how many of those were evicted, and how many started in the
 // heap.
 pub data Counts { in_frame: Int = 0, evicted: Int = 0, in_heap: Int = 0 }
 
 pub type SiteRecord {
   pub readonly tag: Int,
-  pub readonly counts: Counts = Counts {},
-  credit: Int = 0,
+  in_frame: Int = 0,
+  evicted: Int = 0,
+  credit: Credit = 0,
 
-  // The site allocates in the heap until `counts.in_heap` reaches this.
+  // The site allocates in the heap until `pretenured_until` of its objects have started there.
+  // `heap_left` is how many more that is, so an allocation reads and writes only one number. It
+  // goes below 0 when objects start in the heap because their frames are full.
   pretenured_until: Int = 0,
+  heap_left: Int = 0,
 }
 
 pub fn SiteRecord.new(tag: Int) -> SiteRecord { SiteRecord { tag } }
 
-pub fn SiteRecord.is_pretenured(self) -> Bool { @counts.in_heap < @pretenured_until }
+pub fn SiteRecord.is_pretenured(self) -> Bool { @heap_left > 0 }
+
+pub fn SiteRecord.counts(self) -> Counts {
+  Counts { in_frame: @in_frame, evicted: @evicted, in_heap: @pretenured_until - @heap_left }
+}
 
 // Credit is only needed for objects that could still escape, and there are no more of those than
 // `stack_words`. Any more would let a long, quiet past hide a site that has begun to escape.
 pub fn SiteRecord.note_frame_allocation(edit self, stack_words: Size) {
-  @counts.in_frame += 1
+  @in_frame += 1
   @credit = min(@credit + 1, stack_words)
 }
 
-pub fn SiteRecord.note_heap_allocation(edit self) { @counts.in_heap += 1 }
+pub fn SiteRecord.note_heap_allocation(edit self) { @heap_left -= 1 }
 
-pub fn SiteRecord.note_eviction(edit self) {
-  @counts.evicted += 1
-  @credit -= 2
-  if @credit <= -max_debt {
+pub fn SiteRecord.note_eviction(edit self, may_pretenure: Bool) {
+  @evicted += 1
+  if @credit - 2 > -max_debt {
+    @credit -= 2
+  } else if may_pretenure {
+    added = max(-@heap_left, 0) + heap_run
     @credit = 0
-    @pretenured_until = max(@pretenured_until, @counts.in_heap) + heap_run
+    @pretenured_until += added
+    @heap_left += added
   }
 }
