@@ -47,7 +47,8 @@ fn trace_stack(edit stack: Stack, edit from: [Word], edit to: List<Word>) {
   }
 
   var is_reached = List.filled(stack.top, false)
-  var pending = stack.callers.map(frame => Span { start: frame.base, size: frame.local_count })
+  var pending =
+    stack.callers[..stack.depth].map(frame => Span { start: frame.base, size: frame.local_count })
   pending.push(Span { start: stack.base, size: stack.local_count })
 
   while pending.pop() is some(span) {

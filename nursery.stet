@@ -9,6 +9,7 @@ pub module
 
 import ./collector
 import ./eviction
+import ./fast_path
 import ./heap { Heap }
 import ./sites { SiteRecord }
 import ./stack { Stack }
@@ -105,7 +106,7 @@ pub fn Memory.new(local_count: Size, options: Options = Options {}) -> Memory {
 // each of the site's objects has it. A header has room for 2^28 sites, and one more panics.
 pub fn Memory.new_site(edit self, tag: Int = 0) -> Site {
   index = SiteIndex.of(@sites.size) else panic("a Memory has at most 2^28 sites")
-  @sites.push(SiteRecord.new(tag))
+  @sites.push(SiteRecord.new(tag, @options.frame_words))
   Site { index }
 }
 
@@ -167,7 +168,7 @@ fn Memory.leave_evicting(edit self, into: Local, value: Word) {
 }
 
 // How many calls have yet to return.
-pub fn Memory.depth(self) -> Size { @stack.callers.size }
+pub fn Memory.depth(self) -> Size { @stack.depth }
 
 // Locals
 
@@ -201,7 +202,7 @@ pub fn Memory.is_same(self, a: Local, b: Local) -> Bool {
 // Objects
 
 // Allocates an object whose fields are all nil.
-pub fn Memory.allocate(edit self, into: Local, site: Site, field_count: FieldCount) {
+pub inline fn Memory.allocate(edit self, into: Local, site: Site, field_count: FieldCount) {
   @add_object(into, site, field_count, [])
 }
 
@@ -218,69 +219,79 @@ inline fn Memory.add_object(
   field_count: FieldCount,
   fields: [Local],
 ) {
-  header = Word.header(site.index, field_count)
-  end = @stack.top + 1 + field_count
-  edit record = @sites[site.index]
-  if not record.is_pretenured() and end - @stack.base <= @options.frame_words {
-    if end <= @stack.words.size {
-      record.note_frame_allocation(end)
-      object = @stack.push_object(header, field_count, fields)
-      @stack.local(into) = object
-      return
-    }
-  } else {
-    address = @heap.top
-    if address + 1 + field_count <= @heap.limit
-        and copy_fields(@stack, fields, edit @heap.words[address + 1..address + 1 + field_count]) {
-      @heap.words[address] = header
-      @heap.top = address + 1 + field_count
-      record.note_heap_allocation()
-      @stack.local(into) = Word.in_heap(address)
-      return
-    }
+  @add_object_quickly(into, site, field_count, fields) catch _ {
+    // Passing `fields` on would make every allocation put its caller's array in memory.
+    @stack.stage(fields)
+    @add_staged_object(into, site, field_count, fields.size)
   }
-
-  @add_object_slowly(into, site, field_count, fields)
 }
 
-// Fills in a heap object's fields, and gives up if one of the locals refers to the stack.
-inline fn copy_fields(stack: Stack, locals: [Local], edit fields: [Word]) -> Bool {
-  for field, local in locals {
-    value = stack.local(local)
-    if value.is_in_stack() { return false }
-    fields[field] = value
-  }
-
-  for field in locals.size..fields.size { fields[field] = nil }
-  true
-}
-
-// Handles any allocation, even one that has to make room, evict or collect.
-fn Memory.add_object_slowly(
+// If this misses, it has written only to words that aren't in use.
+inline fn Memory.add_object_quickly(
   edit self,
   into: Local,
   site: Site,
   field_count: FieldCount,
   fields: [Local],
+) fails fast_path.Missed {
+  edit record = @sites[site.index]
+  end = @stack.top + 1 + field_count
+  if end - @stack.base <= record.frame_words {
+    fast_path.needs(end <= @stack.words.size)
+    record.note_frame_allocation(end)
+    address = @stack.top
+    @stack.words[address] = Word.header(site.index, field_count)
+    @stack.write_values(address + 1, field_count, fields)
+    @stack.top = end
+    @stack.local(into) = Word.in_stack(address)
+  } else {
+    address = @heap.top
+    fast_path.needs(address + 1 + field_count <= @heap.limit and not record.is_ending_run())
+    for field, local in fields {
+      value = @stack.local(local)
+      fast_path.needs(not value.is_in_stack())
+      @heap.words[address + 1 + field] = value
+    }
+
+    record.note_heap_allocation()
+    for field in fields.size..field_count { @heap.words[address + 1 + field] = nil }
+    @heap.words[address] = Word.header(site.index, field_count)
+    @heap.top = address + 1 + field_count
+    @stack.local(into) = Word.in_heap(address)
+  }
+}
+
+// Makes any object, even if that means making room, evicting or collecting. Its first fields are
+// the `staged` values above the stack's top.
+fn Memory.add_staged_object(
+  edit self,
+  into: Local,
+  site: Site,
+  field_count: FieldCount,
+  staged: Size,
 ) {
   header = Word.header(site.index, field_count)
-  end = @stack.top + 1 + field_count
-  if not @is_pretenured(site) and end - @stack.base <= @options.frame_words {
+  top = @stack.top
+  end = top + 1 + field_count
+  if end - @stack.base <= @sites[site.index].frame_words {
     word.grow(edit @stack.words, end)
     @sites[site.index].note_frame_allocation(end)
-    object = @stack.push_object(header, field_count, fields)
-    @stack.local(into) = object
+    @stack.words[top] = header
+    @stack.words[top + 1 + staged..end].fill(nil)
+    @stack.top = end
+    @stack.local(into) = Word.in_stack(top)
     return
   }
 
   address = @heap.add_words(1 + field_count)
   @heap.words[address] = header
   @heap.words[address + 1..@heap.top].fill(nil)
-  for field, local in fields {
-    @heap.words[address + 1 + field] = @off_stack(@stack.local(local))
+  for at in 1..=staged {
+    @heap.words[address + at] = @off_stack(@stack.words[top + at])
   }
 
   @sites[site.index].note_heap_allocation()
+  @sites[site.index].resume_frames_if_due(@options.frame_words)
   @stack.local(into) = Word.in_heap(address)
   @collect_if_due()
 }
@@ -292,14 +303,13 @@ pub inline fn Memory.load(edit self, into: Local, object: Local, field: Int) fai
   var source = @stack.local(object)
   if source.is_in_stack() {
     address = source.stack_address()
-    header = @stack.words[address]
-    if header.has_field(field) {
+    if has_field(@stack.words, address, field) {
       @stack.local(into) = @stack.words[address + 1 + field]
       return
     }
 
-    if not header.is_object() { fail :no_such_field(field) }
-    source = header
+    source = @stack.words[address]
+    if not source.is_object() { fail :no_such_field(field) }
   }
 
   if not source.is_object() { fail :not_an_object }
@@ -307,9 +317,29 @@ pub inline fn Memory.load(edit self, into: Local, object: Local, field: Int) fai
 }
 
 // object[field] = from. The value is evicted if `object` is in the heap or in an older frame.
-pub fn Memory.store(edit self, object: Local, field: Int, from: Local) fails Fault {
+pub inline fn Memory.store(edit self, object: Local, field: Int, from: Local) fails Fault {
   tested claim if fails { identical(self, old self) }
 
+  @store_quickly(object, field, from) catch _ { @store_slowly(object, field, from) }
+}
+
+// Handles a store that plainly evicts nothing.
+inline fn Memory.store_quickly(edit self, object: Local, field: Int, from: Local)
+    fails fast_path.Missed {
+  target = @stack.local(object)
+  value = @stack.local(from)
+  if target.is_in_stack() {
+    fast_path.needs(target.is_in_stack_from(@stack.base) or value <= target)
+    fast_path.needs(has_field(@stack.words, target.stack_address(), field))
+    @stack.words[target.stack_address() + 1 + field] = value
+  } else {
+    fast_path.needs(target.is_object() and not value.is_in_stack())
+    fast_path.needs(has_field(@heap.words, target.heap_address(), field))
+    @heap.words[target.heap_address() + 1 + field] = value
+  }
+}
+
+fn Memory.store_slowly(edit self, object: Local, field: Int, from: Local) fails Fault {
   target = @object_in(object)
   value = @stack.local(from)
   if target.is_in_heap() {
@@ -358,7 +388,7 @@ pub fn Memory.collect(edit self) {
   @collections += 1
 
   // Waiting for as many new words as this collection had to look at keeps the cost per word fixed.
-  work = @heap.top + @stack.top + @stack.callers.size + @globals.size
+  work = @heap.top + @stack.top + @stack.depth + @globals.size
   @heap.schedule_collection(@heap.top + max(work, @options.collect_after_words))
 }
 
@@ -403,9 +433,15 @@ fn Memory.header(self, object: Local) -> Word fails Fault {
   @heap.words[reference.heap_address()]
 }
 
+// Whether the object at `address` has this field, and hasn't been evicted. The field of an object
+// is always inside `words`, but testing that first makes one test do for both indexes.
+inline fn has_field(words: [Word], address: Int, field: Int) -> Bool {
+  0 <= field < 1 << 32 and address + 1 + field < words.size and words[address].has_field(field)
+}
+
 // The index of an object's field in `words`, which is the stack or the heap that holds the object.
 inline fn field_slot(words: [Word], address: Int, field: Int) -> Int fails Fault {
-  if not words[address].has_field(field) { fail :no_such_field(field) }
+  if not has_field(words, address, field) { fail :no_such_field(field) }
   address + 1 + field
 }
 

@@ -18,6 +18,11 @@ pub data Counts { in_frame: Int = 0, evicted: Int = 0, in_heap: Int = 0 }
 
 pub type SiteRecord {
   pub readonly tag: Int,
+
+  // An object starts in its frame if the frame then has at most this many words. It's 0 while the
+  // site is pretenured, so one comparison covers both reasons to use the heap.
+  pub readonly frame_words: Size,
+
   in_frame: Int = 0,
   evicted: Int = 0,
   credit: Credit = 0,
@@ -29,7 +34,14 @@ pub type SiteRecord {
   heap_left: Int = 0,
 }
 
-pub fn SiteRecord.new(tag: Int) -> SiteRecord { SiteRecord { tag } }
+pub fn SiteRecord.new(tag: Int, frame_words: Size) -> SiteRecord { SiteRecord { tag, frame_words } }
+
+// Whether the next object is the last one before the site tries frames again.
+pub fn SiteRecord.is_ending_run(self) -> Bool { @heap_left == 1 }
+
+pub fn SiteRecord.resume_frames_if_due(edit self, frame_words: Size) {
+  if @heap_left <= 0 { @frame_words = frame_words }
+}
 
 pub fn SiteRecord.is_pretenured(self) -> Bool { @heap_left > 0 }
 
@@ -53,6 +65,7 @@ pub fn SiteRecord.note_eviction(edit self, may_pretenure: Bool) {
   } else if may_pretenure {
     added = max(-@heap_left, 0) + heap_run
     @credit = 0
+    @frame_words = 0
     @pretenured_until += added
     @heap_left += added
   }

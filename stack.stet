@@ -1,17 +1,24 @@
 // The simulated call stack. Each frame has its locals first, and then the objects that it has
 // allocated. Only the running frame grows, so a younger frame is always at higher addresses.
 
+import ./fast_path
 import ./word { Word, nil, only_forwarded }
 
-pub data Frame { base: Size, local_count: Size }
+pub data Frame { base: Size = 0, local_count: Size = 0 }
 
-// Only the first `top` words are in use. The rest are room to grow into, so a call or an allocation
-// tests for room once and then just writes. `callers` has the frames that are waiting, oldest
-// first.
+// Only the first `top` words are in use, and the first `depth` callers, which are the frames that
+// are waiting, oldest first. The rest are room to grow into, so a call or an allocation tests for
+// room once and then just writes. The running frame begins at `base`.
 //
 // The `where` is what lets a local be read or written with no test of its index.
-pub data Stack { words: List<Word>, top: Size, base: Size, local_count: Size, callers: List<Frame> }
-  where base + local_count <= top <= words.size
+pub data Stack {
+  words: List<Word>,
+  top: Size,
+  base: Size,
+  local_count: Size,
+  depth: Size,
+  callers: List<Frame>,
+} where base + local_count <= top <= words.size and depth <= callers.size
 
 pub fn Stack.new(local_count: Size) -> Stack {
   Stack {
@@ -19,6 +26,7 @@ pub fn Stack.new(local_count: Size) -> Stack {
     top: local_count,
     base: 0,
     local_count,
+    depth: 0,
     callers: [],
   }
 }
@@ -32,33 +40,42 @@ pub inline fn Stack.local(self, local: Int) -> edit Word {
 pub inline fn Stack.push_frame(edit self, local_count: Size, arguments: [Int]) {
   require arguments.size <= local_count
 
-  if @top + local_count > @words.size { word.grow(edit @words, @top + local_count) }
-  @callers.push(Frame { base: @base, local_count: @local_count })
+  fast_path.needs(@top + local_count <= @words.size and @depth < @callers.size) catch _ {
+    @make_room(local_count)
+  }
+
+  @callers[@depth] = Frame { base: @base, local_count: @local_count }
+  @depth += 1
   @write_values(@top, local_count, arguments)
   (@base, @local_count, @top) = (@top, local_count, @top + local_count)
 }
 
-// Adds an object to the running frame. Its first fields are copies of `locals`, and the rest are
-// nil.
-pub inline fn Stack.push_object(edit self, header: Word, field_count: Size, locals: [Int]) -> Word {
-  require locals.size <= field_count and @top + 1 + field_count <= @words.size
+// Copies locals to where they'd be as the fields of the running frame's next object.
+pub inline fn Stack.stage(edit self, locals: [Int]) {
+  @make_room(1 + locals.size)
+  @write_values(@top + 1, locals.size, locals)
+}
 
-  address = @top
-  @words[address] = header
-  @write_values(address + 1, field_count, locals)
-  @top = address + 1 + field_count
-  Word.in_stack(address)
+// Makes room for `count` more words and one more frame. A `simd fn` is never inlined, which keeps
+// this out of the code of every call.
+simd fn Stack.make_room(edit self, count: Size) {
+  claim @top + count <= @words.size and @depth < @callers.size
+
+  word.grow(edit @words, @top + count)
+  if @depth == @callers.size { @callers.grow_by(min(@depth + 4, 1024), Frame {}) }
 }
 
 // Writes `count` words: copies of the given locals, and then nils.
-inline fn Stack.write_values(edit self, start: Size, count: Size, locals: [Int]) {
+pub inline fn Stack.write_values(edit self, start: Size, count: Size, locals: [Int]) {
   for at, local in locals { @words[start + at] = @local(local) }
   for at in locals.size..count { @words[start + at] = nil }
 }
 
 // Frees the running frame and all its objects, without looking at any of them.
 pub inline fn Stack.pop_frame(edit self) {
-  caller = @callers.pop() else panic("the outermost frame has no caller to return to")
+  if @depth == 0 { panic("the outermost frame has no caller to return to") }
+  @depth -= 1
+  caller = @callers[@depth]
   if caller.base + caller.local_count > @base { panic("a caller's locals are below its callee") }
   (@base, @local_count, @top) = (caller.base, caller.local_count, @base)
 }
@@ -66,8 +83,8 @@ pub inline fn Stack.pop_frame(edit self) {
 // The depth of the frame that contains `address`. An empty frame shares its base with the next one,
 // so this is the last frame that begins at or below the address.
 pub fn Stack.depth_of(self, address: Int) -> Size {
-  if address >= @base { return @callers.size }
-  @callers.partition_point(frame => frame.base <= address) - 1
+  if address >= @base { return @depth }
+  @callers[..@depth].partition_point(frame => frame.base <= address) - 1
 }
 
 // Where the frame that contains `address` begins.
@@ -78,7 +95,8 @@ pub fn Stack.frame_base(self, address: Int) -> Size {
 // Whether the object at `address` is in a younger frame than the word at `slot`.
 pub fn Stack.is_younger(self, address: Int, slot: Int) -> Bool {
   tested claim if @has_ordered_frames() and not result {
-    not slot < @base <= address and every frame in @callers { not slot < frame.base <= address }
+    not slot < @base <= address
+      and every frame in @callers[..@depth] { not slot < frame.base <= address }
   }
 
   address > slot and @frame_base(address) > slot
@@ -115,18 +133,18 @@ pub spec fn Stack.is_sound(self) -> Bool {
   @has_ordered_frames()
     and points_below(@words, @top)
     and points_below(@words, @base)
-    and every frame in @callers { points_below(@words, frame.base) }
+    and every frame in @callers[..@depth] { points_below(@words, frame.base) }
 }
 
 pub spec fn Stack.has_ordered_frames(self) -> Bool {
-  (every frame in @callers { frame.base <= @base }) and every young in 0..@callers.size {
+  (every frame in @callers[..@depth] { frame.base <= @base }) and every young in 0..@depth {
     every older in 0..young { @callers[older].base <= @callers[young].base }
   }
 }
 
 // The frames are the same, and each word is as it was or has become a heap reference.
 pub spec fn Stack.is_forwarded_from(self, before: Stack) -> Bool {
-  (@top, @base, @local_count) == (before.top, before.base, before.local_count)
+  (@top, @base, @local_count, @depth) == (before.top, before.base, before.local_count, before.depth)
     and @callers == before.callers
     and only_forwarded(before.words, @words)
 }

@@ -93,7 +93,7 @@ pub fn forward(address: Int, edit from: [Word], edit heap: List<Word>) -> Word {
 pub fn grow(edit words: List<Word>, size: Int) {
   claim words.size >= size and words.size >= old words.size
 
-  while words.size < size { words.grow_by(min(size, 4096), nil) }
+  if words.size < size { words.grow_to(size + min(size, 4096), nil) }
 }
 
 pub spec fn avoids_stack(words: [Word]) -> Bool {
