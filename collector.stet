@@ -1,38 +1,41 @@
-// A copying collector for the heap. Its work depends on what's alive, and not on the garbage.
+// A compacting collector for the heap. It marks the words that are alive, and slides them down
+// over the garbage in the order they were allocated, so the heap needs no second half to copy to.
 
+import ./heap { Heap }
+import ./marks { Marks, block_size, low_bits }
 import ./stack { Stack }
-import ./word { Word, avoids_stack, forward, only_forwarded }
+import ./word { Word, avoids_stack, nil, only_forwarded }
 
-// Copies each object in `from` that a local or a global can reach to `to`, and updates the
-// references to it.
-pub fn collect(edit stack: Stack, edit globals: [Word], edit from: [Word], edit to: List<Word>) {
-  tested claim stack.is_forwarded_from(old stack)
-  tested claim if avoids_stack(old from) and avoids_stack(old to) {
-    avoids_stack(from) and avoids_stack(to)
-  }
+// These are scratch space, and are kept between collections for their capacity.
+pub type Collector {
+  live: Marks = Marks.new(),
 
-  tested claim only_forwarded(old globals, globals)
+  // In the stack, the header of each object that's alive, and each live reference to the heap.
+  reached: Marks = Marks.new(),
 
-  for edit value in globals {
-    invariant if avoids_stack(old from) and avoids_stack(old to) {
-      avoids_stack(from) and avoids_stack(to)
-    }
+  // The addresses of heap objects that may not have been marked yet.
+  pending: List<Size> = [],
 
-    if value.is_in_heap() { value = forward(value.heap_address(), edit from, edit to) }
-  }
-
-  trace_stack(edit stack, edit from, edit to)
-
-  var scan = 0
-  while scan < to.size {
-    value = to[scan]
-    if value.is_in_heap() { to[scan] = forward(value.heap_address(), edit from, edit to) }
-    scan += 1
-  }
+  // For each block of `live`, where its first live word is going.
+  destinations: List<Size> = [],
 }
 
-// A run of stack words that hold values: a frame's locals, or an object's fields.
-data Span { start: Int, size: Int }
+pub fn Collector.new() -> Collector { Collector {} }
+
+// Keeps each object that a local or a global can reach, and updates the references to it.
+pub fn Collector.collect(edit self, edit stack: Stack, edit globals: [Word], edit heap: Heap) {
+  tested claim stack.is_forwarded_from(old stack) and only_forwarded(old globals, globals)
+  tested claim if avoids_stack(old heap.words[..heap.top]) { avoids_stack(heap.words[..heap.top]) }
+
+  @live.reset(heap.top)
+  @trace_stack(edit stack)
+  for value in globals {
+    if value.is_object() { @pending.push(value.heap_address()) }
+  }
+
+  mark(edit @pending, edit @live, heap.words)
+  @compact(edit stack, edit globals, edit heap)
+}
 
 // Follows references from the locals through the stack's objects, and repairs each one on the way.
 // Taking every stack word as a root would be simpler, but a dead object in a long-lived frame would
@@ -40,31 +43,121 @@ data Span { start: Int, size: Int }
 //
 // Dead objects and forwarding addresses are left with stale heap addresses. Nothing that's alive
 // refers to either once this is done, so those are never followed.
-fn trace_stack(edit stack: Stack, edit from: [Word], edit to: List<Word>) {
+fn Collector.trace_stack(edit self, edit stack: Stack) {
   tested claim stack.is_forwarded_from(old stack)
-  tested claim if avoids_stack(old from) and avoids_stack(old to) {
-    avoids_stack(from) and avoids_stack(to)
+
+  @reached.reset(stack.top)
+  var objects = List<Size>()
+  for frame in stack.callers[..stack.depth] {
+    @trace_slots(edit stack.words, frame.base, frame.local_count, edit objects)
   }
 
-  var is_reached = List.filled(stack.top, false)
-  var pending =
-    stack.callers[..stack.depth].map(frame => Span { start: frame.base, size: frame.local_count })
-  pending.push(Span { start: stack.base, size: stack.local_count })
+  @trace_slots(edit stack.words, stack.base, stack.local_count, edit objects)
+  while objects.pop() is some(address) {
+    @trace_slots(edit stack.words, address + 1, stack.words[address].field_count(), edit objects)
+  }
+}
 
-  while pending.pop() is some(span) {
-    invariant if avoids_stack(old from) and avoids_stack(old to) {
-      avoids_stack(from) and avoids_stack(to)
-    }
-
-    for slot in span.start..span.start + span.size {
-      value = stack.resolve(stack.words[slot])
-      if value.is_in_heap() {
-        stack.words[slot] = forward(value.heap_address(), edit from, edit to)
-      } else if value.is_in_stack() and not is_reached[value.stack_address()] {
-        address = value.stack_address()
-        is_reached[address] = true
-        pending.push(Span { start: address + 1, size: stack.words[address].field_count() })
+// Looks at a frame's locals or an object's fields, and adds new stack objects to `objects`.
+inline fn Collector.trace_slots(
+  edit self,
+  edit words: [Word],
+  start: Size,
+  count: Size,
+  edit objects: List<Size>,
+) {
+  for slot in start..start + count {
+    var value = words[slot]
+    if not value.is_object() { continue }
+    if value.is_in_stack() {
+      address = value.stack_address()
+      if not words[address].is_object() {
+        if not @reached.has(address) { objects.push(address) }
+        @reached.add(address)
+        continue
       }
+
+      value = words[address]
+      words[slot] = value
     }
+
+    @reached.add(slot)
+    @pending.push(value.heap_address())
+  }
+}
+
+// Marks the pending objects, and all that they reach. Objects mostly refer to ones that were made
+// just before them, so this tends to move down the heap.
+simd fn mark(edit pending: List<Size>, edit live: Marks, words: [Word]) {
+  while pending.pop() is some(reference) {
+    // A large table leaves many objects here, and each would otherwise wait for memory in turn.
+    if pending.size >= queue_lead {
+      ahead = pending[pending.size - queue_lead]
+      words.prefetch(ahead)
+      words.prefetch(ahead + 7)
+    }
+
+    // An object's last reference is followed at once, so a list needs nothing pushed.
+    var address: Size = reference
+    while not live.has(address) {
+      words.prefetch(address - word_lead)
+      fields = words[address + 1..address + 1 + words[address].field_count()]
+      live.add_run(address, 1 + fields.size)
+      var last = nil
+      for value in fields {
+        if not value.is_object() { continue }
+        if last != nil { pending.push(last.heap_address()) }
+        last = value
+      }
+
+      if last == nil { break }
+      address = last.heap_address()
+    }
+  }
+}
+
+// How far ahead to prefetch, in the pending objects and in the heap.
+const queue_lead = 12
+const word_lead = 512
+
+simd fn Collector.compact(edit self, edit stack: Stack, edit globals: [Word], edit heap: Heap) {
+  gap = @live.first_gap()
+  if gap == heap.top { return }
+
+  var end = 0
+  @destinations.clear()
+  for bits in @live.blocks {
+    @destinations.push(end)
+    end += bits.count_ones()
+  }
+
+  edit words = heap.words[..heap.top]
+  for edit value in globals { @relocate(edit value, gap) }
+  @reached.each_from(0, slot => @relocate(edit stack.words[slot], gap))
+  for address in 0..gap {
+    words.prefetch(address + word_lead)
+    @relocate(edit words[address], gap)
+  }
+
+  var to = gap
+  @live.each_from(gap, from => {
+    words.prefetch(from + word_lead)
+    var value = words[from]
+    @relocate(edit value, gap)
+    words[to] = value
+    to += 1
+  })
+
+  heap.top = end
+}
+
+// Points a heap reference at where its object is going. Only those above the first `gap` move.
+// The value mustn't refer to the stack.
+inline fn Collector.relocate(self, edit value: Word, gap: Size) {
+  if value > Word.in_heap(gap) {
+    address = value.heap_address()
+    block = address / block_size
+    below = @live.blocks[block] & low_bits(address % block_size)
+    value = Word.in_heap(@destinations[block] + below.count_ones())
   }
 }

@@ -7,7 +7,7 @@
 
 pub module
 
-import ./collector
+import ./collector { Collector }
 import ./eviction
 import ./fast_path
 import ./heap { Heap }
@@ -74,9 +74,7 @@ pub type Memory {
   heap: Heap,
   globals: List<Word> = [],
   sites: List<SiteRecord> = [],
-
-  // The collector's other half. It's empty between collections, and is kept for its capacity.
-  spare_heap: List<Word> = [],
+  collector: Collector = Collector.new(),
   collections: Int = 0,
 }
   claim every method {
@@ -85,10 +83,7 @@ pub type Memory {
 
 // Neither the heap, a global nor an older frame points into a younger frame.
 pub spec fn Memory.is_sound(self) -> Bool {
-  @stack.is_sound()
-    and avoids_stack(@heap.words[..@heap.top])
-    and avoids_stack(@globals)
-    and @spare_heap.size == 0
+  @stack.is_sound() and avoids_stack(@heap.words[..@heap.top]) and avoids_stack(@globals)
 }
 
 // Starts with one frame, which never returns. Its locals are nil.
@@ -381,10 +376,7 @@ pub fn Memory.store_global(edit self, global: Global, from: Local) {
 
 // Frees every heap object that no local or global can reach. This also happens by itself.
 pub fn Memory.collect(edit self) {
-  collector.collect(edit @stack, edit @globals, edit @heap.words, edit @spare_heap)
-  @heap.top = @spare_heap.size
-  @heap.words[..@heap.top].copy_from(@spare_heap)
-  @spare_heap.clear()
+  @collector.collect(edit @stack, edit @globals, edit @heap)
   @collections += 1
 
   // Waiting for as many new words as this collection had to look at keeps the cost per word fixed.

@@ -69,25 +69,6 @@ pub fn Word.field_count(self) -> Int { ~Int(self) >> site_bits }
 // This is false for a forwarding address, so reading a field needs no other test for one.
 pub fn Word.has_field(self, field: Int) -> Bool { field >= 0 and (Int(self) >> site_bits) < ~field }
 
-// Copies the object at `address` to the end of `heap`, and leaves a forwarding address in its
-// place. Returns that address, which is all there is to do if the object has already moved.
-pub fn forward(address: Int, edit from: [Word], edit heap: List<Word>) -> Word {
-  tested claim result.is_in_heap() and only_forwarded(old from, from)
-  tested claim heap.size >= old heap.size
-    and every at in 0..old heap.size { heap[at] == (old heap)[at] }
-  tested claim if avoids_stack(old from) and avoids_stack(old heap) {
-    avoids_stack(from) and avoids_stack(heap)
-  }
-
-  header = from[address]
-  if header.is_in_heap() { return header }
-
-  moved = Word.in_heap(heap.size)
-  heap.extend(from[address..address + 1 + header.field_count()])
-  from[address] = moved
-  moved
-}
-
 // Makes `words` at least `size` long. It adds little more than that, since the added words are
 // written and so take up memory. The list's capacity, which doesn't, still doubles.
 pub fn grow(edit words: List<Word>, size: Int) {
