@@ -1,13 +1,22 @@
 // A compacting collector for the heap. It marks the words that are alive, and slides them down
 // over the garbage in the order they were allocated, so the heap needs no second half to copy to.
+//
+// What lives long sinks to the bottom of the heap, and often never changes again. The collector
+// remembers a few objects, its anchors, from which all of that old part can be reached. While it's
+// unchanged and they're alive, it's all alive, and a collection needn't look inside it.
 
 import ./heap { Heap }
 import ./marks { Marks, block_size, low_bits }
 import ./stack { Stack }
 import ./word { Word, avoids_stack, nil, only_forwarded }
 
-// These are scratch space, and are kept between collections for their capacity.
 pub type Collector {
+  // The old part is the heap below this address. It has anchors once it has been found to have no
+  // garbage and no references to the rest of the heap.
+  old_top: Size = 0,
+  anchors: List<Size> = [],
+
+  // The other fields are scratch space, and are kept between collections for their capacity.
   live: Marks = Marks.new(),
 
   // In the stack, the header of each object that's alive, and each live reference to the heap.
@@ -15,6 +24,9 @@ pub type Collector {
 
   // The addresses of heap objects that may not have been marked yet.
   pending: List<Size> = [],
+
+  // The old objects that a root or a newer object refers to.
+  entries: List<Size> = [],
 
   // For each block of `live`, where its first live word is going.
   destinations: List<Size> = [],
@@ -27,14 +39,57 @@ pub fn Collector.collect(edit self, edit stack: Stack, edit globals: [Word], edi
   tested claim stack.is_forwarded_from(old stack) and only_forwarded(old globals, globals)
   tested claim if avoids_stack(old heap.words[..heap.top]) { avoids_stack(heap.words[..heap.top]) }
 
+  if heap.unchanged_below < @old_top { @set_old_top(0) }
   @live.reset(heap.top)
-  @trace_stack(edit stack)
+  @find_roots(edit stack, globals)
+  @mark(heap.words, floor: @old_top)
+  is_anchored = @mark_old_part(heap.words)
+
+  gap = @live.first_gap()
+  @compact(edit stack, edit globals, edit heap, gap, start: if is_anchored { @old_top } else { 0 })
+  heap.unchanged_below = heap.top
+
+  // Taking in more means finding the anchors again, so it waits until there's a good deal more.
+  if not is_anchored or gap - @old_top > @old_top / 4 { @set_old_top(gap) }
+}
+
+fn Collector.set_old_top(edit self, top: Size) {
+  @old_top = top
+  @anchors.clear()
+}
+
+// Marks what's alive in the old part, given its entries, and returns whether it has anchors.
+fn Collector.mark_old_part(edit self, words: [Word]) -> Bool {
+  if not @anchors.is_empty() and @anchors.all(anchor => @live.has(anchor)) {
+    @live.add_run(0, @old_top)
+    return true
+  }
+
+  // An entry that an earlier one reaches isn't needed as an anchor. The earliest come from the
+  // oldest roots, which are the likeliest to last.
+  entries = @entries.take()
+  for entry in entries { @live.remove(entry) }
+  @anchors.clear()
+  for at, entry in entries {
+    if entries.get(at + queue_lead) is some(ahead) { words.prefetch(ahead) }
+    if @live.has(entry) { continue }
+    @anchors.push(entry)
+    @pending.push(entry)
+    @mark(words, floor: 0)
+  }
+
+  @live.first_gap() >= @old_top and words[..@old_top].all(value => value < Word.in_heap(@old_top))
+}
+
+// Leaves the heap objects that the globals and the stack refer to pending, with the oldest root's
+// on top.
+fn Collector.find_roots(edit self, edit stack: Stack, globals: [Word]) {
   for value in globals {
     if value.is_object() { @pending.push(value.heap_address()) }
   }
 
-  mark(edit @pending, edit @live, heap.words)
-  @compact(edit stack, edit globals, edit heap)
+  @trace_stack(edit stack)
+  @pending.reverse()
 }
 
 // Follows references from the locals through the stack's objects, and repairs each one on the way.
@@ -88,25 +143,34 @@ inline fn Collector.trace_slots(
 
 // Marks the pending objects, and all that they reach. Objects mostly refer to ones that were made
 // just before them, so this tends to move down the heap.
-simd fn mark(edit pending: List<Size>, edit live: Marks, words: [Word]) {
-  while pending.pop() is some(reference) {
+//
+// Below `floor`, it marks only an object's header, and lists it as an entry.
+simd fn Collector.mark(edit self, words: [Word], floor: Size) {
+  @entries.clear()
+  while @pending.pop() is some(next) {
     // A large table leaves many objects here, and each would otherwise wait for memory in turn.
-    if pending.size >= queue_lead {
-      ahead = pending[pending.size - queue_lead]
+    if @pending.size >= queue_lead {
+      ahead = @pending[@pending.size - queue_lead]
       words.prefetch(ahead)
       words.prefetch(ahead + 7)
     }
 
     // An object's last reference is followed at once, so a list needs nothing pushed.
-    var address: Size = reference
-    while not live.has(address) {
+    var address: Size = next
+    while not @live.has(address) {
+      if address < floor {
+        @live.add(address)
+        @entries.push(address)
+        break
+      }
+
       words.prefetch(address - word_lead)
       fields = words[address + 1..address + 1 + words[address].field_count()]
-      live.add_run(address, 1 + fields.size)
+      @live.add_run(address, 1 + fields.size)
       var last = nil
       for value in fields {
         if not value.is_object() { continue }
-        if last != nil { pending.push(last.heap_address()) }
+        if last != nil { @pending.push(last.heap_address()) }
         last = value
       }
 
@@ -120,8 +184,15 @@ simd fn mark(edit pending: List<Size>, edit live: Marks, words: [Word]) {
 const queue_lead = 12
 const word_lead = 512
 
-simd fn Collector.compact(edit self, edit stack: Stack, edit globals: [Word], edit heap: Heap) {
-  gap = @live.first_gap()
+// Slides the marked words down to the first `gap`. Those below `start` refer to nothing that moves.
+simd fn Collector.compact(
+  edit self,
+  edit stack: Stack,
+  edit globals: [Word],
+  edit heap: Heap,
+  gap: Size,
+  start: Size,
+) {
   if gap == heap.top { return }
 
   var end = 0
@@ -134,7 +205,7 @@ simd fn Collector.compact(edit self, edit stack: Stack, edit globals: [Word], ed
   edit words = heap.words[..heap.top]
   for edit value in globals { @relocate(edit value, gap) }
   @reached.each_from(0, slot => @relocate(edit stack.words[slot], gap))
-  for address in 0..gap {
+  for address in start..gap {
     words.prefetch(address + word_lead)
     @relocate(edit words[address], gap)
   }

@@ -4,8 +4,24 @@ import ./word { Word }
 
 // Only the first `top` words are in use. Up to `limit`, there's room and no collection is due, so
 // most allocations need just that one test.
-pub data Heap { words: List<Word> = [], top: Size = 0, limit: Size = 0, collect_at: Int }
-  where top <= words.size and limit <= words.size
+pub data Heap {
+  words: List<Word> = [],
+  top: Size = 0,
+  limit: Size = 0,
+  collect_at: Int,
+
+  // No reference has been stored or overwritten below this address since the last collection.
+  unchanged_below: Size = 0,
+} where top <= words.size and limit <= words.size
+
+// Overwrites a field of an existing object.
+pub inline fn Heap.store(edit self, slot: Size, value: Word) {
+  if slot < @unchanged_below and (value.is_object() or @words[slot].is_object()) {
+    @unchanged_below = slot
+  }
+
+  @words[slot] = value
+}
 
 pub fn Heap.is_collection_due(self) -> Bool { @top > @collect_at }
 

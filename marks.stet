@@ -20,6 +20,10 @@ pub inline fn Marks.add(edit self, address: Size) {
   @blocks[address / block_size] |= u64(1) << (address % block_size)
 }
 
+pub fn Marks.remove(edit self, address: Size) {
+  @blocks[address / block_size] &= ~(u64(1) << (address % block_size))
+}
+
 // Marks `count` words in a row.
 pub inline fn Marks.add_run(edit self, address: Size, count: Size) {
   offset = address % block_size

@@ -330,7 +330,7 @@ inline fn Memory.store_quickly(edit self, object: Local, field: Int, from: Local
   } else {
     fast_path.needs(target.is_object() and not value.is_in_stack())
     fast_path.needs(has_field(@heap.words, target.heap_address(), field))
-    @heap.words[target.heap_address() + 1 + field] = value
+    @heap.store(target.heap_address() + 1 + field, value)
   }
 }
 
@@ -339,7 +339,8 @@ fn Memory.store_slowly(edit self, object: Local, field: Int, from: Local) fails 
   value = @stack.local(from)
   if target.is_in_heap() {
     slot = field_slot(@heap.words, target.heap_address(), field)
-    @heap.words[slot] = @off_stack(value)
+    stored = @off_stack(value)
+    @heap.store(slot, stored)
     @collect_if_due()
     return
   }

@@ -64,3 +64,56 @@ test "a list that runs through 100,000 frames is evicted and collected without r
     memory.load(0, 0, 1)
   }
 }
+
+// Local 0 gets a list of 100 cells that has lasted through enough collections to be skipped. Each
+// cell has an object of one field and then the rest of the list, so the whole has 500 words.
+fn with_old_list() -> Memory {
+  var memory = Memory(3, Options { frame_words: 0 })
+  site = memory.new_site()
+  for _ in 0..100 {
+    memory.allocate(1, site, 1)
+    memory.construct(0, site, [1, 0])
+  }
+
+  memory.set_nil(1)
+  for _ in 0..3 { memory.collect() }
+  memory
+}
+
+test "an old list is freed when it's dropped, but for the part that's still held" {
+  var memory = with_old_list()
+  expect memory.heap_words() == 500
+  memory.load(0, 0, 1)
+  memory.collect()
+  expect memory.heap_words() == 495
+  memory.set_nil(0)
+  memory.collect()
+  expect memory.heap_words() == 0
+}
+
+test "an old object is freed when the reference to it is overwritten" {
+  var memory = with_old_list()
+  if each(false, true) { memory.set_number(1, 7) }
+  memory.store(0, 0, 1)
+  memory.collect()
+  expect memory.heap_words() == 498
+}
+
+test "a new object is kept if only an old one refers to it" {
+  var memory = with_old_list()
+  site = memory.new_site(tag: 7)
+  memory.allocate(2, site, 9)
+  for _ in 0..each(0, 1) { memory.allocate(2, site, 9) }
+  memory.load(1, 0, 0)
+  memory.store(1, 0, 2)
+  memory.set_nil(2)
+  for _ in 0..4 {
+    memory.allocate(2, memory.new_site(), 3)
+    memory.set_nil(2)
+    memory.collect()
+    expect memory.heap_words() == 510
+  }
+
+  memory.load(2, 1, 0)
+  expect memory.tag(2) == 7
+}

@@ -252,3 +252,28 @@ test "a generated program gets the same answers and measurements" (seed: u64) {
     both.walk(0, 2)
   }
 }
+
+// The collector skips old data while it's unchanged. So this builds lasting trees, and only now and
+// then changes one, drops one or keeps a part of one.
+test "long-lived data that seldom changes" (seed: u64) {
+  set_time_limit(120s)
+  var rng = random.new(seed), both = Both(Options { frame_words: 8, collect_after_words: 40 })
+  for _ in 0..150 {
+    global = rng.below(global_count)
+    match rng.below(20) {
+      0 => {
+        both.build_tree(0, rng.below(5))
+        both.run(:store_global(global, 0))
+      }
+      1..=2 => both.run(:load_global(rng.below(3), global))
+      3..=4 => both.run(:load(rng.below(3), rng.below(3), rng.below(2)))
+      5 => both.run(:store(rng.below(3), rng.below(2), rng.below(3)))
+      6 => both.run(:set_number(rng.below(3), 1))
+      7 => both.run(:store_global(global, rng.below(3)))
+      8..=12 => both.run(:collect)
+      else => both.build_tree(2, rng.below(3))
+    }
+  }
+
+  for local in 0..3 { both.walk(local, 5) }
+}
