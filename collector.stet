@@ -4,6 +4,9 @@
 // What lives long sinks to the bottom of the heap, and often never changes again. The collector
 // remembers a few objects, its anchors, from which all of that old part can be reached. While it's
 // unchanged and they're alive, it's all alive, and a collection needn't look inside it.
+//
+// Between collections, it also recycles the garbage among the newest objects whenever that's cheap.
+// That only saves memory. It changes no measurement, nor when the next collection is due.
 
 import ./heap { Heap }
 import ./marks { Marks, block_size, low_bits }
@@ -15,6 +18,9 @@ pub type Collector {
   // garbage and no references to the rest of the heap.
   old_top: Size = 0,
   anchors: List<Size> = [],
+
+  // How many roots were looked at last time.
+  root_work: Int = 0,
 
   // The other fields are scratch space, and are kept between collections for their capacity.
   live: Marks = Marks.new(),
@@ -28,14 +34,21 @@ pub type Collector {
   // The old objects that a root or a newer object refers to.
   entries: List<Size> = [],
 
-  // For each block of `live`, where its first live word is going.
+  // For each block of `live` from the first gap on, where its first live word is going.
   destinations: List<Size> = [],
 }
 
 pub fn Collector.new() -> Collector { Collector {} }
 
-// Keeps each object that a local or a global can reach, and updates the references to it.
-pub fn Collector.collect(edit self, edit stack: Stack, edit globals: [Word], edit heap: Heap) {
+// Keeps each object that a local or a global can reach, and updates the references to it. The heap
+// then grows by at least `min_growth` words before the next collection.
+pub fn Collector.collect(
+  edit self,
+  edit stack: Stack,
+  edit globals: [Word],
+  edit heap: Heap,
+  min_growth: Size,
+) {
   tested claim stack.is_forwarded_from(old stack) and only_forwarded(old globals, globals)
   tested claim if avoids_stack(old heap.words[..heap.top]) { avoids_stack(heap.words[..heap.top]) }
 
@@ -47,10 +60,45 @@ pub fn Collector.collect(edit self, edit stack: Stack, edit globals: [Word], edi
 
   gap = @live.first_gap()
   @compact(edit stack, edit globals, edit heap, gap, start: if is_anchored { @old_top } else { 0 })
-  heap.unchanged_below = heap.top
 
   // Taking in more means finding the anchors again, so it waits until there's a good deal more.
   if not is_anchored or gap - @old_top > @old_top / 4 { @set_old_top(gap) }
+
+  // Waiting for as many new words as a collection may have to look at keeps the cost per word
+  // fixed.
+  heap.schedule_collection(max(heap.top + stack.top + stack.depth + globals.size, min_growth))
+  heap.schedule_pause(@root_work * recycling_ratio)
+}
+
+// The heap grows by this many words for each one that recycling looks at, so it takes little time
+// even if it frees nothing.
+const recycling_ratio = 64
+
+// Frees the garbage among the objects that are newer than the last collection. It takes the older
+// ones to be alive and doesn't look inside them, so it has to give up if one has been changed.
+pub fn Collector.recycle(edit self, edit stack: Stack, edit globals: [Word], edit heap: Heap) {
+  tested claim stack.is_forwarded_from(old stack) and only_forwarded(old globals, globals)
+  tested claim if avoids_stack(old heap.words[..heap.top]) { avoids_stack(heap.words[..heap.top]) }
+  tested claim heap.counted_words() == (old heap).counted_words()
+
+  if heap.unchanged_below < heap.kept {
+    heap.schedule_pause(heap.collect_at)
+    return
+  }
+
+  // The stack may be far deeper than it was when this pause was scheduled.
+  if stack.depth * recycling_ratio > heap.top - heap.kept {
+    heap.schedule_pause(stack.depth * recycling_ratio)
+    return
+  }
+
+  top_before = heap.top
+  @live.reset(heap.top, marked: heap.kept)
+  @find_roots(edit stack, globals)
+  @mark(heap.words, floor: 0)
+  @compact(edit stack, edit globals, edit heap, @live.first_gap(), start: heap.kept)
+  heap.recycled += top_before - heap.top
+  heap.schedule_pause((@root_work + heap.top - heap.kept) * recycling_ratio)
 }
 
 fn Collector.set_old_top(edit self, top: Size) {
@@ -88,6 +136,7 @@ fn Collector.find_roots(edit self, edit stack: Stack, globals: [Word]) {
     if value.is_object() { @pending.push(value.heap_address()) }
   }
 
+  @root_work = globals.size + stack.depth + stack.top / block_size
   @trace_stack(edit stack)
   @pending.reverse()
 }
@@ -121,6 +170,7 @@ inline fn Collector.trace_slots(
   count: Size,
   edit objects: List<Size>,
 ) {
+  @root_work += count
   for slot in start..start + count {
     var value = words[slot]
     if not value.is_object() { continue }
@@ -195,9 +245,9 @@ simd fn Collector.compact(
 ) {
   if gap == heap.top { return }
 
-  var end = 0
+  var end = gap - gap % block_size
   @destinations.clear()
-  for bits in @live.blocks {
+  for bits in @live.blocks[gap / block_size..] {
     @destinations.push(end)
     end += bits.count_ones()
   }
@@ -229,6 +279,6 @@ inline fn Collector.relocate(self, edit value: Word, gap: Size) {
     address = value.heap_address()
     block = address / block_size
     below = @live.blocks[block] & low_bits(address % block_size)
-    value = Word.in_heap(@destinations[block] + below.count_ones())
+    value = Word.in_heap(@destinations[block - gap / block_size] + below.count_ones())
   }
 }

@@ -2,14 +2,21 @@
 
 pub const block_size = 64
 
-pub type Marks { pub readonly blocks: List<u64> = [] }
+// The first `solid_blocks` are known to be all ones.
+pub type Marks { pub readonly blocks: List<u64> = [], solid_blocks: Size = 0 }
 
 pub fn Marks.new() -> Marks { Marks {} }
 
-// Starts over with `size` words, none of them marked.
-pub fn Marks.reset(edit self, size: Size) {
-  @blocks.clear()
-  @blocks.grow_by(size / block_size + 1, 0)
+// Starts over with `size` words, of which only the first `marked` are marked. Blocks that were
+// solid last time too aren't written again.
+pub fn Marks.reset(edit self, size: Size, marked: Size = 0) {
+  require marked <= size
+
+  @blocks.truncate(min(@solid_blocks, marked / block_size))
+  @solid_blocks = marked / block_size
+  @blocks.grow_to(@solid_blocks, u64.max_value())
+  @blocks.push(low_bits(marked % block_size))
+  @blocks.grow_to(size / block_size + 1, 0)
 }
 
 pub inline fn Marks.has(self, address: Size) -> Bool {
@@ -21,6 +28,8 @@ pub inline fn Marks.add(edit self, address: Size) {
 }
 
 pub fn Marks.remove(edit self, address: Size) {
+  require address / block_size >= @solid_blocks
+
   @blocks[address / block_size] &= ~(u64(1) << (address % block_size))
 }
 
@@ -40,7 +49,8 @@ pub inline fn Marks.add_run(edit self, address: Size, count: Size) {
 
 // The first word that isn't marked. There always is one, since the blocks go past the last word.
 pub fn Marks.first_gap(self) -> Size {
-  block = @blocks.find_where(bits => bits != u64.max_value()) else panic("the last bit is spare")
+  var block = @solid_blocks
+  while @blocks[block] == u64.max_value() { block += 1 }
   block * block_size + (~@blocks[block]).trailing_zeros()
 }
 

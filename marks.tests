@@ -23,3 +23,15 @@ test "a run may begin or end at the edge of a block" {
   marks.add_run(address, end - address)
   for at in 0..=end { expect marks.has(at) == (address <= at < end) }
 }
+
+test "a reset marks just the first words, whatever was marked before" (
+  steps: List<(Position, Position)>,
+) {
+  var marks = Marks.new()
+  for (marked, more) in steps {
+    marks.reset(marked + more, marked)
+    for at in 0..=marked + more { expect marks.has(at) == (at < marked) }
+    expect marks.first_gap() == marked
+    marks.add_run(marked, more)
+  }
+}

@@ -90,11 +90,7 @@ pub spec fn Memory.is_sound(self) -> Bool {
 pub fn Memory.new(local_count: Size, options: Options = Options {}) -> Memory {
   tested claim result.is_sound()
 
-  Memory {
-    options,
-    stack: Stack.new(local_count),
-    heap: Heap { collect_at: options.collect_after_words },
-  }
+  Memory { options, stack: Stack.new(local_count), heap: Heap.new(options.collect_after_words) }
 }
 
 // Declares an allocation site. The tag is yours to choose, such as a class or a constructor, and
@@ -377,17 +373,22 @@ pub fn Memory.store_global(edit self, global: Global, from: Local) {
 
 // Frees every heap object that no local or global can reach. This also happens by itself.
 pub fn Memory.collect(edit self) {
-  @collector.collect(edit @stack, edit @globals, edit @heap)
+  @collector.collect(edit @stack, edit @globals, edit @heap, @options.collect_after_words)
   @collections += 1
-
-  // Waiting for as many new words as this collection had to look at keeps the cost per word fixed.
-  work = @heap.top + @stack.top + @stack.depth + @globals.size
-  @heap.schedule_collection(@heap.top + max(work, @options.collect_after_words))
 }
 
-// A collection moves heap objects, so this comes last in a method, when it holds no more addresses.
-fn Memory.collect_if_due(edit self) {
-  if @heap.is_collection_due() { @collect() }
+// The collector moves heap objects, so this comes last in a method, when it holds no more
+// addresses.
+inline fn Memory.collect_if_due(edit self) {
+  if @heap.top > @heap.pause_at { @pause() }
+}
+
+fn Memory.pause(edit self) {
+  if @heap.counted_words() > @heap.collect_at {
+    @collect()
+  } else {
+    @collector.recycle(edit @stack, edit @globals, edit @heap)
+  }
 }
 
 // Measurements
@@ -406,8 +407,9 @@ pub fn Memory.counts(self, site: Site) -> Counts { @sites[site.index].counts() }
 // The words in all the frames. A local takes one, and an object one more than it has fields.
 pub fn Memory.stack_words(self) -> Size { @stack.top }
 
-// The words in the heap, including garbage that hasn't been collected yet.
-pub fn Memory.heap_words(self) -> Size { @heap.top }
+// The words in the heap, including garbage that hasn't been collected yet. The heap often takes
+// less room than this, since it reuses new garbage's words before they're collected.
+pub fn Memory.heap_words(self) -> Size { @heap.counted_words() }
 
 pub fn Memory.collection_count(self) -> Int { @collections }
 

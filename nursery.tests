@@ -44,3 +44,13 @@ test "a collection repairs the aliases that an eviction left" {
   memory.collect()
   expect memory.unrepaired_count() == 0
 }
+
+test "new garbage is recycled between collections, and is still counted" {
+  var memory = Memory(2, Options { frame_words: 0 })
+  site = memory.new_site()
+  memory.allocate(0, site, 9)
+  memory.collect()
+  for _ in 0..5000 { memory.allocate(1, site, 9) }
+  expect memory.heap_words() == 50_010 and memory.collection_count() == 1
+  expect memory.heap.words.size < 10_000
+}

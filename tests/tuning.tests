@@ -253,14 +253,16 @@ test "a generated program gets the same answers and measurements" (seed: u64) {
   }
 }
 
-// The collector skips old data while it's unchanged. So this builds lasting trees, and only now and
-// then changes one, drops one or keeps a part of one.
-test "long-lived data that seldom changes" (seed: u64) {
+// The collector skips old data while it's unchanged, and recycles new garbage once there are some
+// thousands of words. So this builds lasting trees, only now and then changes one, drops one or
+// keeps a part of one, and makes some large objects in between.
+test "long-lived data that seldom changes" (seed: u64, is_roomy: Bool) {
   set_time_limit(120s)
-  var rng = random.new(seed), both = Both(Options { frame_words: 8, collect_after_words: 40 })
+  options = Options { frame_words: 8, collect_after_words: if is_roomy { 30_000 } else { 40 } }
+  var rng = random.new(seed), both = Both(options)
   for _ in 0..150 {
     global = rng.below(global_count)
-    match rng.below(20) {
+    match rng.below(24) {
       0 => {
         both.build_tree(0, rng.below(5))
         both.run(:store_global(global, 0))
@@ -270,7 +272,15 @@ test "long-lived data that seldom changes" (seed: u64) {
       5 => both.run(:store(rng.below(3), rng.below(2), rng.below(3)))
       6 => both.run(:set_number(rng.below(3), 1))
       7 => both.run(:store_global(global, rng.below(3)))
-      8..=12 => both.run(:collect)
+      8..=12 if not is_roomy or rng.below(4) == 0 => both.run(:collect)
+      8..=12 => {
+        both.run(:enter(3, [0, 1]))
+        both.run(:construct(1, 1, [1, 0]))
+        for _ in 0..2 { both.run(:allocate(2, 1, rng.below(3000))) }
+        both.walk(1, 3)
+        both.run(:leave)
+      }
+      13..=15 => both.run(:construct(rng.below(3), 2, [rng.below(3), rng.below(3)]))
       else => both.build_tree(2, rng.below(3))
     }
   }
