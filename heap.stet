@@ -27,6 +27,9 @@ pub fn Heap.new(collect_at: Size) -> Heap {
   Heap { collect_at, pause_at: min(collect_at, min_pause_words) }
 }
 
+// How far above the top an allocation prefetches, so that later ones don't wait for memory.
+pub const prefetch_words = 128
+
 // The heap grows by at least this many words before it's recycled.
 const min_pause_words = 4096
 

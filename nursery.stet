@@ -227,15 +227,7 @@ inline fn Memory.add_object_quickly(
 ) fails fast_path.Missed {
   edit record = @sites[site.index]
   end = @stack.top + 1 + field_count
-  if end - @stack.base <= record.frame_words {
-    fast_path.needs(end <= @stack.words.size)
-    record.note_frame_allocation(end)
-    address = @stack.top
-    @stack.words[address] = Word.header(site.index, field_count)
-    @stack.write_values(address + 1, field_count, fields)
-    @stack.top = end
-    @stack.local(into) = Word.in_stack(address)
-  } else {
+  if end - @stack.base > record.frame_words {
     address = @heap.top
     fast_path.needs(address + 1 + field_count <= @heap.limit and not record.is_ending_run())
     for field, local in fields {
@@ -245,10 +237,19 @@ inline fn Memory.add_object_quickly(
     }
 
     record.note_heap_allocation()
+    @heap.words.prefetch(address + heap.prefetch_words)
     for field in fields.size..field_count { @heap.words[address + 1 + field] = nil }
     @heap.words[address] = Word.header(site.index, field_count)
     @heap.top = address + 1 + field_count
     @stack.local(into) = Word.in_heap(address)
+  } else {
+    fast_path.needs(end <= @stack.words.size)
+    record.note_frame_allocation(end)
+    address = @stack.top
+    @stack.words[address] = Word.header(site.index, field_count)
+    @stack.write_values(address + 1, field_count, fields)
+    @stack.top = end
+    @stack.local(into) = Word.in_stack(address)
   }
 }
 
@@ -291,20 +292,22 @@ fn Memory.add_staged_object(
 pub inline fn Memory.load(edit self, into: Local, object: Local, field: Int) fails Fault {
   tested claim if fails { identical(self, old self) }
 
-  var source = @stack.local(object)
-  if source.is_in_stack() {
-    address = source.stack_address()
-    if has_field(@stack.words, address, field) {
-      @stack.local(into) = @stack.words[address + 1 + field]
-      return
-    }
+  value = @field_of(@stack.local(object), field)
+  @stack.local(into) = value
+}
 
-    source = @stack.words[address]
-    if not source.is_object() { fail :no_such_field(field) }
+inline fn Memory.field_of(self, object: Word, field: Int) -> Word fails Fault {
+  var moved = object
+  if object.is_in_stack() {
+    address = object.stack_address()
+    if has_field(@stack.words, address, field) { return @stack.words[address + 1 + field] }
+    moved = @stack.words[address]
+    if not moved.is_in_heap() { fail :no_such_field(field) }
+  } else if not object.is_object() {
+    fail :not_an_object
   }
 
-  if not source.is_object() { fail :not_an_object }
-  @stack.local(into) = @heap.words[field_slot(@heap.words, source.heap_address(), field)]
+  @heap.words[field_slot(@heap.words, moved.heap_address(), field)]
 }
 
 // object[field] = from. The value is evicted if `object` is in the heap or in an older frame.

@@ -67,7 +67,7 @@ pub fn Word.site(self) -> SiteIndex { ~Int(self) & ((1 << site_bits) - 1) }
 pub fn Word.field_count(self) -> Int { ~Int(self) >> site_bits }
 
 // This is false for a forwarding address, so reading a field needs no other test for one.
-pub fn Word.has_field(self, field: Int) -> Bool { field >= 0 and (Int(self) >> site_bits) < ~field }
+pub fn Word.has_field(self, field: FieldCount) -> Bool { Int(self) < -((field + 1) << site_bits) }
 
 // Makes `words` at least `size` long. It adds little more than that, since the added words are
 // written and so take up memory. The list's capacity, which doesn't, still doubles.
