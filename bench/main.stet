@@ -80,6 +80,47 @@ fn deep_escapes(edit memory: Memory, site: Site, depth: Int) -> Bool {
   memory.counts(site).evicted == depth
 }
 
+// The worst case for skipping old data: a large, lasting tree is changed between collections.
+fn changing_tree(edit memory: Memory, site: Site, count: Int) -> Bool {
+  build_tree(edit memory, site, object, 18)
+  memory.load(scratch, object, 0)
+  for _ in 0..count {
+    build_tree(edit memory, site, other, 8)
+    memory.store(scratch, 0, other)
+  }
+
+  count_nodes(edit memory, other) == 511
+}
+
+// Every root is a global, and each is given a new object in turn.
+fn many_globals(edit memory: Memory, site: Site, count: Int) -> Bool {
+  globals = List.filled_by(200_000, _ => memory.new_global())
+  for number in 0..count {
+    memory.set_number(scratch, number)
+    memory.enter(local_count, [scratch])
+    memory.allocate(other, site, 2)
+    memory.store(other, 0, object)
+    memory.store_global(globals[number * 7919 % globals.size], other)
+    memory.leave()
+  }
+
+  memory.load_global(object, globals[0])
+  memory.load(object, object, 0)
+  memory.number(object) == count - globals.size
+}
+
+// The smallest job: a new Memory for one call that returns one object.
+fn time_tiny_memories(count: Int) {
+  start = Clock.monotonic()
+  for _ in 0..count {
+    var memory = Memory(local_count)
+    if not pairs(edit memory, memory.new_site(), 1, true) { panic("a load got the wrong answer") }
+  }
+
+  nanoseconds = (Clock.monotonic() - start).float_seconds() * 1e9 / F64(count)
+  print_row("a new Memory for each pair", [nanoseconds.to_fixed(1), "{count}", "{count}", "0"])
+}
+
 fn measure<E>(name: Str, options: Options, load: fn(edit Memory, Site) -> Bool fails E) fails E {
   var memory = Memory(local_count, options)
   site = memory.new_site()
@@ -126,4 +167,15 @@ fn main() {
     usual,
     (edit memory, site) => deep_escapes(edit memory, site, 1_000_000),
   )
+  measure(
+    "a lasting tree that changes",
+    usual,
+    (edit memory, site) => changing_tree(edit memory, site, 20_000),
+  )
+  measure(
+    "200,000 globals",
+    usual,
+    (edit memory, site) => many_globals(edit memory, site, 4_000_000),
+  )
+  time_tiny_memories(1_000_000)
 }
