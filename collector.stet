@@ -49,8 +49,8 @@ pub fn Collector.collect(
   edit heap: Heap,
   min_growth: Size,
 ) {
-  tested claim stack.is_forwarded_from(old stack) and only_forwarded(old globals, globals)
-  tested claim if avoids_stack(old heap.words[..heap.top]) { avoids_stack(heap.words[..heap.top]) }
+  claim stack.is_forwarded_from(old stack) and only_forwarded(old globals, globals)
+  claim if avoids_stack(old heap.words[..heap.top]) { avoids_stack(heap.words[..heap.top]) }
 
   if heap.unchanged_below < @old_top { @set_old_top(0) }
   @live.reset(heap.top)
@@ -77,9 +77,9 @@ const recycling_ratio = 64
 // Frees the garbage among the objects that are newer than the last collection. It takes the older
 // ones to be alive and doesn't look inside them, so it has to give up if one has been changed.
 pub fn Collector.recycle(edit self, edit stack: Stack, edit globals: [Word], edit heap: Heap) {
-  tested claim stack.is_forwarded_from(old stack) and only_forwarded(old globals, globals)
-  tested claim if avoids_stack(old heap.words[..heap.top]) { avoids_stack(heap.words[..heap.top]) }
-  tested claim heap.counted_words() == (old heap).counted_words()
+  claim stack.is_forwarded_from(old stack) and only_forwarded(old globals, globals)
+  claim if avoids_stack(old heap.words[..heap.top]) { avoids_stack(heap.words[..heap.top]) }
+  claim heap.counted_words() == (old heap).counted_words()
 
   if heap.unchanged_below < heap.kept {
     heap.schedule_pause(heap.collect_at)
@@ -148,7 +148,7 @@ fn Collector.find_roots(edit self, edit stack: Stack, globals: [Word]) {
 // Dead objects and forwarding addresses are left with stale heap addresses. Nothing that's alive
 // refers to either once this is done, so those are never followed.
 fn Collector.trace_stack(edit self, edit stack: Stack) {
-  tested claim stack.is_forwarded_from(old stack)
+  claim stack.is_forwarded_from(old stack)
 
   @reached.reset(stack.top)
   var objects = List<Size>()
@@ -176,7 +176,7 @@ inline fn Collector.trace_slots(
     if not value.is_object() { continue }
     if value.is_in_stack() {
       address = value.stack_address()
-      if not words[address].is_object() {
+      if not words[address].is_in_heap() {
         if not @reached.has(address) { objects.push(address) }
         @reached.add(address)
         continue
@@ -243,6 +243,10 @@ simd fn Collector.compact(
   gap: Size,
   start: Size,
 ) {
+  require gap <= heap.top
+  claim stack.is_forwarded_from(old stack) and only_forwarded(old globals, globals)
+  claim if avoids_stack(old heap.words[..heap.top]) { avoids_stack(heap.words[..heap.top]) }
+
   if gap == heap.top { return }
 
   var end = gap - gap % block_size
@@ -269,7 +273,7 @@ simd fn Collector.compact(
     to += 1
   })
 
-  heap.top = end
+  heap.top = to
 }
 
 // Points a heap reference at where its object is going. Only those above the first `gap` move.

@@ -5,7 +5,7 @@ import ./sites { SiteRecord }
 import ./word { Word, avoids_stack, only_forwarded }
 
 // `reference` is where the escaping object is now. `lowest` is the lowest stack address that an
-// object left, or the stack's size if none did.
+// object left, or the size of the stack's words if none did.
 pub data Eviction { reference: Word, lowest: Int }
 
 // Moves the stack object that `root` refers to, and every stack object that it reaches, to the end
@@ -20,12 +20,17 @@ pub fn evict(
   edit sites: [SiteRecord],
   may_pretenure: Bool,
 ) -> Eviction {
-  tested claim result.reference.is_in_heap() and only_forwarded(old stack, stack)
-  tested claim if avoids_stack(old heap.words[..heap.top]) { avoids_stack(heap.words[..heap.top]) }
+  claim result.reference.is_in_heap() and only_forwarded(old stack, stack)
+  claim if avoids_stack(old heap.words[..heap.top]) { avoids_stack(heap.words[..heap.top]) }
 
   var scan = heap.top, lowest: Int = stack.size
   reference = move_out(root, edit stack, edit heap, edit sites, may_pretenure, edit lowest)
   while scan < heap.top {
+    invariant scan <= heap.top and only_forwarded(old stack, stack)
+    invariant if avoids_stack(old heap.words[..heap.top]) {
+      every at in 0..scan { not heap.words[at].is_in_stack() }
+    }
+
     value = heap.words[scan]
     if value.is_in_stack() {
       heap.words[scan] =
@@ -49,7 +54,7 @@ inline fn move_out(
 ) -> Word {
   address = object.stack_address()
   header = stack[address]
-  if header.is_object() { return header }
+  if header.is_in_heap() { return header }
 
   sites[header.site()].note_eviction(may_pretenure)
   lowest = min(lowest, address)

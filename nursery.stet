@@ -88,7 +88,7 @@ pub spec fn Memory.is_sound(self) -> Bool {
 
 // Starts with one frame, which never returns. Its locals are nil.
 pub fn Memory.new(local_count: Size, options: Options = Options {}) -> Memory {
-  tested claim result.is_sound()
+  claim result.is_sound()
 
   Memory { options, stack: Stack.new(local_count), heap: Heap.new(options.collect_after_words) }
 }
@@ -114,17 +114,17 @@ pub inline fn Memory.enter(edit self, local_count: Size, arguments: [Local]) {
   require arguments.size <= local_count
 
   // Passing an object down never evicts it: nothing changes but that there's a new frame.
-  tested claim identical(self, Memory { ..old self, stack: @stack })
-  tested claim @stack.words[..old @stack.top] == old @stack.words[..@stack.top]
-  tested claim @depth() == (old self).depth() + 1 and @stack.base == (old self).stack_words()
+  claim identical(self, Memory { ..old self, stack: @stack })
+  claim @stack.words[..old @stack.top] == old @stack.words[..@stack.top]
+  claim @depth() == (old self).depth() + 1 and @stack.base == (old self).stack_words()
 
   @stack.push_frame(local_count, arguments)
 }
 
 // Returns to the caller with no result. It panics in the outermost frame.
 pub inline fn Memory.leave(edit self) {
-  tested claim identical(self, Memory { ..old self, stack: @stack })
-  tested claim @stack.words == old @stack.words and @stack.top == old @stack.base
+  claim identical(self, Memory { ..old self, stack: @stack })
+  claim @stack.words == old @stack.words and @stack.top == old @stack.base
   claim never allocates
   claim never frees
 
@@ -136,7 +136,7 @@ pub inline fn Memory.leave(edit self) {
 pub inline fn Memory.leave_with(edit self, into: Local, from: Local) {
   spec returned = (old @stack).local(from)
 
-  tested claim if not returned.is_in_stack_from(old @stack.base) {
+  claim if not returned.is_in_stack_from(old @stack.base) {
     identical(self, Memory { ..old self, stack: @stack }) and @stack_words() == old @stack.base
   }
 
@@ -210,6 +210,8 @@ inline fn Memory.add_object(
   field_count: FieldCount,
   fields: [Local],
 ) {
+  proved require fields.size <= field_count
+
   @add_object_quickly(into, site, field_count, fields) catch _ {
     // Passing `fields` on would make every allocation put its caller's array in memory.
     @stack.stage(fields)
@@ -225,6 +227,8 @@ inline fn Memory.add_object_quickly(
   field_count: FieldCount,
   fields: [Local],
 ) fails fast_path.Missed {
+  proved require fields.size <= field_count
+
   edit record = @sites[site.index]
   end = @stack.top + 1 + field_count
   if end - @stack.base > record.frame_words {
@@ -262,6 +266,9 @@ fn Memory.add_staged_object(
   field_count: FieldCount,
   staged: Size,
 ) {
+  proved require staged <= field_count
+  proved require if @is_sound() { @stack.has_staged(staged) }
+
   header = Word.header(site.index, field_count)
   top = @stack.top
   end = top + 1 + field_count
@@ -290,7 +297,7 @@ fn Memory.add_staged_object(
 
 // into = object[field]
 pub inline fn Memory.load(edit self, into: Local, object: Local, field: Int) fails Fault {
-  tested claim if fails { identical(self, old self) }
+  claim if fails { identical(self, old self) }
 
   value = @field_of(@stack.local(object), field)
   @stack.local(into) = value
@@ -300,19 +307,22 @@ inline fn Memory.field_of(self, object: Word, field: Int) -> Word fails Fault {
   var moved = object
   if object.is_in_stack() {
     address = object.stack_address()
-    if has_field(@stack.words, address, field) { return @stack.words[address + 1 + field] }
+    if has_field(@stack.words[..@stack.top], address, field) {
+      return @stack.words[address + 1 + field]
+    }
+
     moved = @stack.words[address]
     if not moved.is_in_heap() { fail :no_such_field(field) }
   } else if not object.is_object() {
     fail :not_an_object
   }
 
-  @heap.words[field_slot(@heap.words, moved.heap_address(), field)]
+  @heap.words[field_slot(@heap.words[..@heap.top], moved.heap_address(), field)]
 }
 
 // object[field] = from. The value is evicted if `object` is in the heap or in an older frame.
 pub inline fn Memory.store(edit self, object: Local, field: Int, from: Local) fails Fault {
-  tested claim if fails { identical(self, old self) }
+  claim if fails { identical(self, old self) }
 
   @store_quickly(object, field, from) catch _ { @store_slowly(object, field, from) }
 }
@@ -321,14 +331,16 @@ pub inline fn Memory.store(edit self, object: Local, field: Int, from: Local) fa
 inline fn Memory.store_quickly(edit self, object: Local, field: Int, from: Local)
     fails fast_path.Missed {
   target = @stack.local(object)
-  value = @stack.local(from)
   if target.is_in_stack() {
+    value = @stack.local(from)
     fast_path.needs(target.is_in_stack_from(@stack.base) or value <= target)
-    fast_path.needs(has_field(@stack.words, target.stack_address(), field))
+    fast_path.needs(has_field(@stack.words[..@stack.top], target.stack_address(), field))
     @stack.words[target.stack_address() + 1 + field] = value
   } else {
-    fast_path.needs(target.is_object() and not value.is_in_stack())
-    fast_path.needs(has_field(@heap.words, target.heap_address(), field))
+    fast_path.needs(target.is_object())
+    value = @stack.local(from)
+    fast_path.needs(not value.is_in_stack())
+    fast_path.needs(has_field(@heap.words[..@heap.top], target.heap_address(), field))
     @heap.store(target.heap_address() + 1 + field, value)
   }
 }
@@ -337,14 +349,14 @@ fn Memory.store_slowly(edit self, object: Local, field: Int, from: Local) fails 
   target = @object_in(object)
   value = @stack.local(from)
   if target.is_in_heap() {
-    slot = field_slot(@heap.words, target.heap_address(), field)
+    slot = field_slot(@heap.words[..@heap.top], target.heap_address(), field)
     stored = @off_stack(value)
     @heap.store(slot, stored)
     @collect_if_due()
     return
   }
 
-  slot = field_slot(@stack.words, target.stack_address(), field)
+  slot = field_slot(@stack.words[..@stack.top], target.stack_address(), field)
 
   // The store comes before the eviction, because the value may reach the target. The target then
   // moves too, and has to take the new value with it and leave the old one behind.

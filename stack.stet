@@ -67,8 +67,30 @@ simd fn Stack.make_room(edit self, count: Size) {
 
 // Writes `count` words: copies of the given locals, and then nils.
 pub inline fn Stack.write_values(edit self, start: Size, count: Size, locals: [Int]) {
-  for at, local in locals { @words[start + at] = @local(local) }
-  for at in locals.size..count { @words[start + at] = nil }
+  proved require @top <= start and start + count <= @words.size and locals.size <= count
+  claim @words.size == old @words.size
+    and every slot in 0..start { @words[slot] == (old @words)[slot] }
+  claim if points_below(old @words, @top) {
+    every slot in start..start + count { not @words[slot].is_in_stack_from(@top) }
+  }
+
+  for at, local in locals {
+    invariant every slot in 0..start { @words[slot] == (old @words)[slot] }
+    invariant if points_below(old @words, @top) {
+      every slot in start..start + at { not @words[slot].is_in_stack_from(@top) }
+    }
+
+    @words[start + at] = @local(local)
+  }
+
+  for at in locals.size..count {
+    invariant every slot in 0..start { @words[slot] == (old @words)[slot] }
+    invariant if points_below(old @words, @top) {
+      every slot in start..start + at { not @words[slot].is_in_stack_from(@top) }
+    }
+
+    @words[start + at] = nil
+  }
 }
 
 // Frees the running frame and all its objects, without looking at any of them.
@@ -94,7 +116,7 @@ pub fn Stack.frame_base(self, address: Int) -> Size {
 
 // Whether the object at `address` is in a younger frame than the word at `slot`.
 pub fn Stack.is_younger(self, address: Int, slot: Int) -> Bool {
-  tested claim if @has_ordered_frames() and not result {
+  claim if @has_ordered_frames() and not result {
     not slot < @base <= address
       and every frame in @callers[..@depth] { not slot < frame.base <= address }
   }
@@ -113,7 +135,7 @@ pub fn Stack.resolve(self, value: Word) -> Word {
 // left. Only that object's frame and the younger ones can have any. It looks at no more than the
 // top `max_words` of the stack, and a reference below those goes on using the forwarding address.
 pub fn Stack.repair(edit self, lowest: Int, max_words: Size) {
-  tested claim @is_forwarded_from(old self)
+  claim @is_forwarded_from(old self)
 
   if lowest >= @top { return }
   for slot in max(@frame_base(lowest), @top - max_words)..@top {
@@ -134,6 +156,13 @@ pub spec fn Stack.is_sound(self) -> Bool {
     and points_below(@words, @top)
     and points_below(@words, @base)
     and every frame in @callers[..@depth] { points_below(@words, frame.base) }
+}
+
+// The `count` words that `stage` writes refer to nothing above the top.
+pub spec fn Stack.has_staged(self, count: Int) -> Bool {
+  every slot in @top + 1..@top + 1 + count {
+    slot < @words.size and not @words[slot].is_in_stack_from(@top)
+  }
 }
 
 pub spec fn Stack.has_ordered_frames(self) -> Bool {

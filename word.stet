@@ -24,30 +24,30 @@ const site_bits = 28
 pub const nil = Word(0)
 
 pub fn Word.of_number(number: Number) -> Word {
-  tested claim result.is_number() and result.number() == number
-  tested claim result != nil and not result.is_in_stack() and not result.is_in_heap()
+  claim result.is_number() and result.number() == number
+  claim result != nil and not result.is_in_stack() and not result.is_in_heap()
 
   Word(number - number_offset)
 }
 
 pub fn Word.in_stack(address: Size) -> Word {
-  tested claim result.is_in_stack() and result.stack_address() == address
-  tested claim result != nil and not result.is_number() and not result.is_in_heap()
+  claim result.is_in_stack() and result.stack_address() == address
+  claim result != nil and not result.is_number() and not result.is_in_heap()
 
   Word(address + stack_start)
 }
 
 pub fn Word.in_heap(address: Size) -> Word {
-  tested claim result.is_in_heap() and result.heap_address() == address
-  tested claim result != nil and not result.is_number() and not result.is_in_stack()
+  claim result.is_in_heap() and result.heap_address() == address
+  claim result != nil and not result.is_number() and not result.is_in_stack()
 
   Word(address + 1)
 }
 
 // A header is the complement of its field count and its site, side by side.
 pub fn Word.header(site: SiteIndex, field_count: FieldCount) -> Word {
-  tested claim result.site() == site and result.field_count() == field_count
-  tested claim not result.is_in_stack() and not result.is_in_heap()
+  claim result.site() == site and result.field_count() == field_count
+  claim not result.is_in_stack() and not result.is_in_heap()
 
   Word(-1 - field_count * (1 << site_bits) - site)
 }
@@ -73,6 +73,7 @@ pub fn Word.has_field(self, field: FieldCount) -> Bool { Int(self) < -((field + 
 // written and so take up memory. The list's capacity, which doesn't, still doubles.
 pub fn grow(edit words: List<Word>, size: Int) {
   claim words.size >= size and words.size >= old words.size
+  claim every at in 0..old words.size { words[at] == (old words)[at] }
 
   if words.size < size { words.grow_to(size + min(size, 4096), nil) }
 }
