@@ -74,23 +74,8 @@ pub inline fn Stack.write_values(edit self, start: Size, count: Size, locals: [I
     every slot in start..start + count { not @words[slot].is_in_stack_from(@top) }
   }
 
-  for at, local in locals {
-    invariant every slot in 0..start { @words[slot] == (old @words)[slot] }
-    invariant if points_below(old @words, @top) {
-      every slot in start..start + at { not @words[slot].is_in_stack_from(@top) }
-    }
-
-    @words[start + at] = @local(local)
-  }
-
-  for at in locals.size..count {
-    invariant every slot in 0..start { @words[slot] == (old @words)[slot] }
-    invariant if points_below(old @words, @top) {
-      every slot in start..start + at { not @words[slot].is_in_stack_from(@top) }
-    }
-
-    @words[start + at] = nil
-  }
+  for at, local in locals { @words[start + at] = @local(local) }
+  for at in locals.size..count { @words[start + at] = nil }
 }
 
 // Frees the running frame and all its objects, without looking at any of them.
