@@ -287,3 +287,19 @@ test "long-lived data that seldom changes" (seed: u64, is_roomy: Bool) {
 
   for local in 0..3 { both.walk(local, 5) }
 }
+
+test "an object that stays put follows a newer one that recycling moves" {
+  var both = Both(Options { frame_words: 0 })
+  both.run(:allocate(0, 0, 1))
+  both.run(:allocate(1, 0, 5))
+  both.run(:allocate(1, 1, 2))
+  both.run(:store(0, 0, 1))
+  for _ in 0..10 { both.run(:allocate(2, 2, 1000)) }
+  both.walk(0, 2)
+}
+
+test "a site that has overflowed a frame is pretenured for as long as any other" {
+  var both = Both(Options { frame_words: 5 })
+  for _ in 0..10 { both.run(:allocate(0, 0, 9)) }
+  for _ in 0..1100 { both.build_tree(0, 0) }
+}
