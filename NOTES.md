@@ -18,4 +18,5 @@
 - An evicted object's old words stay in its frame, and count in `stack_words()`, until the frame returns.
 - A site earns a credit for each object that it puts in a frame, up to the stack's size in words, and pays two for each that's evicted. Each time it's 32 in debt, the debt is cleared and 1,024 more of its objects start in the heap.
 - A collection is due when the heap has grown by more than `collect_after_words`, and by more than the live heap and the roots at the last one.
-- The stack and the heap keep their largest capacity until the Memory is dropped.
+- Between collections, the heap may reuse the words of new garbage. They still count in `heap_words()` and towards the next collection, and reusing them doesn't count in `collection_count()`.
+- The stack, the heap and the collector's scratch space keep their largest capacity until the Memory is dropped.

@@ -38,7 +38,7 @@ Objects move, so you never hold an address that could dangle. You name the runni
 | `collect()` | Collects the heap now. This also happens by itself. |
 | `location`, `counts`, `is_pretenured`, `depth`, `stack_words`, `heap_words`, `collection_count` | Show what the memory is doing. |
 
-A mistake that the interpreted program can make, such as reading a field of nil, fails with a `Fault`. A bug in the interpreter, such as naming a local that the frame doesn't have or leaving the outermost frame, is checked at run time and panics. Use a site or a global only with the Memory that made it, since that isn't checked. The stack and the heap grow as needed, so to limit a program, watch `depth()`, `stack_words()` and `heap_words()`.
+A mistake that the interpreted program can make, such as reading a field of nil, fails with a `Fault`. A bug in the interpreter, such as naming a local that the frame doesn't have or leaving the outermost frame, is checked at run time and panics. Use a site or a global only with the Memory that made it, since that isn't checked. The stack and the heap grow as needed, so to limit a program, watch `depth()`, `stack_words()` and `heap_words()`. The last counts garbage until the next collection, though the heap often reuses its words sooner.
 
 ## What's proved
 These hold for every call that doesn't panic.
@@ -49,16 +49,31 @@ These hold for every call that doesn't panic.
 - A number, an address or a header reads back as it was packed, and no number or header is mistaken for a reference.
 
 ## What's only tested
-Generated programs run beside a plain model (tests/plain.tests), which checks that objects keep their identity and contents through every alias, that exactly the escaping objects and what they reach are evicted, and that a collection keeps exactly the reachable ones. Examples test the repair of references, when a site is pretenured, and when a collection starts. That a return with no escape takes constant time isn't proved, though its code has no loop.
+Generated programs run beside a plain model (tests/plain.tests), which checks that objects keep their identity and contents through every alias, that exactly the escaping objects and what they reach are evicted, and that a collection keeps exactly the reachable ones. Programs also run beside the package as it was before it was tuned (tests/untuned.tests), and every answer and measurement has to agree, including when a site is pretenured and when a collection starts. Examples test the repair of references. That a return with no escape takes constant time isn't proved, though its code has no loop.
 
 ## Speed
-To time it, run `stet build bench/main.stet -o tmp/bench && tmp/bench`. These are the best of seven runs on a noisy x86-64 machine. Each includes the calls, returns, reads and collections that go with the object.
+The collector marks and slides, so the heap needs no second half. It skips long-lived data whose references haven't changed, and between collections it recycles new garbage when that's cheap. The common calls are inlined into your interpreter.
 
-| Load | ns per object |
-|-|-:|
-| 20 million calls that each make a temporary pair | 10 |
-| The same, with every pair in an otherwise empty heap (457 collections, against none) | 10 |
-| The same calls, returning the pair | 10 |
-| Returning it, without pretenuring | 16 |
-| Building and walking trees of 2 million nodes | 50 |
-| Evicting one object at a time from a million frames | 100 |
+To time it, run `stet build bench/programs.stet -o tmp/programs && tmp/programs`. These are the best of five runs on a busy 2 GHz x86-64 machine, whose times drift by up to half. Memory is the whole process's peak, including the native stack.
+
+| Program | ms | MB | Before tuning |
+|-|-:|-:|-:|
+| 78 million calls that are each passed a temporary record | 1,320 | 0.4 | 2,330 ms, 0.5 MB |
+| 10,000 trees of 2,047 nodes, beside a lasting one of a million | 720 | 35 | 1,370 ms, 101 MB |
+| 10 million calls that make a record and read a table of 200,000 at random | 1,530 | 31 | 2,660 ms, 57 MB |
+| 100 lists, each built by a recursion 100,000 deep | 680 | 24 | 1,170 ms, 48 MB |
+| 20 million turns of a loop that makes two pairs | 240 | 1.4 | 680 ms, 2.9 MB |
+
+The table and the lists mostly wait for memory. bench/main.stet times other loads, including ones that don't suit the package. These are the best of three runs on the same machine, and include the calls, returns, reads and collections that go with each object.
+
+| Load | ns per object | Before tuning |
+|-|-:|-:|
+| 20 million calls that each make a temporary pair | 15 | 24 |
+| The same, with every pair in an otherwise empty heap (457 collections, against none) | 15 | 27 |
+| The same calls, returning the pair | 16 | 27 |
+| Returning it, without pretenuring | 34 | 40 |
+| Building and walking trees of 2 million nodes | 69 | 81 |
+| Evicting one object at a time from a million frames | 164 | 186 |
+| Storing small trees in a large, lasting one | 31 | 41 |
+| Storing new objects in 200,000 globals | 80 | 130 |
+| Making a new Memory for each pair | 142 | 136 |
