@@ -117,3 +117,21 @@ test "a new object is kept if only an old one refers to it" {
   memory.load(2, 1, 0)
   expect memory.tag(2) == 7
 }
+
+// The store is the only change since the collection, and may be to the last word that it kept.
+test "recycling keeps a new object that only an old one refers to, from any field" {
+  (field_count, is_last_object) = (each(1, 2, 63, 64), each(true, false))
+  field = each(0, field_count - 1)
+  var memory = Memory(3, Options { frame_words: 0 })
+  site = memory.new_site()
+  memory.allocate(0, site, field_count)
+  if not is_last_object { memory.allocate(2, site, 0) }
+  memory.collect()
+
+  memory.allocate(1, memory.new_site(tag: 7), 0)
+  memory.store(0, field, 1)
+  memory.set_nil(1)
+  memory.allocate(2, site, 5000)
+  memory.load(1, 0, field)
+  expect memory.tag(1) == 7 and memory.field_count(1) == 0 and memory.collection_count() == 1
+}

@@ -288,6 +288,32 @@ test "long-lived data that seldom changes" (seed: u64, is_roomy: Bool) {
   for local in 0..3 { both.walk(local, 5) }
 }
 
+// A large object that's dropped at once starts the recycling. The heap is tiny otherwise, so the
+// few stores in between often land at the edge of what the last collection kept.
+test "a few changes between each collection and the next recycling" (seed: u64) {
+  set_time_limit(120s)
+  var rng = random.new(seed), both = Both(Options { frame_words: [0, 9][rng.below(2)] })
+  for _ in 0..40 {
+    for _ in 0..rng.below(3) { both.run(:collect) }
+    for _ in 0..rng.below(6) {
+      (a, b) = (rng.below(3), rng.below(3))
+      both.run(match rng.below(8) {
+        0..=1 => :allocate(a, rng.below(site_count), 1)
+        2 => :construct(a, rng.below(site_count), [b])
+        3 => :load(a, b, 0)
+        4 => :set_nil(a)
+        else => :store(a, 0, b)
+      })
+    }
+
+    both.run(:set_nil(rng.below(3)))
+    both.run(:enter(1, []))
+    both.run(:allocate(0, 0, 5000))
+    both.run(:leave)
+    for local in 0..3 { both.walk(local, 3) }
+  }
+}
+
 test "an object that stays put follows a newer one that recycling moves" {
   var both = Both(Options { frame_words: 0 })
   both.run(:allocate(0, 0, 1))
