@@ -7,6 +7,7 @@
 
 pub module
 
+import cost
 import ./collector { Collector }
 import ./eviction
 import ./fast_path
@@ -125,6 +126,7 @@ pub inline fn Memory.enter(edit self, local_count: Size, arguments: [Local]) {
 pub inline fn Memory.leave(edit self) {
   claim identical(self, Memory { ..old self, stack: @stack })
   claim @stack.words == old @stack.words and @stack.top == old @stack.base
+  claim cost.steps() <= 1
   claim never allocates
   claim never frees
 
@@ -139,6 +141,9 @@ pub inline fn Memory.leave_with(edit self, into: Local, from: Local) {
   claim if not returned.is_in_stack_from(old @stack.base) {
     identical(self, Memory { ..old self, stack: @stack }) and @stack_words() == old @stack.base
   }
+
+  // A frame with no escapes is freed in one step, however many objects it has.
+  claim if succeeds and not returned.is_in_stack_from(old @stack.base) { cost.steps() <= 1 }
 
   value = @stack.local(from)
   if not value.is_in_stack_from(@stack.base) {
