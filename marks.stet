@@ -3,7 +3,20 @@
 pub const block_size = 64
 
 // The first `solid_blocks` are known to be all ones.
-pub type Marks { pub readonly blocks: List<u64> = [], solid_blocks: Size = 0 }
+pub type Marks { pub readonly blocks: List<u64> = [], pub readonly solid_blocks: Size = 0 }
+  claim @solid_blocks <= @blocks.size
+  claim every block in 0..@solid_blocks { @blocks[block] == u64.max_value() }
+
+// How many words there's a bit for.
+pub spec fn Marks.size(self) -> Int { @blocks.size * block_size }
+
+pub spec fn Marks.is_set(self, address: Int) -> Bool {
+  opaque
+
+  claim if result { 0 <= address < @size() }
+
+  0 <= address < @size() and has_bit(@blocks[address / block_size], address % block_size)
+}
 
 pub fn Marks.new() -> Marks { Marks {} }
 
@@ -11,6 +24,7 @@ pub fn Marks.new() -> Marks { Marks {} }
 // solid last time too aren't written again.
 pub fn Marks.reset(edit self, size: Size, marked: Size = 0) {
   require marked <= size
+  claim @size() > size and every at in 0..@size() { @is_set(at) == (at < marked) }
 
   @blocks.truncate(min(@solid_blocks, marked / block_size))
   @solid_blocks = marked / block_size
@@ -20,21 +34,33 @@ pub fn Marks.reset(edit self, size: Size, marked: Size = 0) {
 }
 
 pub inline fn Marks.has(self, address: Size) -> Bool {
+  claim result == @is_set(address) and address < @size()
+
   ((@blocks[address / block_size] >> (address % block_size)) & 1) == 1
 }
 
 pub inline fn Marks.add(edit self, address: Size) {
+  claim @size() == (old self).size() and address < @size()
+  claim every at in 0..@size() { @is_set(at) == ((old self).is_set(at) or at == address) }
+
   @blocks[address / block_size] |= u64(1) << (address % block_size)
 }
 
 pub fn Marks.remove(edit self, address: Size) {
   require address / block_size >= @solid_blocks
+  claim @size() == (old self).size()
+  claim every at in 0..@size() { @is_set(at) == ((old self).is_set(at) and at != address) }
 
   @blocks[address / block_size] &= ~(u64(1) << (address % block_size))
 }
 
 // Marks `count` words in a row.
 pub inline fn Marks.add_run(edit self, address: Size, count: Size) {
+  claim @size() == (old self).size() and address + count < @size()
+  claim every at in 0..@size() {
+    @is_set(at) == ((old self).is_set(at) or address <= at < address + count)
+  }
+
   offset = address % block_size
   if offset + count < block_size {
     @blocks[address / block_size] |= low_bits(count) <<% offset
@@ -49,6 +75,8 @@ pub inline fn Marks.add_run(edit self, address: Size, count: Size) {
 
 // The first word that isn't marked. There always is one, since the blocks go past the last word.
 pub fn Marks.first_gap(self) -> Size {
+  claim result < @size() and not @is_set(result) and every at in 0..result { @is_set(at) }
+
   var block = @solid_blocks
   while @blocks[block] == u64.max_value() { block += 1 }
   block * block_size + (~@blocks[block]).trailing_zeros()
