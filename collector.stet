@@ -158,6 +158,8 @@ fn Collector.trace_stack(edit self, edit stack: Stack) {
 
   @trace_slots(edit stack.words, stack.base, stack.local_count, edit objects)
   while objects.pop() is some(address) {
+    decreases objects.size + @reached.unmarked_count()
+
     @trace_slots(edit stack.words, address + 1, stack.words[address].field_count(), edit objects)
   }
 }
@@ -170,8 +172,14 @@ inline fn Collector.trace_slots(
   count: Size,
   edit objects: List<Size>,
 ) {
+  claim objects.size + @reached.unmarked_count()
+    <= old objects.size + (old @reached).unmarked_count()
+
   @root_work += count
   for slot in start..start + count {
+    invariant objects.size + @reached.unmarked_count()
+      <= old objects.size + (old @reached).unmarked_count()
+
     var value = words[slot]
     if not value.is_object() { continue }
     if value.is_in_stack() {
@@ -198,6 +206,8 @@ inline fn Collector.trace_slots(
 simd fn Collector.mark(edit self, words: [Word], floor: Size) {
   @entries.clear()
   while @pending.pop() is some(next) {
+    decreases (@live.unmarked_count(), @pending.size)
+
     // A large table leaves many objects here, and each would otherwise wait for memory in turn.
     if @pending.size >= queue_lead {
       ahead = @pending[@pending.size - queue_lead]
@@ -207,7 +217,12 @@ simd fn Collector.mark(edit self, words: [Word], floor: Size) {
 
     // An object's last reference is followed at once, so a list needs nothing pushed.
     var address: Size = next
+    spec (unmarked, waiting) = (@live.unmarked_count(), @pending.size)
     while not @live.has(address) {
+      invariant @live.unmarked_count() < unmarked
+        or @live.unmarked_count() == unmarked and @pending.size == waiting
+      decreases @live.unmarked_count()
+
       if address < floor {
         @live.add(address)
         @entries.push(address)

@@ -31,6 +31,9 @@ pub fn evict(
       every at in 0..scan { not heap.words[at].is_in_stack() }
     }
 
+    // Each object that's copied gives up its header for a forwarding address.
+    decreases (stack.count(value => not value.is_in_heap()), heap.top - scan)
+
     value = heap.words[scan]
     if value.is_in_stack() {
       heap.words[scan] =

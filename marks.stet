@@ -18,6 +18,15 @@ pub spec fn Marks.is_set(self, address: Int) -> Bool {
   0 <= address < @size() and has_bit(@blocks[address / block_size], address % block_size)
 }
 
+pub spec fn Marks.count_below(self, end: Int) -> Int {
+  claim 0 <= result <= max(end, 0)
+
+  if end <= 0 { 0 } else { @count_below(end - 1) + Int(@is_set(end - 1)) }
+}
+
+// Marking ends because this can only fall so far.
+pub spec fn Marks.unmarked_count(self) -> Int { @size() - @count_below(@size()) }
+
 pub fn Marks.new() -> Marks { Marks {} }
 
 // Starts over with `size` words, of which only the first `marked` are marked. Blocks that were
@@ -42,6 +51,9 @@ pub inline fn Marks.has(self, address: Size) -> Bool {
 pub inline fn Marks.add(edit self, address: Size) {
   claim @size() == (old self).size() and address < @size()
   claim every at in 0..@size() { @is_set(at) == ((old self).is_set(at) or at == address) }
+  claim @unmarked_count() + Int(not (old self).is_set(address)) <= (old self).unmarked_count() by {
+    more_marks_count_more(old self, self, address, @size())
+  }
 
   @blocks[address / block_size] |= u64(1) << (address % block_size)
 }
@@ -59,6 +71,12 @@ pub inline fn Marks.add_run(edit self, address: Size, count: Size) {
   claim @size() == (old self).size() and address + count < @size()
   claim every at in 0..@size() {
     @is_set(at) == ((old self).is_set(at) or address <= at < address + count)
+  }
+
+  claim if count > 0 and not (old self).is_set(address) {
+    @unmarked_count() < (old self).unmarked_count()
+  } by {
+    more_marks_count_more(old self, self, address, @size())
   }
 
   offset = address % block_size
@@ -99,4 +117,16 @@ pub inline fn low_bits(count: Int) -> u64 {
   require 0 <= count < block_size
 
   (u64(1) << count) - 1
+}
+
+proof fn more_marks_count_more(before: Marks, after: Marks, address: Int, end: Int) {
+  require every at in 0..end {
+    if before.is_set(at) { after.is_set(at) }
+  }
+
+  claim after.count_below(end)
+    >= before.count_below(end)
+      + Int(address < end and after.is_set(address) and not before.is_set(address))
+
+  if end > 0 { more_marks_count_more(before, after, address, end - 1) }
 }

@@ -113,6 +113,7 @@ pub fn Memory.new_global(edit self) -> Global {
 // Starts a callee's frame. Its first locals are copies of `arguments`, and the rest are nil.
 pub inline fn Memory.enter(edit self, local_count: Size, arguments: [Local]) {
   require arguments.size <= local_count
+  claim terminates
 
   // Passing an object down never evicts it: nothing changes but that there's a new frame.
   claim identical(self, Memory { ..old self, stack: @stack })
@@ -138,12 +139,13 @@ pub inline fn Memory.leave(edit self) {
 pub inline fn Memory.leave_with(edit self, into: Local, from: Local) {
   spec returned = (old @stack).local(from)
 
+  claim terminates
   claim if not returned.is_in_stack_from(old @stack.base) {
     identical(self, Memory { ..old self, stack: @stack }) and @stack_words() == old @stack.base
   }
 
   // A frame with no escapes is freed in one step, however many objects it has.
-  claim if succeeds and not returned.is_in_stack_from(old @stack.base) { cost.steps() <= 1 }
+  claim if not returned.is_in_stack_from(old @stack.base) { cost.steps() <= 1 }
 
   value = @stack.local(from)
   if not value.is_in_stack_from(@stack.base) {
@@ -199,11 +201,15 @@ pub fn Memory.is_same(self, a: Local, b: Local) -> Bool {
 
 // Allocates an object whose fields are all nil.
 pub inline fn Memory.allocate(edit self, into: Local, site: Site, field_count: FieldCount) {
+  claim terminates
+
   @add_object(into, site, field_count, [])
 }
 
 // Allocates an object whose fields are copies of the given locals, which may include `into`.
 pub inline fn Memory.construct(edit self, into: Local, site: Site, fields: [Local]) {
+  claim terminates
+
   @add_object(into, site, fields.size, fields)
 }
 
@@ -327,6 +333,7 @@ inline fn Memory.field_of(self, object: Word, field: Int) -> Word fails Fault {
 
 // object[field] = from. The value is evicted if `object` is in the heap or in an older frame.
 pub inline fn Memory.store(edit self, object: Local, field: Int, from: Local) fails Fault {
+  claim terminates
   claim if fails { identical(self, old self) }
 
   @store_quickly(object, field, from) catch _ { @store_slowly(object, field, from) }
@@ -385,6 +392,8 @@ pub inline fn Memory.load_global(edit self, into: Local, global: Global) {
 
 // A global is older than every frame, so an object that's stored in one is evicted.
 pub fn Memory.store_global(edit self, global: Global, from: Local) {
+  claim terminates
+
   @globals[global.index] = @off_stack(@stack.local(from))
   @collect_if_due()
 }
@@ -393,6 +402,8 @@ pub fn Memory.store_global(edit self, global: Global, from: Local) {
 
 // Frees every heap object that no local or global can reach. This also happens by itself.
 pub fn Memory.collect(edit self) {
+  claim terminates
+
   @collector.collect(edit @stack, edit @globals, edit @heap, @options.collect_after_words)
   @collections += 1
 }
@@ -414,6 +425,8 @@ fn Memory.pause(edit self) {
 // Measurements
 
 pub fn Memory.location(self, object: Local) -> Location fails Fault {
+  claim terminates
+
   reference = @object_in(object)
   if reference.is_in_stack() { :frame(@stack.depth_of(reference.stack_address())) } else { :heap }
 }
