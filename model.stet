@@ -1,0 +1,89 @@
+// What a Memory is proved to behave like: a memory in which nothing ever moves or is freed. An
+// object is named by its position in `objects`, so all its aliases are equal for good.
+//
+// This is only for claims, and none of it is built.
+
+pub spec type Value = nil | number(Int) | object(Int)
+
+pub spec data Object { site: Int, fields: List<Value> }
+
+pub spec data Model {
+  // Each frame's locals, with the running frame's last.
+  frames: List<List<Value>>,
+  globals: List<Value> = [],
+  objects: List<Object> = [],
+
+  // Each site's tag.
+  tags: List<Int> = [],
+}
+
+pub spec fn Model.new(local_count: Int) -> Model { Model { frames: [nils(local_count)] } }
+
+pub spec fn nils(count: Int) -> [Value] {
+  opaque
+
+  claim result.size == max(count, 0) and every value in result { value == :nil }
+
+  range_list(0, count).map(_ => Value.nil)
+}
+
+pub spec fn Model.depth(self) -> Int { @frames.size - 1 }
+
+pub spec fn Model.locals(self) -> [Value] { @frames.last() else [] }
+
+pub spec fn Model.local(self, local: Int) -> Value { @locals().get(local) else :nil }
+
+// The values of the given locals, and then nils, to make `count` in all.
+pub spec fn Model.values(self, locals: [Int], count: Int) -> [Value] {
+  opaque
+
+  claim result.size == max(count, 0)
+  claim every at in 0..count {
+    result[at] == if at < locals.size { @local(locals[at]) } else { :nil }
+  }
+
+  range_list(0, count).map(at => if at < locals.size { @local(locals[at]) } else { Value.nil })
+}
+
+pub spec fn Model.object(self, id: Int) -> Object {
+  @objects.get(id) else Object { site: 0, fields: [] }
+}
+
+// The field of the object in a local, or none if there's no such object or field.
+pub spec fn Model.field(self, object: Int, field: Int) -> Value? {
+  if @local(object) is :object(id) { @object(id).fields.get(field) } else { none }
+}
+
+pub spec fn Model.with_local(self, local: Int, value: Value) -> Model {
+  require 0 <= local < @locals().size
+
+  Model { ..self, frames: @frames.with_item_at(@depth(), @locals().with_item_at(local, value)) }
+}
+
+pub spec fn Model.with_global(self, global: Int, value: Value) -> Model {
+  require 0 <= global < @globals.size
+
+  Model { ..self, globals: @globals.with_item_at(global, value) }
+}
+
+pub spec fn Model.with_field(self, id: Int, field: Int, value: Value) -> Model {
+  require 0 <= field < @object(id).fields.size
+
+  object = Object { ..@object(id), fields: @object(id).fields.with_item_at(field, value) }
+  Model { ..self, objects: @objects.with_item_at(id, object) }
+}
+
+// A new object differs from every other, since it takes the next position.
+pub spec fn Model.with_object(self, site: Int, fields: [Value]) -> Model {
+  Model { ..self, objects: @objects + [Object { site, fields }] }
+}
+
+pub spec fn Model.with_frame(self, locals: [Value]) -> Model {
+  Model { ..self, frames: @frames + [locals] }
+}
+
+pub spec fn Model.without_frame(self) -> Model {
+  require @frames.size > 0
+
+  Model { ..self, frames: @frames[..@depth()] }
+}

@@ -1,0 +1,156 @@
+// A lemma for each way that the words change, which says that the shadow still describes them.
+
+part of shadow
+
+pub spec fn agree_below(before: [Word], after: [Word], end: Int) -> Bool {
+  end <= before.size and end <= after.size and every at in 0..end { after[at] == before[at] }
+}
+
+pub proof fn starts_described(stack: [Word], local_count: Int) {
+  require stack.size == local_count, every word in stack { word == nil }
+  claim Shadow.new(local_count).describes(stack, [])
+}
+
+// The layout depends only on how many locals each frame has, and how many fields each object has.
+proof fn same_sizes_are_laid_out(shadow: Shadow, model: Model) {
+  require shadow.is_laid_out()
+  require model.frames.size == shadow.model.frames.size
+  require every depth, locals in model.frames { locals.size == shadow.model.frames[depth].size }
+  require model.objects.size == shadow.model.objects.size
+  require every id, object in model.objects { object.fields.size == shadow.field_count(id) }
+  claim shadow.with_model(model).is_laid_out()
+}
+
+pub proof fn local_is_written(
+  shadow: Shadow,
+  stack: [Word],
+  heap: [Word],
+  local: Int,
+  word: Word,
+  value: Value,
+) {
+  require shadow.describes(stack, heap), shadow.means(word, value)
+  require 0 <= local < shadow.model.locals().size
+  require 0 <= shadow.bases[shadow.model.depth()] + local < stack.size
+  claim shadow.with_model(shadow.model.with_local(local, value))
+    .describes(stack.with_item_at(shadow.bases[shadow.model.depth()] + local, word), heap)
+
+  same_sizes_are_laid_out(shadow, shadow.model.with_local(local, value))
+}
+
+pub proof fn frame_is_pushed(
+  shadow: Shadow,
+  stack: [Word],
+  heap: [Word],
+  after: [Word],
+  locals: [Value],
+) {
+  spec top = shadow.stack.size
+
+  require shadow.describes(stack, heap), agree_below(stack, after, top)
+  require top + locals.size <= after.size
+  require every slot in top..top + locals.size { shadow.means(after[slot], locals[slot - top]) }
+
+  claim shadow.with_frame(locals).describes(after, heap)
+}
+
+pub proof fn object_is_added_to_stack(
+  shadow: Shadow,
+  stack: [Word],
+  heap: [Word],
+  after: [Word],
+  site: Int,
+  fields: [Value],
+) {
+  spec top = shadow.stack.size
+
+  require shadow.describes(stack, heap), agree_below(stack, after, top)
+  require top + fields.size < after.size, fields.size < 1 << 32
+  require after[top].is_number(), after[top].site() == site, after[top].field_count() == fields.size
+  require every slot in top + 1..top + 1 + fields.size {
+    shadow.means(after[slot], fields[slot - top - 1])
+  }
+
+  claim shadow.with_object(:stack, site, fields).describes(after, heap)
+}
+
+pub proof fn object_is_added_to_heap(
+  shadow: Shadow,
+  stack: [Word],
+  heap: [Word],
+  after: [Word],
+  site: Int,
+  fields: [Value],
+) {
+  spec top = shadow.heap.size
+
+  require shadow.describes(stack, heap), agree_below(heap, after, top)
+  require top + fields.size < after.size, fields.size < 1 << 32
+  require after[top].is_number(), after[top].site() == site, after[top].field_count() == fields.size
+  require every slot in top + 1..top + 1 + fields.size {
+    shadow.means(after[slot], fields[slot - top - 1])
+  }
+
+  claim shadow.with_object(:heap, site, fields).describes(stack, after)
+}
+
+// A frame can go once nothing older refers into it.
+pub proof fn frame_is_popped(shadow: Shadow, stack: [Word], heap: [Word], base: Size) {
+  require shadow.describes(stack, heap)
+  require shadow.bases.size > 1
+  require base == shadow.bases[shadow.model.depth()]
+  require every slot in 0..base { not stack[slot].is_in_stack_from(base) }
+  require every slot in 0..shadow.heap.size { not heap[slot].is_in_stack() }
+  claim shadow.without_frame().describes(stack, heap)
+}
+
+pub proof fn stack_field_is_written(
+  shadow: Shadow,
+  stack: [Word],
+  heap: [Word],
+  address: Int,
+  id: Int,
+  field: Int,
+  word: Word,
+  value: Value,
+) {
+  require shadow.describes(stack, heap), shadow.means(word, value)
+  require 0 <= address < shadow.stack.size, shadow.stack[address] == :header(id)
+  require 0 <= field < shadow.field_count(id), address + 1 + field < stack.size
+  claim shadow.with_model(shadow.model.with_field(id, field, value))
+    .describes(stack.with_item_at(address + 1 + field, word), heap)
+
+  same_sizes_are_laid_out(shadow, shadow.model.with_field(id, field, value))
+}
+
+pub proof fn heap_field_is_written(
+  shadow: Shadow,
+  stack: [Word],
+  heap: [Word],
+  address: Int,
+  id: Int,
+  field: Int,
+  word: Word,
+  value: Value,
+) {
+  require shadow.describes(stack, heap), shadow.means(word, value)
+  require 0 <= address < shadow.heap.size, shadow.heap[address] == :header(id)
+  require 0 <= field < shadow.field_count(id), address + 1 + field < heap.size
+  claim shadow.with_model(shadow.model.with_field(id, field, value))
+    .describes(stack, heap.with_item_at(address + 1 + field, word))
+
+  same_sizes_are_laid_out(shadow, shadow.model.with_field(id, field, value))
+}
+
+pub proof fn room_is_ignored(
+  shadow: Shadow,
+  stack: [Word],
+  heap: [Word],
+  new_stack: [Word],
+  new_heap: [Word],
+) {
+  require shadow.describes(stack, heap)
+  require agree_below(stack, new_stack, shadow.stack.size),
+    agree_below(heap, new_heap, shadow.heap.size)
+  claim shadow.describes(new_stack, new_heap)
+}

@@ -1,0 +1,208 @@
+// Ties the words of the stack and the heap to the model, by a label that says what each one stands
+// for. Evicting and collecting move the labels along with the words, and leave the model alone.
+//
+// This is only for proofs, and none of it is built.
+
+import ./model { Model, Value }
+import ./word { Word, nil }
+
+part proofs/shadow
+
+// A frame is named by its depth, and an object by its position in the model.
+pub spec type Label =
+  | local(Int, Int)
+  | header(Int)
+  | field(Int, Int)
+  // What was an object's header, and is now its forwarding address.
+  | forward(Int)
+  // A stack word that nothing alive refers to. It may hold anything.
+  | dead
+
+pub spec type Area = stack | heap
+
+pub spec data Home { area: Area, address: Int }
+
+pub spec data Shadow {
+  model: Model,
+
+  // A label for each word below the stack's top, and the heap's.
+  stack: List<Label>,
+  heap: List<Label> = [],
+
+  // Where each frame begins.
+  bases: List<Int> = [0],
+
+  // Where each object was last put. No other copy of it has labels.
+  homes: List<Home> = [],
+}
+
+// Whether the word stands for the value. So a reference is below the top, and points at the header
+// of the right object, or at its forwarding address.
+pub spec fn Shadow.means(self, word: Word, value: Value) -> Bool {
+  match value {
+    :nil => word == nil
+    :number(number) => word.is_number() and word.number() == number
+    :object(id) => if word.is_in_stack() {
+      word.stack_address() < @stack.size and names(@stack[word.stack_address()], id)
+    } else {
+      word.is_in_heap()
+        and word.heap_address() < @heap.size
+        and @heap[word.heap_address()] == :header(id)
+    }
+  }
+}
+
+pub spec fn names(label: Label, id: Int) -> Bool { label == :header(id) or label == :forward(id) }
+
+pub spec fn Shadow.all_mean(self, words: [Word], values: [Value]) -> Bool {
+  words.size == values.size and every at, word in words { @means(word, values[at]) }
+}
+
+// Each word is what its label says, and the labels make whole frames and objects.
+pub spec fn Shadow.describes(self, stack: [Word], heap: [Word]) -> Bool {
+  opaque
+
+  claim if result { @stack.size <= stack.size and @heap.size <= heap.size }
+  claim if result { @bases.size == @model.frames.size and @bases.size > 0 }
+  claim if result { 0 <= @bases[@model.depth()] <= @stack.size }
+
+  @is_laid_out() and @describes_area(@stack, stack) and @describes_area(@heap, heap)
+}
+
+pub spec fn Shadow.describes_area(self, labels: [Label], words: [Word]) -> Bool {
+  labels.size <= words.size and every at, label in labels { @fits(label, words[at]) }
+}
+
+pub spec fn Shadow.fits(self, label: Label, word: Word) -> Bool {
+  match label {
+    :local(depth, local) => 0 <= depth < @model.frames.size
+      and 0 <= local < @model.frames[depth].size
+      and @means(word, @model.frames[depth][local])
+    :header(id) => word.is_number()
+      and word.site() == @model.object(id).site
+      and word.field_count() == @field_count(id)
+    :field(id, field) =>
+      0 <= field < @field_count(id) and @means(word, @model.object(id).fields[field])
+    :forward(id) => word.is_in_heap() and @means(word, :object(id))
+    :dead => true
+  }
+}
+
+pub spec fn Shadow.field_count(self, id: Int) -> Int { @model.object(id).fields.size }
+
+pub spec fn Shadow.is_laid_out(self) -> Bool {
+  opaque
+
+  @homes.size == @model.objects.size
+    and @has_whole_objects(:stack, @stack)
+    and @has_whole_objects(:heap, @heap)
+    and (every label in @heap { label is :header(_) | :field(_, _) })
+    and @has_whole_frames()
+}
+
+// Each header is at its object's home and is followed by its fields, and each field has a header.
+pub spec fn Shadow.has_whole_objects(self, area: Area, labels: [Label]) -> Bool {
+  (every address, label in labels {
+    if label is :header(id) {
+      0 <= id < @homes.size
+        and @homes[id] == Home { area, address }
+        and @field_count(id) < 1 << 32
+        and address + @field_count(id) < labels.size
+        and every slot in address + 1..address + 1 + @field_count(id) {
+          labels[slot] == :field(id, slot - address - 1)
+        }
+    }
+  })
+    and every slot, label in labels {
+      if label is :field(id, field) {
+        0 <= field < min(slot, @field_count(id)) and labels[slot - 1 - field] == :header(id)
+      }
+    }
+}
+
+// Each frame begins with its locals, after those of the older frames and outside their objects.
+pub spec fn Shadow.has_whole_frames(self) -> Bool {
+  @bases.size == @model.frames.size
+    and @bases.size > 0
+    and (every depth, base in @bases {
+      is_boundary(@stack, base)
+        and base + @model.frames[depth].size <= @stack.size
+        and (every older in 0..depth { @bases[older] + @model.frames[older].size <= base })
+        and every slot in base..base + @model.frames[depth].size {
+          @stack[slot] == :local(depth, slot - base)
+        }
+    })
+    and every slot, label in @stack {
+      if label is :local(depth, local) {
+        0 <= depth < @bases.size
+          and 0 <= local < @model.frames[depth].size
+          and slot == @bases[depth] + local
+      }
+    }
+}
+
+// No object has words on both sides of the address.
+pub spec fn is_boundary(labels: [Label], address: Int) -> Bool {
+  address == labels.size or 0 <= address < labels.size and labels[address] is not :field(_, _)
+}
+
+// Changes
+
+pub spec fn Shadow.new(local_count: Int) -> Shadow {
+  Shadow { model: Model.new(local_count), stack: local_labels(0, local_count) }
+}
+
+pub spec fn Shadow.with_model(self, model: Model) -> Shadow { Shadow { ..self, model } }
+
+pub spec fn Shadow.with_frame(self, locals: [Value]) -> Shadow {
+  Shadow {
+    ..self,
+    model: @model.with_frame(locals),
+    stack: @stack + local_labels(@bases.size, locals.size),
+    bases: @bases + [@stack.size],
+  }
+}
+
+pub spec fn Shadow.without_frame(self) -> Shadow {
+  require @bases.size == @model.frames.size, @bases.size > 0
+  require 0 <= @bases[@model.depth()] <= @stack.size
+
+  Shadow {
+    ..self,
+    model: @model.without_frame(),
+    stack: @stack[..@bases[@model.depth()]],
+    bases: @bases[..@model.depth()],
+  }
+}
+
+pub spec fn Shadow.with_object(self, area: Area, site: Int, fields: [Value]) -> Shadow {
+  labels = object_labels(@model.objects.size, fields.size)
+  address = if area == :stack { @stack.size } else { @heap.size }
+  Shadow {
+    ..self,
+    model: @model.with_object(site, fields),
+    stack: if area == :stack { @stack + labels } else { @stack },
+    heap: if area == :heap { @heap + labels } else { @heap },
+    homes: @homes + [Home { area, address }],
+  }
+}
+
+pub spec fn local_labels(depth: Int, count: Int) -> [Label] {
+  opaque
+
+  claim result.size == max(count, 0) and every at, label in result { label == :local(depth, at) }
+
+  range_list(0, count).map(at => Label.local(depth, at))
+}
+
+pub spec fn object_labels(id: Int, field_count: Int) -> [Label] {
+  opaque
+
+  claim result.size == max(1 + field_count, 0)
+  claim every at, label in result {
+    label == if at == 0 { Label.header(id) } else { Label.field(id, at - 1) }
+  }
+
+  range_list(0, 1 + field_count)
+    .map(at => if at == 0 { Label.header(id) } else { Label.field(id, at - 1) })
+}
