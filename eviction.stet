@@ -1,7 +1,8 @@
 // Moves an escaping object out of the stack.
 
 import ./heap { Heap }
-import ./sites { SiteRecord }
+import ./shadow as shadows { Shadow }
+import ./sites { SiteRecord, have_same_tags }
 import ./word { Word, avoids_stack, only_forwarded }
 
 // `reference` is where the escaping object is now. `lowest` is the lowest stack address that an
@@ -19,14 +20,31 @@ pub fn evict(
   edit heap: Heap,
   edit sites: [SiteRecord],
   may_pretenure: Bool,
+  edit shadow: ProofOnly<Shadow>,
 ) -> Eviction {
+  proved require shadow.describes(stack, heap.words) and shadow.heap.size == heap.top
+  proved require root.is_in_stack() and shadow.means(root, shadow.referent(root))
+
+  // Every object has the contents that it had, and every reference leads to the same object.
+  claim shadow.describes(stack, heap.words) and shadow.heap.size == heap.top
+  claim shadow.is_evicted_from(old shadow)
+  claim shadow.means(result.reference, (old shadow).referent(root))
+
+  claim heap.is_grown_from(old heap) and have_same_tags(old sites, sites)
+  claim every slot in shadow.stack.size..stack.size { stack[slot] == (old stack)[slot] }
   claim result.reference.is_in_heap() and only_forwarded(old stack, stack)
   claim if avoids_stack(old heap.words[..heap.top]) { avoids_stack(heap.words[..heap.top]) }
 
   var scan = heap.top, lowest: Int = stack.size
-  reference = move_out(root, edit stack, edit heap, edit sites, may_pretenure, edit lowest)
+  reference =
+    move_out(root, edit stack, edit heap, edit sites, may_pretenure, edit lowest, edit shadow)
   while scan < heap.top {
-    invariant scan <= heap.top and only_forwarded(old stack, stack)
+    invariant old heap.top <= scan <= heap.top and only_forwarded(old stack, stack)
+    invariant shadow.describes(stack, heap.words) and shadow.heap.size == heap.top
+    invariant shadow.is_evicted_from(old shadow)
+    invariant shadow.means(reference, (old shadow).referent(root))
+    invariant heap.is_grown_from(old heap) and have_same_tags(old sites, sites)
+    invariant every slot in shadow.stack.size..stack.size { stack[slot] == (old stack)[slot] }
     invariant if avoids_stack(old heap.words[..heap.top]) {
       every at in 0..scan { not heap.words[at].is_in_stack() }
     }
@@ -36,8 +54,13 @@ pub fn evict(
 
     value = heap.words[scan]
     if value.is_in_stack() {
-      heap.words[scan] =
-        move_out(value, edit stack, edit heap, edit sites, may_pretenure, edit lowest)
+      spec before = shadow
+      proof shadows.heap_field_means_object(shadow, stack, heap.words, scan)
+      moved =
+        move_out(value, edit stack, edit heap, edit sites, may_pretenure, edit lowest, edit shadow)
+      proof shadows.evictions_add_up(old shadow, before, shadow)
+      proof shadows.heap_field_is_redirected(shadow, stack, heap.words, scan, moved)
+      heap.words[scan] = moved
     }
 
     scan += 1
@@ -54,8 +77,18 @@ inline fn move_out(
   edit sites: [SiteRecord],
   may_pretenure: Bool,
   edit lowest: Int,
+  edit shadow: ProofOnly<Shadow>,
 ) -> Word {
+  proved require shadow.describes(stack, heap.words) and shadow.heap.size == heap.top
+  proved require object.is_in_stack() and shadow.means(object, shadow.referent(object))
+  claim shadow.describes(stack, heap.words) and shadow.heap.size == heap.top
+  claim shadow.is_evicted_from(old shadow)
+  claim result.is_in_heap() and shadow.means(result, (old shadow).referent(object))
+  claim heap.is_grown_from(old heap) and have_same_tags(old sites, sites)
+
   address = object.stack_address()
+  spec id = if shadow.referent(object) is :object(found) { found } else { 0 }
+  proof shadows.stack_object_is_whole(shadow, stack, heap.words, address, id)
   header = stack[address]
   if header.is_in_heap() { return header }
 
@@ -64,6 +97,8 @@ inline fn move_out(
   words = stack[address..address + 1 + header.field_count()]
   moved = heap.add_words(words.size)
   for at, value in words { heap.words[moved + at] = value }
+  proof shadows.object_is_evicted(shadow, stack, old heap.words, heap.words, address, id)
+  shadow = proof_only(shadow.with_eviction(address, id))
   stack[address] = Word.in_heap(moved)
   Word.in_heap(moved)
 }

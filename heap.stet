@@ -1,6 +1,6 @@
 // The heap's words. Objects are added at the top, and only the collector frees them.
 
-import ./word { Word }
+import ./word { Word, agree_below }
 
 pub data Heap {
   // Only the first `top` words are in use. Up to `limit`, there's room and the collector has
@@ -35,6 +35,13 @@ const min_pause_words = 4096
 
 // The size that the heap would have if nothing were freed between collections.
 pub fn Heap.counted_words(self) -> Size { @top + @recycled }
+
+// Words have been added at the top, and nothing else that the collector goes by has changed.
+pub spec fn Heap.is_grown_from(self, before: Heap) -> Bool {
+  @top >= before.top
+    and agree_below(before.words, @words, before.top)
+    and (@kept, @unchanged_below) == (before.kept, before.unchanged_below)
+}
 
 // Overwrites a field of an existing object.
 pub inline fn Heap.store(edit self, slot: Size, value: Word) {

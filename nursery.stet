@@ -12,6 +12,7 @@ import ./collector { Collector }
 import ./eviction
 import ./fast_path
 import ./heap { Heap }
+import ./shadow { Shadow }
 import ./sites { SiteRecord }
 import ./stack { Stack }
 import ./word { SiteIndex, Word, avoids_stack, nil }
@@ -77,6 +78,7 @@ pub type Memory {
   sites: List<SiteRecord> = [],
   collector: Collector = Collector.new(),
   collections: Int = 0,
+  shadow: ProofOnly<Shadow>,
 }
   claim every method {
     if (old self).is_sound() { @is_sound() }
@@ -91,7 +93,12 @@ pub spec fn Memory.is_sound(self) -> Bool {
 pub fn Memory.new(local_count: Size, options: Options = Options {}) -> Memory {
   claim result.is_sound()
 
-  Memory { options, stack: Stack.new(local_count), heap: Heap.new(options.collect_after_words) }
+  Memory {
+    options,
+    stack: Stack.new(local_count),
+    heap: Heap.new(options.collect_after_words),
+    shadow: proof_only(Shadow.new(local_count)),
+  }
 }
 
 // Declares an allocation site. The tag is yours to choose, such as a class or a constructor, and
@@ -158,7 +165,14 @@ pub inline fn Memory.leave_with(edit self, into: Local, from: Local) {
 
 // The frame is popped before the repair, so there's nothing to scan unless an older object moved.
 fn Memory.leave_evicting(edit self, into: Local, value: Word) {
-  moved = eviction.evict(value, edit @stack.words, edit @heap, edit @sites, @options.pretenure)
+  moved = eviction.evict(
+    value,
+    edit @stack.words,
+    edit @heap,
+    edit @sites,
+    @options.pretenure,
+    edit @shadow,
+  )
   @stack.pop_frame()
   @stack.repair(moved.lowest, @options.repair_words)
   @stack.local(into) = moved.reference
@@ -480,7 +494,14 @@ inline fn Memory.off_stack(edit self, value: Word) -> Word {
 
 // Moves a stack object to the heap, with all that it reaches, and returns its new reference.
 fn Memory.evict(edit self, value: Word) -> Word {
-  moved = eviction.evict(value, edit @stack.words, edit @heap, edit @sites, @options.pretenure)
+  moved = eviction.evict(
+    value,
+    edit @stack.words,
+    edit @heap,
+    edit @sites,
+    @options.pretenure,
+    edit @shadow,
+  )
   @stack.repair(moved.lowest, @options.repair_words)
   moved.reference
 }

@@ -4,7 +4,7 @@
 // This is only for proofs, and none of it is built.
 
 import ./model { Model, Value }
-import ./word { Word, nil }
+import ./word { Word, agree_below, nil }
 
 part proofs/shadow
 
@@ -53,6 +53,14 @@ pub spec fn Shadow.means(self, word: Word, value: Value) -> Bool {
 }
 
 pub spec fn names(label: Label, id: Int) -> Bool { label == :header(id) or label == :forward(id) }
+
+// The object that a reference to the stack stands for.
+pub spec fn Shadow.referent(self, word: Word) -> Value {
+  match @stack.get(word.stack_address()) {
+    some(:header(id)) | some(:forward(id)) => :object(id)
+    else => :nil
+  }
+}
 
 pub spec fn Shadow.all_mean(self, words: [Word], values: [Value]) -> Bool {
   words.size == values.size and every at, word in words { @means(word, values[at]) }
@@ -185,6 +193,61 @@ pub spec fn Shadow.with_object(self, area: Area, site: Int, fields: [Value]) -> 
     heap: if area == :heap { @heap + labels } else { @heap },
     homes: @homes + [Home { area, address }],
   }
+}
+
+// The object at a stack address moves to the top of the heap, and its old fields die.
+pub spec fn Shadow.with_eviction(self, address: Int, id: Int) -> Shadow {
+  require 0 <= id < @homes.size
+
+  Shadow {
+    ..self,
+    stack: forwarded_labels(@stack, address, id, @field_count(id)),
+    heap: @heap + object_labels(id, @field_count(id)),
+    homes: @homes.with_item_at(id, Home { area: :heap, address: @heap.size }),
+  }
+}
+
+// Only evictions have come between the two, so each reference means what it did.
+pub spec fn Shadow.is_evicted_from(self, before: Shadow) -> Bool {
+  identical(@model, before.model)
+    and @bases == before.bases
+    and @stack.size == before.stack.size
+    and (every at, label in before.stack {
+      match label {
+        :header(id) => names(@stack[at], id)
+        :field(_, _) => @stack[at] == label or @stack[at] == :dead
+        else => @stack[at] == label
+      }
+    })
+    and @heap.size >= before.heap.size
+    and (every at, label in before.heap { @heap[at] == label })
+    and is_boundary(@heap, before.heap.size)
+}
+
+pub spec fn forwarded_labels(labels: [Label], address: Int, id: Int, field_count: Int) -> [Label] {
+  opaque
+
+  claim result.size == labels.size
+  claim every at, label in result {
+    label
+      == if at == address {
+        Label.forward(id)
+      } else if address < at <= address + field_count {
+        Label.dead
+      } else {
+        labels[at]
+      }
+  }
+
+  range_list(0, labels.size).map(at => {
+    if at == address {
+      Label.forward(id)
+    } else if address < at <= address + field_count {
+      Label.dead
+    } else {
+      labels.get(at) else :dead
+    }
+  })
 }
 
 pub spec fn local_labels(depth: Int, count: Int) -> [Label] {

@@ -36,6 +36,10 @@ pub type SiteRecord {
 
 pub fn SiteRecord.new(tag: Int, frame_words: Size) -> SiteRecord { SiteRecord { tag, frame_words } }
 
+pub spec fn have_same_tags(before: [SiteRecord], after: [SiteRecord]) -> Bool {
+  after.size == before.size and every at, site in after { site.tag == before[at].tag }
+}
+
 // Whether the next object is the last one before the site tries frames again.
 pub fn SiteRecord.is_ending_run(self) -> Bool { @heap_left == 1 }
 

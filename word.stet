@@ -87,3 +87,7 @@ pub spec fn only_forwarded(before: [Word], after: [Word]) -> Bool {
   after.size == before.size
     and every at, value in after { value == before[at] or value.is_in_heap() }
 }
+
+pub spec fn agree_below(before: [Word], after: [Word], end: Int) -> Bool {
+  end <= before.size and end <= after.size and every at in 0..end { after[at] == before[at] }
+}

@@ -2,10 +2,6 @@
 
 part of shadow
 
-pub spec fn agree_below(before: [Word], after: [Word], end: Int) -> Bool {
-  end <= before.size and end <= after.size and every at in 0..end { after[at] == before[at] }
-}
-
 pub proof fn starts_described(stack: [Word], local_count: Int) {
   require stack.size == local_count, every word in stack { word == nil }
   claim Shadow.new(local_count).describes(stack, [])
@@ -153,4 +149,66 @@ pub proof fn room_is_ignored(
   require agree_below(stack, new_stack, shadow.stack.size),
     agree_below(heap, new_heap, shadow.heap.size)
   claim shadow.describes(new_stack, new_heap)
+}
+
+// What's at the end of a reference to the stack.
+pub proof fn stack_object_is_whole(
+  shadow: Shadow,
+  stack: [Word],
+  heap: [Word],
+  address: Int,
+  id: Int,
+) {
+  require shadow.describes(stack, heap)
+  require 0 <= address < shadow.stack.size, names(shadow.stack[address], id)
+  claim shadow.fits(shadow.stack[address], stack[address])
+  claim if shadow.stack[address] == :header(id) {
+    0 <= id < shadow.homes.size and address + shadow.field_count(id) < shadow.stack.size
+  }
+}
+
+pub proof fn object_is_evicted(
+  shadow: Shadow,
+  stack: [Word],
+  heap: [Word],
+  after: [Word],
+  address: Int,
+  id: Int,
+) {
+  spec top = shadow.heap.size
+
+  require shadow.describes(stack, heap), agree_below(heap, after, top), top <= 1 << 56
+  require 0 <= address < shadow.stack.size, shadow.stack[address] == :header(id)
+  require 0 <= id < shadow.homes.size
+  require address + shadow.field_count(id) < stack.size, top + shadow.field_count(id) < after.size
+  require every slot in top..top + 1 + shadow.field_count(id) {
+    after[slot] == stack[slot - top + address]
+  }
+
+  claim shadow.with_eviction(address, id)
+    .describes(stack.with_item_at(address, Word.in_heap(top)), after)
+  claim shadow.with_eviction(address, id).is_evicted_from(shadow)
+}
+
+pub proof fn heap_field_means_object(shadow: Shadow, stack: [Word], heap: [Word], slot: Int) {
+  require shadow.describes(stack, heap), 0 <= slot < shadow.heap.size, heap[slot].is_in_stack()
+  claim shadow.means(heap[slot], shadow.referent(heap[slot]))
+}
+
+// A reference to the stack can be replaced by any other to the same object.
+pub proof fn heap_field_is_redirected(
+  shadow: Shadow,
+  stack: [Word],
+  heap: [Word],
+  slot: Int,
+  word: Word,
+) {
+  require shadow.describes(stack, heap), 0 <= slot < shadow.heap.size, heap[slot].is_in_stack()
+  require shadow.means(word, shadow.referent(heap[slot]))
+  claim shadow.describes(stack, heap.with_item_at(slot, word))
+}
+
+pub proof fn evictions_add_up(first: Shadow, second: Shadow, third: Shadow) {
+  require second.is_evicted_from(first), third.is_evicted_from(second)
+  claim third.is_evicted_from(first)
 }
