@@ -273,20 +273,30 @@ simd fn Collector.compact(
 
   edit words = heap.words[..heap.top]
   for edit value in globals { @relocate(edit value, gap) }
-  @reached.each_from(0, slot => @relocate(edit stack.words[slot], gap))
+  var slots = @reached.walk_from(0)
+  while @reached.next(edit slots) is some(slot) {
+    invariant slots.is_over(@reached)
+    decreases @reached.size() - slots.position
+
+    @relocate(edit stack.words[slot], gap)
+  }
+
   for address in start..gap {
     words.prefetch(address + word_lead)
     @relocate(edit words[address], gap)
   }
 
-  var to = gap
-  @live.each_from(gap, from => {
+  var to = gap, walk = @live.walk_from(gap)
+  while @live.next(edit walk) is some(from) {
+    invariant walk.is_over(@live)
+    decreases @live.size() - walk.position
+
     words.prefetch(from + word_lead)
     var value = words[from]
     @relocate(edit value, gap)
     words[to] = value
     to += 1
-  })
+  }
 
   heap.top = to
 }

@@ -100,17 +100,59 @@ pub fn Marks.first_gap(self) -> Size {
   block * block_size + (~@blocks[block]).trailing_zeros()
 }
 
-// Calls `visit` with the address of each marked word from `start` on, in order.
-pub inline fn Marks.each_from(self, start: Size, visit: fn(Int)) {
-  var skipped = low_bits(start % block_size)
-  for block in start / block_size..@blocks.size {
-    var bits = @blocks[block] & ~skipped
-    skipped = 0
-    while bits != 0 {
-      visit(block * block_size + bits.trailing_zeros())
-      bits &= bits - 1
+// A place in a pass over the marked words. `bits` has the marks of `block` that are still to come,
+// which are those from `position` on.
+pub type Walk { block: Size, bits: u64, pub readonly position: ProofOnly<Int> }
+
+pub spec fn Walk.is_over(self, marks: Marks) -> Bool {
+  opaque
+
+  claim if result { 0 <= @position <= marks.size() }
+
+  start = @block * block_size
+  @block < marks.blocks.size
+    and start <= @position <= start + block_size
+    and every bit in 0..block_size {
+      has_bit(@bits, bit) == (has_bit(marks.blocks[@block], bit) and start + bit >= @position)
     }
+}
+
+pub inline fn Marks.walk_from(self, start: Size) -> Walk {
+  claim result.is_over(self) and result.position == start
+
+  block = start / block_size
+  Walk { block, bits: @blocks[block] & ~low_bits(start % block_size), position: proof_only(start) }
+}
+
+// Returns the address of the next marked word.
+pub inline fn Marks.next(self, edit walk: Walk) -> Size? {
+  proved require walk.is_over(self)
+  claim if result is some(address) {
+    walk.is_over(self)
+      and walk.position == address + 1
+      and address >= old walk.position
+      and @is_set(address)
   }
+
+  claim every at in old walk.position..(result else @size()) { not @is_set(at) }
+
+  while walk.bits == 0 {
+    invariant walk.is_over(self) and walk.position >= old walk.position
+    invariant every at in old walk.position..walk.position { not @is_set(at) }
+
+    block = walk.block + 1
+    if block >= @blocks.size { return none }
+    walk = Walk { block, bits: @blocks[block], position: proof_only(block * block_size) }
+  }
+
+  address = walk.block * block_size + walk.bits.trailing_zeros()
+  walk = Walk {
+    block: walk.block,
+    bits: walk.bits & (walk.bits - 1),
+    position: proof_only(address + 1),
+  }
+
+  address
 }
 
 pub inline fn low_bits(count: Int) -> u64 {

@@ -11,8 +11,8 @@ test "marks agree with a list of Bools" (runs: List<(Position, Position)>, start
   for address, is_marked in plain { expect marks.has(address) == is_marked }
   expect marks.first_gap() == plain.find(false)
 
-  var visited = List<Int>()
-  marks.each_from(start, address => visited.push(address))
+  var visited = List<Int>(), walk = marks.walk_from(start)
+  while marks.next(edit walk) is some(address) { visited.push(address) }
   expect visited == List.filled_by(401, at => at).filter(at => at >= start and plain[at])
 }
 
