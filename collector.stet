@@ -10,8 +10,11 @@
 
 import ./heap { Heap }
 import ./marks { Marks, block_size, low_bits }
+import ./shadow as shadows { Label, Shadow, has_header, has_value }
 import ./stack { Stack }
 import ./word { Word, avoids_stack, nil, only_forwarded }
+
+part proofs/roots
 
 pub type Collector {
   // The old part is the heap below this address. It has anchors once it has been found to have no
@@ -48,13 +51,14 @@ pub fn Collector.collect(
   edit globals: [Word],
   edit heap: Heap,
   min_growth: Size,
+  edit shadow: ProofOnly<Shadow>,
 ) {
   claim stack.is_forwarded_from(old stack) and only_forwarded(old globals, globals)
   claim if avoids_stack(old heap.words[..heap.top]) { avoids_stack(heap.words[..heap.top]) }
 
   if heap.unchanged_below < @old_top { @set_old_top(0) }
   @live.reset(heap.top)
-  @find_roots(edit stack, globals)
+  @find_roots(edit stack, globals, proof_only(heap), edit shadow)
   @mark(heap.words, floor: @old_top)
   is_anchored = @mark_old_part(heap.words)
 
@@ -76,7 +80,13 @@ const recycling_ratio = 64
 
 // Frees the garbage among the objects that are newer than the last collection. It takes the older
 // ones to be alive and doesn't look inside them, so it has to give up if one has been changed.
-pub fn Collector.recycle(edit self, edit stack: Stack, edit globals: [Word], edit heap: Heap) {
+pub fn Collector.recycle(
+  edit self,
+  edit stack: Stack,
+  edit globals: [Word],
+  edit heap: Heap,
+  edit shadow: ProofOnly<Shadow>,
+) {
   claim stack.is_forwarded_from(old stack) and only_forwarded(old globals, globals)
   claim if avoids_stack(old heap.words[..heap.top]) { avoids_stack(heap.words[..heap.top]) }
   claim heap.counted_words() == (old heap).counted_words()
@@ -94,7 +104,7 @@ pub fn Collector.recycle(edit self, edit stack: Stack, edit globals: [Word], edi
 
   top_before = heap.top
   @live.reset(heap.top, marked: heap.kept)
-  @find_roots(edit stack, globals)
+  @find_roots(edit stack, globals, proof_only(heap), edit shadow)
   @mark(heap.words, floor: 0)
   @compact(edit stack, edit globals, edit heap, @live.first_gap(), start: heap.kept)
   heap.recycled += top_before - heap.top
@@ -131,13 +141,39 @@ fn Collector.mark_old_part(edit self, words: [Word]) -> Bool {
 
 // Leaves the heap objects that the globals and the stack refer to pending, with the oldest root's
 // on top.
-fn Collector.find_roots(edit self, edit stack: Stack, globals: [Word]) {
-  for value in globals {
+fn Collector.find_roots(
+  edit self,
+  edit stack: Stack,
+  globals: [Word],
+  heap: ProofOnly<Heap>,
+  edit shadow: ProofOnly<Shadow>,
+) {
+  proved require shadow.describes(stack.words, heap.words) and shadow.has_frames_of(stack)
+  proved require shadow.all_mean(globals, shadow.model.globals) and avoids_stack(globals)
+  proved require shadow.heap.size == heap.top and avoids_stack(heap.words[..heap.top])
+  proved require @pending.is_empty()
+  claim shadow == (old shadow).with_only_reached(@reached)
+  claim shadow.describes(stack.words, heap.words) and stack.is_forwarded_from(old stack)
+  claim are_headers(shadow.heap, @pending) and @has_stack_roots(shadow, stack.words)
+  claim every value in globals {
+    if value.is_object() { lists(@pending, value.heap_address()) }
+  }
+
+  claim @remembers_as(old self) and identical(@live, old @live)
+
+  for at, value in globals {
+    invariant are_headers(shadow.heap, @pending)
+    invariant every done in 0..at {
+      if globals[done].is_object() { lists(@pending, globals[done].heap_address()) }
+    }
+
     if value.is_object() { @pending.push(value.heap_address()) }
   }
 
   @root_work = globals.size + stack.depth + stack.top / block_size
-  @trace_stack(edit stack)
+  @trace_stack(edit stack, shadow)
+  proof shadows.unreached_objects_die(shadow, stack.words, heap.words, @reached)
+  shadow = proof_only(shadow.with_only_reached(@reached))
   @pending.reverse()
 }
 
@@ -147,20 +183,42 @@ fn Collector.find_roots(edit self, edit stack: Stack, globals: [Word]) {
 //
 // Dead objects and forwarding addresses are left with stale heap addresses. Nothing that's alive
 // refers to either once this is done, so those are never followed.
-fn Collector.trace_stack(edit self, edit stack: Stack) {
-  claim stack.is_forwarded_from(old stack)
+fn Collector.trace_stack(edit self, edit stack: Stack, shadow: ProofOnly<Shadow>) {
+  proved require shadow.describes_stack(stack.words) and shadow.has_frames_of(stack)
+  proved require are_headers(shadow.heap, @pending)
+  claim stack.is_forwarded_from(old stack) and @is_tracing(shadow, stack.words, [])
+  claim every slot, label in shadow.stack {
+    if shadows.is_reached(label, slot, @reached) { @has_traced(shadow, stack.words, slot) }
+  }
+
+  claim (old @pending).is_prefix_of(@pending)
 
   @reached.reset(stack.top)
   var objects = List<Size>()
-  for frame in stack.callers[..stack.depth] {
-    @trace_slots(edit stack.words, frame.base, frame.local_count, edit objects)
+  for depth, frame in stack.callers[..stack.depth] {
+    invariant @is_tracing(shadow, stack.words, objects) and (old @pending).is_prefix_of(@pending)
+    invariant @has_traced_frames(shadow, stack.words, depth)
+    invariant @has_traced_fields(shadow, stack.words, objects)
+    invariant only_forwarded(old stack.words, stack.words)
+
+    @trace_slots(edit stack.words, frame.base, frame.local_count, edit objects, shadow)
   }
 
-  @trace_slots(edit stack.words, stack.base, stack.local_count, edit objects)
+  @trace_slots(edit stack.words, stack.base, stack.local_count, edit objects, shadow)
   while objects.pop() is some(address) {
+    invariant @is_tracing(shadow, stack.words, objects) and (old @pending).is_prefix_of(@pending)
+    invariant @has_traced_frames(shadow, stack.words, stack.depth + 1)
+    invariant @has_traced_fields(shadow, stack.words, objects)
+    invariant only_forwarded(old stack.words, stack.words)
     decreases objects.size + @reached.unmarked_count()
 
-    @trace_slots(edit stack.words, address + 1, stack.words[address].field_count(), edit objects)
+    @trace_slots(
+      edit stack.words,
+      address + 1,
+      stack.words[address].field_count(),
+      edit objects,
+      shadow,
+    )
   }
 }
 
@@ -171,15 +229,21 @@ inline fn Collector.trace_slots(
   start: Size,
   count: Size,
   edit objects: List<Size>,
+  shadow: ProofOnly<Shadow>,
 ) {
-  claim objects.size + @reached.unmarked_count()
-    <= old objects.size + (old @reached).unmarked_count()
+  proved require @is_tracing(shadow, words, objects)
+  proved require every slot in start..start + count { has_value(shadow.stack, slot) }
+  claim @is_tracing(shadow, words, objects) and only_forwarded(old words, words)
+  claim every slot in start..start + count { @has_traced(shadow, words, slot) }
+  claim @has_traced_more(old self, shadow, old words, words, old objects, objects)
 
   @root_work += count
   for slot in start..start + count {
-    invariant objects.size + @reached.unmarked_count()
-      <= old objects.size + (old @reached).unmarked_count()
+    invariant @is_tracing(shadow, words, objects) and only_forwarded(old words, words)
+    invariant every done in start..slot { @has_traced(shadow, words, done) }
+    invariant @has_traced_more(old self, shadow, old words, words, old objects, objects)
 
+    proof shadows.stack_slot_leads_to_object(shadow, words, slot)
     var value = words[slot]
     if not value.is_object() { continue }
     if value.is_in_stack() {

@@ -418,7 +418,13 @@ pub fn Memory.store_global(edit self, global: Global, from: Local) {
 pub fn Memory.collect(edit self) {
   claim terminates
 
-  @collector.collect(edit @stack, edit @globals, edit @heap, @options.collect_after_words)
+  @collector.collect(
+    edit @stack,
+    edit @globals,
+    edit @heap,
+    @options.collect_after_words,
+    edit @shadow,
+  )
   @collections += 1
 }
 
@@ -432,7 +438,7 @@ fn Memory.pause(edit self) {
   if @heap.counted_words() > @heap.collect_at {
     @collect()
   } else {
-    @collector.recycle(edit @stack, edit @globals, edit @heap)
+    @collector.recycle(edit @stack, edit @globals, edit @heap, edit @shadow)
   }
 }
 

@@ -3,7 +3,9 @@
 //
 // This is only for proofs, and none of it is built.
 
+import ./marks { Marks }
 import ./model { Model, Value }
+import ./stack { Stack }
 import ./word { Word, agree_below, nil }
 
 part proofs/shadow
@@ -74,7 +76,15 @@ pub spec fn Shadow.describes(self, stack: [Word], heap: [Word]) -> Bool {
   claim if result { @bases.size == @model.frames.size and @bases.size > 0 }
   claim if result { 0 <= @bases[@model.depth()] <= @stack.size }
 
-  @is_laid_out() and @describes_area(@stack, stack) and @describes_area(@heap, heap)
+  @describes_stack(stack) and @describes_heap(heap)
+}
+
+pub spec fn Shadow.describes_stack(self, words: [Word]) -> Bool {
+  @is_laid_out() and @describes_area(@stack, words)
+}
+
+pub spec fn Shadow.describes_heap(self, words: [Word]) -> Bool {
+  @is_laid_out() and @describes_area(@heap, words)
 }
 
 pub spec fn Shadow.describes_area(self, labels: [Label], words: [Word]) -> Bool {
@@ -149,9 +159,31 @@ pub spec fn Shadow.has_whole_frames(self) -> Bool {
     }
 }
 
+pub spec fn has_header(labels: [Label], address: Int) -> Bool {
+  0 <= address < labels.size and labels[address] is :header(_)
+}
+
+// Whether the word is a local or a field.
+pub spec fn has_value(labels: [Label], slot: Int) -> Bool {
+  0 <= slot < labels.size and labels[slot] is :local(_, _) | :field(_, _)
+}
+
 // No object has words on both sides of the address.
 pub spec fn is_boundary(labels: [Label], address: Int) -> Bool {
   address == labels.size or 0 <= address < labels.size and labels[address] is not :field(_, _)
+}
+
+// The stack has the same frames, of the same sizes.
+pub spec fn Shadow.has_frames_of(self, stack: Stack) -> Bool {
+  @stack.size == stack.top
+    and @bases.size == stack.depth + 1
+    and @model.frames.size == stack.depth + 1
+    and @bases[stack.depth] == stack.base
+    and @model.frames[stack.depth].size == stack.local_count
+    and every depth in 0..stack.depth {
+      @bases[depth] == stack.callers[depth].base
+        and @model.frames[depth].size == stack.callers[depth].local_count
+    }
 }
 
 // Changes
@@ -247,6 +279,34 @@ pub spec fn forwarded_labels(labels: [Label], address: Int, id: Int, field_count
     } else {
       labels.get(at) else :dead
     }
+  })
+}
+
+// Every stack object whose header isn't marked dies, and so does every forwarding address.
+pub spec fn Shadow.with_only_reached(self, reached: Marks) -> Shadow {
+  Shadow { ..self, stack: reached_labels(@stack, reached) }
+}
+
+pub spec fn is_reached(label: Label, slot: Int, reached: Marks) -> Bool {
+  match label {
+    :local(_, _) => true
+    :header(_) => reached.is_set(slot)
+    :field(_, field) => reached.is_set(slot - 1 - field)
+    :forward(_) | :dead => false
+  }
+}
+
+pub spec fn reached_labels(labels: [Label], reached: Marks) -> [Label] {
+  opaque
+
+  claim result.size == labels.size
+  claim every at, label in result {
+    label == if is_reached(labels[at], at, reached) { labels[at] } else { Label.dead }
+  }
+
+  range_list(0, labels.size).map(at => {
+    label = labels.get(at) else :dead
+    if is_reached(label, at, reached) { label } else { Label.dead }
   })
 }
 

@@ -212,3 +212,32 @@ pub proof fn evictions_add_up(first: Shadow, second: Shadow, third: Shadow) {
   require second.is_evicted_from(first), third.is_evicted_from(second)
   claim third.is_evicted_from(first)
 }
+
+// Where a local or a field of the stack may lead.
+pub proof fn stack_slot_leads_to_object(shadow: Shadow, words: [Word], slot: Int) {
+  require shadow.describes_stack(words), has_value(shadow.stack, slot)
+  claim if words[slot].is_in_heap() { has_header(shadow.heap, words[slot].heap_address()) }
+  claim if words[slot].is_in_stack() {
+    address = words[slot].stack_address()
+    address < shadow.stack.size
+      and if words[address].is_in_heap() {
+        has_header(shadow.heap, words[address].heap_address())
+          and shadow.describes_stack(words.with_item_at(slot, words[address]))
+      } else {
+        has_header(shadow.stack, address)
+      }
+  }
+}
+
+pub proof fn unreached_objects_die(shadow: Shadow, stack: [Word], heap: [Word], reached: Marks) {
+  require shadow.describes_stack(stack), shadow.describes_heap(heap)
+  require every slot in 0..shadow.heap.size { not heap[slot].is_in_stack() }
+  require every slot, label in shadow.stack {
+    if is_reached(label, slot, reached) and stack[slot].is_in_stack() {
+      has_header(shadow.stack, stack[slot].stack_address())
+        and reached.is_set(stack[slot].stack_address())
+    }
+  }
+
+  claim shadow.with_only_reached(reached).describes(stack, heap)
+}
