@@ -10,11 +10,11 @@
 
 import ./heap { Heap }
 import ./marks { Marks, block_size, low_bits }
-import ./shadow as shadows { Label, Shadow, has_header, has_value }
+import ./shadow as shadows { Label, Shadow, has_header, has_value, is_boundary }
 import ./stack { Stack }
 import ./word { Word, avoids_stack, nil, only_forwarded }
 
-part proofs/roots
+part proofs/roots, proofs/marking
 
 pub type Collector {
   // The old part is the heap below this address. It has anchors once it has been found to have no
@@ -59,8 +59,8 @@ pub fn Collector.collect(
   if heap.unchanged_below < @old_top { @set_old_top(0) }
   @live.reset(heap.top)
   @find_roots(edit stack, globals, proof_only(heap), edit shadow)
-  @mark(heap.words, floor: @old_top)
-  is_anchored = @mark_old_part(heap.words)
+  @mark(heap.words, floor: @old_top, shadow: shadow)
+  is_anchored = @mark_old_part(heap.words, shadow)
 
   gap = @live.first_gap()
   @compact(edit stack, edit globals, edit heap, gap, start: if is_anchored { @old_top } else { 0 })
@@ -105,7 +105,7 @@ pub fn Collector.recycle(
   top_before = heap.top
   @live.reset(heap.top, marked: heap.kept)
   @find_roots(edit stack, globals, proof_only(heap), edit shadow)
-  @mark(heap.words, floor: 0)
+  @mark(heap.words, floor: 0, shadow: shadow)
   @compact(edit stack, edit globals, edit heap, @live.first_gap(), start: heap.kept)
   heap.recycled += top_before - heap.top
   heap.schedule_pause((@root_work + heap.top - heap.kept) * recycling_ratio)
@@ -117,7 +117,24 @@ fn Collector.set_old_top(edit self, top: Size) {
 }
 
 // Marks what's alive in the old part, given its entries, and returns whether it has anchors.
-fn Collector.mark_old_part(edit self, words: [Word]) -> Bool {
+fn Collector.mark_old_part(edit self, words: [Word], shadow: ProofOnly<Shadow>) -> Bool {
+  proved require is_heap(shadow, words)
+    and is_boundary(shadow.heap, @old_top)
+    and @pending.is_empty()
+  proved require marks_whole_objects(@live, shadow.heap, @old_top)
+    and is_closed(@live, words, @old_top)
+  proved require are_headers(shadow.heap, @entries) and every entry in @entries { entry < @old_top }
+  proved require every at in 0..@old_top {
+    if @live.is_set(at) { lists(@entries, at) }
+  }
+
+  proved require @anchors.is_empty() or refers_below(words, @old_top, @old_top)
+  claim has_marks_of(@live, old @live) and @pending.is_empty()
+  claim marks_whole_objects(@live, shadow.heap, 0) and is_closed(@live, words, 0)
+  claim if result {
+    refers_below(words, @old_top, @old_top) and every at in 0..@old_top { @live.is_set(at) }
+  }
+
   if not @anchors.is_empty() and @anchors.all(anchor => @live.has(anchor)) {
     @live.add_run(0, @old_top)
     return true
@@ -126,14 +143,35 @@ fn Collector.mark_old_part(edit self, words: [Word]) -> Bool {
   // An entry that an earlier one reaches isn't needed as an anchor. The earliest come from the
   // oldest roots, which are the likeliest to last.
   entries = @entries.take()
-  for entry in entries { @live.remove(entry) }
+  for done, entry in entries {
+    invariant @live.size() == (old @live).size()
+    invariant every at in 0..@live.size() {
+      @live.is_set(at) == ((old @live).is_set(at) and not lists(entries[..done], at))
+    }
+
+    @live.remove(entry)
+  }
+
+  spec newer = @live
+  prove every at in 0..@live.size() {
+    @live.is_set(at) == ((old @live).is_set(at) and at >= @old_top)
+  }
+
   @anchors.clear()
   for at, entry in entries {
+    invariant has_marks_of(@live, newer) and marks_whole_objects(@live, shadow.heap, 0)
+    invariant @pending.is_empty() and every done in 0..at { @live.is_set(entries[done]) }
+    invariant every slot in 0..words.size {
+      if @live.is_set(slot) and not newer.is_set(slot) and words[slot].is_object() {
+        @live.is_set(words[slot].heap_address())
+      }
+    }
+
     if entries.get(at + queue_lead) is some(ahead) { words.prefetch(ahead) }
     if @live.has(entry) { continue }
     @anchors.push(entry)
     @pending.push(entry)
-    @mark(words, floor: 0)
+    @mark(words, floor: 0, shadow: shadow)
   }
 
   @live.first_gap() >= @old_top and words[..@old_top].all(value => value < Word.in_heap(@old_top))
@@ -267,9 +305,15 @@ inline fn Collector.trace_slots(
 // just before them, so this tends to move down the heap.
 //
 // Below `floor`, it marks only an object's header, and lists it as an entry.
-simd fn Collector.mark(edit self, words: [Word], floor: Size) {
+simd fn Collector.mark(edit self, words: [Word], floor: Size, shadow: ProofOnly<Shadow>) {
+  proved require is_heap(shadow, words) and is_boundary(shadow.heap, floor)
+  proved require marks_whole_objects(@live, shadow.heap, floor)
+    and are_headers(shadow.heap, @pending)
+  claim @has_marked(old self, shadow, words, floor, next: -1) and @pending.is_empty()
+
   @entries.clear()
   while @pending.pop() is some(next) {
+    invariant @has_marked(old self, shadow, words, floor, next: -1)
     decreases (@live.unmarked_count(), @pending.size)
 
     // A large table leaves many objects here, and each would otherwise wait for memory in turn.
@@ -283,10 +327,13 @@ simd fn Collector.mark(edit self, words: [Word], floor: Size) {
     var address: Size = next
     spec (unmarked, waiting) = (@live.unmarked_count(), @pending.size)
     while not @live.has(address) {
+      invariant @has_marked(old self, shadow, words, floor, address)
+        and has_header(shadow.heap, address)
       invariant @live.unmarked_count() < unmarked
         or @live.unmarked_count() == unmarked and @pending.size == waiting
       decreases @live.unmarked_count()
 
+      proof heap_object_is_whole(shadow, words, address, floor)
       if address < floor {
         @live.add(address)
         @entries.push(address)
@@ -296,17 +343,27 @@ simd fn Collector.mark(edit self, words: [Word], floor: Size) {
       words.prefetch(address - word_lead)
       fields = words[address + 1..address + 1 + words[address].field_count()]
       @live.add_run(address, 1 + fields.size)
-      var last = nil
-      for value in fields {
-        if not value.is_object() { continue }
-        if last != nil { @pending.push(last.heap_address()) }
-        last = value
-      }
-
+      last = push_references(edit @pending, fields)
       if last == nil { break }
       address = last.heap_address()
     }
   }
+}
+
+// Pushes the address of each object that the fields refer to, but for the last, which it returns.
+inline fn push_references(edit pending: List<Size>, fields: [Word]) -> Word {
+  claim has_pushed(old pending, pending, fields, result)
+
+  var last = nil
+  for at, value in fields {
+    invariant has_pushed(old pending, pending, fields[..at], last)
+
+    if not value.is_object() { continue }
+    if last != nil { pending.push(last.heap_address()) }
+    last = value
+  }
+
+  last
 }
 
 // How far ahead to prefetch, in the pending objects and in the heap.

@@ -1,0 +1,99 @@
+// What marking the heap has done so far, and what it leaves for the compaction.
+
+part of collector
+
+// The heap's words, when no eviction is under way.
+spec fn is_heap(shadow: Shadow, words: [Word]) -> Bool {
+  shadow.describes_heap(words)
+    and every slot in 0..shadow.heap.size { not words[slot].is_in_stack() }
+}
+
+// From `floor` up, an object's words are all marked or all unmarked. Nothing past the top is.
+spec fn marks_whole_objects(live: Marks, labels: [Label], floor: Int) -> Bool {
+  live.size() > labels.size
+    and (every slot in labels.size..live.size() { not live.is_set(slot) })
+    and every slot, label in labels {
+      if slot >= floor and label is :field(_, field) {
+        live.is_set(slot) == live.is_set(slot - 1 - field)
+      }
+    }
+}
+
+// From `floor` up, each marked word refers only to what's marked.
+spec fn is_closed(live: Marks, words: [Word], floor: Size) -> Bool {
+  every slot in floor..words.size {
+    if live.is_set(slot) and words[slot].is_object() { live.is_set(words[slot].heap_address()) }
+  }
+}
+
+spec fn has_marks_of(live: Marks, before: Marks) -> Bool {
+  live.size() == before.size() and every at in 0..before.size() {
+    if before.is_set(at) { live.is_set(at) }
+  }
+}
+
+// None of the first `end` words refers to an address from `limit` up.
+pub spec fn refers_below(words: [Word], end: Int, limit: Size) -> Bool {
+  end <= words.size and every slot in 0..end { words[slot] < Word.in_heap(limit) }
+}
+
+// What `mark` has done since `before`. It has yet to reach what's pending, and `next`.
+spec fn Collector.has_marked(
+  self,
+  before: Collector,
+  shadow: Shadow,
+  words: [Word],
+  floor: Size,
+  next: Int,
+) -> Bool {
+  has_marks_of(@live, before.live)
+    and marks_whole_objects(@live, shadow.heap, floor)
+    and are_headers(shadow.heap, @pending)
+    and are_headers(shadow.heap, @entries)
+    and (every entry in @entries { entry < floor and @live.is_set(entry) })
+    and (every address in before.pending { @will_mark(address, next) })
+    and every slot in 0..words.size {
+      if @live.is_set(slot) and not before.live.is_set(slot) {
+        if slot < floor {
+          lists(@entries, slot)
+        } else {
+          not words[slot].is_object() or @will_mark(words[slot].heap_address(), next)
+        }
+      }
+    }
+}
+
+spec fn Collector.will_mark(self, address: Int, next: Int) -> Bool {
+  @live.is_set(address) or address == next or lists(@pending, address)
+}
+
+// `pending` has gained just the addresses that the fields refer to, though maybe not `last`.
+spec fn has_pushed(before: [Size], pending: [Size], fields: [Word], last: Word) -> Bool {
+  before.is_prefix_of(pending)
+    and (last == nil or last.is_object() and fields.has(last))
+    and (every value in fields {
+      if value.is_object() { value == last or lists(pending, value.heap_address()) }
+    })
+    and every at in before.size..pending.size { fields.has(Word.in_heap(pending[at])) }
+}
+
+// What's known of the object at a header.
+proof fn heap_object_is_whole(shadow: Shadow, words: [Word], address: Int, floor: Int) {
+  spec end = address + 1 + words[address].field_count()
+
+  require is_heap(shadow, words), has_header(shadow.heap, address), is_boundary(shadow.heap, floor)
+
+  claim address < end <= shadow.heap.size and words[address].is_number()
+  claim address >= floor or end <= floor
+  claim every slot in address + 1..end {
+    if words[slot].is_object() { has_header(shadow.heap, words[slot].heap_address()) }
+  }
+
+  claim every slot, label in shadow.heap {
+    (address < slot < end) == (label is :field(_, field) and slot - 1 - field == address)
+  }
+
+  claim every slot, label in shadow.heap {
+    if label is :field(_, field) { not (address < slot - 1 - field < end) }
+  }
+}
