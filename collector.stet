@@ -10,11 +10,12 @@
 
 import ./heap { Heap }
 import ./marks { Marks, block_size, low_bits }
+import ./model { Value }
 import ./shadow as shadows { Label, Shadow, has_header, has_value, is_boundary }
 import ./stack { Stack }
-import ./word { Word, avoids_stack, nil, only_forwarded }
+import ./word { Word, agree_below, avoids_stack, nil, only_forwarded }
 
-part proofs/roots, proofs/marking
+part proofs/roots, proofs/marking, proofs/compaction
 
 pub type Collector {
   // The old part is the heap below this address. It has anchors once it has been found to have no
@@ -63,7 +64,14 @@ pub fn Collector.collect(
   is_anchored = @mark_old_part(heap.words, shadow)
 
   gap = @live.first_gap()
-  @compact(edit stack, edit globals, edit heap, gap, start: if is_anchored { @old_top } else { 0 })
+  @compact(
+    edit stack,
+    edit globals,
+    edit heap,
+    gap,
+    start: if is_anchored { @old_top } else { 0 },
+    shadow: edit shadow,
+  )
 
   // Taking in more means finding the anchors again, so it waits until there's a good deal more.
   if not is_anchored or gap - @old_top > @old_top / 4 { @set_old_top(gap) }
@@ -106,7 +114,14 @@ pub fn Collector.recycle(
   @live.reset(heap.top, marked: heap.kept)
   @find_roots(edit stack, globals, proof_only(heap), edit shadow)
   @mark(heap.words, floor: 0, shadow: shadow)
-  @compact(edit stack, edit globals, edit heap, @live.first_gap(), start: heap.kept)
+  @compact(
+    edit stack,
+    edit globals,
+    edit heap,
+    @live.first_gap(),
+    start: heap.kept,
+    shadow: edit shadow,
+  )
   heap.recycled += top_before - heap.top
   heap.schedule_pause((@root_work + heap.top - heap.kept) * recycling_ratio)
 }
@@ -378,57 +393,136 @@ simd fn Collector.compact(
   edit heap: Heap,
   gap: Size,
   start: Size,
+  edit shadow: ProofOnly<Shadow>,
 ) {
   require gap <= heap.top
+  proved require shadow.describes_all(stack, heap, globals)
+  proved require avoids_stack(heap.words[..heap.top]) and avoids_stack(globals)
+  proved require marks_whole_objects(@live, shadow.heap, 0) and is_closed(@live, heap.words, 0)
+  proved require @has_marked_roots(shadow, stack.words, globals)
+  proved require not @live.is_set(gap) and every at in 0..gap { @live.is_set(at) }
+  proved require start <= gap and refers_below(heap.words, start, gap)
+  claim shadow.describes_all(stack, heap, globals) and identical(shadow.model, old shadow.model)
   claim stack.is_forwarded_from(old stack) and only_forwarded(old globals, globals)
-  claim if avoids_stack(old heap.words[..heap.top]) { avoids_stack(heap.words[..heap.top]) }
+  claim avoids_stack(heap.words[..heap.top]) and agree_below(old heap.words, heap.words, start)
+  claim gap <= heap.top <= old heap.top and is_boundary(shadow.heap, gap)
+  claim every at in 0..gap { shadow.heap[at] == (old shadow).heap[at] }
 
   if gap == heap.top { return }
 
+  @find_destinations(gap)
+  for at, edit value in globals {
+    invariant every done in 0..at { is_relocated((old globals)[done], globals[done], @live) }
+    invariant every left in at..globals.size { globals[left] == (old globals)[left] }
+
+    @relocate(edit value, gap)
+  }
+
+  @relocate_stack(edit stack.words, gap)
+  heap.top = @slide(edit heap.words[..heap.top], gap, start)
+
+  proof compaction_keeps_objects(
+    shadow,
+    @live,
+    old stack.words,
+    old heap.words,
+    stack.words,
+    heap.words,
+  )
+  proof compaction_keeps_globals(shadow, @live, old globals, globals)
+  proof compaction_keeps_bottom(shadow, @live, gap)
+  shadow = proof_only(shadow.compacted(@live))
+}
+
+inline fn Collector.find_destinations(edit self, gap: Size) {
+  proved require every at in 0..gap { @live.is_set(at) }
+  claim @has_destinations(gap)
+
   var end = gap - gap % block_size
+  proof marks.count_of_run(@live, 0, end)
   @destinations.clear()
-  for bits in @live.blocks[gap / block_size..] {
+  for at, bits in @live.blocks[gap / block_size..] {
+    invariant @destinations.size == at and @has_destinations(gap)
+    invariant end == @live.count_below((gap / block_size + at) * block_size)
+
+    proof marks.count_of_block(@live, gap / block_size + at)
     @destinations.push(end)
     end += bits.count_ones()
   }
+}
 
-  edit words = heap.words[..heap.top]
-  for edit value in globals { @relocate(edit value, gap) }
-  var slots = @reached.walk_from(0)
-  while @reached.next(edit slots) is some(slot) {
-    invariant slots.is_over(@reached)
-    decreases @reached.size() - slots.position
+inline fn Collector.relocate_stack(self, edit words: [Word], gap: Size) {
+  proved require @has_destinations(gap) and @has_no_stack_reference_reached(words)
+  claim @has_relocated_stack(old words, words, words.size)
 
-    @relocate(edit stack.words[slot], gap)
+  var walk = @reached.walk_from(0)
+  while @reached.next(edit walk) is some(slot) {
+    invariant walk.is_over(@reached) and @has_relocated_stack(old words, words, walk.position)
+    decreases @reached.size() - walk.position
+
+    @relocate(edit words[slot], gap)
   }
+}
 
+// Relocates the references in the heap as it slides, and returns the new top.
+inline fn Collector.slide(self, edit words: [Word], gap: Size, start: Size) -> Size {
+  proved require @has_destinations(gap) and avoids_stack(words)
+  proved require start <= gap <= words.size and refers_below(words, start, gap)
+  proved require words.size < @live.size()
+    and every at in words.size..@live.size() { not @live.is_set(at) }
+  claim result == @live.count_below(words.size) and have_slid(old words, words, @live, words.size)
+  claim avoids_stack(words) and agree_below(old words, words, start)
+
+  prove every at in 0..=gap { @live.count_below(at) == at } by { marks.count_of_run(@live, 0, at) }
   for address in start..gap {
+    invariant every done in 0..address { is_relocated((old words)[done], words[done], @live) }
+    invariant every left in address..words.size { words[left] == (old words)[left] }
+    invariant avoids_stack(words) and agree_below(old words, words, start)
+
     words.prefetch(address + word_lead)
     @relocate(edit words[address], gap)
   }
 
   var to = gap, walk = @live.walk_from(gap)
+  spec var done = gap
   while @live.next(edit walk) is some(from) {
-    invariant walk.is_over(@live)
+    invariant walk.is_over(@live) and walk.position == done and gap <= to <= done <= words.size
+    invariant to == @live.count_below(done) and have_slid(old words, words, @live, done)
+    invariant every left in done..words.size { words[left] == (old words)[left] }
+    invariant avoids_stack(words) and agree_below(old words, words, start)
     decreases @live.size() - walk.position
+
+    proof marks.count_of_gap(@live, done, from)
+    prove every at in 0..done {
+      if @live.is_set(at) { @live.count_below(at) < to }
+    } by {
+      marks.count_grows(@live, at, done)
+    }
 
     words.prefetch(from + word_lead)
     var value = words[from]
     @relocate(edit value, gap)
     words[to] = value
     to += 1
+    spec done = from + 1
   }
 
-  heap.top = to
+  proof marks.count_of_gap(@live, done, words.size)
+  to
 }
 
 // Points a heap reference at where its object is going. Only those above the first `gap` move.
-// The value mustn't refer to the stack.
 inline fn Collector.relocate(self, edit value: Word, gap: Size) {
+  proved require @has_destinations(gap) and not value.is_in_stack()
+  claim is_relocated(old value, value, @live)
+
   if value > Word.in_heap(gap) {
     address = value.heap_address()
     block = address / block_size
     below = @live.blocks[block] & low_bits(address % block_size)
+    proof marks.count_in_block(@live, block, address % block_size)
     value = Word.in_heap(@destinations[block - gap / block_size] + below.count_ones())
+  } else {
+    proof if value.is_in_heap() { marks.count_of_run(@live, 0, value.heap_address()) }
   }
 }

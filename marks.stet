@@ -1,5 +1,7 @@
 // A bit for each word of the heap or the stack, which the collector sets on the words it reaches.
 
+part proofs/marks
+
 pub const block_size = 64
 
 // The first `solid_blocks` are known to be all ones.
@@ -161,14 +163,13 @@ pub inline fn low_bits(count: Int) -> u64 {
   (u64(1) << count) - 1
 }
 
-proof fn more_marks_count_more(before: Marks, after: Marks, address: Int, end: Int) {
-  require every at in 0..end {
-    if before.is_set(at) { after.is_set(at) }
+// Where the marked word is that has `rank` others below it, if that's before `end`.
+pub spec fn Marks.find_ranked(self, rank: Int, end: Int) -> Int {
+  opaque
+
+  claim if 0 <= rank < @count_below(end) {
+    result < end and @is_set(result) and @count_below(result) == rank
   }
 
-  claim after.count_below(end)
-    >= before.count_below(end)
-      + Int(address < end and after.is_set(address) and not before.is_set(address))
-
-  if end > 0 { more_marks_count_more(before, after, address, end - 1) }
+  if end <= 0 or @count_below(end - 1) <= rank { end - 1 } else { @find_ranked(rank, end - 1) }
 }

@@ -3,6 +3,7 @@
 //
 // This is only for proofs, and none of it is built.
 
+import ./heap { Heap }
 import ./marks { Marks }
 import ./model { Model, Value }
 import ./stack { Stack }
@@ -66,6 +67,14 @@ pub spec fn Shadow.referent(self, word: Word) -> Value {
 
 pub spec fn Shadow.all_mean(self, words: [Word], values: [Value]) -> Bool {
   words.size == values.size and every at, word in words { @means(word, values[at]) }
+}
+
+// The stack, the heap and the globals together hold what the model does.
+pub spec fn Shadow.describes_all(self, stack: Stack, heap: Heap, globals: [Word]) -> Bool {
+  @describes(stack.words, heap.words)
+    and @has_frames_of(stack)
+    and @heap.size == heap.top
+    and @all_mean(globals, @model.globals)
 }
 
 // Each word is what its label says, and the labels make whole frames and objects.
@@ -307,6 +316,41 @@ pub spec fn reached_labels(labels: [Label], reached: Marks) -> [Label] {
   range_list(0, labels.size).map(at => {
     label = labels.get(at) else :dead
     if is_reached(label, at, reached) { label } else { Label.dead }
+  })
+}
+
+// The heap's marked words slide down over the others.
+pub spec fn Shadow.compacted(self, live: Marks) -> Shadow {
+  Shadow { ..self, heap: marked_labels(@heap, live), homes: moved_homes(@homes, live) }
+}
+
+pub spec fn marked_labels(labels: [Label], live: Marks) -> [Label] {
+  opaque
+
+  claim result.size == live.count_below(labels.size)
+  claim every at, label in result { labels.get(live.find_ranked(at, labels.size)) == label }
+
+  range_list(0, live.count_below(labels.size))
+    .map(at => labels.get(live.find_ranked(at, labels.size)) else :dead)
+}
+
+pub spec fn moved_homes(homes: [Home], live: Marks) -> [Home] {
+  opaque
+
+  claim result.size == homes.size
+  claim every id, home in homes {
+    result[id]
+      == if home.area == :heap {
+        Home { ..home, address: live.count_below(home.address) }
+      } else {
+        home
+      }
+  }
+
+  homes.map(home => if home.area == :heap {
+    Home { ..home, address: live.count_below(home.address) }
+  } else {
+    home
   })
 }
 
