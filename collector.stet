@@ -42,6 +42,20 @@ pub type Collector {
   destinations: List<Size> = [],
 }
 
+// What lets a collection skip the old part, and recycling skip all that the last collection kept:
+// while they're unchanged, they refer to nothing newer.
+pub spec fn Collector.is_ready_for(self, heap: Heap, shadow: Shadow) -> Bool {
+  @pending.is_empty()
+    and @old_top <= heap.kept <= heap.top
+    and heap.unchanged_below <= heap.kept
+    and is_boundary(shadow.heap, @old_top)
+    and is_boundary(shadow.heap, heap.kept)
+    and refers_below(heap.words, heap.unchanged_below, heap.kept)
+    and if not @anchors.is_empty() and heap.unchanged_below >= @old_top {
+      refers_below(heap.words, @old_top, @old_top)
+    }
+}
+
 pub fn Collector.new() -> Collector { Collector {} }
 
 // Keeps each object that a local or a global can reach, and updates the references to it. The heap
@@ -54,8 +68,11 @@ pub fn Collector.collect(
   min_growth: Size,
   edit shadow: ProofOnly<Shadow>,
 ) {
+  proved require shadow.describes_all(stack, heap, globals) and @is_ready_for(heap, shadow)
+  proved require avoids_stack(heap.words[..heap.top]) and avoids_stack(globals)
+  claim shadow.describes_all(stack, heap, globals) and identical(shadow.model, old shadow.model)
+  claim @is_ready_for(heap, shadow) and avoids_stack(heap.words[..heap.top])
   claim stack.is_forwarded_from(old stack) and only_forwarded(old globals, globals)
-  claim if avoids_stack(old heap.words[..heap.top]) { avoids_stack(heap.words[..heap.top]) }
 
   if heap.unchanged_below < @old_top { @set_old_top(0) }
   @live.reset(heap.top)
@@ -72,6 +89,8 @@ pub fn Collector.collect(
     start: if is_anchored { @old_top } else { 0 },
     shadow: edit shadow,
   )
+
+  proof references_are_below_the_top(shadow, heap.words, heap.top)
 
   // Taking in more means finding the anchors again, so it waits until there's a good deal more.
   if not is_anchored or gap - @old_top > @old_top / 4 { @set_old_top(gap) }
@@ -95,9 +114,12 @@ pub fn Collector.recycle(
   edit heap: Heap,
   edit shadow: ProofOnly<Shadow>,
 ) {
+  proved require shadow.describes_all(stack, heap, globals) and @is_ready_for(heap, shadow)
+  proved require avoids_stack(heap.words[..heap.top]) and avoids_stack(globals)
+  claim shadow.describes_all(stack, heap, globals) and identical(shadow.model, old shadow.model)
+  claim @is_ready_for(heap, shadow) and avoids_stack(heap.words[..heap.top])
   claim stack.is_forwarded_from(old stack) and only_forwarded(old globals, globals)
-  claim if avoids_stack(old heap.words[..heap.top]) { avoids_stack(heap.words[..heap.top]) }
-  claim heap.counted_words() == (old heap).counted_words()
+  claim heap.top + heap.recycled == old heap.top + old heap.recycled
 
   if heap.unchanged_below < heap.kept {
     heap.schedule_pause(heap.collect_at)
@@ -111,6 +133,7 @@ pub fn Collector.recycle(
   }
 
   top_before = heap.top
+  proof boundary_splits_nothing(shadow, heap.kept)
   @live.reset(heap.top, marked: heap.kept)
   @find_roots(edit stack, globals, proof_only(heap), edit shadow)
   @mark(heap.words, floor: 0, shadow: shadow)

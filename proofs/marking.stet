@@ -97,3 +97,16 @@ proof fn heap_object_is_whole(shadow: Shadow, words: [Word], address: Int, floor
     if label is :field(_, field) { not (address < slot - 1 - field < end) }
   }
 }
+
+// An object is on one side of a boundary or the other.
+proof fn boundary_splits_nothing(shadow: Shadow, boundary: Int) {
+  require shadow.is_laid_out(), is_boundary(shadow.heap, boundary)
+  claim every slot, label in shadow.heap {
+    if label is :field(_, field) { (slot < boundary) == (slot - 1 - field < boundary) }
+  }
+}
+
+proof fn references_are_below_the_top(shadow: Shadow, words: [Word], top: Size) {
+  require is_heap(shadow, words), shadow.heap.size == top
+  claim refers_below(words, top, top)
+}
