@@ -23,12 +23,12 @@ pub fn evict(
   edit shadow: ProofOnly<Shadow>,
 ) -> Eviction {
   proved require shadow.describes(stack, heap.words) and shadow.heap.size == heap.top
-  proved require root.is_in_stack() and shadow.means(root, shadow.referent(root))
+  proved require root.is_in_stack() and shadow.is_valid(root)
 
   // Every object has the contents that it had, and every reference leads to the same object.
   claim shadow.describes(stack, heap.words) and shadow.heap.size == heap.top
   claim shadow.is_evicted_from(old shadow)
-  claim shadow.means(result.reference, (old shadow).referent(root))
+  claim shadow.means(result.reference, (old shadow).value_of(root))
 
   claim heap.is_grown_from(old heap) and have_same_tags(old sites, sites)
   claim every slot in shadow.stack.size..stack.size { stack[slot] == (old stack)[slot] }
@@ -42,7 +42,7 @@ pub fn evict(
     invariant old heap.top <= scan <= heap.top and only_forwarded(old stack, stack)
     invariant shadow.describes(stack, heap.words) and shadow.heap.size == heap.top
     invariant shadow.is_evicted_from(old shadow)
-    invariant shadow.means(reference, (old shadow).referent(root))
+    invariant shadow.means(reference, (old shadow).value_of(root))
     invariant heap.is_grown_from(old heap) and have_same_tags(old sites, sites)
     invariant every slot in shadow.stack.size..stack.size { stack[slot] == (old stack)[slot] }
     invariant if avoids_stack(old heap.words[..heap.top]) {
@@ -80,14 +80,14 @@ inline fn move_out(
   edit shadow: ProofOnly<Shadow>,
 ) -> Word {
   proved require shadow.describes(stack, heap.words) and shadow.heap.size == heap.top
-  proved require object.is_in_stack() and shadow.means(object, shadow.referent(object))
+  proved require object.is_in_stack() and shadow.is_valid(object)
   claim shadow.describes(stack, heap.words) and shadow.heap.size == heap.top
   claim shadow.is_evicted_from(old shadow)
-  claim result.is_in_heap() and shadow.means(result, (old shadow).referent(object))
+  claim result.is_in_heap() and shadow.means(result, (old shadow).value_of(object))
   claim heap.is_grown_from(old heap) and have_same_tags(old sites, sites)
 
   address = object.stack_address()
-  spec id = if shadow.referent(object) is :object(found) { found } else { 0 }
+  spec id = shadow.id_of(object)
   proof shadows.stack_object_is_whole(shadow, stack, heap.words, address, id)
   header = stack[address]
   if header.is_in_heap() { return header }

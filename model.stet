@@ -60,6 +60,12 @@ pub spec fn Model.with_local(self, local: Int, value: Value) -> Model {
   Model { ..self, frames: @frames.with_item_at(@depth(), @locals().with_item_at(local, value)) }
 }
 
+pub spec fn Model.with_new_site(self, tag: Int) -> Model { Model { ..self, tags: @tags + [tag] } }
+
+pub spec fn Model.with_new_global(self) -> Model {
+  Model { ..self, globals: @globals + [Value.nil] }
+}
+
 pub spec fn Model.with_global(self, global: Int, value: Value) -> Model {
   require 0 <= global < @globals.size
 
@@ -73,9 +79,25 @@ pub spec fn Model.with_field(self, id: Int, field: Int, value: Value) -> Model {
   Model { ..self, objects: @objects.with_item_at(id, object) }
 }
 
+// object[field] = from
+pub spec fn Model.with_store(self, object: Int, field: Int, from: Int) -> Model {
+  if @local(object) is :object(id) and 0 <= field < @object(id).fields.size {
+    @with_field(id, field, @local(from))
+  } else {
+    self
+  }
+}
+
 // A new object differs from every other, since it takes the next position.
 pub spec fn Model.with_object(self, site: Int, fields: [Value]) -> Model {
   Model { ..self, objects: @objects + [Object { site, fields }] }
+}
+
+// Makes an object, and puts it in a local.
+pub spec fn Model.with_new(self, into: Int, site: Int, fields: [Value]) -> Model {
+  require 0 <= into < @locals().size
+
+  @with_object(site, fields).with_local(into, :object(@objects.size))
 }
 
 pub spec fn Model.with_frame(self, locals: [Value]) -> Model {
@@ -86,4 +108,27 @@ pub spec fn Model.without_frame(self) -> Model {
   require @frames.size > 0
 
   Model { ..self, frames: @frames[..@depth()] }
+}
+
+// The first `count` of the values, and nils in place of the others.
+pub spec fn first_values(values: [Value], count: Int) -> [Value] {
+  opaque
+
+  claim result.size == values.size
+  claim every at, value in result {
+    value == if at < count { values[at] } else { Value.nil }
+  }
+
+  range_list(0, values.size)
+    .map(at => if at < count { values.get(at) else :nil } else { Value.nil })
+}
+
+pub proof fn one_more_field(model: Model, site: Int, values: [Value], field: Int) {
+  require 0 <= field < values.size
+  claim model.with_object(site, first_values(values, field))
+      .with_field(model.objects.size, field, values[field])
+    == model.with_object(site, first_values(values, field + 1))
+
+  prove first_values(values, field).with_item_at(field, values[field])
+    == first_values(values, field + 1)
 }

@@ -12,7 +12,8 @@ import ./collector { Collector }
 import ./eviction
 import ./fast_path
 import ./heap { Heap }
-import ./shadow { Shadow }
+import ./model as models { Model, Value, nils }
+import ./shadow as shadows { Shadow }
 import ./sites { SiteRecord }
 import ./stack { Stack }
 import ./word { SiteIndex, Word, avoids_stack, nil }
@@ -80,19 +81,25 @@ pub type Memory {
   collections: Int = 0,
   shadow: ProofOnly<Shadow>,
 }
-  claim every method {
-    if (old self).is_sound() { @is_sound() }
-  }
+  claim @is_sound()
+  claim @shadow.describes_all(@stack, @heap, @globals)
+  claim @shadow.model.tags == @sites.map(site => site.tag)
+  claim @collector.is_ready_for(@heap, @shadow)
 
 // Neither the heap, a global nor an older frame points into a younger frame.
 pub spec fn Memory.is_sound(self) -> Bool {
   @stack.is_sound() and avoids_stack(@heap.words[..@heap.top]) and avoids_stack(@globals)
 }
 
+// What the Memory holds, as if nothing had ever moved or been freed. Each call claims how it
+// changes this, or what it answers from it.
+spec fn Memory.model(self) -> Model { @shadow.model }
+
 // Starts with one frame, which never returns. Its locals are nil.
 pub fn Memory.new(local_count: Size, options: Options = Options {}) -> Memory {
-  claim result.is_sound()
+  claim result.model() == Model.new(local_count)
 
+  proof shadows.starts_described(Stack.new(local_count).words, local_count)
   Memory {
     options,
     stack: Stack.new(local_count),
@@ -104,14 +111,26 @@ pub fn Memory.new(local_count: Size, options: Options = Options {}) -> Memory {
 // Declares an allocation site. The tag is yours to choose, such as a class or a constructor, and
 // each of the site's objects has it. A header has room for 2^28 sites, and one more panics.
 pub fn Memory.new_site(edit self, tag: Int = 0) -> Site {
+  claim result.index == (old self).model().tags.size
+  claim @model() == (old self).model().with_new_site(tag)
+
   index = SiteIndex.of(@sites.size) else panic("a Memory has at most 2^28 sites")
   @sites.push(SiteRecord.new(tag, @options.frame_words))
+  spec model = @shadow.model.with_new_site(tag)
+  proof shadows.globals_and_tags_are_ignored(@shadow, @stack.words, @heap.words, model)
+  @shadow = proof_only(@shadow.with_model(model))
   Site { index }
 }
 
 // Declares a global, which starts as nil.
 pub fn Memory.new_global(edit self) -> Global {
+  claim result.index == (old self).model().globals.size
+  claim @model() == (old self).model().with_new_global()
+
   @globals.push(nil)
+  spec model = @shadow.model.with_new_global()
+  proof shadows.globals_and_tags_are_ignored(@shadow, @stack.words, @heap.words, model)
+  @shadow = proof_only(@shadow.with_model(model))
   Global { index: @globals.size - 1 }
 }
 
@@ -119,45 +138,58 @@ pub fn Memory.new_global(edit self) -> Global {
 
 // Starts a callee's frame. Its first locals are copies of `arguments`, and the rest are nil.
 pub inline fn Memory.enter(edit self, local_count: Size, arguments: [Local]) {
+  spec before = (old self).model()
+
   require arguments.size <= local_count
   claim terminates
+  claim @model() == before.with_frame(before.values(arguments, local_count))
 
   // Passing an object down never evicts it: nothing changes but that there's a new frame.
-  claim identical(self, Memory { ..old self, stack: @stack })
+  claim identical(self, Memory { ..old self, stack: @stack, shadow: @shadow })
   claim @stack.words[..old @stack.top] == old @stack.words[..@stack.top]
   claim @depth() == (old self).depth() + 1 and @stack.base == (old self).stack_words()
 
+  spec locals = before.values(arguments, local_count)
+  proof shadows.locals_mean_their_values(@shadow, @stack.words, @heap.words)
   @stack.push_frame(local_count, arguments)
+  proof shadows.frame_is_pushed(@shadow, old @stack.words, @heap.words, @stack.words, locals)
+  @shadow = proof_only(@shadow.with_frame(locals))
 }
 
 // Returns to the caller with no result. It panics in the outermost frame.
 pub inline fn Memory.leave(edit self) {
-  claim identical(self, Memory { ..old self, stack: @stack })
+  claim @model() == (old self).model().without_frame()
+  claim identical(self, Memory { ..old self, stack: @stack, shadow: @shadow })
   claim @stack.words == old @stack.words and @stack.top == old @stack.base
   claim cost.steps() <= 1
   claim never allocates
   claim never frees
 
   @stack.pop_frame()
+  proof shadows.frame_is_popped(@shadow, @stack.words, @heap.words, @stack.top)
+  @shadow = proof_only(@shadow.without_frame())
 }
 
 // Returns the callee's local `from` to the caller's local `into`. An object of the callee's own
 // frame is evicted, and one from an older frame stays there. It panics in the outermost frame.
 pub inline fn Memory.leave_with(edit self, into: Local, from: Local) {
+  spec before = (old self).model()
   spec returned = (old @stack).local(from)
 
   claim terminates
+  claim @model() == before.without_frame().with_local(into, before.local(from))
   claim if not returned.is_in_stack_from(old @stack.base) {
-    identical(self, Memory { ..old self, stack: @stack }) and @stack_words() == old @stack.base
+    identical(self, Memory { ..old self, stack: @stack, shadow: @shadow })
+      and @stack_words() == old @stack.base
   }
 
   // A frame with no escapes is freed in one step, however many objects it has.
   claim if not returned.is_in_stack_from(old @stack.base) { cost.steps() <= 1 }
 
-  value = @stack.local(from)
+  value = @local(from)
   if not value.is_in_stack_from(@stack.base) {
-    @stack.pop_frame()
-    @stack.local(into) = value
+    @leave()
+    @set_local(into, value)
   } else {
     @leave_evicting(into, value)
   }
@@ -165,6 +197,12 @@ pub inline fn Memory.leave_with(edit self, into: Local, from: Local) {
 
 // The frame is popped before the repair, so there's nothing to scan unless an older object moved.
 fn Memory.leave_evicting(edit self, into: Local, value: Word) {
+  spec object = (old @shadow).value_of(value)
+
+  proved require value.is_in_stack() and @shadow.means(value, object)
+  claim terminates
+  claim @model() == (old self).model().without_frame().with_local(into, object)
+
   moved = eviction.evict(
     value,
     edit @stack.words,
@@ -173,42 +211,70 @@ fn Memory.leave_evicting(edit self, into: Local, value: Word) {
     @options.pretenure,
     edit @shadow,
   )
-  @stack.pop_frame()
-  @stack.repair(moved.lowest, @options.repair_words)
-  @stack.local(into) = moved.reference
+  @leave()
+  @repair(moved.lowest)
+  @set_local(into, moved.reference)
   @collect_if_due()
 }
 
 // How many calls have yet to return.
-pub fn Memory.depth(self) -> Size { @stack.depth }
+pub fn Memory.depth(self) -> Size {
+  claim result == @model().depth()
+
+  @stack.depth
+}
 
 // Locals
 
-pub inline fn Memory.set_nil(edit self, into: Local) { @stack.local(into) = nil }
+pub inline fn Memory.set_nil(edit self, into: Local) {
+  claim @model() == (old self).model().with_local(into, :nil)
+
+  @set_local(into, nil)
+}
 
 pub inline fn Memory.set_number(edit self, into: Local, number: Number) {
-  @stack.local(into) = Word.of_number(number)
+  claim @model() == (old self).model().with_local(into, :number(number))
+
+  @set_local(into, Word.of_number(number))
 }
 
 // Copies one local to another. If it holds an object, the two are then aliases.
 pub inline fn Memory.assign(edit self, into: Local, from: Local) {
-  @stack.local(into) = @stack.local(from)
+  spec before = (old self).model()
+
+  claim @model() == before.with_local(into, before.local(from))
+
+  @set_local(into, @local(from))
 }
 
 pub inline fn Memory.kind(self, local: Local) -> Kind {
-  value = @stack.local(local)
+  claim result == match @model().local(local) {
+    :nil => Kind.nil
+    :number(_) => Kind.number
+    :object(_) => Kind.object
+  }
+
+  value = @local(local)
   if value.is_object() { :object } else if value == nil { :nil } else { :number }
 }
 
 pub inline fn Memory.number(self, local: Local) -> Number fails Fault {
-  value = @stack.local(local)
+  claim if @model().local(local) is :number(number) {
+    succeeds and result == number
+  } else {
+    fails :not_a_number
+  }
+
+  value = @local(local)
   if not value.is_number() { fail :not_a_number }
   value.number()
 }
 
 // Whether two locals hold the same object, the same number, or both nil.
 pub fn Memory.is_same(self, a: Local, b: Local) -> Bool {
-  @stack.resolve(@stack.local(a)) == @stack.resolve(@stack.local(b))
+  claim result == (@model().local(a) == @model().local(b))
+
+  @stack.resolve(@local(a)) == @stack.resolve(@local(b))
 }
 
 // Objects
@@ -216,13 +282,17 @@ pub fn Memory.is_same(self, a: Local, b: Local) -> Bool {
 // Allocates an object whose fields are all nil.
 pub inline fn Memory.allocate(edit self, into: Local, site: Site, field_count: FieldCount) {
   claim terminates
+  claim @model() == (old self).model().with_new(into, site.index, nils(field_count))
 
   @add_object(into, site, field_count, [])
 }
 
 // Allocates an object whose fields are copies of the given locals, which may include `into`.
 pub inline fn Memory.construct(edit self, into: Local, site: Site, fields: [Local]) {
+  spec before = (old self).model()
+
   claim terminates
+  claim @model() == before.with_new(into, site.index, before.values(fields, fields.size))
 
   @add_object(into, site, fields.size, fields)
 }
@@ -235,13 +305,25 @@ inline fn Memory.add_object(
   field_count: FieldCount,
   fields: [Local],
 ) {
+  spec values = (old self).model().values(fields, field_count)
+
   proved require fields.size <= field_count
+  claim @model() == (old self).model().with_new(into, site.index, values)
 
   @add_object_quickly(into, site, field_count, fields) catch _ {
     // Passing `fields` on would make every allocation put its caller's array in memory.
-    @stack.stage(fields)
-    @add_staged_object(into, site, field_count, fields.size)
+    @stage(fields)
+    @add_staged_object(into, site, field_count, fields.size, proof_only(values))
   }
+}
+
+inline fn Memory.stage(edit self, fields: [Local]) {
+  claim @model() == (old self).model()
+  claim @has_staged_values(@model().values(fields, fields.size))
+
+  proof shadows.locals_mean_their_values(@shadow, @stack.words, @heap.words)
+  @stack.stage(fields)
+  proof shadows.room_is_ignored(@shadow, old @stack.words, @heap.words, @stack.words, @heap.words)
 }
 
 // If this misses, it has written only to words that aren't in use.
@@ -252,17 +334,39 @@ inline fn Memory.add_object_quickly(
   field_count: FieldCount,
   fields: [Local],
 ) fails fast_path.Missed {
-  proved require fields.size <= field_count
+  spec values = (old self).model().values(fields, field_count)
 
+  proved require fields.size <= field_count
+  claim @model()
+    == if fails {
+      (old self).model()
+    } else {
+      (old self).model().with_new(into, site.index, values)
+    }
+
+  proof shadows.locals_mean_their_values(@shadow, @stack.words, @heap.words)
   edit record = @sites[site.index]
   end = @stack.top + 1 + field_count
   if end - @stack.base > record.frame_words {
     address = @heap.top
     fast_path.needs(address + 1 + field_count <= @heap.limit and not record.is_ending_run())
     for field, local in fields {
+      invariant @heap.is_grown_from(old @heap) and @shadow.describes(@stack.words, @heap.words)
+      invariant every slot in address + 1..address + 1 + field {
+        not @heap.words[slot].is_in_stack()
+          and @shadow.means(@heap.words[slot], values[slot - address - 1])
+      }
+
       value = @stack.local(local)
       fast_path.needs(not value.is_in_stack())
       @heap.words[address + 1 + field] = value
+      proof shadows.room_is_ignored(
+        @shadow,
+        @stack.words,
+        old @heap.words,
+        @stack.words,
+        @heap.words,
+      )
     }
 
     record.note_heap_allocation()
@@ -270,7 +374,16 @@ inline fn Memory.add_object_quickly(
     for field in fields.size..field_count { @heap.words[address + 1 + field] = nil }
     @heap.words[address] = Word.header(site.index, field_count)
     @heap.top = address + 1 + field_count
-    @stack.local(into) = Word.in_heap(address)
+    proof shadows.object_is_added_to_heap(
+      @shadow,
+      @stack.words,
+      old @heap.words,
+      @heap.words,
+      site.index,
+      values,
+    )
+    @shadow = proof_only(@shadow.with_object(:heap, site.index, values))
+    @set_local(into, Word.in_heap(address))
   } else {
     fast_path.needs(end <= @stack.words.size)
     record.note_frame_allocation(end)
@@ -278,7 +391,16 @@ inline fn Memory.add_object_quickly(
     @stack.words[address] = Word.header(site.index, field_count)
     @stack.write_values(address + 1, field_count, fields)
     @stack.top = end
-    @stack.local(into) = Word.in_stack(address)
+    proof shadows.object_is_added_to_stack(
+      @shadow,
+      old @stack.words,
+      @heap.words,
+      @stack.words,
+      site.index,
+      values,
+    )
+    @shadow = proof_only(@shadow.with_object(:stack, site.index, values))
+    @set_local(into, Word.in_stack(address))
   }
 }
 
@@ -290,10 +412,17 @@ fn Memory.add_staged_object(
   site: Site,
   field_count: FieldCount,
   staged: Size,
+  values: ProofOnly<[Value]>,
 ) {
-  proved require staged <= field_count
-  proved require if @is_sound() { @stack.has_staged(staged) }
+  spec before = (old self).model()
 
+  proved require staged <= field_count and values.size == field_count
+  proved require @has_staged_values(values[..staged])
+  proved require every at in staged..field_count { values[at] == :nil }
+  claim terminates
+  claim @model() == before.with_new(into, site.index, values)
+
+  spec id = before.objects.size
   header = Word.header(site.index, field_count)
   top = @stack.top
   end = top + 1 + field_count
@@ -303,32 +432,97 @@ fn Memory.add_staged_object(
     @stack.words[top] = header
     @stack.words[top + 1 + staged..end].fill(nil)
     @stack.top = end
-    @stack.local(into) = Word.in_stack(top)
+    proof shadows.object_is_added_to_stack(
+      @shadow,
+      old @stack.words,
+      @heap.words,
+      @stack.words,
+      site.index,
+      values,
+    )
+    @shadow = proof_only(@shadow.with_object(:stack, site.index, values))
+    @set_local(into, Word.in_stack(top))
     return
   }
 
   address = @heap.add_words(1 + field_count)
   @heap.words[address] = header
   @heap.words[address + 1..@heap.top].fill(nil)
-  for at in 1..=staged {
-    @heap.words[address + at] = @off_stack(@stack.words[top + at])
+  proof shadows.object_is_added_to_heap(
+    @shadow,
+    @stack.words,
+    old @heap.words,
+    @heap.words,
+    site.index,
+    nils(field_count),
+  )
+  @shadow = proof_only(@shadow.with_object(:heap, site.index, nils(field_count)))
+  prove nils(field_count) == models.first_values(values, 0)
+  for field in 0..staged {
+    invariant @model() == before.with_object(site.index, models.first_values(values, field))
+    invariant @stack.top == top and @has_staged_values(values[..staged])
+    invariant @shadow.means(Word.in_heap(address), :object(id))
+
+    stored = @off_stack(@stack.words[top + 1 + field])
+    @store_in_heap(Word.in_heap(address), field, stored)
+    proof models.one_more_field(before, site.index, values, field)
   }
 
+  prove models.first_values(values, staged) == values
   @sites[site.index].note_heap_allocation()
   @sites[site.index].resume_frames_if_due(@options.frame_words)
-  @stack.local(into) = Word.in_heap(address)
+  @set_local(into, Word.in_heap(address))
   @collect_if_due()
+}
+
+// The words above the stack's top are the first fields of its next object.
+spec fn Memory.has_staged_values(self, values: [Value]) -> Bool {
+  @stack.top + values.size < @stack.words.size
+    and every slot in @stack.top + 1..@stack.top + 1 + values.size {
+      @shadow.means(@stack.words[slot], values[slot - @stack.top - 1])
+    }
 }
 
 // into = object[field]
 pub inline fn Memory.load(edit self, into: Local, object: Local, field: Int) fails Fault {
-  claim if fails { identical(self, old self) }
+  spec before = (old self).model()
 
-  value = @field_of(@stack.local(object), field)
-  @stack.local(into) = value
+  claim if before.field(object, field) is some(value) {
+    succeeds and @model() == before.with_local(into, value)
+  } else {
+    fails
+  }
+
+  claim if fails fault {
+    fault == missing_field(before, object, field) and identical(self, old self)
+  }
+
+  value = @field_of(@local(object), field)
+  @set_local(into, value)
+}
+
+// Why a load or a store fails, if it does.
+spec fn missing_field(model: Model, object: Local, field: Int) -> Fault {
+  require -(1 << 63) <= field < 1 << 63
+
+  if model.local(object) is :object(_) { :no_such_field(field) } else { :not_an_object }
 }
 
 inline fn Memory.field_of(self, object: Word, field: Int) -> Word fails Fault {
+  spec value = @shadow.value_of(object)
+
+  proved require @shadow.is_valid(object)
+  claim if value is :object(id) {
+    if @model().object(id).fields.get(field) is some(held) {
+      succeeds and @shadow.means(result, held)
+    } else {
+      fails :no_such_field(field)
+    }
+  } else {
+    fails :not_an_object
+  }
+
+  proof shadows.reference_leads_to_object(@shadow, @stack.words, @heap.words, object, field)
   var moved = object
   if object.is_in_stack() {
     address = object.stack_address()
@@ -342,13 +536,20 @@ inline fn Memory.field_of(self, object: Word, field: Int) -> Word fails Fault {
     fail :not_an_object
   }
 
+  proof shadows.reference_leads_to_object(@shadow, @stack.words, @heap.words, moved, field)
   @heap.words[field_slot(@heap.words[..@heap.top], moved.heap_address(), field)]
 }
 
 // object[field] = from. The value is evicted if `object` is in the heap or in an older frame.
 pub inline fn Memory.store(edit self, object: Local, field: Int, from: Local) fails Fault {
+  spec before = (old self).model()
+
   claim terminates
-  claim if fails { identical(self, old self) }
+  claim succeeds == (before.field(object, field) is not none)
+  claim @model() == before.with_store(object, field, from)
+  claim if fails fault {
+    fault == missing_field(before, object, field) and identical(self, old self)
+  }
 
   @store_quickly(object, field, from) catch _ { @store_slowly(object, field, from) }
 }
@@ -356,59 +557,177 @@ pub inline fn Memory.store(edit self, object: Local, field: Int, from: Local) fa
 // Handles a store that plainly evicts nothing.
 inline fn Memory.store_quickly(edit self, object: Local, field: Int, from: Local)
     fails fast_path.Missed {
-  target = @stack.local(object)
+  spec before = (old self).model()
+
+  claim if succeeds {
+    before.field(object, field) is not none and @model() == before.with_store(object, field, from)
+  }
+
+  claim if fails { identical(self, old self) }
+
+  target = @local(object)
+  spec (id, stored) = (@shadow.id_of(target), before.local(from))
+  proof shadows.reference_leads_to_object(@shadow, @stack.words, @heap.words, target, field)
   if target.is_in_stack() {
-    value = @stack.local(from)
+    value = @local(from)
     fast_path.needs(target.is_in_stack_from(@stack.base) or value <= target)
     fast_path.needs(has_field(@stack.words[..@stack.top], target.stack_address(), field))
+    proof shadows.stack_field_is_written(
+      @shadow,
+      @stack.words,
+      @heap.words,
+      target.stack_address(),
+      id,
+      field,
+      value,
+      stored,
+    )
+    @shadow = proof_only(@shadow.with_model(before.with_field(id, field, stored)))
     @stack.words[target.stack_address() + 1 + field] = value
   } else {
     fast_path.needs(target.is_object())
-    value = @stack.local(from)
+    value = @local(from)
     fast_path.needs(not value.is_in_stack())
     fast_path.needs(has_field(@heap.words[..@heap.top], target.heap_address(), field))
-    @heap.store(target.heap_address() + 1 + field, value)
+    @store_in_heap(target, field, value)
   }
 }
 
 fn Memory.store_slowly(edit self, object: Local, field: Int, from: Local) fails Fault {
+  spec before = (old self).model()
+
+  claim terminates
+  claim succeeds == (before.field(object, field) is not none)
+  claim @model() == before.with_store(object, field, from)
+  claim if fails fault {
+    fault == missing_field(before, object, field) and identical(self, old self)
+  }
+
   target = @object_in(object)
-  value = @stack.local(from)
+  value = @local(from)
+  proof shadows.reference_leads_to_object(@shadow, @stack.words, @heap.words, target, field)
   if target.is_in_heap() {
-    slot = field_slot(@heap.words[..@heap.top], target.heap_address(), field)
-    stored = @off_stack(value)
-    @heap.store(slot, stored)
+    _ = field_slot(@heap.words[..@heap.top], target.heap_address(), field)
+    moved = @off_stack(value)
+    @store_in_heap(target, field, moved)
     @collect_if_due()
     return
   }
 
-  slot = field_slot(@stack.words[..@stack.top], target.stack_address(), field)
+  _ = field_slot(@stack.words[..@stack.top], target.stack_address(), field)
+  @store_in_stack(target, field, value)
+}
+
+inline fn Memory.store_in_heap(edit self, target: Word, field: Int, held: Word) {
+  spec id = (old @shadow).id_of(target)
+  spec value = (old @shadow).value_of(held)
+
+  proved require target.is_in_heap() and @shadow.label_at(target) == :header(id)
+  proved require 0 <= field < @shadow.field_count(id)
+    and @shadow.is_valid(held)
+    and not held.is_in_stack()
+  claim @shadow == (old @shadow).with_model((old self).model().with_field(id, field, value))
+
+  address = target.heap_address()
+  @heap.store(address + 1 + field, held)
+  proof shadows.heap_field_is_written(
+    @shadow,
+    @stack.words,
+    old @heap.words,
+    address,
+    id,
+    field,
+    held,
+    value,
+  )
+  @shadow = proof_only(@shadow.with_model(@shadow.model.with_field(id, field, value)))
+}
+
+inline fn Memory.store_in_stack(edit self, target: Word, field: Int, held: Word) {
+  spec id = (old @shadow).id_of(target)
+  spec value = (old @shadow).value_of(held)
+
+  proved require target.is_in_stack() and @shadow.label_at(target) == :header(id)
+  proved require 0 <= field < @shadow.field_count(id) and @shadow.is_valid(held)
+  claim terminates
+  claim @model() == (old self).model().with_field(id, field, value)
 
   // The store comes before the eviction, because the value may reach the target. The target then
   // moves too, and has to take the new value with it and leave the old one behind.
-  @stack.words[slot] = value
-  if value.is_in_stack() and @stack.is_younger(value.stack_address(), slot) {
-    @stack.words[slot] = @evict(value)
+  address = target.stack_address()
+  slot = address + 1 + field
+  @stack.words[slot] = held
+  proof shadows.stack_field_is_written(
+    @shadow,
+    old @stack.words,
+    @heap.words,
+    address,
+    id,
+    field,
+    held,
+    value,
+  )
+  @shadow = proof_only(@shadow.with_model(@shadow.model.with_field(id, field, value)))
+  if held.is_in_stack() and @stack.is_younger(held.stack_address(), slot) {
+    moved = eviction.evict(
+      held,
+      edit @stack.words,
+      edit @heap,
+      edit @sites,
+      @options.pretenure,
+      edit @shadow,
+    )
+    proof shadows.stack_field_is_redirected(
+      @shadow, @stack.words, @heap.words, slot, moved.reference,
+    )
+    @stack.words[slot] = moved.reference
+    @repair(moved.lowest)
     @collect_if_due()
   }
 }
 
-pub fn Memory.field_count(self, object: Local) -> Int fails Fault { @header(object).field_count() }
+pub fn Memory.field_count(self, object: Local) -> Int fails Fault {
+  claim if @model().local(object) is :object(id) {
+    succeeds and result == @model().object(id).fields.size
+  } else {
+    fails :not_an_object
+  }
+
+  @header(object).field_count()
+}
 
 // The tag of the site that allocated the object.
-pub fn Memory.tag(self, object: Local) -> Int fails Fault { @sites[@header(object).site()].tag }
+pub fn Memory.tag(self, object: Local) -> Int fails Fault {
+  claim if @model().local(object) is :object(id) {
+    succeeds and @model().tags.get(@model().object(id).site) == result
+  } else {
+    fails :not_an_object
+  }
+
+  @sites[@header(object).site()].tag
+}
 
 // Globals
 
 pub inline fn Memory.load_global(edit self, into: Local, global: Global) {
-  @stack.local(into) = @globals[global.index]
+  spec before = (old self).model()
+
+  claim @model() == before.with_local(into, before.globals[global.index])
+
+  @set_local(into, @globals[global.index])
 }
 
 // A global is older than every frame, so an object that's stored in one is evicted.
 pub fn Memory.store_global(edit self, global: Global, from: Local) {
-  claim terminates
+  spec before = (old self).model()
 
-  @globals[global.index] = @off_stack(@stack.local(from))
+  claim terminates
+  claim @model() == before.with_global(global.index, before.local(from))
+
+  @globals[global.index] = @off_stack(@local(from))
+  spec model = before.with_global(global.index, before.local(from))
+  proof shadows.globals_and_tags_are_ignored(@shadow, @stack.words, @heap.words, model)
+  @shadow = proof_only(@shadow.with_model(model))
   @collect_if_due()
 }
 
@@ -417,6 +736,7 @@ pub fn Memory.store_global(edit self, global: Global, from: Local) {
 // Frees every heap object that no local or global can reach. This also happens by itself.
 pub fn Memory.collect(edit self) {
   claim terminates
+  claim @model() == (old self).model()
 
   @collector.collect(
     edit @stack,
@@ -435,6 +755,9 @@ inline fn Memory.collect_if_due(edit self) {
 }
 
 fn Memory.pause(edit self) {
+  claim terminates
+  claim @model() == (old self).model()
+
   if @heap.counted_words() > @heap.collect_at {
     @collect()
   } else {
@@ -468,15 +791,53 @@ pub fn Memory.collection_count(self) -> Int { @collections }
 
 // Helpers
 
+inline fn Memory.local(self, local: Local) -> Word {
+  claim result == @stack.local(local) and @shadow.means(result, @model().local(local))
+
+  proof shadows.locals_mean_their_values(@shadow, @stack.words, @heap.words)
+  @stack.local(local)
+}
+
+inline fn Memory.set_local(edit self, into: Local, held: Word) {
+  spec value = (old @shadow).value_of(held)
+
+  proved require @shadow.is_valid(held)
+  claim @model() == (old self).model().with_local(into, value)
+
+  @stack.local(into) = held
+  proof shadows.local_is_written(@shadow, old @stack.words, @heap.words, into, held, value)
+  @shadow = proof_only(@shadow.with_model(@shadow.model.with_local(into, value)))
+}
+
+inline fn Memory.repair(edit self, lowest: Int) {
+  @stack.repair(lowest, @options.repair_words)
+  proof shadows.stack_is_repaired(@shadow, old @stack.words, @heap.words, @stack.words)
+}
+
 // Returns the reference to where a local's object is now.
 fn Memory.object_in(self, local: Local) -> Word fails Fault {
-  value = @stack.resolve(@stack.local(local))
+  claim if @model().local(local) is :object(id) {
+    succeeds and @shadow.label_at(result) == :header(id)
+  } else {
+    fails :not_an_object
+  }
+
+  claim if succeeds { @shadow.means(result, @model().local(local)) }
+
+  value = @stack.resolve(@local(local))
   if not value.is_object() { fail :not_an_object }
   value
 }
 
 fn Memory.header(self, object: Local) -> Word fails Fault {
+  claim if @model().local(object) is :object(id) {
+    succeeds and @shadow.fits(:header(id), result)
+  } else {
+    fails :not_an_object
+  }
+
   reference = @object_in(object)
+  proof shadows.reference_leads_to_object(@shadow, @stack.words, @heap.words, reference, 0)
   if reference.is_in_stack() { return @stack.words[reference.stack_address()] }
   @heap.words[reference.heap_address()]
 }
@@ -495,11 +856,21 @@ inline fn field_slot(words: [Word], address: Int, field: Int) -> Int fails Fault
 
 // Returns the value in a form that the heap or a global can hold, evicting it if need be.
 inline fn Memory.off_stack(edit self, value: Word) -> Word {
+  proved require @shadow.is_valid(value)
+
   if value.is_in_stack() { @evict(value) } else { value }
 }
 
 // Moves a stack object to the heap, with all that it reaches, and returns its new reference.
 fn Memory.evict(edit self, value: Word) -> Word {
+  proved require value.is_in_stack() and @shadow.is_valid(value)
+  claim terminates
+  claim @shadow.is_evicted_from(old @shadow) and @stack.is_forwarded_from(old @stack)
+  claim result.is_in_heap() and @shadow.means(result, (old @shadow).value_of(value))
+  claim every slot in @stack.top..@stack.words.size {
+    @stack.words[slot] == (old @stack.words)[slot]
+  }
+
   moved = eviction.evict(
     value,
     edit @stack.words,
@@ -508,6 +879,6 @@ fn Memory.evict(edit self, value: Word) -> Word {
     @options.pretenure,
     edit @shadow,
   )
-  @stack.repair(moved.lowest, @options.repair_words)
+  @repair(moved.lowest)
   moved.reference
 }

@@ -7,7 +7,7 @@ import ./heap { Heap }
 import ./marks { Marks }
 import ./model { Model, Value }
 import ./stack { Stack }
-import ./word { Word, agree_below, nil }
+import ./word { Word, agree_below, nil, only_repaired }
 
 part proofs/shadow
 
@@ -57,13 +57,29 @@ pub spec fn Shadow.means(self, word: Word, value: Value) -> Bool {
 
 pub spec fn names(label: Label, id: Int) -> Bool { label == :header(id) or label == :forward(id) }
 
-// The object that a reference to the stack stands for.
-pub spec fn Shadow.referent(self, word: Word) -> Value {
-  match @stack.get(word.stack_address()) {
-    some(:header(id)) | some(:forward(id)) => :object(id)
-    else => :nil
+// The label of the word that a reference points at.
+pub spec fn Shadow.label_at(self, word: Word) -> Label {
+  if word.is_in_stack() { return @stack.get(word.stack_address()) else :dead }
+  if word.is_in_heap() { @heap.get(word.heap_address()) else :dead } else { :dead }
+}
+
+// The object that a reference stands for, or -1 if it points at none.
+pub spec fn Shadow.id_of(self, word: Word) -> Int {
+  if @label_at(word) is :header(id) | :forward(id) { id } else { -1 }
+}
+
+pub spec fn Shadow.value_of(self, word: Word) -> Value {
+  if word.is_object() {
+    :object(@id_of(word))
+  } else if word == nil {
+    :nil
+  } else {
+    :number(word.number())
   }
 }
+
+// Whether the word stands for any value, as a stale reference doesn't.
+pub spec fn Shadow.is_valid(self, word: Word) -> Bool { @means(word, @value_of(word)) }
 
 pub spec fn Shadow.all_mean(self, words: [Word], values: [Value]) -> Bool {
   words.size == values.size and every at, word in words { @means(word, values[at]) }

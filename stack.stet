@@ -2,7 +2,7 @@
 // allocated. Only the running frame grows, so a younger frame is always at higher addresses.
 
 import ./fast_path
-import ./word { Word, nil, only_forwarded }
+import ./word { Word, agree_below, nil, only_forwarded, only_repaired }
 
 pub data Frame { base: Size = 0, local_count: Size = 0 }
 
@@ -70,6 +70,12 @@ pub inline fn Stack.write_values(edit self, start: Size, count: Size, locals: [I
   proved require @top <= start and start + count <= @words.size and locals.size <= count
   claim @words.size == old @words.size
     and every slot in 0..start { @words[slot] == (old @words)[slot] }
+  claim every local in locals { 0 <= local < @local_count }
+  claim every slot in start..start + count {
+    @words[slot]
+      == if slot - start < locals.size { (old @words)[@base + locals[slot - start]] } else { nil }
+  }
+
   claim if points_below(old @words, @top) {
     every slot in start..start + count { not @words[slot].is_in_stack_from(@top) }
   }
@@ -120,10 +126,14 @@ pub fn Stack.resolve(self, value: Word) -> Word {
 // left. Only that object's frame and the younger ones can have any. It looks at no more than the
 // top `max_words` of the stack, and a reference below those goes on using the forwarding address.
 pub fn Stack.repair(edit self, lowest: Int, max_words: Size) {
-  claim @is_forwarded_from(old self)
+  claim @is_forwarded_from(old self) and only_repaired(old @words, @words)
+  claim every slot in @top..@words.size { @words[slot] == (old @words)[slot] }
 
   if lowest >= @top { return }
   for slot in max(@frame_base(lowest), @top - max_words)..@top {
+    invariant only_repaired(old @words, @words)
+    invariant every later in slot..@words.size { @words[later] == (old @words)[later] }
+
     @words[slot] = @resolve(@words[slot])
   }
 }
@@ -141,13 +151,6 @@ pub spec fn Stack.is_sound(self) -> Bool {
     and points_below(@words, @top)
     and points_below(@words, @base)
     and every frame in @callers[..@depth] { points_below(@words, frame.base) }
-}
-
-// The `count` words that `stage` writes refer to nothing above the top.
-pub spec fn Stack.has_staged(self, count: Int) -> Bool {
-  every slot in @top + 1..@top + 1 + count {
-    slot < @words.size and not @words[slot].is_in_stack_from(@top)
-  }
 }
 
 pub spec fn Stack.has_ordered_frames(self) -> Bool {

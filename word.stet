@@ -91,3 +91,13 @@ pub spec fn only_forwarded(before: [Word], after: [Word]) -> Bool {
 pub spec fn agree_below(before: [Word], after: [Word], end: Int) -> Bool {
   end <= before.size and end <= after.size and every at in 0..end { after[at] == before[at] }
 }
+
+// Each word is either as it was, or has become the forwarding address that it pointed at.
+pub spec fn only_repaired(before: [Word], after: [Word]) -> Bool {
+  after.size == before.size and every at, value in before {
+    after[at] == value
+      or value.is_in_stack()
+        and after[at].is_in_heap()
+        and after.get(value.stack_address()) == after[at]
+  }
+}

@@ -192,7 +192,7 @@ pub proof fn object_is_evicted(
 
 pub proof fn heap_field_means_object(shadow: Shadow, stack: [Word], heap: [Word], slot: Int) {
   require shadow.describes(stack, heap), 0 <= slot < shadow.heap.size, heap[slot].is_in_stack()
-  claim shadow.means(heap[slot], shadow.referent(heap[slot]))
+  claim shadow.is_valid(heap[slot])
 }
 
 // A reference to the stack can be replaced by any other to the same object.
@@ -204,7 +204,7 @@ pub proof fn heap_field_is_redirected(
   word: Word,
 ) {
   require shadow.describes(stack, heap), 0 <= slot < shadow.heap.size, heap[slot].is_in_stack()
-  require shadow.means(word, shadow.referent(heap[slot]))
+  require shadow.means(word, shadow.value_of(heap[slot]))
   claim shadow.describes(stack, heap.with_item_at(slot, word))
 }
 
@@ -240,4 +240,81 @@ pub proof fn unreached_objects_die(shadow: Shadow, stack: [Word], heap: [Word], 
   }
 
   claim shadow.with_only_reached(reached).describes(stack, heap)
+}
+
+pub proof fn stack_is_repaired(shadow: Shadow, stack: [Word], heap: [Word], after: [Word]) {
+  require shadow.describes(stack, heap), only_repaired(stack, after)
+  claim shadow.describes(after, heap)
+}
+
+pub proof fn locals_mean_their_values(shadow: Shadow, stack: [Word], heap: [Word]) {
+  spec base = shadow.bases[shadow.model.depth()]
+
+  require shadow.describes(stack, heap)
+
+  claim base + shadow.model.locals().size <= shadow.stack.size
+  claim every slot in base..base + shadow.model.locals().size {
+    shadow.means(stack[slot], shadow.model.local(slot - base))
+  }
+}
+
+// What's at the end of a reference: a header and its fields, or a forwarding address.
+pub proof fn reference_leads_to_object(
+  shadow: Shadow,
+  stack: [Word],
+  heap: [Word],
+  word: Word,
+  field: Int,
+) {
+  require shadow.describes(stack, heap), shadow.is_valid(word)
+  claim if word.is_in_stack() {
+    shadow.has_object(shadow.stack, stack, word.stack_address(), field)
+  }
+
+  claim if word.is_in_heap() {
+    shadow.has_object(shadow.heap, heap, word.heap_address(), field)
+  }
+}
+
+pub spec fn Shadow.has_object(
+  self,
+  labels: [Label],
+  words: [Word],
+  address: Int,
+  field: Int,
+) -> Bool {
+  0 <= address < labels.size <= words.size
+    and @fits(labels[address], words[address])
+    and if labels[address] is :header(id) {
+      @field_count(id) < 1 << 32
+        and address + @field_count(id) < labels.size
+        and if 0 <= field < @field_count(id) {
+          labels[address + 1 + field] == :field(id, field)
+            and @fits(:field(id, field), words[address + 1 + field])
+        }
+    }
+}
+
+pub proof fn stack_field_is_redirected(
+  shadow: Shadow,
+  stack: [Word],
+  heap: [Word],
+  slot: Int,
+  word: Word,
+) {
+  require shadow.describes(stack, heap),
+    0 <= slot < shadow.stack.size,
+    shadow.fits(shadow.stack[slot], word)
+  claim shadow.describes(stack.with_item_at(slot, word), heap)
+}
+
+pub proof fn globals_and_tags_are_ignored(
+  shadow: Shadow,
+  stack: [Word],
+  heap: [Word],
+  model: Model,
+) {
+  require shadow.describes(stack, heap)
+  require model.frames == shadow.model.frames, model.objects == shadow.model.objects
+  claim shadow.with_model(model).describes(stack, heap)
 }
