@@ -201,7 +201,7 @@ fn Collector.mark_old_part(edit self, words: [Word], shadow: ProofOnly<Shadow>) 
     invariant @pending.is_empty() and every done in 0..at { @live.is_set(entries[done]) }
     invariant every slot in 0..words.size {
       if @live.is_set(slot) and not newer.is_set(slot) and words[slot].is_object() {
-        @live.is_set(words[slot].heap_address())
+        @live.is_set(words[slot].address())
       }
     }
 
@@ -232,7 +232,7 @@ fn Collector.find_roots(
   claim shadow.describes(stack.words, heap.words) and stack.is_forwarded_from(old stack)
   claim are_headers(shadow.heap, @pending) and @has_stack_roots(shadow, stack.words)
   claim every value in globals {
-    if value.is_object() { lists(@pending, value.heap_address()) }
+    if value.is_object() { lists(@pending, value.address()) }
   }
 
   claim @remembers_as(old self) and identical(@live, old @live)
@@ -240,7 +240,7 @@ fn Collector.find_roots(
   for at, value in globals {
     invariant are_headers(shadow.heap, @pending)
     invariant every done in 0..at {
-      if globals[done].is_object() { lists(@pending, globals[done].heap_address()) }
+      if globals[done].is_object() { lists(@pending, globals[done].address()) }
     }
 
     if value.is_object() { @pending.push(value.heap_address()) }

@@ -183,9 +183,6 @@ pub inline fn Memory.leave_with(edit self, into: Local, from: Local) {
       and @stack_words() == old @stack.base
   }
 
-  // A frame with no escapes is freed in one step, however many objects it has.
-  claim if not returned.is_in_stack_from(old @stack.base) { cost.steps() <= 1 }
-
   value = @local(from)
   if not value.is_in_stack_from(@stack.base) {
     @leave()
@@ -193,6 +190,16 @@ pub inline fn Memory.leave_with(edit self, into: Local, from: Local) {
   } else {
     @leave_evicting(into, value)
   }
+}
+
+// A frame with no escapes is freed in one step, however many objects it has. Nothing calls this.
+// The claim is here because on `leave_with` itself, its proof would read the whole collector.
+fn Memory.leave_with_no_escape(edit self, into: Local, from: Local) {
+  proved require 0 <= from < @stack.local_count
+  proved require not @stack.local(from).is_in_stack_from(@stack.base)
+  claim cost.steps() <= 1
+
+  @leave_with(into, from)
 }
 
 // The frame is popped before the repair, so there's nothing to scan unless an older object moved.
@@ -308,6 +315,7 @@ inline fn Memory.add_object(
   spec values = (old self).model().values(fields, field_count)
 
   proved require fields.size <= field_count
+  claim 0 <= into < (old self).model().locals().size
   claim @model() == (old self).model().with_new(into, site.index, values)
 
   @add_object_quickly(into, site, field_count, fields) catch _ {
@@ -420,6 +428,7 @@ fn Memory.add_staged_object(
   proved require @has_staged_values(values[..staged])
   proved require every at in staged..field_count { values[at] == :nil }
   claim terminates
+  claim 0 <= into < before.locals().size
   claim @model() == before.with_new(into, site.index, values)
 
   spec id = before.objects.size
@@ -802,6 +811,7 @@ inline fn Memory.set_local(edit self, into: Local, held: Word) {
   spec value = (old @shadow).value_of(held)
 
   proved require @shadow.is_valid(held)
+  claim 0 <= into < (old self).model().locals().size
   claim @model() == (old self).model().with_local(into, value)
 
   @stack.local(into) = held

@@ -44,13 +44,11 @@ pub spec data Shadow {
 pub spec fn Shadow.means(self, word: Word, value: Value) -> Bool {
   match value {
     :nil => word == nil
-    :number(number) => word.is_number() and word.number() == number
+    :number(number) => word.is_number() and word.exact_number() == number
     :object(id) => if word.is_in_stack() {
-      word.stack_address() < @stack.size and names(@stack[word.stack_address()], id)
+      word.address() < @stack.size and names(@stack[word.address()], id)
     } else {
-      word.is_in_heap()
-        and word.heap_address() < @heap.size
-        and @heap[word.heap_address()] == :header(id)
+      word.is_in_heap() and word.address() < @heap.size and @heap[word.address()] == :header(id)
     }
   }
 }
@@ -59,8 +57,8 @@ pub spec fn names(label: Label, id: Int) -> Bool { label == :header(id) or label
 
 // The label of the word that a reference points at.
 pub spec fn Shadow.label_at(self, word: Word) -> Label {
-  if word.is_in_stack() { return @stack.get(word.stack_address()) else :dead }
-  if word.is_in_heap() { @heap.get(word.heap_address()) else :dead } else { :dead }
+  if word.is_in_stack() { return @stack.get(word.address()) else :dead }
+  if word.is_in_heap() { @heap.get(word.address()) else :dead } else { :dead }
 }
 
 // The object that a reference stands for, or -1 if it points at none.
@@ -74,7 +72,7 @@ pub spec fn Shadow.value_of(self, word: Word) -> Value {
   } else if word == nil {
     :nil
   } else {
-    :number(word.number())
+    :number(word.exact_number())
   }
 }
 

@@ -78,6 +78,14 @@ pub fn grow(edit words: List<Word>, size: Int) {
   if words.size < size { words.grow_to(size + min(size, 4096), nil) }
 }
 
+// Claims use these two in place of the methods above, which may overflow on a word of the wrong
+// kind. A claim says nothing about a case in which code that it calls would panic.
+pub spec fn Word.address(self) -> Int {
+  Int(self) - if @is_in_stack() { stack_start } else { 1 }
+}
+
+pub spec fn Word.exact_number(self) -> Int { Int(self) + number_offset }
+
 pub spec fn avoids_stack(words: [Word]) -> Bool {
   every value in words { not value.is_in_stack() }
 }
@@ -96,8 +104,6 @@ pub spec fn agree_below(before: [Word], after: [Word], end: Int) -> Bool {
 pub spec fn only_repaired(before: [Word], after: [Word]) -> Bool {
   after.size == before.size and every at, value in before {
     after[at] == value
-      or value.is_in_stack()
-        and after[at].is_in_heap()
-        and after.get(value.stack_address()) == after[at]
+      or value.is_in_stack() and after[at].is_in_heap() and after.get(value.address()) == after[at]
   }
 }

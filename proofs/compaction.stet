@@ -5,7 +5,7 @@ part of collector
 // A marked word goes to the address that's the number of marked words below it.
 spec fn is_relocated(before: Word, after: Word, live: Marks) -> Bool {
   if before.is_in_heap() {
-    after.is_in_heap() and after.heap_address() == live.count_below(before.heap_address())
+    after.is_in_heap() and after.address() == live.count_below(before.address())
   } else {
     after == before
   }
@@ -25,7 +25,7 @@ spec fn have_slid(before: [Word], after: [Word], live: Marks, end: Int) -> Bool 
 }
 
 spec fn refers_to_marked(value: Word, live: Marks) -> Bool {
-  not value.is_in_heap() or live.is_set(value.heap_address())
+  not value.is_in_heap() or live.is_set(value.address())
 }
 
 spec fn Collector.has_destinations(self, gap: Int) -> Bool {
@@ -165,7 +165,7 @@ proof fn relocation_keeps_meaning(
     is_relocated(before, after, live)
   claim shadow.compacted(live).means(after, value)
 
-  if before.is_in_heap() { label_slides(shadow.heap, live, before.heap_address()) }
+  if before.is_in_heap() { label_slides(shadow.heap, live, before.address()) }
 }
 
 proof fn relocation_keeps_fit(
@@ -179,9 +179,7 @@ proof fn relocation_keeps_fit(
   require label == :dead or refers_to_marked(before, live) and is_relocated(before, after, live)
   claim shadow.compacted(live).fits(label, after)
 
-  if label != :dead and before.is_in_heap() {
-    label_slides(shadow.heap, live, before.heap_address())
-  }
+  if label != :dead and before.is_in_heap() { label_slides(shadow.heap, live, before.address()) }
 }
 
 proof fn compaction_keeps_objects(

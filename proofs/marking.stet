@@ -22,7 +22,7 @@ spec fn marks_whole_objects(live: Marks, labels: [Label], floor: Int) -> Bool {
 // From `floor` up, each marked word refers only to what's marked.
 spec fn is_closed(live: Marks, words: [Word], floor: Size) -> Bool {
   every slot in floor..words.size {
-    if live.is_set(slot) and words[slot].is_object() { live.is_set(words[slot].heap_address()) }
+    if live.is_set(slot) and words[slot].is_object() { live.is_set(words[slot].address()) }
   }
 }
 
@@ -57,7 +57,7 @@ spec fn Collector.has_marked(
         if slot < floor {
           lists(@entries, slot)
         } else {
-          not words[slot].is_object() or @will_mark(words[slot].heap_address(), next)
+          not words[slot].is_object() or @will_mark(words[slot].address(), next)
         }
       }
     }
@@ -72,7 +72,7 @@ spec fn has_pushed(before: [Size], pending: [Size], fields: [Word], last: Word) 
   before.is_prefix_of(pending)
     and (last == nil or last.is_object() and fields.has(last))
     and (every value in fields {
-      if value.is_object() { value == last or lists(pending, value.heap_address()) }
+      if value.is_object() { value == last or lists(pending, value.address()) }
     })
     and every at in before.size..pending.size { fields.has(Word.in_heap(pending[at])) }
 }
@@ -86,7 +86,7 @@ proof fn heap_object_is_whole(shadow: Shadow, words: [Word], address: Int, floor
   claim address < end <= shadow.heap.size and words[address].is_number()
   claim address >= floor or end <= floor
   claim every slot in address + 1..end {
-    if words[slot].is_object() { has_header(shadow.heap, words[slot].heap_address()) }
+    if words[slot].is_object() { has_header(shadow.heap, words[slot].address()) }
   }
 
   claim every slot, label in shadow.heap {

@@ -26,9 +26,9 @@ spec fn Collector.has_traced(self, shadow: Shadow, words: [Word], slot: Int) -> 
 
   value = words[slot]
   if value.is_in_stack() {
-    has_header(shadow.stack, value.stack_address()) and @reached.is_set(value.stack_address())
+    has_header(shadow.stack, value.address()) and @reached.is_set(value.address())
   } else {
-    not value.is_in_heap() or @reached.is_set(slot) and lists(@pending, value.heap_address())
+    not value.is_in_heap() or @reached.is_set(slot) and lists(@pending, value.address())
   }
 }
 
@@ -83,7 +83,7 @@ spec fn Collector.has_stack_roots(self, shadow: Shadow, words: [Word]) -> Bool {
     and @has_no_stack_reference_reached(words)
     and every slot, label in shadow.stack {
       if label != :dead and words[slot].is_in_heap() {
-        @reached.is_set(slot) and lists(@pending, words[slot].heap_address())
+        @reached.is_set(slot) and lists(@pending, words[slot].address())
       }
     }
 }

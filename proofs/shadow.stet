@@ -216,12 +216,12 @@ pub proof fn evictions_add_up(first: Shadow, second: Shadow, third: Shadow) {
 // Where a local or a field of the stack may lead.
 pub proof fn stack_slot_leads_to_object(shadow: Shadow, words: [Word], slot: Int) {
   require shadow.describes_stack(words), has_value(shadow.stack, slot)
-  claim if words[slot].is_in_heap() { has_header(shadow.heap, words[slot].heap_address()) }
+  claim if words[slot].is_in_heap() { has_header(shadow.heap, words[slot].address()) }
   claim if words[slot].is_in_stack() {
-    address = words[slot].stack_address()
+    address = words[slot].address()
     address < shadow.stack.size
       and if words[address].is_in_heap() {
-        has_header(shadow.heap, words[address].heap_address())
+        has_header(shadow.heap, words[address].address())
           and shadow.describes_stack(words.with_item_at(slot, words[address]))
       } else {
         has_header(shadow.stack, address)
@@ -234,8 +234,7 @@ pub proof fn unreached_objects_die(shadow: Shadow, stack: [Word], heap: [Word], 
   require every slot in 0..shadow.heap.size { not heap[slot].is_in_stack() }
   require every slot, label in shadow.stack {
     if is_reached(label, slot, reached) and stack[slot].is_in_stack() {
-      has_header(shadow.stack, stack[slot].stack_address())
-        and reached.is_set(stack[slot].stack_address())
+      has_header(shadow.stack, stack[slot].address()) and reached.is_set(stack[slot].address())
     }
   }
 
@@ -268,12 +267,10 @@ pub proof fn reference_leads_to_object(
 ) {
   require shadow.describes(stack, heap), shadow.is_valid(word)
   claim if word.is_in_stack() {
-    shadow.has_object(shadow.stack, stack, word.stack_address(), field)
+    shadow.has_object(shadow.stack, stack, word.address(), field)
   }
 
-  claim if word.is_in_heap() {
-    shadow.has_object(shadow.heap, heap, word.heap_address(), field)
-  }
+  claim if word.is_in_heap() { shadow.has_object(shadow.heap, heap, word.address(), field) }
 }
 
 pub spec fn Shadow.has_object(
