@@ -11,11 +11,11 @@
 import ./heap { Heap }
 import ./marks { Marks, block_size, low_bits }
 import ./model { Value }
-import ./shadow as shadows { Label, Shadow, has_header, has_value, is_boundary }
+import ./shadow as shadows { Label, Shadow, has_header, has_value, is_boundary, owner }
 import ./stack { Stack }
 import ./word { Word, agree_below, avoids_stack, nil, only_forwarded }
 
-part proofs/roots, proofs/marking, proofs/compaction
+part proofs/roots, proofs/marking, proofs/compaction, proofs/garbage
 
 pub type Collector {
   // The old part is the heap below this address. It has anchors once it has been found to have no
@@ -52,7 +52,7 @@ pub spec fn Collector.is_ready_for(self, heap: Heap, shadow: Shadow) -> Bool {
     and is_boundary(shadow.heap, heap.kept)
     and refers_below(heap.words, heap.unchanged_below, heap.kept)
     and if not @anchors.is_empty() and heap.unchanged_below >= @old_top {
-      refers_below(heap.words, @old_top, @old_top)
+      refers_below(heap.words, @old_top, @old_top) and @is_anchored(shadow.heap, heap.words)
     }
 }
 
@@ -73,11 +73,14 @@ pub fn Collector.collect(
   claim shadow.describes_all(stack, heap, globals) and identical(shadow.model, old shadow.model)
   claim @is_ready_for(heap, shadow) and avoids_stack(heap.words[..heap.top])
   claim stack.is_forwarded_from(old stack) and only_forwarded(old globals, globals)
+  claim shadow.has_no_heap_garbage() and heap.recycled == 0
 
   if heap.unchanged_below < @old_top { @set_old_top(0) }
   @live.reset(heap.top)
   @find_roots(edit stack, globals, proof_only(heap), edit shadow)
+  spec before = self
   @mark(heap.words, floor: @old_top, shadow: shadow)
+  proof marking_finds_no_garbage(shadow, heap.words, before.pending, @live, before.live)
   is_anchored = @mark_old_part(heap.words, shadow)
 
   gap = @live.first_gap()
@@ -166,7 +169,11 @@ fn Collector.mark_old_part(edit self, words: [Word], shadow: ProofOnly<Shadow>) 
     if @live.is_set(at) { lists(@entries, at) }
   }
 
-  proved require @anchors.is_empty() or refers_below(words, @old_top, @old_top)
+  proved require @anchors.is_empty()
+    or refers_below(words, @old_top, @old_top) and @is_anchored(shadow.heap, words)
+  proved require marks_only_reachable(@live, shadow)
+    and every entry in @entries { @live.is_set(entry) }
+  claim marks_only_reachable(@live, shadow) and if result { @is_anchored(shadow.heap, words) }
   claim has_marks_of(@live, old @live) and @pending.is_empty()
   claim marks_whole_objects(@live, shadow.heap, 0) and is_closed(@live, words, 0)
   claim if result {
@@ -174,6 +181,7 @@ fn Collector.mark_old_part(edit self, words: [Word], shadow: ProofOnly<Shadow>) 
   }
 
   if not @anchors.is_empty() and @anchors.all(anchor => @live.has(anchor)) {
+    proof reachable_is_closed(shadow, words, @old_top)
     @live.add_run(0, @old_top)
     return true
   }
@@ -205,11 +213,16 @@ fn Collector.mark_old_part(edit self, words: [Word], shadow: ProofOnly<Shadow>) 
       }
     }
 
+    invariant marks_only_reachable(@live, shadow) and every anchor in @anchors { anchor < @old_top }
+    invariant is_marked_from(@anchors, @live, newer, shadow.heap, words)
+
     if entries.get(at + queue_lead) is some(ahead) { words.prefetch(ahead) }
     if @live.has(entry) { continue }
     @anchors.push(entry)
     @pending.push(entry)
+    spec before = self
     @mark(words, floor: 0, shadow: shadow)
+    proof marking_finds_no_garbage(shadow, words, before.pending, @live, before.live)
   }
 
   @live.first_gap() >= @old_top and words[..@old_top].all(value => value < Word.in_heap(@old_top))
@@ -230,15 +243,17 @@ fn Collector.find_roots(
   proved require @pending.is_empty()
   claim shadow == (old shadow).with_only_reached(@reached)
   claim shadow.describes(stack.words, heap.words) and stack.is_forwarded_from(old stack)
-  claim are_headers(shadow.heap, @pending) and @has_stack_roots(shadow, stack.words)
+  claim are_headers(shadow.heap, @pending) and are_reachable(shadow, shadow.heap, @pending)
+  claim @has_stack_roots(shadow, stack.words)
   claim every value in globals {
     if value.is_object() { lists(@pending, value.address()) }
   }
 
   claim @remembers_as(old self) and identical(@live, old @live)
 
+  proof model.globals_are_reachable(shadow.model)
   for at, value in globals {
-    invariant are_headers(shadow.heap, @pending)
+    invariant are_headers(shadow.heap, @pending) and are_reachable(shadow, shadow.heap, @pending)
     invariant every done in 0..at {
       if globals[done].is_object() { lists(@pending, globals[done].address()) }
     }
@@ -261,7 +276,7 @@ fn Collector.find_roots(
 // refers to either once this is done, so those are never followed.
 fn Collector.trace_stack(edit self, edit stack: Stack, shadow: ProofOnly<Shadow>) {
   proved require shadow.describes_stack(stack.words) and shadow.has_frames_of(stack)
-  proved require are_headers(shadow.heap, @pending)
+  proved require are_headers(shadow.heap, @pending) and are_reachable(shadow, shadow.heap, @pending)
   claim stack.is_forwarded_from(old stack) and @is_tracing(shadow, stack.words, [])
   claim every slot, label in shadow.stack {
     if shadows.is_reached(label, slot, @reached) { @has_traced(shadow, stack.words, slot) }
@@ -308,7 +323,10 @@ inline fn Collector.trace_slots(
   shadow: ProofOnly<Shadow>,
 ) {
   proved require @is_tracing(shadow, words, objects)
-  proved require every slot in start..start + count { has_value(shadow.stack, slot) }
+  proved require every slot in start..start + count {
+    has_value(shadow.stack, slot) and is_reachable_slot(shadow, slot)
+  }
+
   claim @is_tracing(shadow, words, objects) and only_forwarded(old words, words)
   claim every slot in start..start + count { @has_traced(shadow, words, slot) }
   claim @has_traced_more(old self, shadow, old words, words, old objects, objects)
@@ -320,6 +338,7 @@ inline fn Collector.trace_slots(
     invariant @has_traced_more(old self, shadow, old words, words, old objects, objects)
 
     proof shadows.stack_slot_leads_to_object(shadow, words, slot)
+    proof slot_leads_to_reachable(shadow, words, slot)
     var value = words[slot]
     if not value.is_object() { continue }
     if value.is_in_stack() {
@@ -348,10 +367,13 @@ simd fn Collector.mark(edit self, words: [Word], floor: Size, shadow: ProofOnly<
   proved require marks_whole_objects(@live, shadow.heap, floor)
     and are_headers(shadow.heap, @pending)
   claim @has_marked(old self, shadow, words, floor, next: -1) and @pending.is_empty()
+  claim is_marked_from(old @pending, @live, old @live, shadow.heap, words)
 
   @entries.clear()
   while @pending.pop() is some(next) {
     invariant @has_marked(old self, shadow, words, floor, next: -1)
+    invariant is_marked_from(old @pending, @live, old @live, shadow.heap, words)
+    invariant are_reached_from(old @pending, @pending, shadow.heap, words)
     decreases (@live.unmarked_count(), @pending.size)
 
     // A large table leaves many objects here, and each would otherwise wait for memory in turn.
@@ -367,6 +389,9 @@ simd fn Collector.mark(edit self, words: [Word], floor: Size, shadow: ProofOnly<
     while not @live.has(address) {
       invariant @has_marked(old self, shadow, words, floor, address)
         and has_header(shadow.heap, address)
+      invariant is_marked_from(old @pending, @live, old @live, shadow.heap, words)
+      invariant are_reached_from(old @pending, @pending, shadow.heap, words)
+      invariant are_reached_from(old @pending, [address], shadow.heap, words)
       invariant @live.unmarked_count() < unmarked
         or @live.unmarked_count() == unmarked and @pending.size == waiting
       decreases @live.unmarked_count()
@@ -430,6 +455,7 @@ simd fn Collector.compact(
   claim avoids_stack(heap.words[..heap.top]) and agree_below(old heap.words, heap.words, start)
   claim gap <= heap.top <= old heap.top and is_boundary(shadow.heap, gap)
   claim every at in 0..gap { shadow.heap[at] == (old shadow).heap[at] }
+  claim if marks_only_reachable(@live, old shadow) { shadow.has_no_heap_garbage() }
 
   if gap == heap.top { return }
 

@@ -3,6 +3,8 @@
 //
 // This is only for claims, and none of it is built.
 
+part proofs/model
+
 pub spec type Value = nil | number(Int) | object(Int)
 
 pub spec data Object { site: Int, fields: List<Value> }
@@ -52,6 +54,32 @@ pub spec fn Model.object(self, id: Int) -> Object {
 // The field of the object in a local, or none if there's no such object or field.
 pub spec fn Model.field(self, object: Int, field: Int) -> Value? {
   if @local(object) is :object(id) { @object(id).fields.get(field) } else { none }
+}
+
+pub spec data ObjectSet { ids: List<Int> }
+
+// Whether a local or a global leads to the object. That's so if it's in every set that has the
+// objects which they hold, and has the objects in each of its own members' fields.
+pub spec fn Model.is_reachable(self, id: Int) -> Bool {
+  opaque
+
+  every set: ObjectSet {
+    if @is_closed(set) { set.ids.has(id) }
+  }
+}
+
+spec fn Model.is_closed(self, set: ObjectSet) -> Bool {
+  set.has_all(@globals)
+    and (every locals in @frames { set.has_all(locals) })
+    and every id, object in @objects {
+      if set.ids.has(id) { set.has_all(object.fields) }
+    }
+}
+
+spec fn ObjectSet.has_all(self, values: [Value]) -> Bool {
+  every value in values {
+    if value is :object(id) { @ids.has(id) }
+  }
 }
 
 pub spec fn Model.with_local(self, local: Int, value: Value) -> Model {
@@ -108,27 +136,4 @@ pub spec fn Model.without_frame(self) -> Model {
   require @frames.size > 0
 
   Model { ..self, frames: @frames[..@depth()] }
-}
-
-// The first `count` of the values, and nils in place of the others.
-pub spec fn first_values(values: [Value], count: Int) -> [Value] {
-  opaque
-
-  claim result.size == values.size
-  claim every at, value in result {
-    value == if at < count { values[at] } else { Value.nil }
-  }
-
-  range_list(0, values.size)
-    .map(at => if at < count { values.get(at) else :nil } else { Value.nil })
-}
-
-pub proof fn one_more_field(model: Model, site: Int, values: [Value], field: Int) {
-  require 0 <= field < values.size
-  claim model.with_object(site, first_values(values, field))
-      .with_field(model.objects.size, field, values[field])
-    == model.with_object(site, first_values(values, field + 1))
-
-  prove first_values(values, field).with_item_at(field, values[field])
-    == first_values(values, field + 1)
 }

@@ -746,6 +746,7 @@ pub fn Memory.store_global(edit self, global: Global, from: Local) {
 pub fn Memory.collect(edit self) {
   claim terminates
   claim @model() == (old self).model()
+  claim @shadow.has_no_heap_garbage() and @heap_words() == @shadow.heap.size
 
   @collector.collect(
     edit @stack,

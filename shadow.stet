@@ -182,6 +182,16 @@ pub spec fn Shadow.has_whole_frames(self) -> Bool {
     }
 }
 
+// The object that a word is part of, or -1.
+pub spec fn owner(labels: [Label], address: Int) -> Int {
+  if labels.get(address) is some(:header(id) | :field(id, _)) { id } else { -1 }
+}
+
+// Every word of the heap is part of an object that a local or a global leads to.
+pub spec fn Shadow.has_no_heap_garbage(self) -> Bool {
+  every address in 0..@heap.size { @model.is_reachable(owner(@heap, address)) }
+}
+
 pub spec fn has_header(labels: [Label], address: Int) -> Bool {
   0 <= address < labels.size and labels[address] is :header(_)
 }

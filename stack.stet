@@ -141,7 +141,7 @@ pub fn Stack.repair(edit self, lowest: Int, max_words: Size) {
 // None of the first `end` words refers to a stack address beyond them.
 pub spec fn points_below(words: [Word], end: Int) -> Bool {
   end <= words.size and every slot in 0..end {
-    if words[slot].is_in_stack() { words[slot].stack_address() < end }
+    if words[slot].is_in_stack() { words[slot].address() < end }
   }
 }
 

@@ -85,6 +85,8 @@ proof fn heap_object_is_whole(shadow: Shadow, words: [Word], address: Int, floor
 
   claim address < end <= shadow.heap.size and words[address].is_number()
   claim address >= floor or end <= floor
+  claim every slot in address..end { owner(shadow.heap, slot) == owner(shadow.heap, address) }
+  claim every boundary in address + 1..end { not is_boundary(shadow.heap, boundary) }
   claim every slot in address + 1..end {
     if words[slot].is_object() { has_header(shadow.heap, words[slot].address()) }
   }

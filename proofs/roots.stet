@@ -10,6 +10,8 @@ spec fn Collector.is_tracing(self, shadow: Shadow, words: [Word], objects: [Size
   shadow.describes_stack(words)
     and are_headers(shadow.stack, objects)
     and are_headers(shadow.heap, @pending)
+    and are_reachable(shadow, shadow.stack, objects)
+    and are_reachable(shadow, shadow.heap, @pending)
     and @reached.size() > shadow.stack.size
     and @has_no_stack_reference_reached(words)
 }
