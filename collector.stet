@@ -71,6 +71,7 @@ pub fn Collector.collect(
   proved require shadow.describes_all(stack, heap, globals) and @is_ready_for(heap, shadow)
   proved require avoids_stack(heap.words[..heap.top]) and avoids_stack(globals)
   claim shadow.describes_all(stack, heap, globals) and identical(shadow.model, old shadow.model)
+  claim shadow.has_evicted_nothing_since(old shadow)
   claim @is_ready_for(heap, shadow) and avoids_stack(heap.words[..heap.top])
   claim stack.is_forwarded_from(old stack) and only_forwarded(old globals, globals)
   claim shadow.has_no_heap_garbage() and heap.recycled == 0
@@ -120,6 +121,7 @@ pub fn Collector.recycle(
   proved require shadow.describes_all(stack, heap, globals) and @is_ready_for(heap, shadow)
   proved require avoids_stack(heap.words[..heap.top]) and avoids_stack(globals)
   claim shadow.describes_all(stack, heap, globals) and identical(shadow.model, old shadow.model)
+  claim shadow.has_evicted_nothing_since(old shadow)
   claim @is_ready_for(heap, shadow) and avoids_stack(heap.words[..heap.top])
   claim stack.is_forwarded_from(old stack) and only_forwarded(old globals, globals)
   claim heap.top + heap.recycled == old heap.top + old heap.recycled
@@ -451,6 +453,7 @@ simd fn Collector.compact(
   proved require not @live.is_set(gap) and every at in 0..gap { @live.is_set(at) }
   proved require start <= gap and refers_below(heap.words, start, gap)
   claim shadow.describes_all(stack, heap, globals) and identical(shadow.model, old shadow.model)
+  claim shadow.has_evicted_nothing_since(old shadow)
   claim stack.is_forwarded_from(old stack) and only_forwarded(old globals, globals)
   claim avoids_stack(heap.words[..heap.top]) and agree_below(old heap.words, heap.words, start)
   claim gap <= heap.top <= old heap.top and is_boundary(shadow.heap, gap)

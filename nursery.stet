@@ -326,7 +326,7 @@ inline fn Memory.add_object(
 }
 
 inline fn Memory.stage(edit self, fields: [Local]) {
-  claim @model() == (old self).model()
+  claim @model() == (old self).model() and @shadow.has_evicted_nothing_since(old @shadow)
   claim @has_staged_values(@model().values(fields, fields.size))
 
   proof shadows.locals_mean_their_values(@shadow, @stack.words, @heap.words)
@@ -560,7 +560,19 @@ pub inline fn Memory.store(edit self, object: Local, field: Int, from: Local) fa
     fault == missing_field(before, object, field) and identical(self, old self)
   }
 
+  claim if not (old self).would_escape(object, from) {
+    @shadow.has_evicted_nothing_since(old @shadow)
+  }
+
   @store_quickly(object, field, from) catch _ { @store_slowly(object, field, from) }
+}
+
+// Whether `from` refers into a frame, and `object` is in the heap or below where that frame begins.
+spec fn Memory.would_escape(self, object: Local, from: Local) -> Bool {
+  if not (0 <= object < @stack.local_count and 0 <= from < @stack.local_count) { return false }
+  (target, value) = (@stack.local(object), @stack.local(from))
+  value.is_in_stack()
+    and (@shadow.is_in_heap(target) or @stack.has_frame_between(target.address(), value.address()))
 }
 
 // Handles a store that plainly evicts nothing.
@@ -573,6 +585,7 @@ inline fn Memory.store_quickly(edit self, object: Local, field: Int, from: Local
   }
 
   claim if fails { identical(self, old self) }
+  claim @shadow.has_evicted_nothing_since(old @shadow)
 
   target = @local(object)
   spec (id, stored) = (@shadow.id_of(target), before.local(from))
@@ -612,6 +625,10 @@ fn Memory.store_slowly(edit self, object: Local, field: Int, from: Local) fails 
     fault == missing_field(before, object, field) and identical(self, old self)
   }
 
+  claim if not (old self).would_escape(object, from) {
+    @shadow.has_evicted_nothing_since(old @shadow)
+  }
+
   target = @object_in(object)
   value = @local(from)
   proof shadows.reference_leads_to_object(@shadow, @stack.words, @heap.words, target, field)
@@ -636,6 +653,7 @@ inline fn Memory.store_in_heap(edit self, target: Word, field: Int, held: Word) 
     and @shadow.is_valid(held)
     and not held.is_in_stack()
   claim @shadow == (old @shadow).with_model((old self).model().with_field(id, field, value))
+  claim @shadow.has_evicted_nothing_since(old @shadow)
 
   address = target.heap_address()
   @heap.store(address + 1 + field, held)
@@ -660,6 +678,10 @@ inline fn Memory.store_in_stack(edit self, target: Word, field: Int, held: Word)
   proved require 0 <= field < @shadow.field_count(id) and @shadow.is_valid(held)
   claim terminates
   claim @model() == (old self).model().with_field(id, field, value)
+  claim if not (held.is_in_stack()
+      and (old @stack).has_frame_between(target.address(), held.address())) {
+    @shadow.has_evicted_nothing_since(old @shadow)
+  }
 
   // The store comes before the eviction, because the value may reach the target. The target then
   // moves too, and has to take the new value with it and leave the old one behind.
@@ -745,7 +767,7 @@ pub fn Memory.store_global(edit self, global: Global, from: Local) {
 // Frees every heap object that no local or global can reach. This also happens by itself.
 pub fn Memory.collect(edit self) {
   claim terminates
-  claim @model() == (old self).model()
+  claim @model() == (old self).model() and @shadow.has_evicted_nothing_since(old @shadow)
   claim @shadow.has_no_heap_garbage() and @heap_words() == @shadow.heap.size
 
   @collector.collect(
@@ -766,7 +788,7 @@ inline fn Memory.collect_if_due(edit self) {
 
 fn Memory.pause(edit self) {
   claim terminates
-  claim @model() == (old self).model()
+  claim @model() == (old self).model() and @shadow.has_evicted_nothing_since(old @shadow)
 
   if @heap.counted_words() > @heap.collect_at {
     @collect()

@@ -66,6 +66,11 @@ pub spec fn Shadow.id_of(self, word: Word) -> Int {
   if @label_at(word) is :header(id) | :forward(id) { id } else { -1 }
 }
 
+// Whether a reference leads to the heap, either directly or by a forwarding address.
+pub spec fn Shadow.is_in_heap(self, word: Word) -> Bool {
+  word.is_in_heap() or @label_at(word) is :forward(_)
+}
+
 pub spec fn Shadow.value_of(self, word: Word) -> Value {
   if word.is_object() {
     :object(@id_of(word))
@@ -270,6 +275,12 @@ pub spec fn Shadow.with_eviction(self, address: Int, id: Int) -> Shadow {
     heap: @heap + object_labels(id, @field_count(id)),
     homes: @homes.with_item_at(id, Home { area: :heap, address: @heap.size }),
   }
+}
+
+// Each object that was in a frame still is.
+pub spec fn Shadow.has_evicted_nothing_since(self, before: Shadow) -> Bool {
+  @homes.size >= before.homes.size
+    and every id, home in before.homes { @homes[id].area == home.area }
 }
 
 // Only evictions have come between the two, so each reference means what it did.

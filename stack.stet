@@ -107,10 +107,7 @@ pub fn Stack.frame_base(self, address: Int) -> Size {
 
 // Whether the object at `address` is in a younger frame than the word at `slot`.
 pub fn Stack.is_younger(self, address: Int, slot: Int) -> Bool {
-  claim if @has_ordered_frames() and not result {
-    not slot < @base <= address
-      and every frame in @callers[..@depth] { not slot < frame.base <= address }
-  }
+  claim if @has_ordered_frames() { result == @has_frame_between(slot, address) }
 
   address > slot and @frame_base(address) > slot
 }
@@ -151,6 +148,11 @@ pub spec fn Stack.is_sound(self) -> Bool {
     and points_below(@words, @top)
     and points_below(@words, @base)
     and every frame in @callers[..@depth] { points_below(@words, frame.base) }
+}
+
+// A frame begins above `low`, and no higher than `high`. So those are in different frames.
+pub spec fn Stack.has_frame_between(self, low: Int, high: Int) -> Bool {
+  low < @base <= high or any frame in @callers[..@depth] { low < frame.base <= high }
 }
 
 pub spec fn Stack.has_ordered_frames(self) -> Bool {
