@@ -2,7 +2,7 @@
 
 import ./heap { Heap }
 import ./shadow as shadows { Shadow }
-import ./sites { SiteRecord, have_same_tags }
+import ./sites { SiteRecord, only_pretenured }
 import ./word { Word, avoids_stack, only_forwarded }
 
 // `reference` is where the escaping object is now. `lowest` is the lowest stack address that an
@@ -30,7 +30,7 @@ pub fn evict(
   claim shadow.is_evicted_from(old shadow)
   claim shadow.means(result.reference, (old shadow).value_of(root))
 
-  claim heap.is_grown_from(old heap) and have_same_tags(old sites, sites)
+  claim heap.is_grown_from(old heap) and only_pretenured(old sites, sites)
   claim every slot in shadow.stack.size..stack.size { stack[slot] == (old stack)[slot] }
   claim result.reference.is_in_heap() and only_forwarded(old stack, stack)
   claim if avoids_stack(old heap.words[..heap.top]) { avoids_stack(heap.words[..heap.top]) }
@@ -43,7 +43,7 @@ pub fn evict(
     invariant shadow.describes(stack, heap.words) and shadow.heap.size == heap.top
     invariant shadow.is_evicted_from(old shadow)
     invariant shadow.means(reference, (old shadow).value_of(root))
-    invariant heap.is_grown_from(old heap) and have_same_tags(old sites, sites)
+    invariant heap.is_grown_from(old heap) and only_pretenured(old sites, sites)
     invariant every slot in shadow.stack.size..stack.size { stack[slot] == (old stack)[slot] }
     invariant if avoids_stack(old heap.words[..heap.top]) {
       every at in 0..scan { not heap.words[at].is_in_stack() }
@@ -84,7 +84,7 @@ inline fn move_out(
   claim shadow.describes(stack, heap.words) and shadow.heap.size == heap.top
   claim shadow.is_evicted_from(old shadow)
   claim result.is_in_heap() and shadow.means(result, (old shadow).value_of(object))
-  claim heap.is_grown_from(old heap) and have_same_tags(old sites, sites)
+  claim heap.is_grown_from(old heap) and only_pretenured(old sites, sites)
 
   address = object.stack_address()
   spec id = shadow.id_of(object)

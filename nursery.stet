@@ -84,6 +84,7 @@ pub type Memory {
   claim @is_sound()
   claim @shadow.describes_all(@stack, @heap, @globals)
   claim @shadow.model.tags == @sites.map(site => site.tag)
+  claim every site in @sites { site.has_limit(@options.frame_words) }
   claim @collector.is_ready_for(@heap, @shadow)
 
 // Neither the heap, a global nor an older frame points into a younger frame.
@@ -290,6 +291,7 @@ pub fn Memory.is_same(self, a: Local, b: Local) -> Bool {
 pub inline fn Memory.allocate(edit self, into: Local, site: Site, field_count: FieldCount) {
   claim terminates
   claim @model() == (old self).model().with_new(into, site.index, nils(field_count))
+  claim @has_placed(old self, site, field_count)
 
   @add_object(into, site, field_count, [])
 }
@@ -300,8 +302,25 @@ pub inline fn Memory.construct(edit self, into: Local, site: Site, fields: [Loca
 
   claim terminates
   claim @model() == before.with_new(into, site.index, before.values(fields, fields.size))
+  claim @has_placed(old self, site, fields.size)
 
   @add_object(into, site, fields.size, fields)
+}
+
+// The newest object is in the heap if its site was pretenured or its frame had no room for it.
+// Otherwise it's at the top of the running frame, and making it evicted nothing.
+spec fn Memory.has_placed(self, before: Memory, site: Site, field_count: Int) -> Bool {
+  top = before.stack.top
+  site.index < before.sites.size
+    and @shadow.homes.get(before.shadow.homes.size) is some(home)
+    and if before.is_pretenured(site)
+        or top - before.stack.base + 1 + field_count > before.options.frame_words {
+          home.area == :heap
+        } else {
+          home.area == :stack
+            and home.address == top
+            and @shadow.has_evicted_nothing_since(before.shadow)
+        }
 }
 
 // The object's first fields are copies of the locals in `fields`, and the rest are nil.
@@ -317,6 +336,7 @@ inline fn Memory.add_object(
   proved require fields.size <= field_count
   claim 0 <= into < (old self).model().locals().size
   claim @model() == (old self).model().with_new(into, site.index, values)
+  claim @has_placed(old self, site, field_count)
 
   @add_object_quickly(into, site, field_count, fields) catch _ {
     // Passing `fields` on would make every allocation put its caller's array in memory.
@@ -327,6 +347,8 @@ inline fn Memory.add_object(
 
 inline fn Memory.stage(edit self, fields: [Local]) {
   claim @model() == (old self).model() and @shadow.has_evicted_nothing_since(old @shadow)
+  claim identical(self, Memory { ..old self, stack: @stack })
+  claim (@stack.base, @stack.top) == (old @stack.base, old @stack.top)
   claim @has_staged_values(@model().values(fields, fields.size))
 
   proof shadows.locals_mean_their_values(@shadow, @stack.words, @heap.words)
@@ -345,12 +367,13 @@ inline fn Memory.add_object_quickly(
   spec values = (old self).model().values(fields, field_count)
 
   proved require fields.size <= field_count
-  claim @model()
-    == if fails {
-      (old self).model()
-    } else {
-      (old self).model().with_new(into, site.index, values)
-    }
+  claim if succeeds {
+    0 <= into < (old self).model().locals().size
+      and @model() == (old self).model().with_new(into, site.index, values)
+      and @has_placed(old self, site, field_count)
+  }
+
+  claim if fails { identical(self, Memory { ..old self, heap: @heap }) }
 
   proof shadows.locals_mean_their_values(@shadow, @stack.words, @heap.words)
   edit record = @sites[site.index]
@@ -430,6 +453,7 @@ fn Memory.add_staged_object(
   claim terminates
   claim 0 <= into < before.locals().size
   claim @model() == before.with_new(into, site.index, values)
+  claim @has_placed(old self, site, field_count)
 
   spec id = before.objects.size
   header = Word.header(site.index, field_count)
@@ -477,6 +501,7 @@ fn Memory.add_staged_object(
     proof models.one_more_field(before, site.index, values, field)
   }
 
+  proof shadows.header_is_at_home(@shadow, @stack.words, @heap.words, address, id)
   prove models.first_values(values, staged) == values
   @sites[site.index].note_heap_allocation()
   @sites[site.index].resume_frames_if_due(@options.frame_words)

@@ -102,6 +102,7 @@ pub spec fn Shadow.describes(self, stack: [Word], heap: [Word]) -> Bool {
 
   claim if result { @stack.size <= stack.size and @heap.size <= heap.size }
   claim if result { @bases.size == @model.frames.size and @bases.size > 0 }
+  claim if result { @homes.size == @model.objects.size }
   claim if result { 0 <= @bases[@model.depth()] <= @stack.size }
 
   @describes_stack(stack) and @describes_heap(heap)

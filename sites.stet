@@ -36,8 +36,19 @@ pub type SiteRecord {
 
 pub fn SiteRecord.new(tag: Int, frame_words: Size) -> SiteRecord { SiteRecord { tag, frame_words } }
 
-pub spec fn have_same_tags(before: [SiteRecord], after: [SiteRecord]) -> Bool {
-  after.size == before.size and every at, site in after { site.tag == before[at].tag }
+// The one comparison that an allocation makes gives the right answer.
+pub spec fn SiteRecord.has_limit(self, frame_words: Int) -> Bool {
+  @frame_words == if @is_pretenured() { 0 } else { frame_words }
+}
+
+// Each site has its tag, and is either placed as it was or has been pretenured.
+pub spec fn only_pretenured(before: [SiteRecord], after: [SiteRecord]) -> Bool {
+  after.size == before.size and every at, site in after {
+    site.tag == before[at].tag
+      and (site.is_pretenured() and site.frame_words == 0
+        or site.is_pretenured() == before[at].is_pretenured()
+          and site.frame_words == before[at].frame_words)
+  }
 }
 
 // Whether the next object is the last one before the site tries frames again.

@@ -315,3 +315,8 @@ pub proof fn globals_and_tags_are_ignored(
   require model.frames == shadow.model.frames, model.objects == shadow.model.objects
   claim shadow.with_model(model).describes(stack, heap)
 }
+
+pub proof fn header_is_at_home(shadow: Shadow, stack: [Word], heap: [Word], address: Int, id: Int) {
+  require shadow.describes(stack, heap), shadow.heap.get(address) == Label.header(id)
+  claim shadow.homes.get(id) == Home { area: :heap, address }
+}
