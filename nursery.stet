@@ -94,7 +94,7 @@ pub spec fn Memory.is_sound(self) -> Bool {
 
 // What the Memory holds, as if nothing had ever moved or been freed. Each call claims how it
 // changes this, or what it answers from it.
-spec fn Memory.model(self) -> Model { @shadow.model }
+internal spec fn Memory.model(self) -> Model { @shadow.model }
 
 // Starts with one frame, which never returns. Its locals are nil.
 pub fn Memory.new(local_count: Size, options: Options = Options {}) -> Memory {

@@ -1,0 +1,72 @@
+// The harm that must never happen, in the words of the public calls alone. The calls' own claims
+// speak of model.stet, so these would catch a mistake there. Each holds for any Memory whose
+// running frame has at least three locals.
+
+import ./model { Value }
+import ./nursery { Global, Memory, Number, Site }
+
+// What's stored through one alias is seen through another, though the object escapes and moves.
+pub fn aliases_survive_an_escape(
+  take memory: Memory,
+  global: Global,
+  field: Int,
+  number: Number,
+) -> Bool {
+  claim if succeeds { result }
+
+  spec object = memory.model().local(0)
+  memory.assign(1, 0)
+  prove memory.model().local(0) == object and memory.model().local(1) == object
+  memory.store_global(global, 0)
+  prove memory.model().local(0) == object and memory.model().local(1) == object
+  memory.set_number(2, number)
+  prove memory.model().local(0) == object and memory.model().local(1) == object
+  prove memory.model().local(2) == :number(number)
+  spec globals = memory.model().globals
+  memory.store(0, field, 2)
+  prove memory.model().local(1) == object and memory.model().field(1, field) == Value.number(number)
+  prove memory.model().globals == globals
+  memory.collect()
+  memory.load(2, 1, field)
+  prove memory.model().local(1) == object and memory.model().local(2) == :number(number)
+  prove memory.model().globals == globals
+  memory.load_global(0, global)
+  prove memory.model().local(1) == object and memory.model().local(2) == :number(number)
+  prove memory.model().local(0) == object
+  (memory.number(2) catch _ { return false }) == number and memory.is_same(0, 1)
+}
+
+// An object outlives the frame that made it, even if only a field of an older object holds it.
+pub fn a_stored_object_outlives_its_frame(take memory: Memory, site: Site, number: Number) -> Bool {
+  claim succeeds and result
+
+  spec box = memory.model().objects.size
+  memory.allocate(0, site, 1)
+  prove holds(memory, 0, box, :nil) and memory.model().objects.size == box + 1
+  spec frames = memory.model().frames
+  memory.enter(2, [0])
+  prove holds(memory, 0, box, :nil) and memory.model().without_frame().frames == frames
+  memory.set_number(1, number)
+  prove holds(memory, 0, box, :nil) and memory.model().without_frame().frames == frames
+  prove memory.model().local(1) == :number(number) and memory.model().objects.size == box + 1
+  memory.construct(1, site, [1])
+  prove holds(memory, 0, box, :nil) and memory.model().without_frame().frames == frames
+  prove holds(memory, 1, box + 1, :number(number))
+  memory.store(0, 0, 1)
+  prove holds(memory, 0, box, :object(box + 1)) and memory.model().without_frame().frames == frames
+  prove holds(memory, 1, box + 1, :number(number))
+  spec objects = memory.model().objects
+  memory.leave()
+  memory.collect()
+  prove holds(memory, 0, box, :object(box + 1)) and memory.model().objects == objects
+  memory.load(1, 0, 0)
+  prove holds(memory, 1, box + 1, :number(number))
+  memory.load(1, 1, 0)
+  prove memory.model().local(1) == :number(number)
+  memory.number(1) == number
+}
+
+// The local holds this object, whose first field holds the value.
+spec fn holds(memory: Memory, local: Int, id: Int, value: Value) -> Bool {
+  memory.model().local(local) == :object(id) and memory.model().field(local, 0) == value
+}
