@@ -192,7 +192,6 @@ fn Collector.mark_old_part(edit self, words: [Word], shadow: ProofOnly<Shadow>) 
   // oldest roots, which are the likeliest to last.
   entries = @entries.take()
   for done, entry in entries {
-    invariant @live.size() == (old @live).size()
     invariant every at in 0..@live.size() {
       @live.is_set(at) == ((old @live).is_set(at) and not lists(entries[..done], at))
     }
@@ -253,12 +252,8 @@ fn Collector.find_roots(
 
   claim @remembers_as(old self) and identical(@live, old @live)
 
-  proof model.globals_are_reachable(shadow.model)
-  for at, value in globals {
+  for value in globals {
     invariant are_headers(shadow.heap, @pending) and are_reachable(shadow, shadow.heap, @pending)
-    invariant every done in 0..at {
-      if globals[done].is_object() { lists(@pending, globals[done].address()) }
-    }
 
     if value.is_object() { @pending.push(value.heap_address()) }
   }
@@ -289,10 +284,8 @@ fn Collector.trace_stack(edit self, edit stack: Stack, shadow: ProofOnly<Shadow>
   @reached.reset(stack.top)
   var objects = List<Size>()
   for depth, frame in stack.callers[..stack.depth] {
-    invariant @is_tracing(shadow, stack.words, objects) and (old @pending).is_prefix_of(@pending)
     invariant @has_traced_frames(shadow, stack.words, depth)
     invariant @has_traced_fields(shadow, stack.words, objects)
-    invariant only_forwarded(old stack.words, stack.words)
 
     @trace_slots(edit stack.words, frame.base, frame.local_count, edit objects, shadow)
   }
@@ -302,7 +295,6 @@ fn Collector.trace_stack(edit self, edit stack: Stack, shadow: ProofOnly<Shadow>
     invariant @is_tracing(shadow, stack.words, objects) and (old @pending).is_prefix_of(@pending)
     invariant @has_traced_frames(shadow, stack.words, stack.depth + 1)
     invariant @has_traced_fields(shadow, stack.words, objects)
-    invariant only_forwarded(old stack.words, stack.words)
     decreases objects.size + @reached.unmarked_count()
 
     @trace_slots(
@@ -335,12 +327,7 @@ inline fn Collector.trace_slots(
 
   @root_work += count
   for slot in start..start + count {
-    invariant @is_tracing(shadow, words, objects) and only_forwarded(old words, words)
-    invariant every done in start..slot { @has_traced(shadow, words, done) }
-    invariant @has_traced_more(old self, shadow, old words, words, old objects, objects)
-
     proof shadows.stack_slot_leads_to_object(shadow, words, slot)
-    proof slot_leads_to_reachable(shadow, words, slot)
     var value = words[slot]
     if not value.is_object() { continue }
     if value.is_in_stack() {
@@ -374,7 +361,6 @@ simd fn Collector.mark(edit self, words: [Word], floor: Size, shadow: ProofOnly<
   @entries.clear()
   while @pending.pop() is some(next) {
     invariant @has_marked(old self, shadow, words, floor, next: -1)
-    invariant is_marked_from(old @pending, @live, old @live, shadow.heap, words)
     invariant are_reached_from(old @pending, @pending, shadow.heap, words)
     decreases (@live.unmarked_count(), @pending.size)
 
@@ -387,15 +373,11 @@ simd fn Collector.mark(edit self, words: [Word], floor: Size, shadow: ProofOnly<
 
     // An object's last reference is followed at once, so a list needs nothing pushed.
     var address: Size = next
-    spec (unmarked, waiting) = (@live.unmarked_count(), @pending.size)
     while not @live.has(address) {
       invariant @has_marked(old self, shadow, words, floor, address)
         and has_header(shadow.heap, address)
-      invariant is_marked_from(old @pending, @live, old @live, shadow.heap, words)
       invariant are_reached_from(old @pending, @pending, shadow.heap, words)
       invariant are_reached_from(old @pending, [address], shadow.heap, words)
-      invariant @live.unmarked_count() < unmarked
-        or @live.unmarked_count() == unmarked and @pending.size == waiting
       decreases @live.unmarked_count()
 
       proof heap_object_is_whole(shadow, words, address, floor)
@@ -420,9 +402,7 @@ inline fn push_references(edit pending: List<Size>, fields: [Word]) -> Word {
   claim has_pushed(old pending, pending, fields, result)
 
   var last = nil
-  for at, value in fields {
-    invariant has_pushed(old pending, pending, fields[..at], last)
-
+  for value in fields {
     if not value.is_object() { continue }
     if last != nil { pending.push(last.heap_address()) }
     last = value
@@ -574,7 +554,5 @@ inline fn Collector.relocate(self, edit value: Word, gap: Size) {
     below = @live.blocks[block] & low_bits(address % block_size)
     proof marks.count_in_block(@live, block, address % block_size)
     value = Word.in_heap(@destinations[block - gap / block_size] + below.count_ones())
-  } else {
-    proof if value.is_in_heap() { marks.count_of_run(@live, 0, value.heap_address()) }
   }
 }

@@ -39,12 +39,12 @@ pub fn evict(
   reference =
     move_out(root, edit stack, edit heap, edit sites, may_pretenure, edit lowest, edit shadow)
   while scan < heap.top {
-    invariant old heap.top <= scan <= heap.top and only_forwarded(old stack, stack)
+    // A copy whose fields still refer to the stack is a whole object all the same.
     invariant shadow.describes(stack, heap.words) and shadow.heap.size == heap.top
-    invariant shadow.is_evicted_from(old shadow)
-    invariant shadow.means(reference, (old shadow).value_of(root))
-    invariant heap.is_grown_from(old heap) and only_pretenured(old sites, sites)
+
+    // Values that are staged above the stack's top are left alone.
     invariant every slot in shadow.stack.size..stack.size { stack[slot] == (old stack)[slot] }
+
     invariant if avoids_stack(old heap.words[..heap.top]) {
       every at in 0..scan { not heap.words[at].is_in_stack() }
     }
@@ -54,11 +54,8 @@ pub fn evict(
 
     value = heap.words[scan]
     if value.is_in_stack() {
-      spec before = shadow
-      proof shadows.heap_field_means_object(shadow, stack, heap.words, scan)
       moved =
         move_out(value, edit stack, edit heap, edit sites, may_pretenure, edit lowest, edit shadow)
-      proof shadows.evictions_add_up(old shadow, before, shadow)
       proof shadows.heap_field_is_redirected(shadow, stack, heap.words, scan, moved)
       heap.words[scan] = moved
     }
@@ -88,7 +85,6 @@ inline fn move_out(
 
   address = object.stack_address()
   spec id = shadow.id_of(object)
-  proof shadows.stack_object_is_whole(shadow, stack, heap.words, address, id)
   header = stack[address]
   if header.is_in_heap() { return header }
 

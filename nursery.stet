@@ -100,7 +100,6 @@ internal spec fn Memory.model(self) -> Model { @shadow.model }
 pub fn Memory.new(local_count: Size, options: Options = Options {}) -> Memory {
   claim result.model() == Model.new(local_count)
 
-  proof shadows.starts_described(Stack.new(local_count).words, local_count)
   Memory {
     options,
     stack: Stack.new(local_count),
@@ -118,7 +117,6 @@ pub fn Memory.new_site(edit self, tag: Int = 0) -> Site {
   index = SiteIndex.of(@sites.size) else panic("a Memory has at most 2^28 sites")
   @sites.push(SiteRecord.new(tag, @options.frame_words))
   spec model = @shadow.model.with_new_site(tag)
-  proof shadows.globals_and_tags_are_ignored(@shadow, @stack.words, @heap.words, model)
   @shadow = proof_only(@shadow.with_model(model))
   Site { index }
 }
@@ -130,7 +128,6 @@ pub fn Memory.new_global(edit self) -> Global {
 
   @globals.push(nil)
   spec model = @shadow.model.with_new_global()
-  proof shadows.globals_and_tags_are_ignored(@shadow, @stack.words, @heap.words, model)
   @shadow = proof_only(@shadow.with_model(model))
   Global { index: @globals.size - 1 }
 }
@@ -151,7 +148,6 @@ pub inline fn Memory.enter(edit self, local_count: Size, arguments: [Local]) {
   claim @depth() == (old self).depth() + 1 and @stack.base == (old self).stack_words()
 
   spec locals = before.values(arguments, local_count)
-  proof shadows.locals_mean_their_values(@shadow, @stack.words, @heap.words)
   @stack.push_frame(local_count, arguments)
   proof shadows.frame_is_pushed(@shadow, old @stack.words, @heap.words, @stack.words, locals)
   @shadow = proof_only(@shadow.with_frame(locals))
@@ -351,9 +347,7 @@ inline fn Memory.stage(edit self, fields: [Local]) {
   claim (@stack.base, @stack.top) == (old @stack.base, old @stack.top)
   claim @has_staged_values(@model().values(fields, fields.size))
 
-  proof shadows.locals_mean_their_values(@shadow, @stack.words, @heap.words)
   @stack.stage(fields)
-  proof shadows.room_is_ignored(@shadow, old @stack.words, @heap.words, @stack.words, @heap.words)
 }
 
 // If this misses, it has written only to words that aren't in use.
@@ -490,7 +484,6 @@ fn Memory.add_staged_object(
     nils(field_count),
   )
   @shadow = proof_only(@shadow.with_object(:heap, site.index, nils(field_count)))
-  prove nils(field_count) == models.first_values(values, 0)
   for field in 0..staged {
     invariant @model() == before.with_object(site.index, models.first_values(values, field))
     invariant @stack.top == top and @has_staged_values(values[..staged])
@@ -502,7 +495,6 @@ fn Memory.add_staged_object(
   }
 
   proof shadows.header_is_at_home(@shadow, @stack.words, @heap.words, address, id)
-  prove models.first_values(values, staged) == values
   @sites[site.index].note_heap_allocation()
   @sites[site.index].resume_frames_if_due(@options.frame_words)
   @set_local(into, Word.in_heap(address))
@@ -556,7 +548,6 @@ inline fn Memory.field_of(self, object: Word, field: Int) -> Word fails Fault {
     fails :not_an_object
   }
 
-  proof shadows.reference_leads_to_object(@shadow, @stack.words, @heap.words, object, field)
   var moved = object
   if object.is_in_stack() {
     address = object.stack_address()
@@ -570,7 +561,6 @@ inline fn Memory.field_of(self, object: Word, field: Int) -> Word fails Fault {
     fail :not_an_object
   }
 
-  proof shadows.reference_leads_to_object(@shadow, @stack.words, @heap.words, moved, field)
   @heap.words[field_slot(@heap.words[..@heap.top], moved.heap_address(), field)]
 }
 
@@ -614,7 +604,6 @@ inline fn Memory.store_quickly(edit self, object: Local, field: Int, from: Local
 
   target = @local(object)
   spec (id, stored) = (@shadow.id_of(target), before.local(from))
-  proof shadows.reference_leads_to_object(@shadow, @stack.words, @heap.words, target, field)
   if target.is_in_stack() {
     value = @local(from)
     fast_path.needs(target.is_in_stack_from(@stack.base) or value <= target)
@@ -851,7 +840,6 @@ pub fn Memory.collection_count(self) -> Int { @collections }
 inline fn Memory.local(self, local: Local) -> Word {
   claim result == @stack.local(local) and @shadow.means(result, @model().local(local))
 
-  proof shadows.locals_mean_their_values(@shadow, @stack.words, @heap.words)
   @stack.local(local)
 }
 
@@ -895,7 +883,6 @@ fn Memory.header(self, object: Local) -> Word fails Fault {
   }
 
   reference = @object_in(object)
-  proof shadows.reference_leads_to_object(@shadow, @stack.words, @heap.words, reference, 0)
   if reference.is_in_stack() { return @stack.words[reference.stack_address()] }
   @heap.words[reference.heap_address()]
 }

@@ -128,9 +128,6 @@ pub fn Stack.repair(edit self, lowest: Int, max_words: Size) {
 
   if lowest >= @top { return }
   for slot in max(@frame_base(lowest), @top - max_words)..@top {
-    invariant only_repaired(old @words, @words)
-    invariant every later in slot..@words.size { @words[later] == (old @words)[later] }
-
     @words[slot] = @resolve(@words[slot])
   }
 }

@@ -90,7 +90,8 @@ pub spec fn avoids_stack(words: [Word]) -> Bool {
   every value in words { not value.is_in_stack() }
 }
 
-// Each word is either as it was, or has become a heap reference.
+// Each word is either as it was, or has become a heap reference. That's all it takes to keep older
+// frames from pointing into younger ones. Which object it refers to is for shadow.stet to say.
 pub spec fn only_forwarded(before: [Word], after: [Word]) -> Bool {
   after.size == before.size
     and every at, value in after { value == before[at] or value.is_in_heap() }

@@ -68,9 +68,6 @@ proof fn label_slides(labels: [Label], live: Marks, from: Int) {
   claim shadows.marked_labels(labels, live)[to] == labels[from]
 
   marks.count_grows(live, from, labels.size)
-  found = live.find_ranked(to, labels.size)
-  if found < from { marks.count_grows(live, found, from) }
-  if found > from { marks.count_grows(live, from, found) }
 }
 
 // A marked object's fields stay just behind its header.
@@ -86,10 +83,6 @@ proof fn field_slides(shadow: Shadow, live: Marks, address: Int, id: Int, field:
   claim live.count_below(address + 1 + field) == to + 1 + field
   claim to + 1 + field < labels.size and labels[to + 1 + field] == :field(id, field)
   claim labels[to] == :header(id)
-
-  prove every at in address + 1..address + 2 + field {
-    shadow.heap[at] == :field(id, at - address - 1) and live.is_set(at)
-  }
 
   marks.count_of_run(live, address, address + 1 + field)
   label_slides(shadow.heap, live, address + 1 + field)
@@ -203,9 +196,6 @@ proof fn compaction_keeps_objects(
   claim after.describes(new_stack, new_heap)
 
   compacted_is_laid_out(shadow, live)
-  prove every slot, label in after.stack { after.fits(label, new_stack[slot]) } by {
-    relocation_keeps_fit(shadow, live, stack[slot], new_stack[slot], label)
-  }
 
   prove every to, label in after.heap { after.fits(label, new_heap[to]) } by {
     relocation_keeps_fit(
@@ -241,15 +231,6 @@ proof fn compaction_keeps_bottom(shadow: Shadow, live: Marks, gap: Int) {
   claim is_boundary(after.heap, gap)
 
   marks.count_of_run(live, 0, gap)
-  if gap < shadow.heap.size { marks.count_grows(live, gap, shadow.heap.size) }
-  prove every at in 0..gap { after.heap[at] == shadow.heap[at] } by {
-    marks.count_of_run(live, 0, at)
-    label_slides(shadow.heap, live, at)
-  }
 
   compacted_is_laid_out(shadow, live)
-  if after.heap.get(gap) is some(:field(id, field)) {
-    prove shadow.heap[gap - 1 - field] == :header(id) and field < shadow.field_count(id)
-    prove shadow.heap.get(gap) == Label.field(id, field)
-  }
 }

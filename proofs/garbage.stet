@@ -106,17 +106,6 @@ proof fn reachable_is_closed(shadow: Shadow, words: [Word], end: Size) {
   claim every at in 0..end {
     region.has(shadow.heap, at) == shadow.model.is_reachable(owner(shadow.heap, at))
   }
-
-  prove every at in 0..end { 0 <= owner(shadow.heap, at) < shadow.model.objects.size }
-  prove every slot in 0..end {
-    if region.has(shadow.heap, slot) and words[slot].is_object() {
-      region.has(shadow.heap, words[slot].address())
-    }
-  } by {
-    if shadow.heap[slot] is :field(id, field) and shadow.model.is_reachable(id) {
-      model.field_is_reachable(shadow.model, id, field)
-    }
-  }
 }
 
 proof fn marking_finds_no_garbage(
@@ -132,19 +121,5 @@ proof fn marking_finds_no_garbage(
     marks_only_reachable(before, shadow)
   claim marks_only_reachable(live, shadow)
 
-  references_are_below_the_top(shadow, words, shadow.heap.size)
   reachable_is_closed(shadow, words, shadow.heap.size)
-}
-
-proof fn slot_leads_to_reachable(shadow: Shadow, words: [Word], slot: Int) {
-  require shadow.describes_stack(words),
-    has_value(shadow.stack, slot),
-    is_reachable_slot(shadow, slot)
-  claim if words[slot].is_object() { shadow.model.is_reachable(shadow.id_of(words[slot])) }
-
-  if shadow.stack[slot] is :local(depth, local) {
-    model.local_is_reachable(shadow.model, depth, local)
-  }
-
-  if shadow.stack[slot] is :field(id, field) { model.field_is_reachable(shadow.model, id, field) }
 }

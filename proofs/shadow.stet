@@ -2,11 +2,6 @@
 
 part of shadow
 
-pub proof fn starts_described(stack: [Word], local_count: Int) {
-  require stack.size == local_count, every word in stack { word == nil }
-  claim Shadow.new(local_count).describes(stack, [])
-}
-
 // The layout depends only on how many locals each frame has, and how many fields each object has.
 proof fn same_sizes_are_laid_out(shadow: Shadow, model: Model) {
   require shadow.is_laid_out()
@@ -30,8 +25,6 @@ pub proof fn local_is_written(
   require 0 <= shadow.bases[shadow.model.depth()] + local < stack.size
   claim shadow.with_model(shadow.model.with_local(local, value))
     .describes(stack.with_item_at(shadow.bases[shadow.model.depth()] + local, word), heap)
-
-  same_sizes_are_laid_out(shadow, shadow.model.with_local(local, value))
 }
 
 pub proof fn frame_is_pushed(
@@ -151,22 +144,6 @@ pub proof fn room_is_ignored(
   claim shadow.describes(new_stack, new_heap)
 }
 
-// What's at the end of a reference to the stack.
-pub proof fn stack_object_is_whole(
-  shadow: Shadow,
-  stack: [Word],
-  heap: [Word],
-  address: Int,
-  id: Int,
-) {
-  require shadow.describes(stack, heap)
-  require 0 <= address < shadow.stack.size, names(shadow.stack[address], id)
-  claim shadow.fits(shadow.stack[address], stack[address])
-  claim if shadow.stack[address] == :header(id) {
-    0 <= id < shadow.homes.size and address + shadow.field_count(id) < shadow.stack.size
-  }
-}
-
 pub proof fn object_is_evicted(
   shadow: Shadow,
   stack: [Word],
@@ -190,11 +167,6 @@ pub proof fn object_is_evicted(
   claim shadow.with_eviction(address, id).is_evicted_from(shadow)
 }
 
-pub proof fn heap_field_means_object(shadow: Shadow, stack: [Word], heap: [Word], slot: Int) {
-  require shadow.describes(stack, heap), 0 <= slot < shadow.heap.size, heap[slot].is_in_stack()
-  claim shadow.is_valid(heap[slot])
-}
-
 // A reference to the stack can be replaced by any other to the same object.
 pub proof fn heap_field_is_redirected(
   shadow: Shadow,
@@ -206,11 +178,6 @@ pub proof fn heap_field_is_redirected(
   require shadow.describes(stack, heap), 0 <= slot < shadow.heap.size, heap[slot].is_in_stack()
   require shadow.means(word, shadow.value_of(heap[slot]))
   claim shadow.describes(stack, heap.with_item_at(slot, word))
-}
-
-pub proof fn evictions_add_up(first: Shadow, second: Shadow, third: Shadow) {
-  require second.is_evicted_from(first), third.is_evicted_from(second)
-  claim third.is_evicted_from(first)
 }
 
 // Where a local or a field of the stack may lead.
