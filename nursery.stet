@@ -79,9 +79,12 @@ pub type Memory {
   sites: List<SiteRecord> = [],
   collector: Collector = Collector.new(),
   collections: Int = 0,
+
+  // What each word stands for. Only proofs read it, and a build leaves it out.
   shadow: ProofOnly<Shadow>,
 }
   claim @is_sound()
+  // Each live reference is below a top, and leads to the one copy of the right object.
   claim @shadow.describes_all(@stack, @heap, @globals)
   claim @shadow.model.tags == @sites.map(site => site.tag)
   claim every site in @sites { site.has_limit(@options.frame_words) }
@@ -116,8 +119,7 @@ pub fn Memory.new_site(edit self, tag: Int = 0) -> Site {
 
   index = SiteIndex.of(@sites.size) else panic("a Memory has at most 2^28 sites")
   @sites.push(SiteRecord.new(tag, @options.frame_words))
-  spec model = @shadow.model.with_new_site(tag)
-  @shadow = proof_only(@shadow.with_model(model))
+  @shadow = proof_only(@shadow.with_model(@shadow.model.with_new_site(tag)))
   Site { index }
 }
 
@@ -127,8 +129,7 @@ pub fn Memory.new_global(edit self) -> Global {
   claim @model() == (old self).model().with_new_global()
 
   @globals.push(nil)
-  spec model = @shadow.model.with_new_global()
-  @shadow = proof_only(@shadow.with_model(model))
+  @shadow = proof_only(@shadow.with_model(@shadow.model.with_new_global()))
   Global { index: @globals.size - 1 }
 }
 
@@ -342,7 +343,6 @@ inline fn Memory.add_object(
 }
 
 inline fn Memory.stage(edit self, fields: [Local]) {
-  claim @model() == (old self).model() and @shadow.has_evicted_nothing_since(old @shadow)
   claim identical(self, Memory { ..old self, stack: @stack })
   claim (@stack.base, @stack.top) == (old @stack.base, old @stack.top)
   claim @has_staged_values(@model().values(fields, fields.size))
@@ -399,14 +399,7 @@ inline fn Memory.add_object_quickly(
     for field in fields.size..field_count { @heap.words[address + 1 + field] = nil }
     @heap.words[address] = Word.header(site.index, field_count)
     @heap.top = address + 1 + field_count
-    proof shadows.object_is_added_to_heap(
-      @shadow,
-      @stack.words,
-      old @heap.words,
-      @heap.words,
-      site.index,
-      values,
-    )
+    proof shadows.object_joins_heap(@shadow, @stack.words, old @heap.words, @heap.words, values)
     @shadow = proof_only(@shadow.with_object(:heap, site.index, values))
     @set_local(into, Word.in_heap(address))
   } else {
@@ -416,14 +409,7 @@ inline fn Memory.add_object_quickly(
     @stack.words[address] = Word.header(site.index, field_count)
     @stack.write_values(address + 1, field_count, fields)
     @stack.top = end
-    proof shadows.object_is_added_to_stack(
-      @shadow,
-      old @stack.words,
-      @heap.words,
-      @stack.words,
-      site.index,
-      values,
-    )
+    proof shadows.object_joins_stack(@shadow, old @stack.words, @heap.words, @stack.words, values)
     @shadow = proof_only(@shadow.with_object(:stack, site.index, values))
     @set_local(into, Word.in_stack(address))
   }
@@ -459,14 +445,7 @@ fn Memory.add_staged_object(
     @stack.words[top] = header
     @stack.words[top + 1 + staged..end].fill(nil)
     @stack.top = end
-    proof shadows.object_is_added_to_stack(
-      @shadow,
-      old @stack.words,
-      @heap.words,
-      @stack.words,
-      site.index,
-      values,
-    )
+    proof shadows.object_joins_stack(@shadow, old @stack.words, @heap.words, @stack.words, values)
     @shadow = proof_only(@shadow.with_object(:stack, site.index, values))
     @set_local(into, Word.in_stack(top))
     return
@@ -475,12 +454,11 @@ fn Memory.add_staged_object(
   address = @heap.add_words(1 + field_count)
   @heap.words[address] = header
   @heap.words[address + 1..@heap.top].fill(nil)
-  proof shadows.object_is_added_to_heap(
+  proof shadows.object_joins_heap(
     @shadow,
     @stack.words,
     old @heap.words,
     @heap.words,
-    site.index,
     nils(field_count),
   )
   @shadow = proof_only(@shadow.with_object(:heap, site.index, nils(field_count)))
@@ -603,22 +581,12 @@ inline fn Memory.store_quickly(edit self, object: Local, field: Int, from: Local
   claim @shadow.has_evicted_nothing_since(old @shadow)
 
   target = @local(object)
-  spec (id, stored) = (@shadow.id_of(target), before.local(from))
   if target.is_in_stack() {
     value = @local(from)
     fast_path.needs(target.is_in_stack_from(@stack.base) or value <= target)
     fast_path.needs(has_field(@stack.words[..@stack.top], target.stack_address(), field))
-    proof shadows.stack_field_is_written(
-      @shadow,
-      @stack.words,
-      @heap.words,
-      target.stack_address(),
-      id,
-      field,
-      value,
-      stored,
-    )
-    @shadow = proof_only(@shadow.with_model(before.with_field(id, field, stored)))
+    proof shadows.stack_field_is_set(@shadow, @stack.words, @heap.words, target, field, value)
+    @shadow = proof_only(@shadow.with_field(target, field, value))
     @stack.words[target.stack_address() + 1 + field] = value
   } else {
     fast_path.needs(target.is_object())
@@ -660,38 +628,26 @@ fn Memory.store_slowly(edit self, object: Local, field: Int, from: Local) fails 
 
 inline fn Memory.store_in_heap(edit self, target: Word, field: Int, held: Word) {
   spec id = (old @shadow).id_of(target)
-  spec value = (old @shadow).value_of(held)
 
   proved require target.is_in_heap() and @shadow.label_at(target) == :header(id)
   proved require 0 <= field < @shadow.field_count(id)
     and @shadow.is_valid(held)
     and not held.is_in_stack()
-  claim @shadow == (old @shadow).with_model((old self).model().with_field(id, field, value))
+  claim @shadow == (old @shadow).with_field(target, field, held)
   claim @shadow.has_evicted_nothing_since(old @shadow)
 
-  address = target.heap_address()
-  @heap.store(address + 1 + field, held)
-  proof shadows.heap_field_is_written(
-    @shadow,
-    @stack.words,
-    old @heap.words,
-    address,
-    id,
-    field,
-    held,
-    value,
-  )
-  @shadow = proof_only(@shadow.with_model(@shadow.model.with_field(id, field, value)))
+  @heap.store(target.heap_address() + 1 + field, held)
+  proof shadows.heap_field_is_set(@shadow, @stack.words, old @heap.words, target, field, held)
+  @shadow = proof_only(@shadow.with_field(target, field, held))
 }
 
 inline fn Memory.store_in_stack(edit self, target: Word, field: Int, held: Word) {
   spec id = (old @shadow).id_of(target)
-  spec value = (old @shadow).value_of(held)
 
   proved require target.is_in_stack() and @shadow.label_at(target) == :header(id)
   proved require 0 <= field < @shadow.field_count(id) and @shadow.is_valid(held)
   claim terminates
-  claim @model() == (old self).model().with_field(id, field, value)
+  claim @model() == (old @shadow).with_field(target, field, held).model
   claim if not (held.is_in_stack()
       and (old @stack).has_frame_between(target.address(), held.address())) {
     @shadow.has_evicted_nothing_since(old @shadow)
@@ -699,20 +655,10 @@ inline fn Memory.store_in_stack(edit self, target: Word, field: Int, held: Word)
 
   // The store comes before the eviction, because the value may reach the target. The target then
   // moves too, and has to take the new value with it and leave the old one behind.
-  address = target.stack_address()
-  slot = address + 1 + field
+  slot = target.stack_address() + 1 + field
   @stack.words[slot] = held
-  proof shadows.stack_field_is_written(
-    @shadow,
-    old @stack.words,
-    @heap.words,
-    address,
-    id,
-    field,
-    held,
-    value,
-  )
-  @shadow = proof_only(@shadow.with_model(@shadow.model.with_field(id, field, value)))
+  proof shadows.stack_field_is_set(@shadow, old @stack.words, @heap.words, target, field, held)
+  @shadow = proof_only(@shadow.with_field(target, field, held))
   if held.is_in_stack() and @stack.is_younger(held.stack_address(), slot) {
     moved = eviction.evict(
       held,

@@ -233,6 +233,12 @@ pub spec fn Shadow.new(local_count: Int) -> Shadow {
 
 pub spec fn Shadow.with_model(self, model: Model) -> Shadow { Shadow { ..self, model } }
 
+pub spec fn Shadow.with_field(self, target: Word, field: Int, word: Word) -> Shadow {
+  require 0 <= field < @field_count(@id_of(target))
+
+  @with_model(@model.with_field(@id_of(target), field, @value_of(word)))
+}
+
 pub spec fn Shadow.with_frame(self, locals: [Value]) -> Shadow {
   Shadow {
     ..self,

@@ -43,44 +43,42 @@ pub proof fn frame_is_pushed(
   claim shadow.with_frame(locals).describes(after, heap)
 }
 
-pub proof fn object_is_added_to_stack(
+pub proof fn object_joins_stack(
   shadow: Shadow,
   stack: [Word],
   heap: [Word],
   after: [Word],
-  site: Int,
   fields: [Value],
 ) {
   spec top = shadow.stack.size
 
   require shadow.describes(stack, heap), agree_below(stack, after, top)
   require top + fields.size < after.size, fields.size < 1 << 32
-  require after[top].is_number(), after[top].site() == site, after[top].field_count() == fields.size
+  require after[top].is_number(), after[top].field_count() == fields.size
   require every slot in top + 1..top + 1 + fields.size {
     shadow.means(after[slot], fields[slot - top - 1])
   }
 
-  claim shadow.with_object(:stack, site, fields).describes(after, heap)
+  claim shadow.with_object(:stack, after[top].site(), fields).describes(after, heap)
 }
 
-pub proof fn object_is_added_to_heap(
+pub proof fn object_joins_heap(
   shadow: Shadow,
   stack: [Word],
   heap: [Word],
   after: [Word],
-  site: Int,
   fields: [Value],
 ) {
   spec top = shadow.heap.size
 
   require shadow.describes(stack, heap), agree_below(heap, after, top)
   require top + fields.size < after.size, fields.size < 1 << 32
-  require after[top].is_number(), after[top].site() == site, after[top].field_count() == fields.size
+  require after[top].is_number(), after[top].field_count() == fields.size
   require every slot in top + 1..top + 1 + fields.size {
     shadow.means(after[slot], fields[slot - top - 1])
   }
 
-  claim shadow.with_object(:heap, site, fields).describes(stack, after)
+  claim shadow.with_object(:heap, after[top].site(), fields).describes(stack, after)
 }
 
 // A frame can go once nothing older refers into it.
@@ -93,42 +91,44 @@ pub proof fn frame_is_popped(shadow: Shadow, stack: [Word], heap: [Word], base: 
   claim shadow.without_frame().describes(stack, heap)
 }
 
-pub proof fn stack_field_is_written(
+pub proof fn stack_field_is_set(
   shadow: Shadow,
   stack: [Word],
   heap: [Word],
-  address: Int,
-  id: Int,
+  target: Word,
   field: Int,
   word: Word,
-  value: Value,
 ) {
-  require shadow.describes(stack, heap), shadow.means(word, value)
-  require 0 <= address < shadow.stack.size, shadow.stack[address] == :header(id)
-  require 0 <= field < shadow.field_count(id), address + 1 + field < stack.size
-  claim shadow.with_model(shadow.model.with_field(id, field, value))
-    .describes(stack.with_item_at(address + 1 + field, word), heap)
+  spec id = shadow.id_of(target)
+  spec slot = target.address() + 1 + field
 
-  same_sizes_are_laid_out(shadow, shadow.model.with_field(id, field, value))
+  require shadow.describes(stack, heap), shadow.is_valid(word)
+  require target.is_in_stack(), shadow.label_at(target) == :header(id)
+  require 0 <= field < shadow.field_count(id), slot < stack.size
+
+  claim shadow.with_field(target, field, word).describes(stack.with_item_at(slot, word), heap)
+
+  same_sizes_are_laid_out(shadow, shadow.with_field(target, field, word).model)
 }
 
-pub proof fn heap_field_is_written(
+pub proof fn heap_field_is_set(
   shadow: Shadow,
   stack: [Word],
   heap: [Word],
-  address: Int,
-  id: Int,
+  target: Word,
   field: Int,
   word: Word,
-  value: Value,
 ) {
-  require shadow.describes(stack, heap), shadow.means(word, value)
-  require 0 <= address < shadow.heap.size, shadow.heap[address] == :header(id)
-  require 0 <= field < shadow.field_count(id), address + 1 + field < heap.size
-  claim shadow.with_model(shadow.model.with_field(id, field, value))
-    .describes(stack, heap.with_item_at(address + 1 + field, word))
+  spec id = shadow.id_of(target)
+  spec slot = target.address() + 1 + field
 
-  same_sizes_are_laid_out(shadow, shadow.model.with_field(id, field, value))
+  require shadow.describes(stack, heap), shadow.is_valid(word)
+  require target.is_in_heap(), shadow.label_at(target) == :header(id)
+  require 0 <= field < shadow.field_count(id), slot < heap.size
+
+  claim shadow.with_field(target, field, word).describes(stack, heap.with_item_at(slot, word))
+
+  same_sizes_are_laid_out(shadow, shadow.with_field(target, field, word).model)
 }
 
 pub proof fn room_is_ignored(
