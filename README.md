@@ -41,15 +41,23 @@ Objects move, so you never hold an address that could dangle. You name the runni
 A mistake that the interpreted program can make, such as reading a field of nil, fails with a `Fault`. A bug in the interpreter, such as naming a local that the frame doesn't have or leaving the outermost frame, is checked at run time and panics. Use a site or a global only with the Memory that made it, since that isn't checked. The stack and the heap grow as needed, so to limit a program, watch `depth()`, `stack_words()` and `heap_words()`. The last counts garbage until the next collection, though the heap often reuses its words sooner.
 
 ## What's proved
-These hold for every call that doesn't panic.
-- The heap and the globals never point into the stack, and no frame points into a younger one or past the top of the stack.
-- `enter` evicts nothing, and leaves the heap and the older frames' contents as they were.
-- `leave` cuts the frame off the stack, and leaves the heap, the sites and the older frames' contents as they were. It neither allocates nor frees host memory. `leave_with` evicts nothing unless its result refers into the returning frame.
-- A `load` or a `store` that fails changes nothing.
-- A number, an address or a header reads back as it was packed, and no number or header is mistaken for a reference.
+These hold with any options, for every call that doesn't panic.
+- **A Memory behaves like one in which nothing ever moves or is freed** (model.stet). Each call that writes a local, a field or a global, makes an object, or enters or leaves a frame does just what it does there. `depth`, `kind`, `number`, `is_same`, `tag` and `field_count` give that memory's answers. So an object keeps its identity and its contents through every alias, whatever evictions, collections and recycling come between, and nothing that your program can reach is lost.
+- A `load` or a `store` fails exactly when there's no such object or field. It then gives the right `Fault`, and changes nothing.
+- The heap and the globals never point into the stack, and no frame points into a younger one. Each reference that can be reached is below the stack's top or the heap's, and points at its object's header or forwarding address.
+- After a collection, the heap has only objects that a local or a global can reach, and `heap_words()` counts just their words.
+- `enter`, `leave` and `collect` evict nothing. Nor does `leave_with` unless its result refers into the returning frame, or `store` unless the value refers into a frame and the object is in the heap or in an older frame.
+- `leave` frees its frame in one step, however many objects it has, and neither allocates nor frees host memory. `leave_with` takes one step too, unless its result refers into the returning frame. A step is roughly one turn of a loop, as Stet counts them.
+- An object starts in the heap if its site is pretenured or its frame has no room for it. Otherwise it starts in the running frame, and making it evicts nothing.
+- Each call that can evict or collect comes to an end. How long it takes isn't proved.
 
 ## What's only tested
-Generated programs run beside a plain model (tests/plain.tests), which checks that objects keep their identity and contents through every alias, that exactly the escaping objects and what they reach are evicted, and that a collection keeps exactly the reachable ones. Programs also run beside the package as it was before it was tuned (tests/untuned.tests), and every answer and measurement has to agree, including when a site is pretenured and when a collection starts. Examples test the repair of references. That a return with no escape takes constant time isn't proved, though its code has no loop.
+- **That a correct interpreter never meets a panic.** The proofs rule out a wrong answer, and not a crash. Indexes, sums and the locals that you name are checked at run time wherever the compiler can't prove them safe.
+- That an eviction takes no more than the escaping object and what it reaches, and that it repairs the references near the top of the stack.
+- When a site becomes pretenured or stops being so, when a collection starts, and that recycling frees anything.
+- What `location`, `counts` and `collection_count` answer, and `stack_words` and `heap_words` apart from the cases above.
+
+For these, generated programs run beside a plain model that says where each object should be (tests/plain.tests). They also run beside the package as it was before it was tuned (tests/untuned.tests), and every answer and measurement has to agree. Examples test the repair of references and the recycling.
 
 ## Speed
 The collector marks and slides, so the heap needs no second half. It skips long-lived data whose references haven't changed, and between collections it recycles new garbage when that's cheap. The common calls are inlined into your interpreter.
