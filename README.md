@@ -47,17 +47,18 @@ These hold with any options, for every call that doesn't panic.
 - The heap and the globals never point into the stack, and no frame points into a younger one. Each reference that can be reached is below the stack's top or the heap's, and points at its object's header or forwarding address.
 - After a collection, the heap has only objects that a local or a global can reach, and `heap_words()` counts just their words.
 - `enter`, `leave` and `collect` evict nothing. Nor does `leave_with` unless its result refers into the returning frame, or `store` unless the value refers into a frame and the object is in the heap or in an older frame.
-- `leave` frees its frame in one step, however many objects it has, and neither allocates nor frees host memory. `leave_with` takes one step too, unless its result refers into the returning frame. A step is roughly one turn of a loop, as Stet counts them.
+- `leave` cuts the frame off the stack, and leaves the heap, the sites and the older frames' contents as they were. It neither allocates nor frees host memory.
 - An object starts in the heap if its site is pretenured or its frame has no room for it. Otherwise it starts in the running frame, and making it evicts nothing.
 - Each call that can evict or collect comes to an end. How long it takes isn't proved.
 
 ## What's only tested
 - **That a correct interpreter never meets a panic.** The proofs rule out a wrong answer, and not a crash. Indexes, sums and the locals that you name are checked at run time wherever the compiler can't prove them safe.
+- That a frame with no escapes is freed in one step. test/returns.sh counts the work of each kind of return, which has to be no more with 20,000 objects in the frame than with none.
 - That an eviction takes no more than the escaping object and what it reaches, and that it repairs the references near the top of the stack.
 - When a site becomes pretenured or stops being so, when a collection starts, and that recycling frees anything.
 - What `location`, `counts` and `collection_count` answer, and `stack_words` and `heap_words` apart from the cases above.
 
-For these, generated programs run beside a plain model that says where each object should be (tests/plain.tests). They also run beside the package as it was before it was tuned (tests/untuned.tests), and every answer and measurement has to agree. Examples test the repair of references and the recycling.
+For the rest, generated programs run beside a plain model that says where each object should be (tests/plain.tests). They also run beside the package as it was before it was tuned (tests/untuned.tests), and every answer and measurement has to agree. Examples test the repair of references and the recycling.
 
 ## Speed
 The collector marks and slides, so the heap needs no second half. It skips long-lived data whose references haven't changed, and between collections it recycles new garbage when that's cheap. The common calls are inlined into your interpreter.

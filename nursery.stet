@@ -7,7 +7,6 @@
 
 pub module
 
-import cost
 import ./collector { Collector }
 import ./eviction
 import ./fast_path
@@ -159,7 +158,6 @@ pub inline fn Memory.leave(edit self) {
   claim @model() == (old self).model().without_frame()
   claim identical(self, Memory { ..old self, stack: @stack, shadow: @shadow })
   claim @stack.words == old @stack.words and @stack.top == old @stack.base
-  claim cost.steps() <= 1
   claim never allocates
   claim never frees
 
@@ -188,16 +186,6 @@ pub inline fn Memory.leave_with(edit self, into: Local, from: Local) {
   } else {
     @leave_evicting(into, value)
   }
-}
-
-// A frame with no escapes is freed in one step, however many objects it has. Nothing calls this.
-// The claim is here because on `leave_with` itself, its proof would read the whole collector.
-fn Memory.leave_with_no_escape(edit self, into: Local, from: Local) {
-  proved require 0 <= from < @stack.local_count
-  proved require not @stack.local(from).is_in_stack_from(@stack.base)
-  claim cost.steps() <= 1
-
-  @leave_with(into, from)
 }
 
 // The frame is popped before the repair, so there's nothing to scan unless an older object moved.

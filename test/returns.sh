@@ -1,0 +1,22 @@
+#!/bin/sh
+# A frame with no escapes is freed in one step: its return does no more work with 20,000 objects
+# than with none. Stet counts the work, so the answer is the same on any machine.
+set -e
+
+work() {
+  stet eval bench/returns.stet --cost --json "call($1, :$2)" |
+    sed -n 's/.*"ending":"finished","work":\([0-9][0-9]*\).*/\1/p' | grep .
+}
+
+empty_frame=$(work 0 stay)
+full_frame=$(work 20000 stay)
+[ "$full_frame" -gt $((empty_frame + 20000)) ] || { echo "the work isn't being counted"; exit 1; }
+
+for ending in leave with_nil with_number with_older_object with_heap_object; do
+  empty=$(work 0 $ending)
+  full=$(work 20000 $ending)
+  if [ $((full - full_frame)) -gt $((empty - empty_frame)) ]; then
+    echo "$ending: $((full - full_frame)) units from a full frame, $((empty - empty_frame)) from an empty one"
+    exit 1
+  fi
+done
