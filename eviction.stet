@@ -82,6 +82,7 @@ inline fn move_out(
   claim shadow.is_evicted_from(old shadow)
   claim result.is_in_heap() and shadow.means(result, (old shadow).value_of(object))
   claim heap.is_grown_from(old heap) and only_pretenured(old sites, sites)
+  claim every slot in shadow.stack.size..stack.size { stack[slot] == (old stack)[slot] }
 
   address = object.stack_address()
   spec id = shadow.id_of(object)
