@@ -1,7 +1,7 @@
 # nursery
 Memory for a language's interpreter, in which the call stack is the nursery. An object starts in the frame that allocates it, and vanishes when that frame returns. Each store and return is checked, and an object that would outlive its frame is first evicted to a collected heap, with all that it reaches. It leaves a forwarding address, so every alias still finds it. A site whose objects mostly escape learns to allocate straight in the heap, and tries frames again now and then. Your compiler needs no escape analysis.
 
-Add it with `stet add DIR local/nursery`, where DIR is this folder.
+Add it with `stet add DIR local/nursery`, where DIR is this folder. Your first `stet prove` after that also proves some of its claims, which takes about half a minute.
 
 ```stet
 import local/nursery { Memory }
