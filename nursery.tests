@@ -1,5 +1,7 @@
 // These tests look at the words inside a Memory. Those in tests/ see only what a user would.
 
+import random
+
 fn Memory.unrepaired_count(self) -> Int {
   @stack.words[..@stack.top].count(value => @stack.resolve(value) != value)
 }
@@ -23,6 +25,27 @@ test "an eviction repairs the object's own frame and the younger ones" {
   }
 
   expect memory.stack.words[1].is_in_heap() and memory.unrepaired_count() == 0
+}
+
+// The stack stays within `repair_words`. The frames are small, so that some objects start in the
+// heap and evict what they're built from.
+test "no kind of escape leaves a reference to a forwarding address" (seed: u64) {
+  var rng = random.new(seed), memory = Memory(3, Options { frame_words: 20 })
+  (site, global) = (memory.new_site(), memory.new_global())
+  for local in 0..3 { memory.allocate(local, site, 2) }
+  for _ in 0..200 {
+    (a, b, c) = (rng.below(3), rng.below(3), rng.below(3))
+    match rng.below(12) {
+      0..=1 if memory.depth() < 5 => memory.enter(3, [a, b, c])
+      2..=3 if memory.depth() > 0 => memory.leave_with(a, b)
+      4..=5 => memory.construct(a, site, [b, c])
+      6..=7 => memory.store(a, rng.below(2), b)
+      8 => memory.store_global(global, a)
+      else => memory.allocate(a, site, 2)
+    }
+
+    expect memory.unrepaired_count() == 0
+  }
 }
 
 test "an alias that's too deep to repair goes through the forwarding address" {
