@@ -88,6 +88,10 @@ pub type Memory {
   claim @shadow.model.tags == @sites.map(site => site.tag)
   claim every site in @sites { site.has_limit(@options.frame_words) }
   claim @collector.is_ready_for(@heap, @shadow)
+  // Only these calls can evict, and each of them says when it doesn't.
+  claim every pub method except [construct, leave_with, store, store_global] {
+    @shadow.has_evicted_nothing_since(old @shadow)
+  }
 
 // Neither the heap, a global nor an older frame points into a younger frame.
 pub spec fn Memory.is_sound(self) -> Bool {
@@ -322,6 +326,7 @@ inline fn Memory.add_object(
   claim 0 <= into < (old self).model().locals().size
   claim @model() == (old self).model().with_new(into, site.index, values)
   claim @has_placed(old self, site, field_count)
+  claim if fields.is_empty() { @shadow.has_evicted_nothing_since(old @shadow) }
 
   @add_object_quickly(into, site, field_count, fields) catch _ {
     // Passing `fields` on would make every allocation put its caller's array in memory.
@@ -356,6 +361,7 @@ inline fn Memory.add_object_quickly(
   }
 
   claim if fails { identical(self, Memory { ..old self, heap: @heap }) }
+  claim @shadow.has_evicted_nothing_since(old @shadow)
 
   proof shadows.locals_mean_their_values(@shadow, @stack.words, @heap.words)
   edit record = @sites[site.index]
@@ -422,6 +428,7 @@ fn Memory.add_staged_object(
   claim 0 <= into < before.locals().size
   claim @model() == before.with_new(into, site.index, values)
   claim @has_placed(old self, site, field_count)
+  claim if staged == 0 { @shadow.has_evicted_nothing_since(old @shadow) }
 
   spec id = before.objects.size
   header = Word.header(site.index, field_count)
@@ -439,6 +446,7 @@ fn Memory.add_staged_object(
     return
   }
 
+  prove @is_pretenured(site) or end - @stack.base > @options.frame_words
   address = @heap.add_words(1 + field_count)
   @heap.words[address] = header
   @heap.words[address + 1..@heap.top].fill(nil)
@@ -454,6 +462,7 @@ fn Memory.add_staged_object(
     invariant @model() == before.with_object(site.index, models.first_values(values, field))
     invariant @stack.top == top and @has_staged_values(values[..staged])
     invariant @shadow.means(Word.in_heap(address), :object(id))
+    invariant if field == 0 { @shadow.has_evicted_nothing_since(old @shadow) }
 
     stored = @off_stack(@stack.words[top + 1 + field])
     @store_in_heap(Word.in_heap(address), field, stored)
@@ -464,6 +473,7 @@ fn Memory.add_staged_object(
   @sites[site.index].note_heap_allocation()
   @sites[site.index].resume_frames_if_due(@options.frame_words)
   @set_local(into, Word.in_heap(address))
+  prove @has_placed(old self, site, field_count)
   @collect_if_due()
 }
 
@@ -702,6 +712,9 @@ pub fn Memory.store_global(edit self, global: Global, from: Local) {
 
   claim terminates
   claim @model() == before.with_global(global.index, before.local(from))
+  claim if not (old @stack).local(from).is_in_stack() {
+    @shadow.has_evicted_nothing_since(old @shadow)
+  }
 
   @globals[global.index] = @off_stack(@local(from))
   spec model = before.with_global(global.index, before.local(from))
