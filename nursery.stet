@@ -469,7 +469,7 @@ fn Memory.add_staged_object(
     proof models.one_more_field(before, site.index, values, field)
   }
 
-  proof shadows.header_is_at_home(@shadow, @stack.words, @heap.words, address, id)
+  proof shadows.header_is_at_home(@shadow, @stack.words, @heap.words, Word.in_heap(address))
   @sites[site.index].note_heap_allocation()
   @sites[site.index].resume_frames_if_due(@options.frame_words)
   @set_local(into, Word.in_heap(address))
@@ -762,9 +762,26 @@ fn Memory.pause(edit self) {
 
 pub fn Memory.location(self, object: Local) -> Location fails Fault {
   claim terminates
+  claim if @model().local(object) is :object(id) {
+    succeeds and @has_object_in(result, id)
+  } else {
+    fails :not_an_object
+  }
 
   reference = @object_in(object)
+  proof shadows.header_is_at_home(@shadow, @stack.words, @heap.words, reference)
   if reference.is_in_stack() { :frame(@stack.depth_of(reference.stack_address())) } else { :heap }
+}
+
+// The object's one copy is in the heap, or between where that frame and the next begin.
+spec fn Memory.has_object_in(self, location: Location, id: Int) -> Bool {
+  home = @shadow.homes.get(id) else return false
+  match location {
+    :heap => home.area == :heap
+    :frame(depth) => home.area == :stack
+      and @shadow.bases.get(depth) is some(base)
+      and base <= home.address < (@shadow.bases.get(depth + 1) else @stack.top)
+  }
 }
 
 // Whether the site's objects have been escaping so often that its next one will start in the heap.

@@ -283,7 +283,10 @@ pub proof fn globals_and_tags_are_ignored(
   claim shadow.with_model(model).describes(stack, heap)
 }
 
-pub proof fn header_is_at_home(shadow: Shadow, stack: [Word], heap: [Word], address: Int, id: Int) {
-  require shadow.describes(stack, heap), shadow.heap.get(address) == Label.header(id)
-  claim shadow.homes.get(id) == Home { area: :heap, address }
+pub proof fn header_is_at_home(shadow: Shadow, stack: [Word], heap: [Word], reference: Word) {
+  spec area = if reference.is_in_stack() { Area.stack } else { Area.heap }
+
+  require shadow.describes(stack, heap), shadow.label_at(reference) is :header(_)
+
+  claim shadow.homes.get(shadow.id_of(reference)) == Home { area, address: reference.address() }
 }

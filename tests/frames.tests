@@ -31,3 +31,14 @@ test "a new frame sees nothing of the one that was there before" {
   memory.enter(1, [])
   expect memory.kind(0) == :nil
 }
+
+test "an object's frame is found among frames with no locals" {
+  (below, above) = (each(0..3), each(0..3))
+  var memory = Memory(0)
+  for _ in 0..below { memory.enter(0, []) }
+  memory.enter(1, [])
+  expect memory.location(0) fails :not_an_object
+  memory.allocate(0, memory.new_site(), 0)
+  for _ in 0..above { memory.enter(1, [0]) }
+  expect memory.location(0) == :frame(below + 1)
+}
