@@ -1,0 +1,19 @@
+#!/bin/sh
+# Evicting, returning and recycling don't slow down as the stack, the roots or the heap grow: a load
+# of four times the size does at most five times the work, as Stet counts it.
+set -e
+
+work() {
+  stet eval bench/growth.stet --cost --json "run(:$1, $2)" |
+    sed -n 's/.*"ending":"finished","work":\([0-9][0-9]*\).*/\1/p' | grep . ||
+    { echo "$1 didn't finish at size $2" >&2; exit 1; }
+}
+
+for load in deep_escapes live_list many_globals many_locals many_frames; do
+  small=$(work $load 100000)
+  large=$(work $load 400000)
+  if [ "$large" -le $((2 * small)) ] || [ "$large" -gt $((5 * small)) ]; then
+    echo "$load: $small units, and $large at four times the size"
+    exit 1
+  fi
+done
