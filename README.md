@@ -1,5 +1,5 @@
 # nursery
-Memory for a language's interpreter, in which the call stack is the nursery. An object starts in the frame that allocates it, and vanishes when that frame returns. Each store and return is checked, and an object that would outlive its frame is first evicted to a collected heap, with all that it reaches. It leaves a forwarding address, so every alias still finds it. A site whose objects mostly escape learns to allocate straight in the heap, and tries frames again now and then. Your compiler needs no escape analysis.
+Memory for a language's interpreter, in which the call stack is the nursery. An object starts in the frame that allocates it, and vanishes when that frame returns. Each store and return is checked, and an object that would outlive its frame is first evicted to a collected heap, with all that it reaches. It leaves a forwarding address, so every alias still finds it. A site whose objects keep escaping, even in bursts, learns to allocate straight in the heap, and tries frames again now and then. An object also starts in the heap if it would take its frame past 65,536 words. Either way, it evicts whatever is put in it. Your compiler needs no escape analysis.
 
 Add it with `stet add DIR local/nursery`, where DIR is this folder. Your first `stet prove` after that also proves some of its claims, which takes about half a minute.
 
@@ -38,7 +38,7 @@ Objects move, so you never hold an address that could dangle. You name the runni
 | `collect()` | Collects the heap now. This also happens by itself. |
 | `location`, `counts`, `is_pretenured`, `depth`, `stack_words`, `heap_words`, `collection_count` | Show what the memory is doing. |
 
-A mistake that the interpreted program can make, such as reading a field of nil, fails with a `Fault`. A bug in the interpreter, such as naming a local that the frame doesn't have or leaving the outermost frame, is checked at run time and panics. Use a site or a global only with the Memory that made it, since that isn't checked. The stack and the heap grow as needed, so to limit a program, watch `depth()`, `stack_words()` and `heap_words()`. The last counts garbage until the next collection, though the heap often reuses its words sooner.
+A mistake that the interpreted program can make, such as reading a field of nil, fails with a `Fault`. A bug in the interpreter, such as naming a local that the frame doesn't have or leaving the outermost frame, is checked at run time and panics. Use a site or a global only with the Memory that made it, since that isn't checked. The stack and the heap grow as needed, so to limit a program, watch `depth()`, `stack_words()` and `heap_words()`. The last counts garbage until the next collection, though the heap often reuses its words sooner. Check a `field_count` that the program chose before you allocate, since one object can take 32 GB.
 
 ## What's proved
 These hold with any options, for every call that doesn't panic.
@@ -46,19 +46,21 @@ These hold with any options, for every call that doesn't panic.
 - A `load` or a `store` fails exactly when there's no such object or field. It then gives the right `Fault`, and changes nothing.
 - The heap and the globals never point into the stack, and no frame points into a younger one. Each reference that can be reached is below the stack's top or the heap's, and points at its object's header or forwarding address.
 - After a collection, the heap has only objects that a local or a global can reach, and `heap_words()` counts just their words.
-- `enter`, `leave` and `collect` evict nothing. Nor does `leave_with` unless its result refers into the returning frame, or `store` unless the value refers into a frame and the object is in the heap or in an older frame.
-- `leave` cuts the frame off the stack, and leaves the heap, the sites and the older frames' contents as they were. It neither allocates nor frees host memory.
+- No call but `construct`, `leave_with`, `store` and `store_global` evicts anything. Nor does `leave_with` unless its result refers into the returning frame, `store_global` unless the value refers into a frame, or `store` unless the value refers into a frame and the object is in the heap or in an older frame.
+- `leave` cuts the frame off the stack, and leaves the heap, the sites and the older frames' contents as they were. It neither allocates nor frees host memory, which the compiler checks in this package's own native build, and not in yours.
 - An object starts in the heap if its site is pretenured or its frame has no room for it. Otherwise it starts in the running frame, and making it evicts nothing.
+- `location` names the frame that the object is in, or the heap.
 - Each call that can evict or collect comes to an end. How long it takes isn't proved.
 
 ## What's only tested
 - **That a correct interpreter never meets a panic.** The proofs rule out a wrong answer, and not a crash. Indexes, sums and the locals that you name are checked at run time wherever the compiler can't prove them safe.
 - That a frame with no escapes is freed in one step. test/returns.sh counts the work of each kind of return, which has to be no more with 20,000 objects in the frame than with none.
+- That evicting, returning and recycling don't slow down as the stack, the roots or the heap grow. test/growth.sh counts their work at two sizes.
 - That an eviction takes no more than the escaping object and what it reaches, and that it repairs the references near the top of the stack.
 - When a site becomes pretenured or stops being so, when a collection starts, and that recycling frees anything.
-- What `location`, `counts` and `collection_count` answer, and `stack_words` and `heap_words` apart from the cases above.
+- What `counts` and `collection_count` answer, and `stack_words` and `heap_words` apart from the cases above.
 
-For the rest, generated programs run beside a plain model that says where each object should be (tests/plain.tests). They also run beside the package as it was before it was tuned (tests/untuned.tests), and every answer and measurement has to agree. Examples test the repair of references and the recycling.
+For the rest, generated programs run beside a plain model that says where each object should be (tests/plain.tests). They also run beside the package as it was before it was tuned (tests/untuned.tests), and every answer and measurement has to agree. nursery.tests looks inside a Memory, to test the repair of references and the recycling.
 
 ## Speed
 The collector marks and slides, so the heap needs no second half. It skips long-lived data whose references haven't changed, and between collections it recycles new garbage when that's cheap. The common calls are inlined into your interpreter.
