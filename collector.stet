@@ -443,12 +443,7 @@ simd fn Collector.compact(
   if gap == heap.top { return }
 
   @find_destinations(gap)
-  for at, edit value in globals {
-    invariant every done in 0..at { is_relocated((old globals)[done], globals[done], @live) }
-    invariant every left in at..globals.size { globals[left] == (old globals)[left] }
-
-    @relocate(edit value, gap)
-  }
+  for edit value in globals { @relocate(edit value, gap) }
 
   @relocate_stack(edit stack.words, gap)
   heap.top = @slide(edit heap.words[..heap.top], gap, start)
@@ -474,7 +469,6 @@ inline fn Collector.find_destinations(edit self, gap: Size) {
   proof marks.count_of_run(@live, 0, end)
   @destinations.clear()
   for at, bits in @live.blocks[gap / block_size..] {
-    invariant @destinations.size == at and @has_destinations(gap)
     invariant end == @live.count_below((gap / block_size + at) * block_size)
 
     proof marks.count_of_block(@live, gap / block_size + at)
@@ -505,12 +499,8 @@ inline fn Collector.slide(self, edit words: [Word], gap: Size, start: Size) -> S
   claim result == @live.count_below(words.size) and have_slid(old words, words, @live, words.size)
   claim avoids_stack(words) and agree_below(old words, words, start)
 
-  prove every at in 0..=gap { @live.count_below(at) == at } by { marks.count_of_run(@live, 0, at) }
+  prove every at in 0..=gap { @live.count_below(at) == at }
   for address in start..gap {
-    invariant every done in 0..address { is_relocated((old words)[done], words[done], @live) }
-    invariant every left in address..words.size { words[left] == (old words)[left] }
-    invariant avoids_stack(words) and agree_below(old words, words, start)
-
     words.prefetch(address + word_lead)
     @relocate(edit words[address], gap)
   }
@@ -520,15 +510,14 @@ inline fn Collector.slide(self, edit words: [Word], gap: Size, start: Size) -> S
   while @live.next(edit walk) is some(from) {
     invariant walk.is_over(@live) and walk.position == done and gap <= to <= done <= words.size
     invariant to == @live.count_below(done) and have_slid(old words, words, @live, done)
+
+    // No word is overwritten before it has moved.
     invariant every left in done..words.size { words[left] == (old words)[left] }
-    invariant avoids_stack(words) and agree_below(old words, words, start)
     decreases @live.size() - walk.position
 
     proof marks.count_of_gap(@live, done, from)
     prove every at in 0..done {
       if @live.is_set(at) { @live.count_below(at) < to }
-    } by {
-      marks.count_grows(@live, at, done)
     }
 
     words.prefetch(from + word_lead)

@@ -379,13 +379,6 @@ inline fn Memory.add_object_quickly(
       value = @stack.local(local)
       fast_path.needs(not value.is_in_stack())
       @heap.words[address + 1 + field] = value
-      proof shadows.room_is_ignored(
-        @shadow,
-        @stack.words,
-        old @heap.words,
-        @stack.words,
-        @heap.words,
-      )
     }
 
     record.note_heap_allocation()
@@ -469,7 +462,7 @@ fn Memory.add_staged_object(
     proof models.one_more_field(before, site.index, values, field)
   }
 
-  proof shadows.header_is_at_home(@shadow, @stack.words, @heap.words, Word.in_heap(address))
+  proof shadows.header_is_at_home(@shadow, @stack.words, @heap.words, address, id)
   @sites[site.index].note_heap_allocation()
   @sites[site.index].resume_frames_if_due(@options.frame_words)
   @set_local(into, Word.in_heap(address))
@@ -769,7 +762,6 @@ pub fn Memory.location(self, object: Local) -> Location fails Fault {
   }
 
   reference = @object_in(object)
-  proof shadows.header_is_at_home(@shadow, @stack.words, @heap.words, reference)
   if reference.is_in_stack() { :frame(@stack.depth_of(reference.stack_address())) } else { :heap }
 }
 
@@ -815,7 +807,6 @@ inline fn Memory.set_local(edit self, into: Local, held: Word) {
   claim @model() == (old self).model().with_local(into, value)
 
   @stack.local(into) = held
-  proof shadows.local_is_written(@shadow, old @stack.words, @heap.words, into, held, value)
   @shadow = proof_only(@shadow.with_model(@shadow.model.with_local(into, value)))
 }
 

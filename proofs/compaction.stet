@@ -66,8 +66,6 @@ proof fn label_slides(labels: [Label], live: Marks, from: Int) {
   claim to < live.count_below(labels.size)
   claim live.find_ranked(to, labels.size) == from
   claim shadows.marked_labels(labels, live)[to] == labels[from]
-
-  marks.count_grows(live, from, labels.size)
 }
 
 // A marked object's fields stay just behind its header.

@@ -2,14 +2,6 @@
 
 part of marks
 
-pub proof fn count_grows(marks: Marks, start: Int, end: Int) {
-  require start < end
-  decreases end - start
-  claim marks.count_below(end) >= marks.count_below(start) + Int(marks.is_set(start))
-
-  if start + 1 < end { count_grows(marks, start, end - 1) }
-}
-
 pub proof fn count_of_run(marks: Marks, start: Int, end: Int) {
   require 0 <= start <= end, every at in start..end { marks.is_set(at) }
   claim marks.count_below(end) == marks.count_below(start) + end - start

@@ -12,21 +12,6 @@ proof fn same_sizes_are_laid_out(shadow: Shadow, model: Model) {
   claim shadow.with_model(model).is_laid_out()
 }
 
-pub proof fn local_is_written(
-  shadow: Shadow,
-  stack: [Word],
-  heap: [Word],
-  local: Int,
-  word: Word,
-  value: Value,
-) {
-  require shadow.describes(stack, heap), shadow.means(word, value)
-  require 0 <= local < shadow.model.locals().size
-  require 0 <= shadow.bases[shadow.model.depth()] + local < stack.size
-  claim shadow.with_model(shadow.model.with_local(local, value))
-    .describes(stack.with_item_at(shadow.bases[shadow.model.depth()] + local, word), heap)
-}
-
 pub proof fn frame_is_pushed(
   shadow: Shadow,
   stack: [Word],
@@ -129,19 +114,6 @@ pub proof fn heap_field_is_set(
   claim shadow.with_field(target, field, word).describes(stack, heap.with_item_at(slot, word))
 
   same_sizes_are_laid_out(shadow, shadow.with_field(target, field, word).model)
-}
-
-pub proof fn room_is_ignored(
-  shadow: Shadow,
-  stack: [Word],
-  heap: [Word],
-  new_stack: [Word],
-  new_heap: [Word],
-) {
-  require shadow.describes(stack, heap)
-  require agree_below(stack, new_stack, shadow.stack.size),
-    agree_below(heap, new_heap, shadow.heap.size)
-  claim shadow.describes(new_stack, new_heap)
 }
 
 pub proof fn object_is_evicted(
@@ -283,10 +255,7 @@ pub proof fn globals_and_tags_are_ignored(
   claim shadow.with_model(model).describes(stack, heap)
 }
 
-pub proof fn header_is_at_home(shadow: Shadow, stack: [Word], heap: [Word], reference: Word) {
-  spec area = if reference.is_in_stack() { Area.stack } else { Area.heap }
-
-  require shadow.describes(stack, heap), shadow.label_at(reference) is :header(_)
-
-  claim shadow.homes.get(shadow.id_of(reference)) == Home { area, address: reference.address() }
+pub proof fn header_is_at_home(shadow: Shadow, stack: [Word], heap: [Word], address: Int, id: Int) {
+  require shadow.describes(stack, heap), shadow.heap.get(address) == Label.header(id)
+  claim shadow.homes.get(id) == Home { area: :heap, address }
 }
