@@ -300,7 +300,7 @@ fn Collector.trace_stack(edit self, edit stack: Stack, shadow: ProofOnly<Shadow>
     @trace_slots(
       edit stack.words,
       address + 1,
-      stack.words[address].field_count(),
+      stack.words[address].body_size(),
       edit objects,
       shadow,
     )
@@ -388,7 +388,7 @@ simd fn Collector.mark(edit self, words: [Word], floor: Size, shadow: ProofOnly<
       }
 
       words.prefetch(address - word_lead)
-      fields = words[address + 1..address + 1 + words[address].field_count()]
+      fields = words[address + 1..address + 1 + words[address].body_size()]
       @live.add_run(address, 1 + fields.size)
       last = push_references(edit @pending, fields)
       if last == nil { break }

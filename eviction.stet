@@ -91,7 +91,7 @@ inline fn move_out(
 
   sites[header.site()].note_eviction(may_pretenure)
   lowest = min(lowest, address)
-  words = stack[address..address + 1 + header.field_count()]
+  words = stack[address..address + 1 + header.body_size()]
   moved = heap.add_words(words.size)
   for at, value in words { heap.words[moved + at] = value }
   proof shadows.object_is_evicted(shadow, stack, old heap.words, heap.words, address, id)

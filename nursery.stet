@@ -621,7 +621,7 @@ inline fn Memory.store_in_heap(edit self, target: Word, field: Int, held: Word) 
   spec id = (old @shadow).id_of(target)
 
   proved require target.is_in_heap() and @shadow.label_at(target) == :header(id)
-  proved require 0 <= field < @shadow.field_count(id)
+  proved require 0 <= field < @shadow.body_size(id)
     and @shadow.is_valid(held)
     and not held.is_in_stack()
   claim @shadow == (old @shadow).with_field(target, field, held)
@@ -636,7 +636,7 @@ inline fn Memory.store_in_stack(edit self, target: Word, field: Int, held: Word)
   spec id = (old @shadow).id_of(target)
 
   proved require target.is_in_stack() and @shadow.label_at(target) == :header(id)
-  proved require 0 <= field < @shadow.field_count(id) and @shadow.is_valid(held)
+  proved require 0 <= field < @shadow.body_size(id) and @shadow.is_valid(held)
   claim terminates
   claim @model() == (old @shadow).with_field(target, field, held).model
   claim if not (held.is_in_stack()
@@ -675,7 +675,7 @@ pub fn Memory.field_count(self, object: Local) -> Int fails Fault {
     fails :not_an_object
   }
 
-  @header(object).field_count()
+  @header(object).body_size()
 }
 
 // The tag of the site that allocated the object.

@@ -127,15 +127,15 @@ pub spec fn Shadow.fits(self, label: Label, word: Word) -> Bool {
       and @means(word, @model.frames[depth][local])
     :header(id) => word.is_number()
       and word.site() == @model.object(id).site
-      and word.field_count() == @field_count(id)
+      and word.body_size() == @body_size(id)
     :field(id, field) =>
-      0 <= field < @field_count(id) and @means(word, @model.object(id).fields[field])
+      0 <= field < @body_size(id) and @means(word, @model.object(id).fields[field])
     :forward(id) => word.is_in_heap() and @means(word, :object(id))
     :dead => true
   }
 }
 
-pub spec fn Shadow.field_count(self, id: Int) -> Int { @model.object(id).fields.size }
+pub spec fn Shadow.body_size(self, id: Int) -> Int { @model.object(id).fields.size }
 
 pub spec fn Shadow.is_laid_out(self) -> Bool {
   opaque
@@ -153,16 +153,16 @@ pub spec fn Shadow.has_whole_objects(self, area: Area, labels: [Label]) -> Bool 
     if label is :header(id) {
       0 <= id < @homes.size
         and @homes[id] == Home { area, address }
-        and @field_count(id) < 1 << 32
-        and address + @field_count(id) < labels.size
-        and every slot in address + 1..address + 1 + @field_count(id) {
+        and @body_size(id) < 1 << 32
+        and address + @body_size(id) < labels.size
+        and every slot in address + 1..address + 1 + @body_size(id) {
           labels[slot] == :field(id, slot - address - 1)
         }
     }
   })
     and every slot, label in labels {
       if label is :field(id, field) {
-        0 <= field < min(slot, @field_count(id)) and labels[slot - 1 - field] == :header(id)
+        0 <= field < min(slot, @body_size(id)) and labels[slot - 1 - field] == :header(id)
       }
     }
 }
@@ -234,7 +234,7 @@ pub spec fn Shadow.new(local_count: Int) -> Shadow {
 pub spec fn Shadow.with_model(self, model: Model) -> Shadow { Shadow { ..self, model } }
 
 pub spec fn Shadow.with_field(self, target: Word, field: Int, word: Word) -> Shadow {
-  require 0 <= field < @field_count(@id_of(target))
+  require 0 <= field < @body_size(@id_of(target))
 
   @with_model(@model.with_field(@id_of(target), field, @value_of(word)))
 }
@@ -278,8 +278,8 @@ pub spec fn Shadow.with_eviction(self, address: Int, id: Int) -> Shadow {
 
   Shadow {
     ..self,
-    stack: forwarded_labels(@stack, address, id, @field_count(id)),
-    heap: @heap + object_labels(id, @field_count(id)),
+    stack: forwarded_labels(@stack, address, id, @body_size(id)),
+    heap: @heap + object_labels(id, @body_size(id)),
     homes: @homes.with_item_at(id, Home { area: :heap, address: @heap.size }),
   }
 }
@@ -307,7 +307,7 @@ pub spec fn Shadow.is_evicted_from(self, before: Shadow) -> Bool {
     and is_boundary(@heap, before.heap.size)
 }
 
-pub spec fn forwarded_labels(labels: [Label], address: Int, id: Int, field_count: Int) -> [Label] {
+pub spec fn forwarded_labels(labels: [Label], address: Int, id: Int, body_size: Int) -> [Label] {
   opaque
 
   claim result.size == labels.size
@@ -315,7 +315,7 @@ pub spec fn forwarded_labels(labels: [Label], address: Int, id: Int, field_count
     label
       == if at == address {
         Label.forward(id)
-      } else if address < at <= address + field_count {
+      } else if address < at <= address + body_size {
         Label.dead
       } else {
         labels[at]
@@ -325,7 +325,7 @@ pub spec fn forwarded_labels(labels: [Label], address: Int, id: Int, field_count
   range_list(0, labels.size).map(at => {
     if at == address {
       Label.forward(id)
-    } else if address < at <= address + field_count {
+    } else if address < at <= address + body_size {
       Label.dead
     } else {
       labels.get(at) else :dead
@@ -404,14 +404,14 @@ pub spec fn local_labels(depth: Int, count: Int) -> [Label] {
   range_list(0, count).map(at => Label.local(depth, at))
 }
 
-pub spec fn object_labels(id: Int, field_count: Int) -> [Label] {
+pub spec fn object_labels(id: Int, body_size: Int) -> [Label] {
   opaque
 
-  claim result.size == max(1 + field_count, 0)
+  claim result.size == max(1 + body_size, 0)
   claim every at, label in result {
     label == if at == 0 { Label.header(id) } else { Label.field(id, at - 1) }
   }
 
-  range_list(0, 1 + field_count)
+  range_list(0, 1 + body_size)
     .map(at => if at == 0 { Label.header(id) } else { Label.field(id, at - 1) })
 }

@@ -46,7 +46,7 @@ pub fn Word.in_heap(address: Size) -> Word {
 
 // A header is the complement of its field count and its site, side by side.
 pub fn Word.header(site: SiteIndex, field_count: FieldCount) -> Word {
-  claim result.site() == site and result.field_count() == field_count
+  claim result.site() == site and result.body_size() == field_count
   claim not result.is_in_stack() and not result.is_in_heap()
 
   Word(-1 - field_count * (1 << site_bits) - site)
@@ -64,7 +64,9 @@ pub inline fn Word.number(self) -> Number { Int(self) + number_offset }
 pub inline fn Word.heap_address(self) -> Int { Int(self) - 1 }
 pub inline fn Word.stack_address(self) -> Int { Int(self) - stack_start }
 pub fn Word.site(self) -> SiteIndex { ~Int(self) & ((1 << site_bits) - 1) }
-pub fn Word.field_count(self) -> Int { ~Int(self) >> site_bits }
+
+// How many words follow a header.
+pub fn Word.body_size(self) -> Int { ~Int(self) >> site_bits }
 
 // This is false for a forwarding address, so reading a field needs no other test for one.
 pub fn Word.has_field(self, field: FieldCount) -> Bool { Int(self) < -((field + 1) << site_bits) }

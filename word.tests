@@ -5,5 +5,5 @@ test "the largest and smallest numbers fit in a word" {
 
 test "a header holds the last site and the largest object" {
   header = Word.header((1 << 28) - 1, (1 << 32) - 1)
-  expect header.site() == (1 << 28) - 1 and header.field_count() == (1 << 32) - 1
+  expect header.site() == (1 << 28) - 1 and header.body_size() == (1 << 32) - 1
 }

@@ -76,7 +76,7 @@ proof fn field_slides(shadow: Shadow, live: Marks, address: Int, id: Int, field:
   require has_header(shadow.heap, address),
     shadow.heap[address] == :header(id),
     live.is_set(address)
-  require 0 <= field < shadow.field_count(id)
+  require 0 <= field < shadow.body_size(id)
 
   claim live.count_below(address + 1 + field) == to + 1 + field
   claim to + 1 + field < labels.size and labels[to + 1 + field] == :field(id, field)
@@ -95,22 +95,22 @@ proof fn compacted_heap_has_whole_objects(shadow: Shadow, live: Marks) {
   claim after.has_whole_objects(:heap, after.heap)
 
   prove every address, label in after.heap {
-    if label is :header(id) { address + shadow.field_count(id) < after.heap.size }
+    if label is :header(id) { address + shadow.body_size(id) < after.heap.size }
   } by {
-    if label is :header(id) and shadow.field_count(id) > 0 {
+    if label is :header(id) and shadow.body_size(id) > 0 {
       field_slides(
         shadow,
         live,
         live.find_ranked(address, shadow.heap.size),
         id,
-        shadow.field_count(id) - 1,
+        shadow.body_size(id) - 1,
       )
     }
   }
 
   prove every address, label in after.heap {
     every slot, later in after.heap {
-      if label is :header(id) and address < slot <= address + shadow.field_count(id) {
+      if label is :header(id) and address < slot <= address + shadow.body_size(id) {
         later == :field(id, slot - address - 1)
       }
     }
@@ -128,7 +128,7 @@ proof fn compacted_heap_has_whole_objects(shadow: Shadow, live: Marks) {
 
   prove every slot, label in after.heap {
     if label is :field(id, field) {
-      0 <= field < min(slot, shadow.field_count(id)) and after.heap[slot - 1 - field] == :header(id)
+      0 <= field < min(slot, shadow.body_size(id)) and after.heap[slot - 1 - field] == :header(id)
     }
   } by {
     if label is :field(id, field) {

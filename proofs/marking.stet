@@ -79,7 +79,7 @@ spec fn has_pushed(before: [Size], pending: [Size], fields: [Word], last: Word) 
 
 // What's known of the object at a header.
 proof fn heap_object_is_whole(shadow: Shadow, words: [Word], address: Int, floor: Int) {
-  spec end = address + 1 + words[address].field_count()
+  spec end = address + 1 + words[address].body_size()
 
   require is_heap(shadow, words), has_header(shadow.heap, address), is_boundary(shadow.heap, floor)
 

@@ -8,7 +8,7 @@ proof fn same_sizes_are_laid_out(shadow: Shadow, model: Model) {
   require model.frames.size == shadow.model.frames.size
   require every depth, locals in model.frames { locals.size == shadow.model.frames[depth].size }
   require model.objects.size == shadow.model.objects.size
-  require every id, object in model.objects { object.fields.size == shadow.field_count(id) }
+  require every id, object in model.objects { object.fields.size == shadow.body_size(id) }
   claim shadow.with_model(model).is_laid_out()
 }
 
@@ -39,7 +39,7 @@ pub proof fn object_joins_stack(
 
   require shadow.describes(stack, heap), agree_below(stack, after, top)
   require top + fields.size < after.size, fields.size < 1 << 32
-  require after[top].is_number(), after[top].field_count() == fields.size
+  require after[top].is_number(), after[top].body_size() == fields.size
   require every slot in top + 1..top + 1 + fields.size {
     shadow.means(after[slot], fields[slot - top - 1])
   }
@@ -58,7 +58,7 @@ pub proof fn object_joins_heap(
 
   require shadow.describes(stack, heap), agree_below(heap, after, top)
   require top + fields.size < after.size, fields.size < 1 << 32
-  require after[top].is_number(), after[top].field_count() == fields.size
+  require after[top].is_number(), after[top].body_size() == fields.size
   require every slot in top + 1..top + 1 + fields.size {
     shadow.means(after[slot], fields[slot - top - 1])
   }
@@ -89,7 +89,7 @@ pub proof fn stack_field_is_set(
 
   require shadow.describes(stack, heap), shadow.is_valid(word)
   require target.is_in_stack(), shadow.label_at(target) == :header(id)
-  require 0 <= field < shadow.field_count(id), slot < stack.size
+  require 0 <= field < shadow.body_size(id), slot < stack.size
 
   claim shadow.with_field(target, field, word).describes(stack.with_item_at(slot, word), heap)
 
@@ -109,7 +109,7 @@ pub proof fn heap_field_is_set(
 
   require shadow.describes(stack, heap), shadow.is_valid(word)
   require target.is_in_heap(), shadow.label_at(target) == :header(id)
-  require 0 <= field < shadow.field_count(id), slot < heap.size
+  require 0 <= field < shadow.body_size(id), slot < heap.size
 
   claim shadow.with_field(target, field, word).describes(stack, heap.with_item_at(slot, word))
 
@@ -129,8 +129,8 @@ pub proof fn object_is_evicted(
   require shadow.describes(stack, heap), agree_below(heap, after, top), top <= 1 << 56
   require 0 <= address < shadow.stack.size, shadow.stack[address] == :header(id)
   require 0 <= id < shadow.homes.size
-  require address + shadow.field_count(id) < stack.size, top + shadow.field_count(id) < after.size
-  require every slot in top..top + 1 + shadow.field_count(id) {
+  require address + shadow.body_size(id) < stack.size, top + shadow.body_size(id) < after.size
+  require every slot in top..top + 1 + shadow.body_size(id) {
     after[slot] == stack[slot - top + address]
   }
 
@@ -222,9 +222,9 @@ pub spec fn Shadow.has_object(
   0 <= address < labels.size <= words.size
     and @fits(labels[address], words[address])
     and if labels[address] is :header(id) {
-      @field_count(id) < 1 << 32
-        and address + @field_count(id) < labels.size
-        and if 0 <= field < @field_count(id) {
+      @body_size(id) < 1 << 32
+        and address + @body_size(id) < labels.size
+        and if 0 <= field < @body_size(id) {
           labels[address + 1 + field] == :field(id, field)
             and @fits(:field(id, field), words[address + 1 + field])
         }
