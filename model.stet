@@ -7,7 +7,8 @@ part proofs/model
 
 pub spec type Value = nil | number(Int) | object(Int)
 
-pub spec data Object { site: Int, fields: List<Value> }
+// A byte object has `bytes`, and no fields.
+pub spec data Object { site: Int, fields: List<Value>, bytes: List<u8>? = none }
 
 pub spec data Model {
   // Each frame's locals, with the running frame's last.
@@ -54,6 +55,11 @@ pub spec fn Model.object(self, id: Int) -> Object {
 // The field of the object in a local, or none if there's no such object or field.
 pub spec fn Model.field(self, object: Int, field: Int) -> Value? {
   if @local(object) is :object(id) { @object(id).fields.get(field) } else { none }
+}
+
+// The bytes of the object in a local, or none if it doesn't hold a byte object.
+pub spec fn Model.bytes(self, local: Int) -> List<u8>? {
+  if @local(local) is :object(id) { @object(id).bytes } else { none }
 }
 
 pub spec data ObjectSet { ids: List<Int> }
@@ -126,6 +132,26 @@ pub spec fn Model.with_new(self, into: Int, site: Int, fields: [Value]) -> Model
   require 0 <= into < @locals().size
 
   @with_object(site, fields).with_local(into, :object(@objects.size))
+}
+
+// Makes a byte object, and puts it in a local.
+pub spec fn Model.with_new_bytes(self, into: Int, site: Int, bytes: [u8]) -> Model {
+  require 0 <= into < @locals().size
+
+  Model { ..self, objects: @objects + [Object { site, fields: [], bytes }] }.with_local(
+    into,
+    :object(@objects.size),
+  )
+}
+
+// The object in a local has these bytes, and nothing else changes.
+pub spec fn Model.with_bytes(self, local: Int, bytes: [u8]) -> Model {
+  if @local(local) is :object(id) and 0 <= id < @objects.size {
+    object = Object { site: @objects[id].site, fields: [], bytes }
+    Model { ..self, objects: @objects.with_item_at(id, object) }
+  } else {
+    self
+  }
 }
 
 pub spec fn Model.with_frame(self, locals: [Value]) -> Model {

@@ -15,7 +15,9 @@ import ./model as models { Model, Value, nils }
 import ./shadow as shadows { Shadow }
 import ./sites { SiteRecord }
 import ./stack { Stack }
-import ./word { SiteIndex, Word, avoids_stack, nil }
+import ./word { ByteCount, SiteIndex, Word, avoids_stack, nil }
+
+part byte_objects
 
 // A signed integer of 63 bits.
 pub type Number = word.Number
@@ -33,7 +35,8 @@ pub type Site { index: SiteIndex }
 // A variable that outlives every frame. Use it only with the Memory that made it.
 pub type Global { index: Size }
 
-pub type Kind = nil | number | object
+// `object` is an ordinary object, which has fields, and `bytes` is a byte object.
+pub type Kind = nil | number | object | bytes
 
 // Where an object is now. A frame is named by its depth, and the outermost one's is 0.
 pub type Location = frame(Size) | heap
@@ -41,7 +44,13 @@ pub type Location = frame(Size) | heap
 pub type Counts = sites.Counts
 
 // A mistake that the interpreted program can make. A call that fails with one changes nothing.
-pub type Fault = not_a_number | not_an_object | no_such_field(Int)
+pub type Fault =
+  | not_a_number
+  | not_an_object
+  | no_such_field(Int)
+  | not_bytes
+  | out_of_range
+  | bad_size
 
 pub Fault is Shown {
   fn text(self) -> Text {
@@ -49,6 +58,9 @@ pub Fault is Shown {
       :not_a_number => "the value isn't a number"
       :not_an_object => "the value isn't an object"
       :no_such_field(field) => "the object has no field {field}"
+      :not_bytes => "the value isn't a byte object"
+      :out_of_range => "the offset or range isn't inside the byte object"
+      :bad_size => "a byte object's size has to be from 0 to 2^32 - 1"
     }
   }
 }
@@ -79,6 +91,9 @@ pub type Memory {
   collector: Collector = Collector.new(),
   collections: Int = 0,
 
+  // Until this is set, `kind` needn't look at an object's header, which may be a cache miss.
+  has_made_bytes: Bool = false,
+
   // What each word stands for. Only proofs read it, and a build leaves it out.
   shadow: ProofOnly<Shadow>,
 }
@@ -88,6 +103,7 @@ pub type Memory {
   claim @shadow.model.tags == @sites.map(site => site.tag)
   claim every site in @sites { site.has_limit(@options.frame_words) }
   claim @collector.is_ready_for(@heap, @shadow)
+  claim @has_made_bytes or every object in @shadow.model.objects { object.bytes is none }
   // Only these calls can evict, and each of them says when it doesn't.
   claim every pub method except [construct, leave_with, store, store_global] {
     @shadow.has_evicted_nothing_since(old @shadow)
@@ -248,11 +264,19 @@ pub inline fn Memory.kind(self, local: Local) -> Kind {
   claim result == match @model().local(local) {
     :nil => Kind.nil
     :number(_) => Kind.number
-    :object(_) => Kind.object
+    :object(id) => if @model().object(id).bytes is none { Kind.object } else { Kind.bytes }
   }
 
   value = @local(local)
-  if value.is_object() { :object } else if value == nil { :nil } else { :number }
+  if not value.is_object() {
+    return if value == nil { :nil } else { :number }
+  }
+
+  fast_path.needs(not @has_made_bytes) catch _ {
+    if @holds_bytes(local) { return :bytes }
+  }
+
+  :object
 }
 
 pub inline fn Memory.number(self, local: Local) -> Number fails Fault {
@@ -668,6 +692,7 @@ inline fn Memory.store_in_stack(edit self, target: Word, field: Int, held: Word)
   }
 }
 
+// A byte object has no fields.
 pub fn Memory.field_count(self, object: Local) -> Int fails Fault {
   claim if @model().local(object) is :object(id) {
     succeeds and result == @model().object(id).fields.size
@@ -675,7 +700,7 @@ pub fn Memory.field_count(self, object: Local) -> Int fails Fault {
     fails :not_an_object
   }
 
-  @header(object).body_size()
+  @header(object).field_count()
 }
 
 // The tag of the site that allocated the object.
@@ -782,7 +807,8 @@ pub fn Memory.is_pretenured(self, site: Site) -> Bool { @sites[site.index].is_pr
 // What has become of a site's objects so far.
 pub fn Memory.counts(self, site: Site) -> Counts { @sites[site.index].counts() }
 
-// The words in all the frames. A local takes one, and an object one more than it has fields.
+// The words in all the frames. A local takes one, and an object one more than it has fields. A byte
+// object of n bytes takes 1 + n/7, rounded up.
 pub fn Memory.stack_words(self) -> Size { @stack.top }
 
 // The words in the heap, including garbage that hasn't been collected yet. The heap often takes
@@ -837,7 +863,10 @@ fn Memory.header(self, object: Local) -> Word fails Fault {
     fails :not_an_object
   }
 
-  reference = @object_in(object)
+  @header_at(@object_in(object))
+}
+
+inline fn Memory.header_at(self, reference: Word) -> Word {
   if reference.is_in_stack() { return @stack.words[reference.stack_address()] }
   @heap.words[reference.heap_address()]
 }

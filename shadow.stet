@@ -7,7 +7,7 @@ import ./heap { Heap }
 import ./marks { Marks }
 import ./model { Model, Value }
 import ./stack { Stack }
-import ./word { Word, agree_below, nil, only_repaired }
+import ./word { Word, agree_below, bytes_per_word, nil, only_repaired }
 
 part proofs/shadow
 
@@ -15,6 +15,7 @@ part proofs/shadow
 pub spec type Label =
   | local(Int, Int)
   | header(Int)
+  // A word of an object's body, which is a field or else seven of its bytes.
   | field(Int, Int)
   // What was an object's header, and is now its forwarding address.
   | forward(Int)
@@ -128,14 +129,36 @@ pub spec fn Shadow.fits(self, label: Label, word: Word) -> Bool {
     :header(id) => word.is_number()
       and word.site() == @model.object(id).site
       and word.body_size() == @body_size(id)
-    :field(id, field) =>
-      0 <= field < @body_size(id) and @means(word, @model.object(id).fields[field])
+      and match @model.object(id).bytes {
+        some(bytes) => word.has_bytes()
+          and word.byte_count() == bytes.size
+          and @model.object(id).fields.is_empty()
+        none => not word.has_bytes()
+      }
+    :field(id, field) => 0 <= field < @body_size(id) and match @model.object(id).bytes {
+      some(bytes) => not word.is_object() and packs(word, bytes, field)
+      none => @means(word, @model.object(id).fields[field])
+    }
     :forward(id) => word.is_in_heap() and @means(word, :object(id))
     :dead => true
   }
 }
 
-pub spec fn Shadow.body_size(self, id: Int) -> Int { @model.object(id).fields.size }
+// The word has its share of the bytes, as the one at `index` in their object's body.
+pub spec fn packs(word: Word, bytes: [u8], index: Int) -> Bool {
+  opaque
+
+  every at, byte in bytes {
+    if at / bytes_per_word == index { word.byte(at % bytes_per_word) == byte }
+  }
+}
+
+pub spec fn Shadow.body_size(self, id: Int) -> Int {
+  match @model.object(id).bytes {
+    some(bytes) => bytes.size.ceil_div(bytes_per_word)
+    none => @model.object(id).fields.size
+  }
+}
 
 pub spec fn Shadow.is_laid_out(self) -> Bool {
   opaque

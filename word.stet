@@ -1,18 +1,20 @@
 // The 64-bit words that the stack and the heap are made of. A word's range says what it is:
 //
-//   negative          a number, less 2^62, or a header
-//   0                 nil
+//   negative          a number, less 2^62, or a header, or seven bytes of a byte object
+//   0                 nil, or seven zero bytes
 //   1 and up          a reference to an object in the heap: its address, plus 1
 //   2^62 and up       a reference to an object in the stack: its address, plus 2^62
 //
 // So a younger object has a larger reference, and one comparison tells whether a value escapes.
 //
-// An object is a header followed by its fields, and its address is the header's index. Evicting it
-// overwrites the header with a heap reference, which is its forwarding address. No header looks
-// like a reference, so a scan for references can start at any word and ignore where objects begin.
+// An object is a header followed by a body of fields or bytes, and its address is the header's
+// index. Evicting it overwrites the header with a heap reference, which is its forwarding address.
+// Neither a header nor a word of bytes looks like a reference, so a scan for references can start
+// at any word, and ignore where objects begin and which sort they are.
 
 pub type Number = Int where -(1 << 62) <= it < 1 << 62
 pub type FieldCount = Int where 0 <= it < 1 << 32
+pub type ByteCount = Int where 0 <= it < 1 << 32
 pub type SiteIndex = Int where 0 <= it < 1 << site_bits
 
 pub type Word = distinct Int
@@ -20,6 +22,10 @@ pub type Word = distinct Int
 const number_offset = 1 << 62
 const stack_start = 1 << 62
 const site_bits = 28
+const sort_shift = 60
+const ordinary_sort = 7
+
+pub const bytes_per_word = 7
 
 pub const nil = Word(0)
 
@@ -44,13 +50,27 @@ pub fn Word.in_heap(address: Size) -> Word {
   Word(address + 1)
 }
 
-// A header is the complement of its field count and its site, side by side.
+// A header is the complement of three numbers, side by side: its sort, its body's size and its
+// site. An ordinary object has the highest sort. A byte object's is how many bytes its last word
+// has spare.
 pub fn Word.header(site: SiteIndex, field_count: FieldCount) -> Word {
   claim result.site() == site and result.body_size() == field_count
-  claim not result.is_in_stack() and not result.is_in_heap()
+  claim not result.is_in_stack() and not result.is_in_heap() and not result.has_bytes()
 
-  Word(-1 - field_count * (1 << site_bits) - site)
+  Word(-1 - (ordinary_sort << sort_shift) - field_count * (1 << site_bits) - site)
 }
+
+pub fn Word.bytes_header(site: SiteIndex, byte_count: ByteCount) -> Word {
+  claim result.site() == site and result.body_size() == words_for(byte_count)
+  claim result.is_number() and result.has_bytes() and result.byte_count() == byte_count
+
+  body_size = words_for(byte_count)
+  spare = body_size * bytes_per_word - byte_count
+  Word(-1 - spare * (1 << sort_shift) - body_size * (1 << site_bits) - site)
+}
+
+// The size of a byte object's body.
+pub fn words_for(byte_count: ByteCount) -> FieldCount { byte_count.ceil_div(bytes_per_word) }
 
 pub fn Word.is_number(self) -> Bool { Int(self) < 0 }
 pub fn Word.is_object(self) -> Bool { Int(self) > 0 }
@@ -66,10 +86,29 @@ pub inline fn Word.stack_address(self) -> Int { Int(self) - stack_start }
 pub fn Word.site(self) -> SiteIndex { ~Int(self) & ((1 << site_bits) - 1) }
 
 // How many words follow a header.
-pub fn Word.body_size(self) -> Int { ~Int(self) >> site_bits }
+pub fn Word.body_size(self) -> FieldCount { (~Int(self) >> site_bits) & ((1 << 32) - 1) }
 
-// This is false for a forwarding address, so reading a field needs no other test for one.
-pub fn Word.has_field(self, field: FieldCount) -> Bool { Int(self) < -((field + 1) << site_bits) }
+// Whether a header is a byte object's.
+pub fn Word.has_bytes(self) -> Bool { Int(self) >= -(ordinary_sort << sort_shift) }
+
+pub fn Word.field_count(self) -> FieldCount {
+  if @has_bytes() { 0 } else { @body_size() }
+}
+
+pub fn Word.byte_count(self) -> Int { @body_size() * bytes_per_word - (~Int(self) >> sort_shift) }
+
+// This is false for a forwarding address and for a byte object, so reading a field needs no other
+// test for either.
+pub fn Word.has_field(self, field: FieldCount) -> Bool {
+  Int(self) < -(ordinary_sort << sort_shift) - ((field + 1) << site_bits)
+}
+
+// A word of a byte object's body has seven bytes, lowest first. Its top byte isn't one of them.
+pub inline fn Word.byte(self, at: Int) -> u8 {
+  require 0 <= at < bytes_per_word
+
+  u8.wrap(u64.wrap(Int(self)) >> (8 * at))
+}
 
 // Makes `words` at least `size` long. It adds little more than that, since the added words are
 // written and so take up memory. The list's capacity, which doesn't, still doubles.

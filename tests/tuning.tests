@@ -79,6 +79,7 @@ fn describe(memory: Memory, local: Int) -> Description {
   match memory.kind(local) {
     :nil => :nil
     :number => :number(memory.number(local))
+    :bytes => panic("these programs make no byte objects")
     :object => :object(Object {
       tag: memory.tag(local),
       field_count: memory.field_count(local),
