@@ -154,6 +154,33 @@ pub spec fn Model.with_bytes(self, local: Int, bytes: [u8]) -> Model {
   }
 }
 
+// A range of the byte object in a local. It's empty unless the object has all of it.
+pub spec fn Model.range(self, local: Int, start: Int, count: Int) -> [u8] {
+  if @bytes(local) is some(bytes) and 0 <= start <= start + count <= bytes.size {
+    bytes[start..start + count]
+  } else {
+    []
+  }
+}
+
+pub spec fn Model.with_range(self, local: Int, start: Int, part: [u8]) -> Model {
+  if @bytes(local) is some(bytes) {
+    @with_bytes(local, overwritten(bytes, start, part))
+  } else {
+    self
+  }
+}
+
+// The bytes with `part` in place of those from `start` on.
+pub spec fn overwritten(bytes: [u8], start: Int, part: [u8]) -> [u8] {
+  opaque
+
+  claim result.size == bytes.size
+  claim every at, byte in result { byte == (part.get(at - start) else bytes[at]) }
+
+  range_list(0, bytes.size).map(at => part.get(at - start) else bytes.get(at) else 0)
+}
+
 pub spec fn Model.with_frame(self, locals: [Value]) -> Model {
   Model { ..self, frames: @frames + [locals] }
 }

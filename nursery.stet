@@ -12,6 +12,7 @@ import ./eviction
 import ./fast_path
 import ./heap { Heap }
 import ./model as models { Model, Value, nils }
+import ./packing
 import ./shadow as shadows { Shadow }
 import ./sites { SiteRecord }
 import ./stack { Stack }

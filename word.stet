@@ -107,7 +107,27 @@ pub fn Word.has_field(self, field: FieldCount) -> Bool {
 pub inline fn Word.byte(self, at: Int) -> u8 {
   require 0 <= at < bytes_per_word
 
-  u8.wrap(u64.wrap(Int(self)) >> (8 * at))
+  u8.wrap(@bits() >> (8 * at))
+}
+
+pub inline fn Word.bits(self) -> u64 { u64.wrap(Int(self)) }
+
+// Holds the low seven bytes of `bits`. It's negative, so no pattern of them is a reference.
+pub inline fn Word.of_bytes(bits: u64) -> Word {
+  claim not result.is_object()
+  claim every at in 0..bytes_per_word { result.byte(at) == byte_of(bits, at) }
+
+  Word(Int.wrap(bits | (1 << 63)))
+}
+
+pub inline fn Word.with_byte(self, at: Int, byte: u8) -> Word {
+  require 0 <= at < bytes_per_word
+  claim not result.is_object()
+  claim every other in 0..bytes_per_word {
+    result.byte(other) == if other == at { byte } else { @byte(other) }
+  }
+
+  Word.of_bytes((@bits() & ~(u64(0xff) << (8 * at))) | (u64(byte) << (8 * at)))
 }
 
 // Makes `words` at least `size` long. It adds little more than that, since the added words are

@@ -53,3 +53,75 @@ test "a bad size changes nothing" {
   expect memory.allocate_bytes(0, site, size) fails :bad_size
   expect memory.number(0) == 7 and memory.counts(site) == Counts {}
 }
+
+test "an object reads as it was made, and a write changes just its byte" (made: List<u8>) {
+  var memory = Memory(1), expected = copy made
+  memory.construct_bytes(0, memory.new_site(), made)
+  if each(false, true) { memory.store_global(memory.new_global(), 0) }
+  for offset, byte in made {
+    expect memory.bytes(0) == expected and memory.byte(0, offset) == byte
+    memory.set_byte(0, offset, ~byte)
+    expected[offset] = ~byte
+  }
+
+  expect memory.bytes(0) == expected
+}
+
+test "a new object is all zeros, whatever its words last held" {
+  var memory = Memory(1)
+  site = memory.new_site()
+  memory.enter(1, [])
+  memory.construct_bytes(0, site, List.filled(50, u8(255)))
+  memory.leave()
+  memory.allocate_bytes(0, site, 50)
+  expect memory.bytes(0) == List.filled(50, u8(0))
+}
+
+test "an evicted byte object is written through an alias" {
+  var memory = Memory(3, Options { repair_words: each(128, 0) })
+  memory.allocate(0, memory.new_site(), 1)
+  memory.enter(3, [0])
+  site = memory.new_site(tag: 9)
+  memory.allocate_bytes(1, site, 3)
+  memory.assign(2, 1)
+  memory.store(0, 0, 1)
+  expect memory.location(1) == :heap and memory.location(2) == :heap and memory.is_same(1, 2)
+  expect memory.kind(2) == :bytes
+
+  memory.set_byte(2, 2, 255)
+  memory.leave()
+  memory.collect()
+  memory.load(1, 0, 0)
+  expect memory.location(0) == :frame(0) and memory.bytes(1) == [0, 0, 255] and memory.tag(1) == 9
+  expect memory.counts(site) == Counts { in_frame: 1, evicted: 1, in_heap: 0 }
+}
+
+test "a byte outside the object is out of range" {
+  var memory = Memory(1)
+  memory.construct_bytes(0, memory.new_site(), "hello")
+  offset = each(5, 6, -1, Int.min_value(), Int.max_value())
+  expect memory.byte(0, offset) fails :out_of_range
+  expect memory.set_byte(0, offset, 1) fails :out_of_range
+  expect memory.bytes(0) == "hello".bytes
+}
+
+test "bytes that look like references keep nothing alive, and are never changed" {
+  var bytes = List<u8>()
+  for number in -1000..=1000 { bytes.put_le64(u64.wrap(number)) }
+  for number in 0..=1000 { bytes.put_le64(u64((1 << 62) + number)) }
+
+  var memory = Memory(1)
+  (site, global) = (memory.new_site(), memory.new_global())
+  memory.construct_bytes(0, site, bytes)
+  memory.enter(2, [0])
+  for _ in 0..1000 {
+    memory.allocate(1, site, 1)
+    memory.store_global(global, 1)
+  }
+
+  memory.store_global(global, 0)
+  memory.leave()
+  memory.collect()
+  expect memory.byte_count(0) == 24_016 and memory.bytes(0) == bytes
+  expect memory.heap_words() == 3432
+}

@@ -1,0 +1,58 @@
+// Reads and writes the body of a byte object, which has seven bytes in each word.
+
+import ./word { Word, bytes_per_word }
+
+pub spec fn byte_at(body: [Word], offset: Int) -> u8 {
+  require 0 <= offset < body.size * bytes_per_word
+
+  body[offset / bytes_per_word].byte(offset % bytes_per_word)
+}
+
+// The body has just these bytes, and nothing that looks like a reference.
+pub spec fn holds(body: [Word], bytes: [u8]) -> Bool {
+  body.size == bytes.size.ceil_div(bytes_per_word)
+    and (every value in body { not value.is_object() })
+    and every offset, byte in bytes { byte_at(body, offset) == byte }
+}
+
+// Fills `bytes` with the body's bytes from `start` on.
+pub inline fn read(body: [Word], start: Size, edit bytes: [u8]) {
+  proved require start + bytes.size <= body.size * bytes_per_word
+  claim terminates
+  claim every at, byte in bytes { byte == byte_at(body, start + at) }
+
+  var done = 0
+  while done < bytes.size {
+    (index, at) = ((start + done) / bytes_per_word, (start + done) % bytes_per_word)
+    if at == 0 and done + 8 <= bytes.size {
+      // The next turn overwrites the eighth byte.
+      bytes.store_le64(done, body[index].bits())
+      done += bytes_per_word
+    } else {
+      bytes[done] = body[index].byte(at)
+      done += 1
+    }
+  }
+}
+
+// Overwrites the body's bytes from `start` on.
+pub inline fn write(edit body: [Word], start: Size, bytes: [u8]) {
+  proved require start + bytes.size <= body.size * bytes_per_word
+  claim terminates
+  claim every index, value in body { value == (old body)[index] or not value.is_object() }
+  claim every offset in 0..body.size * bytes_per_word {
+    byte_at(body, offset) == (bytes.get(offset - start) else byte_at(old body, offset))
+  }
+
+  var done = 0
+  while done < bytes.size {
+    (index, at) = ((start + done) / bytes_per_word, (start + done) % bytes_per_word)
+    if at == 0 and done + 8 <= bytes.size {
+      body[index] = Word.of_bytes(bytes.load_le64(done))
+      done += bytes_per_word
+    } else {
+      body[index] = body[index].with_byte(at, bytes[done])
+      done += 1
+    }
+  }
+}
