@@ -42,6 +42,46 @@ pub fn Memory.construct_bytes(edit self, into: Local, site: Site, bytes: [u8]) f
   @write(into, 0, bytes)
 }
 
+// Allocates a byte object with a copy of a range of `from`, which may be `into`.
+pub fn Memory.slice_bytes(edit self, into: Local, site: Site, from: Local, start: Int, count: Int)
+    fails Fault {
+  spec before = (old self).model()
+
+  claim terminates
+  claim if range_fault(before, from, start, count) is some(fault) {
+    fails fault and identical(self, old self)
+  } else {
+    succeeds and @has_new_bytes(old self, into, site, before.range(from, start, count))
+  }
+
+  @construct_bytes(into, site, @copy_of_range(from, start, count))
+}
+
+// Allocates a byte object with the bytes of `first` and then `second`. Any of the three locals may
+// be the same.
+pub fn Memory.join_bytes(edit self, into: Local, site: Site, first: Local, second: Local)
+    fails Fault {
+  spec before = (old self).model()
+
+  claim terminates
+  claim if before.bytes(first) is some(head) and before.bytes(second) is some(tail) {
+    if head.size + tail.size < 1 << 32 {
+      succeeds and @has_new_bytes(old self, into, site, head + tail)
+    } else {
+      fails :bad_size and identical(self, old self)
+    }
+  } else {
+    fails :not_bytes and identical(self, old self)
+  }
+
+  middle = @byte_count(first)
+  size = ByteCount.of(middle + @byte_count(second)) else fail :bad_size
+  var bytes = List.filled(size, u8(0))
+  @read(first, 0, edit bytes[..middle])
+  @read(second, 0, edit bytes[middle..])
+  @construct_bytes(into, site, bytes)
+}
+
 // A local has a new byte object, which was placed as any other of as many words would be.
 spec fn Memory.has_new_bytes(self, before: Memory, into: Local, site: Site, bytes: [u8]) -> Bool {
   0 <= into < before.model().locals().size
@@ -70,9 +110,7 @@ pub fn Memory.bytes(self, object: Local) -> List<u8> fails Fault {
     fails :not_bytes
   }
 
-  var bytes = List.filled(@byte_count(object), u8(0))
-  @read(object, 0, edit bytes)
-  bytes
+  @copy_of_range(object, 0, @byte_count(object))
 }
 
 pub fn Memory.byte(self, object: Local, offset: Int) -> u8 fails Fault {
@@ -103,12 +141,49 @@ pub fn Memory.set_byte(edit self, object: Local, offset: Int, byte: u8) fails Fa
   @write(object, offset, [byte])
 }
 
+// Copies a range of `from` to `offset` in `object`, which may be the same object.
+pub fn Memory.copy_bytes(edit self, object: Local, offset: Int, from: Local, start: Int, count: Int)
+    fails Fault {
+  spec before = (old self).model()
+
+  claim terminates
+  claim if before.bytes(object) is none or before.bytes(from) is none {
+    fails :not_bytes and identical(self, old self)
+  } else if range_fault(before, object, offset, count) is none
+      and range_fault(before, from, start, count) is none {
+    succeeds and @model() == before.with_range(object, offset, before.range(from, start, count))
+  } else {
+    fails :out_of_range and identical(self, old self)
+  }
+
+  // Both have to be byte objects before either range matters, and a refused copy reads nothing.
+  (target, _) = (@bytes_in(object), @bytes_in(from))
+  target.check_range(offset, count)
+  @write(object, offset, @copy_of_range(from, start, count))
+}
+
 // Helpers
 
 // Why a range of the object in a local can't be read or written, if it can't.
 spec fn range_fault(model: Model, object: Local, start: Int, count: Int) -> Fault? {
   bytes = model.bytes(object) else return :not_bytes
   if start < 0 or count < 0 or start + count > bytes.size { :out_of_range } else { none }
+}
+
+// A call reads its source whole before it writes or allocates. So it doesn't matter if the ranges
+// overlap, or if the source then moves or loses its local.
+fn Memory.copy_of_range(self, object: Local, start: Int, count: Int) -> List<u8> fails Fault {
+  claim terminates
+  claim if range_fault(@model(), object, start, count) is some(fault) {
+    fails fault
+  } else {
+    succeeds and result == @model().range(object, start, count) and result.size < 1 << 32
+  }
+
+  @bytes_in(object).check_range(start, count)
+  var bytes = List.filled(count, u8(0))
+  @read(object, start, edit bytes)
+  bytes
 }
 
 // Fills `bytes` with an object's bytes from `start` on.

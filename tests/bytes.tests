@@ -125,3 +125,101 @@ test "bytes that look like references keep nothing alive, and are never changed"
   expect memory.byte_count(0) == 24_016 and memory.bytes(0) == bytes
   expect memory.heap_words() == 3432
 }
+
+test "strings that are joined and sliced in a call vanish with it" {
+  var memory = Memory(1)
+  site = memory.new_site()
+  memory.enter(3, [])
+  memory.construct_bytes(0, site, "hello, ")
+  memory.construct_bytes(1, site, "world")
+  memory.join_bytes(0, site, 0, 1)
+  expect memory.bytes(0) == "hello, world".bytes and memory.location(0) == :frame(1)
+  memory.slice_bytes(2, site, 0, 7, 5)
+  expect memory.bytes(2) == memory.bytes(1) and not memory.is_same(2, 1)
+  memory.leave()
+  expect memory.heap_words() == 0 and memory.stack_words() == 1
+}
+
+test "a slice or a join shares nothing with its source, even if it has the same bytes" {
+  var memory = Memory(3)
+  site = memory.new_site()
+  memory.construct_bytes(0, site, "abc")
+  memory.allocate_bytes(1, site, 0)
+  match each(0..3) {
+    0 => memory.slice_bytes(2, site, 0, 0, 3)
+    1 => memory.join_bytes(2, site, 0, 1)
+    else => memory.join_bytes(2, site, 1, 0)
+  }
+
+  memory.set_byte(2, 0, 'x')
+  expect memory.bytes(0) == "abc".bytes and memory.bytes(2) == "xbc".bytes
+}
+
+test "an object is joined to itself in its own local, while collections move it" {
+  var memory = Memory(1, Options { frame_words: 0, collect_after_words: 0 })
+  site = memory.new_site()
+  memory.construct_bytes(0, site, "abc")
+  for _ in 0..10 { memory.join_bytes(0, site, 0, 0) }
+  expect memory.bytes(0) == "abc".repeat(1024).bytes and memory.collection_count() > 0
+}
+
+test "overlapping ranges are copied as if the source were read first" {
+  (offset, start, expected) = each((2, 0, "ababcdefgh"), (0, 2, "cdefghijij"))
+  var memory = Memory(1)
+  memory.construct_bytes(0, memory.new_site(), "abcdefghij")
+  memory.copy_bytes(0, offset, 0, start, 8)
+  expect memory.bytes(0) == expected.bytes
+}
+
+test "copying bytes into an older object or a heap object isn't an escape" {
+  var memory = Memory(1)
+  site = memory.new_site()
+  memory.construct_bytes(0, site, "abcdefghij")
+  if each(false, true) { memory.store_global(memory.new_global(), 0) }
+  memory.enter(2, [0])
+  memory.construct_bytes(1, site, "xyz")
+  memory.copy_bytes(0, 6, 1, 0, 3)
+  expect memory.bytes(0) == "abcdefxyzj".bytes and memory.location(1) == :frame(1)
+}
+
+test "an empty range at the very end is fine" {
+  var memory = Memory(2)
+  site = memory.new_site()
+  memory.construct_bytes(0, site, "hello")
+  memory.slice_bytes(1, site, 0, 5, 0)
+  memory.copy_bytes(0, 5, 1, 0, 0)
+  expect memory.byte_count(1) == 0 and memory.bytes(0) == "hello".bytes
+}
+
+test "a range outside its object is out of range, and changes nothing" {
+  var memory = Memory(2)
+  site = memory.new_site()
+  memory.construct_bytes(0, site, "hello")
+  memory.construct_bytes(1, site, "abcd")
+  (most, least) = (Int.max_value(), Int.min_value())
+  (start, count) =
+    each((6, 0), (1, most), (most, most), (most, 1), (-1, 1), (1, -1), (least, least), (0, 1 << 32))
+  expect memory.slice_bytes(1, site, 0, start, count) fails :out_of_range
+  expect memory.copy_bytes(1, 0, 0, start, count) fails :out_of_range
+  expect memory.copy_bytes(0, start, 1, 0, count) fails :out_of_range
+  expect memory.copy_bytes(1, 0, 0, 0, 5) fails :out_of_range
+  expect memory.bytes(0) == "hello".bytes and memory.bytes(1) == "abcd".bytes
+  expect memory.counts(site) == Counts { in_frame: 2 }
+}
+
+test "a value that isn't a byte object is refused before any range is" {
+  var memory = Memory(4)
+  site = memory.new_site()
+  memory.construct_bytes(0, site, "hello")
+  memory.set_number(2, 7)
+  memory.allocate(3, site, 1)
+  (wrong, offset) = (each(1..4), each(0, -1))
+  expect memory.bytes(wrong) fails :not_bytes
+  expect memory.byte(wrong, offset) fails :not_bytes
+  expect memory.set_byte(wrong, offset, 1) fails :not_bytes
+  expect memory.slice_bytes(0, site, wrong, offset, offset) fails :not_bytes
+  (a, b) = each((0, wrong), (wrong, 0))
+  expect memory.join_bytes(0, site, a, b) fails :not_bytes
+  expect memory.copy_bytes(a, offset, b, offset, offset) fails :not_bytes
+  expect memory.bytes(0) == "hello".bytes and memory.counts(site) == Counts { in_frame: 2 }
+}
