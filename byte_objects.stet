@@ -126,6 +126,41 @@ pub fn Memory.byte(self, object: Local, offset: Int) -> u8 fails Fault {
   bytes[0]
 }
 
+// Reads the eight bytes at `offset` as an IEEE 754 float, lowest first.
+pub fn Memory.float(self, object: Local, offset: Int) -> F64 fails Fault {
+  claim terminates
+  claim if range_fault(@model(), object, offset, 8) is some(fault) {
+    fails fault
+  } else {
+    succeeds and identical(result, F64.from_bits(@model().range(object, offset, 8).load_le64(0)))
+  }
+
+  var bytes = [u8(0); 8]
+  @read(object, offset, edit bytes)
+  F64.from_bits(bytes.load_le64(0))
+}
+
+// Compares by content. Bytes run from 0 to 255, and a prefix comes first.
+pub fn Memory.compare_bytes(self, a: Local, b: Local) -> Comparison fails Fault {
+  claim terminates
+  claim if @model().bytes(a) is some(left) and @model().bytes(b) is some(right) {
+    succeeds and (result == :less) == left.less(right) and (result == :equal) == (left == right)
+  } else {
+    fails :not_bytes
+  }
+
+  (first, second) = (@bytes_in(a), @bytes_in(b))
+  (first_body, second_body) = (@body(first), @body(second))
+  shorter = min(first.size, second.size)
+  same = packing.common_prefix_size(first_body, second_body, shorter)
+  if same == shorter { return compare(first.size, second.size) }
+  compare(packing.byte(first_body, same), packing.byte(second_body, same))
+}
+
+fn compare(a: Int, b: Int) -> Comparison {
+  if a < b { :less } else if a == b { :equal } else { :greater }
+}
+
 // Writing
 
 pub fn Memory.set_byte(edit self, object: Local, offset: Int, byte: u8) fails Fault {
@@ -139,6 +174,20 @@ pub fn Memory.set_byte(edit self, object: Local, offset: Int, byte: u8) fails Fa
   }
 
   @write(object, offset, [byte])
+}
+
+// Writes a float as eight IEEE 754 bytes, lowest first. Every NaN is written as the same one.
+pub fn Memory.set_float(edit self, object: Local, offset: Int, float: F64) fails Fault {
+  spec before = (old self).model()
+
+  claim terminates
+  claim if range_fault(before, object, offset, 8) is some(fault) {
+    fails fault and identical(self, old self)
+  } else {
+    succeeds and @model() == before.with_range(object, offset, float.bits().le_bytes())
+  }
+
+  @write(object, offset, float.bits().le_bytes())
 }
 
 // Copies a range of `from` to `offset` in `object`, which may be the same object.

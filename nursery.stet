@@ -39,6 +39,9 @@ pub type Global { index: Size }
 // `object` is an ordinary object, which has fields, and `bytes` is a byte object.
 pub type Kind = nil | number | object | bytes
 
+// How one byte object's content compares with another's.
+pub type Comparison = less | equal | greater
+
 // Where an object is now. A frame is named by its depth, and the outermost one's is 0.
 pub type Location = frame(Size) | heap
 

@@ -130,6 +130,14 @@ pub inline fn Word.with_byte(self, at: Int, byte: u8) -> Word {
   Word.of_bytes((@bits() & ~(u64(0xff) << (8 * at))) | (u64(byte) << (8 * at)))
 }
 
+pub inline fn Word.has_same_bytes(self, other: Word) -> Bool {
+  claim if result {
+    every at in 0..bytes_per_word { @byte(at) == other.byte(at) }
+  }
+
+  (@bits() <<% 8) == (other.bits() <<% 8)
+}
+
 // Makes `words` at least `size` long. It adds little more than that, since the added words are
 // written and so take up memory. The list's capacity, which doesn't, still doubles.
 pub fn grow(edit words: List<Word>, size: Int) {

@@ -135,7 +135,7 @@ test "strings that are joined and sliced in a call vanish with it" {
   memory.join_bytes(0, site, 0, 1)
   expect memory.bytes(0) == "hello, world".bytes and memory.location(0) == :frame(1)
   memory.slice_bytes(2, site, 0, 7, 5)
-  expect memory.bytes(2) == memory.bytes(1) and not memory.is_same(2, 1)
+  expect memory.compare_bytes(2, 1) == :equal and not memory.is_same(2, 1)
   memory.leave()
   expect memory.heap_words() == 0 and memory.stack_words() == 1
 }
@@ -217,9 +217,64 @@ test "a value that isn't a byte object is refused before any range is" {
   expect memory.bytes(wrong) fails :not_bytes
   expect memory.byte(wrong, offset) fails :not_bytes
   expect memory.set_byte(wrong, offset, 1) fails :not_bytes
+  expect memory.float(wrong, offset) fails :not_bytes
+  expect memory.set_float(wrong, offset, 1.5) fails :not_bytes
   expect memory.slice_bytes(0, site, wrong, offset, offset) fails :not_bytes
   (a, b) = each((0, wrong), (wrong, 0))
   expect memory.join_bytes(0, site, a, b) fails :not_bytes
+  expect memory.compare_bytes(a, b) fails :not_bytes
   expect memory.copy_bytes(a, offset, b, offset, offset) fails :not_bytes
   expect memory.bytes(0) == "hello".bytes and memory.counts(site) == Counts { in_frame: 2 }
+}
+
+test "a float is eight bytes at any offset, lowest first" {
+  var memory = Memory(1)
+  memory.allocate_bytes(0, memory.new_site(), 11)
+  memory.set_float(0, 3, 1.5)
+  offset = each(4, -1, Int.min_value(), Int.max_value())
+  expect memory.float(0, offset) fails :out_of_range
+  expect memory.set_float(0, offset, 2.5) fails :out_of_range
+  expect memory.bytes(0) == [0, 0, 0, 0, 0, 0, 0, 0, 0, 248, 63] and memory.float(0, 3) == 1.5
+}
+
+test "unusual floats read back bit for bit, and a NaN as a NaN" {
+  var memory = Memory(1)
+  memory.allocate_bytes(0, memory.new_site(), 15)
+  (offset, float) = (each(0..8), each(-0.0, F64.infinity(), -F64.infinity(), 5e-324))
+  memory.set_float(0, offset, float)
+  expect memory.float(0, offset).bits() == float.bits()
+  memory.set_float(0, offset, 0.0 / 0.0)
+  expect memory.float(0, offset).is_nan()
+}
+
+test "bytes compare from 0 to 255, and a prefix comes first" {
+  rising: List<List<u8>> = [
+    [],
+    ['a'],
+    ['a', 0],
+    concat(["abcdefgh"]),
+    concat(["abcdefgi"]),
+    ['b'],
+    [128],
+  ]
+  (a, b) = (each(0..7), each(0..7))
+  var memory = Memory(2)
+  site = memory.new_site()
+  memory.construct_bytes(0, site, rising[a])
+  memory.construct_bytes(1, site, rising[b])
+  expect memory.compare_bytes(0, 1)
+    == if a < b { :less } else if a == b { :equal } else { :greater }
+  expect not memory.is_same(0, 1)
+}
+
+test "the first byte that differs decides, however the others were written" {
+  var memory = Memory(2)
+  site = memory.new_site()
+  memory.allocate_bytes(0, site, 30)
+  memory.construct_bytes(1, site, List.filled(30, u8(0)))
+  expect memory.compare_bytes(0, 1) == :equal
+  offset = each(0..29)
+  memory.set_byte(0, offset, 1)
+  memory.set_byte(1, offset + 1, 255)
+  expect memory.compare_bytes(0, 1) == :greater and memory.compare_bytes(1, 0) == :less
 }
