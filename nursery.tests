@@ -77,3 +77,15 @@ test "new garbage is recycled between collections, and is still counted" {
   expect memory.heap_words() == 50_010 and memory.collection_count() == 1
   expect memory.heap.words.size < 10_000
 }
+
+test "recycling moves bytes without changing them, and frees dead ones" {
+  var memory = Memory(2, Options { frame_words: 0 })
+  site = memory.new_site()
+  bytes = List.filled_by(63, at => u8(at % 7))
+  memory.allocate_bytes(1, site, 63)
+  memory.construct_bytes(0, site, bytes)
+  for _ in 0..5000 { memory.slice_bytes(1, site, 0, 0, 63) }
+  expect memory.heap_words() == 50_020 and memory.collection_count() == 0
+  expect memory.heap.words.size < 10_000 and memory.stack.local(0) == Word.in_heap(0)
+  expect memory.bytes(0) == bytes and memory.bytes(1) == bytes
+}

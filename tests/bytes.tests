@@ -278,3 +278,26 @@ test "the first byte that differs decides, however the others were written" {
   memory.set_byte(1, offset + 1, 255)
   expect memory.compare_bytes(0, 1) == :greater and memory.compare_bytes(1, 0) == :less
 }
+
+test "200,000 lines take 13 words each, and a million bytes don't fit in a frame" {
+  set_time_limit(120s)
+  var memory = Memory(2)
+  site = memory.new_site()
+  memory.allocate(0, site, 200_000)
+  for number in 0..200_000 {
+    memory.construct_bytes(1, site, line(number))
+    memory.store(0, number, 1)
+  }
+
+  memory.collect()
+  expect memory.heap_words() == 200_001 + 200_000 * 13
+  for number in 0..200_000 {
+    memory.load(1, 0, number)
+    expect memory.bytes(1) == line(number).bytes
+  }
+
+  memory.allocate_bytes(1, memory.new_site(), 1_000_000)
+  expect memory.location(1) == :heap
+}
+
+fn line(number: Int) -> Text { "{number.zero_pad(7)} ".repeat(10) }

@@ -1,8 +1,8 @@
 // Runs generated programs on a Memory and on the plain model, and compares them after each step.
 
-import nursery { Global, Memory, Options, Site }
+import nursery { Comparison, Global, Memory, Options, Site }
 import random
-import ./plain { Model, Object, Value }
+import ./plain { Model, Object, Refusal, Value }
 
 // There are few of each, so that steps often meet the same objects.
 const local_count = 4
@@ -30,6 +30,24 @@ type Step =
   | load_global(Local, GlobalNumber)
   | store_global(GlobalNumber, Local)
   | collect
+  | bytes(ByteStep)
+
+// Larger sizes only make a test slow, and the refused ones are in bytes.tests.
+type ByteCount = Int where -1 <= it <= 40_000
+
+type ByteStep =
+  | allocate(Local, SiteNumber, ByteCount)
+  | construct(Local, SiteNumber, List<u8>)
+  | slice(Local, SiteNumber, Local, Int, Int)
+  | join(Local, SiteNumber, Local, Local)
+  | byte(Local, Int)
+  | set_byte(Local, Int, u8)
+  | float(Local, Int)
+  | set_float(Local, Int, F64)
+  | copy_range(Local, Int, Local, Int, Int)
+  | compare(Local, Local)
+
+type Answer = nothing | byte(u8) | float_bits(u64) | comparison(Comparison) | refused(Text)
 
 type Pair {
   memory: Memory,
@@ -82,11 +100,11 @@ fn Pair.run(edit self, step: Step) {
       @model.local(into) = @model.local(from)
     }
     :allocate(into, site, field_count) => {
-      @allocate_in_model(into, site, nils(field_count))
+      @allocate_in_model(into, site, nils(field_count), none)
       @memory.allocate(into, @sites[site], field_count)
     }
     :construct(into, site, fields) => {
-      @allocate_in_model(into, site, @values(fields))
+      @allocate_in_model(into, site, @values(fields), none)
       @memory.construct(into, @sites[site], fields)
     }
     :load(into, object, field) => match @field_owner(object, field) {
@@ -117,20 +135,96 @@ fn Pair.run(edit self, step: Step) {
       @memory.collect()
       expect @memory.heap_words() == @model.live_heap_words()
     }
+    :bytes(byte_step) => {
+      expected = @run_in_model(byte_step) catch refusal { Answer.refused(refusal.name) }
+      counts = @sites.map(site => @memory.counts(site))
+      answer = @run_in_memory(byte_step) catch fault { Answer.refused("{name_of(fault)}") }
+      expect answer == expected
+      if answer is :refused(_) { expect @sites.map(site => @memory.counts(site)) == counts }
+    }
   }
 
   @compare()
 }
 
+fn name_of(fault: nursery.Fault) -> Str {
+  match fault {
+    :not_bytes => "not_bytes"
+    :out_of_range => "out_of_range"
+    :bad_size => "bad_size"
+    else => "another fault"
+  }
+}
+
+fn Pair.run_in_memory(edit self, step: ByteStep) -> Answer {
+  match step {
+    :allocate(into, site, size) => @memory.allocate_bytes(into, @sites[site], size)
+    :construct(into, site, bytes) => @memory.construct_bytes(into, @sites[site], bytes)
+    :slice(into, site, from, start, count) =>
+      @memory.slice_bytes(into, @sites[site], from, start, count)
+    :join(into, site, first, second) => @memory.join_bytes(into, @sites[site], first, second)
+    :byte(object, offset) => return :byte(@memory.byte(object, offset))
+    :set_byte(object, offset, byte) => @memory.set_byte(object, offset, byte)
+    :float(object, offset) => return :float_bits(@memory.float(object, offset).bits())
+    :set_float(object, offset, float) => @memory.set_float(object, offset, float)
+    :copy_range(object, offset, from, start, count) =>
+      @memory.copy_bytes(object, offset, from, start, count)
+    :compare(a, b) => return :comparison(@memory.compare_bytes(a, b))
+  }
+
+  :nothing
+}
+
+fn Pair.run_in_model(edit self, step: ByteStep) -> Answer {
+  match step {
+    :allocate(into, site, size) => {
+      if size < 0 { fail Refusal.bad_size }
+      @allocate_in_model(into, site, [], List.filled(size, u8(0)))
+    }
+    :construct(into, site, bytes) => @allocate_in_model(into, site, [], bytes)
+    :slice(into, site, from, start, count) =>
+      @allocate_in_model(into, site, [], @model.range(from, start, count))
+    :join(into, site, first, second) =>
+      @allocate_in_model(into, site, [], @model.bytes(first) + @model.bytes(second))
+    :byte(object, offset) => return :byte(@model.range(object, offset, 1)[0])
+    :set_byte(object, offset, byte) => @model.write(object, offset, [byte])
+    :float(object, offset) =>
+      return :float_bits(F64.from_bits(@model.range(object, offset, 8).load_le64(0)).bits())
+    :set_float(object, offset, float) => @model.write(object, offset, float.bits().le_bytes())
+    :copy_range(object, offset, from, start, count) => {
+      _ = @model.bytes(object)
+      @model.write(object, offset, @model.range(from, start, count))
+    }
+    :compare(a, b) => {
+      (left, right) = (@model.bytes(a), @model.bytes(b))
+      return :comparison(
+        if left < right { :less } else if left == right { :equal } else { :greater }
+      )
+    }
+  }
+
+  :nothing
+}
+
 fn Pair.values(self, locals: [Local]) -> List<Value> { locals.map(local => @model.local(local)) }
 
 // The model is told which sites are pretenured. placement.tests checks that choice.
-fn Pair.allocate_in_model(edit self, into: Local, site: SiteNumber, take fields: List<Value>) {
-  grown_size = @frame_sizes[@model.depth()] + 1 + fields.size
+fn Pair.allocate_in_model(
+  edit self,
+  into: Local,
+  site: SiteNumber,
+  take fields: List<Value>,
+  take bytes: List<u8>?,
+) {
+  var object = Object { tag: site, home: plain.heap, fields, bytes }
+  grown_size = @frame_sizes[@model.depth()] + object.words()
   is_in_frame = grown_size <= @frame_words and not @memory.is_pretenured(@sites[site])
-  if is_in_frame { @frame_sizes[@model.depth()] = grown_size }
-  home = if is_in_frame { @model.depth() } else { plain.heap }
-  @model.allocate(into, Object { tag: site, home, fields })
+  if is_in_frame {
+    @frame_sizes[@model.depth()] = grown_size
+    object.home = @model.depth()
+  }
+
+  @model.allocate(into, object)
 }
 
 // The model's object in a local, if it's one that has this field.
@@ -159,6 +253,11 @@ fn Pair.compare(self) {
           object = @model.objects[id]
           expect home_of(memory, local) == object.home
           expect memory.tag(local) == object.tag and memory.field_count(local) == object.fields.size
+          match object.bytes {
+            some(bytes) => expect memory.kind(local) == :bytes and memory.bytes(local) == bytes
+            none => expect memory.kind(local) == :object
+          }
+
           for field, value in object.fields {
             memory.load(expected.size, local, field)
             expected.push(value)
@@ -225,5 +324,43 @@ test "a program with a pretenured site agrees with the model" (seed: u64, is_tig
 
   expect pair.memory.is_pretenured(pair.sites[0])
   for _ in 0..500 { pair.run(random_step(edit rng)) }
+  pair.unwind()
+}
+
+// Most objects are a few words long, and most ranges are inside them.
+fn random_byte_step(edit rng: random.Rng) -> ByteStep {
+  (a, b, c) = (rng.below(local_count), rng.below(local_count), rng.below(local_count))
+  (site, offset, start) = (rng.below(site_count), rng.below(17) - 1, rng.below(17) - 1)
+  count = rng.below(25) - 1
+  match rng.below(16) {
+    0 => :allocate(a, site, count)
+    1..=4 => :construct(a, site, List.filled_by(rng.below(45), _ => u8(rng.below(256))))
+    5..=6 => :slice(a, site, b, start, count)
+    7 => :join(a, site, b, c)
+    8 => :byte(a, offset)
+    9 => :set_byte(a, offset, u8(rng.below(256)))
+    10 => :float(a, offset)
+    11 => :set_float(a, offset, rng.float() - 0.5)
+    12..=14 => :copy_range(a, offset, if c < 2 { a } else { b }, start, count)
+    else => :compare(a, b)
+  }
+}
+
+// A large object that's dropped at once starts the recycling, unless a collection is due.
+test "a program with both sorts of object agrees with the model" (seed: u64, is_tight: Bool) {
+  set_time_limit(120s)
+  var rng = random.new(seed)
+  var pair = Pair(if is_tight { tight } else { Options { frame_words: 60 } })
+  for turn in 1..=400 {
+    pair.run(
+      if rng.below(2) == 0 { random_step(edit rng) } else { :bytes(random_byte_step(edit rng)) }
+    )
+    if turn % 50 == 0 {
+      pair.run(:enter([]))
+      pair.run(:bytes(:allocate(0, 0, 35_000)))
+      pair.run(:leave)
+    }
+  }
+
   pair.unwind()
 }

@@ -8,7 +8,15 @@ pub type Value = nil | number(Int) | object(Int)
 // The heap counts as a frame that's older than all the others.
 pub const heap = -1
 
-pub data Object { tag: Int, home: Int, fields: List<Value> }
+// A byte object has `bytes`, and no fields.
+pub data Object { tag: Int, home: Int, fields: List<Value>, bytes: List<u8>? = none }
+
+// With its header, as the README gives it.
+pub fn Object.words(self) -> Int {
+  1 + if @bytes is some(bytes) { (bytes.size + 6) / 7 } else { @fields.size }
+}
+
+pub type Refusal = not_bytes | out_of_range | bad_size
 
 pub data Model { frames: List<List<Value>>, globals: List<Value>, objects: List<Object> = [] }
 
@@ -23,6 +31,24 @@ pub fn Model.allocate(edit self, into: Int, take object: Object) {
   @objects.push(object)
   @local(into) = :object(@objects.size - 1)
   @settle()
+}
+
+pub fn Model.bytes(self, local: Int) -> List<u8> fails Refusal {
+  :object(id) = @local(local) else fail :not_bytes
+  @objects[id].bytes else fail :not_bytes
+}
+
+pub fn Model.range(self, local: Int, start: Int, count: Int) -> List<u8> fails Refusal {
+  bytes = @bytes(local)
+  if start < 0 or count < 0 or i128(start) + i128(count) > bytes.size { fail :out_of_range }
+  copy bytes[start..start + count]
+}
+
+pub fn Model.write(edit self, local: Int, start: Int, part: [u8]) fails Refusal {
+  _ = @range(local, start, part.size)
+  :object(id) = @local(local) else fail :not_bytes
+  bytes = @bytes(local)
+  @objects[id].bytes = bytes[..start] + part + bytes[start + part.size..]
 }
 
 pub fn Model.leave(edit self, result: Value) {
@@ -65,7 +91,7 @@ pub fn Model.live_heap_words(self) -> Int {
     if seen.has(id) { continue }
     seen.add(id)
     pending.extend(@objects[id].fields)
-    if @objects[id].home == heap { words += 1 + @objects[id].fields.size }
+    if @objects[id].home == heap { words += @objects[id].words() }
   }
 
   words
