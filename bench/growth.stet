@@ -3,7 +3,14 @@
 
 import nursery { Memory, Options }
 
-pub type Load = deep_escapes | live_list | many_globals | many_locals | many_frames
+pub type Load =
+  | deep_escapes
+  | live_list
+  | many_globals
+  | many_locals
+  | many_frames
+  | byte_accesses
+  | long_strings
 
 pub fn run(load: Load, size: Size) -> Size {
   // With no collections, what's left to look at the heap and its roots is the recycling.
@@ -11,6 +18,8 @@ pub fn run(load: Load, size: Size) -> Size {
   site = memory.new_site()
   match load {
     :deep_escapes => return deep_escapes(size)
+    :byte_accesses => return byte_accesses(size)
+    :long_strings => return long_strings(size)
     :live_list => for _ in 0..size { memory.construct(0, site, [0]) }
     :many_globals => for _ in 0..size { _ = memory.new_global() }
     :many_locals => memory.enter(2 + size, [])
@@ -41,4 +50,34 @@ fn deep_escapes(depth: Size) -> Size {
 
   for _ in 0..depth { memory.leave() }
   memory.heap_words()
+}
+
+// Each call involves a few bytes of a large object.
+fn byte_accesses(size: Size) -> Size {
+  (large, small) = (0, 1)
+  var memory = Memory(2)
+  site = memory.new_site()
+  memory.allocate_bytes(large, site, size + 8)
+  for offset in 0..size by 5 {
+    memory.set_byte(large, offset, memory.byte(large, offset + 1))
+    memory.set_float(large, offset, memory.float(large, offset))
+    memory.slice_bytes(small, site, large, offset, 3)
+    memory.copy_bytes(large, offset + 1, small, 0, 3)
+    _ = memory.compare_bytes(large, small)
+  }
+
+  memory.heap_words()
+}
+
+// Each call involves all of a large object, and is made once. The objects are in the heap at any
+// size, since moving there from the frame costs more for each byte.
+fn long_strings(size: Size) -> Size {
+  var memory = Memory(2, Options { frame_words: 0, collect_after_words: 0 })
+  site = memory.new_site()
+  memory.construct_bytes(0, site, List.filled(size, u8(1)))
+  memory.join_bytes(0, site, 0, 0)
+  memory.copy_bytes(0, 1, 0, 0, size)
+  memory.slice_bytes(1, site, 0, 1, size)
+  _ = memory.compare_bytes(0, 1)
+  memory.bytes(1).size
 }
