@@ -17,7 +17,16 @@ pub fn Memory.allocate_bytes(edit self, into: Local, site: Site, size: Int) fail
 
   // A nil reads as seven zero bytes, so only the header has to differ from an ordinary object's.
   @allocate(into, site, word.words_for(count))
-  reference = @local(into)
+  reference = @object_in(into)
+  spec (made, zeros) = (self, repeated_byte(0, size))
+  proof shadows.nils_are_zeros(
+    @shadow,
+    @stack.words,
+    @heap.words,
+    reference,
+    @shadow.id_of(reference),
+    count,
+  )
   header = Word.bytes_header(site.index, count)
   if reference.is_in_stack() {
     @stack.words[reference.stack_address()] = header
@@ -26,7 +35,16 @@ pub fn Memory.allocate_bytes(edit self, into: Local, site: Site, size: Int) fail
   }
 
   @has_made_bytes = true
-  @shadow = proof_only(@shadow.with_model(@shadow.model.with_bytes(into, repeated_byte(0, size))))
+  proof shadows.bytes_are_set(
+    @shadow,
+    made.stack.words,
+    made.heap.words,
+    @words_of(reference),
+    reference,
+    into,
+    zeros,
+  )
+  @shadow = proof_only(@shadow.with_model(@shadow.model.with_bytes(into, zeros)))
 }
 
 // Allocates a byte object with a copy of `bytes`.
@@ -264,7 +282,20 @@ inline fn Memory.write(edit self, object: Local, start: Int, bytes: [u8]) fails 
   target = @bytes_in(object)
   target.check_range(start, bytes.size)
   packing.write(edit @body(target), start, bytes)
+  proof shadows.bytes_are_set(
+    @shadow,
+    old @stack.words,
+    old @heap.words,
+    @words_of(target.reference),
+    target.reference,
+    object,
+    models.overwritten(before.bytes(object) else [], start, bytes),
+  )
   @shadow = proof_only(@shadow.with_model(before.with_range(object, start, bytes)))
+}
+
+spec fn Memory.words_of(self, reference: Word) -> [Word] {
+  if reference.is_in_stack() { @stack.words } else { @heap.words }
 }
 
 inline fn Memory.body(self, object: ByteObject) -> edit [Word] {
@@ -286,10 +317,27 @@ inline fn ByteObject.check_range(self, start: Int, count: Int) fails Fault {
 }
 
 inline fn Memory.bytes_in(self, local: Local) -> ByteObject fails Fault {
+  claim if @model().local(local) is :object(id) and @model().bytes(local) is some(bytes) {
+    succeeds
+      and @shadow.label_at(result.reference) == :header(id)
+      and result.size == bytes.size < 1 << 32
+      and result.body_size == @shadow.body_size(id)
+      and shadows.has_body(@words_of(result.reference), result.reference.address(), bytes)
+  } else {
+    fails :not_bytes
+  }
+
   reference = @stack.resolve(@local(local))
   if not reference.is_object() { fail :not_bytes }
   header = @header_at(reference)
   if not header.has_bytes() { fail :not_bytes }
+  proof shadows.body_holds_bytes(
+    @shadow,
+    @stack.words,
+    @heap.words,
+    reference,
+    @shadow.id_of(reference),
+  )
   ByteObject { reference, size: header.byte_count(), body_size: header.body_size() }
 }
 

@@ -649,7 +649,7 @@ inline fn Memory.store_in_heap(edit self, target: Word, field: Int, held: Word) 
   spec id = (old @shadow).id_of(target)
 
   proved require target.is_in_heap() and @shadow.label_at(target) == :header(id)
-  proved require 0 <= field < @shadow.body_size(id)
+  proved require 0 <= field < @shadow.field_count(id)
     and @shadow.is_valid(held)
     and not held.is_in_stack()
   claim @shadow == (old @shadow).with_field(target, field, held)
@@ -664,7 +664,7 @@ inline fn Memory.store_in_stack(edit self, target: Word, field: Int, held: Word)
   spec id = (old @shadow).id_of(target)
 
   proved require target.is_in_stack() and @shadow.label_at(target) == :header(id)
-  proved require 0 <= field < @shadow.body_size(id) and @shadow.is_valid(held)
+  proved require 0 <= field < @shadow.field_count(id) and @shadow.is_valid(held)
   claim terminates
   claim @model() == (old @shadow).with_field(target, field, held).model
   claim if not (held.is_in_stack()

@@ -52,6 +52,15 @@ pub inline fn write(edit body: [Word], start: Size, bytes: [u8]) {
 
   var done = 0
   while done < bytes.size {
+    invariant done <= bytes.size and every offset in 0..body.size * bytes_per_word {
+      byte_at(body, offset)
+        == if start <= offset < start + done {
+          bytes[offset - start]
+        } else {
+          byte_at(old body, offset)
+        }
+    }
+
     (index, at) = ((start + done) / bytes_per_word, (start + done) % bytes_per_word)
     if at == 0 and done + 8 <= bytes.size {
       body[index] = Word.of_bytes(bytes.load_le64(done))

@@ -70,3 +70,42 @@ pub fn a_stored_object_outlives_its_frame(take memory: Memory, site: Site, numbe
 spec fn holds(memory: Memory, local: Int, id: Int, value: Value) -> Bool {
   memory.model().local(local) == :object(id) and memory.model().field(local, 0) == value
 }
+
+// Whatever their pattern, bytes come through an escape and a collection. A write is then seen
+// through every alias, and changes no other byte, nor an object that was copied from them.
+pub fn bytes_survive_an_escape(
+  take memory: Memory,
+  site: Site,
+  global: Global,
+  bytes: [u8],
+  offset: Int,
+  byte: u8,
+) -> (List<u8>, List<u8>) {
+  claim succeeds == (0 <= offset < bytes.size < 1 << 32)
+  claim if succeeds {
+    result.0 == bytes.with_item_at(offset, byte) and result.1 == bytes
+  }
+
+  spec id = memory.model().objects.size
+  memory.construct_bytes(0, site, bytes)
+  prove has_bytes(memory, 0, id, bytes) and memory.model().objects.size == id + 1
+  memory.slice_bytes(1, site, 0, 0, bytes.size)
+  prove has_bytes(memory, 0, id, bytes) and has_bytes(memory, 1, id + 1, bytes)
+  memory.store_global(global, 0)
+  prove has_bytes(memory, 0, id, bytes) and has_bytes(memory, 1, id + 1, bytes)
+  memory.collect()
+  memory.load_global(2, global)
+  prove has_bytes(memory, 0, id, bytes) and has_bytes(memory, 1, id + 1, bytes)
+  prove has_bytes(memory, 2, id, bytes)
+  memory.set_byte(2, offset, byte)
+  prove has_bytes(memory, 0, id, bytes.with_item_at(offset, byte))
+    and has_bytes(memory, 1, id + 1, bytes)
+  (memory.bytes(0), memory.bytes(1))
+}
+
+// The local holds this object, which has these bytes.
+spec fn has_bytes(memory: Memory, local: Int, id: Int, bytes: [u8]) -> Bool {
+  memory.model().local(local) == :object(id)
+    and memory.model().bytes(local) is some(held)
+    and held == bytes
+}

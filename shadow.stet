@@ -6,10 +6,11 @@
 import ./heap { Heap }
 import ./marks { Marks }
 import ./model { Model, Value }
+import ./packing
 import ./stack { Stack }
-import ./word { Word, agree_below, bytes_per_word, nil, only_repaired }
+import ./word { Word, agree_below, bytes_per_word, nil, only_repaired, only_bytes_differ }
 
-part proofs/shadow
+part proofs/shadow, proofs/bytes
 
 // A frame is named by its depth, and an object by its position in the model.
 pub spec type Label =
@@ -131,7 +132,7 @@ pub spec fn Shadow.fits(self, label: Label, word: Word) -> Bool {
       and word.body_size() == @body_size(id)
       and match @model.object(id).bytes {
         some(bytes) => word.has_bytes()
-          and word.byte_count() == bytes.size
+          and word.byte_count() == bytes.size < 1 << 32
           and @model.object(id).fields.is_empty()
         none => not word.has_bytes()
       }
@@ -152,6 +153,8 @@ pub spec fn packs(word: Word, bytes: [u8], index: Int) -> Bool {
     if at / bytes_per_word == index { word.byte(at % bytes_per_word) == byte }
   }
 }
+
+pub spec fn Shadow.field_count(self, id: Int) -> Int { @model.object(id).fields.size }
 
 pub spec fn Shadow.body_size(self, id: Int) -> Int {
   match @model.object(id).bytes {
@@ -257,7 +260,7 @@ pub spec fn Shadow.new(local_count: Int) -> Shadow {
 pub spec fn Shadow.with_model(self, model: Model) -> Shadow { Shadow { ..self, model } }
 
 pub spec fn Shadow.with_field(self, target: Word, field: Int, word: Word) -> Shadow {
-  require 0 <= field < @body_size(@id_of(target))
+  require 0 <= field < @field_count(@id_of(target))
 
   @with_model(@model.with_field(@id_of(target), field, @value_of(word)))
 }

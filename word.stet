@@ -177,3 +177,11 @@ pub spec fn only_repaired(before: [Word], after: [Word]) -> Bool {
       or value.is_in_stack() and after[at].is_in_heap() and after.get(value.address()) == after[at]
   }
 }
+
+// The words differ only from `start` to `end`, and no reference has been added or overwritten.
+pub spec fn only_bytes_differ(before: [Word], after: [Word], start: Int, end: Int) -> Bool {
+  after.size == before.size and every at, value in after {
+    value == before[at]
+      or start <= at < end and not value.is_object() and not before[at].is_object()
+  }
+}

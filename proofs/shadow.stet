@@ -2,13 +2,16 @@
 
 part of shadow
 
-// The layout depends only on how many locals each frame has, and how many fields each object has.
+// The layout depends only on how many locals each frame has, and how large each object's body is.
 proof fn same_sizes_are_laid_out(shadow: Shadow, model: Model) {
   require shadow.is_laid_out()
   require model.frames.size == shadow.model.frames.size
   require every depth, locals in model.frames { locals.size == shadow.model.frames[depth].size }
   require model.objects.size == shadow.model.objects.size
-  require every id, object in model.objects { object.fields.size == shadow.body_size(id) }
+  require every id in 0..model.objects.size {
+    shadow.with_model(model).body_size(id) == shadow.body_size(id)
+  }
+
   claim shadow.with_model(model).is_laid_out()
 }
 
@@ -39,7 +42,7 @@ pub proof fn object_joins_stack(
 
   require shadow.describes(stack, heap), agree_below(stack, after, top)
   require top + fields.size < after.size, fields.size < 1 << 32
-  require after[top].is_number(), after[top].body_size() == fields.size
+  require after[top].is_number(), not after[top].has_bytes(), after[top].body_size() == fields.size
   require every slot in top + 1..top + 1 + fields.size {
     shadow.means(after[slot], fields[slot - top - 1])
   }
@@ -58,7 +61,7 @@ pub proof fn object_joins_heap(
 
   require shadow.describes(stack, heap), agree_below(heap, after, top)
   require top + fields.size < after.size, fields.size < 1 << 32
-  require after[top].is_number(), after[top].body_size() == fields.size
+  require after[top].is_number(), not after[top].has_bytes(), after[top].body_size() == fields.size
   require every slot in top + 1..top + 1 + fields.size {
     shadow.means(after[slot], fields[slot - top - 1])
   }
@@ -89,7 +92,7 @@ pub proof fn stack_field_is_set(
 
   require shadow.describes(stack, heap), shadow.is_valid(word)
   require target.is_in_stack(), shadow.label_at(target) == :header(id)
-  require 0 <= field < shadow.body_size(id), slot < stack.size
+  require 0 <= field < shadow.field_count(id), slot < stack.size
 
   claim shadow.with_field(target, field, word).describes(stack.with_item_at(slot, word), heap)
 
@@ -109,7 +112,7 @@ pub proof fn heap_field_is_set(
 
   require shadow.describes(stack, heap), shadow.is_valid(word)
   require target.is_in_heap(), shadow.label_at(target) == :header(id)
-  require 0 <= field < shadow.body_size(id), slot < heap.size
+  require 0 <= field < shadow.field_count(id), slot < heap.size
 
   claim shadow.with_field(target, field, word).describes(stack, heap.with_item_at(slot, word))
 
