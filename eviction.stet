@@ -45,6 +45,7 @@ pub fn evict(
     // Values that are staged above the stack's top are left alone.
     invariant every slot in shadow.stack.size..stack.size { stack[slot] == (old stack)[slot] }
 
+    // What the scan has passed no longer refers to the stack.
     invariant if avoids_stack(old heap.words[..heap.top]) {
       every at in 0..scan { not heap.words[at].is_in_stack() }
     }
