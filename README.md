@@ -40,10 +40,45 @@ Objects move, so you never hold an address that could dangle. You name the runni
 
 A mistake that the interpreted program can make, such as reading a field of nil, fails with a `Fault`. A bug in the interpreter, such as naming a local that the frame doesn't have or leaving the outermost frame, is checked at run time and panics. Use a site or a global only with the Memory that made it, since that isn't checked. The stack and the heap grow as needed, so to limit a program, watch `depth()`, `stack_words()` and `heap_words()`. The last counts garbage until the next collection, though the heap often reuses its words sooner. Check a `field_count` that the program chose before you allocate, since one object can take 32 GB.
 
+## Strings and floats
+A byte object holds a fixed number of bytes, from 0 to 2^32 − 1. One of n bytes takes exactly 1 + n/7 words, rounded up, so a boxed float takes 3 and a line of 80 bytes takes 13. Its `kind` is `:bytes`, and it has no fields. In every other way it's an object, and one site may make both sorts.
+
+```stet
+import local/nursery { Memory }
+
+fn main() {
+  var memory = Memory(2)
+  (string, float) = (memory.new_site(tag: 1), memory.new_site(tag: 2))
+
+  memory.construct_bytes(0, string, "hello, ")
+  memory.construct_bytes(1, string, "world")
+  memory.join_bytes(0, string, 0, 1)
+  Console.print(memory.bytes(0).utf8_lossy())  // hello, world
+
+  memory.allocate_bytes(1, float, 8)           // A boxed float is eight bytes.
+  memory.set_float(1, 0, 1.5)
+  Console.print("{memory.float(1, 0)}")        // 1.5
+}
+```
+
+| Call | What it does |
+|-|-|
+| `allocate_bytes(into, site, size)`, `construct_bytes(into, site, bytes)` | Make one of zeros, or of the given bytes. |
+| `slice_bytes(into, site, from, start, count)`, `join_bytes(into, site, first, second)` | Make one from a range of another, or from two. It shares nothing with them, and `into` may be a source. |
+| `byte_count(object)`, `bytes(object)` | Give its size, or a copy of its bytes. |
+| `byte(object, offset)`, `set_byte(object, offset, byte)` | Read and write a byte. |
+| `float(object, offset)`, `set_float(object, offset, float)` | Read and write a 64-bit float at any offset, as eight IEEE 754 bytes, lowest first. |
+| `copy_bytes(object, offset, from, start, count)` | Copies a range into `object`. Ranges that overlap act as if the source were read whole first. |
+| `compare_bytes(a, b)` | Gives `:less`, `:equal` or `:greater`. Bytes compare from 0 to 255, and a prefix comes first. |
+
+None of these evicts anything. They fail with `:not_bytes` if a value isn't a byte object, and otherwise with `:out_of_range` or `:bad_size`, and then change nothing. Check a size that the program chose, since the largest object takes 4.9 GB. A slice, a join or a copy also holds its bytes in a host buffer until it returns.
+
 ## What's proved
 These hold with any options, for every call that doesn't panic.
 - **A Memory behaves like one in which nothing ever moves or is freed** (model.stet). Each call that writes a local, a field or a global, makes an object, or enters or leaves a frame does just what it does there. `depth`, `kind`, `number`, `is_same`, `tag` and `field_count` give that memory's answers. So an object keeps its identity and its contents through every alias, whatever evictions, collections and recycling come between, and nothing that your program can reach is lost.
 - A `load` or a `store` fails exactly when there's no such object or field. It then gives the right `Fault`, and changes nothing.
+- Byte objects are part of that memory. Each call on bytes gives its answers and makes just its change, so a byte object reads through every alias as what it was made with or what was last written there, and a write changes no other byte and no other object. No pattern of bytes is changed by an eviction, a repair, a collection or recycling, or keeps an object alive through a collection.
+- A call on bytes fails exactly when a value isn't a byte object, a range is outside its object or a new size is bad. It then gives the right `Fault`, and changes nothing.
 - The heap and the globals never point into the stack, and no frame points into a younger one. Each reference that can be reached is below the stack's top or the heap's, and points at its object's header or forwarding address.
 - After a collection, the heap has only objects that a local or a global can reach, and `heap_words()` counts just their words.
 - No call but `construct`, `leave_with`, `store` and `store_global` evicts anything. Nor does `leave_with` unless its result refers into the returning frame, `store_global` unless the value refers into a frame, or `store` unless the value refers into a frame and the object is in the heap or in an older frame.
@@ -56,14 +91,15 @@ These hold with any options, for every call that doesn't panic.
 - **That a correct interpreter never meets a panic.** The proofs rule out a wrong answer, and not a crash. Indexes, sums and the locals that you name are checked at run time wherever the compiler can't prove them safe.
 - That a frame with no escapes is freed in one step. test/returns.sh counts the work of each kind of return, which has to be no more with 20,000 objects in the frame than with none.
 - That evicting, returning and recycling don't slow down as the stack, the roots or the heap grow. test/growth.sh counts their work at two sizes.
+- That a call on bytes takes time only for the bytes involved. test/growth.sh counts that too, and test/largest.sh works at the far end of the largest object.
 - That an eviction takes no more than the escaping object and what it reaches, and that it repairs the references near the top of the stack.
 - When a site becomes pretenured or stops being so, when a collection starts, and that recycling frees anything.
 - What `counts` and `collection_count` answer, and `stack_words` and `heap_words` apart from the cases above.
 
-For the rest, generated programs run beside a plain model that says where each object should be (tests/plain.tests). They also run beside the package as it was before it was tuned (tests/untuned.tests), and every answer and measurement has to agree. nursery.tests looks inside a Memory, to test the repair of references and the recycling.
+For the rest, generated programs run beside a plain model that says where each object should be (tests/plain.tests). Those with no byte objects also run beside the package as it was before it was tuned (tests/untuned.tests), and every answer and measurement has to agree. nursery.tests looks inside a Memory, to test the repair of references and the recycling.
 
 ## Speed
-The collector marks and slides, so the heap needs no second half. It skips long-lived data whose references haven't changed, and between collections it recycles new garbage when that's cheap. The common calls are inlined into your interpreter.
+The collector marks and slides, so the heap needs no second half. It skips long-lived data whose references haven't changed, and between collections it recycles new garbage when that's cheap. The common calls are inlined into your interpreter. Once a Memory has made a byte object, `kind` has to read an object's header to tell its sort.
 
 To time it, run `stet build bench/programs.stet -o tmp/programs && tmp/programs`. These are the best of five runs on a busy 2 GHz x86-64 machine, whose times drift by up to half. Memory is the whole process's peak, including the native stack.
 
