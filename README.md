@@ -1,7 +1,7 @@
 # nursery
 Memory for a language's interpreter, in which the call stack is the nursery. An object starts in the frame that allocates it, and vanishes when that frame returns. Each store and return is checked, and an object that would outlive its frame is first evicted to a collected heap, with all that it reaches. It leaves a forwarding address, so every alias still finds it. A site whose objects keep escaping, even in bursts, learns to allocate straight in the heap, and tries frames again now and then. It can stay pretenured after its objects stop outliving their frames, since an object that's put in a pretenured one counts as escaping. An object also starts in the heap if it would take its frame past 65,536 words. Either way, it evicts whatever is put in it. Your compiler needs no escape analysis.
 
-Add it with `stet add DIR local/nursery`, where DIR is this folder. Your first `stet prove` after that also proves some of its claims, which takes about half a minute.
+Add it with `stet add DIR local/nursery`, where DIR is this folder. Your first `stet prove` after that also proves some of its claims, which takes under a minute.
 
 ```stet
 import local/nursery { Memory }
