@@ -1,7 +1,7 @@
 # Notes
 
 ## Open questions about the spec
-None.
+- **Should a tail call evict an argument that's in the frame it frees?** The ticket frees that frame "as at a return", and a return would evict it. But rule 3 says that passing an object to a callee never does, so I kept rule 3: the object goes into the callee's frame, with what it reaches in the old one. Copying a large object on every turn would be slow, so such a frame's garbage may wait for a later tail call (see below). Evicting would always free the whole frame at once, but a loop's state would go to the heap, and its site would be pretenured.
 
 ## Rules that must always hold
 1. Neither the heap nor an older frame ever points into a younger frame.
@@ -13,6 +13,8 @@ None.
 7. Bytes are never taken for references. Whatever their pattern, they keep nothing alive, and no eviction, repair, collection or recycling changes them.
 8. Through every alias, a byte object reads as what it was made with or what was last written there. A write changes no other byte and no other object.
 9. All that holds for objects holds for byte objects too.
+10. A tail call's callee gets the same values as from an ordinary call, and the older frames and the globals read as they did.
+11. A loop of tail calls runs in a bounded stack, however many turns it takes.
 
 ## Other rules
 - An object that would take its frame past 65,536 words (`frame_words`) starts in the heap, though it hasn't escaped, and evicts what's put in it. So a callee that wraps its argument in 32,768 temporaries evicts the argument.
@@ -22,7 +24,7 @@ None.
 - An eviction repairs only the top 128 words of the stack (`repair_words`). Deeper aliases use the forwarding address until the next collection repairs them.
 - A site or a global of another Memory isn't refused. It means this Memory's of the same number, and panics only if there's none.
 - An eviction also takes the objects in older frames that the escaping one reaches.
-- A frame's garbage and its evicted objects' old words stay, and count in `stack_words()`, until the frame returns. So each waiting frame may hold up to `frame_words` of them, which no collection frees.
+- A frame's garbage and its evicted objects' old words stay, and count in `stack_words()`, until the frame returns or a tail call frees it. So each waiting frame may hold up to `frame_words` of them, which no collection frees.
 - A site earns a credit for each object that it puts in a frame, up to the stack's size in words, and pays two for each that's evicted. Each time it's 32 in debt, the debt is cleared and 1,024 more of its objects start in the heap.
 - A collection is due when the heap has grown by more than `collect_after_words`, and by more than the live heap and the roots at the last one.
 - Between collections, the heap may reuse the words of new garbage. They still count in `heap_words()` and towards the next collection, and reusing them doesn't count in `collection_count()`.
@@ -32,3 +34,6 @@ None.
 - A range with a negative or a huge count is `out_of_range`, and never `bad_size`, even when it's for a new object.
 - An empty range has to be inside its object too, or at the very end.
 - A NaN reads back as a NaN, but its sign and payload aren't kept. Copying its bytes keeps them.
+- A tail call evicts nothing, starts no collection and changes no site's counts. The objects that it hands to the callee count towards the callee's `frame_words`, and are evicted if the callee returns them.
+- A tail call whose arguments reach no object in the running frame always frees all of it. Otherwise it moves the objects that they reach to just above the callee's locals, and frees the rest.
+- After a tail call has moved more than 16 words, later ones at that depth that pass the frame's objects may leave them all in place, garbage included. They move them again once the frame's growth in words and the number of those calls add up to the words that were moved, or sooner if the frame is nearly full or a callee's locals don't fit below the objects.
