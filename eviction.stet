@@ -86,13 +86,24 @@ inline fn move_out(
   claim every slot in shadow.stack.size..stack.size { stack[slot] == (old stack)[slot] }
 
   address = object.stack_address()
-  spec id = shadow.id_of(object)
   header = stack[address]
   if header.is_in_heap() { return header }
 
   sites[header.site()].note_eviction(may_pretenure)
   lowest = min(lowest, address)
-  words = stack[address..address + 1 + header.body_size()]
+  copy_to_heap(address, edit stack, edit heap, edit shadow)
+}
+
+// Copies the object at `address` to the heap's top, and returns the forwarding address that it
+// leaves.
+pub inline fn copy_to_heap(
+  address: Int,
+  edit stack: [Word],
+  edit heap: Heap,
+  edit shadow: ProofOnly<Shadow>,
+) -> Word {
+  spec id = shadows.owner(shadow.stack, address)
+  words = stack[address..address + 1 + stack[address].body_size()]
   moved = heap.add_words(words.size)
   for at, value in words { heap.words[moved + at] = value }
   proof shadows.object_is_evicted(shadow, stack, old heap.words, heap.words, address, id)

@@ -10,6 +10,7 @@ pub module
 import ./collector { Collector }
 import ./eviction
 import ./fast_path
+import ./handover
 import ./heap { Heap }
 import ./model as models { Model, Value, nils }
 import ./packing
@@ -175,6 +176,25 @@ pub inline fn Memory.enter(edit self, local_count: Size, arguments: [Local]) {
   @stack.push_frame(local_count, arguments)
   proof shadows.frame_is_pushed(@shadow, old @stack.words, @heap.words, @stack.words, locals)
   @shadow = proof_only(@shadow.with_frame(locals))
+}
+
+// Makes a tail call. The callee's frame takes the place of the running one, with the locals that
+// `enter` would give it. What the arguments reach in the running frame goes into the callee's, so
+// nothing is evicted.
+pub inline fn Memory.enter_tail(edit self, local_count: Size, arguments: [Local]) {
+  require arguments.size <= local_count
+
+  @stack.stage_arguments(local_count, arguments)
+  if arguments.any(local => @stack.local(local).is_in_stack_from(@stack.base)) {
+    @hand_over(local_count, arguments.size)
+  } else {
+    @stack.replace_frame(local_count, arguments.size)
+  }
+}
+
+// Finishes a tail call whose `staged` arguments refer into the running frame.
+fn Memory.hand_over(edit self, local_count: Size, staged: Size) {
+  handover.move_objects(edit @stack, edit @heap, local_count, staged, edit @shadow)
 }
 
 // Returns to the caller with no result. It panics in the outermost frame.

@@ -50,6 +50,22 @@ pub inline fn Stack.push_frame(edit self, local_count: Size, arguments: [Int]) {
   (@base, @local_count, @top) = (@top, local_count, @top + local_count)
 }
 
+// Copies a tail call's arguments to just above the top, since the callee's locals will overwrite
+// the ones that they come from.
+pub inline fn Stack.stage_arguments(edit self, local_count: Size, arguments: [Int]) {
+  require arguments.size <= local_count
+
+  fast_path.needs(@top + local_count <= @words.size) catch _ { @make_room(local_count) }
+  @write_values(@top, arguments.size, arguments)
+}
+
+// Frees the running frame, and starts one in its place whose first locals are the `staged` words.
+pub inline fn Stack.replace_frame(edit self, local_count: Size, staged: Size) {
+  for at in 0..staged { @words[@base + at] = @words[@top + at] }
+  for at in staged..local_count { @words[@base + at] = nil }
+  (@local_count, @top) = (local_count, @base + local_count)
+}
+
 // Copies locals to where they'd be as the fields of the running frame's next object.
 pub inline fn Stack.stage(edit self, locals: [Int]) {
   @make_room(1 + locals.size)

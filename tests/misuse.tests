@@ -7,6 +7,9 @@ type Mistake =
   | local_past_the_end
   | bad_argument
   | extra_argument
+  | bad_tail_argument
+  | negative_tail_argument
+  | extra_tail_argument
   | outermost_return
 
 // The frame has a caller below it and an object above its local, so a wrong local is still a word
@@ -20,6 +23,9 @@ fn make(mistake: Mistake) -> Size {
     :local_past_the_end => memory.set_nil(1)
     :bad_argument => memory.enter(1, [1])
     :extra_argument => memory.enter(memory.depth(), [0, 0])
+    :bad_tail_argument => memory.enter_tail(2, [1])
+    :negative_tail_argument => memory.enter_tail(1, [-1])
+    :extra_tail_argument => memory.enter_tail(memory.depth(), [0, 0])
     :outermost_return => memory.leave()
   }
 
