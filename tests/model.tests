@@ -1,6 +1,6 @@
 // Runs generated programs on a Memory and on the plain model, and compares them after each step.
 
-import nursery { Comparison, Global, Memory, Options, Site }
+import nursery { Comparison, Counts, Global, Memory, Options, Site }
 import random
 import ./plain { Model, Object, Refusal, Value }
 
@@ -11,6 +11,7 @@ const global_count = 2
 
 type Local = Int where 0 <= it < local_count
 type Locals = List<Local> where it.size <= local_count
+type ExtraLocals = Int where 0 <= it <= 3
 type SiteNumber = Int where 0 <= it < site_count
 type GlobalNumber = Int where 0 <= it < global_count
 type Field = Int where -1 <= it <= 3
@@ -18,6 +19,7 @@ type FieldCount = Int where 0 <= it <= 3
 
 type Step =
   | enter(Locals)
+  | enter_tail(Locals, ExtraLocals)
   | leave
   | leave_with(Local, Local)
   | set_nil(Local)
@@ -75,6 +77,7 @@ fn Pair.run(edit self, step: Step) {
       @model.frames.push(@values(arguments) + nils(local_count - arguments.size))
       @frame_sizes.push(local_count)
     }
+    :enter_tail(arguments, extra) => @enter_tail(local_count + extra, arguments)
     :leave => if @model.depth() > 0 {
       @memory.leave()
       @model.leave(:nil)
@@ -133,7 +136,7 @@ fn Pair.run(edit self, step: Step) {
     }
     :collect => {
       @memory.collect()
-      expect @memory.heap_words() == @model.live_heap_words()
+      expect @memory.heap_words() == @model.live_words(plain.heap)
     }
     :bytes(byte_step) => {
       expected = @run_in_model(byte_step) catch refusal { Answer.refused(refusal.name) }
@@ -145,6 +148,19 @@ fn Pair.run(edit self, step: Step) {
   }
 
   @compare()
+}
+
+fn Pair.enter_tail(edit self, count: Size, arguments: [Local]) {
+  before = @measurements()
+  @memory.enter_tail(count, arguments)
+  expect @measurements() == before
+
+  @model.enter_tail(@values(arguments) + nils(count - arguments.size))
+  @frame_sizes[@model.depth()] = count + @model.live_words(@model.depth())
+}
+
+fn Pair.measurements(self) -> (List<Counts>, Int, Int) {
+  (@sites.map(site => @memory.counts(site)), @memory.heap_words(), @memory.collection_count())
 }
 
 fn name_of(fault: nursery.Fault) -> Str {
@@ -237,6 +253,10 @@ fn Pair.field_owner(self, object: Local, field: Int) -> Int? {
 // frame with a local for each reference that it finds.
 fn Pair.compare(self) {
   expect @memory.depth() == @model.depth() and @memory.stack_words() == @frame_sizes.sum()
+  for extra in local_count..@model.frames[@model.depth()].size {
+    expect @memory.kind(extra) == :nil
+  }
+
   var memory = copy @memory, expected = @values([0, 1, 2, 3]) + @model.globals
   memory.enter(expected.size + @model.objects.sum(object => object.fields.size), [0, 1, 2, 3])
   for at, global in @globals { memory.load_global(local_count + at, global) }
@@ -360,6 +380,23 @@ test "a program with both sorts of object agrees with the model" (seed: u64, is_
       pair.run(:bytes(:allocate(0, 0, 35_000)))
       pair.run(:leave)
     }
+  }
+
+  pair.unwind()
+}
+
+// Tail calls are common, and returns are rare, so a frame's objects are handed on many times.
+test "a program with tail calls agrees with the model" (seed: u64, is_tight: Bool) {
+  set_time_limit(120s)
+  var rng = random.new(seed), pair = Pair(if is_tight { tight } else { Options {} })
+  for _ in 0..400 {
+    locals: List<Local> = List.filled_by(local_count, _ => rng.below(local_count))
+    pair.run(match rng.below(10) {
+      0..=1 => :enter_tail(copy locals[..max(rng.below(5), rng.below(5))], rng.below(4))
+      2..=4 => :construct(locals[0], rng.below(site_count), locals)
+      5 => :bytes(random_byte_step(edit rng))
+      else => random_step(edit rng)
+    })
   }
 
   pair.unwind()

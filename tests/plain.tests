@@ -62,6 +62,9 @@ pub fn Model.leave(edit self, result: Value) {
   @frames.pop()
 }
 
+// The callee takes over the running frame's depth, and so any object there that it can reach.
+pub fn Model.enter_tail(edit self, take locals: List<Value>) { @frames[@frames.size - 1] = locals }
+
 // Evicts objects until nothing points into a younger frame.
 pub fn Model.settle(edit self) {
   for global in copy @globals { _ = @evict_if_younger(global, heap) }
@@ -83,15 +86,16 @@ fn Model.evict_if_younger(edit self, value: Value, holder: Int) -> Bool {
   true
 }
 
-// The size of the heap objects that a local or a global can reach, with a header for each.
-pub fn Model.live_heap_words(self) -> Int {
+// The size of a frame's or the heap's objects that a local or a global can reach, with a header for
+// each.
+pub fn Model.live_words(self, home: Int) -> Int {
   var pending = @frames.flatten() + @globals, seen = Set<Int>(), words = 0
   while pending.pop() is some(value) {
     :object(id) = value else continue
     if seen.has(id) { continue }
     seen.add(id)
     pending.extend(@objects[id].fields)
-    if @objects[id].home == heap { words += @objects[id].words() }
+    if @objects[id].home == home { words += @objects[id].words() }
   }
 
   words
