@@ -13,6 +13,7 @@ import ./fast_path
 import ./handover
 import ./heap { Heap }
 import ./model as models { Model, Value, nils }
+import ./pacing { Pacing }
 import ./packing
 import ./shadow as shadows { Shadow }
 import ./sites { SiteRecord }
@@ -95,6 +96,7 @@ pub type Memory {
   sites: List<SiteRecord> = [],
   collector: Collector = Collector.new(),
   collections: Int = 0,
+  pacing: Pacing = Pacing.new(),
 
   // Until this is set, `kind` needn't look at an object's header, which may be a cache miss.
   has_made_bytes: Bool = false,
@@ -194,7 +196,16 @@ pub inline fn Memory.enter_tail(edit self, local_count: Size, arguments: [Local]
 
 // Finishes a tail call whose `staged` arguments refer into the running frame.
 fn Memory.hand_over(edit self, local_count: Size, staged: Size) {
+  if @pacing.allows_stay(@stack.depth, @stack.top - @stack.base)
+      and @stack.has_room_for(local_count)
+      and @stack.has_staged_own_object(staged) {
+    @stack.replace_locals(local_count, staged)
+    return
+  }
+
   handover.move_objects(edit @stack, edit @heap, local_count, staged, edit @shadow)
+  size = @stack.top - @stack.base
+  @pacing.note_move(@stack.depth, size - local_count, size, room: @options.frame_words - size)
 }
 
 // Returns to the caller with no result. It panics in the outermost frame.

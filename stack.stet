@@ -1,5 +1,6 @@
 // The simulated call stack. Each frame has its locals first, and then the objects that it has
-// allocated. Only the running frame grows, so a younger frame is always at higher addresses.
+// allocated or been handed by a tail call, which may leave spare nils between the two. Only the
+// running frame grows, so a younger frame is always at higher addresses.
 
 import ./fast_path
 import ./word { Word, agree_below, nil, only_forwarded, only_repaired }
@@ -61,9 +62,33 @@ pub inline fn Stack.stage_arguments(edit self, local_count: Size, arguments: [In
 
 // Frees the running frame, and starts one in its place whose first locals are the `staged` words.
 pub inline fn Stack.replace_frame(edit self, local_count: Size, staged: Size) {
-  for at in 0..staged { @words[@base + at] = @words[@top + at] }
-  for at in staged..local_count { @words[@base + at] = nil }
+  @unstage(local_count, staged)
   (@local_count, @top) = (local_count, @base + local_count)
+}
+
+// Like `replace_frame`, but the objects stay. Any old locals that are left over become spare nils.
+pub inline fn Stack.replace_locals(edit self, local_count: Size, staged: Size) {
+  @unstage(max(local_count, @local_count), staged)
+  @local_count = local_count
+}
+
+// Writes `count` words at the frame's base: the staged ones, and then nils.
+inline fn Stack.unstage(edit self, count: Size, staged: Size) {
+  for at in 0..staged { @words[@base + at] = @words[@top + at] }
+  for at in staged..count { @words[@base + at] = nil }
+}
+
+// Whether this many locals fit below the running frame's objects. An object never begins with a
+// nil.
+pub inline fn Stack.has_room_for(self, local_count: Size) -> Bool {
+  local_count <= @local_count
+    or @base + local_count <= @top
+      and @words[@base + @local_count..@base + local_count].all(value => value == nil)
+}
+
+// Whether a staged word leads to an object that's still in the running frame.
+pub inline fn Stack.has_staged_own_object(self, staged: Size) -> Bool {
+  @words[@top..@top + staged].any(value => @resolve(value).is_in_stack_from(@base))
 }
 
 // Copies locals to where they'd be as the fields of the running frame's next object.

@@ -58,6 +58,9 @@ type Pair {
   globals: List<Global>,
   frame_words: Int,
   frame_sizes: List<Int> = [local_count],
+
+  // For each depth, the size of the last objects that a tail call moved there.
+  moved: Map<Int, Int> = Map(),
 }
 
 fn Pair.new(options: Options) -> Pair {
@@ -156,7 +159,13 @@ fn Pair.enter_tail(edit self, count: Size, arguments: [Local]) {
   expect @measurements() == before
 
   @model.enter_tail(@values(arguments) + nils(count - arguments.size))
-  @frame_sizes[@model.depth()] = count + @model.live_words(@model.depth())
+  depth = @model.depth()
+  (handed, moved) = (@model.live_words(depth), @moved.get(depth) else 0)
+
+  // After a large move the frame may stay as it is. tail_calls.tests checks for how long.
+  if handed > 0 and moved > 16 and @memory.stack_words() == @frame_sizes.sum() { return }
+  @frame_sizes[depth] = count + handed
+  if handed > 0 { @moved[depth] = handed }
 }
 
 fn Pair.measurements(self) -> (List<Counts>, Int, Int) {

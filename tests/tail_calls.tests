@@ -130,3 +130,104 @@ test "an argument outlives the forwarding address that it went through" {
   memory.load_global(2, global)
   expect memory.is_same(0, 2) and memory.is_same(1, 2)
 }
+
+// The running frame has a table of 1,000 words in local 0, which a tail call has just moved.
+fn passing_a_table(local_count: Size, options: Options = Options {}) -> Memory {
+  var memory = Memory(2, options)
+  memory.enter(1, [])
+  memory.allocate(0, memory.new_site(), 999)
+  memory.enter_tail(local_count, [0])
+  memory
+}
+
+test "a large object stays in place until the garbage has paid for moving it" {
+  var memory = passing_a_table(2)
+  site = memory.new_site()
+  for turn in 1..=1000 {
+    memory.allocate(1, site, 2)
+    memory.enter_tail(2, [0])
+    expect memory.stack_words() == 1004 + 3 * (turn % 250)
+  }
+}
+
+test "a large object that's dropped is freed in the end, though nothing more is allocated" {
+  var memory = passing_a_table(2)
+  memory.allocate(1, memory.new_site(), 2)
+  memory.enter_tail(1, [1])
+  expect memory.stack_words() == 1007
+  for _ in 0..1000 { memory.enter_tail(1, [0]) }
+  expect memory.stack_words() == 6
+}
+
+test "locals shrink and grow below objects that stay, and push them up when they don't fit" {
+  var memory = passing_a_table(4)
+  site = memory.new_site()
+  memory.construct(3, site, [0])
+  for local_count in [1, 4, 2, 3] {
+    memory.enter_tail(local_count, [0])
+    for local in 1..local_count { expect memory.kind(local) == :nil }
+    expect memory.stack_words() == 1008
+  }
+
+  memory.enter_tail(5, [0])
+  expect memory.stack_words() == 1007 and memory.field_count(0) == 999
+}
+
+test "garbage that stays in the frame keeps nothing alive" {
+  var memory = passing_a_table(3)
+  (site, global) = (memory.new_site(), memory.new_global())
+  memory.allocate(2, site, 2)
+  memory.store_global(global, 2)
+  memory.store_global(global, 1)
+  memory.construct(1, site, [2])
+  memory.enter_tail(1, [0])
+  memory.collect()
+  expect memory.stack_words() == 1010 and memory.heap_words() == 0
+}
+
+test "the whole frame is freed once its objects aren't passed, or have been evicted" {
+  var memory = passing_a_table(2, Options { repair_words: 0 })
+  passed = each(0, 1)
+  if passed == 0 { memory.store_global(memory.new_global(), 0) }
+  memory.enter_tail(1, [passed])
+  expect memory.stack_words() == 3
+}
+
+test "a new frame doesn't pay for a large move in the one before it" {
+  var memory = passing_a_table(2)
+  site = memory.new_site()
+  memory.leave()
+  memory.enter(1, [])
+  for _ in 0..100 { memory.allocate(0, site, 2) }
+  memory.enter_tail(1, [0])
+  expect memory.stack_words() == 6
+}
+
+test "garbage beside a table that takes most of the frame doesn't fill it" {
+  var memory = passing_a_table(2, Options { frame_words: 1150 })
+  site = memory.new_site()
+  for _ in 0..2000 {
+    memory.construct(1, site, [0, 0])
+    memory.enter_tail(2, [0])
+  }
+
+  expect memory.counts(site) == Counts { in_frame: 2000 } and memory.location(0) == :frame(1)
+}
+
+test "a loop that builds a list runs in a bounded stack, since the list outgrows the frame" {
+  var memory = Memory(2, Options { frame_words: 500, pretenure: each(false, true) })
+  site = memory.new_site()
+  memory.enter(2, [])
+  for number in 0..5000 {
+    memory.set_number(1, number)
+    memory.construct(0, site, [1, 0])
+    expect memory.stack_words() <= 2 + 500
+    memory.enter_tail(2, [0])
+  }
+
+  for number in reverse 0..5000 {
+    memory.load(1, 0, 0)
+    expect memory.number(1) == number
+    memory.load(0, 0, 1)
+  }
+}
