@@ -11,6 +11,8 @@ pub type Load =
   | many_frames
   | byte_accesses
   | long_strings
+  | tail_table
+  | tail_list
 
 pub fn run(load: Load, size: Size) -> Size {
   // With no collections, what's left to look at the heap and its roots is the recycling.
@@ -20,6 +22,8 @@ pub fn run(load: Load, size: Size) -> Size {
     :deep_escapes => return deep_escapes(size)
     :byte_accesses => return byte_accesses(size)
     :long_strings => return long_strings(size)
+    :tail_table => return tail_table(size)
+    :tail_list => return tail_list(size)
     :live_list => for _ in 0..size { memory.construct(0, site, [0]) }
     :many_globals => for _ in 0..size { _ = memory.new_global() }
     :many_locals => memory.enter(2 + size, [])
@@ -80,4 +84,29 @@ fn long_strings(size: Size) -> Size {
   memory.slice_bytes(1, site, 0, 1, size)
   _ = memory.compare_bytes(0, 1)
   memory.bytes(1).size
+}
+
+// Each tail call passes a table that's in its frame, to callees with different numbers of locals.
+fn tail_table(size: Size) -> Size {
+  var memory = Memory(2, Options { frame_words: 2 * size })
+  site = memory.new_site()
+  memory.allocate(0, site, size)
+  for turn in 0..size {
+    memory.allocate(1, site, 2)
+    memory.enter_tail(2 + turn % 3, [0, 1])
+  }
+
+  memory.stack_words()
+}
+
+// Each tail call passes a longer list, all of which stays in the frame.
+fn tail_list(size: Size) -> Size {
+  var memory = Memory(1, Options { frame_words: 1 << 56 })
+  site = memory.new_site()
+  for _ in 0..size {
+    memory.construct(0, site, [0])
+    memory.enter_tail(1, [0])
+  }
+
+  memory.stack_words()
 }

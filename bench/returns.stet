@@ -2,7 +2,15 @@
 
 import nursery { Memory }
 
-pub type Ending = stay | leave | with_nil | with_number | with_older_object | with_heap_object
+pub type Ending =
+  | stay
+  | leave
+  | with_nil
+  | with_number
+  | with_older_object
+  | with_heap_object
+  | tail_call
+  | tail_call_with_own_object
 
 // Fills a frame with objects, and ends the call in a way that lets none of them escape.
 pub fn call(object_count: Size, ending: Ending) -> Size {
@@ -23,6 +31,11 @@ pub fn call(object_count: Size, ending: Ending) -> Size {
     :with_number => memory.leave_with(0, number)
     :with_older_object => memory.leave_with(0, older_object)
     :with_heap_object => memory.leave_with(0, heap_object)
+    :tail_call => memory.enter_tail(4, [older_object, heap_object, number, nil])
+    :tail_call_with_own_object => {
+      memory.construct(newest, site, [number, older_object])
+      memory.enter_tail(2, [newest, older_object])
+    }
   }
 
   memory.stack_words()

@@ -1,7 +1,7 @@
 #!/bin/sh
-# Evicting, returning and recycling don't slow down as the stack, the roots or the heap grow, and a
-# call on bytes takes time only for those it involves: a load of four times the size does at most
-# five times the work, as Stet counts it.
+# Evicting, returning and recycling don't slow down as the stack, the roots or the heap grow, nor
+# tail calls as their arguments do, and a call on bytes takes time only for those it involves: a
+# load of four times the size does at most five times the work, as Stet counts it.
 set -e
 
 work() {
@@ -10,7 +10,8 @@ work() {
     { echo "$1 didn't finish at size $2" >&2; exit 1; }
 }
 
-for load in deep_escapes live_list many_globals many_locals many_frames byte_accesses long_strings; do
+for load in deep_escapes live_list many_globals many_locals many_frames byte_accesses long_strings \
+  tail_table tail_list; do
   small=$(work $load 100000)
   large=$(work $load 400000)
   if [ "$large" -le $((2 * small)) ] || [ "$large" -gt $((5 * small)) ]; then

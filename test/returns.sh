@@ -1,6 +1,6 @@
 #!/bin/sh
-# A frame with no escapes is freed in one step: its return does no more work with 20,000 objects
-# than with none. Stet counts the work, so the answer is the same on any machine.
+# A frame with no escapes is freed in one step: its return or its tail call does no more work with
+# 20,000 dead objects than with none. Stet counts the work, so the answer is the same on any machine.
 set -e
 
 work() {
@@ -12,7 +12,8 @@ empty_frame=$(work 0 stay)
 full_frame=$(work 20000 stay)
 [ "$full_frame" -gt $((empty_frame + 20000)) ] || { echo "the work isn't being counted"; exit 1; }
 
-for ending in leave with_nil with_number with_older_object with_heap_object; do
+for ending in leave with_nil with_number with_older_object with_heap_object \
+  tail_call tail_call_with_own_object; do
   empty=$(work 0 $ending)
   full=$(work 20000 $ending)
   if [ $((full - full_frame)) -gt $((empty - empty_frame)) ]; then
