@@ -102,6 +102,9 @@ pub inline fn copy_to_heap(
   edit heap: Heap,
   edit shadow: ProofOnly<Shadow>,
 ) -> Word {
+  proved require shadow.describes(stack, heap.words) and shadow.heap.size == heap.top
+  proved require shadows.has_header(shadow.stack, address)
+
   spec id = shadows.owner(shadow.stack, address)
   words = stack[address..address + 1 + stack[address].body_size()]
   moved = heap.add_words(words.size)

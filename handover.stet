@@ -3,9 +3,10 @@
 
 import ./eviction
 import ./heap { Heap }
-import ./shadow { Shadow }
-import ./stack { Stack }
-import ./word { Word }
+import ./model { Value }
+import ./shadow as shadows { Shadow, is_lowered }
+import ./stack { Stack, points_below }
+import ./word { Word, agree_below }
 
 // Replaces the running frame with the callee's, whose `staged` arguments are above the top. The
 // objects that they reach in the frame go just above the new locals. It never looks at the others.
@@ -16,12 +17,34 @@ pub fn move_objects(
   edit heap: Heap,
   local_count: Size,
   staged: Size,
+  locals: ProofOnly<[Value]>,
   edit shadow: ProofOnly<Shadow>,
 ) {
+  proved require shadow.describes(stack.words, heap.words) and shadow.has_frames_of(stack)
+  proved require shadow.heap.size == heap.top and word.avoids_stack(heap.words[..heap.top])
+  proved require points_below(stack.words, stack.base)
+  proved require locals.size == local_count
+    and shadow.has_staged_locals(stack.words, staged, locals)
+  claim shadow.describes(stack.words, heap.words) and shadow.has_frames_of(stack)
+  claim shadow.model == (old shadow).model.with_tail_frame(locals)
+  claim shadow.heap == old shadow.heap and shadow.has_evicted_nothing_since(old shadow)
+  claim stack.has_older_frames_of(old stack) and points_below(stack.words, stack.top)
+  claim heap.is_grown_from(old heap)
+    and (heap.top, heap.recycled) == (old heap.top, old heap.recycled)
+
   start = heap.top
-  lift_reached(edit stack.words, stack.base, stack.top, staged, edit heap, edit shadow)
+  proof shadows.references_are_in_use(shadow, stack.words, heap.words)
+  lift_reached(edit stack.words, stack.base, stack.top, staged, edit heap, locals, edit shadow)
+
+  spec lifted = stack.words
   stack.replace_frame(local_count, staged)
-  lower_into_frame(edit stack, heap.words[start..heap.top], start)
+  proof shadows.frame_is_replaced(shadow, lifted, heap.words, stack.words, stack.base, locals)
+  shadow = proof_only(shadow.with_replaced_frame(locals))
+
+  spec replaced = stack.words
+  lower_into_frame(edit stack, heap.words[..heap.top], start)
+  proof shadows.objects_are_lowered(shadow, replaced, heap.words, stack.words, start)
+  shadow = proof_only(shadow.with_lowered(start))
   heap.top = start
 }
 
@@ -32,37 +55,98 @@ inline fn lift_reached(
   top: Size,
   staged: Size,
   edit heap: Heap,
+  locals: ProofOnly<[Value]>,
   edit shadow: ProofOnly<Shadow>,
 ) {
+  proved require shadow.describes(stack, heap.words) and shadow.heap.size == heap.top
+  proved require base <= top
+    and top == shadow.stack.size
+    and shadow.has_staged_locals(stack, staged, locals)
+  claim shadow.describes(stack, heap.words) and shadow.heap.size == heap.top
+  claim shadow.has_lifted_since(old shadow) and shadow.has_staged_locals(stack, staged, locals)
+  claim heap.is_grown_from(old heap) and heap.recycled == old heap.recycled
+  claim agree_below(old stack, stack, base)
+
+  // Nothing that the callee gets refers into the frame any more.
+  claim every slot in top..top + staged { not stack[slot].is_in_stack_from(base) }
+  claim every at in old heap.top..heap.top { not heap.words[at].is_in_stack_from(base) }
+
   var scan = heap.top
   for slot in top..top + staged {
-    stack[slot] = lift(stack[slot], edit stack, base, edit heap, edit shadow)
+    invariant shadow.describes(stack, heap.words) and shadow.heap.size == heap.top
+    invariant shadow.has_lifted_since(old shadow)
+      and shadow.has_staged_locals(stack, staged, locals)
+    invariant heap.is_grown_from(old heap) and agree_below(old stack, stack, base)
+    invariant every done in top..slot { not stack[done].is_in_stack_from(base) }
+
+    value = stack[slot]
+    if value.is_in_stack_from(base) {
+      spec before = shadow
+      moved = lift(value, edit stack, edit heap, edit shadow)
+      proof shadows.lifts_add_up(old shadow, before, shadow)
+      stack[slot] = moved
+    }
   }
 
   while scan < heap.top {
-    value = lift(heap.words[scan], edit stack, base, edit heap, edit shadow)
-    heap.words[scan] = value
+    invariant shadow.describes(stack, heap.words) and shadow.heap.size == heap.top
+    invariant shadow.has_lifted_since(old shadow)
+      and shadow.has_staged_locals(stack, staged, locals)
+    invariant heap.is_grown_from(old heap) and agree_below(old stack, stack, base)
+    invariant every slot in top..top + staged { not stack[slot].is_in_stack_from(base) }
+    invariant old heap.top <= scan
+      and every at in old heap.top..scan { not heap.words[at].is_in_stack_from(base) }
+    decreases (stack.count(value => not value.is_in_heap()), heap.top - scan)
+
+    value = heap.words[scan]
+    if value.is_in_stack_from(base) {
+      spec before = shadow
+      moved = lift(value, edit stack, edit heap, edit shadow)
+      proof shadows.lifts_add_up(old shadow, before, shadow)
+      proof shadows.heap_field_is_redirected(shadow, stack, heap.words, scan, moved)
+      heap.words[scan] = moved
+    }
+
     scan += 1
   }
 }
 
-// Returns the value in a form that doesn't refer into the frame at `base`.
+// Copies one object to the heap, unless it's there already, and returns its forwarding address.
 inline fn lift(
-  value: Word,
+  object: Word,
   edit stack: [Word],
-  base: Size,
   edit heap: Heap,
   edit shadow: ProofOnly<Shadow>,
 ) -> Word {
-  if not value.is_in_stack_from(base) { return value }
-  header = stack[value.stack_address()]
-  if header.is_in_heap() { return header }
-  eviction.copy_to_heap(value.stack_address(), edit stack, edit heap, edit shadow)
+  proved require shadow.describes(stack, heap.words) and shadow.heap.size == heap.top
+  proved require object.is_in_stack() and shadow.is_valid(object)
+  claim shadow.describes(stack, heap.words) and shadow.heap.size == heap.top
+  claim shadow.has_lifted_since(old shadow)
+  claim result.is_in_heap() and shadow.means(result, (old shadow).value_of(object))
+  claim heap.is_grown_from(old heap) and heap.recycled == old heap.recycled
+  claim stack == (old stack).with_item_at(object.address(), result)
+
+  address = object.stack_address()
+  if stack[address].is_in_heap() { return stack[address] }
+  proof shadows.object_is_lifted(shadow, stack, heap.words, address, shadow.id_of(object))
+  eviction.copy_to_heap(address, edit stack, edit heap, edit shadow)
 }
 
-// Adds the objects that were lifted to `start` to a frame that has only its locals.
-inline fn lower_into_frame(edit stack: Stack, lifted: [Word], start: Size) {
-  (base, top) = (stack.base, stack.top)
+// Adds the heap's objects from `start` on to a frame that has only its locals.
+inline fn lower_into_frame(edit stack: Stack, heap: [Word], start: Size) {
+  spec old_top = old stack.top
+
+  claim stack.has_older_frames_of(old stack) and stack.local_count == old stack.local_count
+  claim stack.top == old_top + heap.size - start
+  claim every slot in stack.base..old_top {
+    is_lowered((old stack.words)[slot], stack.words[slot], start, old_top)
+  }
+
+  claim every slot in old_top..stack.top {
+    is_lowered(heap[slot - old_top + start], stack.words[slot], start, old_top)
+  }
+
+  (base, top, lifted) = (stack.base, stack.top, heap[start..])
   if top + lifted.size > stack.words.size { word.grow(edit stack.words, top + lifted.size) }
   for slot in base..top { stack.words[slot] = lowered(stack.words[slot], start, top) }
   for at, value in lifted { stack.words[top + at] = lowered(value, start, top) }
@@ -71,6 +155,8 @@ inline fn lower_into_frame(edit stack: Stack, lifted: [Word], start: Size) {
 
 // What a word becomes when the heap's objects from `start` on move to the stack at `destination`.
 inline fn lowered(value: Word, start: Size, destination: Size) -> Word {
+  claim is_lowered(value, result, start, destination)
+
   if value.is_in_heap() and value.heap_address() >= start {
     Word.in_stack(value.heap_address() - start + destination)
   } else {

@@ -190,3 +190,10 @@ pub spec fn Model.without_frame(self) -> Model {
 
   Model { ..self, frames: @frames[..@depth()] }
 }
+
+// The running frame is over, and one with these locals takes its place.
+pub spec fn Model.with_tail_frame(self, locals: [Value]) -> Model {
+  require @frames.size > 0
+
+  Model { ..self, frames: @frames.with_item_at(@depth(), locals) }
+}

@@ -184,26 +184,77 @@ pub inline fn Memory.enter(edit self, local_count: Size, arguments: [Local]) {
 // `enter` would give it. What the arguments reach in the running frame goes into the callee's, so
 // nothing is evicted.
 pub inline fn Memory.enter_tail(edit self, local_count: Size, arguments: [Local]) {
-  require arguments.size <= local_count
+  spec before = (old self).model()
+  spec locals = before.values(arguments, local_count)
 
-  @stack.stage_arguments(local_count, arguments)
+  require arguments.size <= local_count
+  claim terminates
+  claim @model() == before.with_tail_frame(locals) and @has_only_replaced_frame(old self)
+
+  // The whole frame is freed, unless an argument refers into it.
+  claim if every local in arguments {
+    not (old @stack).local(local).is_in_stack_from(@stack.base)
+  } {
+    @stack_words() == @stack.base + local_count
+  }
+
+  @stage_arguments(local_count, arguments)
   if arguments.any(local => @stack.local(local).is_in_stack_from(@stack.base)) {
-    @hand_over(local_count, arguments.size)
+    @hand_over(local_count, arguments.size, proof_only(locals))
   } else {
+    spec staged = @stack.words
     @stack.replace_frame(local_count, arguments.size)
+    proof shadows.frame_is_replaced(@shadow, staged, @heap.words, @stack.words, @stack.base, locals)
+    @shadow = proof_only(@shadow.with_replaced_frame(locals))
   }
 }
 
+// The older frames, the heap and the sites are as they were, and nothing has been evicted.
+spec fn Memory.has_only_replaced_frame(self, before: Memory) -> Bool {
+  @stack.has_older_frames_of(before.stack)
+    and (@heap.top, @heap.recycled) == (before.heap.top, before.heap.recycled)
+    and @collections == before.collections
+    and identical(@sites, before.sites)
+    and @shadow.has_evicted_nothing_since(before.shadow)
+}
+
+inline fn Memory.stage_arguments(edit self, local_count: Size, arguments: [Local]) {
+  require arguments.size <= local_count
+  claim identical(self, Memory { ..old self, stack: @stack })
+  claim @stack.has_older_frames_of(old @stack) and @stack.top == old @stack.top
+  claim @stack.local_count == old @stack.local_count
+    and word.agree_below(old @stack.words, @stack.words, @stack.top)
+  claim @shadow.has_staged_locals(
+    @stack.words,
+    arguments.size,
+    @model().values(arguments, local_count),
+  )
+  claim every at, local in arguments {
+    0 <= local < @stack.local_count and @stack.words[@stack.top + at] == @stack.local(local)
+  }
+
+  proof shadows.locals_mean_their_values(@shadow, @stack.words, @heap.words)
+  @stack.stage_arguments(local_count, arguments)
+}
+
 // Finishes a tail call whose `staged` arguments refer into the running frame.
-fn Memory.hand_over(edit self, local_count: Size, staged: Size) {
+fn Memory.hand_over(edit self, local_count: Size, staged: Size, locals: ProofOnly<[Value]>) {
+  proved require locals.size == local_count
+    and @shadow.has_staged_locals(@stack.words, staged, locals)
+  claim terminates
+  claim @model() == (old self).model().with_tail_frame(locals)
+    and @has_only_replaced_frame(old self)
+
   if @pacing.allows_stay(@stack.depth, @stack.top - @stack.base)
       and @stack.has_room_for(local_count)
       and @stack.has_staged_own_object(staged) {
     @stack.replace_locals(local_count, staged)
+    proof shadows.locals_are_replaced(@shadow, old @stack.words, @heap.words, @stack.words, locals)
+    @shadow = proof_only(@shadow.with_replaced_locals(locals))
     return
   }
 
-  handover.move_objects(edit @stack, edit @heap, local_count, staged, edit @shadow)
+  handover.move_objects(edit @stack, edit @heap, local_count, staged, locals, edit @shadow)
   size = @stack.top - @stack.base
   @pacing.note_move(@stack.depth, size - local_count, size, room: @options.frame_words - size)
 }

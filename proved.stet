@@ -66,6 +66,32 @@ pub fn a_stored_object_outlives_its_frame(take memory: Memory, site: Site, numbe
   memory.number(1) == number
 }
 
+// An object outlives the function that made it and passed it to a tail call, and so do its aliases
+// and its contents. The callee then returns to a caller whose locals are as it left them.
+pub fn an_argument_outlives_a_tail_call(take memory: Memory, site: Site, number: Number) -> Bool {
+  claim succeeds and result
+
+  spec id = memory.model().objects.size
+  memory.set_number(0, number)
+  spec frames = memory.model().frames
+  prove memory.model().local(0) == :number(number) and memory.model().objects.size == id
+  memory.enter(2, [0])
+  prove memory.model().local(0) == :number(number) and memory.model().objects.size == id
+  prove memory.model().without_frame().frames == frames
+  memory.construct(1, site, [0])
+  prove holds(memory, 1, id, :number(number)) and memory.model().without_frame().frames == frames
+  memory.enter_tail(3, [1, 1])
+  prove holds(memory, 0, id, :number(number)) and holds(memory, 1, id, :number(number))
+  prove memory.model().without_frame().frames == frames
+  is_same = memory.is_same(0, 1)
+  memory.load(2, 0, 0)
+  prove memory.model().local(2) == :number(number)
+    and memory.model().without_frame().frames == frames
+  memory.leave_with(1, 2)
+  prove memory.model().local(0) == :number(number) and memory.model().local(1) == :number(number)
+  is_same and memory.number(0) == number and memory.number(1) == number
+}
+
 // The local holds this object, whose first field holds the value.
 spec fn holds(memory: Memory, local: Int, id: Int, value: Value) -> Bool {
   memory.model().local(local) == :object(id) and memory.model().field(local, 0) == value

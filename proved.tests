@@ -7,5 +7,6 @@ test "the laws run to their ends" (options: Options, number: Number) {
   memory.allocate(0, site, 2)
   expect aliases_survive_an_escape(memory, global, 1, number)
   expect a_stored_object_outlives_its_frame(memory, site, number)
+  expect an_argument_outlives_a_tail_call(memory, site, number)
   expect bytes_survive_an_escape(memory, site, global, [1, 2], 1, 9) == ([1, 9], [1, 2])
 }

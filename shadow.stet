@@ -10,7 +10,7 @@ import ./packing
 import ./stack { Stack }
 import ./word { Word, agree_below, bytes_per_word, nil, only_repaired, only_bytes_differ }
 
-part proofs/shadow, proofs/bytes
+part proofs/shadow, proofs/bytes, proofs/tail_calls
 
 // A frame is named by its depth, and an object by its position in the model.
 pub spec type Label =

@@ -62,18 +62,34 @@ pub inline fn Stack.stage_arguments(edit self, local_count: Size, arguments: [In
 
 // Frees the running frame, and starts one in its place whose first locals are the `staged` words.
 pub inline fn Stack.replace_frame(edit self, local_count: Size, staged: Size) {
+  proved require staged <= local_count
+
   @unstage(local_count, staged)
   (@local_count, @top) = (local_count, @base + local_count)
 }
 
 // Like `replace_frame`, but the objects stay. Any old locals that are left over become spare nils.
 pub inline fn Stack.replace_locals(edit self, local_count: Size, staged: Size) {
+  proved require staged <= local_count
+
   @unstage(max(local_count, @local_count), staged)
   @local_count = local_count
 }
 
 // Writes `count` words at the frame's base: the staged ones, and then nils.
 inline fn Stack.unstage(edit self, count: Size, staged: Size) {
+  proved require staged <= count
+  claim @words.size == old @words.size and every slot, value in @words {
+    value
+      == if @base <= slot < @base + staged {
+        (old @words)[slot - @base + @top]
+      } else if @base <= slot < @base + count {
+        nil
+      } else {
+        (old @words)[slot]
+      }
+  }
+
   for at in 0..staged { @words[@base + at] = @words[@top + at] }
   for at in staged..count { @words[@base + at] = nil }
 }
@@ -204,4 +220,11 @@ pub spec fn Stack.is_forwarded_from(self, before: Stack) -> Bool {
   (@top, @base, @local_count, @depth) == (before.top, before.base, before.local_count, before.depth)
     and @callers == before.callers
     and only_forwarded(before.words, @words)
+}
+
+// Nothing has changed below the running frame.
+pub spec fn Stack.has_older_frames_of(self, before: Stack) -> Bool {
+  (@base, @depth) == (before.base, before.depth)
+    and (every depth in 0..@depth { @callers[depth] == before.callers[depth] })
+    and agree_below(before.words, @words, @base)
 }
