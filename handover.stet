@@ -33,7 +33,6 @@ pub fn move_objects(
     and (heap.top, heap.recycled) == (old heap.top, old heap.recycled)
 
   start = heap.top
-  proof shadows.references_are_in_use(shadow, stack.words, heap.words)
   lift_reached(edit stack.words, stack.base, stack.top, staged, edit heap, locals, edit shadow)
 
   spec lifted = stack.words

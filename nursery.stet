@@ -233,7 +233,6 @@ inline fn Memory.stage_arguments(edit self, local_count: Size, arguments: [Local
     0 <= local < @stack.local_count and @stack.words[@stack.top + at] == @stack.local(local)
   }
 
-  proof shadows.locals_mean_their_values(@shadow, @stack.words, @heap.words)
   @stack.stage_arguments(local_count, arguments)
 }
 

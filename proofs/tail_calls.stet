@@ -182,20 +182,10 @@ pub spec fn is_lowered(before: Word, after: Word, start: Int, top: Int) -> Bool 
 }
 
 // No word that's in use refers to the heap from `start` on.
-pub spec fn stays_below(labels: [Label], words: [Word], end: Int, start: Int) -> Bool {
+spec fn stays_below(labels: [Label], words: [Word], end: Int, start: Int) -> Bool {
   end <= labels.size and end <= words.size and every at in 0..end {
     if labels[at] != :dead and words[at].is_in_heap() { words[at].address() < start }
   }
-}
-
-pub proof fn references_are_in_use(shadow: Shadow, stack: [Word], heap: [Word]) {
-  require shadow.describes(stack, heap)
-  claim stays_below(shadow.stack, stack, shadow.stack.size, shadow.heap.size)
-  claim every at in 0..shadow.heap.size {
-    if heap[at].is_in_heap() { heap[at].address() < shadow.heap.size }
-  }
-
-  claim is_boundary(shadow.heap, shadow.heap.size)
 }
 
 proof fn lowered_is_laid_out(shadow: Shadow, start: Int) {
