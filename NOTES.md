@@ -37,3 +37,4 @@
 - A tail call evicts nothing, starts no collection and changes no site's counts. The objects that it hands to the callee count towards the callee's `frame_words`, and are evicted if the callee returns them.
 - A tail call whose arguments reach no object in the running frame always frees all of it. Otherwise it moves the objects that they reach to just above the callee's locals, and frees the rest.
 - After a tail call has moved more than 16 words, later ones at that depth that pass the frame's objects may leave them all in place, garbage included. They move them again once the frame's growth in words and the number of those calls add up to the words that were moved, or sooner if the frame is nearly full or a callee's locals don't fit below the objects.
+- If a loop of tail calls passes objects that take more than eight ninths of `frame_words`, its garbage can fill the frame between moves, and some of its temporaries then start in the heap.

@@ -29,6 +29,7 @@ Objects move, so you never hold an address that could dangle. You name the runni
 | `Memory(local_count, options)` | Makes a memory with one frame. The `Options` in nursery.stet are for tuning, and can be left out. |
 | `new_site(tag)`, `new_global()` | Declare a place that allocates, or a global. The tag is yours, such as a class. |
 | `enter(local_count, arguments)` | Starts a call. |
+| `enter_tail(local_count, arguments)` | Makes a tail call, whose frame takes the place of the running one. |
 | `leave()`, `leave_with(into, from)` | Return, with no result or with one. |
 | `allocate(into, site, field_count)`, `construct(into, site, fields)` | Make an object of nils, or of the given locals. |
 | `load(into, object, field)`, `store(object, field, from)` | Read and write a field. |
@@ -39,6 +40,32 @@ Objects move, so you never hold an address that could dangle. You name the runni
 | `location`, `counts`, `is_pretenured`, `depth`, `stack_words`, `heap_words`, `collection_count` | Show what the memory is doing. |
 
 A mistake that the interpreted program can make, such as reading a field of nil, fails with a `Fault`. A bug in the interpreter, such as naming a local that the frame doesn't have or leaving the outermost frame, is checked at run time and panics. Use a site or a global only with the Memory that made it, since that isn't checked. The stack and the heap grow as needed, so to limit a program, watch `depth()`, `stack_words()` and `heap_words()`. The last counts garbage until the next collection, though the heap often reuses its words sooner. Check a `field_count` that the program chose before you allocate, since one object can take 32 GB.
+
+## Tail calls
+`enter_tail` takes what `enter` does, but the running function is over: its frame is freed, and the callee's starts in its place, at the same depth. So one return ends the whole chain, and a loop of tail calls runs in a bounded stack. The outermost frame may make one too.
+
+```stet
+import local/nursery { Memory }
+
+// fn add_up(count, sum) { if count == 0 { sum } else { add_up(count - 1, sum + count) } }
+fn main() {
+  (count, sum) = (0, 1)
+  var memory = Memory(2)
+  memory.set_number(count, 1_000_000)
+  memory.set_number(sum, 0)
+  memory.enter(2, [count, sum])
+  while memory.number(count) > 0 {
+    memory.set_number(sum, memory.number(sum) + memory.number(count))
+    memory.set_number(count, memory.number(count) - 1)
+    memory.enter_tail(2, [count, sum])
+  }
+
+  memory.leave_with(0, sum)
+  Console.print("{memory.number(0)}")  // 500000500000
+}
+```
+
+A tail call evicts nothing. If the arguments reach objects in the running frame, those go into the callee's, and count towards its 65,536 words. So a list that a loop builds stays in the frame until the frame is full. Moving objects takes time for each of their words, so after a move of more than 16, the next tail calls that pass the frame's objects may leave the frame's garbage for a later one to free. That keeps the average cost fixed, however large the arguments are. NOTES.md has the rule.
 
 ## Strings and floats
 A byte object holds a fixed number of bytes, from 0 to 2^32 − 1. One of n bytes takes exactly 1 + n/7 words, rounded up, so a boxed float takes 3 and a line of 80 bytes takes 13. Its `kind` is `:bytes`, and it has no fields. In every other way it's an object, and one site may make both sorts.
@@ -75,7 +102,7 @@ None of these evicts anything. They fail with `:not_bytes` if a value isn't a by
 
 ## What's proved
 These hold with any options, for every call that doesn't panic.
-- **A Memory behaves like one in which nothing ever moves or is freed** (model.stet). Each call that writes a local, a field or a global, makes an object, or enters or leaves a frame does just what it does there. `depth`, `kind`, `number`, `is_same`, `tag` and `field_count` give that memory's answers. So an object keeps its identity and its contents through every alias, whatever evictions, collections and recycling come between, and nothing that your program can reach is lost.
+- **A Memory behaves like one in which nothing ever moves or is freed** (model.stet). Each call that writes a local, a field or a global, makes an object, or enters, replaces or leaves a frame does just what it does there. `depth`, `kind`, `number`, `is_same`, `tag` and `field_count` give that memory's answers. So an object keeps its identity and its contents through every alias, whatever evictions, collections and recycling come between, and nothing that your program can reach is lost.
 - A `load` or a `store` fails exactly when there's no such object or field. It then gives the right `Fault`, and changes nothing.
 - Byte objects are part of that memory. Each call on bytes gives its answers and makes just its change, so a byte object reads through every alias as what it was made with or what was last written there, and a write changes no other byte and no other object. No pattern of bytes is changed by an eviction, a repair, a collection or recycling, or keeps an object alive through a collection.
 - A call on bytes fails exactly when a value isn't a byte object, a range is outside its object or a new size is bad. It then gives the right `Fault`, and changes nothing.
@@ -83,20 +110,22 @@ These hold with any options, for every call that doesn't panic.
 - After a collection, the heap has only objects that a local or a global can reach, and `heap_words()` counts just their words.
 - No call but `construct`, `leave_with`, `store` and `store_global` evicts anything. Nor does `leave_with` unless its result refers into the returning frame, `store_global` unless the value refers into a frame, or `store` unless the value refers into a frame and the object is in the heap or in an older frame.
 - `leave` cuts the frame off the stack, and leaves the heap, the sites and the older frames' contents as they were. It neither allocates nor frees host memory, which the compiler checks in this package's own native build, and not in yours.
+- `enter_tail` gives its callee the values that `enter` would, and leaves the older frames, the globals, the sites and `heap_words()` as they were. If no argument refers into the running frame, the stack then has just the older frames and the callee's locals.
 - An object starts in the heap if its site is pretenured or its frame has no room for it. Otherwise it starts in the running frame, and making it evicts nothing.
 - `location` names the frame that the object is in, or the heap.
 - Each call that can evict or collect comes to an end. How long it takes isn't proved.
 
 ## What's only tested
 - **That a correct interpreter never meets a panic.** The proofs rule out a wrong answer, and not a crash. Indexes, sums and the locals that you name are checked at run time wherever the compiler can't prove them safe.
-- That a frame with no escapes is freed in one step. test/returns.sh counts the work of each kind of return, which has to be no more with 20,000 objects in the frame than with none.
+- That a frame with no escapes is freed in one step. test/returns.sh counts the work of each kind of return and of a tail call, which has to be no more with 20,000 dead objects in the frame than with none.
+- That a loop of tail calls which pass their own frame's objects runs in a bounded stack, when their garbage is freed, and that they don't slow down as those objects grow. test/tail_calls.sh runs ten million turns of four loops, and test/growth.sh counts the work.
 - That evicting, returning and recycling don't slow down as the stack, the roots or the heap grow. test/growth.sh counts their work at two sizes.
 - That a call on bytes takes time only for the bytes involved. test/growth.sh counts that too, and test/largest.sh works at the far end of the largest object.
 - That an eviction takes no more than the escaping object and what it reaches, and that it repairs the references near the top of the stack.
 - When a site becomes pretenured or stops being so, when a collection starts, and that recycling frees anything.
 - What `counts` and `collection_count` answer, and `stack_words` and `heap_words` apart from the cases above.
 
-For the rest, generated programs run beside a plain model that says where each object should be (tests/plain.tests). Those with no byte objects also run beside the package as it was before it was tuned (tests/untuned.tests), and every answer and measurement has to agree. nursery.tests looks inside a Memory, to test the repair of references and the recycling.
+For the rest, generated programs run beside a plain model that says where each object should be (tests/plain.tests). Those with no byte objects or tail calls also run beside the package as it was before it was tuned (tests/untuned.tests), and every answer and measurement has to agree. nursery.tests looks inside a Memory, to test the repair of references and the recycling.
 
 ## Speed
 The collector marks and slides, so the heap needs no second half. It skips long-lived data whose references haven't changed, and between collections it recycles new garbage when that's cheap. The common calls are inlined into your interpreter. Once a Memory has made a byte object, `kind` has to read an object's header to tell its sort.
@@ -124,3 +153,13 @@ The table and the lists mostly wait for memory. bench/main.stet times other load
 | Storing small trees in a large, lasting one | 31 | 41 |
 | Storing new objects in 200,000 globals | 80 | 130 |
 | Making a new Memory for each pair | 142 | 136 |
+
+bench/tail_calls.stet times loops of ten million tail calls that each make and read a pair. These were measured on a machine that's about three times as fast as the one above.
+
+| The tail call passes | ns per turn |
+|-|-:|
+| Two numbers | 5.5 |
+| The same, by a return and a call instead | 7.3 |
+| The new pair too | 17 |
+| The pair and a table of 10,000 fields, both in the frame | 14 |
+| The pair and a list that grows on each turn | 32 |

@@ -11,9 +11,9 @@ type Loop =
   | returns
   // Passes its pair too.
   | pairs
-  // Passes a table of 10,000 fields too, which started in its frame.
+  // Passes its pair and a table of 10,000 fields, which started in its frame.
   | table
-  // Passes a list too, and adds each pair to it.
+  // Passes its pair and a list, which gains a cell on each turn.
   | list
 
 const turns = 10_000_000
