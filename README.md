@@ -102,18 +102,29 @@ None of these evicts anything. They fail with `:not_bytes` if a value isn't a by
 
 ## What's proved
 These hold with any options, for every call that doesn't panic.
-- **A Memory behaves like one in which nothing ever moves or is freed** (model.stet). Each call that writes a local, a field or a global, makes an object, or enters, replaces or leaves a frame does just what it does there. `depth`, `kind`, `number`, `is_same`, `tag` and `field_count` give that memory's answers. So an object keeps its identity and its contents through every alias, whatever evictions, collections and recycling come between, and nothing that your program can reach is lost.
-- A `load` or a `store` fails exactly when there's no such object or field. It then gives the right `Fault`, and changes nothing.
-- Byte objects are part of that memory. Each call on bytes gives its answers and makes just its change, so a byte object reads through every alias as what it was made with or what was last written there, and a write changes no other byte and no other object. No pattern of bytes is changed by an eviction, a repair, a collection or recycling, or keeps an object alive through a collection.
-- A call on bytes fails exactly when a value isn't a byte object, a range is outside its object or a new size is bad. It then gives the right `Fault`, and changes nothing.
-- The heap and the globals never point into the stack, and no frame points into a younger one. Each reference that can be reached is below the stack's top or the heap's, and points at its object's header or forwarding address.
-- After a collection, the heap has only objects that a local or a global can reach, and `heap_words()` counts just their words.
-- No call but `construct`, `leave_with`, `store` and `store_global` evicts anything. Nor does `leave_with` unless its result refers into the returning frame, `store_global` unless the value refers into a frame, or `store` unless the value refers into a frame and the object is in the heap or in an older frame.
-- `leave` cuts the frame off the stack, and leaves the heap, the sites and the older frames' contents as they were. It neither allocates nor frees host memory, which the compiler checks in this package's own native build, and not in yours.
-- `enter_tail` gives its callee the values that `enter` would, and leaves the older frames, the globals, the sites and `heap_words()` as they were. If no argument refers into the running frame, the stack then has just the older frames and the callee's locals.
-- An object starts in the heap if its site is pretenured or its frame has no room for it. Otherwise it starts in the running frame, and making it evicts nothing.
-- `location` names the frame that the object is in, or the heap.
+
+What your program sees:
+- **A Memory behaves like a plain one in which nothing ever moves or is freed** (model.stet). Each call makes the change that it would make there, and `depth`, `kind`, `number`, `is_same`, `tag` and `field_count` give the same answers. So an object keeps its identity and its contents through every alias, whatever evictions, collections and recycling come between, and nothing that your program can reach is lost.
+- So do byte objects. Through every alias, one reads as what it was made with or what was last written there, and a write changes no other byte and no other object. Bytes are never taken for references, so they keep nothing alive.
+- A `load` or a `store` fails exactly when there's no such object or field. A call on bytes fails exactly when a value isn't a byte object, a range is outside its object or a new size is bad. Either gives the right `Fault`, and changes nothing.
 - Each call that can evict or collect comes to an end. How long it takes isn't proved.
+
+Where objects are:
+- The heap and the globals never point into the stack, and no frame points into a younger one. No reference that your program can reach dangles.
+- An object starts in the heap if its site is pretenured or its frame has no room for it. The frame's garbage takes up room too. Otherwise it starts in the running frame, and making it evicts nothing.
+- `location` names the frame that the object is in, or the heap.
+- Only four calls can evict:
+  - `construct`, if its new object starts in the heap
+  - `leave_with`, if its result refers into the returning frame
+  - `store_global`, if the value refers into a frame
+  - `store`, if the value refers into a frame, and the object is in the heap or an older frame
+
+What's freed:
+- After `collect()`, the heap has only objects that a local or a global can reach, and `heap_words()` counts just their words.
+- `leave` cuts the frame off the stack, and leaves the heap, the sites and the older frames as they were. It neither allocates nor frees host memory, which the compiler checks in this package's own native build, and not in yours.
+- `enter_tail` gives its callee the values that `enter` would, and leaves the older frames, the globals, the sites and `heap_words()` as they were. It frees the whole frame if no argument refers into it. Otherwise, how much it frees is only tested.
+
+A local whose object has been evicted may still refer into the old frame, by the forwarding address, though `location` says heap. It's only tested that storing or returning such a local evicts nothing more, and that passing it in a tail call doesn't keep the frame.
 
 ## What's only tested
 - **That a correct interpreter never meets a panic.** The proofs rule out a wrong answer, and not a crash. Indexes, sums and the locals that you name are checked at run time wherever the compiler can't prove them safe.
