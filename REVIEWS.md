@@ -42,3 +42,24 @@ The ticket says that a tail call frees its frame, and NOTES.md's open question l
 3. **Garbage can fill a loop's frame below the eight ninths that NOTES.md gives.** A loop that passes a table of 54,000 fields (82% of the frame) and makes 2,000 pairs a turn starts some in the heap on its third turn, though the table and a turn's pairs fit. With 57,000 fields and 1,000 pairs that hold the table, the table is evicted on the fourth.
 
 I also tried three gaps that the owner has already settled, and each is as NOTES.md says. A global of another Memory silently overwrites this one's. A callee that wraps its argument in 32,768 temporaries evicts it. No collection frees the waiting frames' garbage, which took 480 MB at a depth of 2,000.
+
+## 2027-01-08, at 70686dc
+I found no new bug. The code hasn't changed since the review above, so its bug is still open. That one looked hardest at values and at tail calls, so I looked at the measurements, the other calls' speed, other builds and pretenuring.
+
+### What I tried
+All of it was from programs that added the package with `stet add`, apart from the demo and the benchmarks.
+- **Measurements.** 800 random programs of 20,000 steps, beside a model of the rules in README.md and NOTES.md. After every step, `location`, `counts`, `is_pretenured`, `stack_words`, `heap_words` and `collection_count` agreed exactly, as they did for 60 more programs in each of a JavaScript, a WebAssembly and a development build. Where a tail call passes its frame's objects, the model let it either free the garbage or leave it.
+- **Speed.** 6,000 random loops of 400,000 turns, each beside lists, tables, byte objects, globals, large frames or deep stacks, at four sizes from 20 to 2 million words. The slowest averaged 120 ns a call.
+- **Misuse.** 28 ways to name a local that the frame doesn't have, with -1, the ends of Int, and the first past the end after a tail call had shrunk the frame. All panicked.
+- **Large and odd uses.** Garbage beside the largest byte object, a table of 100 million fields, a string that's appended to until it has 2 MB, and a copy of a Memory in the middle of a call, which is independent of the first.
+- **Importing.** `stet prove`, `stet prove deps` and `stet release` pass in a new project. The demo, bench/programs.stet and bench/tail_calls.stet run.
+
+### For the owner to decide
+These use the default options. The first two follow from rules that the owner has settled, and I list them for their size.
+1. **One returned list can pretenure its site for 32 times its length, and other sites with it.** A loop of tail calls builds a list of 30,000 cells and returns it. Then a million calls each make a pair at another site and pass it to a callee, which wraps it in a temporary cell from the list's site. Neither outlives its frame, but 96% of the pairs are evicted or start in the heap. Without the first list, none does. After a list of a million cells that's passed down a recursion and returned, the site's next 32 million objects start in the heap.
+2. **32 escapes can pretenure a site for good.** After them, 200,000 calls each build a temporary list of 96 cells by appending. 97% of the cells start in the heap, and there are 292 collections. With lists of 100 cells, or without the 32 escapes, there are none. It took about as long either way.
+3. **A collection can double the memory of a table of references.** With 100 million fields, the process peaks at 775 MB if they're nil, and at 1,541 MB if all hold one empty object. `heap_words()` differs by 1, so a limit that watches it, as the README advises, doesn't see this.
+
+Two figures were a little off, and I wouldn't call either a bug. An importer's first `stet prove` took 71 s on four cores, where the README says under a minute. Lists of 100 cells with one in ten returned put 68% of their cells in the heap as I wrote them, where NOTES.md says 77%.
+
+A NaN's lost sign and payload, and a site of another Memory that silently gives this one's tag, are as NOTES.md says.
