@@ -231,3 +231,26 @@ test "a loop that builds a list runs in a bounded stack, since the list outgrows
     memory.load(0, 0, 1)
   }
 }
+
+type Passed = pair | fifteen_fields | ring_of_two
+
+test "a recursion keeps no dead buffer if each depth goes on with at most 16 words" {
+  (passed, words) = each((Passed.pair, 10_002), (:fifteen_fields, 36_002), (:ring_of_two, 16_002))
+  var memory = Memory(2)
+  site = memory.new_site()
+  for _ in 0..2000 {
+    memory.enter(2, [])
+    memory.allocate(0, site, 30_000)
+    memory.enter_tail(2, [0])
+    memory.allocate(0, site, if passed is :fifteen_fields { 15 } else { 2 })
+    if passed is :ring_of_two {
+      memory.construct(1, site, [0, 1])
+      memory.store(0, 0, 1)
+      memory.enter_tail(2, [0, 1])
+    } else {
+      memory.enter_tail(2, [0])
+    }
+  }
+
+  expect memory.depth() == 2000 and memory.stack_words() == words and memory.heap_words() == 0
+}
