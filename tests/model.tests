@@ -163,7 +163,7 @@ fn Pair.enter_tail(edit self, count: Size, arguments: [Local]) {
   (handed, moved) = (@model.live_words(depth), @moved.get(depth) else 0)
 
   // After a large move the frame may stay as it is. tail_calls.tests checks for how long.
-  if handed > 0 and moved > 16 and @memory.stack_words() == @frame_sizes.sum() { return }
+  if handed > 16 and moved > 16 and @memory.stack_words() == @frame_sizes.sum() { return }
   @frame_sizes[depth] = count + handed
   if handed > 0 { @moved[depth] = handed }
 }
@@ -404,6 +404,29 @@ test "a program with tail calls agrees with the model" (seed: u64, is_tight: Boo
       0..=1 => :enter_tail(copy locals[..max(rng.below(5), rng.below(5))], rng.below(4))
       2..=4 => :construct(locals[0], rng.below(site_count), locals)
       5 => :bytes(random_byte_step(edit rng))
+      else => random_step(edit rng)
+    })
+  }
+
+  pair.unwind()
+}
+
+// What's passed is as often over 16 words as under, and frames come and go at the same few depths.
+test "a program that passes large and small objects agrees with the model" (seed: u64) {
+  set_time_limit(120s)
+  var rng = random.new(seed), pair = Pair(Options { repair_words: rng.below(2) * 128 })
+  for _ in 0..300 {
+    (a, b, site) = (rng.below(local_count), rng.below(local_count), rng.below(site_count))
+    pair.run(match rng.below(20) {
+      0..=3 => :enter_tail([a], rng.below(4))
+      4..=6 => :enter_tail([a, b, a], rng.below(4))
+      7..=8 => :bytes(:allocate(a, site, rng.below(1400)))
+      9 => :bytes(:allocate(a, site, 70 + rng.below(50)))
+      10..=12 => :construct(a, site, [a, b])
+      13 => :store(a, rng.below(2), b)
+      14 => :store_global(0, a)
+      15 if pair.model.depth() < 2 => :enter([a])
+      15..=16 => :leave
       else => random_step(edit rng)
     })
   }
