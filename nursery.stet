@@ -246,7 +246,7 @@ fn Memory.hand_over(edit self, local_count: Size, staged: Size, locals: ProofOnl
 
   if @pacing.allows_stay(@stack.depth, @stack.top - @stack.base)
       and @stack.has_room_for(local_count)
-      and @stack.has_staged_own_object(staged) {
+      and not pacing.is_cheap_to_move(@stack, staged) {
     @stack.replace_locals(local_count, staged)
     proof shadows.locals_are_replaced(@shadow, old @stack.words, @heap.words, @stack.words, locals)
     @shadow = proof_only(@shadow.with_replaced_locals(locals))

@@ -3,6 +3,9 @@
 // table on each turn, and one that builds a list quadratic. So after a large move they stay where
 // they are, until the frame's growth and the tail calls since have paid for it.
 
+import ./stack { Stack }
+import ./word { Word }
+
 // A move of no more words than this is cheap enough to make on every tail call.
 const cheap_words = 16
 
@@ -36,4 +39,38 @@ pub inline fn Pacing.note_move(edit self, depth: Size, moved: Int, frame_size: I
   growth = max(min(moved, room / 2), moved / max_rate)
   if depth >= @windows.size { @windows.grow_to(depth + 1, Window {}) }
   @windows[depth] = Window { start: frame_size, end: frame_size + growth }
+}
+
+// Whether the `staged` arguments reach so few words of the running frame's objects that a move is
+// cheap. It gives up as soon as it has found more, so it's quick however much they reach.
+pub fn is_cheap_to_move(stack: Stack, staged: Size) -> Bool {
+  var found = Found {}
+  if not found.add_all(stack, stack.words[stack.top..stack.top + staged]) { return false }
+  for at in 0..cheap_words {
+    if at == found.count { break }
+    if not found.add_all(stack, stack.body(found.objects[at])) { return false }
+  }
+
+  true
+}
+
+// The first `count` objects are all different, and take `words` in the running frame.
+data Found {
+  objects: [Word; cheap_words] = [word.nil; cheap_words],
+  count: Size = 0,
+  words: Int = 0,
+}
+
+// Adds the running frame's objects among the values. It returns false if they're too large.
+inline fn Found.add_all(edit self, stack: Stack, values: [Word]) -> Bool {
+  for value in values {
+    object = stack.resolve(value)
+    if not object.is_in_stack_from(stack.base) or @objects[..@count].has(object) { continue }
+    @words += 1 + stack.body(object).size
+    if @words > cheap_words { return false }
+    @objects[@count] = object
+    @count += 1
+  }
+
+  true
 }

@@ -102,9 +102,10 @@ pub inline fn Stack.has_room_for(self, local_count: Size) -> Bool {
       and @words[@base + @local_count..@base + local_count].all(value => value == nil)
 }
 
-// Whether a staged word leads to an object that's still in the running frame.
-pub inline fn Stack.has_staged_own_object(self, staged: Size) -> Bool {
-  @words[@top..@top + staged].any(value => @resolve(value).is_in_stack_from(@base))
+// The words that follow the header of an object that's still in the stack.
+pub inline fn Stack.body(self, object: Word) -> [Word] {
+  address = object.stack_address()
+  @words[address + 1..address + 1 + @words[address].body_size()]
 }
 
 // Copies locals to where they'd be as the fields of the running frame's next object.

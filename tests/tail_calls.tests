@@ -152,11 +152,11 @@ test "a large object stays in place until the garbage has paid for moving it" {
 
 test "a large object that's dropped is freed in the end, though nothing more is allocated" {
   var memory = passing_a_table(2)
-  memory.allocate(1, memory.new_site(), 2)
+  memory.allocate(1, memory.new_site(), 16)
   memory.enter_tail(1, [1])
-  expect memory.stack_words() == 1007
+  expect memory.stack_words() == 1021
   for _ in 0..1000 { memory.enter_tail(1, [0]) }
-  expect memory.stack_words() == 6
+  expect memory.stack_words() == 20
 }
 
 test "locals shrink and grow below objects that stay, and push them up when they don't fit" {
