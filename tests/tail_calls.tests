@@ -254,3 +254,48 @@ test "a recursion keeps no dead buffer if each depth goes on with at most 16 wor
 
   expect memory.depth() == 2000 and memory.stack_words() == words and memory.heap_words() == 0
 }
+
+// The earlier function, which was passed 30,000 fields, either returns or makes a tail call.
+fn after_a_large_argument(has_returned: Bool) -> Memory {
+  var memory = Memory(2)
+  memory.enter(2, [])
+  memory.allocate(0, memory.new_site(), 30_000)
+  memory.enter_tail(2, [0])
+  if has_returned {
+    memory.leave()
+    memory.enter(2, [])
+  } else {
+    memory.enter_tail(2, [])
+  }
+
+  memory
+}
+
+test "a call that has returned doesn't get a later one's argument evicted" {
+  var memory = after_a_large_argument(has_returned: true)
+  site = memory.new_site()
+  for _ in 0..15_000 { memory.allocate(0, site, 2) }
+  memory.enter_tail(2, [0])
+  expect memory.stack_words() == 7
+
+  for _ in 0..7000 { memory.construct(1, site, [0, 0]) }
+  expect memory.counts(site) == Counts { in_frame: 22_000 } and memory.location(0) == :frame(1)
+}
+
+test "a frame that was handed nothing keeps no garbage, whatever was there before" {
+  var memory = after_a_large_argument(has_returned: each(true, false))
+  site = memory.new_site()
+  for _ in 0..15_000 { memory.allocate(0, site, 2) }
+  memory.allocate(0, site, 20)
+  memory.enter_tail(2, [0])
+  expect memory.stack_words() == 25
+}
+
+test "a frame keeps no garbage once all that it was handed has been evicted" {
+  var memory = passing_a_table(2)
+  memory.store_global(memory.new_global(), 0)
+  if each(false, true) { memory.collect() }
+  memory.allocate(0, memory.new_site(), 20)
+  memory.enter_tail(2, [0])
+  expect memory.stack_words() == 25
+}
