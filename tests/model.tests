@@ -59,8 +59,9 @@ type Pair {
   frame_words: Int,
   frame_sizes: List<Int> = [local_count],
 
-  // For each depth, the size of the last objects that a tail call moved there.
-  moved: Map<Int, Int> = Map(),
+  // For each depth, the objects that tail calls have handed over since one last freed the frame.
+  // Those that have been evicted, or whose frame has returned, have another home.
+  handed: Map<Int, List<Int>> = Map(),
 }
 
 fn Pair.new(options: Options) -> Pair {
@@ -160,12 +161,19 @@ fn Pair.enter_tail(edit self, count: Size, arguments: [Local]) {
 
   @model.enter_tail(@values(arguments) + nils(count - arguments.size))
   depth = @model.depth()
-  (handed, moved) = (@model.live_words(depth), @moved.get(depth) else 0)
+  (reached, words) = (@model.live_objects(depth), @model.live_words(depth))
+  edit handed = @handed.get_or_insert(depth, [])
 
   // After a large move the frame may stay as it is. tail_calls.tests checks for how long.
-  if handed > 16 and moved > 16 and @memory.stack_words() == @frame_sizes.sum() { return }
-  @frame_sizes[depth] = count + handed
-  if handed > 0 { @moved[depth] = handed }
+  may_leave_garbage = words > 16
+    and handed.any(id => @model.objects[id].home == depth)
+    and handed.sum(id => @model.objects[id].words()) > 16
+  if may_leave_garbage and @memory.stack_words() == @frame_sizes.sum() {
+    for id in reached { handed.push_unique(id) }
+  } else {
+    @frame_sizes[depth] = count + words
+    handed = reached
+  }
 }
 
 fn Pair.measurements(self) -> (List<Counts>, Int, Int) {

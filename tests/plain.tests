@@ -86,17 +86,20 @@ fn Model.evict_if_younger(edit self, value: Value, holder: Int) -> Bool {
   true
 }
 
-// The size of a frame's or the heap's objects that a local or a global can reach, with a header for
-// each.
+// The size of a frame's or the heap's live objects, with a header for each.
 pub fn Model.live_words(self, home: Int) -> Int {
-  var pending = @frames.flatten() + @globals, seen = Set<Int>(), words = 0
+  @live_objects(home).sum(id => @objects[id].words())
+}
+
+// A frame's or the heap's objects that a local or a global can reach.
+pub fn Model.live_objects(self, home: Int) -> List<Int> {
+  var pending = @frames.flatten() + @globals, seen = Set<Int>()
   while pending.pop() is some(value) {
     :object(id) = value else continue
     if seen.has(id) { continue }
     seen.add(id)
     pending.extend(@objects[id].fields)
-    if @objects[id].home == home { words += @objects[id].words() }
   }
 
-  words
+  seen.keys().filter(id => @objects[id].home == home)
 }
