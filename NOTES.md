@@ -16,6 +16,7 @@
 10. A tail call's callee gets the same values as from an ordinary call, and the older frames and the globals read as they did.
 11. A loop of tail calls runs in a bounded stack, however many turns it takes.
 12. If a tail call's arguments reach at most 16 words of the frame's objects, it frees all the rest. Headers count, and an object counts once.
+13. A tail call may leave garbage only in a frame that still holds objects, live or dead, which an earlier tail call handed to it. One that has been evicted doesn't count.
 
 ## Other rules
 - An object that would take its frame past 65,536 words (`frame_words`) starts in the heap, though it hasn't escaped, and evicts what's put in it. So a callee that wraps its argument in 32,768 temporaries evicts the argument.
@@ -37,5 +38,5 @@
 - A NaN reads back as a NaN, but its sign and payload aren't kept. Copying its bytes keeps them.
 - A tail call evicts nothing, starts no collection and changes no site's counts. The objects that it hands to the callee count towards the callee's `frame_words`, and are evicted if the callee returns them.
 - A tail call moves the objects that its arguments reach in the running frame to just above the callee's locals, and frees the rest.
-- After a tail call has moved more than 16 words, later ones at that depth that pass more than 16 may leave them all in place, garbage included. They move them again once the frame's growth in words and the number of those calls add up to the words that were moved, or sooner if the frame is nearly full or a callee's locals don't fit below the objects.
+- After a tail call has moved more than 16 words, later ones from that frame that pass more than 16 may leave them all in place, garbage included. They move them again once the frame's growth in words and the number of those calls add up to the words that were moved, or sooner if the frame is nearly full or a callee's locals don't fit below the objects.
 - If a loop of tail calls passes objects that take more than eight ninths of `frame_words`, its garbage can fill the frame between moves, and some of its temporaries then start in the heap.

@@ -202,6 +202,7 @@ pub inline fn Memory.enter_tail(edit self, local_count: Size, arguments: [Local]
   if arguments.any(local => @stack.local(local).is_in_stack_from(@stack.base)) {
     @hand_over(local_count, arguments.size, proof_only(locals))
   } else {
+    @pacing.close_from(@stack.depth)
     spec staged = @stack.words
     @stack.replace_frame(local_count, arguments.size)
     proof shadows.frame_is_replaced(@shadow, staged, @heap.words, @stack.words, @stack.base, locals)
@@ -244,18 +245,18 @@ fn Memory.hand_over(edit self, local_count: Size, staged: Size, locals: ProofOnl
   claim @model() == (old self).model().with_tail_frame(locals)
     and @has_only_replaced_frame(old self)
 
-  if @pacing.allows_stay(@stack.depth, @stack.top - @stack.base)
+  if @pacing.allows_stay(@stack)
       and @stack.has_room_for(local_count)
       and not pacing.is_cheap_to_move(@stack, staged) {
     @stack.replace_locals(local_count, staged)
     proof shadows.locals_are_replaced(@shadow, old @stack.words, @heap.words, @stack.words, locals)
     @shadow = proof_only(@shadow.with_replaced_locals(locals))
-    return
+  } else {
+    handover.move_objects(edit @stack, edit @heap, local_count, staged, locals, edit @shadow)
+    @pacing.note_move(@stack, @options.frame_words)
   }
 
-  handover.move_objects(edit @stack, edit @heap, local_count, staged, locals, edit @shadow)
-  size = @stack.top - @stack.base
-  @pacing.note_move(@stack.depth, size - local_count, size, room: @options.frame_words - size)
+  @stack.lowest_depth = @stack.depth
 }
 
 // Returns to the caller with no result. It panics in the outermost frame.

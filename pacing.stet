@@ -12,38 +12,62 @@ const cheap_words = 16
 // Even in a frame that's nearly full, each new word or tail call pays for at most this many.
 const max_rate = 8
 
-// The frame sizes at which objects may stay.
-data Window { start: Int = 0, end: Int = 0 }
+// The time for which a frame's objects may stay, after a large move.
+type Window {
+  depth: Size,
 
-// There's a window for each depth, and not for each frame, so that calls and returns needn't touch
-// it. A frame that's smaller than the last move left it has to be a new one.
+  // The objects that were moved, less any at the end that have been evicted since.
+  objects: List<Word>,
+
+  // The frame's size at which they move again. Each tail call takes 1 off it.
+  end: Int,
+}
+
+// The windows are oldest first. A return leaves its frame's here, for the next hand-over to drop.
 pub type Pacing { windows: List<Window> = [] }
 
 pub fn Pacing.new() -> Pacing { Pacing {} }
 
-// Counts a tail call from a frame of `frame_size` words, and returns whether its objects may stay.
-pub inline fn Pacing.allows_stay(edit self, depth: Size, frame_size: Int) -> Bool {
-  edit window = @windows.get(depth) else return false
+// Counts a tail call, and returns whether the running frame's objects may stay.
+pub inline fn Pacing.allows_stay(edit self, stack: Stack) -> Bool {
+  @close_from(stack.lowest_depth + 1)
+  edit window = @windows.last() else return false
+  if window.depth != stack.depth { return false }
   window.end -= 1
-  window.start <= frame_size < window.end
+  stack.frame_size() < window.end and window.has_moved_object(stack)
 }
 
-// `moved` words have made a frame of `frame_size`, which has `room` for that many more.
-pub inline fn Pacing.note_move(edit self, depth: Size, moved: Int, frame_size: Int, room: Int) {
-  if moved <= cheap_words {
-    if depth < @windows.size { @windows[depth] = Window {} }
-    return
+// Whether the frame still holds one of the objects that were moved.
+inline fn Window.has_moved_object(edit self, stack: Stack) -> Bool {
+  while @objects.last() is some(object) {
+    if stack.resolve(object) == object { return true }
+    @objects.pop()
   }
 
+  false
+}
+
+// A tail call has just moved all the objects that the running frame has.
+pub inline fn Pacing.note_move(edit self, stack: Stack, frame_words: Size) {
+  @close_from(stack.depth)
+  size = stack.frame_size()
+  moved = size - stack.local_count
+  if moved <= cheap_words { return }
+
   // Garbage that filled the frame would send the loop's temporaries to the heap.
-  growth = max(min(moved, room / 2), moved / max_rate)
-  if depth >= @windows.size { @windows.grow_to(depth + 1, Window {}) }
-  @windows[depth] = Window { start: frame_size, end: frame_size + growth }
+  growth = max(min(moved, (frame_words - size) / 2), moved / max_rate)
+  objects = stack.objects_from(stack.top - moved)
+  @windows.push(Window { depth: stack.depth, objects, end: size + growth })
+}
+
+// The frames from this depth up have been freed.
+pub inline fn Pacing.close_from(edit self, depth: Size) {
+  while @windows.last() is some(window) and window.depth >= depth { @windows.pop() }
 }
 
 // Whether the `staged` arguments reach so few words of the running frame's objects that a move is
 // cheap. It gives up as soon as it has found more, so it's quick however much they reach.
-pub fn is_cheap_to_move(stack: Stack, staged: Size) -> Bool {
+pub inline fn is_cheap_to_move(stack: Stack, staged: Size) -> Bool {
   var found = Found {}
   if not found.add_all(stack, stack.words[stack.top..stack.top + staged]) { return false }
   for at in 0..cheap_words {
@@ -64,11 +88,12 @@ data Found {
 // Adds the running frame's objects among the values. It returns false if they're too large.
 inline fn Found.add_all(edit self, stack: Stack, values: [Word]) -> Bool {
   for value in values {
-    object = stack.resolve(value)
-    if not object.is_in_stack_from(stack.base) or @objects[..@count].has(object) { continue }
-    @words += 1 + stack.body(object).size
+    if not value.is_in_stack_from(stack.base) { continue }
+    header = stack.words[value.stack_address()]
+    if header.is_in_heap() or @objects[..@count].any(object => object == value) { continue }
+    @words += 1 + header.body_size()
     if @words > cheap_words { return false }
-    @objects[@count] = object
+    @objects[@count] = value
     @count += 1
   }
 

@@ -19,6 +19,9 @@ pub data Stack {
   local_count: Size,
   depth: Size,
   callers: List<Frame>,
+
+  // The lowest that `depth` has been since a tail call last handed objects over.
+  lowest_depth: Size = 0,
 } where base + local_count <= top <= words.size and depth <= callers.size
 
 pub fn Stack.new(local_count: Size) -> Stack {
@@ -108,6 +111,19 @@ pub inline fn Stack.body(self, object: Word) -> [Word] {
   @words[address + 1..address + 1 + @words[address].body_size()]
 }
 
+// The objects from `start` to the top, of which none may have been evicted.
+pub fn Stack.objects_from(self, start: Size) -> List<Word> {
+  var objects = List<Word>(), address: Size = start
+  while address < @top {
+    objects.push(Word.in_stack(address))
+    address += 1 + @words[address].body_size()
+  }
+
+  objects
+}
+
+pub fn Stack.frame_size(self) -> Size { @top - @base }
+
 // Copies locals to where they'd be as the fields of the running frame's next object.
 pub inline fn Stack.stage(edit self, locals: [Int]) {
   @make_room(1 + locals.size)
@@ -144,8 +160,14 @@ pub inline fn Stack.write_values(edit self, start: Size, count: Size, locals: [I
 
 // Frees the running frame and all its objects, without looking at any of them.
 pub inline fn Stack.pop_frame(edit self) {
-  if @depth == 0 { panic("the outermost frame has no caller to return to") }
-  @depth -= 1
+  // One test does for both, so a program that makes no tail calls doesn't pay for `lowest_depth`.
+  depth = @depth - 1
+  fast_path.needs(depth >= @lowest_depth) catch _ {
+    if depth < 0 { panic("the outermost frame has no caller to return to") }
+    @lowest_depth = depth
+  }
+
+  @depth = depth
   caller = @callers[@depth]
   if caller.base + caller.local_count > @base { panic("a caller's locals are below its callee") }
   (@base, @local_count, @top) = (caller.base, caller.local_count, @base)
