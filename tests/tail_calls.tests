@@ -299,3 +299,17 @@ test "a frame keeps no garbage once all that it was handed has been evicted" {
   memory.enter_tail(2, [0])
   expect memory.stack_words() == 25
 }
+
+test "garbage from earlier turns doesn't get a loop's table evicted" {
+  set_time_limit(120s)
+  var memory = Memory(2)
+  site = memory.new_site()
+  memory.enter(2, [])
+  memory.allocate(0, memory.new_site(), each(54_000, 58_000))
+  for _ in 0..1000 {
+    for _ in 0..2000 { memory.construct(1, site, [0, 0]) }
+    memory.enter_tail(2, [0])
+  }
+
+  expect memory.counts(site) == Counts { in_frame: 2_000_000 } and memory.location(0) == :frame(1)
+}
