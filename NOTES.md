@@ -1,7 +1,7 @@
 # Notes
 
 ## Open questions about the spec
-- **Should a tail call evict an argument that's in the frame it frees?** The ticket frees that frame "as at a return", and a return would evict it. But rule 3 says that passing an object to a callee never does, so I kept rule 3: the object goes into the callee's frame, with what it reaches in the old one. Copying a large object on every turn would be slow, so such a frame's garbage may wait for a later tail call (see below). Evicting would always free the whole frame at once, but a loop's state would go to the heap, and its site would be pretenured.
+- **Does rule 14 cover a loop's first turn, in a frame where earlier functions' tail calls left garbage?** I took it not to. The tail call that starts the loop can't know how much a turn will make, so it would have to free the garbage every time, which rule 11's fixed cost forbids. So some of that turn's objects may start in the heap, and evict what they hold. Later turns fit, unless the last move had left the frame over eight ninths full. Covering most first turns would take an allocation that frees the frame's garbage when it finds no room.
 
 ## Rules that must always hold
 1. Neither the heap nor an older frame ever points into a younger frame.
@@ -14,9 +14,10 @@
 8. Through every alias, a byte object reads as what it was made with or what was last written there. A write changes no other byte and no other object.
 9. All that holds for objects holds for byte objects too.
 10. A tail call's callee gets the same values as from an ordinary call, and the older frames and the globals read as they did.
-11. A loop of tail calls runs in a bounded stack, however many turns it takes.
+11. A tail call evicts nothing, its average cost doesn't grow with its arguments, and a loop of them runs in a bounded stack.
 12. If a tail call's arguments reach at most 16 words of the frame's objects, it frees all the rest. Headers count, and an object counts once.
 13. A tail call may leave garbage only in a frame that still holds objects, live or dead, which an earlier tail call handed to it. One that has been evicted doesn't count.
+14. Take a loop of one function that passes the same objects, and makes the same amount, on every turn. If its locals and what it passes take at most eight ninths of the frame, and one turn's objects fit beside them, nothing starts in the heap for want of room.
 
 ## Other rules
 - An object that would take its frame past 65,536 words (`frame_words`) starts in the heap, though it hasn't escaped, and evicts what's put in it. So a callee that wraps its argument in 32,768 temporaries evicts the argument.
@@ -38,5 +39,5 @@
 - A NaN reads back as a NaN, but its sign and payload aren't kept. Copying its bytes keeps them.
 - A tail call evicts nothing, starts no collection and changes no site's counts. The objects that it hands to the callee count towards the callee's `frame_words`, and are evicted if the callee returns them.
 - A tail call moves the objects that its arguments reach in the running frame to just above the callee's locals, and frees the rest.
-- After a tail call has moved more than 16 words, later ones from that frame that pass more than 16 may leave them all in place, garbage included. They move them again once the frame's growth in words and the number of those calls add up to the words that were moved, or sooner if the frame is nearly full or a callee's locals don't fit below the objects.
+- After a tail call has moved more than 16 words, later ones from that frame that pass more than 16 may leave them all in place, garbage included. They move them again once the frame's growth in words and the number of those calls add up to the words that were moved, or sooner if the frame is nearly full, if another turn like the last wouldn't fit in it, or if a callee's locals don't fit below the objects. A turn is all that's added to the frame and the heap between two tail calls.
 - If a loop of tail calls passes objects that take more than eight ninths of `frame_words`, its garbage can fill the frame between moves, and some of its temporaries then start in the heap.

@@ -96,6 +96,9 @@ pub type Memory {
   sites: List<SiteRecord> = [],
   collector: Collector = Collector.new(),
   collections: Int = 0,
+
+  // How much the collections have taken off `heap_words()`.
+  collected_words: Int = 0,
   pacing: Pacing = Pacing.new(),
 
   // Until this is set, `kind` needn't look at an object's header, which may be a cache miss.
@@ -245,7 +248,8 @@ fn Memory.hand_over(edit self, local_count: Size, staged: Size, locals: ProofOnl
   claim @model() == (old self).model().with_tail_frame(locals)
     and @has_only_replaced_frame(old self)
 
-  if @pacing.allows_stay(@stack)
+  added = @heap.counted_words() + @collected_words
+  if @pacing.allows_stay(@stack, added, @options.frame_words)
       and @stack.has_room_for(local_count)
       and not pacing.is_cheap_to_move(@stack, staged) {
     @stack.replace_locals(local_count, staged)
@@ -253,7 +257,7 @@ fn Memory.hand_over(edit self, local_count: Size, staged: Size, locals: ProofOnl
     @shadow = proof_only(@shadow.with_replaced_locals(locals))
   } else {
     handover.move_objects(edit @stack, edit @heap, local_count, staged, locals, edit @shadow)
-    @pacing.note_move(@stack, @options.frame_words)
+    @pacing.note_move(@stack, added, @options.frame_words)
   }
 
   @stack.lowest_depth = @stack.depth
@@ -835,6 +839,7 @@ pub fn Memory.collect(edit self) {
   claim @model() == (old self).model() and @shadow.has_evicted_nothing_since(old @shadow)
   claim @shadow.has_no_heap_garbage() and @heap_words() == @shadow.heap.size
 
+  words_before = @heap_words()
   @collector.collect(
     edit @stack,
     edit @globals,
@@ -843,6 +848,7 @@ pub fn Memory.collect(edit self) {
     edit @shadow,
   )
   @collections += 1
+  @collected_words += words_before - @heap_words()
 }
 
 // The collector moves heap objects, so this comes last in a method, when it holds no more

@@ -10,7 +10,11 @@ import ./word { Word }
 const cheap_words = 16
 
 // Even in a frame that's nearly full, each new word or tail call pays for at most this many.
-const max_rate = 8
+const usual_rate = 8
+
+// A new word pays for this many if the next turn wouldn't fit otherwise. The garbage has then taken
+// over half the room, which is always enough in a frame that a move leaves eight ninths full.
+const crowded_rate = 32
 
 // The time for which a frame's objects may stay, after a large move.
 type Window {
@@ -21,6 +25,13 @@ type Window {
 
   // The frame's size at which they move again. Each tail call takes 1 off it.
   end: Int,
+
+  // The size from which they move to make room for the next turn.
+  crowded_end: Int,
+
+  // The frame's size after its last tail call, and the words that had ever been added to the heap.
+  last_size: Int,
+  last_added: Int,
 }
 
 // The windows are oldest first. A return leaves its frame's here, for the next hand-over to drop.
@@ -28,13 +39,21 @@ pub type Pacing { windows: List<Window> = [] }
 
 pub fn Pacing.new() -> Pacing { Pacing {} }
 
-// Counts a tail call, and returns whether the running frame's objects may stay.
-pub inline fn Pacing.allows_stay(edit self, stack: Stack) -> Bool {
+// Counts a tail call, and returns whether the running frame's objects may stay. `added` is how many
+// words have ever been added to the heap.
+pub inline fn Pacing.allows_stay(edit self, stack: Stack, added: Int, frame_words: Size) -> Bool {
   @close_from(stack.lowest_depth + 1)
   edit window = @windows.last() else return false
   if window.depth != stack.depth { return false }
-  window.end -= 1
-  stack.frame_size() < window.end and window.has_moved_object(stack)
+
+  // The next turn is taken to make as much as this one. That includes what went to the heap, since
+  // it may have gone there for want of room.
+  size = stack.frame_size()
+  size_with_heap = size + added - window.last_added
+  turn = size_with_heap - window.last_size
+  is_crowded = size + turn > frame_words and size_with_heap >= window.crowded_end
+  (window.end, window.last_size, window.last_added) = (window.end - 1, size, added)
+  size < window.end and not is_crowded and window.has_moved_object(stack)
 }
 
 // Whether the frame still holds one of the objects that were moved.
@@ -48,16 +67,22 @@ inline fn Window.has_moved_object(edit self, stack: Stack) -> Bool {
 }
 
 // A tail call has just moved all the objects that the running frame has.
-pub inline fn Pacing.note_move(edit self, stack: Stack, frame_words: Size) {
+pub inline fn Pacing.note_move(edit self, stack: Stack, added: Int, frame_words: Size) {
   @close_from(stack.depth)
   size = stack.frame_size()
   moved = size - stack.local_count
   if moved <= cheap_words { return }
 
-  // Garbage that filled the frame would send the loop's temporaries to the heap.
-  growth = max(min(moved, (frame_words - size) / 2), moved / max_rate)
-  objects = stack.objects_from(stack.top - moved)
-  @windows.push(Window { depth: stack.depth, objects, end: size + growth })
+  // Half the room is kept back if that's cheap enough, for a turn that makes more than the last.
+  growth = max(min(moved, (frame_words - size) / 2), moved / usual_rate)
+  @windows.push(Window {
+    depth: stack.depth,
+    objects: stack.objects_from(stack.top - moved),
+    end: size + growth,
+    crowded_end: size + moved / crowded_rate,
+    last_size: size,
+    last_added: added,
+  })
 }
 
 // The frames from this depth up have been freed.

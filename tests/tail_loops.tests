@@ -5,7 +5,8 @@ import random
 
 // A callee whose local 0 has a list of `words` in all, in cells of any sizes.
 fn with_list(edit rng: random.Rng, frame_words: Size, local_count: Size, words: Int) -> Memory {
-  var memory = Memory(2, Options { frame_words }), left = words
+  var memory = Memory(2, Options { frame_words, collect_after_words: rng.below(2000) })
+  var left = words
   site = memory.new_site()
   memory.enter(local_count, [])
   while left > 0 {
