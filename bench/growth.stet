@@ -110,3 +110,17 @@ fn tail_list(size: Size) -> Size {
 
   memory.stack_words()
 }
+
+// Passes a table round 250 functions, each with one more local than the last.
+pub fn rising_locals(fields: Size) -> Size {
+  var memory = Memory(2)
+  site = memory.new_site()
+  memory.enter(2, [])
+  memory.allocate(0, site, fields)
+  for turn in 0..50_000 {
+    memory.allocate(1, site, 2)
+    memory.enter_tail(2 + turn % 250, [0])
+  }
+
+  memory.stack_words()
+}

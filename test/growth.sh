@@ -5,17 +5,25 @@
 set -e
 
 work() {
-  stet eval bench/growth.stet --cost --json "run(:$1, $2)" |
+  stet eval bench/growth.stet --cost --json "$1" |
     sed -n 's/.*"ending":"finished","work":\([0-9][0-9]*\).*/\1/p' | grep . ||
-    { echo "$1 didn't finish at size $2" >&2; exit 1; }
+    { echo "$1 didn't finish" >&2; exit 1; }
 }
 
 for load in deep_escapes live_list many_globals many_locals many_frames byte_accesses long_strings \
   tail_table tail_list; do
-  small=$(work $load 100000)
-  large=$(work $load 400000)
+  small=$(work "run(:$load, 100000)")
+  large=$(work "run(:$load, 400000)")
   if [ "$large" -le $((2 * small)) ] || [ "$large" -gt $((5 * small)) ]; then
     echo "$load: $small units, and $large at four times the size"
     exit 1
   fi
 done
+
+# Nor does a large table slow down a loop whose functions have more and more locals.
+small=$(work "rising_locals(10)")
+large=$(work "rising_locals(58000)")
+if [ "$large" -gt $((3 * small)) ]; then
+  echo "rising_locals: $small units with 10 fields, and $large with 58,000"
+  exit 1
+fi

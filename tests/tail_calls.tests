@@ -313,3 +313,24 @@ test "garbage from earlier turns doesn't get a loop's table evicted" {
 
   expect memory.counts(site) == Counts { in_frame: 2_000_000 } and memory.location(0) == :frame(1)
 }
+
+// test/growth.sh compares this loop's work with a small table's.
+test "a table goes round 250 functions that each have one more local" {
+  set_time_limit(120s)
+  var memory = Memory(2), peak = 0
+  site = memory.new_site()
+  memory.enter(2, [])
+  memory.allocate(0, site, 58_000)
+  memory.set_number(1, 7)
+  memory.store(0, 57_999, 1)
+  for turn in 0..1_000_000 {
+    memory.allocate(1, site, 2)
+    peak = max(peak, memory.stack_words())
+    memory.enter_tail(2 + turn % 250, [0])
+    peak = max(peak, memory.stack_words())
+  }
+
+  memory.load(1, 0, 57_999)
+  expect memory.location(0) == :frame(1) and memory.number(1) == 7
+  expect memory.counts(site) == Counts { in_frame: 1_000_001 } and peak <= 70_000
+}
