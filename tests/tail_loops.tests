@@ -73,3 +73,34 @@ test "what earlier functions left in the frame crowds out only a loop's first tu
     expect memory.counts(site).in_heap == in_heap
   }
 }
+
+type Variation = rising | falling | doubling | scattered
+
+// A move frees the turn's garbage, so it shows as a change in the stack's size.
+test "however the locals vary, a loop moves only so many words for each that it adds" (seed: u64) {
+  var rng = random.new(seed)
+  (passed, variation) = (between(edit rng, 17, 8998), Variation.all[rng.below(4)])
+  (functions, step) = (between(edit rng, 2, 250), between(edit rng, 1, 3))
+  (repeats, made) = (between(edit rng, 1, 3), between(edit rng, 0, 9))
+  var memory = with_list(edit rng, 9000, 2, passed), local_count = 2, moved = 0, added = 0
+  site = memory.new_site()
+  for count in 0..1000 {
+    function = count / repeats % functions
+    next = 2 + match variation {
+      :rising => function * step
+      :falling => (functions - function) * step
+      :doubling => 1 << (function % 10)
+      :scattered => rng.below(function + 1)
+    }
+
+    memory.allocate(1, site, made)
+    before = memory.stack_words()
+    memory.enter_tail(next, [0])
+    if memory.stack_words() != before { moved += passed }
+    added += 1 + made + max(next - local_count, 0)
+    local_count = next
+    expect memory.stack_words() <= 2 + 1000 + 9000 * 33 / 32
+  }
+
+  expect moved <= 3 * passed + 64 * added and memory.location(0) == :frame(1)
+}
