@@ -4,12 +4,14 @@
 import ./eviction
 import ./heap { Heap }
 import ./model { Value }
+import ./pacing
 import ./shadow as shadows { Shadow, is_lowered }
 import ./stack { Stack, points_below }
 import ./word { Word, agree_below }
 
 // Replaces the running frame with the callee's, whose `staged` arguments are above the top. The
-// objects that they reach in the frame go just above the new locals. It never looks at the others.
+// objects that they reach in the frame go above the new locals, and it returns how many words they
+// take. It never looks at the others.
 //
 // The new frame overlaps the old one, so the objects wait in the heap's spare words in between.
 pub fn move_objects(
@@ -17,9 +19,10 @@ pub fn move_objects(
   edit heap: Heap,
   local_count: Size,
   staged: Size,
+  leaves_room: Bool,
   locals: ProofOnly<[Value]>,
   edit shadow: ProofOnly<Shadow>,
-) {
+) -> Size {
   proved require shadow.describes(stack.words, heap.words) and shadow.has_frames_of(stack)
   proved require shadow.heap.size == heap.top and word.avoids_stack(heap.words[..heap.top])
   proved require points_below(stack.words, stack.base)
@@ -40,11 +43,21 @@ pub fn move_objects(
   proof shadows.frame_is_replaced(shadow, lifted, heap.words, stack.words, stack.base, locals)
   shadow = proof_only(shadow.with_replaced_frame(locals))
 
+  moved = heap.top - start
+  if leaves_room {
+    spec unspaced = stack.words
+    spare = pacing.spare_words(moved)
+    stack.add_spare_nils(spare)
+    proof shadows.spare_words_are_added(shadow, unspaced, heap.words, stack.words, spare)
+    shadow = proof_only(shadow.with_spare_words(spare))
+  }
+
   spec replaced = stack.words
   lower_into_frame(edit stack, heap.words[..heap.top], start)
   proof shadows.objects_are_lowered(shadow, replaced, heap.words, stack.words, start)
   shadow = proof_only(shadow.with_lowered(start))
   heap.top = start
+  moved
 }
 
 // Copies what the staged arguments reach above `base` to the heap's top, as an eviction would.
@@ -131,7 +144,7 @@ inline fn lift(
   eviction.copy_to_heap(address, edit stack, edit heap, edit shadow)
 }
 
-// Adds the heap's objects from `start` on to a frame that has only its locals.
+// Adds the heap's objects from `start` on to a frame that has no objects.
 inline fn lower_into_frame(edit stack: Stack, heap: [Word], start: Size) {
   spec old_top = old stack.top
 

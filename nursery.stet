@@ -249,15 +249,22 @@ fn Memory.hand_over(edit self, local_count: Size, staged: Size, locals: ProofOnl
     and @has_only_replaced_frame(old self)
 
   added = @heap.counted_words() + @collected_words
-  if @pacing.allows_stay(@stack, added, @options.frame_words)
-      and @stack.has_room_for(local_count)
-      and not pacing.is_cheap_to_move(@stack, staged) {
+  plan = @pacing.plan(@stack, local_count, staged, added, @options.frame_words)
+  if plan is :stay {
     @stack.replace_locals(local_count, staged)
     proof shadows.locals_are_replaced(@shadow, old @stack.words, @heap.words, @stack.words, locals)
     @shadow = proof_only(@shadow.with_replaced_locals(locals))
   } else {
-    handover.move_objects(edit @stack, edit @heap, local_count, staged, locals, edit @shadow)
-    @pacing.note_move(@stack, added, @options.frame_words)
+    moved = handover.move_objects(
+      edit @stack,
+      edit @heap,
+      local_count,
+      staged,
+      leaves_room: plan is :move_leaving_room,
+      locals: locals,
+      shadow: edit @shadow,
+    )
+    @pacing.note_move(@stack, moved, added, @options.frame_words)
   }
 
   @stack.lowest_depth = @stack.depth

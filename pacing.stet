@@ -12,16 +12,26 @@ const cheap_words = 16
 // Even in a frame that's nearly full, each new word or tail call pays for at most this many.
 const usual_rate = 8
 
-// A new word pays for this many if the next turn wouldn't fit otherwise. The garbage has then taken
-// over half the room, which is always enough in a frame that a move leaves eight ninths full.
-const crowded_rate = 32
+// A word of garbage pays for this many if the next turn wouldn't fit otherwise. The garbage has
+// then taken over half the room, which is enough in a frame that a move leaves eight ninths full.
+const crowded_rate = 16
+
+// A spare word pays for this many, since a callee has to write it before it can force another move.
+const spare_rate = 64
+
+// A move that leaves room puts spare nils below the objects, for later callees' locals.
+pub type Plan = stay | move | move_leaving_room
+
+pub fn spare_words(moved: Size) -> Size { moved / spare_rate }
 
 // The time for which a frame's objects may stay, after a large move.
 type Window {
   depth: Size,
 
-  // The objects that were moved, less any at the end that have been evicted since.
+  // The objects that were moved, less any at the end that have been evicted since, and all their
+  // words.
   objects: List<Word>,
+  moved: Size,
 
   // The frame's size at which they move again. Each tail call takes 1 off it.
   end: Int,
@@ -32,6 +42,11 @@ type Window {
   // The frame's size after its last tail call, and the words that had ever been added to the heap.
   last_size: Int,
   last_added: Int,
+
+  // Whether a callee's locals have ever forced a move in this frame, and whether their number has
+  // changed since the last move.
+  was_pushed: Bool,
+  has_varied: Bool = false,
 }
 
 // The windows are oldest first. A return leaves its frame's here, for the next hand-over to drop.
@@ -39,12 +54,22 @@ pub type Pacing { windows: List<Window> = [] }
 
 pub fn Pacing.new() -> Pacing { Pacing {} }
 
-// Counts a tail call, and returns whether the running frame's objects may stay. `added` is how many
-// words have ever been added to the heap.
-pub inline fn Pacing.allows_stay(edit self, stack: Stack, added: Int, frame_words: Size) -> Bool {
+// Counts a tail call whose `staged` arguments refer into the running frame, and says what to do
+// with the frame's objects. `added` is how many words have ever been added to the heap.
+pub inline fn Pacing.plan(
+  edit self,
+  stack: Stack,
+  local_count: Size,
+  staged: Size,
+  added: Int,
+  frame_words: Size,
+) -> Plan {
+  claim if result is :stay { stack.has_room_for(local_count) }
+
   @close_from(stack.lowest_depth + 1)
-  edit window = @windows.last() else return false
-  if window.depth != stack.depth { return false }
+  edit window = @windows.last() else return :move
+  if window.depth != stack.depth or not window.has_moved_object(stack) { return :move }
+  if is_cheap_to_move(stack, staged) { return :move }
 
   // The next turn is taken to make as much as this one. That includes what went to the heap, since
   // it may have gone there for want of room.
@@ -53,7 +78,15 @@ pub inline fn Pacing.allows_stay(edit self, stack: Stack, added: Int, frame_word
   turn = size_with_heap - window.last_size
   is_crowded = size + turn > frame_words and size_with_heap >= window.crowded_end
   (window.end, window.last_size, window.last_added) = (window.end - 1, size, added)
-  size < window.end and not is_crowded and window.has_moved_object(stack)
+  if local_count != stack.local_count { window.has_varied = true }
+  fits = stack.has_room_for(local_count)
+  if fits and size < window.end and not is_crowded { return :stay }
+
+  // Spare words take room from the turns. So there are none for one push, which may just be the way
+  // into a loop, nor after a turn so large that it has paid for the move.
+  needs_room = window.was_pushed and window.has_varied and turn < window.moved / crowded_rate
+  if not fits { window.was_pushed = true }
+  if needs_room { :move_leaving_room } else { :move }
 }
 
 // Whether the frame still holds one of the objects that were moved.
@@ -66,22 +99,30 @@ inline fn Window.has_moved_object(edit self, stack: Stack) -> Bool {
   false
 }
 
-// A tail call has just moved all the objects that the running frame has.
-pub inline fn Pacing.note_move(edit self, stack: Stack, added: Int, frame_words: Size) {
+// A tail call has just moved all the running frame's objects, which are its top `moved` words.
+pub inline fn Pacing.note_move(
+  edit self,
+  stack: Stack,
+  moved: Size,
+  added: Int,
+  frame_words: Size,
+) {
+  was_pushed = @windows.last() is some(last) and last.depth == stack.depth and last.was_pushed
   @close_from(stack.depth)
-  size = stack.frame_size()
-  moved = size - stack.local_count
   if moved <= cheap_words { return }
 
   // Half the room is kept back if that's cheap enough, for a turn that makes more than the last.
+  size = stack.frame_size()
   growth = max(min(moved, (frame_words - size) / 2), moved / usual_rate)
   @windows.push(Window {
     depth: stack.depth,
     objects: stack.objects_from(stack.top - moved),
+    moved,
     end: size + growth,
-    crowded_end: size + moved / crowded_rate,
+    crowded_end: stack.local_count + moved + moved / crowded_rate,
     last_size: size,
     last_added: added,
+    was_pushed,
   })
 }
 
@@ -92,7 +133,7 @@ pub inline fn Pacing.close_from(edit self, depth: Size) {
 
 // Whether the `staged` arguments reach so few words of the running frame's objects that a move is
 // cheap. It gives up as soon as it has found more, so it's quick however much they reach.
-pub inline fn is_cheap_to_move(stack: Stack, staged: Size) -> Bool {
+inline fn is_cheap_to_move(stack: Stack, staged: Size) -> Bool {
   var found = Found {}
   if not found.add_all(stack, stack.words[stack.top..stack.top + staged]) { return false }
   for at in 0..cheap_words {

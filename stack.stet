@@ -97,6 +97,12 @@ inline fn Stack.unstage(edit self, count: Size, staged: Size) {
   for at in staged..count { @words[@base + at] = nil }
 }
 
+pub inline fn Stack.add_spare_nils(edit self, count: Size) {
+  word.grow(edit @words, @top + count)
+  @words[@top..@top + count].fill(nil)
+  @top += count
+}
+
 // Whether this many locals fit below the running frame's objects. An object never begins with a
 // nil.
 pub inline fn Stack.has_room_for(self, local_count: Size) -> Bool {

@@ -116,6 +116,30 @@ pub proof fn locals_are_replaced(
   spare_nils_are_dead(shadow, stack, heap, base + locals.size)
 }
 
+pub spec fn Shadow.with_spare_words(self, count: Size) -> Shadow {
+  Shadow { ..self, stack: @stack + dead_labels(count) }
+}
+
+pub spec fn dead_labels(count: Size) -> [Label] {
+  opaque
+
+  claim result.size == count and every label in result { label == :dead }
+
+  range_list(0, count).map(_ => Label.dead)
+}
+
+pub proof fn spare_words_are_added(
+  shadow: Shadow,
+  stack: [Word],
+  heap: [Word],
+  after: [Word],
+  count: Size,
+) {
+  require shadow.describes(stack, heap), agree_below(stack, after, shadow.stack.size)
+  require shadow.stack.size + count <= after.size
+  claim shadow.with_spare_words(count).describes(after, heap)
+}
+
 // Whether the object is in the heap, at `start` or above.
 pub spec fn is_lifted(heap: [Label], start: Int, id: Int, home: Home) -> Bool {
   home.area == :heap and home.address >= start and heap.get(home.address) == Label.header(id)
@@ -193,7 +217,7 @@ proof fn lowered_is_laid_out(shadow: Shadow, start: Int) {
   claim shadow.with_lowered(start).is_laid_out()
 }
 
-// The running frame has only its locals, and nothing older refers to the objects that move.
+// The running frame has no objects, and nothing older refers to the objects that move.
 pub proof fn objects_are_lowered(
   shadow: Shadow,
   stack: [Word],
@@ -205,7 +229,8 @@ pub proof fn objects_are_lowered(
   spec end = top + shadow.heap.size - start
 
   require shadow.describes(stack, heap), is_boundary(shadow.heap, start)
-  require top == base + shadow.model.locals().size, end <= after.size
+  require every slot in base + shadow.model.locals().size..top { shadow.stack[slot] == :dead }
+  require end <= after.size
   require agree_below(stack, after, base), stays_below(shadow.stack, stack, base, start)
   require every at in 0..start {
     if heap[at].is_in_heap() { heap[at].address() < start }

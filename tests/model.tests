@@ -164,7 +164,8 @@ fn Pair.enter_tail(edit self, count: Size, arguments: [Local]) {
   (reached, words) = (@model.live_objects(depth), @model.live_words(depth))
   edit handed = @handed.get_or_insert(depth, [])
 
-  // After a large move the frame may stay as it is. tail_calls.tests checks for how long.
+  // After a large move the frame may stay as it is, or the next move may leave spare words.
+  // tail_calls.tests checks when.
   may_leave_garbage = words > 16
     and handed.any(id => @model.objects[id].home == depth)
     and handed.sum(id => @model.objects[id].words()) > 16
@@ -172,6 +173,10 @@ fn Pair.enter_tail(edit self, count: Size, arguments: [Local]) {
     for id in reached { handed.push_unique(id) }
   } else {
     @frame_sizes[depth] = count + words
+    if may_leave_garbage and @memory.stack_words() > @frame_sizes.sum() {
+      @frame_sizes[depth] += words / 64
+    }
+
     handed = reached
   }
 }

@@ -173,6 +173,26 @@ test "locals shrink and grow below objects that stay, and push them up when they
   expect memory.stack_words() == 1007 and memory.field_count(0) == 999
 }
 
+test "a second push leaves spare words, which last while the locals vary" {
+  var memory = passing_a_table(2)
+  site = memory.new_site()
+  for (local_count, frame_words) in [(3, 1003), (4, 1019), (19, 1019), (20, 1035), (2, 1035)] {
+    memory.enter_tail(local_count, [0])
+    for local in 1..local_count { expect memory.kind(local) == :nil }
+    expect memory.stack_words() == 2 + frame_words
+  }
+
+  var sizes_after_moves = List<Int>()
+  for _ in 0..800 {
+    memory.allocate(1, site, 2)
+    before = memory.stack_words()
+    memory.enter_tail(2, [0])
+    if memory.stack_words() != before { sizes_after_moves.push(memory.stack_words()) }
+  }
+
+  expect sizes_after_moves == [1019, 1004, 1004]
+}
+
 test "garbage that stays in the frame keeps nothing alive" {
   var memory = passing_a_table(3)
   (site, global) = (memory.new_site(), memory.new_global())
