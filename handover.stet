@@ -14,7 +14,7 @@ import ./word { Word, agree_below }
 // take. It never looks at the others.
 //
 // The new frame overlaps the old one, so the objects wait in the heap's spare words in between.
-pub fn move_objects(
+pub inline fn move_objects(
   edit stack: Stack,
   edit heap: Heap,
   local_count: Size,

@@ -134,8 +134,12 @@ pub inline fn Pacing.close_from(edit self, depth: Size) {
 // Whether the `staged` arguments reach so few words of the running frame's objects that a move is
 // cheap. It gives up as soon as it has found more, so it's quick however much they reach.
 inline fn is_cheap_to_move(stack: Stack, staged: Size) -> Bool {
+  // One large argument is the usual reason, and takes no search to find.
+  arguments = stack.words[stack.top..stack.top + staged]
+  if arguments.any(value => stack.own_words(value) > cheap_words) { return false }
+
   var found = Found {}
-  if not found.add_all(stack, stack.words[stack.top..stack.top + staged]) { return false }
+  if not found.add_all(stack, arguments) { return false }
   for at in 0..cheap_words {
     if at == found.count { break }
     if not found.add_all(stack, stack.body(found.objects[at])) { return false }
@@ -154,10 +158,9 @@ data Found {
 // Adds the running frame's objects among the values. It returns false if they're too large.
 inline fn Found.add_all(edit self, stack: Stack, values: [Word]) -> Bool {
   for value in values {
-    if not value.is_in_stack_from(stack.base) { continue }
-    header = stack.words[value.stack_address()]
-    if header.is_in_heap() or @objects[..@count].any(object => object == value) { continue }
-    @words += 1 + header.body_size()
+    words = stack.own_words(value)
+    if words == 0 or @objects[..@count].any(object => object == value) { continue }
+    @words += words
     if @words > cheap_words { return false }
     @objects[@count] = value
     @count += 1

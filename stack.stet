@@ -111,6 +111,13 @@ pub inline fn Stack.has_room_for(self, local_count: Size) -> Bool {
       and @words[@base + @local_count..@base + local_count].all(value => value == nil)
 }
 
+// The size of the value's object if that's still in the running frame, or else 0.
+pub inline fn Stack.own_words(self, value: Word) -> Size {
+  if not value.is_in_stack_from(@base) { return 0 }
+  header = @words[value.stack_address()]
+  if header.is_in_heap() { 0 } else { 1 + header.body_size() }
+}
+
 // The words that follow the header of an object that's still in the stack.
 pub inline fn Stack.body(self, object: Word) -> [Word] {
   address = object.stack_address()
