@@ -245,7 +245,7 @@ fn Collector.find_roots(
   claim shadow == (old shadow).with_only_reached(@reached)
   claim shadow.describes(stack.words, heap.words) and stack.is_forwarded_from(old stack)
   claim are_headers(shadow.heap, @pending) and are_reachable(shadow, shadow.heap, @pending)
-  claim @has_stack_roots(shadow, stack.words)
+  claim @has_stack_roots(shadow, stack.words) and has_no_repeats(@pending)
   claim every value in globals {
     if value.is_object() { lists(@pending, value.address()) }
   }
@@ -355,6 +355,7 @@ simd fn Collector.mark(edit self, words: [Word], floor: Size, shadow: ProofOnly<
   proved require is_heap(shadow, words) and is_boundary(shadow.heap, floor)
   proved require marks_whole_objects(@live, shadow.heap, floor)
     and are_headers(shadow.heap, @pending)
+  proved require has_no_repeats(@pending)
   claim @has_marked(old self, shadow, words, floor, next: -1) and @pending.is_empty()
   claim is_marked_from(old @pending, @live, old @live, shadow.heap, words)
 

@@ -49,6 +49,7 @@ spec fn Collector.has_marked(
   has_marks_of(@live, before.live)
     and marks_whole_objects(@live, shadow.heap, floor)
     and are_headers(shadow.heap, @pending)
+    and has_no_repeats(@pending)
     and are_headers(shadow.heap, @entries)
     and (every entry in @entries { entry < floor and @live.is_set(entry) })
     and (every address in before.pending { @will_mark(address, next) })

@@ -6,6 +6,13 @@ pub spec fn are_headers(labels: [Label], addresses: [Size]) -> Bool {
   every address in addresses { has_header(labels, address) }
 }
 
+// So the list takes at most a word for each object, however many references there are to it.
+spec fn has_no_repeats(addresses: [Size]) -> Bool {
+  every later in 0..addresses.size {
+    every earlier in 0..later { addresses[earlier] != addresses[later] }
+  }
+}
+
 spec fn Collector.is_tracing(self, shadow: Shadow, words: [Word], objects: [Size]) -> Bool {
   shadow.describes_stack(words)
     and are_headers(shadow.stack, objects)

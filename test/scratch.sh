@@ -23,3 +23,9 @@ for objects in 1 1000; do
   [ "${few% *}" -eq $((1000001 + objects)) ] || { echo "the heap has ${few% *} words"; exit 1; }
   compare "a table of $objects objects" "$nils" "$few"
 done
+
+for holder in old_table frame_table list globals frames; do
+  nils=$(run "collect_held(:$holder, 500_000, true)")
+  few=$(run "collect_held(:$holder, 500_000, false)")
+  compare $holder "$nils" "$few"
+done
