@@ -32,7 +32,7 @@ pub type Collector {
   // In the stack, the header of each object that's alive, and each live reference to the heap.
   reached: Marks = Marks.new(),
 
-  // The addresses of heap objects that may not have been marked yet.
+  // The heap objects whose headers are marked, but that haven't been looked inside yet.
   pending: List<Size> = [],
 
   // The old objects that a root or a newer object refers to.
@@ -78,10 +78,11 @@ pub fn Collector.collect(
 
   if heap.unchanged_below < @old_top { @set_old_top(0) }
   @live.reset(heap.top)
+  spec unlisted = @live
   @find_roots(edit stack, globals, proof_only(heap), edit shadow)
-  spec before = self
-  @mark(heap.words, floor: @old_top, shadow: shadow)
-  proof marking_finds_no_garbage(shadow, heap.words, before.pending, @live, before.live)
+  spec roots = @pending
+  @mark(heap.words, floor: @old_top, unlisted: proof_only(unlisted), shadow: shadow)
+  proof marking_finds_no_garbage(shadow, heap.words, roots, @live, unlisted)
   is_anchored = @mark_old_part(heap.words, shadow)
 
   gap = @live.first_gap()
@@ -140,8 +141,9 @@ pub fn Collector.recycle(
   top_before = heap.top
   proof boundary_splits_nothing(shadow, heap.kept)
   @live.reset(heap.top, marked: heap.kept)
+  spec unlisted = @live
   @find_roots(edit stack, globals, proof_only(heap), edit shadow)
-  @mark(heap.words, floor: 0, shadow: shadow)
+  @mark(heap.words, floor: 0, unlisted: proof_only(unlisted), shadow: shadow)
   @compact(
     edit stack,
     edit globals,
@@ -220,17 +222,29 @@ fn Collector.mark_old_part(edit self, words: [Word], shadow: ProofOnly<Shadow>) 
     if entries.get(at + queue_lead) is some(ahead) { words.prefetch(ahead) }
     if @live.has(entry) { continue }
     @anchors.push(entry)
-    @pending.push(entry)
-    spec before = self
-    @mark(words, floor: 0, shadow: shadow)
-    proof marking_finds_no_garbage(shadow, words, before.pending, @live, before.live)
+    spec unlisted = @live
+    @list(entry)
+    spec starts = @pending
+    @mark(words, floor: 0, unlisted: proof_only(unlisted), shadow: shadow)
+    proof marking_finds_no_garbage(shadow, words, starts, @live, unlisted)
   }
 
   @live.first_gap() >= @old_top and words[..@old_top].all(value => value < Word.in_heap(@old_top))
 }
 
-// Leaves the heap objects that the globals and the stack refer to pending, with the oldest root's
-// on top.
+// Leaves an object pending, unless it's marked. Marking its header now, and not when its turn
+// comes, lists it only once however many references there are to it.
+inline fn Collector.list(edit self, address: Size) {
+  proved require @has_marked_pending()
+  claim @has_marked_pending() and @has_listed_since(old self) and @live.is_set(address)
+  claim @pending == old @pending or @pending == old @pending + [address]
+
+  if @live.has(address) { return }
+  @live.add(address)
+  @pending.push(address)
+}
+
+// Lists the heap objects that the globals and the stack refer to, with the oldest root's on top.
 fn Collector.find_roots(
   edit self,
   edit stack: Stack,
@@ -245,17 +259,21 @@ fn Collector.find_roots(
   claim shadow == (old shadow).with_only_reached(@reached)
   claim shadow.describes(stack.words, heap.words) and stack.is_forwarded_from(old stack)
   claim are_headers(shadow.heap, @pending) and are_reachable(shadow, shadow.heap, @pending)
-  claim @has_stack_roots(shadow, stack.words) and has_no_repeats(@pending)
+  claim @has_stack_roots(shadow, stack.words) and @has_marked_pending()
   claim every value in globals {
-    if value.is_object() { lists(@pending, value.address()) }
+    if value.is_object() { @live.is_set(value.address()) }
   }
 
-  claim @remembers_as(old self) and identical(@live, old @live)
+  claim @remembers_as(old self) and @has_only_marked_pending(old @live)
 
-  for value in globals {
+  for at, value in globals {
     invariant are_headers(shadow.heap, @pending) and are_reachable(shadow, shadow.heap, @pending)
+    invariant @has_marked_pending() and @has_listed_since(old self)
+    invariant every done in 0..at {
+      if globals[done].is_object() { @live.is_set(globals[done].address()) }
+    }
 
-    if value.is_object() { @pending.push(value.heap_address()) }
+    if value.is_object() { @list(value.heap_address()) }
   }
 
   @root_work = globals.size + stack.depth + stack.top / block_size
@@ -274,17 +292,18 @@ fn Collector.find_roots(
 fn Collector.trace_stack(edit self, edit stack: Stack, shadow: ProofOnly<Shadow>) {
   proved require shadow.describes_stack(stack.words) and shadow.has_frames_of(stack)
   proved require are_headers(shadow.heap, @pending) and are_reachable(shadow, shadow.heap, @pending)
+  proved require @has_marked_pending()
   claim stack.is_forwarded_from(old stack) and @is_tracing(shadow, stack.words, [])
   claim every slot, label in shadow.stack {
     if shadows.is_reached(label, slot, @reached) { @has_traced(shadow, stack.words, slot) }
   }
 
-  claim (old @pending).is_prefix_of(@pending)
+  claim @has_listed_since(old self)
 
   @reached.reset(stack.top)
   var objects = List<Size>()
   for depth, frame in stack.callers[..stack.depth] {
-    invariant @has_traced_frames(shadow, stack.words, depth)
+    invariant @has_traced_frames(shadow, stack.words, depth) and @has_listed_since(old self)
     invariant @has_traced_fields(shadow, stack.words, objects)
 
     @trace_slots(edit stack.words, frame.base, frame.local_count, edit objects, shadow)
@@ -292,7 +311,7 @@ fn Collector.trace_stack(edit self, edit stack: Stack, shadow: ProofOnly<Shadow>
 
   @trace_slots(edit stack.words, stack.base, stack.local_count, edit objects, shadow)
   while objects.pop() is some(address) {
-    invariant @is_tracing(shadow, stack.words, objects) and (old @pending).is_prefix_of(@pending)
+    invariant @is_tracing(shadow, stack.words, objects) and @has_listed_since(old self)
     invariant @has_traced_frames(shadow, stack.words, stack.depth + 1)
     invariant @has_traced_fields(shadow, stack.words, objects)
     decreases objects.size + @reached.unmarked_count()
@@ -343,27 +362,37 @@ inline fn Collector.trace_slots(
     }
 
     @reached.add(slot)
-    @pending.push(value.heap_address())
+    @list(value.heap_address())
   }
 }
 
 // Marks the pending objects, and all that they reach. Objects mostly refer to ones that were made
 // just before them, so this tends to move down the heap.
 //
-// Below `floor`, it marks only an object's header, and lists it as an entry.
-simd fn Collector.mark(edit self, words: [Word], floor: Size, shadow: ProofOnly<Shadow>) {
+// Below `floor`, it marks only an object's header, and lists it as an entry. `unlisted` has the
+// marks from before the pending objects were listed.
+simd fn Collector.mark(
+  edit self,
+  words: [Word],
+  floor: Size,
+  unlisted: ProofOnly<Marks>,
+  shadow: ProofOnly<Shadow>,
+) {
   proved require is_heap(shadow, words) and is_boundary(shadow.heap, floor)
-  proved require marks_whole_objects(@live, shadow.heap, floor)
+  proved require marks_whole_objects(unlisted, shadow.heap, floor)
     and are_headers(shadow.heap, @pending)
-  proved require has_no_repeats(@pending)
-  claim @has_marked(old self, shadow, words, floor, next: -1) and @pending.is_empty()
-  claim is_marked_from(old @pending, @live, old @live, shadow.heap, words)
+  proved require @has_marked_pending() and @has_only_marked_pending(unlisted)
+  claim @has_marked(unlisted, shadow, words, floor, next: -1) and @pending.is_empty()
+  claim has_marks_of(@live, old @live) and marks_whole_objects(@live, shadow.heap, floor)
+  claim is_marked_from(old @pending, @live, unlisted, shadow.heap, words)
 
   @entries.clear()
   while @pending.pop() is some(next) {
-    invariant @has_marked(old self, shadow, words, floor, next: -1)
+    invariant @has_marked(unlisted, shadow, words, floor, next: -1)
+    invariant has_marks_of(@live, old @live)
     invariant are_reached_from(old @pending, @pending, shadow.heap, words)
-    decreases (@live.unmarked_count(), @pending.size)
+    invariant is_marked_from(old @pending, @live, unlisted, shadow.heap, words)
+    decreases @work_left()
 
     // A large table leaves many objects here, and each would otherwise wait for memory in turn.
     if @pending.size >= queue_lead {
@@ -373,17 +402,19 @@ simd fn Collector.mark(edit self, words: [Word], floor: Size, shadow: ProofOnly<
     }
 
     // An object's last reference is followed at once, so a list needs nothing pushed.
+    spec work = @work_left()
     var address: Size = next
-    while not @live.has(address) {
-      invariant @has_marked(old self, shadow, words, floor, address)
-        and has_header(shadow.heap, address)
+    loop {
+      invariant @has_marked(unlisted, shadow, words, floor, address)
+      invariant has_header(shadow.heap, address) and @live.is_set(address)
+      invariant has_marks_of(@live, old @live) and @work_left() <= work
       invariant are_reached_from(old @pending, @pending, shadow.heap, words)
       invariant are_reached_from(old @pending, [address], shadow.heap, words)
-      decreases @live.unmarked_count()
+      invariant is_marked_from(old @pending, @live, unlisted, shadow.heap, words)
+      decreases @work_left()
 
       proof heap_object_is_whole(shadow, words, address, floor)
       if address < floor {
-        @live.add(address)
         @entries.push(address)
         break
       }
@@ -391,21 +422,27 @@ simd fn Collector.mark(edit self, words: [Word], floor: Size, shadow: ProofOnly<
       words.prefetch(address - word_lead)
       fields = words[address + 1..address + 1 + words[address].body_size()]
       @live.add_run(address, 1 + fields.size)
-      last = push_references(edit @pending, fields)
-      if last == nil { break }
+      last = @list_references(fields)
+      if last == nil or @live.has(last.heap_address()) { break }
       address = last.heap_address()
+      @live.add(address)
     }
   }
 }
 
-// Pushes the address of each object that the fields refer to, but for the last, which it returns.
-inline fn push_references(edit pending: List<Size>, fields: [Word]) -> Word {
-  claim has_pushed(old pending, pending, fields, result)
+// Lists each object that the fields refer to, but for the last, which it returns.
+inline fn Collector.list_references(edit self, fields: [Word]) -> Word {
+  proved require @has_marked_pending() and avoids_stack(fields)
+  claim @has_marked_pending() and @has_listed_since(old self)
+  claim @has_listed_fields(old @pending, fields, result)
 
   var last = nil
-  for value in fields {
+  for at, value in fields {
+    invariant @has_marked_pending() and @has_listed_since(old self)
+    invariant @has_listed_fields(old @pending, fields[..at], last)
+
     if not value.is_object() { continue }
-    if last != nil { pending.push(last.heap_address()) }
+    if last != nil { @list(last.heap_address()) }
     last = value
   }
 

@@ -37,45 +37,60 @@ pub spec fn refers_below(words: [Word], end: Int, limit: Size) -> Bool {
   end <= words.size and every slot in 0..end { words[slot] < Word.in_heap(limit) }
 }
 
-// What `mark` has done since `before`. It has yet to reach what's pending, and `next`.
+// What `mark` has done since `before`. It has yet to look inside what's pending, and `next`.
 spec fn Collector.has_marked(
   self,
-  before: Collector,
+  before: Marks,
   shadow: Shadow,
   words: [Word],
   floor: Size,
   next: Int,
 ) -> Bool {
-  has_marks_of(@live, before.live)
-    and marks_whole_objects(@live, shadow.heap, floor)
+  has_marks_of(@live, before)
+    and @marks_whole_objects_but_waiting(shadow.heap, floor, next)
     and are_headers(shadow.heap, @pending)
-    and has_no_repeats(@pending)
+    and @has_marked_pending()
     and are_headers(shadow.heap, @entries)
     and (every entry in @entries { entry < floor and @live.is_set(entry) })
-    and (every address in before.pending { @will_mark(address, next) })
     and every slot in 0..words.size {
-      if @live.is_set(slot) and not before.live.is_set(slot) {
+      if @live.is_set(slot) and not before.is_set(slot) {
         if slot < floor {
-          lists(@entries, slot)
+          lists(@entries, slot) or @is_waiting(slot, next)
         } else {
-          not words[slot].is_object() or @will_mark(words[slot].address(), next)
+          not words[slot].is_object() or @live.is_set(words[slot].address())
         }
       }
     }
 }
 
-spec fn Collector.will_mark(self, address: Int, next: Int) -> Bool {
-  @live.is_set(address) or address == next or lists(@pending, address)
+spec fn Collector.is_waiting(self, address: Int, next: Int) -> Bool {
+  address == next or lists(@pending, address)
 }
 
-// `pending` has gained just the addresses that the fields refer to, though maybe not `last`.
-spec fn has_pushed(before: [Size], pending: [Size], fields: [Word], last: Word) -> Bool {
-  before.is_prefix_of(pending)
-    and (last == nil or last.is_object() and fields.has(last))
+// Like `marks_whole_objects`, but an object that's waiting may have only its header marked.
+spec fn Collector.marks_whole_objects_but_waiting(
+  self,
+  labels: [Label],
+  floor: Int,
+  next: Int,
+) -> Bool {
+  @live.size() > labels.size
+    and (every slot in labels.size..@live.size() { not @live.is_set(slot) })
+    and every slot, label in labels {
+      if slot >= floor and label is :field(_, field) {
+        @live.is_set(slot) == @live.is_set(slot - 1 - field)
+          or not @live.is_set(slot) and @is_waiting(slot - 1 - field, next)
+      }
+    }
+}
+
+// Each object that the fields refer to is marked, though maybe not `last`, and no other was listed.
+spec fn Collector.has_listed_fields(self, before: [Size], fields: [Word], last: Word) -> Bool {
+  (last == nil or last.is_object() and fields.has(last))
     and (every value in fields {
-      if value.is_object() { value == last or lists(pending, value.address()) }
+      if value.is_object() { value == last or @live.is_set(value.address()) }
     })
-    and every at in before.size..pending.size { fields.has(Word.in_heap(pending[at])) }
+    and every at in before.size..@pending.size { fields.has(Word.in_heap(@pending[at])) }
 }
 
 // What's known of the object at a header.

@@ -13,10 +13,31 @@ spec fn has_no_repeats(addresses: [Size]) -> Bool {
   }
 }
 
+spec fn Collector.has_marked_pending(self) -> Bool {
+  has_no_repeats(@pending) and every address in @pending { @live.is_set(address) }
+}
+
+// The only marks since `before` are the pending objects' headers.
+spec fn Collector.has_only_marked_pending(self, before: Marks) -> Bool {
+  has_marks_of(@live, before) and every at in 0..@live.size() {
+    if @live.is_set(at) { before.is_set(at) or lists(@pending, at) }
+  }
+}
+
+spec fn Collector.has_listed_since(self, before: Collector) -> Bool {
+  before.pending.is_prefix_of(@pending)
+    and @has_only_marked_pending(before.live)
+    and @work_left() <= before.work_left()
+}
+
+// Listing an object doesn't raise this, and looking inside one lowers it.
+spec fn Collector.work_left(self) -> Int { @live.unmarked_count() + @pending.size }
+
 spec fn Collector.is_tracing(self, shadow: Shadow, words: [Word], objects: [Size]) -> Bool {
   shadow.describes_stack(words)
     and are_headers(shadow.stack, objects)
     and are_headers(shadow.heap, @pending)
+    and @has_marked_pending()
     and are_reachable(shadow, shadow.stack, objects)
     and are_reachable(shadow, shadow.heap, @pending)
     and @reached.size() > shadow.stack.size
@@ -37,7 +58,7 @@ spec fn Collector.has_traced(self, shadow: Shadow, words: [Word], slot: Int) -> 
   if value.is_in_stack() {
     has_header(shadow.stack, value.address()) and @reached.is_set(value.address())
   } else {
-    not value.is_in_heap() or @reached.is_set(slot) and lists(@pending, value.address())
+    not value.is_in_heap() or @reached.is_set(slot) and @live.is_set(value.address())
   }
 }
 
@@ -57,7 +78,7 @@ spec fn Collector.has_traced_more(
 ) -> Bool {
   shadow.stack.size <= words.size
     and words.size == old_words.size
-    and before.pending.is_prefix_of(@pending)
+    and @has_listed_since(before)
     and old_objects.is_prefix_of(objects)
     and objects.size + @reached.unmarked_count()
       <= old_objects.size + before.reached.unmarked_count()
@@ -86,13 +107,13 @@ spec fn Collector.has_traced_frames(self, shadow: Shadow, words: [Word], count: 
   }
 }
 
-// Each live reference from the stack to the heap is marked in `reached`, and its object is pending.
+// Each live reference from the stack to the heap is marked in `reached`, and its object in `live`.
 spec fn Collector.has_stack_roots(self, shadow: Shadow, words: [Word]) -> Bool {
   shadow.stack.size <= words.size
     and @has_no_stack_reference_reached(words)
     and every slot, label in shadow.stack {
       if label != :dead and words[slot].is_in_heap() {
-        @reached.is_set(slot) and lists(@pending, words[slot].address())
+        @reached.is_set(slot) and @live.is_set(words[slot].address())
       }
     }
 }
