@@ -413,21 +413,68 @@ simd fn Collector.mark(
       invariant is_marked_from(old @pending, @live, unlisted, shadow.heap, words)
       decreases @work_left()
 
-      proof heap_object_is_whole(shadow, words, address, floor)
       if address < floor {
         @entries.push(address)
         break
       }
 
       words.prefetch(address - word_lead)
-      fields = words[address + 1..address + 1 + words[address].body_size()]
-      @live.add_run(address, 1 + fields.size)
-      last = @list_references(fields)
-      if last == nil or @live.has(last.heap_address()) { break }
+      last = @look_inside(words, address, floor, unlisted, shadow)
+      if last == nil { break }
       address = last.heap_address()
-      @live.add(address)
     }
   }
+}
+
+// Marks all of an object, and the headers of those that it refers to. It lists them too, but for
+// the last, which it returns if that's newly marked.
+inline fn Collector.look_inside(
+  edit self,
+  words: [Word],
+  address: Size,
+  floor: Size,
+  unlisted: ProofOnly<Marks>,
+  shadow: ProofOnly<Shadow>,
+) -> Word {
+  proved require is_heap(shadow, words) and is_boundary(shadow.heap, floor) and floor <= address
+  proved require has_header(shadow.heap, address) and @live.is_set(address)
+  proved require @has_marked(unlisted, shadow, words, floor, address)
+  claim @has_marked(unlisted, shadow, words, floor, result.address())
+  claim has_marks_of(@live, old @live)
+    and @work_left() + Int(result != nil) <= (old self).work_left()
+  claim result == nil
+    or result.is_in_heap()
+      and has_header(shadow.heap, result.address())
+      and @live.is_set(result.address())
+  claim every region: Region {
+    if region.is_closed(shadow.heap, words)
+        and region.has(shadow.heap, address)
+        and region.has_all(shadow.heap, old @pending) {
+      region.has_all(shadow.heap, @pending)
+        and region.has_new_marks(shadow.heap, @live, old @live)
+        and (result == nil or region.has(shadow.heap, result.address()))
+    }
+  }
+
+  proof heap_object_is_whole(shadow, words, address, floor)
+  fields = words[address + 1..address + 1 + words[address].body_size()]
+  @live.add_run(address, 1 + fields.size)
+  prove @marks_whole_objects_but_waiting(shadow.heap, floor, -1)
+  spec whole = self
+  last = @list_references(fields)
+  prove are_headers(shadow.heap, @pending)
+  proof listing_keeps_objects_whole(whole, self, shadow, floor)
+  prove every region: Region {
+    if region.is_closed(shadow.heap, words)
+        and region.has(shadow.heap, address)
+        and region.has_all(shadow.heap, old @pending) {
+      region.has_all(shadow.heap, @pending)
+    }
+  }
+
+  if last == nil or @live.has(last.heap_address()) { return nil }
+  @live.add(last.heap_address())
+  last
 }
 
 // Lists each object that the fields refer to, but for the last, which it returns.

@@ -93,6 +93,17 @@ spec fn Collector.has_listed_fields(self, before: [Size], fields: [Word], last: 
     and every at in before.size..@pending.size { fields.has(Word.in_heap(@pending[at])) }
 }
 
+proof fn listing_keeps_objects_whole(
+  before: Collector,
+  after: Collector,
+  shadow: Shadow,
+  floor: Int,
+) {
+  require shadow.is_laid_out(), before.marks_whole_objects_but_waiting(shadow.heap, floor, -1)
+  require after.has_listed_since(before), are_headers(shadow.heap, after.pending)
+  claim after.marks_whole_objects_but_waiting(shadow.heap, floor, -1)
+}
+
 // What's known of the object at a header.
 proof fn heap_object_is_whole(shadow: Shadow, words: [Word], address: Int, floor: Int) {
   spec end = address + 1 + words[address].body_size()

@@ -229,7 +229,10 @@ pub proof fn objects_are_lowered(
   spec end = top + shadow.heap.size - start
 
   require shadow.describes(stack, heap), is_boundary(shadow.heap, start)
-  require every slot in base + shadow.model.locals().size..top { shadow.stack[slot] == :dead }
+  require every slot in base + shadow.model.locals().size..top {
+    shadow.stack[slot] == :dead and stack[slot] == nil
+  }
+
   require end <= after.size
   require agree_below(stack, after, base), stays_below(shadow.stack, stack, base, start)
   require every at in 0..start {
