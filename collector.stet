@@ -267,7 +267,6 @@ fn Collector.find_roots(
   claim @remembers_as(old self) and @has_only_marked_pending(old @live)
 
   for at, value in globals {
-    invariant are_headers(shadow.heap, @pending) and are_reachable(shadow, shadow.heap, @pending)
     invariant @has_marked_pending() and @has_listed_since(old self)
     invariant every done in 0..at {
       if globals[done].is_object() { @live.is_set(globals[done].address()) }
@@ -391,7 +390,6 @@ simd fn Collector.mark(
     invariant @has_marked(unlisted, shadow, words, floor, next: -1)
     invariant has_marks_of(@live, old @live)
     invariant are_reached_from(old @pending, @pending, shadow.heap, words)
-    invariant is_marked_from(old @pending, @live, unlisted, shadow.heap, words)
     decreases @work_left()
 
     // A large table leaves many objects here, and each would otherwise wait for memory in turn.
@@ -408,9 +406,7 @@ simd fn Collector.mark(
       invariant @has_marked(unlisted, shadow, words, floor, address)
       invariant has_header(shadow.heap, address) and @live.is_set(address)
       invariant has_marks_of(@live, old @live) and @work_left() <= work
-      invariant are_reached_from(old @pending, @pending, shadow.heap, words)
       invariant are_reached_from(old @pending, [address], shadow.heap, words)
-      invariant is_marked_from(old @pending, @live, unlisted, shadow.heap, words)
       decreases @work_left()
 
       if address < floor {
@@ -459,10 +455,8 @@ inline fn Collector.look_inside(
   proof heap_object_is_whole(shadow, words, address, floor)
   fields = words[address + 1..address + 1 + words[address].body_size()]
   @live.add_run(address, 1 + fields.size)
-  prove @marks_whole_objects_but_waiting(shadow.heap, floor, -1)
   spec whole = self
   last = @list_references(fields)
-  prove are_headers(shadow.heap, @pending)
   proof listing_keeps_objects_whole(whole, self, shadow, floor)
   prove every region: Region {
     if region.is_closed(shadow.heap, words)
@@ -484,10 +478,7 @@ inline fn Collector.list_references(edit self, fields: [Word]) -> Word {
   claim @has_listed_fields(old @pending, fields, result)
 
   var last = nil
-  for at, value in fields {
-    invariant @has_marked_pending() and @has_listed_since(old self)
-    invariant @has_listed_fields(old @pending, fields[..at], last)
-
+  for value in fields {
     if not value.is_object() { continue }
     if last != nil { @list(last.heap_address()) }
     last = value

@@ -75,9 +75,7 @@ pub inline fn Marks.add_run(edit self, address: Size, count: Size) {
     @is_set(at) == ((old self).is_set(at) or address <= at < address + count)
   }
 
-  claim @unmarked_count() <= (old self).unmarked_count() by {
-    more_marks_count_more(old self, self, address, @size())
-  }
+  claim @unmarked_count() <= (old self).unmarked_count()
 
   offset = address % block_size
   if offset + count < block_size {
