@@ -41,6 +41,8 @@ Objects move, so you never hold an address that could dangle. You name the runni
 
 A mistake that the interpreted program can make, such as reading a field of nil, fails with a `Fault`. A bug in the interpreter, such as naming a local that the frame doesn't have or leaving the outermost frame, is checked at run time and panics. Use a site or a global only with the Memory that made it, since that isn't checked. The stack and the heap grow as needed, so to limit a program, watch `depth()`, `stack_words()` and `heap_words()`. The last counts garbage until the next collection, though the heap often reuses its words sooner. Check a `field_count` that the program chose before you allocate, since one object can take 32 GB.
 
+A collection needs memory that `heap_words()` doesn't show. In the worst case that's three words for each live object, plus a 32nd of the heap and a 64th of the stack, and the Memory keeps it for the next one. So a heap of nothing but empty objects can need a little over three times its size again. It depends on the number of objects and not of references, so a table whose fields refer to a few objects takes as little to collect as one of nils.
+
 ## Tail calls
 `enter_tail` takes what `enter` does, but the running function is over: its frame is freed, and the callee's starts in its place, at the same depth. So one return ends the whole chain, and a loop of tail calls runs in a bounded stack. The outermost frame may make one too.
 
@@ -65,7 +67,12 @@ fn main() {
 }
 ```
 
-A tail call evicts nothing. If the arguments reach objects in the running frame, those go into the callee's, and count towards its 65,536 words. So a list that a loop builds stays in the frame until the frame is full. Moving objects takes time for each of their words, so after a move of more than 16, the next tail calls that pass the frame's objects may leave the frame's garbage for a later one to free. That keeps the average cost fixed, however large the arguments are. NOTES.md has the rule.
+A tail call evicts nothing. If the arguments reach objects in the running frame, those go into the callee's, and count towards its 65,536 words. So a list that a loop builds stays in the frame until the frame is full. Moving objects takes time for each of their words, so passing the frame's own objects may cost more than a return and a call. To keep the average cost fixed, however large the arguments are and however the callees' locals vary, a tail call sometimes leaves the frame's garbage for a later one to free. NOTES.md has the details.
+- If the arguments reach at most 16 words of the frame's objects, all the rest is always freed. Headers count, and an object counts once.
+- Garbage is left only in a frame that still holds objects, live or dead, which an earlier tail call handed to it.
+- Take a loop of one function that passes the same objects, and makes the same amount, on every turn. If its locals and what it passes take at most eight ninths of the frame, and one turn's objects fit beside them, its garbage sends nothing to the heap. Garbage that earlier functions left in the frame still can, as a rule only on the loop's first turn.
+
+No collection frees garbage that's waiting, so a deep recursion can hold a full frame at every depth: 65,536 words, which is about 1 GB at a depth of 2,000, or a little more if a callee's locals take the frame past that. For example, if each function passes 30,000 fields in a tail call, and its callee passes 17 words in another and then recurses, 2,000 depths hold 480 MB. `stack_words()` counts it, and a smaller `frame_words` lowers it. Such a frame also has a word outside the stack for each object that was last moved.
 
 ## Strings and floats
 A byte object holds a fixed number of bytes, from 0 to 2^32 − 1. One of n bytes takes exactly 1 + n/7 words, rounded up, so a boxed float takes 3 and a line of 80 bytes takes 13. Its `kind` is `:bytes`, and it has no fields. In every other way it's an object, and one site may make both sorts.
@@ -121,6 +128,7 @@ Where objects are:
 
 What's freed:
 - After `collect()`, the heap has only objects that a local or a global can reach, and `heap_words()` counts just their words.
+- The collector's list of heap objects to look inside never has one twice. How much memory a collection takes is only tested.
 - `leave` cuts the frame off the stack, and leaves the heap, the sites and the older frames as they were. It neither allocates nor frees host memory, which the compiler checks in this package's own native build, and not in yours.
 - `enter_tail` gives its callee the values that `enter` would, and leaves the older frames, the globals, the sites and `heap_words()` as they were. It frees the whole frame if no argument refers into it. Otherwise, how much it frees is only tested.
 
@@ -129,7 +137,8 @@ A local whose object has been evicted may still refer into the old frame, by the
 ## What's only tested
 - **That a correct interpreter never meets a panic.** The proofs rule out a wrong answer, and not a crash. Indexes, sums and the locals that you name are checked at run time wherever the compiler can't prove them safe.
 - That a frame with no escapes is freed in one step. test/returns.sh counts the work of each kind of return and of a tail call, which has to be no more with 20,000 dead objects in the frame than with none.
-- That a loop of tail calls which pass their own frame's objects runs in a bounded stack, when their garbage is freed, and that they don't slow down as those objects grow. test/tail_calls.sh runs ten million turns of four loops, and test/growth.sh counts the work.
+- That a loop of tail calls which pass their own frame's objects runs in a bounded stack, when their garbage is freed, and that they don't slow down as those objects grow. test/tail_calls.sh runs ten million turns of four loops, and test/growth.sh counts the work. The three rules under "Tail calls" are tested on generated programs and loops (tests/model.tests and tests/tail_loops.tests).
+- That many references to a few objects take no more memory to collect than nils. test/scratch.sh tries them in tables, a list, globals and frames. The worst case above was worked out from the code, and measured by hand.
 - That evicting, returning and recycling don't slow down as the stack, the roots or the heap grow. test/growth.sh counts their work at two sizes.
 - That a call on bytes takes time only for the bytes involved. test/growth.sh counts that too, and test/largest.sh works at the far end of the largest object.
 - That an eviction takes no more than the escaping object and what it reaches, and that it repairs the references near the top of the stack.
@@ -165,12 +174,12 @@ The table and the lists mostly wait for memory. bench/main.stet times other load
 | Storing new objects in 200,000 globals | 80 | 130 |
 | Making a new Memory for each pair | 142 | 136 |
 
-bench/tail_calls.stet times loops of ten million tail calls that each make and read a pair. These were measured on a machine that's about three times as fast as the one above.
+bench/tail_calls.stet times loops of ten million tail calls that each make and read a pair. These are the best of seven runs on a machine of about the same speed.
 
 | The tail call passes | ns per turn |
 |-|-:|
-| Two numbers | 5.5 |
-| The same, by a return and a call instead | 7.3 |
-| The new pair too | 17 |
-| The pair and a table of 10,000 fields, both in the frame | 14 |
-| The pair and a list that grows on each turn | 32 |
+| Two numbers | 15 |
+| The same, by a return and a call instead | 17 |
+| The new pair too | 45 |
+| The pair and a table of 10,000 fields, both in the frame | 41 |
+| The pair and a list that grows on each turn | 88 |

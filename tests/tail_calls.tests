@@ -354,3 +354,17 @@ test "a table goes round 250 functions that each have one more local" {
   expect memory.location(0) == :frame(1) and memory.number(1) == 7
   expect memory.counts(site) == Counts { in_frame: 1_000_001 } and peak <= 70_000
 }
+
+test "a recursion that goes on with 17 words keeps each depth's buffer, as the README says" {
+  var memory = Memory(2)
+  site = memory.new_site()
+  for _ in 0..20 {
+    memory.enter(2, [])
+    memory.allocate(0, site, 30_000)
+    memory.enter_tail(2, [0])
+    memory.allocate(0, site, 16)
+    memory.enter_tail(2, [0])
+  }
+
+  expect memory.stack_words() == 2 + 20 * 30_020
+}
