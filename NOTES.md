@@ -39,6 +39,6 @@
 - A NaN reads back as a NaN, but its sign and payload aren't kept. Copying its bytes keeps them.
 - A tail call starts no collection and changes no site's counts. The objects that it hands to the callee count towards the callee's `frame_words`, and are evicted if the callee returns them.
 - A tail call moves the objects that its arguments reach in the running frame to just above the callee's locals, and frees the rest.
-- After a tail call has moved more than 16 words, later ones from that frame that pass more than 16 may leave them all in place, garbage included. They move them again once the frame's growth in words and the number of those calls add up to the words that were moved, or sooner if the frame is nearly full, if another turn like the last wouldn't fit in it, or if a callee's locals don't fit below the objects. A turn is all that's added to the frame and the heap between two tail calls.
+- After a tail call has moved more than 16 words, later ones from that frame that pass more than 16 may leave them all in place, garbage included. They move them again once the frame's growth in words and the number of those calls add up to the words that were moved, or sooner if the frame is nearly full, if they take at most eight ninths of it and another turn like the last wouldn't fit, or if a callee's locals don't fit below the objects. A turn is all that's added to the frame and the heap between two tail calls.
 - Once callees' locals have pushed a frame's objects up, later moves in that frame may leave a 64th of their size spare below them, for as long as the number of locals keeps changing. The spare words count in `stack_words()` and towards `frame_words`.
 - If a loop's locals and what its tail calls pass take more than eight ninths of `frame_words`, its garbage can fill the frame between moves, and some of its temporaries then start in the heap.

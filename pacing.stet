@@ -12,8 +12,9 @@ const cheap_words = 16
 // Even in a frame that's nearly full, each new word or tail call pays for at most this many.
 const usual_rate = 8
 
-// A word of garbage pays for this many if the next turn wouldn't fit otherwise. The garbage has
-// then taken over half the room, which is enough in a frame that a move leaves eight ninths full.
+// A word of garbage pays for this many if the next turn wouldn't fit otherwise, and the objects
+// take at most eight ninths of the frame. The garbage has then taken over half the room, which is
+// enough.
 const crowded_rate = 16
 
 // A spare word pays for this many, since a callee has to write it before it can force another move.
@@ -76,7 +77,9 @@ pub inline fn Pacing.plan(
   size = stack.frame_size()
   size_with_heap = size + added - window.last_added
   turn = size_with_heap - window.last_size
-  is_crowded = size + turn > frame_words and size_with_heap >= window.crowded_end
+  is_crowded = size + turn > frame_words
+    and size_with_heap >= window.crowded_end
+    and window.moved * 9 <= frame_words * 8
   (window.end, window.last_size, window.last_added) = (window.end - 1, size, added)
   if local_count != stack.local_count { window.has_varied = true }
   fits = stack.has_room_for(local_count)
