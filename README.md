@@ -1,5 +1,5 @@
 # nursery
-Memory for a language's interpreter, in which the call stack is the nursery. An object starts in the frame that allocates it, and vanishes when that frame returns. Each store and return is checked, and an object that would outlive its frame is first evicted to a collected heap, with all that it reaches. It leaves a forwarding address, so every alias still finds it. A site whose objects keep escaping, even in bursts, learns to allocate straight in the heap, and tries frames again now and then. It can stay pretenured after its objects stop outliving their frames, since an object that's put in a pretenured one counts as escaping. An object also starts in the heap if it would take its frame past 65,536 words. Either way, it evicts whatever is put in it. Your compiler needs no escape analysis.
+Memory for a language's interpreter, in which the call stack is the nursery. An object starts in the frame that allocates it, and vanishes when that frame returns. Each store and return is checked, and an object that would outlive its frame is first evicted to a collected heap, with all that it reaches. It leaves a forwarding address, so every alias still finds it. A site whose objects keep escaping, even in bursts, learns to allocate straight in the heap, and tries frames again now and then. It can stay pretenured after its objects stop outliving their frames, since an object that's put in a pretenured one counts as escaping. An object also starts in the heap if it would take its frame past 65,536 words. Either way, it evicts whatever is put in it. So a callee evicts its argument by wrapping it in 32,768 temporaries, or in one from a pretenured site, and only `pretenure: false` rules out the second. Your compiler needs no escape analysis.
 
 Add it with `stet add DIR local/nursery`, where DIR is this folder. Your first `stet prove` after that also proves some of its claims, which takes under a minute.
 
@@ -67,10 +67,10 @@ fn main() {
 }
 ```
 
-A tail call evicts nothing. If the arguments reach objects in the running frame, those go into the callee's, and count towards its 65,536 words. So a list that a loop builds stays in the frame until the frame is full. Moving objects takes time for each of their words, so passing the frame's own objects may cost more than a return and a call. To keep the average cost fixed, however large the arguments are and however the callees' locals vary, a tail call sometimes leaves the frame's garbage for a later one to free. NOTES.md has the details.
+A tail call evicts nothing, and starts no collection. If the arguments reach objects in the running frame, those go into the callee's, count towards its 65,536 words, and are evicted if it returns them. So a list that a loop builds stays in the frame until the frame is full. Moving objects takes time for each of their words, so passing the frame's own objects may cost more than a return and a call. To keep the average cost fixed, however large the arguments are and however the callees' locals vary, a tail call sometimes leaves the frame's garbage for a later one to free. NOTES.md has the details.
 - If the arguments reach at most 16 words of the frame's objects, all the rest is always freed. Headers count, and an object counts once.
 - Garbage is left only in a frame that still holds objects, live or dead, which an earlier tail call handed to it.
-- Take a loop of one function that passes the same objects, and makes the same amount, on every turn. If its locals and what it passes take at most eight ninths of the frame, and one turn's objects fit beside them, its garbage sends nothing to the heap. Garbage that earlier functions left in the frame still can, as a rule only on the loop's first turn.
+- Take a loop of one function that passes the same objects, and makes the same amount, on every turn. If its locals and what it passes take at most eight ninths of the frame, and one turn's objects fit beside them, its garbage sends nothing to the heap. Garbage that earlier functions left in the frame may crowd out its first turn, and later ones if the last move left the frame over eight ninths full. If the loop itself takes more than eight ninths, its garbage can fill the frame between moves, and some of its temporaries then start in the heap.
 
 No collection frees garbage that's waiting, so a deep recursion can hold a full frame at every depth: 65,536 words, which is about 1 GB at a depth of 2,000, or a little more if a callee's locals take the frame past that. For example, if each function passes 30,000 fields in a tail call, and its callee passes 17 words in another and then recurses, 2,000 depths hold 480 MB. `stack_words()` counts it, and a smaller `frame_words` lowers it. Such a frame also has a word outside the stack for each object that was last moved.
 
@@ -105,7 +105,7 @@ fn main() {
 | `copy_bytes(object, offset, from, start, count)` | Copies a range into `object`. Ranges that overlap act as if the source were read whole first. |
 | `compare_bytes(a, b)` | Gives `:less`, `:equal` or `:greater`. Bytes compare from 0 to 255, and a prefix comes first. |
 
-None of these evicts anything. They fail with `:not_bytes` if a value isn't a byte object, and otherwise with `:out_of_range` or `:bad_size`, and then change nothing. Check a size that the program chose, since the largest object takes 4.9 GB. A slice, a join or a copy also holds its bytes in a host buffer until it returns.
+None of these evicts anything. They fail with `:not_bytes` if any of their objects isn't a byte object, and otherwise with `:out_of_range` or `:bad_size`, and then change nothing. Check a size that the program chose, since the largest object takes 4.9 GB. A slice, a join or a copy also holds its bytes in a host buffer until it returns.
 
 ## What's proved
 These hold with any options, for every call that doesn't panic.
