@@ -247,6 +247,16 @@ test "unusual floats read back bit for bit, and a NaN as a NaN" {
   expect memory.float(0, offset).is_nan()
 }
 
+test "copying a NaN's bytes keeps its sign and its payload" {
+  var memory = Memory(2)
+  site = memory.new_site()
+  memory.construct_bytes(0, site, [1, 0, 0, 0, 0, 0, 248, 255])
+  memory.allocate_bytes(1, site, 11)
+  memory.copy_bytes(1, 3, 0, 0, 8)
+  expect memory.float(1, 3).is_nan()
+  expect memory.bytes(1) == [0, 0, 0, 1, 0, 0, 0, 0, 0, 248, 255]
+}
+
 test "bytes compare from 0 to 255, and a prefix comes first" {
   rising: List<List<u8>> = [
     [],

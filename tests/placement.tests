@@ -58,6 +58,19 @@ test "a burst of escapes doesn't condemn a site whose objects mostly stay" {
   expect memory.counts(site).evicted == 100 and not memory.is_pretenured(site)
 }
 
+test "a site that returns one list in ten starts 68% of its pairs in the heap" {
+  (list, nil) = (0, 1)
+  var memory = Memory(2)
+  site = memory.new_site()
+  for call in 1..=1000 {
+    memory.enter(2, [])
+    for _ in 0..100 { memory.construct(list, site, [nil, list]) }
+    if call % 10 == 0 { memory.leave_with(0, list) } else { memory.leave() }
+  }
+
+  expect memory.counts(site) == Counts { in_frame: 32_416, evicted: 3400, in_heap: 67_584 }
+}
+
 test "an object that starts in the heap evicts what it's built from" {
   var memory = Memory(3)
   site = memory.new_site()
@@ -95,6 +108,18 @@ test "an object starts in the heap only if its frame has no room for it" {
   memory.enter(1, [])
   memory.allocate(0, site, 0)
   expect memory.location(0) == :frame(1)
+}
+
+test "a callee evicts its argument by wrapping it once more than its frame has room for" {
+  var memory = Memory(2)
+  site = memory.new_site()
+  memory.allocate(0, site, 0)
+  memory.enter(2, [0])
+  for _ in 0..32_767 { memory.construct(1, site, [0]) }
+  expect memory.location(0) == :frame(0)
+
+  memory.construct(1, site, [0])
+  expect memory.location(1) == :heap and memory.location(0) == :heap
 }
 
 test "a loop that never returns runs in bounded memory" {

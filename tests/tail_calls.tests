@@ -275,12 +275,18 @@ test "a recursion keeps no dead buffer if each depth goes on with at most 16 wor
   expect memory.depth() == 2000 and memory.stack_words() == words and memory.heap_words() == 0
 }
 
-// The earlier function, which was passed 30,000 fields, either returns or makes a tail call.
-fn after_a_large_argument(has_returned: Bool) -> Memory {
+// A callee has made a table, and passed it in a tail call as the running function's local 0.
+fn after_passing(field_count: Size, local_count: Size = 2) -> Memory {
   var memory = Memory(2)
   memory.enter(2, [])
-  memory.allocate(0, memory.new_site(), 30_000)
-  memory.enter_tail(2, [0])
+  memory.allocate(0, memory.new_site(), field_count)
+  memory.enter_tail(local_count, [0])
+  memory
+}
+
+// The earlier function, which was passed 30,000 fields, either returns or makes a tail call.
+fn after_a_large_argument(has_returned: Bool) -> Memory {
+  var memory = after_passing(30_000)
   if has_returned {
     memory.leave()
     memory.enter(2, [])
@@ -309,6 +315,48 @@ test "a frame that was handed nothing keeps no garbage, whatever was there befor
   memory.allocate(0, site, 20)
   memory.enter_tail(2, [0])
   expect memory.stack_words() == 25
+}
+
+test "a byte object of 16 words frees the frame, and one of 17 doesn't" {
+  (size, words) = each((105, 20), (106, 30_022))
+  var memory = after_passing(30_000)
+  memory.allocate_bytes(0, memory.new_site(), size)
+  memory.enter_tail(2, [0])
+  expect memory.stack_words() == words
+}
+
+test "a younger frame's tail call doesn't end an older frame's wait" {
+  var memory = after_passing(999)
+  site = memory.new_site()
+  expect memory.stack_words() == 1004
+
+  memory.allocate(1, site, 2)
+  memory.enter(2, [])
+  memory.allocate(0, site, 100)
+  memory.enter_tail(2, [0])
+  memory.leave()
+  memory.enter_tail(2, [0])
+  expect memory.stack_words() == 1007
+}
+
+test "a callee's locals may take the frame past its limit, and evict nothing" {
+  var memory = after_passing(65_533, local_count: 10)
+  expect memory.stack_words() == 65_546 and memory.location(0) == :frame(1)
+
+  memory.allocate(1, memory.new_site(), 0)
+  expect memory.location(1) == :heap
+}
+
+test "an earlier function's garbage can crowd out a later one's objects" {
+  var memory = after_passing(30_000)
+  memory.allocate(1, memory.new_site(), 15_000)
+  memory.enter_tail(2, [0])
+  expect memory.stack_words() == 45_006
+
+  site = memory.new_site()
+  for _ in 0..8000 { memory.construct(1, site, [0, 0]) }
+  expect memory.counts(site) == Counts { in_frame: 6844, in_heap: 1156 }
+  expect memory.location(0) == :heap
 }
 
 test "a frame keeps no garbage once all that it was handed has been evicted" {
