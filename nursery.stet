@@ -205,7 +205,7 @@ pub inline fn Memory.enter_tail(edit self, local_count: Size, arguments: [Local]
   if arguments.any(local => @stack.local(local).is_in_stack_from(@stack.base)) {
     @hand_over(local_count, arguments.size, proof_only(locals))
   } else {
-    @pacing.close_from(@stack.depth)
+    @pacing.note_freed_frame(@stack.depth)
     spec staged = @stack.words
     @stack.replace_frame(local_count, arguments.size)
     proof shadows.frame_is_replaced(@shadow, staged, @heap.words, @stack.words, @stack.base, locals)
@@ -249,7 +249,7 @@ fn Memory.hand_over(edit self, local_count: Size, staged: Size, locals: ProofOnl
     and @has_only_replaced_frame(old self)
 
   added = @heap.counted_words() + @collected_words
-  plan = @pacing.plan(@stack, local_count, staged, added, @options.frame_words)
+  plan = @pacing.plan(edit @stack, local_count, staged, added, @options.frame_words)
   if plan is :stay {
     @stack.replace_locals(local_count, staged)
     proof shadows.locals_are_replaced(@shadow, old @stack.words, @heap.words, @stack.words, locals)
@@ -266,8 +266,6 @@ fn Memory.hand_over(edit self, local_count: Size, staged: Size, locals: ProofOnl
     )
     @pacing.note_move(@stack, moved, added, @options.frame_words)
   }
-
-  @stack.lowest_depth = @stack.depth
 }
 
 // Returns to the caller with no result. It panics in the outermost frame.

@@ -50,7 +50,7 @@ type Window {
   has_varied: Bool = false,
 }
 
-// The windows are oldest first. A return leaves its frame's here, for the next hand-over to drop.
+// Each frame has at most one window, and the oldest frame's comes first.
 pub type Pacing { windows: List<Window> = [] }
 
 pub fn Pacing.new() -> Pacing { Pacing {} }
@@ -59,7 +59,7 @@ pub fn Pacing.new() -> Pacing { Pacing {} }
 // with the frame's objects. `added` is how many words have ever been added to the heap.
 pub inline fn Pacing.plan(
   edit self,
-  stack: Stack,
+  edit stack: Stack,
   local_count: Size,
   staged: Size,
   added: Int,
@@ -67,9 +67,9 @@ pub inline fn Pacing.plan(
 ) -> Plan {
   claim if result is :stay { stack.has_room_for(local_count) }
 
-  @close_from(stack.lowest_depth + 1)
+  @note_returns(edit stack)
   edit window = @windows.last() else return :move
-  if window.depth != stack.depth or not window.has_moved_object(stack) { return :move }
+  if window.depth != stack.depth or window.is_all_evicted(stack) { return :move }
   if is_cheap_to_move(stack, staged) { return :move }
 
   // The next turn is taken to make as much as this one. That includes what went to the heap, since
@@ -92,16 +92,6 @@ pub inline fn Pacing.plan(
   if needs_room { :move_leaving_room } else { :move }
 }
 
-// Whether the frame still holds one of the objects that were moved.
-inline fn Window.has_moved_object(edit self, stack: Stack) -> Bool {
-  while @objects.last() is some(object) {
-    if stack.resolve(object) == object { return true }
-    @objects.pop()
-  }
-
-  false
-}
-
 // A tail call has just moved all the running frame's objects, which are its top `moved` words.
 pub inline fn Pacing.note_move(
   edit self,
@@ -111,7 +101,7 @@ pub inline fn Pacing.note_move(
   frame_words: Size,
 ) {
   was_pushed = @windows.last() is some(last) and last.depth == stack.depth and last.was_pushed
-  @close_from(stack.depth)
+  @note_freed_frame(stack.depth)
   if moved <= cheap_words { return }
 
   // Half the room is kept back if that's cheap enough, for a turn that makes more than the last.
@@ -129,10 +119,35 @@ pub inline fn Pacing.note_move(
   })
 }
 
-// The frames from this depth up have been freed.
-pub inline fn Pacing.close_from(edit self, depth: Size) {
+// When a window ends
+//
+// Only the objects that a move handed to a frame can excuse its garbage, or one call would pay for
+// another's move (rule 13 in NOTES.md). So a window ends in any of the three ways that they can go.
+
+// A tail call has freed the running frame, whether or not it moved any objects out first.
+pub inline fn Pacing.note_freed_frame(edit self, depth: Size) { @drop_windows_from(depth) }
+
+// Frames have returned. A return has to be one step, so their windows wait for the next plan.
+inline fn Pacing.note_returns(edit self, edit stack: Stack) {
+  @drop_windows_from(stack.take_lowest_depth() + 1)
+}
+
+// Every object that was moved has been evicted. This forgets those that it finds, so that it looks
+// at each only once.
+inline fn Window.is_all_evicted(edit self, stack: Stack) -> Bool {
+  while @objects.last() is some(object) {
+    if stack.resolve(object) == object { return false }
+    @objects.pop()
+  }
+
+  true
+}
+
+inline fn Pacing.drop_windows_from(edit self, depth: Size) {
   while @windows.last() is some(window) and window.depth >= depth { @windows.pop() }
 }
+
+// Cheap moves
 
 // Whether the `staged` arguments reach so few words of the running frame's objects that a move is
 // cheap. It gives up as soon as it has found more, so it's quick however much they reach.

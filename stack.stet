@@ -20,7 +20,7 @@ pub data Stack {
   depth: Size,
   callers: List<Frame>,
 
-  // The lowest that `depth` has been since a tail call last handed objects over.
+  // The lowest that `depth` has been since `take_lowest_depth` was last called.
   lowest_depth: Size = 0,
 } where base + local_count <= top <= words.size and depth <= callers.size
 
@@ -173,7 +173,7 @@ pub inline fn Stack.write_values(edit self, start: Size, count: Size, locals: [I
 
 // Frees the running frame and all its objects, without looking at any of them.
 pub inline fn Stack.pop_frame(edit self) {
-  // One test does for both, so a program that makes no tail calls doesn't pay for `lowest_depth`.
+  // One test covers both the outermost frame and a new lowest depth, so tracking that is free.
   depth = @depth - 1
   fast_path.needs(depth >= @lowest_depth) catch _ {
     if depth < 0 { panic("the outermost frame has no caller to return to") }
@@ -185,6 +185,9 @@ pub inline fn Stack.pop_frame(edit self) {
   if caller.base + caller.local_count > @base { panic("a caller's locals are below its callee") }
   (@base, @local_count, @top) = (caller.base, caller.local_count, @base)
 }
+
+// Every frame that was deeper than the result has returned since this was last called.
+pub inline fn Stack.take_lowest_depth(edit self) -> Size { replace(edit @lowest_depth, @depth) }
 
 // The depth of the frame that contains `address`. An empty frame shares its base with the next one,
 // so this is the last frame that begins at or below the address.
