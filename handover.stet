@@ -46,7 +46,7 @@ pub inline fn move_objects(
   moved = heap.top - start
   if leaves_room {
     spec unspaced = stack.words
-    spare = pacing.spare_words(moved)
+    spare = pacing.spare_nil_count(moved)
     stack.add_spare_nils(spare)
     proof shadows.spare_words_are_added(shadow, unspaced, heap.words, stack.words, spare)
     shadow = proof_only(shadow.with_spare_words(spare))

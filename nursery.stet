@@ -260,7 +260,7 @@ fn Memory.hand_over(edit self, local_count: Size, staged: Size, locals: ProofOnl
       edit @heap,
       local_count,
       staged,
-      leaves_room: plan is :move_leaving_room,
+      leaves_room: plan is :move_with_spare_nils,
       locals: locals,
       shadow: edit @shadow,
     )

@@ -2,53 +2,14 @@
 // frame's garbage. Moving them every time would make a loop that passes a large table pay for the
 // table on each turn, and one that builds a list quadratic. So after a large move they stay where
 // they are, until the frame's growth and the tail calls since have paid for it.
+//
+// `Pacing.plan` asks the rules, and each section below has one of them. The numbers are NOTES.md's.
 
 import ./stack { Stack }
 import ./word { Word }
 
-// A move of no more words than this is cheap enough to make on every tail call.
-const cheap_words = 16
-
-// Even in a frame that's nearly full, each new word or tail call pays for at most this many.
-const usual_rate = 8
-
-// A word of garbage pays for this many if the next turn wouldn't fit otherwise, and the objects
-// take at most eight ninths of the frame. The garbage has then taken over half the room, which is
-// enough.
-const crowded_rate = 16
-
-// A spare word pays for this many, since a callee has to write it before it can force another move.
-const spare_rate = 64
-
-// A move that leaves room puts spare nils below the objects, for later callees' locals.
-pub type Plan = stay | move | move_leaving_room
-
-pub fn spare_words(moved: Size) -> Size { moved / spare_rate }
-
-// The time for which a frame's objects may stay, after a large move.
-type Window {
-  depth: Size,
-
-  // The objects that were moved, less any at the end that have been evicted since, and all their
-  // words.
-  objects: List<Word>,
-  moved: Size,
-
-  // The frame's size at which they move again. Each tail call takes 1 off it.
-  end: Int,
-
-  // The size from which they move to make room for the next turn.
-  crowded_end: Int,
-
-  // The frame's size after its last tail call, and the words that had ever been added to the heap.
-  last_size: Int,
-  last_added: Int,
-
-  // Whether a callee's locals have ever forced a move in this frame, and whether their number has
-  // changed since the last move.
-  was_pushed: Bool,
-  has_varied: Bool = false,
-}
+// A move may put spare nils below the objects, for later callees' locals.
+pub type Plan = stay | move | move_with_spare_nils
 
 // Each frame has at most one window, and the oldest frame's comes first.
 pub type Pacing { windows: List<Window> = [] }
@@ -72,24 +33,14 @@ pub inline fn Pacing.plan(
   if window.depth != stack.depth or window.is_all_evicted(stack) { return :move }
   if is_cheap_to_move(stack, staged) { return :move }
 
-  // The next turn is taken to make as much as this one. That includes what went to the heap, since
-  // it may have gone there for want of room.
-  size = stack.frame_size()
-  size_with_heap = size + added - window.last_added
-  turn = size_with_heap - window.last_size
-  is_crowded = size + turn > frame_words
-    and size_with_heap >= window.crowded_end
-    and window.moved * 9 <= frame_words * 8
-  (window.end, window.last_size, window.last_added) = (window.end - 1, size, added)
-  if local_count != stack.local_count { window.has_varied = true }
-  fits = stack.has_room_for(local_count)
-  if fits and size < window.end and not is_crowded { return :stay }
-
-  // Spare words take room from the turns. So there are none for one push, which may just be the way
-  // into a loop, nor after a turn so large that it has paid for the move.
-  needs_room = window.was_pushed and window.has_varied and turn < window.moved / crowded_rate
-  if not fits { window.was_pushed = true }
-  if needs_room { :move_leaving_room } else { :move }
+  turn = window.end_turn(Usage { frame: stack.frame_size(), heap: added })
+  window.locals.note_callee(local_count, stack.local_count)
+  is_pushed = not stack.has_room_for(local_count)
+  if is_pushed or window.is_paid_for(turn) or window.would_crowd_out(turn, frame_words) {
+    window.locals.plan_move(is_pushed, turn, window.moved)
+  } else {
+    :stay
+  }
 }
 
 // A tail call has just moved all the running frame's objects, which are its top `moved` words.
@@ -100,29 +51,46 @@ pub inline fn Pacing.note_move(
   added: Int,
   frame_words: Size,
 ) {
-  was_pushed = @windows.last() is some(last) and last.depth == stack.depth and last.was_pushed
+  was_pushed =
+    @windows.last() is some(last) and last.depth == stack.depth and last.locals.was_pushed
   @note_freed_frame(stack.depth)
   if moved <= cheap_words { return }
 
-  // Half the room is kept back if that's cheap enough, for a turn that makes more than the last.
   size = stack.frame_size()
-  growth = max(min(moved, (frame_words - size) / 2), moved / usual_rate)
   @windows.push(Window {
     depth: stack.depth,
     objects: stack.objects_from(stack.top - moved),
     moved,
-    end: size + growth,
-    crowded_end: stack.local_count + moved + moved / crowded_rate,
-    last_size: size,
-    last_added: added,
-    was_pushed,
+    paid_size: size + price_of_move(moved, room: frame_words - size),
+    crowded_size: stack.local_count + moved + crowded_price_of_move(moved),
+    usage: Usage { frame: size, heap: added },
+    locals: LocalsHistory { was_pushed },
   })
+}
+
+// The time for which a frame's objects may stay, after a large move.
+type Window {
+  depth: Size,
+
+  // The objects that were moved, less any at the end that have been evicted since, and all their
+  // words.
+  objects: List<Word>,
+  moved: Size,
+
+  // The frame's sizes at which the next move has been paid for, at its usual price and at the one
+  // for a crowded frame.
+  paid_size: Int,
+  crowded_size: Int,
+
+  // As of the frame's last tail call.
+  usage: Usage,
+  locals: LocalsHistory,
 }
 
 // When a window ends
 //
 // Only the objects that a move handed to a frame can excuse its garbage, or one call would pay for
-// another's move (rule 13 in NOTES.md). So a window ends in any of the three ways that they can go.
+// another's move (rule 13). So a window ends in any of the three ways that they can go.
 
 // A tail call has freed the running frame, whether or not it moved any objects out first.
 pub inline fn Pacing.note_freed_frame(edit self, depth: Size) { @drop_windows_from(depth) }
@@ -147,7 +115,99 @@ inline fn Pacing.drop_windows_from(edit self, depth: Size) {
   while @windows.last() is some(window) and window.depth >= depth { @windows.pop() }
 }
 
+// Turns
+
+// The frame's size, and the words that have ever been added to the heap.
+data Usage { frame: Int, heap: Int }
+
+// What the program did between two tail calls. `words` includes what went to the heap, since it may
+// have gone there for want of room, and `wanted_size` is the frame's size if none of it had.
+data Turn { words: Int, frame_size: Int, wanted_size: Int }
+
+// Each tail call pays a word towards the next move, so that garbage is freed in the end even if
+// nothing more is allocated.
+inline fn Window.end_turn(edit self, usage: Usage) -> Turn {
+  wanted_size = usage.frame + usage.heap - @usage.heap
+  turn = Turn { words: wanted_size - @usage.frame, frame_size: usage.frame, wanted_size }
+  @usage = usage
+  @paid_size -= 1
+  turn
+}
+
+// Paying for a move
+//
+// Objects move again once enough new words and tail calls have come since the last move. That keeps
+// a tail call's average cost fixed, and a loop's stack bounded (rule 11).
+
+inline fn Window.is_paid_for(self, turn: Turn) -> Bool { turn.frame_size >= @paid_size }
+
+// Even in a frame that's nearly full, each new word or tail call pays for at most this many.
+const usual_rate = 8
+
+// The price is a word for each that was moved. It's less if that would take over half of the
+// frame's `room`, which is kept back for a turn that makes more than the last.
+fn price_of_move(moved: Size, room: Int) -> Int { max(min(moved, room / 2), moved / usual_rate) }
+
+// Crowded frames
+//
+// Objects move early if another turn like the last wouldn't fit, so that a steady loop's garbage
+// sends nothing to the heap (rule 14).
+
+inline fn Window.would_crowd_out(self, turn: Turn, frame_words: Size) -> Bool {
+  turn.frame_size + turn.words > frame_words
+    and turn.wanted_size >= @crowded_size
+    and is_within_eight_ninths(@moved, frame_words)
+}
+
+// Eight ninths is this many words of objects for each word of the frame that's left. A fuller frame
+// never moves them early, since it would do so too often for the little that each move frees.
+const max_words_per_free_word = 8
+
+fn is_within_eight_ninths(moved: Size, frame_words: Size) -> Bool {
+  moved <= (frame_words - moved) * max_words_per_free_word
+}
+
+// If one turn fits beside the objects and another doesn't, over half of what they left is garbage.
+// So a steady loop has always paid this much by then, and no other gets a move for less.
+fn crowded_price_of_move(moved: Size) -> Size { moved / (2 * max_words_per_free_word) }
+
+// Spare nils
+//
+// A callee whose locals don't fit below the objects pushes them up, and that move can't wait to be
+// paid for. If the locals keep rising, spare nils below the objects put off the next push.
+
+// A spare nil pays for this many words, since a callee has to write it before it can push again.
+const spare_rate = 64
+
+pub fn spare_nil_count(moved: Size) -> Size { moved / spare_rate }
+
+// Whether a callee's locals have ever pushed the frame's objects up, and whether their number has
+// changed since the last move.
+data LocalsHistory { was_pushed: Bool, has_varied: Bool = false }
+
+inline fn LocalsHistory.note_callee(edit self, local_count: Size, callers_count: Size) {
+  if local_count != callers_count { @has_varied = true }
+}
+
+// Spare nils take room from the turns. So there are none for the first push, which may just be the
+// way into a loop, nor once the locals have settled.
+inline fn LocalsHistory.plan_move(edit self, is_pushed: Bool, turn: Turn, moved: Size) -> Plan {
+  needs_spare_nils = @was_pushed and @has_varied and not is_large_turn(turn, moved)
+  if is_pushed { @was_pushed = true }
+  if needs_spare_nils { :move_with_spare_nils } else { :move }
+}
+
+// A turn that makes a word for this many that are moved can afford a push each time, and has more
+// need of the room.
+const large_turn_rate = 16
+
+fn is_large_turn(turn: Turn, moved: Size) -> Bool { turn.words >= moved / large_turn_rate }
+
 // Cheap moves
+//
+// A move of no more words than this is made on every tail call, so a function that passes little
+// always frees its frame (rule 12).
+const cheap_words = 16
 
 // Whether the `staged` arguments reach so few words of the running frame's objects that a move is
 // cheap. It gives up as soon as it has found more, so it's quick however much they reach.
