@@ -1,7 +1,7 @@
 // Hands a frame's objects to the callee of its tail call. The frame is over, but the arguments may
 // still reach some of them, and passing an object down never evicts it.
 
-import ./eviction
+import ./copying
 import ./heap { Heap }
 import ./model { Value }
 import ./pacing
@@ -60,7 +60,8 @@ pub inline fn move_objects(
   moved
 }
 
-// Copies what the staged arguments reach above `base` to the heap's top, as an eviction would.
+// Copies what the staged arguments reach above `base` to the heap's top. It isn't an eviction, so
+// no site pays for it.
 inline fn lift_reached(
   edit stack: [Word],
   base: Size,
@@ -83,7 +84,7 @@ inline fn lift_reached(
   claim every slot in top..top + staged { not stack[slot].is_in_stack_from(base) }
   claim every at in old heap.top..heap.top { not heap.words[at].is_in_stack_from(base) }
 
-  var scan = heap.top
+  start = heap.top
   for slot in top..top + staged {
     invariant shadow.describes(stack, heap.words) and shadow.heap.size == heap.top
     invariant shadow.has_lifted_since(old shadow)
@@ -94,54 +95,15 @@ inline fn lift_reached(
     value = stack[slot]
     if value.is_in_stack_from(base) {
       spec before = shadow
-      moved = lift(value, edit stack, edit heap, edit shadow)
+      moved = copying.copy_object(value, edit stack, edit heap, edit shadow, (_, _) => {})
       proof shadows.lifts_add_up(old shadow, before, shadow)
       stack[slot] = moved
     }
   }
 
-  while scan < heap.top {
-    invariant shadow.describes(stack, heap.words) and shadow.heap.size == heap.top
-    invariant shadow.has_lifted_since(old shadow)
-      and shadow.has_staged_locals(stack, staged, locals)
-    invariant heap.is_grown_from(old heap) and agree_below(old stack, stack, base)
-    invariant every slot in top..top + staged { not stack[slot].is_in_stack_from(base) }
-    invariant old heap.top <= scan
-      and every at in old heap.top..scan { not heap.words[at].is_in_stack_from(base) }
-    decreases (stack.count(value => not value.is_in_heap()), heap.top - scan)
-
-    value = heap.words[scan]
-    if value.is_in_stack_from(base) {
-      spec before = shadow
-      moved = lift(value, edit stack, edit heap, edit shadow)
-      proof shadows.lifts_add_up(old shadow, before, shadow)
-      proof shadows.heap_field_is_redirected(shadow, stack, heap.words, scan, moved)
-      heap.words[scan] = moved
-    }
-
-    scan += 1
-  }
-}
-
-// Copies one object to the heap, unless it's there already, and returns its forwarding address.
-inline fn lift(
-  object: Word,
-  edit stack: [Word],
-  edit heap: Heap,
-  edit shadow: ProofOnly<Shadow>,
-) -> Word {
-  proved require shadow.describes(stack, heap.words) and shadow.heap.size == heap.top
-  proved require object.is_in_stack() and shadow.is_valid(object)
-  claim shadow.describes(stack, heap.words) and shadow.heap.size == heap.top
-  claim shadow.has_lifted_since(old shadow)
-  claim result.is_in_heap() and shadow.means(result, (old shadow).value_of(object))
-  claim heap.is_grown_from(old heap) and heap.recycled == old heap.recycled
-  claim stack == (old stack).with_item_at(object.address(), result)
-
-  address = object.stack_address()
-  if stack[address].is_in_heap() { return stack[address] }
-  proof shadows.object_is_lifted(shadow, stack, heap.words, address, shadow.id_of(object))
-  eviction.copy_to_heap(address, edit stack, edit heap, edit shadow)
+  spec rooted = shadow
+  copying.copy_reached(start, base, edit stack, edit heap, edit shadow, (_, _) => {})
+  proof shadows.lifts_add_up(old shadow, rooted, shadow)
 }
 
 // Adds the heap's objects from `start` on to a frame that has no objects.
