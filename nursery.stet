@@ -8,7 +8,7 @@
 pub module
 
 import ./collector { Collector }
-import ./eviction
+import ./eviction { Eviction }
 import ./fast_path
 import ./handover
 import ./heap { Heap }
@@ -311,14 +311,7 @@ fn Memory.leave_evicting(edit self, into: Local, value: Word) {
   claim terminates
   claim @model() == (old self).model().without_frame().with_local(into, object)
 
-  moved = eviction.evict(
-    value,
-    edit @stack.words,
-    edit @heap,
-    edit @sites,
-    @options.pretenure,
-    edit @shadow,
-  )
+  moved = @evict_unrepaired(value)
   @leave()
   @repair(moved.lowest)
   @set_local(into, moved.reference)
@@ -695,9 +688,7 @@ inline fn Memory.store_quickly(edit self, object: Local, field: Int, from: Local
     value = @local(from)
     fast_path.needs(target.is_in_stack_from(@stack.base) or value <= target)
     fast_path.needs(has_field(@stack.words[..@stack.top], target.stack_address(), field))
-    proof shadows.stack_field_is_set(@shadow, @stack.words, @heap.words, target, field, value)
-    @shadow = proof_only(@shadow.with_field(target, field, value))
-    @stack.words[target.stack_address() + 1 + field] = value
+    @store_in_stack(target, field, value)
   } else {
     fast_path.needs(target.is_object())
     value = @local(from)
@@ -732,8 +723,12 @@ fn Memory.store_slowly(edit self, object: Local, field: Int, from: Local) fails 
     return
   }
 
-  _ = field_slot(@stack.words[..@stack.top], target.stack_address(), field)
-  @store_in_stack(target, field, value)
+  slot = field_slot(@stack.words[..@stack.top], target.stack_address(), field)
+  if value.is_in_stack() and @stack.is_younger(value.stack_address(), slot) {
+    @store_in_older_frame(target, field, value)
+  } else {
+    @store_in_stack(target, field, value)
+  }
 }
 
 inline fn Memory.store_in_heap(edit self, target: Word, field: Int, held: Word) {
@@ -756,35 +751,39 @@ inline fn Memory.store_in_stack(edit self, target: Word, field: Int, held: Word)
 
   proved require target.is_in_stack() and @shadow.label_at(target) == :header(id)
   proved require 0 <= field < @shadow.field_count(id) and @shadow.is_valid(held)
-  claim terminates
-  claim @model() == (old @shadow).with_field(target, field, held).model
-  claim if not (held.is_in_stack()
-      and (old @stack).has_frame_between(target.address(), held.address())) {
-    @shadow.has_evicted_nothing_since(old @shadow)
-  }
+  proved require not (held.is_in_stack()
+    and @stack.has_frame_between(target.address(), held.address()))
+  claim @shadow == (old @shadow).with_field(target, field, held)
+  claim @shadow.has_evicted_nothing_since(old @shadow)
 
-  // The store comes before the eviction, because the value may reach the target. The target then
-  // moves too, and has to take the new value with it and leave the old one behind.
-  slot = target.stack_address() + 1 + field
-  @stack.words[slot] = held
+  @stack.words[target.stack_address() + 1 + field] = held
   proof shadows.stack_field_is_set(@shadow, old @stack.words, @heap.words, target, field, held)
   @shadow = proof_only(@shadow.with_field(target, field, held))
-  if held.is_in_stack() and @stack.is_younger(held.stack_address(), slot) {
-    moved = eviction.evict(
-      held,
-      edit @stack.words,
-      edit @heap,
-      edit @sites,
-      @options.pretenure,
-      edit @shadow,
-    )
-    proof shadows.stack_field_is_redirected(
-      @shadow, @stack.words, @heap.words, slot, moved.reference,
-    )
-    @stack.words[slot] = moved.reference
-    @repair(moved.lowest)
-    @collect_if_due()
+}
+
+// The value may reach the target, which is then evicted too. So the field is cleared first, to
+// leave its old value behind, and is written wherever the target ends up.
+inline fn Memory.store_in_older_frame(edit self, target: Word, field: Int, held: Word) {
+  spec id = (old @shadow).id_of(target)
+
+  proved require target.is_in_stack() and @shadow.label_at(target) == :header(id)
+  proved require 0 <= field < @shadow.field_count(id)
+    and @shadow.is_valid(held)
+    and held.is_in_stack()
+  claim terminates
+  claim @model() == (old @shadow).with_field(target, field, held).model
+
+  @store_in_stack(target, field, nil)
+  moved = @evict_unrepaired(held)
+  header = @stack.words[target.stack_address()]
+  if header.is_in_heap() {
+    @store_in_heap(header, field, moved.reference)
+  } else {
+    @store_in_stack(target, field, moved.reference)
   }
+
+  @repair(moved.lowest)
+  @collect_if_due()
 }
 
 // A byte object has no fields.
@@ -997,7 +996,16 @@ fn Memory.evict(edit self, value: Word) -> Word {
     @stack.words[slot] == (old @stack.words)[slot]
   }
 
-  moved = eviction.evict(
+  moved = @evict_unrepaired(value)
+  @repair(moved.lowest)
+  moved.reference
+}
+
+// Until they're repaired, the object's aliases go through its forwarding address.
+inline fn Memory.evict_unrepaired(edit self, value: Word) -> Eviction {
+  proved require value.is_in_stack() and @shadow.is_valid(value)
+
+  eviction.evict(
     value,
     edit @stack.words,
     edit @heap,
@@ -1005,6 +1013,4 @@ fn Memory.evict(edit self, value: Word) -> Word {
     @options.pretenure,
     edit @shadow,
   )
-  @repair(moved.lowest)
-  moved.reference
 }

@@ -234,19 +234,6 @@ pub spec fn Shadow.has_object(
     }
 }
 
-pub proof fn stack_field_is_redirected(
-  shadow: Shadow,
-  stack: [Word],
-  heap: [Word],
-  slot: Int,
-  word: Word,
-) {
-  require shadow.describes(stack, heap),
-    0 <= slot < shadow.stack.size,
-    shadow.fits(shadow.stack[slot], word)
-  claim shadow.describes(stack.with_item_at(slot, word), heap)
-}
-
 pub proof fn globals_and_tags_are_ignored(
   shadow: Shadow,
   stack: [Word],
