@@ -26,8 +26,7 @@ pub inline fn move_objects(
   proved require shadow.describes(stack.words, heap.words) and shadow.has_frames_of(stack)
   proved require shadow.heap.size == heap.top and word.avoids_stack(heap.words[..heap.top])
   proved require points_below(stack.words, stack.base)
-  proved require locals.size == local_count
-    and shadow.has_staged_locals(stack.words, staged, locals)
+  proved require locals.size == local_count and shadow.has_staged(stack.words, staged, locals)
   claim shadow.describes(stack.words, heap.words) and shadow.has_frames_of(stack)
   claim shadow.model == (old shadow).model.with_tail_frame(locals)
   claim shadow.heap == old shadow.heap and shadow.has_evicted_nothing_since(old shadow)
@@ -74,9 +73,9 @@ inline fn lift_reached(
   proved require shadow.describes(stack, heap.words) and shadow.heap.size == heap.top
   proved require base <= top
     and top == shadow.stack.size
-    and shadow.has_staged_locals(stack, staged, locals)
+    and shadow.has_staged(stack, staged, locals)
   claim shadow.describes(stack, heap.words) and shadow.heap.size == heap.top
-  claim shadow.has_lifted_since(old shadow) and shadow.has_staged_locals(stack, staged, locals)
+  claim shadow.has_lifted_since(old shadow) and shadow.has_staged(stack, staged, locals)
   claim heap.is_grown_from(old heap) and heap.recycled == old heap.recycled
   claim agree_below(old stack, stack, base)
 
@@ -87,8 +86,7 @@ inline fn lift_reached(
   start = heap.top
   for slot in top..top + staged {
     invariant shadow.describes(stack, heap.words) and shadow.heap.size == heap.top
-    invariant shadow.has_lifted_since(old shadow)
-      and shadow.has_staged_locals(stack, staged, locals)
+    invariant shadow.has_lifted_since(old shadow) and shadow.has_staged(stack, staged, locals)
     invariant heap.is_grown_from(old heap) and agree_below(old stack, stack, base)
     invariant every done in top..slot { not stack[done].is_in_stack_from(base) }
 

@@ -201,7 +201,9 @@ pub inline fn Memory.enter_tail(edit self, local_count: Size, arguments: [Local]
     @stack_words() == @stack.base + local_count
   }
 
-  @stage_arguments(local_count, arguments)
+  // The callee's locals will overwrite the ones that the arguments come from.
+  @stack.reserve(local_count)
+  @stage(arguments)
   if arguments.any(local => @stack.local(local).is_in_stack_from(@stack.base)) {
     @hand_over(local_count, arguments.size, proof_only(locals))
   } else {
@@ -222,28 +224,9 @@ spec fn Memory.has_only_replaced_frame(self, before: Memory) -> Bool {
     and @shadow.has_evicted_nothing_since(before.shadow)
 }
 
-inline fn Memory.stage_arguments(edit self, local_count: Size, arguments: [Local]) {
-  require arguments.size <= local_count
-  claim identical(self, Memory { ..old self, stack: @stack })
-  claim @stack.has_older_frames_of(old @stack) and @stack.top == old @stack.top
-  claim @stack.local_count == old @stack.local_count
-    and word.agree_below(old @stack.words, @stack.words, @stack.top)
-  claim @shadow.has_staged_locals(
-    @stack.words,
-    arguments.size,
-    @model().values(arguments, local_count),
-  )
-  claim every at, local in arguments {
-    0 <= local < @stack.local_count and @stack.words[@stack.top + at] == @stack.local(local)
-  }
-
-  @stack.stage_arguments(local_count, arguments)
-}
-
 // Finishes a tail call whose `staged` arguments refer into the running frame.
 fn Memory.hand_over(edit self, local_count: Size, staged: Size, locals: ProofOnly<[Value]>) {
-  proved require locals.size == local_count
-    and @shadow.has_staged_locals(@stack.words, staged, locals)
+  proved require locals.size == local_count and @shadow.has_staged(@stack.words, staged, locals)
   claim terminates
   claim @model() == (old self).model().with_tail_frame(locals)
     and @has_only_replaced_frame(old self)
@@ -442,17 +425,10 @@ inline fn Memory.add_object(
 
   @add_object_quickly(into, site, field_count, fields) catch _ {
     // Passing `fields` on would make every allocation put its caller's array in memory.
+    @stack.make_room(fields.size)
     @stage(fields)
     @add_staged_object(into, site, field_count, fields.size, proof_only(values))
   }
-}
-
-inline fn Memory.stage(edit self, fields: [Local]) {
-  claim identical(self, Memory { ..old self, stack: @stack })
-  claim (@stack.base, @stack.top) == (old @stack.base, old @stack.top)
-  claim @has_staged_values(@model().values(fields, fields.size))
-
-  @stack.stage(fields)
 }
 
 // If this misses, it has written only to words that aren't in use.
@@ -526,9 +502,7 @@ fn Memory.add_staged_object(
 ) {
   spec before = (old self).model()
 
-  proved require staged <= field_count and values.size == field_count
-  proved require @has_staged_values(values[..staged])
-  proved require every at in staged..field_count { values[at] == :nil }
+  proved require values.size == field_count and @shadow.has_staged(@stack.words, staged, values)
   claim terminates
   claim 0 <= into < before.locals().size
   claim @model() == before.with_new(into, site.index, values)
@@ -542,6 +516,9 @@ fn Memory.add_staged_object(
   if end - @stack.base <= @sites[site.index].frame_words {
     word.grow(edit @stack.words, end)
     @sites[site.index].note_frame_allocation(end)
+
+    // The staged values move up a word, to follow the header.
+    for slot in reverse top..top + staged { @stack.words[slot + 1] = @stack.words[slot] }
     @stack.words[top] = header
     @stack.words[top + 1 + staged..end].fill(nil)
     @stack.top = end
@@ -565,11 +542,11 @@ fn Memory.add_staged_object(
   @shadow = proof_only(@shadow.with_object(:heap, site.index, nils(field_count)))
   for field in 0..staged {
     invariant @model() == before.with_object(site.index, models.first_values(values, field))
-    invariant @stack.top == top and @has_staged_values(values[..staged])
+    invariant @stack.top == top and @shadow.has_staged(@stack.words, staged, values)
     invariant @shadow.means(Word.in_heap(address), :object(id))
     invariant if field == 0 { @shadow.has_evicted_nothing_since(old @shadow) }
 
-    stored = @off_stack(@stack.words[top + 1 + field])
+    stored = @off_stack(@stack.words[top + field])
     @store_in_heap(Word.in_heap(address), field, stored)
     proof models.one_more_field(before, site.index, values, field)
   }
@@ -580,14 +557,6 @@ fn Memory.add_staged_object(
   @set_local(into, Word.in_heap(address))
   prove @has_placed(old self, site, field_count)
   @collect_if_due()
-}
-
-// The words above the stack's top are the first fields of its next object.
-spec fn Memory.has_staged_values(self, values: [Value]) -> Bool {
-  @stack.top + values.size < @stack.words.size
-    and every slot in @stack.top + 1..@stack.top + 1 + values.size {
-      @shadow.means(@stack.words[slot], values[slot - @stack.top - 1])
-    }
 }
 
 // into = object[field]
@@ -930,6 +899,20 @@ inline fn Memory.set_local(edit self, into: Local, held: Word) {
 
   @stack.local(into) = held
   @shadow = proof_only(@shadow.with_model(@shadow.model.with_local(into, value)))
+}
+
+inline fn Memory.stage(edit self, locals: [Local]) {
+  proved require @stack.top + locals.size <= @stack.words.size
+  claim identical(self, Memory { ..old self, stack: @stack })
+  claim @stack.has_older_frames_of(old @stack) and @stack.top == old @stack.top
+  claim @stack.local_count == old @stack.local_count
+    and word.agree_below(old @stack.words, @stack.words, @stack.top)
+  claim @shadow.has_staged(@stack.words, locals.size, @model().values(locals, locals.size))
+  claim every at, local in locals {
+    0 <= local < @stack.local_count and @stack.words[@stack.top + at] == @stack.local(local)
+  }
+
+  @stack.stage(locals)
 }
 
 inline fn Memory.repair(edit self, lowest: Int) {

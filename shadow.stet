@@ -251,6 +251,15 @@ pub spec fn Shadow.has_frames_of(self, stack: Stack) -> Bool {
     }
 }
 
+// The `staged` words above the stack's top are the first of these values, and the rest are nil.
+pub spec fn Shadow.has_staged(self, words: [Word], staged: Int, values: [Value]) -> Bool {
+  top = @stack.size
+  0 <= staged <= values.size
+    and top + staged <= words.size
+    and (every slot in top..top + staged { @means(words[slot], values[slot - top]) })
+    and every at in staged..values.size { values[at] == :nil }
+}
+
 // Changes
 
 pub spec fn Shadow.new(local_count: Int) -> Shadow {

@@ -54,13 +54,12 @@ pub inline fn Stack.push_frame(edit self, local_count: Size, arguments: [Int]) {
   (@base, @local_count, @top) = (@top, local_count, @top + local_count)
 }
 
-// Copies a tail call's arguments to just above the top, since the callee's locals will overwrite
-// the ones that they come from.
-pub inline fn Stack.stage_arguments(edit self, local_count: Size, arguments: [Int]) {
-  require arguments.size <= local_count
+// Copies locals to just above the top, where they wait to become the first of a tail call's locals
+// or of a new object's fields. The caller reserves the words.
+pub inline fn Stack.stage(edit self, locals: [Int]) {
+  proved require @top + locals.size <= @words.size
 
-  fast_path.needs(@top + local_count <= @words.size) catch _ { @make_room(local_count) }
-  @write_values(@top, arguments.size, arguments)
+  @write_values(@top, locals.size, locals)
 }
 
 // Frees the running frame, and starts one in its place whose first locals are the `staged` words.
@@ -137,15 +136,14 @@ pub fn Stack.objects_from(self, start: Size) -> List<Word> {
 
 pub fn Stack.frame_size(self) -> Size { @top - @base }
 
-// Copies locals to where they'd be as the fields of the running frame's next object.
-pub inline fn Stack.stage(edit self, locals: [Int]) {
-  @make_room(1 + locals.size)
-  @write_values(@top + 1, locals.size, locals)
+// Makes sure of the capacity for `count` more words.
+pub inline fn Stack.reserve(edit self, count: Size) {
+  fast_path.needs(@top + count <= @words.size) catch _ { @make_room(count) }
 }
 
 // Makes room for `count` more words and one more frame. A `simd fn` is never inlined, which keeps
 // this out of the code of every call.
-simd fn Stack.make_room(edit self, count: Size) {
+pub simd fn Stack.make_room(edit self, count: Size) {
   claim @top + count <= @words.size and @depth < @callers.size
 
   word.grow(edit @words, @top + count)

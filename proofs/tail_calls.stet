@@ -2,15 +2,6 @@
 
 part of shadow
 
-// The `staged` words above the stack's top are the first of these locals, and the rest are nil.
-pub spec fn Shadow.has_staged_locals(self, words: [Word], staged: Int, locals: [Value]) -> Bool {
-  top = @stack.size
-  0 <= staged <= locals.size
-    and top + staged <= words.size
-    and (every slot in top..top + staged { @means(words[slot], locals[slot - top]) })
-    and every at in staged..locals.size { locals[at] == :nil }
-}
-
 pub spec fn Shadow.base(self) -> Int { @bases.last() else 0 }
 
 // The running frame has these locals, and nothing else.
