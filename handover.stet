@@ -19,7 +19,7 @@ pub inline fn move_objects(
   edit heap: Heap,
   local_count: Size,
   staged: Size,
-  leaves_room: Bool,
+  adds_spare_nils: Bool,
   locals: ProofOnly<[Value]>,
   edit shadow: ProofOnly<Shadow>,
 ) -> Size {
@@ -43,7 +43,7 @@ pub inline fn move_objects(
   shadow = proof_only(shadow.with_replaced_frame(locals))
 
   moved = heap.top - start
-  if leaves_room {
+  if adds_spare_nils {
     spec unspaced = stack.words
     spare = pacing.spare_nil_count(moved)
     stack.add_spare_nils(spare)

@@ -3,7 +3,7 @@
 import ./word { Word, agree_below }
 
 pub data Heap {
-  // Only the first `top` words are in use. Up to `limit`, there's room and the collector has
+  // Only the first `top` words are in use. Up to `limit`, words exist and the collector has
   // nothing to do, so most allocations need just that one test.
   words: List<Word> = [],
   top: Size = 0,

@@ -141,7 +141,7 @@ pub fn Memory.new(local_count: Size, options: Options = Options {}) -> Memory {
 }
 
 // Declares an allocation site. The tag is yours to choose, such as a class or a constructor, and
-// each of the site's objects has it. A header has room for 2^28 sites, and one more panics.
+// each of the site's objects has it. A header can name 2^28 sites, and one more panics.
 pub fn Memory.new_site(edit self, tag: Int = 0) -> Site {
   claim result.index == (old self).model().tags.size
   claim @model() == (old self).model().with_new_site(tag)
@@ -243,7 +243,7 @@ fn Memory.hand_over(edit self, local_count: Size, staged: Size, locals: ProofOnl
       edit @heap,
       local_count,
       staged,
-      leaves_room: plan is :move_with_spare_nils,
+      adds_spare_nils: plan is :move_with_spare_nils,
       locals: locals,
       shadow: edit @shadow,
     )
@@ -425,7 +425,8 @@ inline fn Memory.add_object(
 
   @add_object_quickly(into, site, field_count, fields) catch _ {
     // Passing `fields` on would make every allocation put its caller's array in memory.
-    @stack.make_room(fields.size)
+    // `reserve` would add its test to every allocation's code.
+    @stack.grow(fields.size)
     @stage(fields)
     @add_staged_object(into, site, field_count, fields.size, proof_only(values))
   }
@@ -490,7 +491,7 @@ inline fn Memory.add_object_quickly(
   }
 }
 
-// Makes any object, even if that means making room, evicting or collecting. Its first fields are
+// Makes any object, even if that means growing, evicting or collecting. Its first fields are
 // the `staged` values above the stack's top.
 fn Memory.add_staged_object(
   edit self,
@@ -877,7 +878,7 @@ pub fn Memory.counts(self, site: Site) -> Counts { @sites[site.index].counts() }
 pub fn Memory.stack_words(self) -> Size { @stack.top }
 
 // The words in the heap, including garbage that hasn't been collected yet. The heap often takes
-// less room than this, since it reuses new garbage's words before they're collected.
+// less memory than this, since it reuses new garbage's words before they're collected.
 pub fn Memory.heap_words(self) -> Size { @heap.counted_words() }
 
 pub fn Memory.collection_count(self) -> Int { @collections }

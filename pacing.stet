@@ -26,7 +26,7 @@ pub inline fn Pacing.plan(
   added: Int,
   frame_words: Size,
 ) -> Plan {
-  claim if result is :stay { stack.has_room_for(local_count) }
+  claim if result is :stay { stack.can_fit_locals(local_count) }
 
   @note_returns(edit stack)
   edit window = @windows.last() else return :move
@@ -35,7 +35,7 @@ pub inline fn Pacing.plan(
 
   turn = window.end_turn(Usage { frame: stack.frame_size(), heap: added })
   window.locals.note_callee(local_count, stack.local_count)
-  is_pushed = not stack.has_room_for(local_count)
+  is_pushed = not stack.can_fit_locals(local_count)
   if is_pushed or window.is_paid_for(turn) or window.would_crowd_out(turn, frame_words) {
     window.locals.plan_move(is_pushed, turn, window.moved)
   } else {

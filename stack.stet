@@ -8,8 +8,8 @@ import ./word { Word, agree_below, nil, only_forwarded, only_repaired }
 pub data Frame { base: Size = 0, local_count: Size = 0 }
 
 // Only the first `top` words are in use, and the first `depth` callers, which are the frames that
-// are waiting, oldest first. The rest are room to grow into, so a call or an allocation tests for
-// room once and then just writes. The running frame begins at `base`.
+// are waiting, oldest first. The rest are capacity, so a call or an allocation tests for that
+// once and then just writes. The running frame begins at `base`.
 //
 // The `where` is what lets a local be read or written with no test of its index.
 pub data Stack {
@@ -45,7 +45,7 @@ pub inline fn Stack.push_frame(edit self, local_count: Size, arguments: [Int]) {
   require arguments.size <= local_count
 
   fast_path.needs(@top + local_count <= @words.size and @depth < @callers.size) catch _ {
-    @make_room(local_count)
+    @grow(local_count)
   }
 
   @callers[@depth] = Frame { base: @base, local_count: @local_count }
@@ -104,7 +104,7 @@ pub inline fn Stack.add_spare_nils(edit self, count: Size) {
 
 // Whether this many locals fit below the running frame's objects. An object never begins with a
 // nil.
-pub inline fn Stack.has_room_for(self, local_count: Size) -> Bool {
+pub inline fn Stack.can_fit_locals(self, local_count: Size) -> Bool {
   local_count <= @local_count
     or @base + local_count <= @top
       and @words[@base + @local_count..@base + local_count].all(value => value == nil)
@@ -138,12 +138,12 @@ pub fn Stack.frame_size(self) -> Size { @top - @base }
 
 // Makes sure of the capacity for `count` more words.
 pub inline fn Stack.reserve(edit self, count: Size) {
-  fast_path.needs(@top + count <= @words.size) catch _ { @make_room(count) }
+  fast_path.needs(@top + count <= @words.size) catch _ { @grow(count) }
 }
 
-// Makes room for `count` more words and one more frame. A `simd fn` is never inlined, which keeps
-// this out of the code of every call.
-pub simd fn Stack.make_room(edit self, count: Size) {
+// Like `reserve`, and for one more frame too. A `simd fn` is never inlined, which keeps this out of
+// the code of every call.
+pub simd fn Stack.grow(edit self, count: Size) {
   claim @top + count <= @words.size and @depth < @callers.size
 
   word.grow(edit @words, @top + count)
