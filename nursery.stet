@@ -21,6 +21,7 @@ import ./stack { Stack }
 import ./word { ByteCount, SiteIndex, Word, avoids_stack, nil }
 
 part byte_objects
+part memory/allocation, memory/fields
 
 // A signed integer of 63 bits.
 pub type Number = word.Number
@@ -391,175 +392,6 @@ pub inline fn Memory.construct(edit self, into: Local, site: Site, fields: [Loca
   @add_object(into, site, fields.size, fields)
 }
 
-// The newest object is in the heap if its site was pretenured or its frame had no room for it.
-// Otherwise it's at the top of the running frame, and making it evicted nothing.
-spec fn Memory.has_placed(self, before: Memory, site: Site, field_count: Int) -> Bool {
-  top = before.stack.top
-  site.index < before.sites.size
-    and @shadow.homes.get(before.shadow.homes.size) is some(home)
-    and if before.is_pretenured(site)
-        or top - before.stack.base + 1 + field_count > before.options.frame_words {
-          home.area == :heap
-        } else {
-          home.area == :stack
-            and home.address == top
-            and @shadow.has_evicted_nothing_since(before.shadow)
-        }
-}
-
-// The object's first fields are copies of the locals in `fields`, and the rest are nil.
-inline fn Memory.add_object(
-  edit self,
-  into: Local,
-  site: Site,
-  field_count: FieldCount,
-  fields: [Local],
-) {
-  spec values = (old self).model().values(fields, field_count)
-
-  proved require fields.size <= field_count
-  claim 0 <= into < (old self).model().locals().size
-  claim @model() == (old self).model().with_new(into, site.index, values)
-  claim @has_placed(old self, site, field_count)
-  claim if fields.is_empty() { @shadow.has_evicted_nothing_since(old @shadow) }
-
-  @add_object_quickly(into, site, field_count, fields) catch _ {
-    // Passing `fields` on would make every allocation put its caller's array in memory.
-    // `reserve` would add its test to every allocation's code.
-    @stack.grow(fields.size)
-    @stage(fields)
-    @add_staged_object(into, site, field_count, fields.size, proof_only(values))
-  }
-}
-
-// If this misses, it has written only to words that aren't in use.
-inline fn Memory.add_object_quickly(
-  edit self,
-  into: Local,
-  site: Site,
-  field_count: FieldCount,
-  fields: [Local],
-) fails fast_path.Missed {
-  spec values = (old self).model().values(fields, field_count)
-
-  proved require fields.size <= field_count
-  claim if succeeds {
-    0 <= into < (old self).model().locals().size
-      and @model() == (old self).model().with_new(into, site.index, values)
-      and @has_placed(old self, site, field_count)
-  }
-
-  claim if fails { identical(self, Memory { ..old self, heap: @heap }) }
-  claim @shadow.has_evicted_nothing_since(old @shadow)
-
-  proof shadows.locals_mean_their_values(@shadow, @stack.words, @heap.words)
-  edit record = @sites[site.index]
-  end = @stack.top + 1 + field_count
-  if end - @stack.base > record.frame_words {
-    address = @heap.top
-    fast_path.needs(address + 1 + field_count <= @heap.limit and not record.is_ending_run())
-    for field, local in fields {
-      invariant @heap.is_grown_from(old @heap) and @shadow.describes(@stack.words, @heap.words)
-      invariant every slot in address + 1..address + 1 + field {
-        not @heap.words[slot].is_in_stack()
-          and @shadow.means(@heap.words[slot], values[slot - address - 1])
-      }
-
-      value = @stack.local(local)
-      fast_path.needs(not value.is_in_stack())
-      @heap.words[address + 1 + field] = value
-    }
-
-    record.note_heap_allocation()
-    @heap.words.prefetch(address + heap.prefetch_words)
-    for field in fields.size..field_count { @heap.words[address + 1 + field] = nil }
-    @heap.words[address] = Word.header(site.index, field_count)
-    @heap.top = address + 1 + field_count
-    proof shadows.object_joins_heap(@shadow, @stack.words, old @heap.words, @heap.words, values)
-    @shadow = proof_only(@shadow.with_object(:heap, site.index, values))
-    @set_local(into, Word.in_heap(address))
-  } else {
-    fast_path.needs(end <= @stack.words.size)
-    record.note_frame_allocation(end)
-    address = @stack.top
-    @stack.words[address] = Word.header(site.index, field_count)
-    @stack.write_values(address + 1, field_count, fields)
-    @stack.top = end
-    proof shadows.object_joins_stack(@shadow, old @stack.words, @heap.words, @stack.words, values)
-    @shadow = proof_only(@shadow.with_object(:stack, site.index, values))
-    @set_local(into, Word.in_stack(address))
-  }
-}
-
-// Makes any object, even if that means growing, evicting or collecting. Its first fields are
-// the `staged` values above the stack's top.
-fn Memory.add_staged_object(
-  edit self,
-  into: Local,
-  site: Site,
-  field_count: FieldCount,
-  staged: Size,
-  values: ProofOnly<[Value]>,
-) {
-  spec before = (old self).model()
-
-  proved require values.size == field_count and @shadow.has_staged(@stack.words, staged, values)
-  claim terminates
-  claim 0 <= into < before.locals().size
-  claim @model() == before.with_new(into, site.index, values)
-  claim @has_placed(old self, site, field_count)
-  claim if staged == 0 { @shadow.has_evicted_nothing_since(old @shadow) }
-
-  spec id = before.objects.size
-  header = Word.header(site.index, field_count)
-  top = @stack.top
-  end = top + 1 + field_count
-  if end - @stack.base <= @sites[site.index].frame_words {
-    word.grow(edit @stack.words, end)
-    @sites[site.index].note_frame_allocation(end)
-
-    // The staged values move up a word, to follow the header.
-    for slot in reverse top..top + staged { @stack.words[slot + 1] = @stack.words[slot] }
-    @stack.words[top] = header
-    @stack.words[top + 1 + staged..end].fill(nil)
-    @stack.top = end
-    proof shadows.object_joins_stack(@shadow, old @stack.words, @heap.words, @stack.words, values)
-    @shadow = proof_only(@shadow.with_object(:stack, site.index, values))
-    @set_local(into, Word.in_stack(top))
-    return
-  }
-
-  prove @is_pretenured(site) or end - @stack.base > @options.frame_words
-  address = @heap.add_words(1 + field_count)
-  @heap.words[address] = header
-  @heap.words[address + 1..@heap.top].fill(nil)
-  proof shadows.object_joins_heap(
-    @shadow,
-    @stack.words,
-    old @heap.words,
-    @heap.words,
-    nils(field_count),
-  )
-  @shadow = proof_only(@shadow.with_object(:heap, site.index, nils(field_count)))
-  for field in 0..staged {
-    invariant @model() == before.with_object(site.index, models.first_values(values, field))
-    invariant @stack.top == top and @shadow.has_staged(@stack.words, staged, values)
-    invariant @shadow.means(Word.in_heap(address), :object(id))
-    invariant if field == 0 { @shadow.has_evicted_nothing_since(old @shadow) }
-
-    stored = @off_stack(@stack.words[top + field])
-    @store_in_heap(Word.in_heap(address), field, stored)
-    proof models.one_more_field(before, site.index, values, field)
-  }
-
-  proof shadows.header_is_at_home(@shadow, @stack.words, @heap.words, address, id)
-  @sites[site.index].note_heap_allocation()
-  @sites[site.index].resume_frames_if_due(@options.frame_words)
-  @set_local(into, Word.in_heap(address))
-  prove @has_placed(old self, site, field_count)
-  @collect_if_due()
-}
-
 // into = object[field]
 pub inline fn Memory.load(edit self, into: Local, object: Local, field: Int) fails Fault {
   spec before = (old self).model()
@@ -578,43 +410,6 @@ pub inline fn Memory.load(edit self, into: Local, object: Local, field: Int) fai
   @set_local(into, value)
 }
 
-// Why a load or a store fails, if it does.
-spec fn missing_field(model: Model, object: Local, field: Int) -> Fault {
-  require -(1 << 63) <= field < 1 << 63
-
-  if model.local(object) is :object(_) { :no_such_field(field) } else { :not_an_object }
-}
-
-inline fn Memory.field_of(self, object: Word, field: Int) -> Word fails Fault {
-  spec value = @shadow.value_of(object)
-
-  proved require @shadow.is_valid(object)
-  claim if value is :object(id) {
-    if @model().object(id).fields.get(field) is some(held) {
-      succeeds and @shadow.means(result, held)
-    } else {
-      fails :no_such_field(field)
-    }
-  } else {
-    fails :not_an_object
-  }
-
-  var moved = object
-  if object.is_in_stack() {
-    address = object.stack_address()
-    if has_field(@stack.words[..@stack.top], address, field) {
-      return @stack.words[address + 1 + field]
-    }
-
-    moved = @stack.words[address]
-    if not moved.is_in_heap() { fail :no_such_field(field) }
-  } else if not object.is_object() {
-    fail :not_an_object
-  }
-
-  @heap.words[field_slot(@heap.words[..@heap.top], moved.heap_address(), field)]
-}
-
 // object[field] = from. The value is evicted if `object` is in the heap or in an older frame.
 pub inline fn Memory.store(edit self, object: Local, field: Int, from: Local) fails Fault {
   spec before = (old self).model()
@@ -631,129 +426,6 @@ pub inline fn Memory.store(edit self, object: Local, field: Int, from: Local) fa
   }
 
   @store_quickly(object, field, from) catch _ { @store_slowly(object, field, from) }
-}
-
-// Whether `from` refers into a frame, and `object` is in the heap or below where that frame begins.
-spec fn Memory.would_escape(self, object: Local, from: Local) -> Bool {
-  if not (0 <= object < @stack.local_count and 0 <= from < @stack.local_count) { return false }
-  (target, value) = (@stack.local(object), @stack.local(from))
-  value.is_in_stack()
-    and (@shadow.is_in_heap(target) or @stack.has_frame_between(target.address(), value.address()))
-}
-
-// Handles a store that plainly evicts nothing.
-inline fn Memory.store_quickly(edit self, object: Local, field: Int, from: Local)
-    fails fast_path.Missed {
-  spec before = (old self).model()
-
-  claim if succeeds {
-    before.field(object, field) is not none and @model() == before.with_store(object, field, from)
-  }
-
-  claim if fails { identical(self, old self) }
-  claim @shadow.has_evicted_nothing_since(old @shadow)
-
-  target = @local(object)
-  if target.is_in_stack() {
-    value = @local(from)
-    fast_path.needs(target.is_in_stack_from(@stack.base) or value <= target)
-    fast_path.needs(has_field(@stack.words[..@stack.top], target.stack_address(), field))
-    @store_in_stack(target, field, value)
-  } else {
-    fast_path.needs(target.is_object())
-    value = @local(from)
-    fast_path.needs(not value.is_in_stack())
-    fast_path.needs(has_field(@heap.words[..@heap.top], target.heap_address(), field))
-    @store_in_heap(target, field, value)
-  }
-}
-
-fn Memory.store_slowly(edit self, object: Local, field: Int, from: Local) fails Fault {
-  spec before = (old self).model()
-
-  claim terminates
-  claim succeeds == (before.field(object, field) is not none)
-  claim @model() == before.with_store(object, field, from)
-  claim if fails fault {
-    fault == missing_field(before, object, field) and identical(self, old self)
-  }
-
-  claim if not (old self).would_escape(object, from) {
-    @shadow.has_evicted_nothing_since(old @shadow)
-  }
-
-  target = @object_in(object)
-  value = @local(from)
-  proof shadows.reference_leads_to_object(@shadow, @stack.words, @heap.words, target, field)
-  if target.is_in_heap() {
-    _ = field_slot(@heap.words[..@heap.top], target.heap_address(), field)
-    moved = @off_stack(value)
-    @store_in_heap(target, field, moved)
-    @collect_if_due()
-    return
-  }
-
-  slot = field_slot(@stack.words[..@stack.top], target.stack_address(), field)
-  if value.is_in_stack() and @stack.is_younger(value.stack_address(), slot) {
-    @store_in_older_frame(target, field, value)
-  } else {
-    @store_in_stack(target, field, value)
-  }
-}
-
-inline fn Memory.store_in_heap(edit self, target: Word, field: Int, held: Word) {
-  spec id = (old @shadow).id_of(target)
-
-  proved require target.is_in_heap() and @shadow.label_at(target) == :header(id)
-  proved require 0 <= field < @shadow.field_count(id)
-    and @shadow.is_valid(held)
-    and not held.is_in_stack()
-  claim @shadow == (old @shadow).with_field(target, field, held)
-  claim @shadow.has_evicted_nothing_since(old @shadow)
-
-  @heap.store(target.heap_address() + 1 + field, held)
-  proof shadows.heap_field_is_set(@shadow, @stack.words, old @heap.words, target, field, held)
-  @shadow = proof_only(@shadow.with_field(target, field, held))
-}
-
-inline fn Memory.store_in_stack(edit self, target: Word, field: Int, held: Word) {
-  spec id = (old @shadow).id_of(target)
-
-  proved require target.is_in_stack() and @shadow.label_at(target) == :header(id)
-  proved require 0 <= field < @shadow.field_count(id) and @shadow.is_valid(held)
-  proved require not (held.is_in_stack()
-    and @stack.has_frame_between(target.address(), held.address()))
-  claim @shadow == (old @shadow).with_field(target, field, held)
-  claim @shadow.has_evicted_nothing_since(old @shadow)
-
-  @stack.words[target.stack_address() + 1 + field] = held
-  proof shadows.stack_field_is_set(@shadow, old @stack.words, @heap.words, target, field, held)
-  @shadow = proof_only(@shadow.with_field(target, field, held))
-}
-
-// The value may reach the target, which is then evicted too. So the field is cleared first, to
-// leave its old value behind, and is written wherever the target ends up.
-inline fn Memory.store_in_older_frame(edit self, target: Word, field: Int, held: Word) {
-  spec id = (old @shadow).id_of(target)
-
-  proved require target.is_in_stack() and @shadow.label_at(target) == :header(id)
-  proved require 0 <= field < @shadow.field_count(id)
-    and @shadow.is_valid(held)
-    and held.is_in_stack()
-  claim terminates
-  claim @model() == (old @shadow).with_field(target, field, held).model
-
-  @store_in_stack(target, field, nil)
-  moved = @evict_unrepaired(held)
-  header = @stack.words[target.stack_address()]
-  if header.is_in_heap() {
-    @store_in_heap(header, field, moved.reference)
-  } else {
-    @store_in_stack(target, field, moved.reference)
-  }
-
-  @repair(moved.lowest)
-  @collect_if_due()
 }
 
 // A byte object has no fields.
@@ -949,18 +621,6 @@ fn Memory.header(self, object: Local) -> Word fails Fault {
 inline fn Memory.header_at(self, reference: Word) -> Word {
   if reference.is_in_stack() { return @stack.words[reference.stack_address()] }
   @heap.words[reference.heap_address()]
-}
-
-// Whether the object at `address` has this field, and hasn't been evicted. The field of an object
-// is always inside `words`, but testing that first makes one test do for both indexes.
-inline fn has_field(words: [Word], address: Int, field: Int) -> Bool {
-  0 <= field < 1 << 32 and address + 1 + field < words.size and words[address].has_field(field)
-}
-
-// The index of an object's field in `words`, which is the stack or the heap that holds the object.
-inline fn field_slot(words: [Word], address: Int, field: Int) -> Int fails Fault {
-  if not has_field(words, address, field) { fail :no_such_field(field) }
-  address + 1 + field
 }
 
 // Returns the value in a form that the heap or a global can hold, evicting it if need be.
