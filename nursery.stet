@@ -4,6 +4,8 @@
 //
 // Objects move, so the caller never holds an address. It names the running frame's locals instead,
 // as a register machine's instructions do, with the destination first.
+//
+// This file and byte_objects.stet have the public calls. The private methods are in memory/.
 
 pub module
 
@@ -21,7 +23,8 @@ import ./stack { Stack }
 import ./word { ByteCount, SiteIndex, Word, avoids_stack, nil }
 
 part byte_objects
-part memory/allocation, memory/fields
+part memory/allocation, memory/escapes, memory/fields, memory/locals, memory/pauses
+part memory/tail_calls
 
 // A signed integer of 63 bits.
 pub type Number = word.Number
@@ -208,47 +211,7 @@ pub inline fn Memory.enter_tail(edit self, local_count: Size, arguments: [Local]
   if arguments.any(local => @stack.local(local).is_in_stack_from(@stack.base)) {
     @hand_over(local_count, arguments.size, proof_only(locals))
   } else {
-    @pacing.note_freed_frame(@stack.depth)
-    spec staged = @stack.words
-    @stack.replace_frame(local_count, arguments.size)
-    proof shadows.frame_is_replaced(@shadow, staged, @heap.words, @stack.words, @stack.base, locals)
-    @shadow = proof_only(@shadow.with_replaced_frame(locals))
-  }
-}
-
-// The older frames, the heap and the sites are as they were, and nothing has been evicted.
-spec fn Memory.has_only_replaced_frame(self, before: Memory) -> Bool {
-  @stack.has_older_frames_of(before.stack)
-    and (@heap.top, @heap.recycled) == (before.heap.top, before.heap.recycled)
-    and @collections == before.collections
-    and identical(@sites, before.sites)
-    and @shadow.has_evicted_nothing_since(before.shadow)
-}
-
-// Finishes a tail call whose `staged` arguments refer into the running frame.
-fn Memory.hand_over(edit self, local_count: Size, staged: Size, locals: ProofOnly<[Value]>) {
-  proved require locals.size == local_count and @shadow.has_staged(@stack.words, staged, locals)
-  claim terminates
-  claim @model() == (old self).model().with_tail_frame(locals)
-    and @has_only_replaced_frame(old self)
-
-  added = @heap.counted_words() + @collected_words
-  plan = @pacing.plan(edit @stack, local_count, staged, added, @options.frame_words)
-  if plan is :stay {
-    @stack.replace_locals(local_count, staged)
-    proof shadows.locals_are_replaced(@shadow, old @stack.words, @heap.words, @stack.words, locals)
-    @shadow = proof_only(@shadow.with_replaced_locals(locals))
-  } else {
-    moved = handover.move_objects(
-      edit @stack,
-      edit @heap,
-      local_count,
-      staged,
-      adds_spare_nils: plan is :move_with_spare_nils,
-      locals: locals,
-      shadow: edit @shadow,
-    )
-    @pacing.note_move(@stack, moved, added, @options.frame_words)
+    @free_frame(local_count, arguments.size, proof_only(locals))
   }
 }
 
@@ -285,21 +248,6 @@ pub inline fn Memory.leave_with(edit self, into: Local, from: Local) {
   } else {
     @leave_evicting(into, value)
   }
-}
-
-// The frame is popped before the repair, so there's nothing to scan unless an older object moved.
-fn Memory.leave_evicting(edit self, into: Local, value: Word) {
-  spec object = (old @shadow).value_of(value)
-
-  proved require value.is_in_stack() and @shadow.means(value, object)
-  claim terminates
-  claim @model() == (old self).model().without_frame().with_local(into, object)
-
-  moved = @evict_unrepaired(value)
-  @leave()
-  @repair(moved.lowest)
-  @set_local(into, moved.reference)
-  @collect_if_due()
 }
 
 // How many calls have yet to return.
@@ -497,23 +445,6 @@ pub fn Memory.collect(edit self) {
   @collected_words += words_before - @heap_words()
 }
 
-// The collector moves heap objects, so this comes last in a method, when it holds no more
-// addresses.
-inline fn Memory.collect_if_due(edit self) {
-  if @heap.top > @heap.pause_at { @pause() }
-}
-
-fn Memory.pause(edit self) {
-  claim terminates
-  claim @model() == (old self).model() and @shadow.has_evicted_nothing_since(old @shadow)
-
-  if @heap.counted_words() > @heap.collect_at {
-    @collect()
-  } else {
-    @collector.recycle(edit @stack, edit @globals, edit @heap, edit @shadow)
-  }
-}
-
 // Measurements
 
 pub fn Memory.location(self, object: Local) -> Location fails Fault {
@@ -526,17 +457,6 @@ pub fn Memory.location(self, object: Local) -> Location fails Fault {
 
   reference = @object_in(object)
   if reference.is_in_stack() { :frame(@stack.depth_of(reference.stack_address())) } else { :heap }
-}
-
-// The object's one copy is in the heap, or between where that frame and the next begin.
-spec fn Memory.has_object_in(self, location: Location, id: Int) -> Bool {
-  home = @shadow.homes.get(id) else return false
-  match location {
-    :heap => home.area == :heap
-    :frame(depth) => home.area == :stack
-      and @shadow.bases.get(depth) is some(base)
-      and base <= home.address < (@shadow.bases.get(depth + 1) else @stack.top)
-  }
 }
 
 // Whether the site's objects have been escaping so often that its next one will start in the heap.
@@ -554,107 +474,3 @@ pub fn Memory.stack_words(self) -> Size { @stack.top }
 pub fn Memory.heap_words(self) -> Size { @heap.counted_words() }
 
 pub fn Memory.collection_count(self) -> Int { @collections }
-
-// Helpers
-
-inline fn Memory.local(self, local: Local) -> Word {
-  claim result == @stack.local(local) and @shadow.means(result, @model().local(local))
-
-  @stack.local(local)
-}
-
-inline fn Memory.set_local(edit self, into: Local, held: Word) {
-  spec value = (old @shadow).value_of(held)
-
-  proved require @shadow.is_valid(held)
-  claim 0 <= into < (old self).model().locals().size
-  claim @model() == (old self).model().with_local(into, value)
-
-  @stack.local(into) = held
-  @shadow = proof_only(@shadow.with_model(@shadow.model.with_local(into, value)))
-}
-
-inline fn Memory.stage(edit self, locals: [Local]) {
-  proved require @stack.top + locals.size <= @stack.words.size
-  claim identical(self, Memory { ..old self, stack: @stack })
-  claim @stack.has_older_frames_of(old @stack) and @stack.top == old @stack.top
-  claim @stack.local_count == old @stack.local_count
-    and word.agree_below(old @stack.words, @stack.words, @stack.top)
-  claim @shadow.has_staged(@stack.words, locals.size, @model().values(locals, locals.size))
-  claim every at, local in locals {
-    0 <= local < @stack.local_count and @stack.words[@stack.top + at] == @stack.local(local)
-  }
-
-  @stack.stage(locals)
-}
-
-inline fn Memory.repair(edit self, lowest: Int) {
-  @stack.repair(lowest, @options.repair_words)
-  proof shadows.stack_is_repaired(@shadow, old @stack.words, @heap.words, @stack.words)
-}
-
-// Returns the reference to where a local's object is now.
-fn Memory.object_in(self, local: Local) -> Word fails Fault {
-  claim if @model().local(local) is :object(id) {
-    succeeds and @shadow.label_at(result) == :header(id)
-  } else {
-    fails :not_an_object
-  }
-
-  claim if succeeds { @shadow.means(result, @model().local(local)) }
-
-  value = @stack.resolve(@local(local))
-  if not value.is_object() { fail :not_an_object }
-  value
-}
-
-fn Memory.header(self, object: Local) -> Word fails Fault {
-  claim if @model().local(object) is :object(id) {
-    succeeds and @shadow.fits(:header(id), result)
-  } else {
-    fails :not_an_object
-  }
-
-  @header_at(@object_in(object))
-}
-
-inline fn Memory.header_at(self, reference: Word) -> Word {
-  if reference.is_in_stack() { return @stack.words[reference.stack_address()] }
-  @heap.words[reference.heap_address()]
-}
-
-// Returns the value in a form that the heap or a global can hold, evicting it if need be.
-inline fn Memory.off_stack(edit self, value: Word) -> Word {
-  proved require @shadow.is_valid(value)
-
-  if value.is_in_stack() { @evict(value) } else { value }
-}
-
-// Moves a stack object to the heap, with all that it reaches, and returns its new reference.
-fn Memory.evict(edit self, value: Word) -> Word {
-  proved require value.is_in_stack() and @shadow.is_valid(value)
-  claim terminates
-  claim @shadow.is_evicted_from(old @shadow) and @stack.is_forwarded_from(old @stack)
-  claim result.is_in_heap() and @shadow.means(result, (old @shadow).value_of(value))
-  claim every slot in @stack.top..@stack.words.size {
-    @stack.words[slot] == (old @stack.words)[slot]
-  }
-
-  moved = @evict_unrepaired(value)
-  @repair(moved.lowest)
-  moved.reference
-}
-
-// Until they're repaired, the object's aliases go through its forwarding address.
-inline fn Memory.evict_unrepaired(edit self, value: Word) -> Eviction {
-  proved require value.is_in_stack() and @shadow.is_valid(value)
-
-  eviction.evict(
-    value,
-    edit @stack.words,
-    edit @heap,
-    edit @sites,
-    @options.pretenure,
-    edit @shadow,
-  )
-}
