@@ -137,7 +137,7 @@ A local whose object has been evicted may still refer into the old frame, by the
 ## What's only tested
 - **That a correct interpreter never meets a panic.** The proofs rule out a wrong answer, and not a crash. Indexes, sums and the locals that you name are checked at run time wherever the compiler can't prove them safe.
 - That a frame with no escapes is freed in one step. test/returns.sh counts the work of each kind of return and of a tail call, which has to be no more with 20,000 dead objects in the frame than with none.
-- That a loop of tail calls which pass their own frame's objects runs in a bounded stack, when their garbage is freed, and that they don't slow down as those objects grow. test/tail_calls.sh runs ten million turns of four loops, and test/growth.sh counts the work. The three rules under "Tail calls" are tested on generated programs and loops (tests/model.tests and tests/tail_loops.tests).
+- That a loop of tail calls which pass their own frame's objects runs in a bounded stack, when their garbage is freed, and that they don't slow down as those objects grow. test/tail_calls.sh runs ten million turns of four loops, and test/growth.sh counts the work. The three rules under "Tail calls" are tested on generated programs and loops (tests/against_object_model.tests and tests/tail_loops.tests).
 - That many references to a few objects take no more memory to collect than nils. test/scratch.sh tries them in tables, a list, globals and frames. The worst case above was worked out from the code, and measured by hand.
 - That evicting, returning and recycling don't slow down as the stack, the roots or the heap grow. test/growth.sh counts their work at two sizes.
 - That a call on bytes takes time only for the bytes involved. test/growth.sh counts that too, and test/largest.sh works at the far end of the largest object.
@@ -145,7 +145,7 @@ A local whose object has been evicted may still refer into the old frame, by the
 - When a site becomes pretenured or stops being so, when a collection starts, and that recycling frees anything.
 - What `counts` and `collection_count` answer, and `stack_words` and `heap_words` apart from the cases above.
 
-For the rest, generated programs run beside a plain model that says where each object should be (tests/plain.tests). Those with no byte objects or tail calls also run beside the package as it was before it was tuned (tests/untuned.tests), and every answer and measurement has to agree. nursery.tests looks inside a Memory, to test the repair of references and the recycling.
+For the rest, generated programs run beside a plain model that says where each object should be (tests/object_model.tests). Those with no byte objects or tail calls also run beside a model that lays out every word (tests/word_model.tests), and every answer and measurement has to agree. nursery.tests looks inside a Memory, to test the repair of references and the recycling.
 
 ## Speed
 The collector marks and slides, so the heap needs no second half. It skips long-lived data whose references haven't changed, and between collections it recycles new garbage when that's cheap. The common calls are inlined into your interpreter. Once a Memory has made a byte object, `kind` has to read an object's header to tell its sort.

@@ -1,5 +1,5 @@
 #!/bin/sh
-# Runs the five programs at full size, optimized. The expected lines are what the untuned code printed.
+# Runs the five programs at full size, optimized. Their answers and measurements must not change.
 set -e
 mkdir -p tmp
 stet build bench/programs.stet -o tmp/test-programs > /dev/null

@@ -1,8 +1,8 @@
-// Runs generated programs on a Memory and on the plain model, and compares them after each step.
+// Runs generated programs on a Memory and on the object model, and compares them after each step.
 
 import nursery { Comparison, Counts, Global, Memory, Options, Site }
 import random
-import ./plain { Model, Object, Refusal, Value }
+import ./object_model { ObjectModel, Object, Refusal, Value }
 
 // There are few of each, so that steps often meet the same objects.
 const local_count = 4
@@ -51,9 +51,9 @@ type ByteStep =
 
 type Answer = nothing | byte(u8) | float_bits(u64) | comparison(Comparison) | refused(Text)
 
-type Pair {
+type Both {
   memory: Memory,
-  model: Model,
+  model: ObjectModel,
   sites: List<Site>,
   globals: List<Global>,
   frame_words: Int,
@@ -64,17 +64,17 @@ type Pair {
   handed: Map<Int, List<Int>> = Map(),
 }
 
-fn Pair.new(options: Options) -> Pair {
+fn Both.new(options: Options) -> Both {
   var memory = Memory(local_count, options)
   sites = List.filled_by(site_count, tag => memory.new_site(tag))
   globals = List.filled_by(global_count, _ => memory.new_global())
-  model = Model { frames: [nils(local_count)], globals: nils(global_count) }
-  Pair { memory, model, sites, globals, frame_words: options.frame_words }
+  model = ObjectModel { frames: [nils(local_count)], globals: nils(global_count) }
+  Both { memory, model, sites, globals, frame_words: options.frame_words }
 }
 
 fn nils(count: Size) -> List<Value> { List.filled(count, Value.nil) }
 
-fn Pair.run(edit self, step: Step) {
+fn Both.run(edit self, step: Step) {
   match step {
     :enter(arguments) => {
       @memory.enter(local_count, arguments)
@@ -140,7 +140,7 @@ fn Pair.run(edit self, step: Step) {
     }
     :collect => {
       @memory.collect()
-      expect @memory.heap_words() == @model.live_words(plain.heap)
+      expect @memory.heap_words() == @model.live_words(object_model.heap)
     }
     :bytes(byte_step) => {
       expected = @run_in_model(byte_step) catch refusal { Answer.refused(refusal.name) }
@@ -154,7 +154,7 @@ fn Pair.run(edit self, step: Step) {
   @compare()
 }
 
-fn Pair.enter_tail(edit self, count: Size, arguments: [Local]) {
+fn Both.enter_tail(edit self, count: Size, arguments: [Local]) {
   before = @measurements()
   @memory.enter_tail(count, arguments)
   expect @measurements() == before
@@ -181,7 +181,7 @@ fn Pair.enter_tail(edit self, count: Size, arguments: [Local]) {
   }
 }
 
-fn Pair.measurements(self) -> (List<Counts>, Int, Int) {
+fn Both.measurements(self) -> (List<Counts>, Int, Int) {
   (@sites.map(site => @memory.counts(site)), @memory.heap_words(), @memory.collection_count())
 }
 
@@ -194,7 +194,7 @@ fn name_of(fault: nursery.Fault) -> Str {
   }
 }
 
-fn Pair.run_in_memory(edit self, step: ByteStep) -> Answer {
+fn Both.run_in_memory(edit self, step: ByteStep) -> Answer {
   match step {
     :allocate(into, site, size) => @memory.allocate_bytes(into, @sites[site], size)
     :construct(into, site, bytes) => @memory.construct_bytes(into, @sites[site], bytes)
@@ -213,7 +213,7 @@ fn Pair.run_in_memory(edit self, step: ByteStep) -> Answer {
   :nothing
 }
 
-fn Pair.run_in_model(edit self, step: ByteStep) -> Answer {
+fn Both.run_in_model(edit self, step: ByteStep) -> Answer {
   match step {
     :allocate(into, site, size) => {
       if size < 0 { fail Refusal.bad_size }
@@ -244,17 +244,17 @@ fn Pair.run_in_model(edit self, step: ByteStep) -> Answer {
   :nothing
 }
 
-fn Pair.values(self, locals: [Local]) -> List<Value> { locals.map(local => @model.local(local)) }
+fn Both.values(self, locals: [Local]) -> List<Value> { locals.map(local => @model.local(local)) }
 
 // The model is told which sites are pretenured. placement.tests checks that choice.
-fn Pair.allocate_in_model(
+fn Both.allocate_in_model(
   edit self,
   into: Local,
   site: SiteNumber,
   take fields: List<Value>,
   take bytes: List<u8>?,
 ) {
-  var object = Object { tag: site, home: plain.heap, fields, bytes }
+  var object = Object { tag: site, home: object_model.heap, fields, bytes }
   grown_size = @frame_sizes[@model.depth()] + object.words()
   is_in_frame = grown_size <= @frame_words and not @memory.is_pretenured(@sites[site])
   if is_in_frame {
@@ -266,14 +266,14 @@ fn Pair.allocate_in_model(
 }
 
 // The model's object in a local, if it's one that has this field.
-fn Pair.field_owner(self, object: Local, field: Int) -> Int? {
+fn Both.field_owner(self, object: Local, field: Int) -> Int? {
   :object(id) = @model.local(object) else return none
   if 0 <= field < @model.objects[id].fields.size { id } else { none }
 }
 
 // Walks all that the running frame and the globals reach. It works on a copy of the Memory, in a
 // frame with a local for each reference that it finds.
-fn Pair.compare(self) {
+fn Both.compare(self) {
   expect @memory.depth() == @model.depth() and @memory.stack_words() == @frame_sizes.sum()
   for extra in local_count..@model.frames[@model.depth()].size {
     expect @memory.kind(extra) == :nil
@@ -313,18 +313,18 @@ fn Pair.compare(self) {
 }
 
 fn home_of(memory: Memory, local: Int) -> Int {
-  if memory.location(local) is :frame(depth) { depth } else { plain.heap }
+  if memory.location(local) is :frame(depth) { depth } else { object_model.heap }
 }
 
 // Returns from every call, so that the waiting frames are compared too.
-fn Pair.unwind(edit self) {
+fn Both.unwind(edit self) {
   while @model.depth() > 0 { @run(:leave) }
 }
 
 test "any short program agrees with the model" (options: Options, steps: List<Step>) {
-  var pair = Pair(options)
-  for step in steps { pair.run(step) }
-  pair.unwind()
+  var both = Both(options)
+  for step in steps { both.run(step) }
+  both.unwind()
 }
 
 // Mostly allocates, links and calls, since numbers and nils wipe out the interesting states.
@@ -350,23 +350,23 @@ const tight = Options { frame_words: 20, repair_words: 0, collect_after_words: 0
 
 test "a long, tangled program agrees with the model" (seed: u64, is_tight: Bool) {
   set_time_limit(120s)
-  var rng = random.new(seed), pair = Pair(if is_tight { tight } else { Options {} })
-  for _ in 0..500 { pair.run(random_step(edit rng)) }
-  pair.unwind()
+  var rng = random.new(seed), both = Both(if is_tight { tight } else { Options {} })
+  for _ in 0..500 { both.run(random_step(edit rng)) }
+  both.unwind()
 }
 
 test "a program with a pretenured site agrees with the model" (seed: u64, is_tight: Bool) {
   set_time_limit(120s)
-  var rng = random.new(seed), pair = Pair(if is_tight { tight } else { Options {} })
+  var rng = random.new(seed), both = Both(if is_tight { tight } else { Options {} })
   for _ in 0..32 {
-    pair.run(:enter([]))
-    pair.run(:allocate(0, 0, 0))
-    pair.run(:leave_with(0, 0))
+    both.run(:enter([]))
+    both.run(:allocate(0, 0, 0))
+    both.run(:leave_with(0, 0))
   }
 
-  expect pair.memory.is_pretenured(pair.sites[0])
-  for _ in 0..500 { pair.run(random_step(edit rng)) }
-  pair.unwind()
+  expect both.memory.is_pretenured(both.sites[0])
+  for _ in 0..500 { both.run(random_step(edit rng)) }
+  both.unwind()
 }
 
 // Most objects are a few words long, and most ranges are inside them.
@@ -392,28 +392,28 @@ fn random_byte_step(edit rng: random.Rng) -> ByteStep {
 test "a program with both sorts of object agrees with the model" (seed: u64, is_tight: Bool) {
   set_time_limit(120s)
   var rng = random.new(seed)
-  var pair = Pair(if is_tight { tight } else { Options { frame_words: 60 } })
+  var both = Both(if is_tight { tight } else { Options { frame_words: 60 } })
   for turn in 1..=400 {
-    pair.run(
+    both.run(
       if rng.below(2) == 0 { random_step(edit rng) } else { :bytes(random_byte_step(edit rng)) }
     )
     if turn % 50 == 0 {
-      pair.run(:enter([]))
-      pair.run(:bytes(:allocate(0, 0, 35_000)))
-      pair.run(:leave)
+      both.run(:enter([]))
+      both.run(:bytes(:allocate(0, 0, 35_000)))
+      both.run(:leave)
     }
   }
 
-  pair.unwind()
+  both.unwind()
 }
 
 // Tail calls are common, and returns are rare, so a frame's objects are handed on many times.
 test "a program with tail calls agrees with the model" (seed: u64, is_tight: Bool) {
   set_time_limit(120s)
-  var rng = random.new(seed), pair = Pair(if is_tight { tight } else { Options {} })
+  var rng = random.new(seed), both = Both(if is_tight { tight } else { Options {} })
   for _ in 0..400 {
     locals: List<Local> = List.filled_by(local_count, _ => rng.below(local_count))
-    pair.run(match rng.below(10) {
+    both.run(match rng.below(10) {
       0..=1 => :enter_tail(copy locals[..max(rng.below(5), rng.below(5))], rng.below(4))
       2..=4 => :construct(locals[0], rng.below(site_count), locals)
       5 => :bytes(random_byte_step(edit rng))
@@ -421,16 +421,16 @@ test "a program with tail calls agrees with the model" (seed: u64, is_tight: Boo
     })
   }
 
-  pair.unwind()
+  both.unwind()
 }
 
 // What's passed is as often over 16 words as under, and frames come and go at the same few depths.
 test "a program that passes large and small objects agrees with the model" (seed: u64) {
   set_time_limit(120s)
-  var rng = random.new(seed), pair = Pair(Options { repair_words: rng.below(2) * 128 })
+  var rng = random.new(seed), both = Both(Options { repair_words: rng.below(2) * 128 })
   for _ in 0..300 {
     (a, b, site) = (rng.below(local_count), rng.below(local_count), rng.below(site_count))
-    pair.run(match rng.below(20) {
+    both.run(match rng.below(20) {
       0..=3 => :enter_tail([a], rng.below(4))
       4..=6 => :enter_tail([a, b, a], rng.below(4))
       7..=8 => :bytes(:allocate(a, site, rng.below(1400)))
@@ -438,11 +438,11 @@ test "a program that passes large and small objects agrees with the model" (seed
       10..=12 => :construct(a, site, [a, b])
       13 => :store(a, rng.below(2), b)
       14 => :store_global(0, a)
-      15 if pair.model.depth() < 2 => :enter([a])
+      15 if both.model.depth() < 2 => :enter([a])
       15..=16 => :leave
       else => random_step(edit rng)
     })
   }
 
-  pair.unwind()
+  both.unwind()
 }

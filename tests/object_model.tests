@@ -1,4 +1,5 @@
-// A slow, plain model of a Memory, written from SPEC.md. It calls nothing of the package's.
+// A slow model of a Memory as plain objects, written from SPEC.md. It calls nothing of the
+// package's.
 //
 // Objects here never move and are never freed. Each only has a label that says which frame it would
 // be in. There's no write barrier either: `settle` looks at every reference that there is.
@@ -18,40 +19,40 @@ pub fn Object.words(self) -> Int {
 
 pub type Refusal = not_bytes | out_of_range | bad_size
 
-pub data Model { frames: List<List<Value>>, globals: List<Value>, objects: List<Object> = [] }
+pub data ObjectModel { frames: List<List<Value>>, globals: List<Value>, objects: List<Object> = [] }
 
 // The home of an object whose frame has returned.
 const gone = 1 << 40
 
-pub fn Model.depth(self) -> Int { @frames.size - 1 }
+pub fn ObjectModel.depth(self) -> Int { @frames.size - 1 }
 
-pub fn Model.local(self, local: Int) -> edit Value { @frames[@frames.size - 1][local] }
+pub fn ObjectModel.local(self, local: Int) -> edit Value { @frames[@frames.size - 1][local] }
 
-pub fn Model.allocate(edit self, into: Int, take object: Object) {
+pub fn ObjectModel.allocate(edit self, into: Int, take object: Object) {
   @objects.push(object)
   @local(into) = :object(@objects.size - 1)
   @settle()
 }
 
-pub fn Model.bytes(self, local: Int) -> List<u8> fails Refusal {
+pub fn ObjectModel.bytes(self, local: Int) -> List<u8> fails Refusal {
   :object(id) = @local(local) else fail :not_bytes
   @objects[id].bytes else fail :not_bytes
 }
 
-pub fn Model.range(self, local: Int, start: Int, count: Int) -> List<u8> fails Refusal {
+pub fn ObjectModel.range(self, local: Int, start: Int, count: Int) -> List<u8> fails Refusal {
   bytes = @bytes(local)
   if start < 0 or count < 0 or i128(start) + i128(count) > bytes.size { fail :out_of_range }
   copy bytes[start..start + count]
 }
 
-pub fn Model.write(edit self, local: Int, start: Int, part: [u8]) fails Refusal {
+pub fn ObjectModel.write(edit self, local: Int, start: Int, part: [u8]) fails Refusal {
   _ = @range(local, start, part.size)
   :object(id) = @local(local) else fail :not_bytes
   bytes = @bytes(local)
   @objects[id].bytes = bytes[..start] + part + bytes[start + part.size..]
 }
 
-pub fn Model.leave(edit self, result: Value) {
+pub fn ObjectModel.leave(edit self, result: Value) {
   _ = @evict_if_younger(result, @depth() - 1)
   @settle()
   depth = @depth()
@@ -63,10 +64,12 @@ pub fn Model.leave(edit self, result: Value) {
 }
 
 // The callee takes over the running frame's depth, and so any object there that it can reach.
-pub fn Model.enter_tail(edit self, take locals: List<Value>) { @frames[@frames.size - 1] = locals }
+pub fn ObjectModel.enter_tail(edit self, take locals: List<Value>) {
+  @frames[@frames.size - 1] = locals
+}
 
 // Evicts objects until nothing points into a younger frame.
-pub fn Model.settle(edit self) {
+pub fn ObjectModel.settle(edit self) {
   for global in copy @globals { _ = @evict_if_younger(global, heap) }
   var is_settled = false
   while not is_settled {
@@ -79,7 +82,7 @@ pub fn Model.settle(edit self) {
   }
 }
 
-fn Model.evict_if_younger(edit self, value: Value, holder: Int) -> Bool {
+fn ObjectModel.evict_if_younger(edit self, value: Value, holder: Int) -> Bool {
   :object(id) = value else return false
   if @objects[id].home <= holder { return false }
   @objects[id].home = heap
@@ -87,12 +90,12 @@ fn Model.evict_if_younger(edit self, value: Value, holder: Int) -> Bool {
 }
 
 // The size of a frame's or the heap's live objects, with a header for each.
-pub fn Model.live_words(self, home: Int) -> Int {
+pub fn ObjectModel.live_words(self, home: Int) -> Int {
   @live_objects(home).sum(id => @objects[id].words())
 }
 
 // A frame's or the heap's objects that a local or a global can reach.
-pub fn Model.live_objects(self, home: Int) -> List<Int> {
+pub fn ObjectModel.live_objects(self, home: Int) -> List<Int> {
   var pending = @frames.flatten() + @globals, seen = Set<Int>()
   while pending.pop() is some(value) {
     :object(id) = value else continue

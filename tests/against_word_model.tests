@@ -1,24 +1,24 @@
-// Runs programs on a Memory and on the untuned one, and compares every answer and measurement.
+// Runs programs on a Memory and on the word model, and compares every answer and measurement.
 
 import nursery { Global, Memory, Options, Site }
 import random
-import ./untuned { Description, Object, Untuned }
+import ./word_model { Description, Object, WordModel }
 
 const site_count = 3
 const global_count = 2
 
-type Both { tuned: Memory, untuned: Untuned, sites: List<Site> = [], globals: List<Global> = [] }
+type Both { memory: Memory, model: WordModel, sites: List<Site> = [], globals: List<Global> = [] }
 
 fn Both.new(options: Options) -> Both {
-  var both = Both { tuned: Memory(3, options), untuned: Untuned(3, options) }
+  var both = Both { memory: Memory(3, options), model: WordModel(3, options) }
   for tag in 0..site_count {
-    both.sites.push(both.tuned.new_site(tag))
-    both.untuned.new_site(tag)
+    both.sites.push(both.memory.new_site(tag))
+    both.model.new_site(tag)
   }
 
   for _ in 0..global_count {
-    both.globals.push(both.tuned.new_global())
-    both.untuned.new_global()
+    both.globals.push(both.memory.new_global())
+    both.model.new_global()
   }
 
   both
@@ -39,7 +39,7 @@ type Step =
   | store_global(Int, Int)
   | collect
 
-fn run_tuned(edit memory: Memory, sites: [Site], globals: [Global], step: Step) {
+fn run_in_memory(edit memory: Memory, sites: [Site], globals: [Global], step: Step) {
   match step {
     :enter(local_count, arguments) => memory.enter(local_count, arguments)
     :leave => memory.leave()
@@ -57,7 +57,7 @@ fn run_tuned(edit memory: Memory, sites: [Site], globals: [Global], step: Step) 
   }
 }
 
-fn run_untuned(edit memory: Untuned, step: Step) {
+fn run_in_model(edit memory: WordModel, step: Step) {
   match step {
     :enter(local_count, arguments) => memory.enter(local_count, arguments)
     :leave => memory.leave()
@@ -90,26 +90,26 @@ fn describe(memory: Memory, local: Int) -> Description {
 
 fn Both.run(edit self, step: Step) {
   var fault: nursery.Fault? = none, expected_fault: nursery.Fault? = none
-  run_tuned(edit @tuned, @sites, @globals, step) catch problem { fault = problem }
-  run_untuned(edit @untuned, step) catch problem { expected_fault = problem }
+  run_in_memory(edit @memory, @sites, @globals, step) catch problem { fault = problem }
+  run_in_model(edit @model, step) catch problem { expected_fault = problem }
   expect fault == expected_fault
-  expect @tuned.depth() == @untuned.depth() and @tuned.stack_words() == @untuned.stack_words()
-  expect @tuned.heap_words() == @untuned.heap_words()
-  expect @tuned.collection_count() == @untuned.collection_count
+  expect @memory.depth() == @model.depth() and @memory.stack_words() == @model.stack_words()
+  expect @memory.heap_words() == @model.heap_words()
+  expect @memory.collection_count() == @model.collection_count
   for index, site in @sites {
-    expect @tuned.counts(site) == @untuned.counts(index)
-    expect @tuned.is_pretenured(site) == @untuned.is_pretenured(index)
+    expect @memory.counts(site) == @model.counts(index)
+    expect @memory.is_pretenured(site) == @model.is_pretenured(index)
   }
 
-  for local in 0..@untuned.local_count() {
-    expect describe(@tuned, local) == @untuned.describe(local)
-    expect @tuned.is_same(0, local) == @untuned.is_same(0, local)
+  for local in 0..@model.local_count() {
+    expect describe(@memory, local) == @model.describe(local)
+    expect @memory.is_same(0, local) == @model.is_same(0, local)
   }
 }
 
 // Reads all that a local reaches in at most `depth` steps.
 fn Both.walk(edit self, local: Int, depth: Int) {
-  :object(object) = @untuned.describe(local) else return
+  :object(object) = @model.describe(local) else return
   if depth == 0 { return }
   @run(:enter(3, [local]))
   for field in 0..object.field_count {
@@ -246,8 +246,8 @@ fn random_options(edit rng: random.Rng) -> Options {
 test "a generated program gets the same answers and measurements" (seed: u64) {
   set_time_limit(120s)
   var rng = random.new(seed), both = Both(random_options(edit rng))
-  for _ in 0..2000 { both.run(random_step(edit rng, both.untuned.depth())) }
-  while both.untuned.depth() > 0 { both.run(:leave) }
+  for _ in 0..2000 { both.run(random_step(edit rng, both.model.depth())) }
+  while both.model.depth() > 0 { both.run(:leave) }
   for global in 0..global_count {
     both.run(:load_global(0, global))
     both.walk(0, 2)

@@ -1,6 +1,7 @@
-// The Memory as it was before it was tuned, less its repairs, which no caller can see. Unlike the
-// model in plain.tests, it decides for itself when to pretenure and when to collect, so it gives
-// every measurement too. It shares only the public types with the package.
+// A slow model of a Memory that lays out every word, with none of the package's shortcuts. Unlike
+// object_model.tests, it decides for itself when to pretenure and when to collect, so it gives
+// every measurement too. It has no byte objects or tail calls, and no repairs, which no caller can
+// see. It shares only the public types with the package.
 
 import nursery { Counts, Fault, Kind, Location, Options }
 
@@ -9,7 +10,7 @@ data Header { site: Int, field_count: Int }
 data Frame { base: Int, local_count: Int }
 data Site { tag: Int, counts: Counts = Counts {}, credit: Int = 0, pretenured_until: Int = 0 }
 
-pub type Untuned {
+pub type WordModel {
   options: Options,
   stack: List<Word>,
   frames: List<Frame>,
@@ -20,8 +21,8 @@ pub type Untuned {
   pub readonly collection_count: Int = 0,
 }
 
-pub fn Untuned.new(local_count: Size, options: Options) -> Untuned {
-  Untuned {
+pub fn WordModel.new(local_count: Size, options: Options) -> WordModel {
+  WordModel {
     options,
     stack: List.filled(local_count, Word.nil),
     frames: [Frame { base: 0, local_count }],
@@ -30,28 +31,28 @@ pub fn Untuned.new(local_count: Size, options: Options) -> Untuned {
 }
 
 // Sites and globals are numbered from 0.
-pub fn Untuned.new_site(edit self, tag: Int) { @sites.push(Site { tag }) }
-pub fn Untuned.new_global(edit self) { @globals.push(:nil) }
+pub fn WordModel.new_site(edit self, tag: Int) { @sites.push(Site { tag }) }
+pub fn WordModel.new_global(edit self) { @globals.push(:nil) }
 
-fn Untuned.base(self) -> Int { @frames[@depth()].base }
-fn Untuned.local(self, local: Int) -> edit Word { @stack[@base() + local] }
+fn WordModel.base(self) -> Int { @frames[@depth()].base }
+fn WordModel.local(self, local: Int) -> edit Word { @stack[@base() + local] }
 
-fn Untuned.values(self, count: Int, locals: [Int]) -> List<Word> {
+fn WordModel.values(self, count: Int, locals: [Int]) -> List<Word> {
   locals.map(local => @local(local)) + List.filled(count - locals.size, Word.nil)
 }
 
-pub fn Untuned.enter(edit self, local_count: Int, arguments: [Int]) {
+pub fn WordModel.enter(edit self, local_count: Int, arguments: [Int]) {
   values = @values(local_count, arguments)
   @frames.push(Frame { base: @stack.size, local_count })
   @stack.extend(values)
 }
 
-pub fn Untuned.leave(edit self) {
+pub fn WordModel.leave(edit self) {
   @stack.truncate(@base())
   @frames.pop()
 }
 
-pub fn Untuned.leave_with(edit self, into: Int, from: Int) {
+pub fn WordModel.leave_with(edit self, into: Int, from: Int) {
   var value = @local(from)
   if value is :in_stack(address) and address >= @base() { value = @off_stack(value) }
   @leave()
@@ -59,12 +60,12 @@ pub fn Untuned.leave_with(edit self, into: Int, from: Int) {
   @collect_if_due()
 }
 
-pub fn Untuned.set_nil(edit self, into: Int) { @local(into) = :nil }
-pub fn Untuned.set_number(edit self, into: Int, number: Int) { @local(into) = :number(number) }
-pub fn Untuned.assign(edit self, into: Int, from: Int) { @local(into) = @local(from) }
+pub fn WordModel.set_nil(edit self, into: Int) { @local(into) = :nil }
+pub fn WordModel.set_number(edit self, into: Int, number: Int) { @local(into) = :number(number) }
+pub fn WordModel.assign(edit self, into: Int, from: Int) { @local(into) = @local(from) }
 
 // The object's first fields are copies of the locals in `fields`, and the rest are nil.
-pub fn Untuned.construct(edit self, into: Int, site: Int, field_count: Int, fields: [Int]) {
+pub fn WordModel.construct(edit self, into: Int, site: Int, field_count: Int, fields: [Int]) {
   words = [Word.header(Header { site, field_count })] + @values(field_count, fields)
   if @is_pretenured(site) or @stack.size - @base() + words.size > @options.frame_words {
     address = @heap.size
@@ -82,12 +83,12 @@ pub fn Untuned.construct(edit self, into: Int, site: Int, field_count: Int, fiel
   }
 }
 
-pub fn Untuned.load(edit self, into: Int, object: Int, field: Int) fails Fault {
+pub fn WordModel.load(edit self, into: Int, object: Int, field: Int) fails Fault {
   slot = @field_slot(object, field)
   @local(into) = if @resolve(@local(object)) is :in_heap(_) { @heap[slot] } else { @stack[slot] }
 }
 
-pub fn Untuned.store(edit self, object: Int, field: Int, from: Int) fails Fault {
+pub fn WordModel.store(edit self, object: Int, field: Int, from: Int) fails Fault {
   slot = @field_slot(object, field)
   value = @local(from)
   if @resolve(@local(object)) is :in_heap(_) {
@@ -102,9 +103,9 @@ pub fn Untuned.store(edit self, object: Int, field: Int, from: Int) fails Fault 
   @collect_if_due()
 }
 
-pub fn Untuned.load_global(edit self, into: Int, global: Int) { @local(into) = @globals[global] }
+pub fn WordModel.load_global(edit self, into: Int, global: Int) { @local(into) = @globals[global] }
 
-pub fn Untuned.store_global(edit self, global: Int, from: Int) {
+pub fn WordModel.store_global(edit self, global: Int, from: Int) {
   @globals[global] = @off_stack(@local(from))
   @collect_if_due()
 }
@@ -113,7 +114,7 @@ pub fn Untuned.store_global(edit self, global: Int, from: Int) {
 pub type Description = nil | number(Int) | object(Object)
 pub data Object { tag: Int, field_count: Int, location: Location }
 
-pub fn Untuned.describe(self, local: Int) -> Description {
+pub fn WordModel.describe(self, local: Int) -> Description {
   match @resolve(@local(local)) {
     :number(number) => :number(number)
     :in_stack(address) => @describe_object(@stack[address], :frame(@depth_of(address)))
@@ -122,33 +123,35 @@ pub fn Untuned.describe(self, local: Int) -> Description {
   }
 }
 
-fn Untuned.describe_object(self, word: Word, location: Location) -> Description {
+fn WordModel.describe_object(self, word: Word, location: Location) -> Description {
   header = word.as_header()
   :object(Object { tag: @sites[header.site].tag, field_count: header.field_count, location })
 }
 
-pub fn Untuned.is_same(self, a: Int, b: Int) -> Bool { @resolve(@local(a)) == @resolve(@local(b)) }
+pub fn WordModel.is_same(self, a: Int, b: Int) -> Bool {
+  @resolve(@local(a)) == @resolve(@local(b))
+}
 
-pub fn Untuned.is_pretenured(self, site: Int) -> Bool {
+pub fn WordModel.is_pretenured(self, site: Int) -> Bool {
   @options.pretenure and @sites[site].counts.in_heap < @sites[site].pretenured_until
 }
 
-pub fn Untuned.counts(self, site: Int) -> Counts { @sites[site].counts }
-pub fn Untuned.depth(self) -> Int { @frames.size - 1 }
-pub fn Untuned.local_count(self) -> Int { @frames[@depth()].local_count }
-pub fn Untuned.stack_words(self) -> Int { @stack.size }
-pub fn Untuned.heap_words(self) -> Int { @heap.size }
+pub fn WordModel.counts(self, site: Int) -> Counts { @sites[site].counts }
+pub fn WordModel.depth(self) -> Int { @frames.size - 1 }
+pub fn WordModel.local_count(self) -> Int { @frames[@depth()].local_count }
+pub fn WordModel.stack_words(self) -> Int { @stack.size }
+pub fn WordModel.heap_words(self) -> Int { @heap.size }
 
 fn Word.as_header(self) -> Header {
   :header(header) = self else panic("an object starts with a header")
   header
 }
 
-fn Untuned.depth_of(self, address: Int) -> Int {
+fn WordModel.depth_of(self, address: Int) -> Int {
   @frames.partition_point(frame => frame.base <= address) - 1
 }
 
-fn Untuned.resolve(self, value: Word) -> Word {
+fn WordModel.resolve(self, value: Word) -> Word {
   if value is :in_stack(address) and @stack[address] is :in_heap(_) {
     @stack[address]
   } else {
@@ -156,7 +159,7 @@ fn Untuned.resolve(self, value: Word) -> Word {
   }
 }
 
-fn Untuned.field_slot(self, object: Int, field: Int) -> Int fails Fault {
+fn WordModel.field_slot(self, object: Int, field: Int) -> Int fails Fault {
   (address, header) = match @resolve(@local(object)) {
     :in_stack(address) => (address, @stack[address])
     :in_heap(address) => (address, @heap[address])
@@ -177,7 +180,7 @@ fn forward(address: Int, edit from: [Word], edit to: List<Word>) -> Word {
   from[address]
 }
 
-fn Untuned.off_stack(edit self, value: Word) -> Word {
+fn WordModel.off_stack(edit self, value: Word) -> Word {
   start = @heap.size
   moved = @move_out(value)
   @evict_from(start)
@@ -185,7 +188,7 @@ fn Untuned.off_stack(edit self, value: Word) -> Word {
 }
 
 // Evicts all that the heap's words from `start` on refer to.
-fn Untuned.evict_from(edit self, start: Int) {
+fn WordModel.evict_from(edit self, start: Int) {
   var scan = start
   while scan < @heap.size {
     @heap[scan] = @move_out(@heap[scan])
@@ -193,7 +196,7 @@ fn Untuned.evict_from(edit self, start: Int) {
   }
 }
 
-fn Untuned.move_out(edit self, value: Word) -> Word {
+fn WordModel.move_out(edit self, value: Word) -> Word {
   :in_stack(address) = value else return value
   if @stack[address] is :header(header) {
     edit site = @sites[header.site]
@@ -208,11 +211,11 @@ fn Untuned.move_out(edit self, value: Word) -> Word {
   forward(address, edit @stack, edit @heap)
 }
 
-fn Untuned.collect_if_due(edit self) {
+fn WordModel.collect_if_due(edit self) {
   if @heap.size > @collect_at { @collect() }
 }
 
-pub fn Untuned.collect(edit self) {
+pub fn WordModel.collect(edit self) {
   var to = List<Word>(), is_reached = List.filled(@stack.size, false), pending = copy @frames
   for edit value in @globals {
     if value is :in_heap(address) { value = forward(address, edit @heap, edit to) }
