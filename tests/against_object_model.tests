@@ -1,61 +1,15 @@
 // Runs generated programs on a Memory and on the object model, and compares them after each step.
 
-import nursery { Comparison, Counts, Global, Memory, Options, Site }
+import nursery { Counts, Fault, Memory, Options }
 import random
-import ./object_model { ObjectModel, Object, Refusal, Value }
-
-// There are few of each, so that steps often meet the same objects.
-const local_count = 4
-const site_count = 3
-const global_count = 2
-
-type Local = Int where 0 <= it < local_count
-type Locals = List<Local> where it.size <= local_count
-type ExtraLocals = Int where 0 <= it <= 3
-type SiteNumber = Int where 0 <= it < site_count
-type GlobalNumber = Int where 0 <= it < global_count
-type Field = Int where -1 <= it <= 3
-type FieldCount = Int where 0 <= it <= 3
-
-type Step =
-  | enter(Locals)
-  | enter_tail(Locals, ExtraLocals)
-  | leave
-  | leave_with(Local, Local)
-  | set_nil(Local)
-  | set_number(Local, nursery.Number)
-  | assign(Local, Local)
-  | allocate(Local, SiteNumber, FieldCount)
-  | construct(Local, SiteNumber, Locals)
-  | load(Local, Local, Field)
-  | store(Local, Field, Local)
-  | load_global(Local, GlobalNumber)
-  | store_global(GlobalNumber, Local)
-  | collect
-  | bytes(ByteStep)
-
-// Larger sizes only make a test slow, and the refused ones are in bytes.tests.
-type ByteCount = Int where -1 <= it <= 40_000
-
-type ByteStep =
-  | allocate(Local, SiteNumber, ByteCount)
-  | construct(Local, SiteNumber, List<u8>)
-  | slice(Local, SiteNumber, Local, Int, Int)
-  | join(Local, SiteNumber, Local, Local)
-  | byte(Local, Int)
-  | set_byte(Local, Int, u8)
-  | float(Local, Int)
-  | set_float(Local, Int, F64)
-  | copy_range(Local, Int, Local, Int, Int)
-  | compare(Local, Local)
-
-type Answer = nothing | byte(u8) | float_bits(u64) | comparison(Comparison) | refused(Text)
+import ./object_model { Object, ObjectModel, Refusal, Value }
+import ./steps {
+  Answer, ByteStep, Local, Machine, SiteNumber, Step, global_count, local_count, site_count,
+}
 
 type Both {
-  memory: Memory,
+  machine: Machine,
   model: ObjectModel,
-  sites: List<Site>,
-  globals: List<Global>,
   frame_words: Int,
   frame_sizes: List<Int> = [local_count],
 
@@ -65,101 +19,74 @@ type Both {
 }
 
 fn Both.new(options: Options) -> Both {
-  var memory = Memory(local_count, options)
-  sites = List.filled_by(site_count, tag => memory.new_site(tag))
-  globals = List.filled_by(global_count, _ => memory.new_global())
   model = ObjectModel { frames: [nils(local_count)], globals: nils(global_count) }
-  Both { memory, model, sites, globals, frame_words: options.frame_words }
+  Both { machine: Machine(local_count, options), model, frame_words: options.frame_words }
 }
 
 fn nils(count: Size) -> List<Value> { List.filled(count, Value.nil) }
 
 fn Both.run(edit self, step: Step) {
-  match step {
-    :enter(arguments) => {
-      @memory.enter(local_count, arguments)
-      @model.frames.push(@values(arguments) + nils(local_count - arguments.size))
-      @frame_sizes.push(local_count)
-    }
-    :enter_tail(arguments, extra) => @enter_tail(local_count + extra, arguments)
-    :leave => if @model.depth() > 0 {
-      @memory.leave()
-      @model.leave(:nil)
-      @frame_sizes.pop()
-    }
-    :leave_with(into, from) => if @model.depth() > 0 {
-      @memory.leave_with(into, from)
-      value = @model.local(from)
-      @model.leave(value)
-      @frame_sizes.pop()
-      @model.local(into) = value
-    }
-    :set_nil(into) => {
-      @memory.set_nil(into)
-      @model.local(into) = :nil
-    }
-    :set_number(into, number) => {
-      @memory.set_number(into, number)
-      @model.local(into) = :number(number)
-    }
-    :assign(into, from) => {
-      @memory.assign(into, from)
-      @model.local(into) = @model.local(from)
-    }
-    :allocate(into, site, field_count) => {
-      @allocate_in_model(into, site, nils(field_count), none)
-      @memory.allocate(into, @sites[site], field_count)
-    }
-    :construct(into, site, fields) => {
-      @allocate_in_model(into, site, @values(fields), none)
-      @memory.construct(into, @sites[site], fields)
-    }
-    :load(into, object, field) => match @field_owner(object, field) {
-      some(id) => {
-        @memory.load(into, object, field)
-        @model.local(into) = @model.objects[id].fields[field]
-      }
-      none => expect @memory.load(into, object, field) fails _
-    }
-    :store(object, field, from) => match @field_owner(object, field) {
-      some(id) => {
-        @memory.store(object, field, from)
-        @model.objects[id].fields[field] = @model.local(from)
-        @model.settle()
-      }
-      none => expect @memory.store(object, field, from) fails _
-    }
-    :load_global(into, global) => {
-      @memory.load_global(into, @globals[global])
-      @model.local(into) = @model.globals[global]
-    }
-    :store_global(global, from) => {
-      @memory.store_global(@globals[global], from)
-      @model.globals[global] = @model.local(from)
-      @model.settle()
-    }
-    :collect => {
-      @memory.collect()
-      expect @memory.heap_words() == @model.live_words(object_model.heap)
-    }
-    :bytes(byte_step) => {
-      expected = @run_in_model(byte_step) catch refusal { Answer.refused(refusal.name) }
-      counts = @sites.map(site => @memory.counts(site))
-      answer = @run_in_memory(byte_step) catch fault { Answer.refused("{name_of(fault)}") }
-      expect answer == expected
-      if answer is :refused(_) { expect @sites.map(site => @memory.counts(site)) == counts }
-    }
+  if not @machine.can_run(step) { return }
+  before = @measurements()
+  expected = @run_in_model(step) catch fault { Answer.refused(fault) }
+  expect @machine.run(step) == expected
+  if expected is :refused(_) or step is :enter_tail(_, _) { expect @measurements() == before }
+  if step is :enter_tail(count, _) { @resize_after_tail_call(count) }
+  if step is :collect {
+    expect @machine.memory.heap_words() == @model.live_words(object_model.heap)
   }
 
   @compare()
 }
 
-fn Both.enter_tail(edit self, count: Size, arguments: [Local]) {
-  before = @measurements()
-  @memory.enter_tail(count, arguments)
-  expect @measurements() == before
+fn Both.run_in_model(edit self, step: Step) -> Answer fails Fault {
+  match step {
+    :enter(count, arguments) => {
+      @model.frames.push(@values(arguments) + nils(count - arguments.size))
+      @frame_sizes.push(count)
+    }
+    :enter_tail(count, arguments) =>
+      @model.enter_tail(@values(arguments) + nils(count - arguments.size))
+    :leave => {
+      @model.leave(:nil)
+      @frame_sizes.pop()
+    }
+    :leave_with(into, from) => {
+      value = @model.local(from)
+      @model.leave(value)
+      @frame_sizes.pop()
+      @model.local(into) = value
+    }
+    :set_nil(into) => @model.local(into) = :nil
+    :set_number(into, number) => @model.local(into) = :number(number)
+    :assign(into, from) => @model.local(into) = @model.local(from)
+    :allocate(into, site, field_count) => @allocate_in_model(into, site, nils(field_count), none)
+    :construct(into, site, fields) => @allocate_in_model(into, site, @values(fields), none)
+    :load(into, object, field) => {
+      id = @field_owner(object, field)
+      @model.local(into) = @model.objects[id].fields[field]
+    }
+    :store(object, field, from) => {
+      id = @field_owner(object, field)
+      @model.objects[id].fields[field] = @model.local(from)
+      @model.settle()
+    }
+    :load_global(into, global) => @model.local(into) = @model.globals[global]
+    :store_global(global, from) => {
+      @model.globals[global] = @model.local(from)
+      @model.settle()
+    }
+    :collect => {}
+    :bytes(byte_step) => return @run_bytes_in_model(byte_step) catch refusal {
+      fail fault_for(refusal)
+    }
+  }
 
-  @model.enter_tail(@values(arguments) + nils(count - arguments.size))
+  :nothing
+}
+
+// The rules leave a tail call some choices, so the model follows the Memory's where they allow it.
+fn Both.resize_after_tail_call(edit self, count: Size) {
   depth = @model.depth()
   (reached, words) = (@model.live_objects(depth), @model.live_words(depth))
   edit handed = @handed.get_or_insert(depth, [])
@@ -169,11 +96,11 @@ fn Both.enter_tail(edit self, count: Size, arguments: [Local]) {
   may_leave_garbage = words > 16
     and handed.any(id => @model.objects[id].home == depth)
     and handed.sum(id => @model.objects[id].words()) > 16
-  if may_leave_garbage and @memory.stack_words() == @frame_sizes.sum() {
+  if may_leave_garbage and @machine.memory.stack_words() == @frame_sizes.sum() {
     for id in reached { handed.push_unique(id) }
   } else {
     @frame_sizes[depth] = count + words
-    if may_leave_garbage and @memory.stack_words() > @frame_sizes.sum() {
+    if may_leave_garbage and @machine.memory.stack_words() > @frame_sizes.sum() {
       @frame_sizes[depth] += words / 64
     }
 
@@ -182,38 +109,20 @@ fn Both.enter_tail(edit self, count: Size, arguments: [Local]) {
 }
 
 fn Both.measurements(self) -> (List<Counts>, Int, Int) {
-  (@sites.map(site => @memory.counts(site)), @memory.heap_words(), @memory.collection_count())
+  (
+    @machine.sites.map(site => @machine.memory.counts(site)),
+    @machine.memory.heap_words(),
+    @machine.memory.collection_count(),
+  )
 }
 
-fn name_of(fault: nursery.Fault) -> Str {
-  match fault {
-    :not_bytes => "not_bytes"
-    :out_of_range => "out_of_range"
-    :bad_size => "bad_size"
-    else => "another fault"
-  }
+table fault_for(refusal: Refusal) -> Fault {
+  :not_bytes    => :not_bytes
+  :out_of_range => :out_of_range
+  :bad_size     => :bad_size
 }
 
-fn Both.run_in_memory(edit self, step: ByteStep) -> Answer {
-  match step {
-    :allocate(into, site, size) => @memory.allocate_bytes(into, @sites[site], size)
-    :construct(into, site, bytes) => @memory.construct_bytes(into, @sites[site], bytes)
-    :slice(into, site, from, start, count) =>
-      @memory.slice_bytes(into, @sites[site], from, start, count)
-    :join(into, site, first, second) => @memory.join_bytes(into, @sites[site], first, second)
-    :byte(object, offset) => return :byte(@memory.byte(object, offset))
-    :set_byte(object, offset, byte) => @memory.set_byte(object, offset, byte)
-    :float(object, offset) => return :float_bits(@memory.float(object, offset).bits())
-    :set_float(object, offset, float) => @memory.set_float(object, offset, float)
-    :copy_range(object, offset, from, start, count) =>
-      @memory.copy_bytes(object, offset, from, start, count)
-    :compare(a, b) => return :comparison(@memory.compare_bytes(a, b))
-  }
-
-  :nothing
-}
-
-fn Both.run_in_model(edit self, step: ByteStep) -> Answer {
+fn Both.run_bytes_in_model(edit self, step: ByteStep) -> Answer {
   match step {
     :allocate(into, site, size) => {
       if size < 0 { fail Refusal.bad_size }
@@ -256,7 +165,8 @@ fn Both.allocate_in_model(
 ) {
   var object = Object { tag: site, home: object_model.heap, fields, bytes }
   grown_size = @frame_sizes[@model.depth()] + object.words()
-  is_in_frame = grown_size <= @frame_words and not @memory.is_pretenured(@sites[site])
+  is_in_frame =
+    grown_size <= @frame_words and not @machine.memory.is_pretenured(@machine.sites[site])
   if is_in_frame {
     @frame_sizes[@model.depth()] = grown_size
     object.home = @model.depth()
@@ -265,23 +175,25 @@ fn Both.allocate_in_model(
   @model.allocate(into, object)
 }
 
-// The model's object in a local, if it's one that has this field.
-fn Both.field_owner(self, object: Local, field: Int) -> Int? {
-  :object(id) = @model.local(object) else return none
-  if 0 <= field < @model.objects[id].fields.size { id } else { none }
+// The model's object in a local, which has to have this field.
+fn Both.field_owner(self, object: Local, field: Int) -> Int fails Fault {
+  :object(id) = @model.local(object) else fail :not_an_object
+  if not 0 <= field < @model.objects[id].fields.size { fail :no_such_field(field) }
+  id
 }
 
 // Walks all that the running frame and the globals reach. It works on a copy of the Memory, in a
 // frame with a local for each reference that it finds.
 fn Both.compare(self) {
-  expect @memory.depth() == @model.depth() and @memory.stack_words() == @frame_sizes.sum()
+  expect @machine.memory.depth() == @model.depth()
+    and @machine.memory.stack_words() == @frame_sizes.sum()
   for extra in local_count..@model.frames[@model.depth()].size {
-    expect @memory.kind(extra) == :nil
+    expect @machine.memory.kind(extra) == :nil
   }
 
-  var memory = copy @memory, expected = @values([0, 1, 2, 3]) + @model.globals
+  var memory = copy @machine.memory, expected = @values([0, 1, 2, 3]) + @model.globals
   memory.enter(expected.size + @model.objects.sum(object => object.fields.size), [0, 1, 2, 3])
-  for at, global in @globals { memory.load_global(local_count + at, global) }
+  for at, global in @machine.globals { memory.load_global(local_count + at, global) }
 
   var first_alias = Map<Int, Int>(), local = 0
   while local < expected.size {
@@ -321,9 +233,23 @@ fn Both.unwind(edit self) {
   while @model.depth() > 0 { @run(:leave) }
 }
 
-test "any short program agrees with the model" (options: Options, steps: List<Step>) {
+// Keeps a generated step's frames and objects small, and its fields near the ends of those.
+fn scaled_down(step: Step) -> Step {
+  match step {
+    :enter(_, arguments) => :enter(local_count, arguments.first_items(local_count))
+    :enter_tail(count, arguments) =>
+      :enter_tail(local_count + count % 4, arguments.first_items(local_count))
+    :allocate(into, site, field_count) => :allocate(into, site, field_count % 4)
+    :construct(into, site, fields) => :construct(into, site, fields.first_items(4))
+    :load(into, object, field) => :load(into, object, field % 4)
+    :store(object, field, from) => :store(object, field % 4, from)
+    else => step
+  }
+}
+
+test "any short program agrees with the model" (options: Options, program: List<Step>) {
   var both = Both(options)
-  for step in steps { both.run(step) }
+  for step in program { both.run(scaled_down(step)) }
   both.unwind()
 }
 
@@ -331,7 +257,7 @@ test "any short program agrees with the model" (options: Options, steps: List<St
 fn random_step(edit rng: random.Rng) -> Step {
   (a, b, c) = (rng.below(local_count), rng.below(local_count), rng.below(local_count))
   match rng.below(33) {
-    0..=4 => :enter([a, b, c])
+    0..=4 => :enter(local_count, [a, b, c])
     5 => :leave
     6..=9 => :leave_with(a, b)
     10 => :set_number(a, rng.below(1000))
@@ -359,12 +285,12 @@ test "a program with a pretenured site agrees with the model" (seed: u64, is_tig
   set_time_limit(120s)
   var rng = random.new(seed), both = Both(if is_tight { tight } else { Options {} })
   for _ in 0..32 {
-    both.run(:enter([]))
+    both.run(:enter(local_count, []))
     both.run(:allocate(0, 0, 0))
     both.run(:leave_with(0, 0))
   }
 
-  expect both.memory.is_pretenured(both.sites[0])
+  expect both.machine.memory.is_pretenured(both.machine.sites[0])
   for _ in 0..500 { both.run(random_step(edit rng)) }
   both.unwind()
 }
@@ -398,7 +324,7 @@ test "a program with both sorts of object agrees with the model" (seed: u64, is_
       if rng.below(2) == 0 { random_step(edit rng) } else { :bytes(random_byte_step(edit rng)) }
     )
     if turn % 50 == 0 {
-      both.run(:enter([]))
+      both.run(:enter(local_count, []))
       both.run(:bytes(:allocate(0, 0, 35_000)))
       both.run(:leave)
     }
@@ -414,7 +340,7 @@ test "a program with tail calls agrees with the model" (seed: u64, is_tight: Boo
   for _ in 0..400 {
     locals: List<Local> = List.filled_by(local_count, _ => rng.below(local_count))
     both.run(match rng.below(10) {
-      0..=1 => :enter_tail(copy locals[..max(rng.below(5), rng.below(5))], rng.below(4))
+      0..=1 => :enter_tail(local_count + rng.below(4), locals[..max(rng.below(5), rng.below(5))])
       2..=4 => :construct(locals[0], rng.below(site_count), locals)
       5 => :bytes(random_byte_step(edit rng))
       else => random_step(edit rng)
@@ -431,14 +357,14 @@ test "a program that passes large and small objects agrees with the model" (seed
   for _ in 0..300 {
     (a, b, site) = (rng.below(local_count), rng.below(local_count), rng.below(site_count))
     both.run(match rng.below(20) {
-      0..=3 => :enter_tail([a], rng.below(4))
-      4..=6 => :enter_tail([a, b, a], rng.below(4))
+      0..=3 => :enter_tail(local_count + rng.below(4), [a])
+      4..=6 => :enter_tail(local_count + rng.below(4), [a, b, a])
       7..=8 => :bytes(:allocate(a, site, rng.below(1400)))
       9 => :bytes(:allocate(a, site, 70 + rng.below(50)))
       10..=12 => :construct(a, site, [a, b])
       13 => :store(a, rng.below(2), b)
       14 => :store_global(0, a)
-      15 if both.model.depth() < 2 => :enter([a])
+      15 if both.model.depth() < 2 => :enter(local_count, [a])
       15..=16 => :leave
       else => random_step(edit rng)
     })

@@ -1,78 +1,38 @@
 // Runs programs on a Memory and on the word model, and compares every answer and measurement.
 
-import nursery { Global, Memory, Options, Site }
+import nursery { Memory, Options }
 import random
+import ./steps { Answer, Local, Machine, Step, global_count, site_count }
 import ./word_model { Description, Object, WordModel }
 
-const site_count = 3
-const global_count = 2
-
-type Both { memory: Memory, model: WordModel, sites: List<Site> = [], globals: List<Global> = [] }
+type Both { machine: Machine, model: WordModel }
 
 fn Both.new(options: Options) -> Both {
-  var both = Both { memory: Memory(3, options), model: WordModel(3, options) }
-  for tag in 0..site_count {
-    both.sites.push(both.memory.new_site(tag))
-    both.model.new_site(tag)
-  }
-
-  for _ in 0..global_count {
-    both.globals.push(both.memory.new_global())
-    both.model.new_global()
-  }
-
-  both
+  var model = WordModel(3, options)
+  for tag in 0..site_count { model.new_site(tag) }
+  for _ in 0..global_count { model.new_global() }
+  Both { machine: Machine(3, options), model }
 }
 
-type Step =
-  | enter(Int, List<Int>)
-  | leave
-  | leave_with(Int, Int)
-  | set_nil(Int)
-  | set_number(Int, Int)
-  | assign(Int, Int)
-  | allocate(Int, Int, Int)
-  | construct(Int, Int, List<Int>)
-  | load(Int, Int, Int)
-  | store(Int, Int, Int)
-  | load_global(Int, Int)
-  | store_global(Int, Int)
-  | collect
-
-fn run_in_memory(edit memory: Memory, sites: [Site], globals: [Global], step: Step) {
+fn run_in_model(edit model: WordModel, step: Step) -> Answer {
   match step {
-    :enter(local_count, arguments) => memory.enter(local_count, arguments)
-    :leave => memory.leave()
-    :leave_with(into, from) => memory.leave_with(into, from)
-    :set_nil(into) => memory.set_nil(into)
-    :set_number(into, number) => memory.set_number(into, number)
-    :assign(into, from) => memory.assign(into, from)
-    :allocate(into, site, field_count) => memory.allocate(into, sites[site], field_count)
-    :construct(into, site, fields) => memory.construct(into, sites[site], fields)
-    :load(into, object, field) => memory.load(into, object, field)
-    :store(object, field, from) => memory.store(object, field, from)
-    :load_global(into, global) => memory.load_global(into, globals[global])
-    :store_global(global, from) => memory.store_global(globals[global], from)
-    :collect => memory.collect()
+    :enter(local_count, arguments) => model.enter(local_count, arguments)
+    :leave => model.leave()
+    :leave_with(into, from) => model.leave_with(into, from)
+    :set_nil(into) => model.set_nil(into)
+    :set_number(into, number) => model.set_number(into, number)
+    :assign(into, from) => model.assign(into, from)
+    :allocate(into, site, field_count) => model.construct(into, site, field_count, [])
+    :construct(into, site, fields) => model.construct(into, site, fields.size, fields)
+    :load(into, object, field) => model.load(into, object, field)
+    :store(object, field, from) => model.store(object, field, from)
+    :load_global(into, global) => model.load_global(into, global)
+    :store_global(global, from) => model.store_global(global, from)
+    :collect => model.collect()
+    :enter_tail(_, _) | :bytes(_) => panic("the word model has no tail calls or byte objects")
   }
-}
 
-fn run_in_model(edit memory: WordModel, step: Step) {
-  match step {
-    :enter(local_count, arguments) => memory.enter(local_count, arguments)
-    :leave => memory.leave()
-    :leave_with(into, from) => memory.leave_with(into, from)
-    :set_nil(into) => memory.set_nil(into)
-    :set_number(into, number) => memory.set_number(into, number)
-    :assign(into, from) => memory.assign(into, from)
-    :allocate(into, site, field_count) => memory.construct(into, site, field_count, [])
-    :construct(into, site, fields) => memory.construct(into, site, fields.size, fields)
-    :load(into, object, field) => memory.load(into, object, field)
-    :store(object, field, from) => memory.store(object, field, from)
-    :load_global(into, global) => memory.load_global(into, global)
-    :store_global(global, from) => memory.store_global(global, from)
-    :collect => memory.collect()
-  }
+  :nothing
 }
 
 fn describe(memory: Memory, local: Int) -> Description {
@@ -89,26 +49,26 @@ fn describe(memory: Memory, local: Int) -> Description {
 }
 
 fn Both.run(edit self, step: Step) {
-  var fault: nursery.Fault? = none, expected_fault: nursery.Fault? = none
-  run_in_memory(edit @memory, @sites, @globals, step) catch problem { fault = problem }
-  run_in_model(edit @model, step) catch problem { expected_fault = problem }
-  expect fault == expected_fault
-  expect @memory.depth() == @model.depth() and @memory.stack_words() == @model.stack_words()
-  expect @memory.heap_words() == @model.heap_words()
-  expect @memory.collection_count() == @model.collection_count
-  for index, site in @sites {
-    expect @memory.counts(site) == @model.counts(index)
-    expect @memory.is_pretenured(site) == @model.is_pretenured(index)
+  expected = run_in_model(edit @model, step) catch fault { Answer.refused(fault) }
+  expect @machine.run(step) == expected
+
+  memory = @machine.memory
+  expect memory.depth() == @model.depth() and memory.stack_words() == @model.stack_words()
+  expect memory.heap_words() == @model.heap_words()
+  expect memory.collection_count() == @model.collection_count
+  for index, site in @machine.sites {
+    expect memory.counts(site) == @model.counts(index)
+    expect memory.is_pretenured(site) == @model.is_pretenured(index)
   }
 
   for local in 0..@model.local_count() {
-    expect describe(@memory, local) == @model.describe(local)
-    expect @memory.is_same(0, local) == @model.is_same(0, local)
+    expect describe(memory, local) == @model.describe(local)
+    expect memory.is_same(0, local) == @model.is_same(0, local)
   }
 }
 
 // Reads all that a local reaches in at most `depth` steps.
-fn Both.walk(edit self, local: Int, depth: Int) {
+fn Both.walk(edit self, local: Local, depth: Int) {
   :object(object) = @model.describe(local) else return
   if depth == 0 { return }
   @run(:enter(3, [local]))
@@ -121,7 +81,7 @@ fn Both.walk(edit self, local: Int, depth: Int) {
 }
 
 // Builds a tree from the leaves up.
-fn Both.build_tree(edit self, into: Int, height: Int) {
+fn Both.build_tree(edit self, into: Local, height: Int) {
   @run(:enter(2, []))
   if height > 0 {
     @build_tree(0, height - 1)
@@ -132,7 +92,7 @@ fn Both.build_tree(edit self, into: Int, height: Int) {
   @run(:leave_with(into, 0))
 }
 
-fn Both.fibonacci(edit self, argument: Int, n: Int) {
+fn Both.fibonacci(edit self, argument: Local, n: Int) {
   @run(:enter(4, [argument]))
   @run(:load(1, 0, 0))
   for smaller in max(n - 2, 0)..n {
@@ -175,9 +135,9 @@ test "some records are stored in a table" {
     both.run(:construct(1, 1, [0, 0]))
     both.run(:construct(2, 2, [0, 0, 1, 0]))
     both.run(:load_global(3, 0))
-    both.run(:load(4, 3, index))
+    both.run(:load(0, 3, index))
     if call % 8 == 0 { both.run(:store(3, index, 2)) }
-    both.run(:leave_with(1, 4))
+    both.run(:leave_with(1, 0))
   }
 
   both.walk(0, 3)
@@ -216,7 +176,7 @@ const numbers = [-(1 << 62), -1, 0, 1, 2, 7, 1 << 32, (1 << 62) - 1]
 fn random_step(edit rng: random.Rng, depth: Int) -> Step {
   (a, b, c, site) = (rng.below(3), rng.below(3), rng.below(3), rng.below(site_count))
   size = rng.below(if rng.below(20) == 0 { 150 } else { 5 })
-  locals = List.filled_by(size, _ => rng.below(3))
+  locals: List<Local> = List.filled_by(size, _ => rng.below(3))
   match rng.below(40) {
     0..=5 => :enter(3 + size, [a, b] + locals)
     6 if depth > 0 => :leave
