@@ -3,6 +3,7 @@
 import nursery { Counts, Fault, Memory, Options }
 import random
 import ./object_model { Object, ObjectModel, Refusal, Value }
+import ./random_steps { random_byte_step, random_step }
 import ./steps {
   Answer, ByteStep, Local, Machine, SiteNumber, Step, global_count, local_count, site_count,
 }
@@ -187,13 +188,14 @@ fn Both.field_owner(self, object: Local, field: Int) -> Int fails Fault {
 fn Both.compare(self) {
   expect @machine.memory.depth() == @model.depth()
     and @machine.memory.stack_words() == @frame_sizes.sum()
-  for extra in local_count..@model.frames[@model.depth()].size {
-    expect @machine.memory.kind(extra) == :nil
-  }
 
-  var memory = copy @machine.memory, expected = @values([0, 1, 2, 3]) + @model.globals
-  memory.enter(expected.size + @model.objects.sum(object => object.fields.size), [0, 1, 2, 3])
-  for at, global in @machine.globals { memory.load_global(local_count + at, global) }
+  frame = @model.frames[@model.depth()]
+  var memory = copy @machine.memory, expected = frame + @model.globals
+  memory.enter(
+    expected.size + @model.objects.sum(object => object.fields.size),
+    List.filled_by(frame.size, local => local),
+  )
+  for at, global in @machine.globals { memory.load_global(frame.size + at, global) }
 
   var first_alias = Map<Int, Int>(), local = 0
   while local < expected.size {
@@ -253,31 +255,12 @@ test "any short program agrees with the model" (options: Options, program: List<
   both.unwind()
 }
 
-// Mostly allocates, links and calls, since numbers and nils wipe out the interesting states.
-fn random_step(edit rng: random.Rng) -> Step {
-  (a, b, c) = (rng.below(local_count), rng.below(local_count), rng.below(local_count))
-  match rng.below(33) {
-    0..=4 => :enter(local_count, [a, b, c])
-    5 => :leave
-    6..=9 => :leave_with(a, b)
-    10 => :set_number(a, rng.below(1000))
-    11 => :assign(a, b)
-    12..=17 => :allocate(a, rng.below(site_count), rng.below(4))
-    18..=21 => :construct(a, rng.below(site_count), [b, c])
-    22..=24 => :load(a, b, rng.below(2))
-    25..=29 => :store(a, rng.below(2), b)
-    30 => :load_global(a, rng.below(global_count))
-    31 => :store_global(rng.below(global_count), a)
-    else => :collect
-  }
-}
-
 const tight = Options { frame_words: 20, repair_words: 0, collect_after_words: 0 }
 
 test "a long, tangled program agrees with the model" (seed: u64, is_tight: Bool) {
   set_time_limit(120s)
   var rng = random.new(seed), both = Both(if is_tight { tight } else { Options {} })
-  for _ in 0..500 { both.run(random_step(edit rng)) }
+  for _ in 0..500 { both.run(random_step(edit rng, :tangled)) }
   both.unwind()
 }
 
@@ -291,27 +274,8 @@ test "a program with a pretenured site agrees with the model" (seed: u64, is_tig
   }
 
   expect both.machine.memory.is_pretenured(both.machine.sites[0])
-  for _ in 0..500 { both.run(random_step(edit rng)) }
+  for _ in 0..500 { both.run(random_step(edit rng, :tangled)) }
   both.unwind()
-}
-
-// Most objects are a few words long, and most ranges are inside them.
-fn random_byte_step(edit rng: random.Rng) -> ByteStep {
-  (a, b, c) = (rng.below(local_count), rng.below(local_count), rng.below(local_count))
-  (site, offset, start) = (rng.below(site_count), rng.below(17) - 1, rng.below(17) - 1)
-  count = rng.below(25) - 1
-  match rng.below(16) {
-    0 => :allocate(a, site, count)
-    1..=4 => :construct(a, site, List.filled_by(rng.below(45), _ => u8(rng.below(256))))
-    5..=6 => :slice(a, site, b, start, count)
-    7 => :join(a, site, b, c)
-    8 => :byte(a, offset)
-    9 => :set_byte(a, offset, u8(rng.below(256)))
-    10 => :float(a, offset)
-    11 => :set_float(a, offset, rng.float() - 0.5)
-    12..=14 => :copy_range(a, offset, if c < 2 { a } else { b }, start, count)
-    else => :compare(a, b)
-  }
 }
 
 // A large object that's dropped at once starts the recycling, unless a collection is due.
@@ -321,7 +285,11 @@ test "a program with both sorts of object agrees with the model" (seed: u64, is_
   var both = Both(if is_tight { tight } else { Options { frame_words: 60 } })
   for turn in 1..=400 {
     both.run(
-      if rng.below(2) == 0 { random_step(edit rng) } else { :bytes(random_byte_step(edit rng)) }
+      if rng.below(2) == 0 {
+        random_step(edit rng, :tangled)
+      } else {
+        :bytes(random_byte_step(edit rng))
+      }
     )
     if turn % 50 == 0 {
       both.run(:enter(local_count, []))
@@ -343,7 +311,7 @@ test "a program with tail calls agrees with the model" (seed: u64, is_tight: Boo
       0..=1 => :enter_tail(local_count + rng.below(4), locals[..max(rng.below(5), rng.below(5))])
       2..=4 => :construct(locals[0], rng.below(site_count), locals)
       5 => :bytes(random_byte_step(edit rng))
-      else => random_step(edit rng)
+      else => random_step(edit rng, :tangled)
     })
   }
 
@@ -366,7 +334,7 @@ test "a program that passes large and small objects agrees with the model" (seed
       14 => :store_global(0, a)
       15 if both.model.depth() < 2 => :enter(local_count, [a])
       15..=16 => :leave
-      else => random_step(edit rng)
+      else => random_step(edit rng, :tangled)
     })
   }
 

@@ -2,6 +2,7 @@
 
 import nursery { Memory, Options }
 import random
+import ./random_steps { random_step }
 import ./steps { Answer, Local, Machine, Step, global_count, site_count }
 import ./word_model { Description, Object, WordModel }
 
@@ -49,6 +50,7 @@ fn describe(memory: Memory, local: Int) -> Description {
 }
 
 fn Both.run(edit self, step: Step) {
+  if not @machine.can_run(step) { return }
   expected = run_in_model(edit @model, step) catch fault { Answer.refused(fault) }
   expect @machine.run(step) == expected
 
@@ -170,30 +172,6 @@ test "a loop fills its frame with pairs, and then the heap" {
   }
 }
 
-const numbers = [-(1 << 62), -1, 0, 1, 2, 7, 1 << 32, (1 << 62) - 1]
-
-// Every frame has at least three locals. Some frames and objects are much larger than the rest.
-fn random_step(edit rng: random.Rng, depth: Int) -> Step {
-  (a, b, c, site) = (rng.below(3), rng.below(3), rng.below(3), rng.below(site_count))
-  size = rng.below(if rng.below(20) == 0 { 150 } else { 5 })
-  locals: List<Local> = List.filled_by(size, _ => rng.below(3))
-  match rng.below(40) {
-    0..=5 => :enter(3 + size, [a, b] + locals)
-    6 if depth > 0 => :leave
-    7..=12 if depth > 0 => :leave_with(a, b)
-    13 => :set_nil(a)
-    14 => :set_number(a, numbers[rng.below(numbers.size)])
-    15 => :assign(a, b)
-    16..=18 => :allocate(a, site, size)
-    19..=24 => :construct(a, site, locals)
-    25..=30 => :store(a, rng.below(5) - 1, c)
-    31..=32 => :load_global(a, rng.below(global_count))
-    33 => :store_global(rng.below(global_count), a)
-    34 if size == 0 => :collect
-    else => :load(a, b, rng.below(5) - 1)
-  }
-}
-
 fn random_options(edit rng: random.Rng) -> Options {
   Options {
     pretenure: rng.below(4) > 0,
@@ -206,7 +184,7 @@ fn random_options(edit rng: random.Rng) -> Options {
 test "a generated program gets the same answers and measurements" (seed: u64) {
   set_time_limit(120s)
   var rng = random.new(seed), both = Both(random_options(edit rng))
-  for _ in 0..2000 { both.run(random_step(edit rng, both.model.depth())) }
+  for _ in 0..2100 { both.run(random_step(edit rng, :varied)) }
   while both.model.depth() > 0 { both.run(:leave) }
   for global in 0..global_count {
     both.run(:load_global(0, global))
