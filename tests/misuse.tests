@@ -14,9 +14,10 @@ type Mistake =
 
 // The frame has a caller below it and an object above its local, so a wrong local is still a word
 // of the stack.
-fn make(mistake: Mistake) -> Size {
+fn make(mistake: Mistake, follows_tail_call: Bool) -> Size {
   var memory = Memory(1)
   if mistake is not :outermost_return { memory.enter(1, []) }
+  if follows_tail_call { memory.enter_tail(1, [0]) }
   memory.allocate(0, memory.new_site(), 3)
   match mistake {
     :negative_local => memory.set_nil(-1)
@@ -34,6 +35,6 @@ fn make(mistake: Mistake) -> Size {
 
 test "a bug in the interpreter panics instead of corrupting the stack" {
   sim.allow_panics(1)
-  mistake = each(Mistake.all)
-  expect tasks.isolated(() => make(mistake)) fails tasks.StopReport { .. }
+  (mistake, follows_tail_call) = (each(Mistake.all), each(false, true))
+  expect tasks.isolated(() => make(mistake, follows_tail_call)) fails tasks.StopReport { .. }
 }

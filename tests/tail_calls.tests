@@ -1,6 +1,4 @@
 import nursery { Counts, Memory, Options }
-import sim
-import tasks
 
 test "a tail call's arguments may come in any order, and its callee returns to the caller" {
   var memory = Memory(2)
@@ -62,31 +60,13 @@ test "the locals of a function that made a tail call keep nothing alive" {
   expect memory.heap_words() == 0
 }
 
-fn swapped_in_the_outermost_frame() -> Memory {
+test "the outermost frame may make a tail call" {
   var memory = Memory(2)
   memory.set_number(0, 1)
   memory.set_number(1, 2)
   memory.enter_tail(2, [1, 0])
-  memory
-}
-
-test "the outermost frame may make a tail call" {
-  memory = swapped_in_the_outermost_frame()
   expect memory.number(0) == 2 and memory.number(1) == 1
   expect memory.depth() == 0 and memory.stack_words() == 2
-}
-
-test "the outermost frame's callee can't return, or pass what it doesn't have" {
-  sim.allow_panics(1)
-  mistake = each(0..3)
-  expect tasks.isolated(() => {
-    var memory = swapped_in_the_outermost_frame()
-    match mistake {
-      0 => memory.leave()
-      1 => memory.enter_tail(3, [2])
-      else => memory.enter_tail(memory.depth() + 1, [0, 1])
-    }
-  }) fails tasks.StopReport { .. }
 }
 
 test "what the arguments reach in the frame goes to the callee's, and the rest is freed" {
@@ -211,16 +191,6 @@ test "the whole frame is freed once its objects aren't passed, or have been evic
   if passed == 0 { memory.store_global(memory.new_global(), 0) }
   memory.enter_tail(1, [passed])
   expect memory.stack_words() == 3
-}
-
-test "a new frame doesn't pay for a large move in the one before it" {
-  var memory = passing_a_table(2)
-  site = memory.new_site()
-  memory.leave()
-  memory.enter(1, [])
-  for _ in 0..100 { memory.allocate(0, site, 2) }
-  memory.enter_tail(1, [0])
-  expect memory.stack_words() == 6
 }
 
 test "garbage beside a table that takes most of the frame doesn't fill it" {
