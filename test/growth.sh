@@ -5,7 +5,7 @@
 set -e
 
 work() {
-  stet eval bench/growth.stet --cost --json "$1" |
+  stet eval script_inputs/growth.stet --cost --json "$1" |
     sed -n 's/.*"ending":"finished","work":\([0-9][0-9]*\).*/\1/p' | grep . ||
     { echo "$1 didn't finish" >&2; exit 1; }
 }

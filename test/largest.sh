@@ -2,7 +2,7 @@
 # The largest byte object works to its last byte, and joining one more to it is refused.
 set -e
 mkdir -p tmp
-stet build bench/largest.stet -o tmp/test-largest > /dev/null
+stet build script_inputs/largest.stet -o tmp/test-largest > /dev/null
 tmp/test-largest > tmp/test-largest.out
 diff - tmp/test-largest.out <<'END'
 a byte object's size has to be from 0 to 2^32 - 1

@@ -4,7 +4,7 @@
 set -e
 
 work() {
-  stet eval bench/returns.stet --cost --json "call($1, :$2)" |
+  stet eval script_inputs/returns.stet --cost --json "call($1, :$2)" |
     sed -n 's/.*"ending":"finished","work":\([0-9][0-9]*\).*/\1/p' | grep .
 }
 

@@ -4,7 +4,7 @@
 set -e
 
 run() {
-  stet eval bench/scratch.stet --cost --json "$1" |
+  stet eval script_inputs/scratch.stet --cost --json "$1" |
     sed -n 's/.*"results":\["\([0-9]*\)"\].*"ending":"finished".*"peak_bytes":\([0-9]*\).*/\1 \2/p' |
     grep . || { echo "$1 didn't finish" >&2; exit 1; }
 }
