@@ -2,20 +2,16 @@
 # A frame with no escapes is freed in one step: its return or its tail call does no more work with
 # 20,000 dead objects than with none. Stet counts the work, so the answer is the same on any machine.
 set -e
+. script_inputs/cost.sh
 
-work() {
-  stet eval script_inputs/returns.stet --cost --json "call($1, :$2)" |
-    sed -n 's/.*"ending":"finished","work":\([0-9][0-9]*\).*/\1/p' | grep .
-}
-
-empty_frame=$(work 0 stay)
-full_frame=$(work 20000 stay)
+measure returns.stet "call(0, :stay)"; empty_frame=$work
+measure returns.stet "call(20000, :stay)"; full_frame=$work
 [ "$full_frame" -gt $((empty_frame + 20000)) ] || { echo "the work isn't being counted"; exit 1; }
 
 for ending in leave with_nil with_number with_older_object with_heap_object \
   tail_call tail_call_with_own_object; do
-  empty=$(work 0 $ending)
-  full=$(work 20000 $ending)
+  measure returns.stet "call(0, :$ending)"; empty=$work
+  measure returns.stet "call(20000, :$ending)"; full=$work
   if [ $((full - full_frame)) -gt $((empty - empty_frame)) ]; then
     echo "$ending: $((full - full_frame)) units from a full frame, $((empty - empty_frame)) from an empty one"
     exit 1

@@ -2,30 +2,25 @@
 # Many references to a few objects take at most a tenth more memory to collect than nils do, as Stet
 # counts it.
 set -e
+. script_inputs/cost.sh
 
-run() {
-  stet eval script_inputs/scratch.stet --cost --json "$1" |
-    sed -n 's/.*"results":\["\([0-9]*\)"\].*"ending":"finished".*"peak_bytes":\([0-9]*\).*/\1 \2/p' |
-    grep . || { echo "$1 didn't finish" >&2; exit 1; }
-}
-
-# Each argument is what a run printed: the heap's words, and the peak in bytes.
-compare() {
-  if [ "${3#* }" -gt $((${2#* } * 11 / 10)) ]; then
-    echo "$1: ${3#* } bytes, and ${2#* } with nils"
+# Compares the last call's peak with `nil_bytes`.
+expect_little_more() {
+  if [ "$peak_bytes" -gt $((nil_bytes * 11 / 10)) ]; then
+    echo "$1: $peak_bytes bytes, and $nil_bytes with nils"
     exit 1
   fi
 }
 
-nils=$(run "collect_table(1_000_000, 0)")
+measure scratch.stet "collect_table(1_000_000, 0)"; nil_bytes=$peak_bytes
 for objects in 1 1000; do
-  few=$(run "collect_table(1_000_000, $objects)")
-  [ "${few% *}" -eq $((1000001 + objects)) ] || { echo "the heap has ${few% *} words"; exit 1; }
-  compare "a table of $objects objects" "$nils" "$few"
+  measure scratch.stet "collect_table(1_000_000, $objects)"
+  [ "$result" -eq $((1000001 + objects)) ] || { echo "the heap has $result words"; exit 1; }
+  expect_little_more "a table of $objects objects"
 done
 
 for holder in old_table frame_table list globals frames; do
-  nils=$(run "collect_held(:$holder, 500_000, true)")
-  few=$(run "collect_held(:$holder, 500_000, false)")
-  compare $holder "$nils" "$few"
+  measure scratch.stet "collect_held(:$holder, 500_000, true)"; nil_bytes=$peak_bytes
+  measure scratch.stet "collect_held(:$holder, 500_000, false)"
+  expect_little_more $holder
 done
