@@ -1,41 +1,50 @@
 // The loads whose work test/growth.sh counts. Each builds something of a given size, and then makes
-// that many calls which mustn't each look at all of it.
+// calls which mustn't each look at all of it.
 
-import nursery { Memory, Options }
+import nursery { Memory, Options, Site }
 
-pub type Load =
-  | deep_escapes
-  | live_list
-  | many_globals
-  | many_locals
-  | many_frames
-  | byte_accesses
-  | long_strings
-  | tail_table
-  | tail_list
+// Recycling
 
-pub fn run(load: Load, size: Size) -> Size {
-  // With no collections, what's left to look at the heap and its roots is the recycling.
-  var memory = Memory(2, Options { collect_after_words: 1 << 56 })
-  site = memory.new_site()
-  match load {
-    :deep_escapes => return deep_escapes(size)
-    :byte_accesses => return byte_accesses(size)
-    :long_strings => return long_strings(size)
-    :tail_table => return tail_table(size)
-    :tail_list => return tail_list(size)
-    :live_list => for _ in 0..size { memory.construct(0, site, [0]) }
-    :many_globals => for _ in 0..size { _ = memory.new_global() }
-    :many_locals => memory.enter(2 + size, [])
-    :many_frames => for _ in 0..size { memory.enter(2, []) }
-  }
+// With no collections, what's left to look at the heap and its roots is the recycling.
+fn without_collections() -> Memory { Memory(2, Options { collect_after_words: 1 << 56 }) }
 
-  for _ in 0..size { memory.allocate(1, site, 3) }
+fn make_garbage(edit memory: Memory, site: Site, count: Size) -> Size {
+  for _ in 0..count { memory.allocate(1, site, 3) }
   memory.heap_words()
 }
 
+pub fn live_list(size: Size) -> Size {
+  var memory = without_collections()
+  site = memory.new_site()
+  for _ in 0..size { memory.construct(0, site, [0]) }
+  make_garbage(edit memory, site, size)
+}
+
+pub fn many_globals(size: Size) -> Size {
+  var memory = without_collections()
+  site = memory.new_site()
+  for _ in 0..size { _ = memory.new_global() }
+  make_garbage(edit memory, site, size)
+}
+
+pub fn many_locals(size: Size) -> Size {
+  var memory = without_collections()
+  site = memory.new_site()
+  memory.enter(2 + size, [])
+  make_garbage(edit memory, site, size)
+}
+
+pub fn many_frames(size: Size) -> Size {
+  var memory = without_collections()
+  site = memory.new_site()
+  for _ in 0..size { memory.enter(2, []) }
+  make_garbage(edit memory, site, size)
+}
+
+// Evictions
+
 // Each frame has an object, and the youngest stores them in the outermost frame one at a time.
-fn deep_escapes(depth: Size) -> Size {
+pub fn deep_escapes(depth: Size) -> Size {
   (box, list, item) = (0, 1, 2)
   var memory = Memory(3)
   site = memory.new_site()
@@ -56,8 +65,10 @@ fn deep_escapes(depth: Size) -> Size {
   memory.heap_words()
 }
 
+// Bytes
+
 // Each call involves a few bytes of a large object.
-fn byte_accesses(size: Size) -> Size {
+pub fn byte_accesses(size: Size) -> Size {
   (large, small) = (0, 1)
   var memory = Memory(2)
   site = memory.new_site()
@@ -75,7 +86,7 @@ fn byte_accesses(size: Size) -> Size {
 
 // Each call involves all of a large object, and is made once. The objects are in the heap at any
 // size, since moving there from the frame costs more for each byte.
-fn long_strings(size: Size) -> Size {
+pub fn long_strings(size: Size) -> Size {
   var memory = Memory(2, Options { frame_words: 0, collect_after_words: 0 })
   site = memory.new_site()
   memory.construct_bytes(0, site, List.filled(size, u8(1)))
@@ -86,8 +97,10 @@ fn long_strings(size: Size) -> Size {
   memory.bytes(1).size
 }
 
+// Tail calls
+
 // Each tail call passes a table that's in its frame, to callees with different numbers of locals.
-fn tail_table(size: Size) -> Size {
+pub fn tail_table(size: Size) -> Size {
   var memory = Memory(2, Options { frame_words: 2 * size })
   site = memory.new_site()
   memory.allocate(0, site, size)
@@ -100,7 +113,7 @@ fn tail_table(size: Size) -> Size {
 }
 
 // Each tail call passes a longer list, all of which stays in the frame.
-fn tail_list(size: Size) -> Size {
+pub fn tail_list(size: Size) -> Size {
   var memory = Memory(1, Options { frame_words: 1 << 56 })
   site = memory.new_site()
   for _ in 0..size {
@@ -111,12 +124,13 @@ fn tail_list(size: Size) -> Size {
   memory.stack_words()
 }
 
-// Passes a table round 250 functions, each with one more local than the last.
-pub fn rising_locals(fields: Size) -> Size {
+// Passes a table round 250 functions, each with one more local than the last. The number of
+// turns is fixed, so the work should hardly grow with the table.
+pub fn rising_locals(size: Size) -> Size {
   var memory = Memory(2)
   site = memory.new_site()
   memory.enter(2, [])
-  memory.allocate(0, site, fields)
+  memory.allocate(0, site, size)
   for turn in 0..50_000 {
     memory.allocate(1, site, 2)
     memory.enter_tail(2 + turn % 250, [0])
