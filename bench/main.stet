@@ -1,6 +1,7 @@
 // Times the package on loads that suit it and on loads that don't. Each load checks its answer.
 
 import nursery { Memory, Options, Site }
+import ./binary_trees { build_tree, count_nodes }
 
 // Every frame here has these locals.
 const object = 0
@@ -24,41 +25,14 @@ fn pairs(edit memory: Memory, site: Site, count: Int, is_escaping: Bool) -> Bool
   total == count * (count - 1) / 2
 }
 
-// Builds complete binary trees from the leaves up, so every node escapes.
 fn trees(edit memory: Memory, site: Site, count: Int, height: Int) -> Bool {
   for _ in 0..count {
     build_tree(edit memory, site, object, height)
-    if count_nodes(edit memory, object) != 2.pow(height + 1) - 1 { return false }
+    count_nodes(edit memory, scratch, object)
+    if memory.number(scratch) != 2.pow(height + 1) - 1 { return false }
   }
 
   true
-}
-
-fn build_tree(edit memory: Memory, site: Site, into: Int, height: Int) {
-  memory.enter(local_count, [])
-  if height > 0 {
-    // allow(may-not-terminate): the height falls with each call, and main passes a small one
-    build_tree(edit memory, site, object, height - 1)
-    build_tree(edit memory, site, other, height - 1)
-  }
-
-  memory.construct(object, site, [object, other])
-  memory.leave_with(into, object)
-}
-
-fn count_nodes(edit memory: Memory, tree: Int) -> Int {
-  if memory.kind(tree) is :nil { return 0 }
-  memory.enter(local_count, [tree])
-  var count = 1
-  for child in 0..2 {
-    memory.load(other, object, child)
-
-    // allow(may-not-terminate): the trees come from build_tree, so they have no cycles
-    count += count_nodes(edit memory, other)
-  }
-
-  memory.leave()
-  count
 }
 
 // The worst case for repairs: each frame of a deep stack has an object, and the youngest frame
@@ -89,7 +63,8 @@ fn changing_tree(edit memory: Memory, site: Site, count: Int) -> Bool {
     memory.store(scratch, 0, other)
   }
 
-  count_nodes(edit memory, other) == 511
+  count_nodes(edit memory, scratch, other)
+  memory.number(scratch) == 511
 }
 
 // Every root is a global, and each is given a new object in turn.

@@ -1,8 +1,9 @@
-// The five programs of the tuning ticket, as the calls that an interpreter would make for them.
-// It runs those that its arguments name, or else all five. Their answers and measurements go to
-// standard output, so that two builds can be compared, and their times to standard error.
+// Times five programs, as the calls that an interpreter would make for them. It runs those that its
+// arguments name, or else all five. Their answers and measurements go to standard output, for
+// test/programs.sh, and their times to standard error.
 
 import nursery { Local, Memory, Site }
+import ./binary_trees { build_tree, count_nodes }
 
 type Program = recursion | trees | table | lists | temporaries
 
@@ -33,36 +34,6 @@ fn recursion(edit memory: Memory, site: Site, n: Int) -> Int {
   memory.construct(0, site, [0, 1])
   fibonacci(edit memory, site, 0, 0)
   memory.number(0)
-}
-
-fn build_tree(edit memory: Memory, site: Site, into: Local, height: Int) {
-  (left, right) = (0, 1)
-  memory.enter(2, [])
-  if height > 0 {
-    // allow(may-not-terminate): the height falls with each call
-    build_tree(edit memory, site, left, height - 1)
-    build_tree(edit memory, site, right, height - 1)
-  }
-
-  memory.construct(left, site, [left, right])
-  memory.leave_with(into, left)
-}
-
-fn count_nodes(edit memory: Memory, into: Local, argument: Local) {
-  (node, child, count) = (0, 1, 2)
-  memory.enter(3, [argument])
-  var total = 1
-  for field in 0..2 {
-    memory.load(child, node, field)
-    if memory.kind(child) is :object {
-      // allow(may-not-terminate): the trees come from build_tree, so they have no cycles
-      count_nodes(edit memory, count, child)
-      total += memory.number(count)
-    }
-  }
-
-  memory.set_number(count, total)
-  memory.leave_with(into, count)
 }
 
 fn trees(edit memory: Memory, site: Site, count: Int, height: Int, lasting_height: Int) -> Int {

@@ -5,7 +5,7 @@
 import nursery { Memory, Site }
 
 type Loop =
-  // Passes two numbers. This is the ticket's loop.
+  // Passes two numbers.
   | numbers
   // The same work with a return and a call in place of each tail call, to compare with.
   | returns
