@@ -190,8 +190,9 @@ fn Collector.mark_old_part(edit self, words: [Word], shadow: ProofOnly<Shadow>) 
     return true
   }
 
-  // An entry that an earlier one reaches isn't needed as an anchor. The earliest come from the
-  // oldest roots, which are the likeliest to last.
+  // The entries' headers were marked so that each was listed once, but nothing has looked inside
+  // them, and marking stops at a marked header. So they're unmarked first. One that's marked again
+  // before its turn has then been reached from an earlier entry.
   entries = @entries.take()
   for done, entry in entries {
     invariant every at in 0..@live.size() {
@@ -206,6 +207,8 @@ fn Collector.mark_old_part(edit self, words: [Word], shadow: ProofOnly<Shadow>) 
     @live.is_set(at) == ((old @live).is_set(at) and at >= @old_top)
   }
 
+  // An entry that an earlier one reaches isn't needed as an anchor. The earliest come from the
+  // oldest roots, which are the likeliest to last.
   @anchors.clear()
   for at, entry in entries {
     invariant has_marks_of(@live, newer) and marks_whole_objects(@live, shadow.heap, 0)
@@ -235,8 +238,8 @@ fn Collector.mark_old_part(edit self, words: [Word], shadow: ProofOnly<Shadow>) 
 // Leaves an object pending, unless it's marked. Marking its header now, and not when its turn
 // comes, lists it only once however many references there are to it.
 inline fn Collector.list(edit self, address: Size) {
-  proved require @has_marked_pending()
-  claim @has_marked_pending() and @has_listed_since(old self) and @live.is_set(address)
+  proved require @has_distinct_marked_pending()
+  claim @has_distinct_marked_pending() and @has_listed_since(old self) and @live.is_set(address)
   claim @pending == old @pending or @pending == old @pending + [address]
 
   if @live.has(address) { return }
@@ -259,7 +262,7 @@ fn Collector.find_roots(
   claim shadow == (old shadow).with_only_reached(@reached)
   claim shadow.describes(stack.words, heap.words) and stack.is_forwarded_from(old stack)
   claim are_headers(shadow.heap, @pending) and are_reachable(shadow, shadow.heap, @pending)
-  claim @has_stack_roots(shadow, stack.words) and @has_marked_pending()
+  claim @has_stack_roots(shadow, stack.words) and @has_distinct_marked_pending()
   claim every value in globals {
     if value.is_object() { @live.is_set(value.address()) }
   }
@@ -267,7 +270,7 @@ fn Collector.find_roots(
   claim @remembers_as(old self) and @has_only_marked_pending(old @live)
 
   for at, value in globals {
-    invariant @has_marked_pending() and @has_listed_since(old self)
+    invariant @has_distinct_marked_pending() and @has_listed_since(old self)
     invariant every done in 0..at {
       if globals[done].is_object() { @live.is_set(globals[done].address()) }
     }
@@ -291,7 +294,7 @@ fn Collector.find_roots(
 fn Collector.trace_stack(edit self, edit stack: Stack, shadow: ProofOnly<Shadow>) {
   proved require shadow.describes_stack(stack.words) and shadow.has_frames_of(stack)
   proved require are_headers(shadow.heap, @pending) and are_reachable(shadow, shadow.heap, @pending)
-  proved require @has_marked_pending()
+  proved require @has_distinct_marked_pending()
   claim stack.is_forwarded_from(old stack) and @is_tracing(shadow, stack.words, [])
   claim every slot, label in shadow.stack {
     if shadows.is_reached(label, slot, @reached) { @has_traced(shadow, stack.words, slot) }
@@ -380,7 +383,7 @@ simd fn Collector.mark(
   proved require is_heap(shadow, words) and is_boundary(shadow.heap, floor)
   proved require marks_whole_objects(unlisted, shadow.heap, floor)
     and are_headers(shadow.heap, @pending)
-  proved require @has_marked_pending() and @has_only_marked_pending(unlisted)
+  proved require @has_distinct_marked_pending() and @has_only_marked_pending(unlisted)
   claim @has_marked(unlisted, shadow, words, floor, next: -1) and @pending.is_empty()
   claim has_marks_of(@live, old @live) and marks_whole_objects(@live, shadow.heap, floor)
   claim is_marked_from(old @pending, @live, unlisted, shadow.heap, words)
@@ -396,7 +399,7 @@ simd fn Collector.mark(
     if @pending.size >= queue_lead {
       ahead = @pending[@pending.size - queue_lead]
       words.prefetch(ahead)
-      words.prefetch(ahead + 7)
+      words.prefetch(ahead + 7)  // Its fields may run into the next cache line.
     }
 
     // An object's last reference is followed at once, so a list needs nothing pushed.
@@ -473,8 +476,8 @@ inline fn Collector.look_inside(
 
 // Lists each object that the fields refer to, but for the last, which it returns.
 inline fn Collector.list_references(edit self, fields: [Word]) -> Word {
-  proved require @has_marked_pending() and avoids_stack(fields)
-  claim @has_marked_pending() and @has_listed_since(old self)
+  proved require @has_distinct_marked_pending() and avoids_stack(fields)
+  claim @has_distinct_marked_pending() and @has_listed_since(old self)
   claim @has_listed_fields(old @pending, fields, result)
 
   var last = nil

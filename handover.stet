@@ -13,7 +13,7 @@ import ./word { Word, agree_below }
 // objects that they reach in the frame go above the new locals, and it returns how many words they
 // take. It never looks at the others.
 //
-// The new frame overlaps the old one, so the objects wait in the heap's spare words in between.
+// The new frame overlaps the old one, so the objects wait in words that are borrowed from the heap.
 pub inline fn move_objects(
   edit stack: Stack,
   edit heap: Heap,

@@ -1,4 +1,5 @@
-// The heap's words. Objects are added at the top, and only the collector frees them.
+// The heap's words. Objects are added at the top, and stay until the collector frees them. A tail
+// call also borrows words there, and gives them back before it ends (handover.stet).
 
 import ./word { Word, agree_below }
 

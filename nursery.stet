@@ -80,8 +80,9 @@ pub data Options {
   // Whether a site whose objects keep escaping allocates straight in the heap.
   pretenure: Bool = true,
 
-  // An object that would take its frame past this many words starts in the heap. A frame's garbage
-  // stays until it returns, so without a bound, a long loop in one call would fill memory.
+  // An object that would take its frame past this many words starts in the heap. Only a return or
+  // a tail call frees a frame's garbage, so without a bound, a long loop in one call would fill
+  // memory.
   frame_words: Size = 1 << 16,
 
   // An eviction repairs the references in at most this many words at the top of the stack. Without

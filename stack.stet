@@ -171,7 +171,7 @@ pub inline fn Stack.write_values(edit self, start: Size, count: Size, locals: [I
 
 // Frees the running frame and all its objects, without looking at any of them.
 pub inline fn Stack.pop_frame(edit self) {
-  // One test covers both the outermost frame and a new lowest depth, so tracking that is free.
+  // One test covers both the outermost frame and a new lowest depth, so a return needs no second.
   depth = @depth - 1
   fast_path.needs(depth >= @lowest_depth) catch _ {
     if depth < 0 { panic("the outermost frame has no caller to return to") }
@@ -180,6 +180,8 @@ pub inline fn Stack.pop_frame(edit self) {
 
   @depth = depth
   caller = @callers[@depth]
+
+  // This never fails, but the type's `where` says nothing of the callers.
   if caller.base + caller.local_count > @base { panic("a caller's locals are below its callee") }
   (@base, @local_count, @top) = (caller.base, caller.local_count, @base)
 }

@@ -49,7 +49,7 @@ spec fn Collector.has_marked(
   has_marks_of(@live, before)
     and @marks_whole_objects_but_waiting(shadow.heap, floor, next)
     and are_headers(shadow.heap, @pending)
-    and @has_marked_pending()
+    and @has_distinct_marked_pending()
     and are_headers(shadow.heap, @entries)
     and (every entry in @entries { entry < floor and @live.is_set(entry) })
     and every slot in 0..words.size {

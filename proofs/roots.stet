@@ -13,7 +13,8 @@ spec fn has_no_repeats(addresses: [Size]) -> Bool {
   }
 }
 
-spec fn Collector.has_marked_pending(self) -> Bool {
+// No object is pending twice, and each one's header is marked, which is what keeps it so.
+spec fn Collector.has_distinct_marked_pending(self) -> Bool {
   has_no_repeats(@pending) and every address in @pending { @live.is_set(address) }
 }
 
@@ -37,7 +38,7 @@ spec fn Collector.is_tracing(self, shadow: Shadow, words: [Word], objects: [Size
   shadow.describes_stack(words)
     and are_headers(shadow.stack, objects)
     and are_headers(shadow.heap, @pending)
-    and @has_marked_pending()
+    and @has_distinct_marked_pending()
     and are_reachable(shadow, shadow.stack, objects)
     and are_reachable(shadow, shadow.heap, @pending)
     and @reached.size() > shadow.stack.size
