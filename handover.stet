@@ -88,20 +88,18 @@ inline fn lift_reached(
     invariant shadow.describes(stack, heap.words) and shadow.heap.size == heap.top
     invariant shadow.has_lifted_since(old shadow) and shadow.has_staged(stack, staged, locals)
     invariant heap.is_grown_from(old heap) and agree_below(old stack, stack, base)
+
+    // The arguments that are done refer to the copies.
     invariant every done in top..slot { not stack[done].is_in_stack_from(base) }
 
     value = stack[slot]
     if value.is_in_stack_from(base) {
-      spec before = shadow
       moved = copying.copy_object(value, edit stack, edit heap, edit shadow, (_, _) => {})
-      proof shadows.lifts_add_up(old shadow, before, shadow)
       stack[slot] = moved
     }
   }
 
-  spec rooted = shadow
   copying.copy_reached(start, base, edit stack, edit heap, edit shadow, (_, _) => {})
-  proof shadows.lifts_add_up(old shadow, rooted, shadow)
 }
 
 // Adds the heap's objects from `start` on to a frame that has no objects.
